@@ -1,0 +1,73 @@
+// Flat geometry on the end of a log, in whole millimeters, so that every answer is exact.
+import json { Json }
+
+// A point is measured from the ink cross on an end: x from the plumb line, and y up from the level
+// line. It also serves as the step from one point to another.
+pub data Point { x: Int, y: Int }
+pub Point is Json
+
+pub const origin = Point { x: 0, y: 0 }
+
+pub fn Point.plus(self, step: Point) -> Point { Point { x: @x + step.x, y: @y + step.y } }
+pub fn Point.minus(self, step: Point) -> Point { Point { x: @x - step.x, y: @y - step.y } }
+pub fn Point.length(self) -> F64 { F64(@x).hypot(F64(@y)) }
+
+// In radians, counterclockwise from the level line.
+pub fn Point.angle(self) -> F64 { F64(@y).atan2(F64(@x)) }
+
+// The point that's `part / whole` of the way to another.
+pub fn Point.toward(self, other: Point, part: Int, whole: Int) -> Point {
+  Point { x: between(@x, other.x, part, whole), y: between(@y, other.y, part, whole) }
+}
+
+// The whole number nearest to `part / whole` of the way from one number to another.
+pub fn between(from: Int, to: Int, part: Int, whole: Int) -> Int {
+  from + (2 * (to - from) * part + whole).floor_div(2 * whole)
+}
+
+pub fn nearest(x: F64, y: F64) -> Point {
+  Point { x: x.round().to_int_clamped(), y: y.round().to_int_clamped() }
+}
+
+pub data Segment { from: Point, to: Point }
+
+// An upright rectangle.
+pub data Rectangle { left: Int, right: Int, lower: Int, upper: Int }
+
+pub fn Rectangle.middle(self) -> Point {
+  Point { x: (@left + @right).floor_div(2), y: (@lower + @upper).floor_div(2) }
+}
+
+// The side of a polygon that starts at one of its corners.
+pub fn side(polygon: [Point], index: Int) -> Segment {
+  Segment { from: polygon[index], to: polygon[(index + 1) % polygon.size] }
+}
+
+// A point is inside a polygon if a line from it to the right crosses an odd number of sides.
+pub fn encloses(polygon: [Point], point: Point) -> Bool {
+  var is_inside = false
+  for index in 0..polygon.size {
+    if side(polygon, index).passes_right_of(point) { is_inside = not is_inside }
+  }
+
+  is_inside
+}
+
+fn Segment.passes_right_of(self, point: Point) -> Bool {
+  if (@from.y > point.y) == (@to.y > point.y) { return false }
+  (cross(@to.minus(@from), point.minus(@from)) > 0) == (@to.y > @from.y)
+}
+
+// This is positive if `b` points to the left of `a`.
+pub fn cross(a: Point, b: Point) -> Int { a.x * b.y - a.y * b.x }
+
+// In square millimeters.
+pub fn area(polygon: [Point]) -> F64 {
+  var doubled = 0
+  for index in 0..polygon.size {
+    edge = side(polygon, index)
+    doubled += cross(edge.from, edge.to)
+  }
+
+  F64(doubled.abs()) / 2.0
+}
