@@ -1,0 +1,102 @@
+// The log, as it was traced. Both ends share one set of directions, which are those of someone who
+// faces the top end. Distances along the log are measured from the butt.
+import json { Json }
+import ./blank { End, Strip, Tube }
+import ./geometry { Point, Segment }
+import ./outline { Outline }
+
+pub type Length = Int where 100 <= it <= 20_000, "must be from 100 to 20,000 mm"
+pub type Depth = Int where 1 <= it <= 20_000, "must be from 1 to 20,000 mm"
+
+// Nothing is marked or placed further from the ink cross than this, in either direction.
+pub const max_offset = 3000
+
+pub fn is_in_reach(point: Point) -> Bool {
+  -max_offset <= point.x <= max_offset and -max_offset <= point.y <= max_offset
+}
+
+pub fn kept_in_reach(point: Point) -> Point {
+  Point { x: point.x.clamp(-max_offset, max_offset), y: point.y.clamp(-max_offset, max_offset) }
+}
+
+// A crack runs in from its end along the grain, which is to say parallel to the center of the
+// rings.
+pub data Crack { from: Point, to: Point, depth: Depth } where is_in_reach(from) and is_in_reach(to)
+pub Crack is Json
+
+// `sap_line` is where the pale sapwood meets the heartwood, and `center` is that of the rings.
+pub data Section { bark: Outline, sap_line: Outline, center: Point, cracks: List<Crack> = [] }
+  where is_in_reach(center)
+
+pub Section is Json
+
+pub fn oval_section(width: Int, height: Int, sapwood: Int) -> Section {
+  bark = outline.oval(width, height)
+  least = 2 * outline.min_radius
+  sap_line = outline.oval(max(width - 2 * sapwood, least), max(height - 2 * sapwood, least))
+  Section { bark, sap_line, center: geometry.origin }
+}
+
+pub fn Section.heartwood(self) -> Outline { @sap_line.kept_within(@bark) }
+
+pub fn Section.is_wood_at(self, point: Point) -> Bool { geometry.encloses(@bark.corners(), point) }
+
+pub data Trunk { length: Length, butt: Section, top: Section }
+pub Trunk is Json
+
+pub fn Trunk.end(self, end: End) -> edit Section {
+  if end == :butt { @butt } else { @top }
+}
+
+pub fn Trunk.wood(self) -> Tube {
+  Tube { butt: @butt.bark.corners(), top: @top.bark.corners() }
+}
+
+pub fn Trunk.heartwood(self) -> Tube {
+  Tube { butt: @butt.heartwood().corners(), top: @top.heartwood().corners() }
+}
+
+pub fn Trunk.center_line(self) -> Strip { blank.thread(@butt.center, @top.center) }
+
+pub fn Trunk.center_at(self, distance: Int) -> Point {
+  @butt.center.toward(@top.center, distance, @length)
+}
+
+// The distance from the butt of a place that's this far in from an end.
+pub fn Trunk.distance_in_from(self, end: End, depth: Int) -> Int {
+  if end == :butt { min(depth, @length) } else { max(@length - depth, 0) }
+}
+
+// Where a crack from one of the ends would be at this distance, if it ran that far.
+pub fn Trunk.crack_at(self, end: End, crack: Crack, distance: Int) -> Segment {
+  drift = @center_at(distance).minus(@end(end).center)
+  Segment { from: crack.from.plus(drift), to: crack.to.plus(drift) }
+}
+
+// What a crosscut at this distance would show.
+pub fn Trunk.section_at(self, distance: Int) -> Section {
+  var cracks = List<Crack>()
+  for end in End.all {
+    depth_here = if end == :butt { distance } else { @length - distance }
+    for crack in @end(end).cracks {
+      if crack.depth < depth_here { continue }
+      line = @crack_at(end, crack, distance)
+      cracks.push(Crack { ..crack, from: kept_in_reach(line.from), to: kept_in_reach(line.to) })
+    }
+  }
+
+  Section {
+    bark: @butt.bark.toward(@top.bark, distance, @length),
+    sap_line: @butt.heartwood().toward(@top.heartwood(), distance, @length),
+    center: @center_at(distance),
+    cracks,
+  }
+}
+
+// In cubic millimeters. The prismoidal formula is exact for a solid whose sides run straight.
+pub fn Trunk.volume(self) -> F64 {
+  wood = @wood()
+  doubled_middle = List.filled_by(wood.butt.size, index => wood.butt[index].plus(wood.top[index]))
+  areas = geometry.area(wood.butt) + geometry.area(doubled_middle) + geometry.area(wood.top)
+  areas / 6.0 * F64(@length)
+}
