@@ -1,0 +1,54 @@
+// The list of timbers to get from the log.
+import json { Json }
+import ./timbers { Design, Placement, Timber }
+
+// No two timbers share a number, so a number that's inked on the log means just one of them.
+pub type Order { pub readonly timbers: List<Timber> }
+  claim every later in 0..@timbers.size {
+    every earlier in 0..later { @timbers[earlier].number != @timbers[later].number }
+  }
+
+pub Order is Json
+
+pub fn Order.new() -> Order { Order { timbers: [] } }
+
+pub fn Order.find(self, number: Int) -> read Timber? {
+  @timbers.first_where(timber => timber.number == number)
+}
+
+// Returns the new timber's number.
+pub fn Order.add(edit self, design: Design) -> Int {
+  claim @timbers == old @timbers + [Timber { number: result, design }]
+
+  number = 1 + (@timbers.map(timber => timber.number).max() else 0)
+  @timbers.push(Timber { number, design })
+  number
+}
+
+pub fn Order.remove(edit self, number: Int) {
+  if @timbers.find_where(timber => timber.number == number) is some(index) {
+    _ = @timbers.remove(index)
+  }
+}
+
+pub fn Order.redesign(edit self, number: Int, design: Design) {
+  if @timbers.find_where(timber => timber.number == number) is some(index) {
+    @timbers[index].design = design
+  }
+}
+
+// Puts a timber in the log, moves it, or takes it out. No other timber changes.
+pub fn Order.place(edit self, number: Int, place: Placement?) {
+  claim @timbers.size == old @timbers.size
+  claim every index, before in old @timbers {
+    @timbers[index] == if before.number == number { Timber { ..before, place } } else { before }
+  }
+
+  if @timbers.find_where(timber => timber.number == number) is some(index) {
+    @timbers[index].place = place
+  }
+}
+
+pub fn Order.take_all_out(edit self) {
+  for number in @timbers.map(timber => timber.number) { @place(number, none) }
+}

@@ -1,0 +1,32 @@
+import ./geometry
+
+const post = Design { name: "Post", width: 120, thickness: 120, length: 3000 }
+
+fn three_posts() -> Order {
+  var order = Order()
+  for _ in 0..3 { _ = order.add(post) }
+  order
+}
+
+test "timbers keep their numbers when another is removed" {
+  var order = three_posts()
+  order.remove(2)
+  expect order.add(post) == 4
+  expect order.timbers.map(timber => timber.number) == [1, 3, 4]
+}
+
+test "placing a timber again moves it" {
+  var order = three_posts()
+  there = Placement { butt: geometry.origin, top: geometry.origin }
+  order.place(2, Placement { ..there, is_turned: true })
+  order.place(2, there)
+  expect order.timbers.map(timber => timber.place) == [none, there, none]
+  order.take_all_out()
+  expect order == three_posts()
+}
+
+test "a saved order that uses a number twice isn't loaded" {
+  saved = json.encode(three_posts())
+  expect json.try_decode<Order>(saved) == three_posts()
+  expect json.try_decode<Order>(saved.replace(`"number":3`, `"number":1`)) is none
+}
