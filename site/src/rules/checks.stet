@@ -1,0 +1,102 @@
+// Decides whether a timber passes.
+import ./blank { Blank, End, Strip }
+import ./geometry { Segment }
+import ./plans { Plan }
+import ./timbers { Timber }
+import ./trunk { Crack, Trunk }
+
+// A blank may drift sideways by one part in this many. Any steeper, and the ink lines on its ends
+// would overstate its true section.
+pub const steepest_slope = 20
+
+// A crack's path is rounded to whole millimeters, and this more than covers that.
+const crack_margin = 2
+
+pub type Fault =
+  | not_placed
+  | too_long
+  | bark
+  | center
+  | sapwood
+  | cracked(sound_length: Int)
+  | too_steep
+  | neighbor(number: Int)
+
+// A timber passes if it has no faults.
+pub fn faults(plan: Plan, timber: Timber) -> List<Fault> {
+  sawn = timber.blank() else return [:not_placed]
+  wood_faults(plan, timber.design, sawn) + crowding(plan, timber.number, sawn)
+}
+
+pub fn passes(plan: Plan, timber: Timber) -> Bool { faults(plan, timber).is_empty() }
+
+// The faults that a blank would have even if it were alone in the log.
+pub fn wood_faults(plan: Plan, design: timbers.Design, sawn: Blank) -> List<Fault> {
+  log = plan.log
+  var found = List<Fault>()
+  sound = sound_stretch(log, sawn)
+  if design.length > log.length {
+    found.push(:too_long)
+  } else if design.length > sound.length() {
+    found.push(:cracked(sound.length()))
+  }
+
+  if not log.wood().holds(sawn) {
+    found.push(:bark)
+  } else if design.avoids_sapwood and not log.heartwood().holds(sawn) {
+    found.push(:sapwood)
+  }
+
+  if design.avoids_center and not sawn.grown_by(plan.center_margin).misses(log.center_line()) {
+    found.push(:center)
+  }
+
+  drift = sawn.top.minus(sawn.butt)
+  if max(drift.x.abs(), drift.y.abs()) * steepest_slope > log.length { found.push(:too_steep) }
+  found
+}
+
+fn crowding(plan: Plan, number: Int, sawn: Blank) -> List<Fault> {
+  plan.order.timbers
+    .filter(other => other.number != number and crowds(other, sawn, plan.kerf))
+    .map(other => Fault.neighbor(other.number))
+}
+
+pub fn crowds(timber: Timber, sawn: Blank, kerf: Int) -> Bool {
+  timber.blank() is some(other) and not sawn.has_saw_room(other, kerf)
+}
+
+// A part of the log's length, measured from the butt.
+pub data Stretch { from: Int, to: Int }
+
+pub fn Stretch.length(self) -> Int { max(@to - @from, 0) }
+
+// What's left of a blank once each end has been cut back past the cracks that enter it.
+pub fn sound_stretch(log: Trunk, sawn: Blank) -> Stretch {
+  Stretch {
+    from: log.distance_in_from(:butt, cracked_depth(log, :butt, sawn)),
+    to: log.distance_in_from(:top, cracked_depth(log, :top, sawn)),
+  }
+}
+
+fn cracked_depth(log: Trunk, end: End, sawn: Blank) -> Int {
+  var deepest = 0
+  for crack in log.end(end).cracks {
+    if crack.depth > deepest and is_entered(log, end, sawn, crack) { deepest = crack.depth }
+  }
+
+  deepest
+}
+
+// This looks only at the part of the blank between the crack's mouth and its tip.
+fn is_entered(log: Trunk, end: End, sawn: Blank, crack: Crack) -> Bool {
+  (mouth, tip) = (log.distance_in_from(end, 0), log.distance_in_from(end, crack.depth))
+  part = Blank {
+    ..sawn,
+    butt: sawn.butt.toward(sawn.top, mouth, log.length),
+    top: sawn.butt.toward(sawn.top, tip, log.length),
+  }
+
+  path = Strip { butt: log.crack_at(end, crack, mouth), top: log.crack_at(end, crack, tip) }
+  not part.grown_by(crack_margin).misses(path)
+}

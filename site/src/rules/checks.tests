@@ -1,0 +1,105 @@
+import ./geometry { Point }
+import ./samples { at, board, post, put, round_log }
+import ./timbers { Design }
+
+fn faults_alone(take plan: Plan, design: Design, butt: Point, top: Point? = none) -> List<Fault> {
+  timber = put(edit plan, design, butt, top: top)
+  faults(plan, timber)
+}
+
+// At 53 mm above the level line, the bark of the top end is 244 mm out.
+test "a timber has to fit the narrow end, with its allowance" {
+  expect faults_alone(round_log(), post, at(190, 0)).is_empty()
+  expect faults_alone(round_log(), post, at(193, 0)) == [:bark]
+  expect faults_alone(round_log(), Design { ..post, allowance: 0 }, at(193, 0)).is_empty()
+  expect faults_alone(round_log(), post, at(240, 0), top: at(190, 0)).is_empty()
+  expect faults_alone(round_log(), post, at(245, 0), top: at(190, 0)) == [:bark]
+  expect faults_alone(round_log(), post, at(900, 0)) == [:bark]
+}
+
+test "only a timber that's ordered in heartwood minds the sapwood" {
+  heart_post = Design { ..post, avoids_sapwood: true }
+  expect faults_alone(round_log(), heart_post, at(148, 0)).is_empty()
+  expect faults_alone(round_log(), heart_post, at(152, 0)) == [:sapwood]
+}
+
+test "a timber that avoids the center keeps its margin from it" {
+  clear_post = Design { ..post, avoids_center: true }
+  expect faults_alone(round_log(), post, at(0, 0)).is_empty()
+  expect faults_alone(round_log(), clear_post, at(68, 0)).is_empty()
+  expect faults_alone(round_log(), clear_post, at(67, 0)) == [:center]
+}
+
+test "the center can pass through a board that's clear of it at both ends" {
+  var plan = round_log()
+  (plan.log.butt.center, plan.log.top.center) = (at(0, 40), at(0, -40))
+  timber = put(edit plan, Design { ..board, avoids_center: true }, at(0, 0))
+  expect faults(plan, timber) == [:center]
+  expect passes(plan.slice_at(0), timber) and passes(plan.slice_at(4000), timber)
+}
+
+test "neighbors need a saw's width between their allowances, and both fail without it" {
+  var plan = round_log()
+  first = put(edit plan, post, at(0, 0))
+  expect faults_alone(plan, post, at(110, 0)).is_empty()
+  second = put(edit plan, post, at(110, 0), top: at(109, 0))
+  expect faults(plan, first) == [:neighbor(2)] and faults(plan, second) == [:neighbor(1)]
+}
+
+test "a cracked end is cut off, if the timber can spare it" {
+  var plan = round_log()
+  plan.log.butt.cracks.push(Crack { from: at(0, -200), to: at(0, 200), depth: 600 })
+  plan.log.top.cracks.push(Crack { from: at(-10, 0), to: at(10, 0), depth: 400 })
+  expect faults_alone(plan, post, at(0, 0)).is_empty()
+  expect faults_alone(plan, Design { ..post, length: 3001 }, at(0, 0)) == [:cracked(3000)]
+  expect faults_alone(plan, board, at(0, 100)) == [:cracked(3400)]
+  expect faults_alone(plan, board, at(110, 100)).is_empty()
+}
+
+test "a crack can enter a timber that it doesn't touch on the end" {
+  var plan = round_log()
+  plan.log.top.center = at(80, 0)
+  long_post = Design { ..post, length: 4000 }
+  plan.log.butt.cracks = [Crack { from: at(0, 0), to: at(0, 100), depth: 1000 }]
+  expect faults_alone(plan, long_post, at(83, 0)).is_empty()
+  plan.log.butt.cracks[0].depth = 2000
+  expect faults_alone(plan, long_post, at(83, 0)) == [:cracked(2000)]
+}
+
+test "a timber can't be longer than the log, or lie steeply across it" {
+  expect faults_alone(round_log(), Design { ..post, length: 4001 }, at(0, 0)) == [:too_long]
+  expect faults_alone(round_log(), post, at(0, -100), top: at(0, 100)).is_empty()
+  expect faults_alone(round_log(), post, at(0, -100), top: at(0, 101)) == [:too_steep]
+}
+
+type Offset = Int where -220 <= it <= 220
+type Dent = Int where 0 <= it <= 80
+
+// The model knows nothing of walls. It slices the log, and tries points all round the blank.
+test "a timber that passes is in wood at every crosscut of a dented log" (
+  middle: (Offset, Offset),
+  dents: List<Dent>,
+  lean: (Dent, Dent),
+) {
+  var plan = round_log()
+  for index, dent in dents.first_items(48) {
+    plan.log.butt.bark.radii[index * 7 % 48] = 300 - dent
+    plan.log.top.bark.radii[index * 11 % 48] = 250 - dent
+  }
+
+  butt = at(middle.0, middle.1)
+  timber = put(edit plan, board, butt, top: butt.plus(at(lean.0 - 40, lean.1 - 40)))
+  if not passes(plan, timber) { return }
+
+  for distance in 0..=4000 by 500 {
+    slice = plan.slice_at(distance)
+    bark = slice.log.top.bark.corners()
+
+    // A slice is rounded to whole millimeters, so this looks just inside the blank.
+    edges = (slice.order.timbers[0].blank() else panic("it's placed")).grown_by(-2).on(:top)
+    for x in edges.left..=edges.right by 2 {
+      expect geometry.encloses(bark, at(x, edges.lower))
+        and geometry.encloses(bark, at(x, edges.upper))
+    }
+  }
+}

@@ -1,0 +1,25 @@
+// A plan is all that the carpenter has entered: the log, the order and the saw.
+import json { Json }
+import ./orders { Order }
+import ./timbers { Placement }
+import ./trunk { Trunk }
+
+pub type Kerf = Int where 1 <= it <= 30, "must be from 1 to 30 mm"
+pub type CenterMargin = Int where 1 <= it <= 300, "must be from 1 to 300 mm"
+
+// `kerf` is the width of a saw cut. A timber that avoids the center keeps `center_margin` from it.
+pub data Plan { log: Trunk, order: Order, kerf: Kerf = 4, center_margin: CenterMargin = 15 }
+pub Plan is Json
+
+// The plan of a thin disk that's cut from the log at this distance, whose two ends are alike.
+pub fn Plan.slice_at(self, distance: Int) -> Plan {
+  section = @log.section_at(distance)
+  var order = @order
+  for timber in @order.timbers {
+    place = timber.place else continue
+    middle = place.butt.toward(place.top, distance, @log.length)
+    order.place(timber.number, timbers.placement(middle, middle, place.is_turned))
+  }
+
+  Plan { ..self, log: Trunk { length: @log.length, butt: section, top: section }, order }
+}

@@ -1,0 +1,34 @@
+// Plans for the tests, with round numbers that can be checked by hand.
+import ./geometry { Point }
+import ./orders { Order }
+import ./plans { Plan }
+import ./timbers { Design, Placement, Timber }
+import ./trunk { Trunk }
+
+pub fn at(x: Int, y: Int) -> Point { Point { x, y } }
+
+// It's sawn 106 mm square.
+pub const post = Design { name: "Post", width: 100, thickness: 100, length: 3000, allowance: 3 }
+
+// It's sawn 206 by 36 mm.
+pub const board = Design { name: "Board", width: 200, thickness: 30, length: 4000, allowance: 3 }
+
+// A round log, 4 m long, that tapers from 600 to 500 mm and has 40 mm of sapwood. The saw is 4 mm
+// wide, and the center is given 15 mm.
+pub fn round_log() -> Plan {
+  log = Trunk {
+    length: 4000,
+    butt: trunk.oval_section(600, 600, 40),
+    top: trunk.oval_section(500, 500, 40),
+  }
+
+  Plan { log, order: Order() }
+}
+
+// Orders a timber and places it. It's at the same point on both ends, unless `top` is given.
+pub fn put(edit plan: Plan, design: Design, butt: Point, top: Point? = none) -> ignorable Timber {
+  number = plan.order.add(design)
+  place = Placement { butt, top: top else butt }
+  plan.order.place(number, place)
+  Timber { number, design, place }
+}
