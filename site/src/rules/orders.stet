@@ -4,6 +4,7 @@ import ./timbers { Design, Placement, Timber }
 
 // No two timbers share a number, so a number that's inked on the log means just one of them.
 pub type Order { pub readonly timbers: List<Timber> }
+  // allow(slow-guard): One log yields some dozens of timbers, and the list is the carpenter's own.
   claim every later in 0..@timbers.size {
     every earlier in 0..later { @timbers[earlier].number != @timbers[later].number }
   }

@@ -1,0 +1,101 @@
+// What it means for a timber to pass, said without the walls and shortcuts that the checks use. The
+// prover shows that each of these holds for every plan, at every crosscut of the log.
+import ./blank { Blank }
+import ./checks { passes }
+import ./crosscuts {
+  Share, a_missed_strip_never_enters, enters, is_apart, is_between, mix, saw_room_lasts,
+}
+import ./geometry
+import ./plans { Plan }
+import ./tallies
+import ./timbers { Placement, Timber }
+
+// A timber is sawn larger than it's ordered, by its allowance on both sides.
+pub proof fn keeps_its_allowance(timber: Timber, place: Placement) {
+  spec design = timber.design
+  spec sawn = design.blank_at(place)
+  spec wide = design.width + 2 * design.allowance
+  spec thick = design.thickness + 2 * design.allowance
+  claim (sawn.width, sawn.height) == if place.is_turned { (thick, wide) } else { (wide, thick) }
+}
+
+pub proof fn fits_in_the_log(
+  plan: Plan,
+  timber: Timber,
+  sawn: Blank,
+  facet: Int,
+  along: Share,
+  across: Share,
+) {
+  require passes(plan, timber) and timber.blank() == sawn
+  require is_between(along) and is_between(across) and 0 <= facet < plan.log.wood().butt.size
+  claim timber.design.length <= plan.log.length
+  claim geometry.encloses(plan.log.butt.bark.corners(), sawn.on(:butt).middle())
+  claim geometry.encloses(plan.log.top.bark.corners(), sawn.on(:top).middle())
+  claim not enters(plan.log.wood().facet(facet), sawn, along, across)
+
+  a_missed_strip_never_enters(plan.log.wood().facet(facet), sawn, along, across)
+}
+
+pub proof fn avoids_the_center(plan: Plan, timber: Timber, sawn: Blank, along: Share) {
+  require passes(plan, timber) and timber.blank() == sawn and timber.design.avoids_center
+  require is_between(along)
+
+  spec x = mix(along, plan.log.butt.center.x - sawn.butt.x, plan.log.top.center.x - sawn.top.x)
+  spec y = mix(along, plan.log.butt.center.y - sawn.butt.y, plan.log.top.center.y - sawn.top.y)
+  spec weight = along.first + along.second
+  spec margin = plan.center_margin * weight
+  claim x <= -margin
+    or x >= sawn.width * weight + margin
+    or y <= -margin
+    or y >= sawn.height * weight + margin
+
+  a_missed_strip_never_enters(
+    plan.log.center_line(),
+    sawn.grown_by(plan.center_margin),
+    along,
+    Share { first: 1, second: 0 },
+  )
+}
+
+pub proof fn avoids_the_sapwood(
+  plan: Plan,
+  timber: Timber,
+  sawn: Blank,
+  facet: Int,
+  along: Share,
+  across: Share,
+) {
+  require passes(plan, timber) and timber.blank() == sawn and timber.design.avoids_sapwood
+  require is_between(along) and is_between(across) and 0 <= facet < plan.log.heartwood().butt.size
+  claim geometry.encloses(plan.log.butt.heartwood().corners(), sawn.on(:butt).middle())
+  claim geometry.encloses(plan.log.top.heartwood().corners(), sawn.on(:top).middle())
+  claim not enters(plan.log.heartwood().facet(facet), sawn, along, across)
+
+  a_missed_strip_never_enters(plan.log.heartwood().facet(facet), sawn, along, across)
+}
+
+pub proof fn leaves_room_for_the_saw(
+  plan: Plan,
+  timber: Timber,
+  other: Timber,
+  a: Blank,
+  b: Blank,
+  along: Share,
+) {
+  require passes(plan, timber) and timber.blank() == a and is_between(along)
+  require plan.order.timbers.has(other) and other.number != timber.number and other.blank() == b
+  claim is_apart(a, b, plan.kerf, along) or is_apart(b, a, plan.kerf, along)
+
+  prove a.has_saw_room(b, plan.kerf)
+
+  saw_room_lasts(a, b, plan.kerf, along)
+}
+
+// Nobody is left waiting for a timber that was forgotten, or promised one that's counted twice.
+pub proof fn lists_each_timber_once(plan: Plan, ordered: Timber) {
+  require plan.order.timbers.has(ordered)
+
+  spec counted = tallies.tally(plan)
+  claim (counted.passed + counted.missing).count(timber => timber.number == ordered.number) == 1
+}
