@@ -63,18 +63,19 @@ pub fn along_the_grain(log: trunk.Trunk, end: End, middle: Point, is_turned: Boo
   placement(log.butt.center.plus(offset), log.top.center.plus(offset), is_turned)
 }
 
-pub fn Design.blank_at(self, place: Placement) -> Blank {
+// The finished timber, as if it ran the whole length of the log.
+pub fn Design.finished_at(self, place: Placement) -> Blank {
   (across, up) = if place.is_turned { (@thickness, @width) } else { (@width, @thickness) }
   to_corner = Point { x: across / 2, y: up / 2 }
-  finished = Blank {
+  Blank {
     butt: place.butt.minus(to_corner),
     top: place.top.minus(to_corner),
     width: across,
     height: up,
   }
-
-  finished.grown_by(@allowance)
 }
+
+pub fn Design.blank_at(self, place: Placement) -> Blank { @finished_at(place).grown_by(@allowance) }
 
 // A timber has room for just one place, so it can't be in the log twice.
 pub data Timber { key number: Int, design: Design, place: Placement? = none }
