@@ -8,7 +8,7 @@ import ./timbers { Design, GrainWish, Placement }
 // A face's grain is the first of these whose angle the rings reach all over that face.
 pub table Grain | label: Str | trade_name: Str | least_degrees: F64 {
   straight      | "Straight" | "masame"        | 45.0
-  rift          | "Rift"     | "oimasa"        | 20.0
+  rift          | "Rift"     | "oimasa"        | 15.0
   flat          | "Flat"     | "itame"         | 0.0
 }
 
@@ -100,7 +100,7 @@ fn wide_pairs(piece: Blank) -> List<[Face; 2]> {
 // A slice of an end between two rays from the center of the rings. The angles are in radians.
 pub data Wedge { from: F64, to: F64 }
 
-const wedge_steps = 180
+const wedge_steps = 360
 
 // Where on an end the rings suit a timber: with lines on all four faces if that's its wish, and
 // otherwise with straight grain on its wide faces.

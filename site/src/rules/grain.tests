@@ -29,7 +29,7 @@ test "a post on the diagonal has lines on all four faces" {
 
   wishing = Design { ..post, grain: :all_faces }
   expect gets_its_wish(growth(), wishing, diagonal)
-  expect not gets_its_wish(growth(), wishing, lying_at(at(100, 100)))
+  expect not gets_its_wish(growth(), wishing, lying_at(at(84, 84)))
 }
 
 test "a face is judged by its worse end" {
@@ -47,5 +47,5 @@ test "the good wedges lie along a board's width, or on the diagonals for four fa
   (first, second) = (wedge_degrees(:wide_faces, turned)[0], wedge_degrees(:wide_faces, turned)[1])
   expect first.0.is_near(45.0, 1.0) and first.1.is_near(135.0, 1.0) and second.0.is_near(225.0, 1.0)
   expect wedge_degrees(:all_faces, turned)
-    == [(20.0, 70.0), (110.0, 160.0), (200.0, 250.0), (290.0, 340.0)]
+    == [(15.0, 75.0), (105.0, 165.0), (195.0, 255.0), (285.0, 345.0)]
 }

@@ -1,0 +1,11 @@
+.end-drawing { display: block; width: 100%; user-select: none; -webkit-user-select: none }
+path, circle { vector-effect: non-scaling-stroke; stroke-linejoin: round; pointer-events: none }
+
+.bark { fill: none; stroke: var(--bark); stroke-width: 9 }
+.sapwood { fill: var(--sapwood) }
+.heartwood { fill: var(--heartwood) }
+.rings { fill: none; stroke: var(--latewood); stroke-width: 0.8; opacity: 0.55 }
+.crack { stroke: var(--crack); stroke-width: 3; stroke-linecap: round }
+.center { fill: var(--vermilion); stroke: #fff; stroke-width: 1.2 }
+.ink-cross { stroke: #77685a; stroke-width: 0.8; stroke-dasharray: 10 3 2 3 }
+.sides { fill: var(--muted-foreground); text-anchor: middle; font-weight: 600; pointer-events: none }
