@@ -39,3 +39,20 @@ main { max-width: 105rem; margin-inline: auto; padding: 0.9rem 1.25rem 2rem }
 .ends figure { margin: 0; min-width: 0 }
 .ends figcaption { margin: 0; text-align: center; color: var(--muted-foreground) }
 .ends figcaption strong { font: 600 1.05rem var(--font-heading); color: var(--foreground) }
+
+/* A screen has its controls in a column, and its drawings beside them. */
+.workbench { display: grid; grid-template-columns: 19rem minmax(0, 1fr); gap: 1.25rem; align-items: start }
+.bench { display: grid; grid-template-columns: minmax(0, 1fr); gap: 0.6rem }
+
+.panel {
+  padding: 0.8rem 1rem 1rem;
+  background: var(--sheet);
+  border: 1px solid var(--border);
+  border-radius: var(--radius);
+}
+
+.panel h2 { margin: 0; font-size: 1.1rem }
+
+@media (max-width: 62rem) {
+  .workbench { grid-template-columns: minmax(0, 1fr) }
+}

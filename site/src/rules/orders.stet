@@ -53,3 +53,19 @@ pub fn Order.place(edit self, number: Int, place: Placement?) {
 pub fn Order.take_all_out(edit self) {
   for number in @timbers.map(timber => timber.number) { @place(number, none) }
 }
+
+// Timbers of one design, which the order lists together.
+pub data Batch { design: Design, timbers: List<Timber> }
+
+pub fn Order.batches(self) -> List<Batch> {
+  var batches = List<Batch>()
+  for timber in @timbers {
+    if batches.find_where(batch => batch.design == timber.design) is some(index) {
+      batches[index].timbers.push(timber)
+    } else {
+      batches.push(Batch { design: timber.design, timbers: [timber] })
+    }
+  }
+
+  batches
+}

@@ -84,3 +84,14 @@ pub Timber is Json
 pub fn Timber.blank(self) -> Blank? { @design.blank_at(try @place) }
 
 pub fn Timber.title(self) -> Text { "{@number} · {@design.name}" }
+
+pub fn Design.size_text(self) -> Text { "{@width} × {@thickness} × {@length.with_commas()}" }
+
+// What's asked of the timber besides its size, in a few words each.
+pub fn Design.demands(self) -> List<Text> {
+  var demands = List<Text>()
+  if @avoids_center { demands.push("no center") }
+  if @avoids_sapwood { demands.push("no sapwood") }
+  if @grain != :any_grain { demands.push(@grain.label.lower_ascii()) }
+  demands
+}

@@ -1,12 +1,71 @@
 // The plan that's on the page, and all that follows from it.
+import storage
+import extra/undo
+import ../drawing/frames
 import ../rules/example
+import ../rules/plans { Plan }
 import ../rules/rings
 import ../rules/tallies
-import ../drawing/frames
 
-pub var plan = example.cypress()
+live store = storage.slot("plan", example.cypress(), on.outside_change: start_afresh())
+var history = undo.History<Plan>.new(max_steps: 200)
 
+// What the plan would be if the gesture that's under way ended now. It isn't saved until then.
+var draft: Plan? = none
+
+var selected_number: Int? = none
+
+pub live plan = @draft else @store.value
 pub live log = @plan.log
 pub live growth = rings.growth_of(@log)
 pub live tally = tallies.tally(@plan)
-pub live extent = frames.extent_for(@log)
+pub live volumes = @tally.volumes(@log)
+pub live selected = @plan.order.timbers.first_where(timber => timber.number == @selected_number)
+pub live can_undo = @history.can_undo()
+pub live can_redo = @history.can_redo()
+pub live is_saved_plan_unreadable = @store.is_unreadable
+
+// This ignores the draft, so that a drawing keeps its scale under the pen.
+pub live extent = frames.extent_for(@store.value.log)
+
+pub fn select(number: Int?) { @selected_number = number }
+
+// Changes the plan, as one step for Undo.
+pub fn change(make_change: fn(edit Plan)) {
+  preview(make_change)
+  keep_preview()
+}
+
+// Shows a change to the saved plan, in place of any that was being shown.
+pub fn preview(make_change: fn(edit Plan)) {
+  var changed = @store.value
+  make_change(edit changed)
+  @draft = changed
+}
+
+pub fn keep_preview() {
+  changed = @draft.take() else return
+  if changed == @store.value { return }
+  @history.record(@store.value)
+  @store.set(changed)
+}
+
+pub fn drop_preview() { @draft = none }
+
+pub fn go_back() {
+  var earlier = copy @store.value
+  if @history.undo(edit earlier) { @store.set(earlier) }
+  drop_preview()
+}
+
+pub fn go_forward() {
+  var later = copy @store.value
+  if @history.redo(edit later) { @store.set(later) }
+  drop_preview()
+}
+
+// Another tab has changed the plan, and Undo mustn't erase its work.
+fn start_afresh() {
+  @history.clear()
+  drop_preview()
+}

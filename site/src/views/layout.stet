@@ -2,12 +2,20 @@
 import ../drawing/frames { Frame }
 import ../rules/blank { End }
 import ../state/workshop
+import ./inspector { Inspector }
+import ./order_list { OrderList }
 import ./pieces { Piece }
 import ./wood { EndDrawing, Flaws, InPlan, InkCross, Wood }
 
 pub view LayoutScreen() {
-  <div class="ends">
-    for end in End.all { <LayoutEnd end={end}/> }
+  <div class="workbench">
+    <OrderList/>
+    <div class="bench">
+      <div class="ends">
+        for end in End.all { <LayoutEnd end={end}/> }
+      </div>
+      if workshop.selected is some(timber) { <Inspector timber={timber}/> }
+    </div>
   </div>
 }
 
@@ -30,6 +38,8 @@ view LayoutEnd(end: End) {
           center={@section.center}
           passes={workshop.tally.passed.has(timber)}
           growth={workshop.growth}
+          class.selected={workshop.selected == timber}
+          on.click={workshop.select(timber.number)}
         />
       }
       <InPlan frame={@frame}><Flaws section={@section} unit={@frame.unit()}/></InPlan>

@@ -15,3 +15,6 @@ text {
 .face { stroke-width: 2.6; stroke: none }
 .face[data-grain="straight"] { stroke: var(--straight) }
 .face[data-grain="rift"] { stroke: var(--rift); stroke-dasharray: 5 2.5 }
+
+.selected rect { stroke-width: 3 }
+.selected:not(.fails) rect { fill: rgb(255 255 255 / 0.85) }

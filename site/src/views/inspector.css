@@ -1,0 +1,12 @@
+.inspector { display: grid; grid-template-columns: minmax(15rem, 1fr) 2fr; gap: 0.75rem 1.5rem; align-items: start }
+.about { display: grid; gap: 0.4rem; min-width: 0 }
+.about p { margin: 0; font-size: 0.85rem }
+h2 { overflow-wrap: anywhere }
+
+.verdict { display: grid; gap: 0.25rem; list-style: none; margin: 0; padding: 0; font-size: 0.9rem }
+.verdict li { display: flex; gap: 0.4rem; margin: 0; line-height: 1.35 }
+.verdict :global(svg) { flex: none; margin-top: 0.1rem }
+
+@media (max-width: 50rem) {
+  .inspector { grid-template-columns: 1fr }
+}

@@ -1,0 +1,38 @@
+// The selected timber: whether it passes, and why not.
+import icons { Icon }
+import ../rules/findings
+import ../rules/grain
+import ../rules/timbers { Timber }
+import ../state/workshop
+
+pub view Inspector(timber: Timber) {
+  <section class="panel inspector" aria-label="Selected timber">
+    <div class="about">
+      <h2>{timber.title()}</h2>
+      <p class="muted">
+        "{timber.design.size_text()} mm, sawn {timber.design.sawn_width()} × {timber.design.sawn_thickness()}"
+      </p>
+      <Verdict timber={timber}/>
+    </div>
+  </section>
+}
+
+view Verdict(timber: Timber) {
+  live found = findings.findings(workshop.plan, timber)
+
+  <ul class="verdict" aria-live="polite">
+    if @found.is_empty() {
+      <li class="success"><Icon name={icons.circle_check}/>"Passes along its whole length."</li>
+    }
+    for index, finding in @found key index {
+      <li class="danger"><Icon name={icons.circle_x}/>{finding.sentence(workshop.plan)}</li>
+    }
+    if timber.place is some(place)
+        and not grain.gets_its_wish(workshop.growth, timber.design, place) {
+      <li class="warning">
+        <Icon name={icons.triangle_alert}/>
+        "Its grain isn't as ordered: {timber.design.grain.label.lower_ascii()}."
+      </li>
+    }
+  </ul>
+}

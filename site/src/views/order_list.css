@@ -1,0 +1,39 @@
+.order {
+  display: grid;
+  gap: 0.6rem;
+  padding: 0.8rem 1rem 1rem;
+  background: var(--sheet);
+  border: 1px solid var(--border);
+  border-radius: var(--radius);
+}
+
+.progress { display: flex; justify-content: space-between; margin: 0 }
+.progress div:last-child { text-align: end }
+.progress dt { font-size: 0.8rem; font-weight: 400; color: var(--muted-foreground) }
+.progress dd { margin: 0; font: 600 1.6rem/1.2 var(--font-heading) }
+
+.batches { list-style: none; margin: 0; padding: 0 }
+.batches li { position: relative; margin: 0; padding: 0.55rem 0 0.65rem; border-top: 1px solid var(--border) }
+.what { display: flex; align-items: baseline; justify-content: space-between; gap: 0.5rem }
+.what strong { min-width: 0; overflow-wrap: anywhere }
+.size { font-size: 0.85rem; white-space: nowrap; font-variant-numeric: tabular-nums }
+small { display: block; font-size: 0.75rem; line-height: 1.3; color: var(--muted-foreground) }
+
+.chips { display: flex; flex-wrap: wrap; gap: 0.3rem; margin-top: 0.35rem }
+
+.timber-chip {
+  min-width: 1.9rem;
+  height: 1.8rem;
+  padding: 0 0.3rem;
+  text-align: center;
+  font-weight: 700;
+  font-size: 0.85rem;
+  color: var(--sumi);
+  background: var(--heartwood);
+  border: 1.5px solid var(--latewood);
+  border-radius: 3px;
+}
+
+.timber-chip[data-standing="fails_checks"] { color: #fff; background: var(--vermilion); border-color: var(--vermilion) }
+.timber-chip[data-standing="not_placed"] { color: var(--foreground); background: none; border: 1.5px dashed var(--foreground) }
+.timber-chip[aria-pressed="true"] { box-shadow: 0 0 0 2px var(--sheet), 0 0 0 4px var(--primary-text) }

@@ -1,0 +1,69 @@
+// The order, with a chip for each timber that shows how it stands.
+import ../rules/orders { Batch }
+import ../rules/timbers { Timber }
+import ../state/workshop
+
+table Standing | label: Str {
+  passes       | "passes"
+  fails_checks | "fails"
+  not_placed   | "not placed"
+}
+
+pub view OrderList() {
+  live batches = workshop.plan.order.batches()
+
+  <aside class="order" aria-label="Order">
+    <Progress/>
+    if @batches.is_empty() {
+      <p class="empty">"Nothing is ordered yet. Add the timbers that you need from this log."</p>
+    }
+    <ul class="batches">
+      for index, batch in @batches key index { <BatchRow batch={batch}/> }
+    </ul>
+  </aside>
+}
+
+view Progress() {
+  (passed, ordered) = (workshop.tally.passed.size, workshop.plan.order.timbers.size)
+
+  <dl class="progress">
+    <div><dt>"Timbers that pass"</dt><dd id="passing">"{passed} of {ordered}"</dd></div>
+    <div><dt>"Yield"</dt><dd id="yield">"{workshop.volumes.percent().to_fixed(1)}%"</dd></div>
+  </dl>
+}
+
+view BatchRow(batch: Batch) {
+  design = batch.design
+
+  <li>
+    <div class="what">
+      <strong>{design.name}</strong>
+      <span class="size">{design.size_text()}</span>
+    </div>
+    <small>{design.demands().join(" · ")}</small>
+    <div class="chips">
+      for timber in batch.timbers { <Chip timber={timber}/> }
+    </div>
+  </li>
+}
+
+view Chip(timber: Timber) {
+  live standing = if workshop.tally.passed.has(timber) {
+    Standing.passes
+  } else if timber.place is none {
+    Standing.not_placed
+  } else {
+    Standing.fails_checks
+  }
+
+  <button
+    class="plain timber-chip"
+    id="chip-{timber.number}"
+    data-standing={@standing.name}
+    aria-label="{timber.design.name} {timber.number}, {@standing.label}"
+    aria-pressed={workshop.selected == timber}
+    on.click={workshop.select(timber.number)}
+  >
+    "{timber.number}"
+  </button>
+}
