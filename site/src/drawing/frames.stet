@@ -29,6 +29,11 @@ pub fn Frame.point_at(self, across: F64, down: F64) -> Point {
   @drawn(geometry.nearest((2.0 * across - 1.0) * reach, (2.0 * down - 1.0) * reach))
 }
 
+// The event has to come from a handler on the drawing itself.
+pub fn Frame.pointed_at(self, event: PointerEvent) -> Point {
+  @point_at(event.x / event.width, event.y / event.height)
+}
+
 // A length for letters and handles, which keep their size on the screen whatever the log's size.
 pub fn Frame.unit(self) -> F64 { F64(@extent) / 100.0 }
 

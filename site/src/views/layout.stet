@@ -1,6 +1,7 @@
 // The screen on which timbers are laid out.
 import ../drawing/frames { Frame }
 import ../rules/blank { End }
+import ../state/handling
 import ../state/workshop
 import ./inspector { Inspector }
 import ./order_list { OrderList }
@@ -8,13 +9,38 @@ import ./pieces { Piece }
 import ./wood { EndDrawing, Flaws, InPlan, InkCross, Wood }
 
 pub view LayoutScreen() {
-  <div class="workbench">
+  <div class="workbench" on.keydown.escape={handling.let_go()}>
     <OrderList/>
     <div class="bench">
+      <Toolbar/>
       <div class="ends">
         for end in End.all { <LayoutEnd end={end}/> }
       </div>
       if workshop.selected is some(timber) { <Inspector timber={timber}/> }
+    </div>
+    if handling.carried_at is some((x, y)) and workshop.selected is some(timber) {
+      <div class="carried" style.left="{x}px" style.top="{y}px">{timber.title()}</div>
+    }
+  </div>
+}
+
+view Toolbar() {
+  <div class="row toolbar">
+    <div class="segmented" role="group" aria-label="What a move shifts">
+      <button
+        class="small"
+        aria-pressed={not handling.moves_one_end}
+        on.click={handling.set_moves_one_end(false)}
+      >
+        "Move both ends"
+      </button>
+      <button
+        class="small"
+        aria-pressed={handling.moves_one_end}
+        on.click={handling.set_moves_one_end(true)}
+      >
+        "Move one end"
+      </button>
     </div>
   </div>
 }
@@ -28,7 +54,17 @@ view LayoutEnd(end: End) {
       <strong>{end.label}</strong>
       " {@section.bark.width()} × {@section.bark.height()} mm"
     </figcaption>
-    <EndDrawing frame={@frame} id={end.name} role="group" aria-label={end.label}>
+    <EndDrawing
+      frame={@frame}
+      id={end.name}
+      role="group"
+      aria-label={end.label}
+      tabindex="0"
+      on.pointerdown={handling.press_end(@frame, event)}
+      on.pointermove={handling.drag_on_end(@frame, event)}
+      on.pointerup={handling.release(event)}
+      on.pointercancel={handling.let_go()}
+    >
       <InPlan frame={@frame}><Wood number={Int(end)} section={@section}></Wood></InPlan>
       <InkCross frame={@frame}/>
       for timber in workshop.plan.order.timbers {
@@ -39,7 +75,6 @@ view LayoutEnd(end: End) {
           passes={workshop.tally.passed.has(timber)}
           growth={workshop.growth}
           class.selected={workshop.selected == timber}
-          on.click={workshop.select(timber.number)}
         />
       }
       <InPlan frame={@frame}><Flaws section={@section} unit={@frame.unit()}/></InPlan>

@@ -32,6 +32,9 @@ small { display: block; font-size: 0.75rem; line-height: 1.3; color: var(--muted
   background: var(--heartwood);
   border: 1.5px solid var(--latewood);
   border-radius: 3px;
+  cursor: grab;
+  touch-action: none;
+  user-select: none;
 }
 
 .timber-chip[data-standing="fails_checks"] { color: #fff; background: var(--vermilion); border-color: var(--vermilion) }

@@ -1,6 +1,7 @@
 // The order, with a chip for each timber that shows how it stands.
 import ../rules/orders { Batch }
 import ../rules/timbers { Timber }
+import ../state/handling
 import ../state/workshop
 
 table Standing | label: Str {
@@ -63,6 +64,10 @@ view Chip(timber: Timber) {
     aria-label="{timber.design.name} {timber.number}, {@standing.label}"
     aria-pressed={workshop.selected == timber}
     on.click={workshop.select(timber.number)}
+    on.pointerdown={handling.pick_up(timber, event)}
+    on.pointermove={handling.drag_from_order(event)}
+    on.pointerup={handling.release(event)}
+    on.pointercancel={handling.let_go()}
   >
     "{timber.number}"
   </button>

@@ -1,6 +1,8 @@
 // Helpers for the page tests.
 import json
 import test_tabs { BrowserTab, css, open_blank_tab }
+import ../rules/blank { End }
+import ../rules/geometry { Point }
 import ../rules/plans { Plan }
 import ../rules/timbers { Placement }
 
@@ -26,3 +28,20 @@ pub fn verdict(tab: BrowserTab) -> List<Text> { tab.texts(css(".verdict li")) }
 pub fn progress(tab: BrowserTab) -> List<Text> { tab.texts(css("#passing, #yield")) }
 
 pub fn chip(number: Int) -> Text { css("#chip-{number}") }
+
+// Points are given as they're drawn: in millimeters to the right of the ink cross, and above it.
+pub fn point(tab: BrowserTab, end: End, spot: Point) {
+  tab.point_at(css("#{end.name}"), F64(spot.x), F64(-spot.y))
+}
+
+// Presses at the first point, and moves through the rest without letting go.
+pub fn press_along(tab: BrowserTab, end: End, path: [Point]) {
+  point(tab, end, path[0])
+  tab.pointer_down()
+  for spot in path[1..] { point(tab, end, spot) }
+}
+
+pub fn stroke(tab: BrowserTab, end: End, path: [Point]) {
+  press_along(tab, end, path)
+  tab.pointer_up()
+}

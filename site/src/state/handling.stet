@@ -1,0 +1,117 @@
+// Dragging timbers, on an end of the log or out of the order.
+import page
+import ../drawing/frames { Frame }
+import ../rules/blank { End }
+import ../rules/geometry { Point }
+import ../rules/moves
+import ../rules/timbers { Placement, Timber }
+import ./workshop
+
+// A press has to travel this many pixels to be a drag, so that a click never shifts a timber.
+const drag_threshold = 4.0
+
+// `timber` is as it was when it was picked up, and `press` is the event that picked it up.
+data Grip { timber: Timber, press: PointerEvent, is_dragging: Bool = false }
+
+var grip: Grip? = none
+
+// While this is on, a move leaves the other end where it is, and so slants the timber.
+pub var moves_one_end = false
+
+// Where in the window a timber is being carried, while it isn't over the log.
+pub var carried_at: (F64, F64)? = none
+
+pub live is_holding = @grip is not none
+
+pub fn set_moves_one_end(is_on: Bool) { @moves_one_end = is_on }
+
+pub fn press_end(frame: Frame, event: PointerEvent) {
+  if event.button != 0 or @is_holding { return }
+  if moves.timber_at(workshop.plan, frame.end, frame.pointed_at(event)) is some(timber) {
+    pick_up(timber, event)
+  } else {
+    workshop.select(none)
+  }
+}
+
+pub fn pick_up(timber: Timber, event: PointerEvent) {
+  if event.button != 0 or @is_holding { return }
+  workshop.select(timber.number)
+  @grip = Grip { timber, press: event }
+}
+
+// A timber that's dragged off the drawing goes back to the order.
+pub fn drag_on_end(frame: Frame, event: PointerEvent) {
+  held = dragged_by(event) else return
+  start = held.timber.place else return
+  if not (0.0 <= event.x <= event.width and 0.0 <= event.y <= event.height) {
+    @carried_at = (event.client_x, event.client_y)
+    return workshop.preview(plan => plan.order.place(held.timber.number, none))
+  }
+
+  step = frame.pointed_at(event).minus(frame.pointed_at(held.press))
+  show_at(
+    held.timber,
+    start.moved(frame.end, step, is_other_pinned: @moves_one_end),
+    frame,
+    @moves_one_end,
+  )
+}
+
+pub fn drag_from_order(event: PointerEvent) {
+  held = dragged_by(event) else return
+  if under_pointer(event) is some((frame, point)) {
+    is_turned = held.timber.place?.is_turned else false
+    show_at(
+      held.timber,
+      timbers.along_the_grain(workshop.log, frame.end, point, is_turned),
+      frame,
+      false,
+    )
+  } else {
+    @carried_at = (event.client_x, event.client_y)
+    workshop.drop_preview()
+  }
+}
+
+pub fn release(event: PointerEvent) {
+  if @grip?.press.id != event.id { return }
+  workshop.keep_preview()
+  let_go()
+}
+
+// Ends a drag, and forgets whatever it hasn't kept.
+pub fn let_go() {
+  (@grip, @carried_at) = (none, none)
+  workshop.drop_preview()
+}
+
+// The grip, if this event is part of its drag.
+fn dragged_by(event: PointerEvent) -> Grip? {
+  if edit @grip is some(held) and held.press.id == event.id {
+    travel = (event.client_x - held.press.client_x).hypot(event.client_y - held.press.client_y)
+    if travel >= drag_threshold { held.is_dragging = true }
+    if held.is_dragging { return held }
+  }
+
+  none
+}
+
+fn show_at(timber: Timber, place: Placement, frame: Frame, is_other_pinned: Bool) {
+  ends: List<End> = if is_other_pinned { [frame.end] } else { End.all.list() }
+  step = moves.snap(workshop.plan, timber, place, ends, frame.extent / 50)
+  snapped = place.moved(frame.end, step, is_other_pinned: is_other_pinned)
+  @carried_at = none
+  workshop.preview(plan => plan.order.place(timber.number, snapped))
+}
+
+fn under_pointer(event: PointerEvent) -> (Frame, Point)? {
+  for end in End.all {
+    box = page.rect("#{end.name}") else continue
+    (across, down) = ((event.client_x - box.x) / box.width, (event.client_y - box.y) / box.height)
+    frame = Frame { end, extent: workshop.extent }
+    if 0.0 <= across <= 1.0 and 0.0 <= down <= 1.0 { return (frame, frame.point_at(across, down)) }
+  }
+
+  none
+}

@@ -1,0 +1,16 @@
+.ends :global(.piece) { cursor: grab }
+
+.carried {
+  position: fixed;
+  z-index: 10;
+  translate: -50% -130%;
+  padding: 0.2rem 0.6rem;
+  font-weight: 600;
+  white-space: nowrap;
+  color: var(--sumi);
+  background: var(--heartwood);
+  border: 1.5px solid var(--latewood);
+  border-radius: 3px;
+  box-shadow: 0 4px 12px rgb(0 0 0 / 0.25);
+  pointer-events: none;
+}

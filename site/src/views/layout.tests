@@ -1,0 +1,91 @@
+import test_tabs { css }
+import ../rules/plans { Plan }
+import ../rules/samples { at, post, put, round_log }
+import ../rules/timbers { Placement }
+import ./visits {
+  chip, open_with, point, press_along, progress, saved, saved_place, stroke, verdict,
+}
+
+with test_tabs
+
+// The first post is placed on side B, and the second isn't placed.
+fn two_posts() -> Plan {
+  var plan = round_log()
+  plan.log.butt.center = at(10, 20)
+  put(edit plan, post, at(100, 0))
+  _ = plan.order.add(post)
+  plan
+}
+
+test "a drag moves both ends, and the butt is a mirror image" {
+  tab = open_with(two_posts())
+  stroke(tab, :top, [at(110, 10), at(60, 90)])
+  expect saved_place(tab, 1) == Placement { butt: at(50, 80), top: at(50, 80) }
+  stroke(tab, :butt, [at(-50, 80), at(70, 80)])
+  expect saved_place(tab, 1) == Placement { butt: at(-70, 80), top: at(-70, 80) }
+  expect tab.bounding_box(css("#butt .piece")).x > tab.bounding_box(css("#butt .center")).x
+  expect tab.bounding_box(css("#top .piece")).x < tab.bounding_box(css("#top .center")).x
+}
+
+test "one end can be moved alone" {
+  tab = open_with(two_posts())
+  tab.click("Move one end")
+  stroke(tab, :butt, [at(-100, 0), at(-140, 30)])
+  expect saved_place(tab, 1) == Placement { butt: at(140, 30), top: at(100, 0) }
+}
+
+test "a timber is checked as it's dragged, and Escape puts it back" {
+  tab = open_with(two_posts())
+  press_along(tab, :top, [at(100, 0), at(220, 0)])
+  expect verdict(tab) == ["Runs out of the log at the top end."] and progress(tab)[0] == "0 of 2"
+  tab.press("escape")
+  point(tab, :top, at(0, 0))
+  tab.pointer_up()
+  expect saved(tab) == two_posts() and progress(tab)[0] == "1 of 2"
+}
+
+test "a click selects a timber without shifting it, and one on bare wood selects nothing" {
+  tab = open_with(two_posts())
+  stroke(tab, :top, [at(100, 0), at(102, 1)])
+  expect tab.is_visible("1 · Post") and saved(tab) == two_posts()
+  stroke(tab, :top, [at(-100, 0)])
+  expect not tab.is_visible("1 · Post")
+}
+
+test "a timber from the order lands along the grain, a saw's width from its neighbor" {
+  tab = open_with(two_posts())
+  tab.hover(chip(2))
+  tab.pointer_down()
+  point(tab, :top, at(-16, 0))
+  tab.pointer_up()
+  expect saved_place(tab, 2) == Placement { butt: at(-10, 20), top: at(-20, 0) }
+  expect progress(tab)[0] == "2 of 2"
+}
+
+test "dragging a placed timber from the order again moves it, and doesn't copy it" {
+  tab = open_with(two_posts())
+  tab.drag(chip(1), css("#top"))
+  expect tab.count(css("#top .piece")) == 1 and saved_place(tab, 1)?.top == at(0, 0)
+}
+
+test "a timber that's let go off the log isn't placed" {
+  tab = open_with(two_posts())
+  tab.drag(chip(2), css("h1"))
+  expect saved(tab) == two_posts()
+  press_along(tab, :top, [at(100, 0), at(100, 360)])
+  expect tab.is_visible(css(".carried"))
+  tab.pointer_up()
+  expect saved_place(tab, 1) is none and not tab.is_visible(css(".carried"))
+}
+
+test "a second finger doesn't take over a drag, and an interrupted one changes nothing" {
+  tab = open_with(two_posts())
+  tab.finger_down(css("#top"), 100.0, 0.0)
+  tab.finger_move(css("#top"), 220.0, 0.0)
+  tab.finger_down(css("#top"), -100.0, 0.0, finger: 2)
+  tab.finger_move(css("#top"), -50.0, 0.0, finger: 2)
+  tab.finger_up(finger: 2)
+  expect progress(tab)[0] == "0 of 2" and saved(tab) == two_posts()
+  tab.cancel_touch()
+  expect progress(tab)[0] == "1 of 2" and saved(tab) == two_posts()
+}
