@@ -21,18 +21,6 @@
 
 html, body { background: var(--paper) }
 
-.masthead {
-  display: flex;
-  flex-wrap: wrap;
-  align-items: center;
-  gap: 0.25rem 2rem;
-  padding: 0.4rem 1.25rem;
-  background: var(--sheet);
-  border-bottom: 1px solid var(--border);
-}
-
-.masthead h1 { margin: 0; font-size: 1.3rem }
-
 main { max-width: 105rem; margin-inline: auto; padding: 0.9rem 1.25rem 2rem }
 
 .ends { display: grid; grid-template-columns: 1fr 1fr; gap: 1rem }

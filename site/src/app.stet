@@ -1,11 +1,41 @@
 // Timbers Inside a Log: lays out posts and boards within both ends of a tapered log.
+import widgets/shortcuts
+import widgets/toasts
+import widgets/tooltips
+import ./state/workshop
 import ./views/layout { LayoutScreen }
+import ./views/masthead { Masthead }
+
+type Direction = back | forward
+
+const history_keys: List<shortcuts.Command<Direction>> = [
+  shortcuts.Command { id: :back, label: "Undo", keys: "mod+z" },
+  shortcuts.Command { id: :forward, label: "Redo", keys: "mod+shift+z" },
+  shortcuts.Command { id: :forward, label: "Redo", keys: "mod+y" },
+]
 
 view Page() {
-  <div class="app">
-    <header class="masthead">
-      <h1>"Timbers Inside a Log"</h1>
-    </header>
-    <main><LayoutScreen/></main>
+  var listener = shortcuts.Listener()
+
+  fn press(event: KeyEvent) {
+    direction = @listener.press(event, history_keys) else return
+    match direction {
+      :back => workshop.go_back()
+      :forward => workshop.go_forward()
+    }
+  }
+
+  <div class="app" on.keydown={press(event)}>
+    <Masthead/>
+    <main>
+      if workshop.is_saved_plan_unreadable {
+        <p class="alert warning" role="alert">
+          "The plan that this browser had saved couldn't be read, so this is the example."
+        </p>
+      }
+      <LayoutScreen/>
+    </main>
+    <toasts.ToastList/>
+    <tooltips.Tooltips/>
   </div>
 }

@@ -1,8 +1,48 @@
-import test_tabs { css, open_tab }
+import test_tabs { css, open_blank_tab, open_tab }
+import ./views/visits { chip, progress }
 
-test "the first visit shows both ends of the example, and every timber in it passes"
-    with test_tabs {
+with test_tabs
+
+test "the first visit shows both ends of the example, and every timber in it passes" {
   tab = open_tab("/")
   expect tab.count(css("#butt .piece")) == 17 and tab.count(css("#top .piece")) == 17
   expect tab.count(css(".piece.fails")) == 0
+}
+
+test "a change can be undone and redone, and outlasts a reload" {
+  tab = open_tab("/")
+  tab.click(chip(1))
+  tab.click("Take out")
+  tab.click("Undo")
+  expect progress(tab)[0] == "17 of 20" and tab.is_disabled("Undo")
+  tab.press("ctrl+shift+z")
+  tab.reload()
+  expect progress(tab)[0] == "16 of 20"
+}
+
+test "two tabs share the plan, and neither can undo the other's work" {
+  (first, second) = (open_tab("/"), open_tab("/"))
+  first.click(chip(1))
+  first.click("Take out")
+  second.click(chip(2))
+  second.click("Take out")
+  expect progress(first)[0] == "15 of 20" and first.is_disabled("Undo")
+}
+
+test "work goes on when the browser can't save it" {
+  tab = open_tab("/")
+  tab.set_storage_full(true)
+  for number in [1, 2] {
+    tab.click(chip(number))
+    tab.click("Take out")
+  }
+
+  expect progress(tab)[0] == "15 of 20"
+}
+
+test "a damaged save is reported" {
+  tab = open_blank_tab()
+  tab.store(:local, "plan", `{"log": 3}`)
+  tab.visit("/")
+  expect tab.has_text(css(".alert"), "couldn't be read")
 }

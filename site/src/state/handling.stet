@@ -18,6 +18,9 @@ var grip: Grip? = none
 // While this is on, a move leaves the other end where it is, and so slants the timber.
 pub var moves_one_end = false
 
+// The end that the arrow keys work on.
+pub var active_end = End.top
+
 // Where in the window a timber is being carried, while it isn't over the log.
 pub var carried_at: (F64, F64)? = none
 
@@ -25,8 +28,11 @@ pub live is_holding = @grip is not none
 
 pub fn set_moves_one_end(is_on: Bool) { @moves_one_end = is_on }
 
+pub fn use_end(end: End) { @active_end = end }
+
 pub fn press_end(frame: Frame, event: PointerEvent) {
   if event.button != 0 or @is_holding { return }
+  use_end(frame.end)
   if moves.timber_at(workshop.plan, frame.end, frame.pointed_at(event)) is some(timber) {
     pick_up(timber, event)
   } else {
@@ -101,7 +107,7 @@ fn show_at(timber: Timber, place: Placement, frame: Frame, is_other_pinned: Bool
   ends: List<End> = if is_other_pinned { [frame.end] } else { End.all.list() }
   step = moves.snap(workshop.plan, timber, place, ends, frame.extent / 50)
   snapped = place.moved(frame.end, step, is_other_pinned: is_other_pinned)
-  @carried_at = none
+  (@carried_at, @active_end) = (none, frame.end)
   workshop.preview(plan => plan.order.place(timber.number, snapped))
 }
 

@@ -1,6 +1,7 @@
 .inspector { display: grid; grid-template-columns: minmax(15rem, 1fr) 2fr; gap: 0.75rem 1.5rem; align-items: start }
 .about { display: grid; gap: 0.4rem; min-width: 0 }
 .about p { margin: 0; font-size: 0.85rem }
+.moves { --gap: 0.35rem; margin-top: 0.2rem }
 h2 { overflow-wrap: anywhere }
 
 .verdict { display: grid; gap: 0.25rem; list-style: none; margin: 0; padding: 0; font-size: 0.9rem }

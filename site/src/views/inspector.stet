@@ -3,6 +3,8 @@ import icons { Icon }
 import ../rules/findings
 import ../rules/grain
 import ../rules/timbers { Timber }
+import ../state/commands
+import ../state/handling
 import ../state/workshop
 
 pub view Inspector(timber: Timber) {
@@ -13,8 +15,41 @@ pub view Inspector(timber: Timber) {
         "{timber.design.size_text()} mm, sawn {timber.design.sawn_width()} × {timber.design.sawn_thickness()}"
       </p>
       <Verdict timber={timber}/>
+      if timber.place is not none { <Moves/> }
     </div>
   </section>
+}
+
+view Moves() {
+  <div class="row moves">
+    <button
+      class="small"
+      data-tip="Turn it a quarter turn"
+      data-tip-keys="R"
+      on.click={commands.run(:turn)}
+    >
+      "Turn"
+    </button>
+    <button
+      class="small"
+      data-tip="Lay it parallel to the center of the rings"
+      data-tip-keys="G"
+      on.click={commands.run(:straighten)}
+    >
+      "Follow the grain"
+    </button>
+    <button
+      class="small"
+      data-tip="Put it back in the order"
+      data-tip-keys="Delete"
+      on.click={commands.run(:take_out)}
+    >
+      "Take out"
+    </button>
+  </div>
+  <small class="muted">
+    "Arrow keys nudge it 1 mm on the {handling.active_end.label.lower_ascii()}, or 10 mm with Shift."
+  </small>
 }
 
 view Verdict(timber: Timber) {

@@ -1,6 +1,8 @@
 // The screen on which timbers are laid out.
+import widgets/shortcuts
 import ../drawing/frames { Frame }
 import ../rules/blank { End }
+import ../state/commands
 import ../state/handling
 import ../state/workshop
 import ./inspector { Inspector }
@@ -9,7 +11,14 @@ import ./pieces { Piece }
 import ./wood { EndDrawing, Flaws, InPlan, InkCross, Wood }
 
 pub view LayoutScreen() {
-  <div class="workbench" on.keydown.escape={handling.let_go()}>
+  var listener = shortcuts.Listener()
+
+  fn press(event: KeyEvent) {
+    if workshop.selected is none { return }
+    commands.run(@listener.press(event, commands.keys) else return)
+  }
+
+  <div class="workbench" on.keydown={press(event)}>
     <OrderList/>
     <div class="bench">
       <Toolbar/>
@@ -60,6 +69,7 @@ view LayoutEnd(end: End) {
       role="group"
       aria-label={end.label}
       tabindex="0"
+      on.focus={handling.use_end(end)}
       on.pointerdown={handling.press_end(@frame, event)}
       on.pointermove={handling.drag_on_end(@frame, event)}
       on.pointerup={handling.release(event)}

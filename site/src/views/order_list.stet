@@ -64,7 +64,11 @@ view Chip(timber: Timber) {
     aria-label="{timber.design.name} {timber.number}, {@standing.label}"
     aria-pressed={workshop.selected == timber}
     on.click={workshop.select(timber.number)}
-    on.pointerdown={handling.pick_up(timber, event)}
+    on.pointerdown={
+      // Safari gives a button no focus when it's pressed, and the keys need it.
+      Window.focus("chip-{timber.number}")
+      handling.pick_up(timber, event)
+    }
     on.pointermove={handling.drag_from_order(event)}
     on.pointerup={handling.release(event)}
     on.pointercancel={handling.let_go()}

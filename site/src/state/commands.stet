@@ -1,0 +1,53 @@
+// What can be done to the selected timber, by a key or by a button.
+import widgets/shortcuts
+import ../drawing/frames
+import ../rules/geometry { Point }
+import ../rules/timbers { Placement }
+import ./handling
+import ./workshop
+
+// A nudge is in millimeters, as it's seen on the end that was last used.
+pub type Command = turn | straighten | take_out | nudge(right: Int, up: Int) | escape
+
+pub const keys: List<shortcuts.Command<Command>> = [
+  shortcuts.Command { id: :turn, label: "Turn the timber", keys: "r" },
+  shortcuts.Command { id: :straighten, label: "Lay it along the grain", keys: "g" },
+  shortcuts.Command { id: :take_out, label: "Take it out of the log", keys: "delete" },
+  shortcuts.Command { id: :take_out, label: "Take it out of the log", keys: "backspace" },
+  shortcuts.Command { id: :nudge(-1, 0), label: "Left 1 mm", keys: "left" },
+  shortcuts.Command { id: :nudge(1, 0), label: "Right 1 mm", keys: "right" },
+  shortcuts.Command { id: :nudge(0, 1), label: "Up 1 mm", keys: "up" },
+  shortcuts.Command { id: :nudge(0, -1), label: "Down 1 mm", keys: "down" },
+  shortcuts.Command { id: :nudge(-10, 0), label: "Left 10 mm", keys: "shift+left" },
+  shortcuts.Command { id: :nudge(10, 0), label: "Right 10 mm", keys: "shift+right" },
+  shortcuts.Command { id: :nudge(0, 10), label: "Up 10 mm", keys: "shift+up" },
+  shortcuts.Command { id: :nudge(0, -10), label: "Down 10 mm", keys: "shift+down" },
+  shortcuts.Command { id: :escape, label: "Cancel the drag, or deselect", keys: "escape" },
+]
+
+pub fn run(command: Command) {
+  if handling.is_holding {
+    if command == :escape { handling.let_go() }
+    return
+  }
+
+  end = handling.active_end
+  match command {
+    :turn => move_selected(place => Placement { ..place, is_turned: not place.is_turned })
+    :straighten => move_selected(
+      place => timbers.along_the_grain(workshop.log, end, place.on(end), place.is_turned)
+    )
+    :take_out => move_selected(_ => none)
+    :nudge(right, up) => {
+      step = Point { x: frames.rightward(end, right), y: up }
+      move_selected(place => place.moved(end, step, is_other_pinned: handling.moves_one_end))
+    }
+    :escape => workshop.select(none)
+  }
+}
+
+fn move_selected(new_place: fn(Placement) -> Placement?) {
+  timber = workshop.selected else return
+  place = new_place(timber.place else return)
+  workshop.change(plan => plan.order.place(timber.number, place))
+}

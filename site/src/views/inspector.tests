@@ -1,0 +1,49 @@
+import test_tabs { css }
+import ../rules/plans { Plan }
+import ../rules/samples { at, board, put, round_log }
+import ../rules/timbers { Placement }
+import ./visits { chip, open_with, press_along, saved, saved_place }
+
+with test_tabs
+
+fn one_board() -> Plan {
+  var plan = round_log()
+  plan.log.butt.center = at(10, 20)
+  put(edit plan, board, at(120, 0))
+  plan
+}
+
+test "the arrow keys nudge a timber as it's seen on the end in use" {
+  tab = open_with(one_board())
+  tab.click(chip(1))
+  tab.press("right")
+  tab.press("shift+up")
+  expect saved_place(tab, 1) == Placement { butt: at(121, 10), top: at(121, 10) }
+  tab.click("Move one end")
+  tab.press_in(css("#butt"), "shift+right")
+  expect saved_place(tab, 1) == Placement { butt: at(111, 10), top: at(121, 10) }
+  expect tab.has_text(css(".inspector"), "1 mm on the butt end")
+}
+
+test "a timber can be turned, laid along the grain and taken out" {
+  tab = open_with(one_board())
+  tab.click(chip(1))
+  tab.click("Turn")
+  expect tab.attribute(css("#top .piece rect"), "height") == "206"
+  tab.click("Follow the grain")
+  expect saved_place(tab, 1) == Placement { butt: at(130, 20), top: at(120, 0), is_turned: true }
+  tab.click("Take out")
+  tab.press("delete")
+  tab.press("r")
+  expect saved_place(tab, 1) is none and tab.count(css(".piece")) == 0
+}
+
+test "keys other than Escape wait until a drag is over" {
+  tab = open_with(one_board())
+  press_along(tab, :top, [at(120, 0), at(120, 50)])
+  tab.press("delete")
+  tab.pointer_up()
+  expect saved_place(tab, 1)?.top == at(120, 50)
+  tab.press("ctrl+z")
+  expect saved(tab) == one_board() and tab.is_disabled("Undo")
+}

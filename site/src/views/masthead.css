@@ -1,0 +1,12 @@
+.masthead {
+  display: flex;
+  flex-wrap: wrap;
+  align-items: center;
+  gap: 0.25rem 2rem;
+  padding: 0.4rem 1.25rem;
+  background: var(--sheet);
+  border-bottom: 1px solid var(--border);
+}
+
+.masthead h1 { margin: 0; font-size: 1.3rem }
+.actions { --gap: 0.15rem; margin-inline-start: auto }

@@ -1,0 +1,29 @@
+// The bar along the top of the page.
+import icons { Icon }
+import ../state/workshop
+
+pub view Masthead() {
+  <header class="masthead">
+    <h1>"Timbers Inside a Log"</h1>
+    <div class="row actions">
+      <button
+        class="ghost icon"
+        aria-label="Undo"
+        data-tip="Undo"
+        disabled={not workshop.can_undo}
+        on.click={workshop.go_back()}
+      >
+        <Icon name={icons.undo_2}/>
+      </button>
+      <button
+        class="ghost icon"
+        aria-label="Redo"
+        data-tip="Redo"
+        disabled={not workshop.can_redo}
+        on.click={workshop.go_forward()}
+      >
+        <Icon name={icons.redo_2}/>
+      </button>
+    </div>
+  </header>
+}
