@@ -38,6 +38,16 @@ pub fn Rectangle.middle(self) -> Point {
   Point { x: (@left + @right).floor_div(2), y: (@lower + @upper).floor_div(2) }
 }
 
+// Clockwise from the upper left.
+pub fn Rectangle.corners(self) -> [Point; 4] {
+  [
+    Point { x: @left, y: @upper },
+    Point { x: @right, y: @upper },
+    Point { x: @right, y: @lower },
+    Point { x: @left, y: @lower },
+  ]
+}
+
 // The side of a polygon that starts at one of its corners.
 pub fn side(polygon: [Point], index: Int) -> Segment {
   Segment { from: polygon[index], to: polygon[(index + 1) % polygon.size] }

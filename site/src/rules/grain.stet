@@ -1,6 +1,6 @@
 // Predicts the grain on each face of a timber, from the angle at which the rings meet that face.
 import math { tau }
-import ./geometry { Point, Segment }
+import ./geometry { Segment }
 import ./blank { Blank, End }
 import ./rings { Growth, Rings, mix }
 import ./timbers { Design, GrainWish, Placement }
@@ -26,15 +26,7 @@ pub table Face | label: Str   | is_level: Bool {
 
 // The line in which a face meets one end of the log. The faces follow one another round the timber.
 pub fn Face.edge(self, piece: Blank, end: End) -> Segment {
-  edges = piece.on(end)
-  corners = [
-    Point { x: edges.left, y: edges.upper },
-    Point { x: edges.right, y: edges.upper },
-    Point { x: edges.right, y: edges.lower },
-    Point { x: edges.left, y: edges.lower },
-  ]
-
-  geometry.side(corners, Int(self))
+  geometry.side(piece.on(end).corners(), Int(self))
 }
 
 // The point of a face that's a share of the way along the log, and a share of the way across it.
@@ -97,26 +89,27 @@ fn wide_pairs(piece: Blank) -> List<[Face; 2]> {
   pairs
 }
 
+// Whether the wood on one ray from the center suits a timber: with lines on all four faces if
+// that's its wish, and otherwise with straight grain on its wide faces.
+pub fn suits(end_rings: Rings, angle: F64, wish: GrainWish, piece: Blank) -> Bool {
+  outward = end_rings.outward(angle)
+  level = grain_for(ring_degrees(outward, true).abs())
+  plumb = grain_for(ring_degrees(outward, false).abs())
+  if wish == :all_faces { return level != :flat and plumb != :flat }
+  (if piece.width >= piece.height { level } else { plumb }) == :straight
+}
+
 // A slice of an end between two rays from the center of the rings. The angles are in radians.
 pub data Wedge { from: F64, to: F64 }
 
 const wedge_steps = 360
 
-// Where on an end the rings suit a timber: with lines on all four faces if that's its wish, and
-// otherwise with straight grain on its wide faces.
+// Where on an end the rings suit a timber.
 pub fn good_wedges(end_rings: Rings, wish: GrainWish, piece: Blank) -> List<Wedge> {
   var wedges = List<Wedge>(), was_good = false
   for step in 0..wedge_steps {
     (from, to) = (tau * F64(step) / F64(wedge_steps), tau * F64(step + 1) / F64(wedge_steps))
-    outward = end_rings.outward((from + to) / 2.0)
-    level = grain_for(ring_degrees(outward, true).abs())
-    plumb = grain_for(ring_degrees(outward, false).abs())
-    is_good = if wish == :all_faces {
-      level != :flat and plumb != :flat
-    } else {
-      (if piece.width >= piece.height { level } else { plumb }) == :straight
-    }
-
+    is_good = suits(end_rings, (from + to) / 2.0, wish, piece)
     if is_good and was_good {
       wedges[wedges.size - 1].to = to
     } else if is_good {

@@ -1,3 +1,4 @@
+import ./geometry { Point }
 import ./samples { at, board, post, round_log }
 
 fn growth() -> Growth { rings.growth_of(round_log().log) }

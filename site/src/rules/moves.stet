@@ -33,7 +33,7 @@ pub fn snap(plan: Plan, timber: Timber, place: Placement, ends: [End], reach: In
 }
 
 // How far a blank would have to go right, left, up or down to be just clear of a zone.
-fn ways_out(sawn: Blank, zone: Blank, ends: [End]) -> (Int, Int, Int, Int) {
+pub fn ways_out(sawn: Blank, zone: Blank, ends: [End]) -> (Int, Int, Int, Int) {
   (
     most(ends, end => zone.on(end).right - sawn.on(end).left),
     most(ends, end => sawn.on(end).right - zone.on(end).left),

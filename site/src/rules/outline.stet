@@ -44,6 +44,11 @@ pub fn Outline.height(self) -> Int { @radii[spoke_count / 4] + @radii[spoke_coun
 
 pub fn Outline.reach(self) -> Int { @radii.max() else panic("an outline has spokes") }
 
+// A quick guess at whether a point is inside, by the spoke that's nearest to it.
+pub fn Outline.seems_to_hold(self, point: Point) -> Bool {
+  point.length() <= F64(@radii[nearest_spoke(point)] + 1)
+}
+
 pub fn Outline.kept_within(self, outer: Outline) -> Outline {
   Outline { radii: List.filled_by(spoke_count, spoke => min(@radii[spoke], outer.radii[spoke])) }
 }
