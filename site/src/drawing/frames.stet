@@ -9,7 +9,7 @@ pub data Frame { end: End, extent: Int }
 
 // Both ends are drawn to one scale, so that the taper shows.
 pub fn extent_for(log: Trunk) -> Int {
-  (max(log.butt.bark.reach(), log.top.bark.reach()) * 11 / 10).round_up(20)
+  (max(log.butt.bark.reach(), log.top.bark.reach()) * 108 / 100).round_up(10)
 }
 
 // Turns the plan's x into a distance to the right of someone who faces this end, and back again.

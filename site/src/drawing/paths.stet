@@ -1,7 +1,8 @@
 // Text for SVG's `d` attribute.
 import math { tau }
 import ../rules/geometry { Point, Segment }
-import ../rules/rings { Rings }
+import ../rules/grain { Wedge }
+import ../rules/rings { Rings, mix }
 
 pub fn polygon(corners: [Point]) -> Text {
   "M{corners.map(corner => "{corner.x} {corner.y}").join("L")}Z"
@@ -38,7 +39,13 @@ pub fn growth_rings(rings: Rings) -> Text {
   path
 }
 
-pub fn on_ring(rings: Rings, age: F64, angle: F64) -> (F64, F64) {
+// It reaches well past the last ring, to be cut off at the bark.
+pub fn wedge(rings: Rings, slice: Wedge) -> Text {
+  rim = List.filled_by(9, step => on_ring(rings, 1.5, mix(slice.from, slice.to, F64(step) / 8.0)))
+  "{through(rim)}L{rings.x} {rings.y}Z"
+}
+
+fn on_ring(rings: Rings, age: F64, angle: F64) -> (F64, F64) {
   radius = age * rings.reach(angle)
   (rings.x + radius * angle.cos(), rings.y + radius * angle.sin())
 }

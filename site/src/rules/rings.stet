@@ -1,6 +1,7 @@
 // A model of the growth rings. Each is taken to be a smaller, smoother copy of the bark, drawn in
 // toward the center that the carpenter marked.
 import math { tau }
+import ./blank { End }
 import ./geometry { Point, Segment }
 import ./trunk { Section, Trunk }
 
@@ -79,6 +80,10 @@ pub data Growth { butt: Rings, top: Rings }
 
 pub fn growth_of(log: Trunk) -> Growth {
   Growth { butt: rings_of(log.butt), top: rings_of(log.top) }
+}
+
+pub fn Growth.on(self, end: End) -> read Rings {
+  if end == :butt { @butt } else { @top }
 }
 
 // `share` goes from 0 at the butt to 1 at the top.

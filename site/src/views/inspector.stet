@@ -5,6 +5,7 @@ import ../rules/grain
 import ../rules/timbers { Timber }
 import ../state/commands
 import ../state/handling
+import ../state/placing
 import ../state/workshop
 
 pub view Inspector(timber: Timber) {
@@ -15,41 +16,35 @@ pub view Inspector(timber: Timber) {
         "{timber.design.size_text()} mm, sawn {timber.design.sawn_width()} × {timber.design.sawn_thickness()}"
       </p>
       <Verdict timber={timber}/>
-      if timber.place is not none { <Moves/> }
+      <Moves timber={timber}/>
     </div>
   </section>
 }
 
-view Moves() {
+view Moves(timber: Timber) {
   <div class="row moves">
-    <button
-      class="small"
-      data-tip="Turn it a quarter turn"
-      data-tip-keys="R"
-      on.click={commands.run(:turn)}
-    >
-      "Turn"
-    </button>
-    <button
-      class="small"
-      data-tip="Lay it parallel to the center of the rings"
-      data-tip-keys="G"
-      on.click={commands.run(:straighten)}
-    >
-      "Follow the grain"
-    </button>
-    <button
-      class="small"
-      data-tip="Put it back in the order"
-      data-tip-keys="Delete"
-      on.click={commands.run(:take_out)}
-    >
-      "Take out"
-    </button>
+    if not workshop.tally.passed.has(timber) {
+      <button class="small" on.click={placing.find_place(timber)}>"Find a place"</button>
+    }
+    if timber.place is not none {
+      <Move command={:turn} tip="Turn it a quarter turn" shortcut="R">"Turn"</Move>
+      <Move command={:straighten} tip="Lay it parallel to the center of the rings" shortcut="G">
+        "Follow the grain"
+      </Move>
+      <Move command={:take_out} tip="Put it back in the order" shortcut="Delete">"Take out"</Move>
+    }
   </div>
-  <small class="muted">
-    "Arrow keys nudge it 1 mm on the {handling.active_end.label.lower_ascii()}, or 10 mm with Shift."
-  </small>
+  if timber.place is not none {
+    <small class="muted">
+      "Arrow keys nudge it 1 mm on the {handling.active_end.label.lower_ascii()}, or 10 mm with Shift."
+    </small>
+  }
+}
+
+view Move(command: commands.Command, tip: Str, shortcut: Str, children: view()) {
+  <button class="small" data-tip={tip} data-tip-keys={shortcut} on.click={commands.run(command)}>
+    children()
+  </button>
 }
 
 view Verdict(timber: Timber) {

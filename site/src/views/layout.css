@@ -14,3 +14,4 @@
   box-shadow: 0 4px 12px rgb(0 0 0 / 0.25);
   pointer-events: none;
 }
+.toolbar, .caption { --gap: 0.25rem 0.5rem }

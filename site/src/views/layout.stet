@@ -4,7 +4,9 @@ import ../drawing/frames { Frame }
 import ../rules/blank { End }
 import ../state/commands
 import ../state/handling
+import ../state/placing
 import ../state/workshop
+import ./grain_zones { GrainKey, GrainZones }
 import ./inspector { Inspector }
 import ./order_list { OrderList }
 import ./pieces { Piece }
@@ -24,6 +26,10 @@ pub view LayoutScreen() {
       <Toolbar/>
       <div class="ends">
         for end in End.all { <LayoutEnd end={end}/> }
+      </div>
+      <div class="row caption">
+        <GrainKey selected={workshop.selected}/>
+        <small class="muted end">"Drag a timber on either end, or a number from the order."</small>
       </div>
       if workshop.selected is some(timber) { <Inspector timber={timber}/> }
     </div>
@@ -51,6 +57,21 @@ view Toolbar() {
         "Move one end"
       </button>
     </div>
+    <button
+      class="small primary end"
+      aria-busy={placing.place_missing.running}
+      disabled={workshop.tally.missing.is_empty()}
+      on.click={placing.place_missing()}
+    >
+      "Place the missing"
+    </button>
+    <button
+      class="small"
+      disabled={workshop.plan.order.timbers.all(timber => timber.place is none)}
+      on.click={placing.take_all_out()}
+    >
+      "Take all out"
+    </button>
   </div>
 }
 
@@ -75,7 +96,13 @@ view LayoutEnd(end: End) {
       on.pointerup={handling.release(event)}
       on.pointercancel={handling.let_go()}
     >
-      <InPlan frame={@frame}><Wood number={Int(end)} section={@section}></Wood></InPlan>
+      <InPlan frame={@frame}>
+        <Wood number={Int(end)} section={@section}>
+          if workshop.selected is some(timber) {
+            <GrainZones timber={timber} end_rings={workshop.growth.on(end)}/>
+          }
+        </Wood>
+      </InPlan>
       <InkCross frame={@frame}/>
       for timber in workshop.plan.order.timbers {
         <Piece

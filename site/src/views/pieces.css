@@ -1,5 +1,5 @@
 rect, path { vector-effect: non-scaling-stroke }
-rect { fill: rgb(255 252 243 / 0.62); stroke: var(--sumi); stroke-width: 1.1 }
+rect { fill: rgb(255 252 243 / 0.72); stroke: var(--sumi); stroke-width: 1.1 }
 .fails rect { fill: rgb(214 60 38 / 0.45); stroke: var(--vermilion); stroke-dasharray: 5 3; stroke-width: 1.6 }
 
 text {

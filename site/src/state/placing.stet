@@ -1,0 +1,40 @@
+// Letting the page find places for timbers.
+import widgets/toasts
+import ../rules/arranging
+import ../rules/timbers { Timber }
+import ./workshop
+
+pub action place_missing() {
+  skip if running
+
+  start = workshop.plan
+  var best = start
+  for number in 0..arranging.attempts {
+    // A try can take a moment, so the page gets to draw between them.
+    await sleep(10ms)
+    if workshop.plan != start {
+      return toasts.show("The plan changed, so the search was stopped.")
+    }
+
+    candidate = arranging.attempt(start, number)
+    if arranging.merit(candidate) > arranging.merit(best) { best = candidate }
+    if arranging.is_perfect(best) { break }
+  }
+
+  workshop.change(plan => plan = copy best)
+  left_over = workshop.tally.missing.size
+  if left_over == 0 {
+    toasts.show("Every timber has a place.", kind: :success)
+  } else {
+    toasts.show("No place was found for {left_over.with_noun("timber")}.", kind: :warning)
+  }
+}
+
+pub fn find_place(timber: Timber) {
+  spot = arranging.spot_for(workshop.plan, timber)
+    else return toasts.show("No place was found for timber {timber.number}.", kind: :warning)
+
+  workshop.change(plan => plan.order.place(timber.number, spot))
+}
+
+pub fn take_all_out() { workshop.change(plan => plan.order.take_all_out()) }
