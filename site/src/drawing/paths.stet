@@ -13,7 +13,7 @@ pub fn line(segment: Segment) -> Text {
 }
 
 pub fn through(points: [(F64, F64)]) -> Text {
-  "M{points.map(((x, y)) => "{x.to_fixed(1)} {y.to_fixed(1)}").join("L")}"
+  "M{points.map(((x, y)) => "{x.round_to(2)} {y.round_to(2)}").join("L")}"
 }
 
 // The rings that are drawn, from the center out. They stand for the log's real ones, which are far

@@ -79,6 +79,21 @@ pub fn sound_stretch(log: Trunk, sawn: Blank) -> Stretch {
   }
 }
 
+// Where to crosscut a timber: in the middle of its sound stretch, so that both ends get trimmed.
+pub fn cut_stretch(log: Trunk, design: timbers.Design, place: timbers.Placement) -> Stretch {
+  spec sound_part = sound_stretch(log, design.blank_at(place))
+  claim if design.length <= sound_part.length() {
+    sound_part.from <= result.from
+      and result.to <= sound_part.to
+      and result.to - result.from == design.length
+  }
+
+  sound = sound_stretch(log, design.blank_at(place))
+  spare = max(sound.length() - design.length, 0)
+  from = sound.from + spare / 2
+  Stretch { from, to: from + sound.length() - spare }
+}
+
 fn cracked_depth(log: Trunk, end: End, sawn: Blank) -> Int {
   var deepest = 0
   for crack in log.end(end).cracks {

@@ -44,6 +44,14 @@ pub fn Outline.height(self) -> Int { @radii[spoke_count / 4] + @radii[spoke_coun
 
 pub fn Outline.reach(self) -> Int { @radii.max() else panic("an outline has spokes") }
 
+pub fn Outline.radius_at(self, angle: F64) -> F64 {
+  position = angle / tau * F64(spoke_count)
+  spoke = position.floor().to_int_clamped()
+  (before, after) =
+    (@radii[spoke.floor_mod(spoke_count)], @radii[(spoke + 1).floor_mod(spoke_count)])
+  F64(before) + F64(after - before) * (position - F64(spoke))
+}
+
 // A quick guess at whether a point is inside, by the spoke that's nearest to it.
 pub fn Outline.seems_to_hold(self, point: Point) -> Bool {
   point.length() <= F64(@radii[nearest_spoke(point)] + 1)

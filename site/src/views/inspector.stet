@@ -7,6 +7,7 @@ import ../state/commands
 import ../state/handling
 import ../state/placing
 import ../state/workshop
+import ./faces { Faces }
 
 pub view Inspector(timber: Timber) {
   <section class="panel inspector" aria-label="Selected timber">
@@ -18,6 +19,7 @@ pub view Inspector(timber: Timber) {
       <Verdict timber={timber}/>
       <Moves timber={timber}/>
     </div>
+    if timber.place is some(place) { <Faces design={timber.design} place={place}/> }
   </section>
 }
 
