@@ -6,6 +6,7 @@ import ../rules/timbers { Timber }
 import ../state/commands
 import ../state/handling
 import ../state/placing
+import ../state/viewing
 import ../state/workshop
 import ./faces { Faces }
 
@@ -16,31 +17,31 @@ pub view Inspector(timber: Timber) {
       <p class="muted">
         "{timber.design.size_text()} mm, sawn {timber.design.sawn_width()} × {timber.design.sawn_thickness()}"
       </p>
+      if timber.place is not none { <Moves/> }
       <Verdict timber={timber}/>
-      <Moves timber={timber}/>
+      if not workshop.tally.passed.has(timber) {
+        <div>
+          <button class="small" on.click={placing.find_place(timber)}>"Find a place"</button>
+        </div>
+      }
+      if timber.place is not none {
+        <small class="muted">
+          "Arrow keys nudge it 1 mm on the {handling.active_end.label.lower_ascii()}, or 10 mm with Shift."
+        </small>
+      }
     </div>
     if timber.place is some(place) { <Faces design={timber.design} place={place}/> }
   </section>
 }
 
-view Moves(timber: Timber) {
+view Moves() {
   <div class="row moves">
-    if not workshop.tally.passed.has(timber) {
-      <button class="small" on.click={placing.find_place(timber)}>"Find a place"</button>
-    }
-    if timber.place is not none {
-      <Move command={:turn} tip="Turn it a quarter turn" shortcut="R">"Turn"</Move>
-      <Move command={:straighten} tip="Lay it parallel to the center of the rings" shortcut="G">
-        "Follow the grain"
-      </Move>
-      <Move command={:take_out} tip="Put it back in the order" shortcut="Delete">"Take out"</Move>
-    }
+    <Move command={:turn} tip="Turn it a quarter turn" shortcut="R">"Turn"</Move>
+    <Move command={:straighten} tip="Lay it parallel to the center of the rings" shortcut="G">
+      "Follow the grain"
+    </Move>
+    <Move command={:take_out} tip="Put it back in the order" shortcut="Delete">"Take out"</Move>
   </div>
-  if timber.place is not none {
-    <small class="muted">
-      "Arrow keys nudge it 1 mm on the {handling.active_end.label.lower_ascii()}, or 10 mm with Shift."
-    </small>
-  }
 }
 
 view Move(command: commands.Command, tip: Str, shortcut: Str, children: view()) {
@@ -57,7 +58,15 @@ view Verdict(timber: Timber) {
       <li class="success"><Icon name={icons.circle_check}/>"Passes along its whole length."</li>
     }
     for index, finding in @found key index {
-      <li class="danger"><Icon name={icons.circle_x}/>{finding.sentence(workshop.plan)}</li>
+      <li class="danger">
+        <Icon name={icons.circle_x}/>
+        <span>
+          "{finding.sentence(workshop.plan)} "
+          if finding.whereabouts is :inside(distance) {
+            <button class="link" on.click={show_crosscut(distance)}>"Show the crosscut"</button>
+          }
+        </span>
+      </li>
     }
     if timber.place is some(place)
         and not grain.gets_its_wish(workshop.growth, timber.design, place) {
@@ -67,4 +76,9 @@ view Verdict(timber: Timber) {
       </li>
     }
   </ul>
+}
+
+fn show_crosscut(distance: Int) {
+  viewing.cut_at(distance)
+  Window.scroll_into_view("inside")
 }

@@ -7,6 +7,7 @@ import ../state/handling
 import ../state/placing
 import ../state/workshop
 import ./grain_zones { GrainKey, GrainZones }
+import ./inside { Inside }
 import ./inspector { Inspector }
 import ./order_list { OrderList }
 import ./pieces { Piece }
@@ -32,6 +33,7 @@ pub view LayoutScreen() {
         <small class="muted end">"Drag a timber on either end, or a number from the order."</small>
       </div>
       if workshop.selected is some(timber) { <Inspector timber={timber}/> }
+      <Inside/>
     </div>
     if handling.carried_at is some((x, y)) and workshop.selected is some(timber) {
       <div class="carried" style.left="{x}px" style.top="{y}px">{timber.title()}</div>

@@ -1,0 +1,31 @@
+import test_tabs { css }
+import ../rules/samples { at, board, put, round_log }
+import ../rules/timbers { Design }
+import ./visits { chip, open_with }
+
+with test_tabs
+
+test "the crosscut shows a timber and the center where they are, and finds a hidden fault" {
+  var plan = round_log()
+  plan.log.top.center = at(20, 0)
+  put(edit plan, Design { ..board, avoids_center: true }, at(0, -40), top: at(0, 120))
+  tab = open_with(plan)
+  tab.type("Crosscut", "3000")
+  expect tab.attribute(css("#crosscut .piece rect"), "y") == "62"
+  expect tab.attribute(css("#crosscut .center"), "cx") == "15"
+
+  tab.click(chip(1))
+  tab.click("Show the crosscut")
+  expect tab.is_visible("1,000 mm from the butt")
+  expect tab.attribute(css("#crosscut .piece.fails rect"), "y") == "-18"
+  expect tab.count(css(".beam.fails")) == 1
+}
+
+test "the arrow keys on the slider don't nudge the selected timber" {
+  var plan = round_log()
+  put(edit plan, board, at(0, 0))
+  tab = open_with(plan)
+  tab.click(chip(1))
+  tab.press_in("Crosscut", "right")
+  expect tab.is_disabled("Undo")
+}
