@@ -26,13 +26,13 @@ pub fn Order.add(edit self, design: Design) -> Int {
   number
 }
 
-pub fn Order.remove(edit self, number: Int) {
+fn Order.remove(edit self, number: Int) {
   if @timbers.find_where(timber => timber.number == number) is some(index) {
     _ = @timbers.remove(index)
   }
 }
 
-pub fn Order.redesign(edit self, number: Int, design: Design) {
+fn Order.redesign(edit self, number: Int, design: Design) {
   if @timbers.find_where(timber => timber.number == number) is some(index) {
     @timbers[index].design = design
   }
@@ -68,4 +68,16 @@ pub fn Order.batches(self) -> List<Batch> {
   }
 
   batches
+}
+
+// Gives a batch a new design and quantity. Its timbers keep their numbers and their places. If
+// there are too many, those that aren't placed go first, and then the newest.
+pub fn Order.revise(edit self, before: Design, after: Design, quantity: Size) {
+  var batch = @timbers.filter(timber => timber.design == before)
+  batch.sort_by(timber => timber.place is none)
+  for index, timber in batch {
+    if index < quantity { @redesign(timber.number, after) } else { @remove(timber.number) }
+  }
+
+  for _ in batch.size..quantity { _ = @add(after) }
 }

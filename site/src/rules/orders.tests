@@ -30,3 +30,17 @@ test "a saved order that uses a number twice isn't loaded" {
   expect json.try_decode<Order>(saved) == three_posts()
   expect json.try_decode<Order>(saved.replace(`"number":3`, `"number":1`)) is none
 }
+
+test "a smaller batch keeps the timbers that are placed, and a larger one gets new numbers" {
+  var order = three_posts()
+  _ = order.add(Design { ..post, name: "Beam" })
+  order.place(3, Placement { butt: geometry.origin, top: geometry.origin })
+  longer = Design { ..post, length: 3500 }
+  order.revise(post, longer, 2)
+  expect order.batches()
+      .map(batch => (batch.design.length, batch.timbers.map(timber => timber.number)))
+    == [(3500, [1, 3]), (3000, [4])]
+  order.revise(longer, longer, 3)
+  expect order.timbers.map(timber => (timber.number, timber.place is none))
+    == [(1, true), (3, false), (4, true), (5, true)]
+}

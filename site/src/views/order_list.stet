@@ -1,8 +1,10 @@
 // The order, with a chip for each timber that shows how it stands.
+import icons { Icon }
 import ../rules/orders { Batch }
 import ../rules/timbers { Timber }
 import ../state/handling
 import ../state/workshop
+import ./design_form { DesignForm }
 
 table Standing | label: Str {
   passes       | "passes"
@@ -10,7 +12,10 @@ table Standing | label: Str {
   not_placed   | "not placed"
 }
 
+type Form = adding | changing(Batch)
+
 pub view OrderList() {
+  var form: Form? = none
   live batches = workshop.plan.order.batches()
 
   <aside class="order" aria-label="Order">
@@ -19,9 +24,39 @@ pub view OrderList() {
       <p class="empty">"Nothing is ordered yet. Add the timbers that you need from this log."</p>
     }
     <ul class="batches">
-      for index, batch in @batches key index { <BatchRow batch={batch}/> }
+      for index, batch in @batches key index {
+        <BatchRow batch={batch} on.revise={@form = :changing(batch)}/>
+      }
     </ul>
+    <button on.click={@form = :adding}><Icon name={icons.plus}/>"Order timbers"</button>
+    <SawSettings/>
   </aside>
+  match @form {
+    some(:adding) => <DesignForm batch={none} on.close={@form = none}/>
+    some(:changing(batch)) => <DesignForm batch={batch} on.close={@form = none}/>
+    none => {}
+  }
+}
+
+view SawSettings() {
+  <div class="settings">
+    <label>
+      "Saw width, mm"
+      <input
+        inputmode="numeric"
+        value={workshop.plan.kerf}
+        on.change={workshop.change(plan => plan.kerf = value)}
+      />
+    </label>
+    <label>
+      "Center margin, mm"
+      <input
+        inputmode="numeric"
+        value={workshop.plan.center_margin}
+        on.change={workshop.change(plan => plan.center_margin = value)}
+      />
+    </label>
+  </div>
 }
 
 view Progress() {
@@ -33,7 +68,7 @@ view Progress() {
   </dl>
 }
 
-view BatchRow(batch: Batch) {
+view BatchRow(batch: Batch, on.revise) {
   design = batch.design
 
   <li>
@@ -44,6 +79,14 @@ view BatchRow(batch: Batch) {
     <small>{design.demands().join(" · ")}</small>
     <div class="chips">
       for timber in batch.timbers { <Chip timber={timber}/> }
+      <button
+        class="ghost icon small revise"
+        aria-label="Change {design.name} {design.size_text()}"
+        data-tip="Change or remove"
+        on.click={on.revise()}
+      >
+        <Icon name={icons.pencil}/>
+      </button>
     </div>
   </li>
 }
