@@ -1,10 +1,13 @@
 // Timbers Inside a Log: lays out posts and boards within both ends of a tapered log.
 import widgets/shortcuts
+import widgets/tabs
 import widgets/toasts
 import widgets/tooltips
+import ./state/viewing
 import ./state/workshop
 import ./views/layout { LayoutScreen }
 import ./views/masthead { Masthead }
+import ./views/trace { TraceScreen }
 
 type Direction = back | forward
 
@@ -33,7 +36,17 @@ view Page() {
           "The plan that this browser had saved couldn't be read, so this is the example."
         </p>
       }
-      <LayoutScreen/>
+      for end in workshop.ends_with_stray_centers {
+        <p class="alert danger" role="alert">
+          "The center of the rings is outside the bark on the {end.label.lower_ascii()}. Mark it again before you trust the checks."
+        </p>
+      }
+      <tabs.Panel id="screens">
+        match viewing.screen {
+          :trace => <TraceScreen/>
+          :layout => <LayoutScreen/>
+        }
+      </tabs.Panel>
     </main>
     <toasts.ToastList/>
     <tooltips.Tooltips/>

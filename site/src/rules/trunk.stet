@@ -41,6 +41,8 @@ pub fn Section.heartwood(self) -> Outline { @sap_line.kept_within(@bark) }
 
 pub fn Section.is_wood_at(self, point: Point) -> Bool { geometry.encloses(@bark.corners(), point) }
 
+pub fn Section.holds_its_center(self) -> Bool { @is_wood_at(@center) }
+
 pub data Trunk { length: Length, butt: Section, top: Section }
 pub Trunk is Json
 

@@ -1,5 +1,21 @@
 // What the carpenter is looking at.
+import ./handling
+import ./tracing
 import ./workshop
+
+pub table Screen | label: Str {
+  trace          | "Trace"
+  layout         | "Lay out"
+}
+
+pub var screen = Screen.layout
+
+// A drawing that's gone will never hear the end of a gesture that began on it.
+pub fn show(next: Screen) {
+  handling.let_go()
+  tracing.cancel()
+  @screen = next
+}
 
 // This is kept as a share, so that it stays on the log when the log's length is changed.
 var crosscut_share = 0.5

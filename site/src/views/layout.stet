@@ -11,7 +11,7 @@ import ./inside { Inside }
 import ./inspector { Inspector }
 import ./order_list { OrderList }
 import ./pieces { Piece }
-import ./wood { EndDrawing, Flaws, InPlan, InkCross, Wood }
+import ./wood { EndCaption, EndDrawing, Flaws, InPlan, InkCross, Wood }
 
 pub view LayoutScreen() {
   var listener = shortcuts.Listener()
@@ -82,10 +82,7 @@ view LayoutEnd(end: End) {
   live section = workshop.log.end(end)
 
   <figure>
-    <figcaption>
-      <strong>{end.label}</strong>
-      " {@section.bark.width()} × {@section.bark.height()} mm"
-    </figcaption>
+    <EndCaption end={end} section={@section}/>
     <EndDrawing
       frame={@frame}
       id={end.name}

@@ -1,9 +1,16 @@
 // The end of a log. These views draw in the plan's own coordinates, with y upward.
 import ../drawing/frames { Frame }
 import ../drawing/paths
+import ../rules/blank { End }
 import ../rules/geometry { Point, Segment }
 import ../rules/rings
 import ../rules/trunk { Section }
+
+pub view EndCaption(end: End, section: Section) {
+  <figcaption>
+    <strong>{end.label}</strong>" {section.bark.width()} × {section.bark.height()} mm"
+  </figcaption>
+}
 
 // An <svg> for one end, whose children are drawn in its own coordinates.
 pub view EndDrawing(frame: Frame, children: view(), ...svg) {

@@ -1,0 +1,93 @@
+// The screen on which the log is traced.
+import ../drawing/frames { Frame }
+import ../rules/blank { End }
+import ../rules/pens { Pen }
+import ../rules/trunk { Section }
+import ../state/tracing
+import ../state/workshop
+import ./end_fields { EndFields }
+import ./wood { EndCaption, EndDrawing, Flaws, InPlan, InkCross, Wood }
+
+pub view TraceScreen() {
+  <div class="workbench" on.keydown.escape={tracing.cancel()}>
+    <aside class="panel tools">
+      <h2>"Trace the log"</h2>
+      <p class="muted">
+        "Block the log so that it can't roll, and ink a plumb line and a level line through the middle of each end. Everything is measured from that cross."
+      </p>
+      <label>
+        "Log length, mm"
+        <input
+          inputmode="numeric"
+          value={workshop.log.length}
+          on.change={workshop.change(plan => plan.log.length = value)}
+        />
+      </label>
+      <div class="pens" role="group" aria-label="Pen">
+        for pen in Pen.all {
+          <button aria-pressed={tracing.pen == pen} on.click={tracing.choose(pen)}>
+            <span class="nib" data-pen={pen.name}></span>{pen.label}
+          </button>
+        }
+      </div>
+      <p aria-live="polite">{tracing.pen.hint}</p>
+      <p class="muted">
+        "Each end is drawn as you face it, so sides A and B swap from one to the other."
+      </p>
+    </aside>
+    <div class="ends">
+      for end in End.all { <TracedEnd end={end}/> }
+    </div>
+  </div>
+}
+
+view TracedEnd(end: End) {
+  live frame = Frame { end, extent: workshop.extent }
+  live section = workshop.log.end(end)
+
+  <figure>
+    <EndCaption end={end} section={@section}/>
+    <div class="pad">
+      <EndDrawing
+        frame={@frame}
+        id={end.name}
+        role="group"
+        aria-label={end.label}
+        tabindex="0"
+        on.pointerdown={tracing.press(@frame, event)}
+        on.pointermove={tracing.move(@frame, event)}
+        on.pointerup={tracing.release(event)}
+        on.pointercancel={tracing.cancel()}
+      >
+        <InPlan frame={@frame}>
+          <Wood number={Int(end)} section={@section}></Wood>
+          <Flaws section={@section} unit={@frame.unit()}/>
+          <Pins section={@section} unit={@frame.unit()}/>
+        </InPlan>
+        <InkCross frame={@frame}/>
+        <CrackNumbers section={@section} frame={@frame}/>
+      </EndDrawing>
+    </div>
+    <EndFields end={end} section={@section}/>
+  </figure>
+}
+
+// The points that the pen in hand would move.
+view Pins(section: Section, unit: F64) {
+  pins = match tracing.pen {
+    :bark => section.bark.corners()
+    :sapwood => section.heartwood().corners()
+    else => return
+  }
+
+  for index, pin in pins key index { <circle class="pin" cx={pin.x} cy={pin.y} r={unit}/> }
+}
+
+view CrackNumbers(section: Section, frame: Frame) {
+  for index, crack in section.cracks key index {
+    tip = frame.drawn(crack.to)
+    <text class="crack-number" x={tip.x} y={tip.y} dy="-0.4em" font-size={6.0 * frame.unit()}>
+      "{index + 1}"
+    </text>
+  }
+}
