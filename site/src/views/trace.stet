@@ -3,9 +3,11 @@ import ../drawing/frames { Frame }
 import ../rules/blank { End }
 import ../rules/pens { Pen }
 import ../rules/trunk { Section }
+import ../state/photos
 import ../state/tracing
 import ../state/workshop
 import ./end_fields { EndFields }
+import ./photo { PhotoControls, PhotoGrip, Underlay }
 import ./wood { EndCaption, EndDrawing, Flaws, InPlan, InkCross, Wood }
 
 pub view TraceScreen() {
@@ -44,12 +46,15 @@ pub view TraceScreen() {
 view TracedEnd(end: End) {
   live frame = Frame { end, extent: workshop.extent }
   live section = workshop.log.end(end)
+  live picture = photos.by_end.get(end)
 
   <figure>
     <EndCaption end={end} section={@section}/>
     <div class="pad">
+      if @picture is some(shown) { <Underlay photo={shown} frame={@frame}/> }
       <EndDrawing
         frame={@frame}
+        is_over_photo={@picture is not none}
         id={end.name}
         role="group"
         aria-label={end.label}
@@ -67,7 +72,9 @@ view TracedEnd(end: End) {
         <InkCross frame={@frame}/>
         <CrackNumbers section={@section} frame={@frame}/>
       </EndDrawing>
+      if @picture is some(shown) and not shown.is_lined_up { <PhotoGrip frame={@frame}/> }
     </div>
+    <PhotoControls end={end} photo={@picture} extent={@frame.extent}/>
     <EndFields end={end} section={@section}/>
   </figure>
 }
