@@ -47,3 +47,8 @@ main { max-width: 105rem; margin-inline: auto; padding: 0.9rem 1.25rem 2rem }
 
 main [role="tabpanel"] { padding: 0; margin: 0 }
 main > .alert { margin-block: 0 0.75rem }
+
+@media print {
+  html, body { background: none }
+  main { padding: 0 }
+}

@@ -5,6 +5,7 @@ import widgets/toasts
 import widgets/tooltips
 import ./state/viewing
 import ./state/workshop
+import ./views/ink_sheet { InkScreen }
 import ./views/layout { LayoutScreen }
 import ./views/masthead { Masthead }
 import ./views/trace { TraceScreen }
@@ -45,6 +46,7 @@ view Page() {
         match viewing.screen {
           :trace => <TraceScreen/>
           :layout => <LayoutScreen/>
+          :ink => <InkScreen/>
         }
       </tabs.Panel>
     </main>

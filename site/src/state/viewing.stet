@@ -1,4 +1,5 @@
 // What the carpenter is looking at.
+import ../rules/ink { Unit }
 import ./handling
 import ./tracing
 import ./workshop
@@ -6,9 +7,13 @@ import ./workshop
 pub table Screen | label: Str {
   trace          | "Trace"
   layout         | "Lay out"
+  ink | "Ink"
 }
 
 pub var screen = Screen.layout
+pub var unit = Unit.mm
+
+pub fn measure_in(chosen: Unit) { @unit = chosen }
 
 // A drawing that's gone will never hear the end of a gesture that began on it.
 pub fn show(next: Screen) {

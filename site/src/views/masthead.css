@@ -21,3 +21,7 @@
   border: 1px solid currentColor;
   border-radius: 50%;
 }
+
+@media print {
+  .masthead { display: none }
+}

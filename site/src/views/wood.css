@@ -1,4 +1,5 @@
-.end-drawing { display: block; width: 100%; touch-action: none; user-select: none; -webkit-user-select: none }
+.end-drawing { display: block; width: 100%; user-select: none; -webkit-user-select: none }
+.end-drawing[tabindex] { touch-action: none }
 path, circle { vector-effect: non-scaling-stroke; stroke-linejoin: round; pointer-events: none }
 
 .bark { fill: none; stroke: var(--bark); stroke-width: 9 }

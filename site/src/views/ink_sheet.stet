@@ -1,0 +1,107 @@
+// The sheet that's printed and taken to the log.
+import icons { Icon }
+import ../drawing/frames { Frame }
+import ../rules/blank { End }
+import ../rules/findings
+import ../rules/ink { Unit }
+import ../state/viewing
+import ../state/workshop
+import ./ink_tables { CutTable, LineTable }
+import ./pieces { Piece }
+import ./wood { EndDrawing, Flaws, InPlan, InkCross, Wood }
+
+pub view InkScreen() {
+  unit = viewing.unit
+
+  <article class="panel ink-sheet">
+    <header>
+      <hgroup>
+        <h2>"Ink lines"</h2>
+        <p id="log-facts">
+          "In {unit.name}. The log is {unit.show(workshop.log.length)} long, and the saw is {unit.show(workshop.plan.kerf)} wide."
+        </p>
+      </hgroup>
+      <div class="row controls">
+        <div class="segmented" role="group" aria-label="Unit">
+          for choice in Unit.all {
+            <button aria-pressed={choice == unit} on.click={viewing.measure_in(choice)}>
+              {choice.name}
+            </button>
+          }
+        </div>
+        <button class="primary" on.click={Window.print()}>
+          <Icon name={icons.printer}/>"Print"
+        </button>
+      </div>
+    </header>
+    <Totals/>
+    <Missing/>
+    <p class="how">
+      "Face the end. Measure left and right from its plumb line, and up and down from its level line. Each line includes the drying allowance, so saw just outside it."
+    </p>
+    <div class="inked-ends">
+      for end in End.all { <InkedEnd end={end} unit={unit}/> }
+    </div>
+    <section id="cutting-list">
+      <h3>"Cutting list"</h3>
+      <CutTable unit={unit}/>
+    </section>
+  </article>
+}
+
+view Totals() {
+  volumes = workshop.volumes
+
+  <dl class="totals">
+    <div><dt>"Yield"</dt><dd>"{volumes.percent().to_fixed(1)}%"</dd></div>
+    <div><dt>"Finished timber"</dt><dd>{cubic_meters(volumes.finished)}</dd></div>
+    <div>
+      <dt>"Allowance and offcuts"</dt><dd>{cubic_meters(volumes.sawn - volumes.finished)}</dd>
+    </div>
+    <div><dt>"Slabs and sawdust"</dt><dd>{cubic_meters(volumes.log - volumes.sawn)}</dd></div>
+    <div><dt>"Whole log"</dt><dd>{cubic_meters(volumes.log)}</dd></div>
+  </dl>
+}
+
+fn cubic_meters(cubic_millimeters: F64) -> Text { "{(cubic_millimeters / 1e9).to_fixed(3)} m³" }
+
+view Missing() {
+  (missing, ordered) = (workshop.tally.missing, workshop.plan.order.timbers.size)
+
+  <section class="missing" class.has-some={not missing.is_empty()}>
+    <h3>
+      if missing.is_empty() { "Nothing is missing" } else { "Missing: {missing.size} of {ordered}" }
+    </h3>
+    <ul>
+      for timber in missing {
+        <li>
+          <strong>{timber.title()}</strong>
+          ", {timber.design.size_text()} mm. {findings.sentences(workshop.plan, timber).join(" ")}"
+        </li>
+      }
+    </ul>
+  </section>
+}
+
+view InkedEnd(end: End, unit: Unit) {
+  live frame = Frame { end, extent: workshop.extent }
+  live section = workshop.log.end(end)
+
+  <section id="ink-{end.name}">
+    <h3>"{end.label}, as you face it"</h3>
+    <EndDrawing
+      frame={@frame}
+      class="inked"
+      role="img"
+      aria-label="The timbers on the {end.label.lower_ascii()}"
+    >
+      <InPlan frame={@frame}><Wood number={Int(end)} section={@section}></Wood></InPlan>
+      for timber in workshop.tally.passed {
+        <Piece timber={timber} frame={@frame} center={@section.center} passes={true}/>
+      }
+      <InkCross frame={@frame}/>
+      <InPlan frame={@frame}><Flaws section={@section} unit={@frame.unit()}/></InPlan>
+    </EndDrawing>
+    <LineTable end={end} unit={unit}/>
+  </section>
+}

@@ -1,0 +1,87 @@
+import test_tabs { BrowserTab, css }
+import ../rules/plans { Plan }
+import ../rules/samples { at, board, post, put, round_log }
+import ../rules/timbers { Design }
+import ./visits { open_with }
+
+with test_tabs
+
+// Timber 1 slants, 2 isn't placed, 3 is a board on the level line, and 4 is out in the bark.
+fn open_sheet() -> BrowserTab {
+  var plan = round_log()
+  put(edit plan, post, at(120, -90), top: at(100, -104))
+  _ = plan.order.add(post)
+  put(edit plan, board, at(-130, 18))
+  put(edit plan, post, at(0, 200))
+  sheet_for(plan)
+}
+
+fn sheet_for(plan: Plan) -> BrowserTab {
+  tab = open_with(plan)
+  tab.click("Ink")
+  tab
+}
+
+fn rows(tab: BrowserTab, id: Str) -> List<Text> { tab.texts(css("#{id} tbody tr:has(td + td)")) }
+
+test "each end's ink lines are measured by someone who faces it" {
+  tab = open_sheet()
+  expect rows(tab, "ink-top")
+    == ["1 47 right 153 right 51 down 157 down", "3 233 left 27 left 36 up on the line"]
+  expect rows(tab, "ink-butt")
+    == ["1 173 left 67 left 37 down 143 down", "3 27 right 233 right 36 up on the line"]
+  expect tab.texts(css("#ink-butt .piece")) == ["1", "3"]
+}
+
+// At the butt, the post's side B is 170 mm out and comes within 40 mm of the level line, where the
+// rings meet it at 13 degrees.
+test "each timber is either on the cutting list or missing" {
+  tab = open_sheet()
+  expect rows(tab, "cutting-list") == [
+    "1 Post 100 × 100 × 3,000 106 × 106 500 and 3,500 rift, flat, rift, rift",
+    "3 Board 200 × 30 × 4,000 206 × 36 0 and 4,000 rift, flat, straight, flat",
+  ]
+
+  expect tab.texts(css(".missing h3, .missing li")) == [
+    "Missing: 2 of 4",
+    "2 · Post, 100 × 100 × 3,000 mm. Not placed.",
+    "4 · Post, 100 × 100 × 3,000 mm. Runs out of the log at the top end.",
+  ]
+}
+
+// The blanks are (106 × 106 + 206 × 36) × 4,000 = 0.075 m³, and the log is a cone of 0.953 less
+// 0.3%.
+test "the totals account for the whole log" {
+  expect open_sheet().texts(css(".totals dd"))
+    == ["5.7%", "0.054 m³", "0.021 m³", "0.876 m³", "0.950 m³"]
+}
+
+test "the sheet can be read in sun" {
+  tab = open_sheet()
+  tab.click("sun")
+  expect rows(tab, "ink-top")[0] == "1 1.55 right 5.05 right 1.68 down 5.18 down"
+  expect tab.texts(css("#log-facts"))
+    == ["In sun. The log is 132.00 long, and the saw is 0.13 wide."]
+}
+
+test "a printout has every row of a long list, and no controls" {
+  var plan = round_log()
+  lath = Design { ..post, width: 20, thickness: 20 }
+  for index in 0..90 {
+    put(edit plan, lath, at(index % 10 * 30 - 135, index / 10 * 30 - 120))
+  }
+
+  tab = sheet_for(plan)
+  expect tab.is_visible("Nothing is missing") and tab.is_visible("Print")
+  tab.set_printing(true)
+  expect ["ink-butt", "ink-top", "cutting-list"].all(id => rows(tab, id).size == 90)
+  expect not tab.is_visible("Print") and not tab.is_visible("Undo")
+}
+
+test "no measurement is cut off, on a wide screen or on a phone" {
+  tab = open_sheet()
+  for width in [1280, 900, 390] {
+    tab.resize(width, 800)
+    expect not tab.overflows_horizontally(css("html, .ink-sheet td, .ink-sheet div:has(> table)"))
+  }
+}
