@@ -12,7 +12,11 @@ pub fn lines(sawn: Blank, end: End) -> Rectangle {
   }
 
   edges = sawn.on(end)
-  if end == :top { edges } else { Rectangle { ..edges, left: -edges.right, right: -edges.left } }
+  if end == :top {
+    edges
+  } else {
+    Rectangle { ..edges, left: -edges.right, right: -edges.left }
+  }
 }
 
 // A carpenter's square is marked in sun, of which 33 make a meter.

@@ -28,3 +28,5 @@ pub fn adjust(end: End, change: fn(edit Photo)) {
 }
 
 pub fn remove(end: End) { _ = @by_end.swap_remove(end) }
+
+pub fn remove_all() { @by_end = Map() }

@@ -7,7 +7,7 @@ import ./workshop
 pub table Screen | label: Str {
   trace          | "Trace"
   layout         | "Lay out"
-  ink | "Ink"
+  ink            | "Ink"
 }
 
 pub var screen = Screen.layout

@@ -27,7 +27,9 @@ pub live can_redo = @history.can_redo()
 pub live is_saved_plan_unreadable = @store.is_unreadable
 
 // These ignore the draft, so that a drawing keeps its scale and its place under the pen.
-pub live ends_with_stray_centers = End.all.filter(end => not @store.value.log.end(end).holds_its_center())
+pub live ends_with_stray_centers =
+  End.all.filter(end => not @store.value.log.end(end).holds_its_center())
+
 pub live extent = frames.extent_for(@store.value.log)
 
 pub fn select(number: Int?) { @selected_number = number }

@@ -1,6 +1,6 @@
 // The tables on the ink sheet. They list only the timbers that pass.
-import extra/data_table
 import fields
+import extra/data_table
 import ../rules/blank { End }
 import ../rules/checks
 import ../rules/grain { Face }
@@ -24,10 +24,18 @@ fn line_row(timber: Timber, end: End, unit: Unit) -> LineRow? {
 
 pub view LineTable(end: End, unit: Unit) {
   live rows = workshop.tally.passed.filter_map(timber => line_row(timber, end, unit))
-  live columns = fixed_columns([("number", "No."), ("left", "Left edge"), ("right", "Right edge"), ("upper", "Upper edge"), ("lower", "Lower edge")])
+  live columns = fixed_columns([
+    ("number", "No."), ("left", "Left edge"), ("right", "Right edge"), ("upper", "Upper edge"),
+    ("lower", "Lower edge"),
+  ])
   live table = data_table.table(@rows, row => "{row.number}", @columns, is_paged: false)
 
-  <data_table.Table table={@table} label="Ink lines on the {end.label.lower_ascii()}" empty="No timber passes yet." cards={false}/>
+  <data_table.Table
+    table={@table}
+    label="Ink lines on the {end.label.lower_ascii()}"
+    empty="No timber passes yet."
+    cards={false}
+  />
 }
 
 data CutRow { number: Int, name: Text, finished: Text, sawn: Text, crosscuts: Text, faces: Text }
@@ -40,7 +48,9 @@ fn cut_row(timber: Timber, unit: Unit) -> CutRow? {
   CutRow {
     number: timber.number,
     name: design.name,
-    finished: [design.width, design.thickness, design.length].map(size => unit.show(size)).join(" × "),
+    finished: [design.width, design.thickness, design.length]
+      .map(size => unit.show(size))
+      .join(" × "),
     sawn: "{unit.show(design.sawn_width())} × {unit.show(design.sawn_thickness())}",
     crosscuts: "{unit.show(cut.from)} and {unit.show(cut.to)}",
     faces: Face.all.map(face => "{grain.grain_on(workshop.growth, piece, face).name}").join(", "),

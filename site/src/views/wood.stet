@@ -15,7 +15,12 @@ pub view EndCaption(end: End, section: Section) {
 // An <svg> for one end, whose children are drawn in its own coordinates.
 pub view EndDrawing(frame: Frame, is_over_photo: Bool = false, children: view(), ...svg) {
   size = 2 * frame.extent
-  <svg class="end-drawing" class.over-photo={is_over_photo} viewBox="{-frame.extent} {-frame.extent} {size} {size}" ...>
+  <svg
+    class="end-drawing"
+    class.over-photo={is_over_photo}
+    viewBox="{-frame.extent} {-frame.extent} {size} {size}"
+    ...
+  >
     children()
   </svg>
 }
