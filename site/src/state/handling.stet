@@ -4,14 +4,15 @@ import ../drawing/frames { Frame }
 import ../rules/blank { End }
 import ../rules/geometry { Point }
 import ../rules/moves
+import ../rules/plans { Plan }
 import ../rules/timbers { Placement, Timber }
 import ./workshop
 
 // A press has to travel this many pixels to be a drag, so that a click never shifts a timber.
 const drag_threshold = 4.0
 
-// `timber` is as it was when it was picked up, and `press` is the event that picked it up.
-data Grip { timber: Timber, press: PointerEvent, is_dragging: Bool = false }
+// `timber` and `plan` are as they were at the `press` that picked the timber up.
+data Grip { timber: Timber, plan: Plan, press: PointerEvent, is_dragging: Bool = false }
 
 var grip: Grip? = none
 
@@ -24,7 +25,8 @@ pub var active_end = End.top
 // Where in the window a timber is being carried, while it isn't over the log.
 pub var carried_at: (F64, F64)? = none
 
-pub live is_holding = @grip is not none
+// If Undo or another tab changes the plan, the timber may have gone, so the drag is over.
+pub live is_holding = @grip is some(held) and held.plan == workshop.settled
 
 pub fn set_moves_one_end(is_on: Bool) { @moves_one_end = is_on }
 
@@ -43,7 +45,8 @@ pub fn press_end(frame: Frame, event: PointerEvent) {
 pub fn pick_up(timber: Timber, event: PointerEvent) {
   if event.button != 0 or @is_holding { return }
   workshop.select(timber.number)
-  @grip = Grip { timber, press: event }
+  @carried_at = none
+  @grip = Grip { timber, plan: workshop.settled, press: event }
 }
 
 // A timber that's dragged off the drawing goes back to the order.
@@ -94,6 +97,7 @@ pub fn let_go() {
 
 // The grip, if this event is part of its drag.
 fn dragged_by(event: PointerEvent) -> Grip? {
+  if not @is_holding { return none }
   if edit @grip is some(held) and held.press.id == event.id {
     travel = (event.client_x - held.press.client_x).hypot(event.client_y - held.press.client_y)
     if travel >= drag_threshold { held.is_dragging = true }

@@ -7,7 +7,7 @@ import ./workshop
 pub action place_missing() {
   skip if running
 
-  start = workshop.plan
+  start = workshop.settled
   var best = start
   for number in 0..arranging.attempts {
     // A try can take a moment, so the page gets to draw between them.

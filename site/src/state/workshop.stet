@@ -16,7 +16,8 @@ var draft: Plan? = none
 
 var selected_number: Int? = none
 
-pub live plan = @draft else @store.value
+pub live settled = @store.value
+pub live plan = @draft else @settled
 pub live log = @plan.log
 pub live growth = rings.growth_of(@log)
 pub live tally = tallies.tally(@plan)
@@ -28,9 +29,9 @@ pub live is_saved_plan_unreadable = @store.is_unreadable
 
 // These ignore the draft, so that a drawing keeps its scale and its place under the pen.
 pub live ends_with_stray_centers =
-  End.all.filter(end => not @store.value.log.end(end).holds_its_center())
+  End.all.filter(end => not @settled.log.end(end).holds_its_center())
 
-pub live extent = frames.extent_for(@store.value.log)
+pub live extent = frames.extent_for(@settled.log)
 
 pub fn select(number: Int?) { @selected_number = number }
 

@@ -35,7 +35,9 @@ pub view LayoutScreen() {
       if workshop.selected is some(timber) { <Inspector timber={timber}/> }
       <Inside/>
     </div>
-    if handling.carried_at is some((x, y)) and workshop.selected is some(timber) {
+    if handling.is_holding
+        and handling.carried_at is some((x, y))
+        and workshop.selected is some(timber) {
       <div class="carried" style.left="{x}px" style.top="{y}px">{timber.title()}</div>
     }
   </div>
