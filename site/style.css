@@ -45,6 +45,10 @@ main { max-width: 105rem; margin-inline: auto; padding: 0.9rem 1.25rem 2rem }
   .workbench { grid-template-columns: minmax(0, 1fr) }
 }
 
+@media (max-width: 36rem) {
+  .ends { grid-template-columns: minmax(0, 1fr) }
+}
+
 main [role="tabpanel"] { padding: 0; margin: 0 }
 main > .alert { margin-block: 0 0.75rem }
 

@@ -46,3 +46,18 @@ test "a damaged save is reported" {
   tab.visit("/")
   expect tab.has_text(css(".alert"), "couldn't be read")
 }
+
+test "every screen fits a phone" {
+  tab = open_tab("/")
+  tab.resize(360, 740)
+  tab.click(chip(1))
+  for screen in ["Lay out", "Trace", "Ink"] {
+    tab.click(screen)
+    expect not tab.overflows_horizontally(css("html"))
+  }
+}
+
+test "nothing that's pressed or typed at random breaks the page" {
+  set_time_limit(3m)
+  open_tab("/").run_random_steps(80)
+}

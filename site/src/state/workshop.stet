@@ -33,6 +33,8 @@ pub live ends_with_stray_centers =
 
 pub live extent = frames.extent_for(@settled.log)
 
+pub fn passes(number: Int) -> Bool { @tally.passed.any(timber => timber.number == number) }
+
 pub fn select(number: Int?) { @selected_number = number }
 
 // Changes the plan, as one step for Undo.

@@ -35,8 +35,6 @@ pub view Inside() {
   </section>
 }
 
-fn passes(number: Int) -> Bool { workshop.tally.passed.any(timber => timber.number == number) }
-
 view Crosscut(slice: Plan) {
   frame = Frame { end: :top, extent: workshop.extent }
 
@@ -53,7 +51,7 @@ view Crosscut(slice: Plan) {
         timber={timber}
         frame={frame}
         center={slice.log.top.center}
-        passes={passes(timber.number)}
+        passes={workshop.passes(timber.number)}
         class.selected={workshop.selected?.number == timber.number}
       />
     }
@@ -131,7 +129,7 @@ view BeamFaces(camera: Camera, beam: Beam) {
 
   <g
     class="beam"
-    class.fails={not passes(beam.number)}
+    class.fails={not workshop.passes(beam.number)}
     class.selected={workshop.selected?.number == beam.number}
   >
     for face in [Face.side_a, Face.upper] {

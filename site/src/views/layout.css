@@ -14,4 +14,13 @@
   box-shadow: 0 4px 12px rgb(0 0 0 / 0.25);
   pointer-events: none;
 }
+
 .toolbar, .caption { --gap: 0.25rem 0.5rem }
+.caption { justify-content: space-between }
+
+/* The drawings leave room under them for the selected timber. */
+.ends :global(.end-drawing) { max-width: max(22rem, 100dvh - 22rem); margin-inline: auto }
+
+@media (max-width: 62rem) {
+  .bench { order: -1 }
+}

@@ -6,6 +6,7 @@ import ../state/commands
 import ../state/handling
 import ../state/placing
 import ../state/workshop
+import ./chips { Tray }
 import ./grain_zones { GrainKey, GrainZones }
 import ./inside { Inside }
 import ./inspector { Inspector }
@@ -29,8 +30,8 @@ pub view LayoutScreen() {
         for end in End.all { <LayoutEnd end={end}/> }
       </div>
       <div class="row caption">
+        <Tray/>
         <GrainKey selected={workshop.selected}/>
-        <small class="muted end">"Drag a timber on either end, or a number from the order."</small>
       </div>
       if workshop.selected is some(timber) { <Inspector timber={timber}/> }
       <Inside/>
@@ -82,6 +83,7 @@ view Toolbar() {
 view LayoutEnd(end: End) {
   live frame = Frame { end, extent: workshop.extent }
   live section = workshop.log.end(end)
+  live selected_last = workshop.plan.order.timbers.sorted_by(timber => workshop.selected == timber)
 
   <figure>
     <EndCaption end={end} section={@section}/>
@@ -105,12 +107,12 @@ view LayoutEnd(end: End) {
         </Wood>
       </InPlan>
       <InkCross frame={@frame}/>
-      for timber in workshop.plan.order.timbers {
+      for timber in @selected_last {
         <Piece
           timber={timber}
           frame={@frame}
           center={@section.center}
-          passes={workshop.tally.passed.has(timber)}
+          passes={workshop.passes(timber.number)}
           growth={workshop.growth}
           class.selected={workshop.selected == timber}
         />

@@ -101,3 +101,16 @@ test "Undo in the middle of a drag ends the drag, and the next one works" {
   stroke(tab, :top, [at(100, 0), at(100, 50)])
   expect saved_place(tab, 1)?.top == at(100, 50)
 }
+
+test "a timber that's waiting can be dragged onto the butt, and then leaves the tray" {
+  tab = open_with(two_posts())
+  tab.hover("Place 2 · Post")
+  tab.pointer_down()
+  point(tab, :butt, at(100, 60))
+  point(tab, :butt, at(90, 60))
+  tab.pointer_up()
+  expect saved_place(tab, 2) == Placement { butt: at(-90, 60), top: at(-100, 40) }
+  expect tab.count(css(".tray button")) == 0
+  tab.press("r")
+  expect saved_place(tab, 2)?.is_turned == true
+}

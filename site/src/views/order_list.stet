@@ -4,13 +4,8 @@ import ../rules/orders { Batch }
 import ../rules/timbers { Timber }
 import ../state/handling
 import ../state/workshop
+import ./chips { Chip }
 import ./design_form { DesignForm }
-
-table Standing | label: Str {
-  passes       | "passes"
-  fails_checks | "fails"
-  not_placed   | "not placed"
-}
 
 type Form = adding | changing(Batch)
 
@@ -78,7 +73,7 @@ view BatchRow(batch: Batch, on.revise) {
     </div>
     <small>{design.demands().join(" · ")}</small>
     <div class="chips">
-      for timber in batch.timbers { <Chip timber={timber}/> }
+      for timber in batch.timbers { <Chip timber={timber} id="chip-{timber.number}"/> }
       <button
         class="ghost icon small revise"
         aria-label="Change {design.name} {design.size_text()}"
@@ -89,33 +84,4 @@ view BatchRow(batch: Batch, on.revise) {
       </button>
     </div>
   </li>
-}
-
-view Chip(timber: Timber) {
-  live standing = if workshop.tally.passed.has(timber) {
-    Standing.passes
-  } else if timber.place is none {
-    Standing.not_placed
-  } else {
-    Standing.fails_checks
-  }
-
-  <button
-    class="plain timber-chip"
-    id="chip-{timber.number}"
-    data-standing={@standing.name}
-    aria-label="{timber.design.name} {timber.number}, {@standing.label}"
-    aria-pressed={workshop.selected == timber}
-    on.click={workshop.select(timber.number)}
-    on.pointerdown={
-      // Safari gives a button no focus when it's pressed, and the keys need it.
-      Window.focus("chip-{timber.number}")
-      handling.pick_up(timber, event)
-    }
-    on.pointermove={handling.drag_from_order(event)}
-    on.pointerup={handling.release(event)}
-    on.pointercancel={handling.let_go()}
-  >
-    "{timber.number}"
-  </button>
 }

@@ -33,8 +33,14 @@ pub view Piece(
         <FaceEdges piece={timber.design.finished_at(place)} frame={frame} growth={rings}/>
       }
     </InPlan>
-    <text x={middle.x} y={middle.y} font-size={6.5 * frame.unit()}>"{timber.number}"</text>
+    <text x={middle.x} y={middle.y} font-size={label_size(timber, frame)}>"{timber.number}"</text>
   </g>
+}
+
+// A number shrinks to suit a thin timber, but only so far as it can still be read.
+fn label_size(timber: Timber, frame: Frame) -> F64 {
+  room = 0.8 * F64(min(timber.design.width, timber.design.thickness))
+  room.clamp(3.5 * frame.unit(), 6.5 * frame.unit())
 }
 
 // A number steps aside, so as not to be hidden by the mark at the center of the rings.

@@ -1,0 +1,57 @@
+// A timber's number, which shows how it stands, and can be dragged onto the log.
+import ../rules/timbers { Timber }
+import ../state/handling
+import ../state/workshop
+
+table Standing | label: Str {
+  passes       | "passes"
+  fails_checks | "fails"
+  not_placed   | "not placed"
+}
+
+// `id` has to be unique on the page.
+pub view Chip(timber: Timber, id: HtmlName, label: Str? = none) {
+  live standing = if workshop.passes(timber.number) {
+    Standing.passes
+  } else if timber.place is none {
+    Standing.not_placed
+  } else {
+    Standing.fails_checks
+  }
+
+  <button
+    class="plain timber-chip"
+    id={id}
+    data-standing={@standing.name}
+    aria-label={label else "{timber.design.name} {timber.number}, {@standing.label}"}
+    aria-pressed={workshop.selected?.number == timber.number}
+    on.click={workshop.select(timber.number)}
+    on.pointerdown={
+      // Safari gives a button no focus when it's pressed, and the keys need it.
+      Window.focus("{id}")
+      handling.pick_up(timber, event)
+    }
+    on.pointermove={handling.drag_from_order(event)}
+    on.pointerup={handling.release(event)}
+    on.pointercancel={handling.let_go()}
+  >
+    "{timber.number}"
+  </button>
+}
+
+// The timbers that are still to be placed, kept near the log. One stays here until it's let go,
+// since its chip is what follows the pointer.
+pub view Tray() {
+  live waiting = workshop.settled.order.timbers.filter(timber => timber.place is none)
+
+  <div class="tray">
+    if @waiting.is_empty() {
+      "Drag a timber on either end, or off the drawing to take it out."
+    } else {
+      "Drag onto either end:"
+    }
+    for timber in @waiting {
+      <Chip timber={timber} id="waiting-{timber.number}" label="Place {timber.title()}"/>
+    }
+  </div>
+}
