@@ -16,10 +16,6 @@ pub data Photo {
 pub var by_end = Map<End, Photo>()
 
 pub fn choose(end: End, file: File) {
-  if not Files.content_type(file).starts_with("image/") {
-    return toasts.show("That file isn't a picture.", kind: :warning)
-  }
-
   @by_end[end] = Photo { file, width: 2 * workshop.extent }
 }
 
@@ -28,5 +24,10 @@ pub fn adjust(end: End, change: fn(edit Photo)) {
 }
 
 pub fn remove(end: End) { _ = @by_end.swap_remove(end) }
+
+pub fn reject(end: End) {
+  remove(end)
+  toasts.show("That file can't be shown. Try a JPEG or a PNG.", kind: :warning)
+}
 
 pub fn remove_all() { @by_end = Map() }

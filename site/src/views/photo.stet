@@ -15,6 +15,7 @@ pub view Underlay(photo: Photo, frame: Frame) {
     style.left="{50.0 + photo.right * percent_per_mm}%"
     style.top="{50.0 + photo.down * percent_per_mm}%"
     style.rotate="{photo.degrees}deg"
+    on.error={photos.reject(frame.end)}
   />
 }
 

@@ -1,21 +1,25 @@
-import test_tabs { BrowserTab, css }
+import codec
+import test_tabs { BrowserTab, becomes_true, css }
 import ../rules/samples { at, round_log }
 import ./visits { open_with, saved, stroke }
 
 with test_tabs
 
-const picture = `<svg xmlns="http://www.w3.org/2000/svg" width="400" height="300"><rect width="400" height="300" fill="tan"/></svg>`
+// A PNG of 4 by 3 brown pixels.
+const picture = "89504e470d0a1a0a0000000d49484452000000040000000308020000003b963991000000"
+  + "104944415478da6338312d058e18707200a03a1519143c32d10000000049454e44ae426082"
 
-fn choose(tab: BrowserTab, kind: Str) {
+fn choose(tab: BrowserTab, bytes: [u8]) {
   tab.click("Trace")
-  tab.add_file("end", kind, picture.bytes)
+  tab.add_file("end", "image/png", bytes)
   tab.type(css("figure:last-child input[type=file]"), "end")
 }
 
 test "a drag moves the photo while it's being lined up, and traces afterward" {
   tab = open_with(round_log())
-  choose(tab, "image/svg+xml")
+  choose(tab, codec.from_hex(picture) else panic("it's hex"))
   before = tab.bounding_box(css("img"))
+  expect before.height.is_near(0.75 * before.width, 1.0)
   tab.point_at(css(".grip"), 100.0, 100.0)
   tab.pointer_down()
   tab.point_at(css(".grip"), 130.0, 80.0)
@@ -36,6 +40,10 @@ test "a drag moves the photo while it's being lined up, and traces afterward" {
 
 test "a file that isn't a picture is refused" {
   tab = open_with(round_log())
-  choose(tab, "text/plain")
-  expect tab.is_visible("That file isn't a picture.") and tab.count(css("img")) == 0
+
+  // Only a real browser tries to decode a picture, and measuring the page asks for one.
+  expect not tab.overflows_horizontally(css("html"))
+  choose(tab, "not a picture")
+  expect becomes_true(5s, () => tab.is_visible("That file can't be shown. Try a JPEG or a PNG."))
+  expect tab.count(css("img")) == 0
 }
