@@ -73,12 +73,12 @@ fn habit_for(plan: Plan, number: Int, edit rng: random.Rng) -> Habit {
   Habit { pull, lean: leans(plan)[Int(number % 3 == 2)] }
 }
 
-// More timbers are better, then more wood in them, and then more of them with the right grain.
-pub fn merit(plan: Plan) -> (Int, Int, Int) {
+// More finished wood is better, so a post is never given up for two laths. After that, more timbers
+// with the right grain are.
+pub fn merit(plan: Plan) -> (Int, Int) {
   passed = tallies.tally(plan).passed
   growth = rings.growth_of(plan.log)
   (
-    passed.size,
     passed.sum(timber => timber.design.volume()),
     passed.count(
       timber => timber.place is some(place) and grain.gets_its_wish(growth, timber.design, place)
@@ -86,4 +86,4 @@ pub fn merit(plan: Plan) -> (Int, Int, Int) {
   )
 }
 
-pub fn is_perfect(plan: Plan) -> Bool { merit(plan).2 == plan.order.timbers.size }
+pub fn is_perfect(plan: Plan) -> Bool { merit(plan).1 == plan.order.timbers.size }

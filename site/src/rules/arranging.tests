@@ -60,3 +60,13 @@ test "arranging leaves alone what passed, and all that it places passes" (
   expect arranged.order.timbers.map(timber => timber.design)
     == plan.order.timbers.map(timber => timber.design)
 }
+
+test "one post is worth more than two laths" {
+  var with_post = round_log(), with_laths = round_log()
+  put(edit with_post, post, at(0, 0))
+  for x in [-50, 50] {
+    put(edit with_laths, Design { ..post, width: 20, thickness: 20 }, at(x, 0))
+  }
+
+  expect merit(with_post) > merit(with_laths)
+}
