@@ -17,7 +17,7 @@ pub view EndFields(end: End, section: Section) {
     aria-label="{end.label} measurements"
     data-end={end.name}
   >
-    <Oval key={(section.bark, section.sap_line)} end={end} section={section}/>
+    <Oval key={tape_measure(section)} end={end} section={section}/>
     <div class="fields">
       <label>
         "Center, mm right"
@@ -42,10 +42,16 @@ pub view EndFields(end: End, section: Section) {
   </div>
 }
 
+// An end's width, its height, and the thickness of its sapwood along the level line.
+fn tape_measure(section: Section) -> (Int, Int, Int) {
+  width = section.bark.width()
+  (width, section.bark.height(), (width - section.heartwood().width()) / 2)
+}
+
 view Oval(end: End, section: Section) {
-  var width = Diameter.of(section.bark.width())
-  var height = Diameter.of(section.bark.height())
-  var sapwood = Sapwood.of((section.bark.width() - section.heartwood().width()) / 2)
+  var width = Diameter.of(tape_measure(section).0)
+  var height = Diameter.of(tape_measure(section).1)
+  var sapwood = Sapwood.of(tape_measure(section).2)
 
   fn draw() {
     oval = trunk.oval_section(@width else return, @height else return, @sapwood else return)

@@ -17,5 +17,6 @@ path { vector-effect: non-scaling-stroke; stroke-linejoin: round }
 text { fill: var(--sumi); font-weight: 600; text-anchor: middle; dominant-baseline: central }
 
 @media (max-width: 34rem) {
+  output { text-align: start }
   .inside { grid-template-columns: minmax(0, 1fr) }
 }

@@ -19,7 +19,7 @@
 .caption { justify-content: space-between }
 
 /* The drawings leave room under them for the selected timber. */
-.ends :global(.end-drawing) { max-width: max(22rem, 100dvh - 22rem); margin-inline: auto }
+.ends :global(.end-drawing) { max-width: max(22rem, 100dvh - 24.5rem); margin-inline: auto }
 
 @media (max-width: 62rem) {
   .bench { order: -1 }

@@ -10,5 +10,7 @@
 .nib[data-pen="crack"] { background: linear-gradient(135deg, var(--heartwood) 40%, var(--crack) 40% 60%, var(--heartwood) 60%) }
 
 .pad { position: relative; overflow: hidden; margin-block: 0.3rem 0.6rem; border-radius: var(--radius); background: var(--sheet); cursor: crosshair }
+.ruler path { stroke: #5d4c3d; vector-effect: non-scaling-stroke }
+.ruler text { fill: #4a3b2e; stroke: var(--sapwood); stroke-width: 0.2em; paint-order: stroke }
 .pin { fill: #fff; stroke: var(--straight); stroke-width: 1.2; vector-effect: non-scaling-stroke }
 .crack-number { fill: var(--crack); stroke: var(--sapwood); stroke-width: 0.25em; paint-order: stroke; font-weight: 700; text-anchor: middle }

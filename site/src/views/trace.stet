@@ -70,6 +70,7 @@ view TracedEnd(end: End) {
           <Pins section={@section} unit={@frame.unit()}/>
         </InPlan>
         <InkCross frame={@frame}/>
+        <Ruler frame={@frame}/>
         <CrackNumbers section={@section} frame={@frame}/>
       </EndDrawing>
       if @picture is some(shown) and not shown.is_lined_up { <PhotoGrip frame={@frame}/> }
@@ -88,6 +89,22 @@ view Pins(section: Section, unit: F64) {
   }
 
   for index, pin in pins key index { <circle class="pin" cx={pin.x} cy={pin.y} r={unit}/> }
+}
+
+// Marks along the ink cross, for tracing from measurements.
+view Ruler(frame: Frame) {
+  step = (frame.extent / 5).round_up(50)
+  unit = frame.unit()
+
+  <g class="ruler" font-size={4.2 * unit} aria-hidden="true">
+    for mark in step..frame.extent * 9 / 10 by step {
+      for at in [-mark, mark] {
+        <path d="M{at} {-unit}V{unit}M{-unit} {at}H{unit}"/>
+        <text x={at} y={5.5 * unit} text-anchor="middle">"{mark}"</text>
+        <text x={2.0 * unit} y={at} dominant-baseline="central">"{mark}"</text>
+      }
+    }
+  </g>
 }
 
 view CrackNumbers(section: Section, frame: Frame) {

@@ -25,6 +25,7 @@ test "a stroke round an end traces its bark, as one step for Undo" {
 
   // The right of the butt's drawing is side A, where x is negative.
   expect saved(tab).log.butt.bark.corners()[24] == at(-280, 0)
+  expect tab.value(css("[data-end=butt] [name=wide]")) == "520"
   tab.click("Undo")
   expect saved(tab) == round_log()
 }
@@ -92,4 +93,11 @@ test "a center outside the bark is refused, or reported if the bark leaves it th
   enter(tab, "top", "up", "200")
   enter(tab, "top", "high", "300")
   expect tab.has_text(css(".alert"), "outside the bark on the top end")
+}
+
+test "the ruler's marks are as far from the cross as they say" {
+  tab = open_trace(round_log())
+  marks = css("#top .ruler text[text-anchor]")
+  expect tab.texts(marks) == ["100", "100", "200", "200"]
+  expect tab.texts(css("#top .ruler text[x='-200']")) == ["200"]
 }

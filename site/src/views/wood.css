@@ -1,5 +1,6 @@
 .end-drawing { display: block; width: 100%; user-select: none; -webkit-user-select: none }
 .end-drawing[tabindex] { touch-action: none }
+.end-drawing:focus:not(:focus-visible) { outline: none }
 path, circle { vector-effect: non-scaling-stroke; stroke-linejoin: round; pointer-events: none }
 
 .bark { fill: none; stroke: var(--bark); stroke-width: 9 }
