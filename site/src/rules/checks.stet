@@ -73,6 +73,8 @@ pub fn Stretch.length(self) -> Int { max(@to - @from, 0) }
 
 // What's left of a blank once each end has been cut back past the cracks that enter it.
 pub fn sound_stretch(log: Trunk, sawn: Blank) -> Stretch {
+  claim 0 <= result.from and result.to <= log.length
+
   Stretch {
     from: log.distance_in_from(:butt, cracked_depth(log, :butt, sawn)),
     to: log.distance_in_from(:top, cracked_depth(log, :top, sawn)),
@@ -95,6 +97,8 @@ pub fn cut_stretch(log: Trunk, design: timbers.Design, place: timbers.Placement)
 }
 
 fn cracked_depth(log: Trunk, end: End, sawn: Blank) -> Int {
+  claim result >= 0
+
   var deepest = 0
   for crack in log.end(end).cracks {
     if crack.depth > deepest and is_entered(log, end, sawn, crack) { deepest = crack.depth }

@@ -1,6 +1,6 @@
 // What it means for a timber to pass, said without the walls and shortcuts that the checks use. The
 // prover shows that each of these holds for every plan, at every crosscut of the log.
-import ./blank { Blank }
+import ./blank { Blank, End }
 import ./checks { passes }
 import ./crosscuts {
   Share, a_missed_strip_never_enters, enters, is_apart, is_between, mix, saw_room_lasts,
@@ -10,15 +10,34 @@ import ./plans { Plan }
 import ./tallies
 import ./timbers { Placement, Timber }
 
-// A timber is sawn larger than it's ordered, by its allowance on both sides.
-pub proof fn keeps_its_allowance(timber: Timber, place: Placement) {
+// A timber that passes has a blank, which is larger than the timber by its allowance on every face.
+pub proof fn keeps_its_allowance(plan: Plan, timber: Timber, end: End) {
+  require passes(plan, timber)
+
   spec design = timber.design
-  spec sawn = design.blank_at(place)
-  spec wide = design.width + 2 * design.allowance
-  spec thick = design.thickness + 2 * design.allowance
-  claim (sawn.width, sawn.height) == if place.is_turned { (thick, wide) } else { (wide, thick) }
+  claim timber.place is some(place) and timber.blank() is some(sawn) and {
+    finished = design.finished_at(place).on(end)
+    size = (finished.right - finished.left, finished.upper - finished.lower)
+    (size == (design.width, design.thickness) or size == (design.thickness, design.width))
+      and sawn.on(end).left == finished.left - design.allowance
+      and sawn.on(end).right == finished.right + design.allowance
+      and sawn.on(end).lower == finished.lower - design.allowance
+      and sawn.on(end).upper == finished.upper + design.allowance
+  }
 }
 
+// The crosscuts on the cutting list are in the log, and leave the length that was ordered.
+pub proof fn is_cut_to_length(plan: Plan, timber: Timber, place: Placement) {
+  require passes(plan, timber) and timber.place == place
+
+  spec cut = checks.cut_stretch(plan.log, timber.design, place)
+  claim 0 <= cut.from and cut.to <= plan.log.length and cut.to - cut.from == timber.design.length
+
+  prove timber.design.length
+    <= checks.sound_stretch(plan.log, timber.design.blank_at(place)).length()
+}
+
+// Each facet of the bark is a strip from one end to the other.
 pub proof fn fits_in_the_log(
   plan: Plan,
   timber: Timber,
@@ -37,6 +56,7 @@ pub proof fn fits_in_the_log(
   a_missed_strip_never_enters(plan.log.wood().facet(facet), sawn, along, across)
 }
 
+// (x, y) is the center of the rings, as it's seen from the blank's corner at one crosscut.
 pub proof fn avoids_the_center(plan: Plan, timber: Timber, sawn: Blank, along: Share) {
   require passes(plan, timber) and timber.blank() == sawn and timber.design.avoids_center
   require is_between(along)

@@ -15,9 +15,7 @@ pub data Photo {
 
 pub var by_end = Map<End, Photo>()
 
-pub fn choose(end: End, file: File) {
-  @by_end[end] = Photo { file, width: 2 * workshop.extent }
-}
+pub fn choose(end: End, file: File) { @by_end[end] = Photo { file, width: 2 * workshop.extent } }
 
 pub fn adjust(end: End, change: fn(edit Photo)) {
   if edit @by_end.get(end) is some(photo) { change(edit photo) }
