@@ -49,17 +49,6 @@ spec fn is_beyond(seen: Sighting, facing: Point) -> Bool {
 proof fn blend_stays_beyond(share: Share, a: Sighting, b: Sighting, facing: Point) {
   require is_between(share) and is_beyond(a, facing) and is_beyond(b, facing)
   claim is_beyond(blend(share, a, b), facing)
-
-  mul_monotonic(
-    max(facing.x, 0) * a.width + max(facing.y, 0) * a.height,
-    facing.x * a.x + facing.y * a.y,
-    share.first,
-  )
-  mul_monotonic(
-    max(facing.x, 0) * b.width + max(facing.y, 0) * b.height,
-    facing.x * b.x + facing.y * b.y,
-    share.second,
-  )
 }
 
 proof fn beyond_is_outside(seen: Sighting, facing: Point) {
@@ -78,6 +67,8 @@ pub proof fn a_missed_strip_never_enters(strip: Strip, sawn: Blank, along: Share
     (c, d) = (sight(strip.top.from, sawn.top, sawn), sight(strip.top.to, sawn.top, sawn))
     blend_stays_beyond(across, a, b, facing)
     blend_stays_beyond(across, c, d, facing)
+
+    // What holds across the strip on both ends also holds along it.
     blend_stays_beyond(along, blend(across, a, b), blend(across, c, d), facing)
     beyond_is_outside(blend(along, blend(across, a, b), blend(across, c, d)), facing)
   }

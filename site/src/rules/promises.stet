@@ -32,9 +32,6 @@ pub proof fn is_cut_to_length(plan: Plan, timber: Timber, place: Placement) {
 
   spec cut = checks.cut_stretch(plan.log, timber.design, place)
   claim 0 <= cut.from and cut.to <= plan.log.length and cut.to - cut.from == timber.design.length
-
-  prove timber.design.length
-    <= checks.sound_stretch(plan.log, timber.design.blank_at(place)).length()
 }
 
 // Each facet of the bark is a strip from one end to the other.
@@ -107,6 +104,7 @@ pub proof fn leaves_room_for_the_saw(
   require plan.order.timbers.has(other) and other.number != timber.number and other.blank() == b
   claim is_apart(a, b, plan.kerf, along) or is_apart(b, a, plan.kerf, along)
 
+  // The gap is on the same side at both ends, so it's there all the way between them.
   prove a.has_saw_room(b, plan.kerf)
 
   saw_room_lasts(a, b, plan.kerf, along)
