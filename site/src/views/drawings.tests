@@ -1,0 +1,72 @@
+// These read the drawings back, in millimeters as they're seen by someone who faces each end.
+import test_tabs { BrowserTab, css }
+import ../rules/geometry { Point }
+import ../rules/samples { at, board, put, round_log }
+import ../rules/trunk { Crack }
+import ./visits { chip, open_with }
+
+with test_tabs
+
+// The drawings of this log are 660 mm across.
+fn open_slanted_board() -> BrowserTab {
+  var plan = round_log()
+  (plan.log.butt.center, plan.log.top.center) = (at(30, 20), at(-10, 0))
+  plan.log.butt.cracks.push(Crack { from: at(-200, 0), to: at(-100, 60), depth: 100 })
+  put(edit plan, board, at(120, -90), top: at(80, -60))
+  open_with(plan)
+}
+
+fn middle_of(tab: BrowserTab, drawing: Str, part: Str) -> Point {
+  (whole, box) = (tab.bounding_box(css(drawing)), tab.bounding_box(css("{drawing} {part}")))
+  geometry.nearest(
+    ((box.x + box.width / 2.0 - whole.x) / whole.width - 0.5) * 660.0,
+    (0.5 - (box.y + box.height / 2.0 - whole.y) / whole.height) * 660.0,
+  )
+}
+
+fn path_of(tab: BrowserTab, selector: Str) -> Text { tab.attribute(css(selector), "d") else "" }
+
+fn check_ends(tab: BrowserTab, butt: Str, top: Str) {
+  expect middle_of(tab, butt, ".piece rect") == at(-120, -90)
+  expect middle_of(tab, top, ".piece rect") == at(80, -60)
+
+  // The middle of a letter's box depends a little on the font.
+  expect middle_of(tab, butt, ".piece text").minus(at(-120, -90)).length() < 4.0
+  expect middle_of(tab, butt, ".center") == at(-30, 20)
+    and middle_of(tab, top, ".center") == at(-10, 0)
+  expect middle_of(tab, butt, ".crack") == at(150, 30) and tab.count(css("{top} .crack")) == 0
+
+  // Side A's letter comes first.
+  expect middle_of(tab, butt, ".sides :first-child").x > 0
+    and middle_of(tab, top, ".sides :first-child").x < 0
+  expect path_of(tab, "{butt} .bark").starts_with("M300 0L")
+    and path_of(tab, "{top} .bark").starts_with("M250 0L")
+  expect path_of(tab, "{butt} .heartwood").starts_with("M260 0L")
+}
+
+test "everything on an end is drawn where it is, on the screen and on the ink sheet" {
+  tab = open_slanted_board()
+  check_ends(tab, "#butt", "#top")
+  tab.click("Ink")
+  check_ends(tab, "#ink-butt svg.inked", "#ink-top svg.inked")
+}
+
+// A lying board is lit beside the center, in a wedge that the level line splits in two. A turned
+// one is lit above it and below it.
+test "the lit wedges meet at each end's own center, and turn with the timber" {
+  tab = open_slanted_board()
+  tab.click(chip(1))
+  expect path_of(tab, "#butt .shade").split_text("L30 20Z").list().size - 1 == 3
+  expect path_of(tab, "#top .shade").split_text("L-10 0Z").list().size - 1 == 3
+  tab.click("Turn")
+  expect path_of(tab, "#top .shade").split_text("L-10 0Z").list().size - 1 == 2
+}
+
+// The log is drawn 1,452 long. A corner at (x, y) is x / 2 further right, and y + x / 5 up. Halfway
+// along, the blank's side A runs from (-3, -93) to (-3, -57), and at the top from (-23, -78) to
+// (-23, -42).
+test "a timber stands out of the opened log from the crosscut to the top end" {
+  tab = open_slanted_board()
+  expect path_of(tab, ".beam [data-face=side_a]")
+    == "M724.5 93.6L724.5 57.6L1440.5 46.6L1440.5 82.6Z"
+}
