@@ -1,3 +1,79 @@
 # Timbers Inside a Log
 
-A page for laying out posts and boards within both ends of a tapered log. SPEC.md has the brief.
+A page for temple carpenters who have one costly log and a list of timbers to get from it. It places
+posts and boards within both ends of the tapered log, checks their whole length, predicts the grain
+on each face, and prints the lines to ink. It's written in Stet, whose pages are experimental, and
+it has been tried only in Chromium.
+
+    stet run --watch    # serves it at http://127.0.0.1:8080, with Node 22.15 or later
+    stet prove          # proves the rules
+    stet test           # runs the tests, some of them in Chromium
+    stet release        # writes the site to site/dist
+
+## Using it
+
+It opens on an example, which has three timbers left to place.
+
+1. **Trace.** Draw round the bark and the sapwood of each end, over a photo if you like, or enter an
+   oval from a tape measure. Mark the center of the rings and any cracks.
+2. **Lay out.** Order the timbers and drag them onto either end, or press "Place the missing". Select
+   one to see why it fails, which wood would give it straight grain, and the figure on its four faces.
+   Slide the crosscut to look between the ends.
+3. **Ink.** Print each timber's edges on both ends, in mm or sun, with the cutting list, the missing
+   timbers and the yield.
+
+The plan is kept in the browser, and can be downloaded and opened again. Photos last until a reload.
+
+## The rules
+
+A timber's *blank* is its section with the drying allowance on each face, from end to end of the log.
+
+**Proved,** for every plan, mostly in [promises.stet](site/src/rules/promises.stet). If a timber passes:
+
+- Its blank is larger than the ordered section by the allowance on every face.
+- No part of the bark enters its blank, at either end or anywhere between. The same goes for the sapwood
+  line, if it was ordered without sapwood. Its middle has also been found inside that outline on both
+  ends. That point-in-outline test, and turning a tracing into an outline, are only tested.
+- It's at least a saw's width from every other placed timber, at every point along the log.
+- If it has to avoid the center, it keeps the center margin from it at every point along the log.
+- Its crosscuts are within the log, and leave the ordered length. That they miss the cracks is only
+  tested.
+
+Also proved:
+
+- Each ordered timber is either among those that pass or among the missing, exactly once. A timber has
+  room for only one place, and no two share a number.
+- The ink lines are a blank's edges, mirrored on the butt. Putting them into words is only tested.
+
+**Only tested:** that a timber which should pass does pass, the cracks, the limit on slant, the grain
+and its pictures, the yield, the search for places, the sentences that explain a fault, and all that
+the page draws and does. The page tests read the figures, tables and drawings back against answers
+that were worked out by hand.
+
+## What was decided where the brief is silent
+
+- **The log runs straight between its ends,** and so does its center. The page can't know of a bend or
+  a knot. An outline is kept as 48 distances from the ink cross, so it can't show a narrow notch. Mark
+  one as a crack.
+- **Each end is drawn and measured as you face it,** so the butt mirrors the top.
+- **Timbers are plumb and level,** and turn by quarter turns. One may slant along the log by up to 1 in
+  20 each way. Each takes the log's whole length, so short ones aren't put end to end.
+- **Neighbors need room for one flat cut,** on the same side at both ends. The order of the cuts isn't
+  planned, so a tight layout may have no cut that goes right across the log.
+- **A crack runs parallel to the center,** for the depth that's entered, which starts as the whole log.
+  It may enter a timber only in a length that can be cut off.
+- **A timber that's placed but fails counts as missing,** and gets no ink lines.
+- **Grain is a wish, and doesn't fail a timber.** The rings are taken to be smoothed copies of the bark.
+  A face is straight if they meet it at 45° or more all over, rift at 15° or more, and otherwise flat.
+- **Yield** is the finished volume of the timbers that pass, over the volume inside the bark.
+- **"Place the missing"** keeps the best of up to 16 tries, and may overlook a layout that exists.
+
+## The code
+
+In site/src, rules/ has the geometry and the checks, drawing/ turns them into paths, state/ has the
+vars and gestures, and views/ has the markup.
+
+The page uses Stet's look, data_table, undo, uploads, icons, dialog, toasts, tabs, menus, tooltips and
+shortcuts. It leaves out zoomable and gestures, because a drag on an end moves a timber or a pen, and a
+photo has to keep its scale in millimeters and turn. It leaves out sortable, because timbers are
+dropped at a point and not into a list, and panes, because the two ends have to stay at one scale.
