@@ -33,7 +33,8 @@ A timber's *blank* is its section with the drying allowance on each face, from e
 - Its blank is larger than the ordered section by the allowance on every face.
 - No part of the bark enters its blank, at either end or anywhere between. The same goes for the sapwood
   line, if it was ordered without sapwood. Its middle has also been found inside that outline on both
-  ends. That point-in-outline test, and turning a tracing into an outline, are only tested.
+  ends. That point-in-outline test, and turning two tracings into the facets of the log's surface,
+  are only tested.
 - It's at least a saw's width from every other placed timber, at every point along the log.
 - If it has to avoid the center, it keeps the center margin from it at every point along the log.
 - Its crosscuts are within the log, and leave the ordered length. That they miss the cracks is only
