@@ -10,6 +10,9 @@ pub fn at(x: Int, y: Int) -> Point { Point { x, y } }
 // It's sawn 106 mm square.
 pub const post = Design { name: "Post", width: 100, thickness: 100, length: 3000, allowance: 3 }
 
+// It's sawn 126 mm square.
+pub const wide_post = Design { ..post, width: 120, thickness: 120 }
+
 // It's sawn 206 by 36 mm.
 pub const board = Design { name: "Board", width: 200, thickness: 30, length: 4000, allowance: 3 }
 
@@ -23,6 +26,14 @@ pub fn round_log() -> Plan {
   }
 
   Plan { log, order: Order() }
+}
+
+// The same, but tapering from 800 to 760 mm.
+pub fn wide_log() -> Plan {
+  var plan = round_log()
+  plan.log.butt = trunk.oval_section(800, 800, 40)
+  plan.log.top = trunk.oval_section(760, 760, 40)
+  plan
 }
 
 // Orders a timber and places it. It's at the same point on both ends, unless `top` is given.

@@ -1,6 +1,8 @@
 import test_tabs { BrowserTab, css }
+import ../rules/blank { End }
 import ../rules/plans { Plan }
-import ../rules/samples { at, board, put, round_log }
+import ../rules/samples { at, board, put, round_log, wide_log, wide_post }
+import ../rules/strokes { Stroke, along_level, along_oval, expect_distances }
 import ../rules/timbers
 import ../rules/trunk { Crack }
 import ./visits { open_with, press_along, progress, saved, stroke }
@@ -28,6 +30,50 @@ test "a stroke round an end traces its bark, as one step for Undo" {
   expect tab.value(css("[data-end=butt] [name=wide]")) == "520"
   tab.click("Undo")
   expect saved(tab) == round_log()
+}
+
+fn draw(tab: BrowserTab, end: End, path: Stroke) {
+  for index, (right, up) in path {
+    tab.point_at(css("#{end.name}"), right, -up)
+    if index == 0 { tab.pointer_down() }
+  }
+
+  tab.pointer_up()
+}
+
+// Each pen point is slow to send to a browser, so this draws only the part of the oval that
+// decides. pens.tests draws all of it.
+test "only the post that's inside the line that was drawn gets ink lines" {
+  set_time_limit(2m)
+  var plan = wide_log()
+  for x in [-221, 208] { put(edit plan, wide_post, at(x, 90)) }
+  tab = open_trace(plan)
+  (from, to) = each((20.0, 160.0), (160.0, 20.0))
+  draw(tab, :top, along_oval(700, 500, from, to))
+  tab.click("Ink")
+  expect tab.texts(css(".missing li"))
+    == ["1 · Post, 120 × 120 × 3,000 mm. Runs out of the log at the top end."]
+  expect tab.texts(css("#ink-top tbody tr")) == ["2 145 right 271 right 153 up 27 up"]
+}
+
+test "a short correction follows the pen, and one Undo takes it back" {
+  tab = open_trace(wide_log())
+  draw(tab, :top, along_level(260.0, -140, 140))
+  bark = saved(tab).log.top.bark
+  expect_distances(bark, :top, [
+    (90.0, 260.0), (75.0, 269.0), (105.0, 269.0), (67.5, 281.0), (112.5, 281.0),
+  ])
+
+  expect (bark.radii[..8] + bark.radii[17..]).all(radius => radius == 380)
+  tab.click("Undo")
+  expect saved(tab) == wide_log()
+}
+
+// A stroke that's 40 mm up would cross at 306 mm.
+test "a stroke that crosses a direction at a glancing angle is followed as closely" {
+  tab = open_trace(wide_log())
+  draw(tab, :butt, along_level(40.45, 280, 340))
+  expect_distances(saved(tab).log.butt.bark, :butt, [(7.5, 309.9)])
 }
 
 test "the sapwood and the center have their own pens, and the center stays in the wood" {
