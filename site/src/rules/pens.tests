@@ -1,9 +1,10 @@
 import ../drawing/frames { Frame }
 import ./blank { End }
 import ./findings
+import ./outline { Outline }
 import ./plans { Plan }
 import ./samples { at, put, wide_log, wide_post }
-import ./strokes { Stroke, along_oval, expect_distances }
+import ./strokes { Stroke, along_oval, directions, distance_kept, expect_distances, oval_distance }
 
 // The stroke goes through the drawing's frame, as it does on the page.
 fn draw(edit plan: Plan, pen: Pen, end: End, stroke: Stroke) {
@@ -44,4 +45,104 @@ test "the sapwood line follows the pen, and leaves the bark alone" {
   draw(edit plan, :sapwood, :top, along_oval(620, 420, 0.0, 360.0))
   expect_distances(plan.log.top.sap_line, :top, [(30.0, 272.0), (150.0, 272.0)])
   expect plan.log.top.bark == wide_log().log.top.bark
+}
+
+type LinePen = Pen where it is :bark | :sapwood
+type Degrees = Int where 0 <= it < 360
+
+fn line_of(plan: Plan, pen: LinePen, end: End) -> Outline {
+  if pen == :bark { plan.log.end(end).bark } else { plan.log.end(end).sap_line }
+}
+
+// A straight part of a scribble. Its heading is in radians, and its pen points are up to 5 mm
+// apart.
+data Leg { heading: u8, steps: u8, pace: u8 }
+data Scribble { angle: Degrees, distance: outline.Radius, legs: List<Leg> }
+
+fn Scribble.stroke(self) -> Stroke {
+  angle = F64(@angle).to_radians()
+  var right = F64(@distance) * angle.cos(), up = F64(@distance) * angle.sin()
+  var points: Stroke = [(right, up)]
+  for leg in @legs {
+    (heading, stride) = (F64(leg.heading), 5.0 - F64(leg.pace) / 52.0)
+    for _ in 0..=Int(leg.steps) {
+      right += stride * heading.cos()
+      up += stride * heading.sin()
+      points.push((right, up))
+    }
+  }
+
+  points
+}
+
+// The model: how far out the pen last met a direction, going straight from each point to the next.
+fn last_crossing(stroke: Stroke, degrees: F64) -> F64? {
+  (cos, sin) = (degrees.to_radians().cos(), degrees.to_radians().sin())
+  turned =
+    stroke.map(((right, up)) => (right * cos + up * sin, (up * cos - right * sin).round_to(10)))
+  for index in reverse 1..turned.size {
+    ((out, aside), (next_out, next_aside)) = (turned[index - 1], turned[index])
+    if aside * next_aside > 0.0 { continue }
+    share = if next_aside == 0.0 { 1.0 } else { aside / (aside - next_aside) }
+    distance = out + (next_out - out) * share
+    if distance > 0.0 { return distance }
+  }
+
+  none
+}
+
+fn is_nearest_direction(degrees: F64, point: (F64, F64)) -> Bool {
+  ((point.1.atan2(point.0).to_degrees() - degrees + 180.0).floor_mod(360.0) - 180.0).abs() < 3.751
+}
+
+test "any slow stroke is kept where it last crossed each direction" (
+  pen: LinePen,
+  end: End,
+  scribble: Scribble,
+) {
+  var plan = wide_log()
+  stroke = scribble.stroke()
+  draw(edit plan, pen, end, stroke)
+  (before, after) = (line_of(wide_log(), pen, end), line_of(plan, pen, end))
+  for degrees in directions {
+    if last_crossing(stroke, degrees) is some(distance) {
+      expect_distances(after, end, [(degrees, distance.clamp(10.0, 1500.0))])
+    } else if not [stroke[0], stroke[stroke.size - 1]].any(
+      tip => is_nearest_direction(degrees, tip)
+    ) {
+      expect distance_kept(after, end, degrees) == distance_kept(before, end, degrees)
+    }
+  }
+}
+
+type Diameter = Int where 400 <= it <= 700
+
+// A sweep of 8° is enough to cross a direction, so none of these is a mere press.
+data Arc { from: Degrees, sweep: Degrees, is_clockwise: Bool } where sweep >= 8
+
+fn Arc.along(self, width: Int, height: Int) -> Stroke {
+  along_oval(width, height, F64(@from), F64(@from + if @is_clockwise { -@sweep } else { @sweep }))
+}
+
+test "an oval stays on its line, however it's begun and however often parts are drawn again" (
+  pen: LinePen,
+  end: End,
+  width: Diameter,
+  height: Diameter,
+  first: Arc,
+  more: List<Arc>,
+) {
+  var plan = wide_log()
+  rest = Arc {
+    from: first.from,
+    sweep: max(360 - first.sweep, 8),
+    is_clockwise: not first.is_clockwise,
+  }
+
+  for arc in [first, rest] + more { draw(edit plan, pen, end, arc.along(width, height)) }
+  expect_distances(
+    line_of(plan, pen, end),
+    end,
+    directions.map(degrees => (degrees, oval_distance(width, height, degrees))),
+  )
 }
