@@ -51,11 +51,26 @@ and its pictures, the yield, the search for places, the sentences that explain a
 the page draws and does. The page tests read the figures, tables and drawings back against answers
 that were worked out by hand.
 
+## How closely an outline follows the pen
+
+The bark and the sapwood line are each kept as 48 distances from the ink cross, one every 7.5°. All of
+this is tested, on generated strokes too, and none of it is proved.
+
+- **Wherever a slow stroke crosses one of those directions, the distance kept is within 2 mm of where
+  the pen crossed it.** A stroke is slow if its pen points are at most 5 mm apart. That holds on both
+  ends, either way round, wherever the stroke begins and however short it is. The last crossing counts.
+  A distance is never less than 10 mm or more than 1,500 mm.
+- Between two directions the outline runs straight, so it cuts across any bump or notch there.
+- A quick stroke fills in a round curve between its pen points.
+- A press, or a stroke that crosses no direction, moves the nearest point to the pen's distance.
+- Where a stroke begins or ends just short of a direction, that point moves to the pen's distance too,
+  so a small gap leaves no spike. But it stays if it lies more to one side of the pen than further in
+  or out, so that drawing a line in several strokes doesn't disturb what's already right.
+
 ## What was decided where the brief is silent
 
 - **The log runs straight between its ends,** and so does its center. The page can't know of a bend or
-  a knot. An outline is kept as 48 distances from the ink cross, so it can't show a narrow notch. Mark
-  one as a crack.
+  a knot. An outline can't show a narrow notch, so mark one as a crack.
 - **Each end is drawn and measured as you face it,** so the butt mirrors the top.
 - **Timbers are plumb and level,** and turn by quarter turns. One may slant along the log by up to 1 in
   20 each way. Each takes the log's whole length, so short ones aren't put end to end.

@@ -1,6 +1,6 @@
 // How millimeters on the log become coordinates in a drawing of one end.
 import ../rules/blank { End }
-import ../rules/geometry { Point, Rectangle }
+import ../rules/geometry { Point, Position, Rectangle }
 import ../rules/trunk { Trunk }
 
 // Each end is drawn as it looks to someone who faces it, so the butt's drawing is a mirror image of
@@ -23,16 +23,22 @@ pub fn Frame.drawn(self, point: Point) -> Point {
   Point { x: rightward(@end, point.x), y: -point.y }
 }
 
-// The point of the plan that's at these shares of the drawing's width and height.
-pub fn Frame.point_at(self, across: F64, down: F64) -> Point {
+// The position in the plan that's at these shares of the drawing's width and height.
+pub fn Frame.position_at(self, across: F64, down: F64) -> Position {
   reach = F64(@extent)
-  @drawn(geometry.nearest((2.0 * across - 1.0) * reach, (2.0 * down - 1.0) * reach))
+  Position { x: F64(@mirror()) * (2.0 * across - 1.0) * reach, y: (1.0 - 2.0 * down) * reach }
+}
+
+pub fn Frame.point_at(self, across: F64, down: F64) -> Point {
+  @position_at(across, down).rounded()
 }
 
 // The event has to come from a handler on the drawing itself.
-pub fn Frame.pointed_at(self, event: PointerEvent) -> Point {
-  @point_at(event.x / event.width, event.y / event.height)
+pub fn Frame.position_of(self, event: PointerEvent) -> Position {
+  @position_at(event.x / event.width, event.y / event.height)
 }
+
+pub fn Frame.pointed_at(self, event: PointerEvent) -> Point { @position_of(event).rounded() }
 
 // A length for letters and handles, which keep their size on the screen whatever the log's size.
 pub fn Frame.unit(self) -> F64 { F64(@extent) / 100.0 }

@@ -29,6 +29,14 @@ pub fn nearest(x: F64, y: F64) -> Point {
   Point { x: x.round().to_int_clamped(), y: y.round().to_int_clamped() }
 }
 
+// Where the pen is, measured as a Point is but not rounded. If a stroke crosses a line at a
+// glancing angle, half a millimeter to one side would move the crossing by several.
+pub data Position { x: F64, y: F64 }
+
+pub fn Position.rounded(self) -> Point { nearest(@x, @y) }
+pub fn Position.length(self) -> F64 { @x.hypot(@y) }
+pub fn Position.angle(self) -> F64 { @y.atan2(@x) }
+
 pub data Segment { from: Point, to: Point }
 
 // An upright rectangle.

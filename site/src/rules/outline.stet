@@ -3,7 +3,7 @@
 // itself.
 import json { Json }
 import math { tau }
-import ./geometry { Point }
+import ./geometry { Point, Position }
 
 pub const spoke_count = 48
 pub const min_radius = 10
@@ -45,7 +45,7 @@ pub fn Outline.height(self) -> Int { @radii[spoke_count / 4] + @radii[spoke_coun
 pub fn Outline.reach(self) -> Int { @radii.max() else panic("an outline has spokes") }
 
 pub fn Outline.radius_at(self, angle: F64) -> F64 {
-  position = angle / tau * F64(spoke_count)
+  position = in_spokes(angle)
   spoke = position.floor().to_int_clamped()
   (before, after) =
     (@radii[spoke.floor_mod(spoke_count)], @radii[(spoke + 1).floor_mod(spoke_count)])
@@ -54,7 +54,7 @@ pub fn Outline.radius_at(self, angle: F64) -> F64 {
 
 // A quick guess at whether a point is inside, by the spoke that's nearest to it.
 pub fn Outline.seems_to_hold(self, point: Point) -> Bool {
-  point.length() <= F64(@radii[nearest_spoke(point)] + 1)
+  point.length() <= F64(@radii[nearest_spoke(point.angle())] + 1)
 }
 
 pub fn Outline.kept_within(self, outer: Outline) -> Outline {
@@ -70,19 +70,56 @@ pub fn Outline.toward(self, other: Outline, part: Int, whole: Int) -> Outline {
   }
 }
 
-// Follows one move of the pen, the short way round. A quick hand skips spokes, so those in between
-// are filled in.
-pub fn Outline.trace(edit self, from: Point, to: Point) {
-  first = nearest_spoke(from)
-  half_turn = spoke_count / 2
-  turn = (nearest_spoke(to) - first + half_turn).floor_mod(spoke_count) - half_turn
-  for step in 0..=turn.abs() {
-    share = if turn == 0 { 1.0 } else { F64(step) / F64(turn.abs()) }
-    spoke = (first + step * turn.sign()).floor_mod(spoke_count)
-    @radii[spoke] = nearest_radius(from.length() + (to.length() - from.length()) * share)
+// Follows a stroke, given as the positions that the pen has passed. Each spoke that it crosses
+// takes the distance at which it last did so. A stroke that crosses none is a press.
+pub fn Outline.trace(edit self, path: [Position]) {
+  require not path.is_empty()
+
+  var crossed = List<Crossing>()
+  for index in 1..path.size { crossed.append(crossings(path[index - 1], path[index])) }
+
+  // The spoke nearest each tip comes to the pen, so that a loop that's not quite closed leaves no
+  // spike. But if the line might well run on to it, an earlier stroke may have put it just right.
+  for tip in [path[0], path[path.size - 1]] {
+    spoke = nearest_spoke(tip.angle())
+    if crossed.is_empty() or not @is_in_line_with(spoke, tip) {
+      @radii[spoke] = nearest_radius(tip.length())
+    }
   }
+
+  for crossing in crossed { @radii[crossing.spoke] = crossing.radius }
 }
 
-fn nearest_spoke(point: Point) -> Int {
-  (point.angle() / tau * F64(spoke_count)).round().to_int_clamped().floor_mod(spoke_count)
+// Whether the corner on a spoke lies more to one side of the pen than further in or out.
+fn Outline.is_in_line_with(self, spoke: Int, pen: Position) -> Bool {
+  sideways = pen.length() * (pen.angle() - spoke_angle(spoke)).sin()
+  (F64(@radii[spoke]) - pen.length()).abs() < sideways.abs()
+}
+
+data Crossing { spoke: Int, radius: Radius }
+
+// The spokes that one move of the pen meets, the short way round. Its distance from the ink cross
+// is taken to change evenly as it turns, so a quick hand draws a round curve.
+fn crossings(from: Position, to: Position) -> List<Crossing> {
+  // These are rounded so that a pen that's right on a spoke can't miss it by a float's last digit.
+  (start, bearing) = (in_spokes(from.angle()).round_to(9), in_spokes(to.angle()).round_to(9))
+  whole_turn = F64(spoke_count)
+  finish = bearing - whole_turn * ((bearing - start) / whole_turn).round_half_ceiling()
+  first = min(start, finish).ceil().to_int_clamped()
+  last = max(start, finish).floor().to_int_clamped()
+  var met = List<Crossing>()
+  for spoke in first..=last {
+    share = if start == finish { 1.0 } else { (F64(spoke) - start) / (finish - start) }
+    radius = nearest_radius(from.length() + (to.length() - from.length()) * share)
+    met.push(Crossing { spoke: spoke.floor_mod(spoke_count), radius })
+  }
+
+  met
+}
+
+// An angle, counted in spokes from the first.
+fn in_spokes(angle: F64) -> F64 { angle / tau * F64(spoke_count) }
+
+fn nearest_spoke(angle: F64) -> Int {
+  in_spokes(angle).round().to_int_clamped().floor_mod(spoke_count)
 }

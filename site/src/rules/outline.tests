@@ -1,3 +1,5 @@
+fn pen_at(x: Int, y: Int) -> Position { Position { x: F64(x), y: F64(y) } }
+
 test "an oval has the width and the height that were measured" {
   outline = oval(600, 500)
   expect (outline.width(), outline.height(), outline.reach()) == (600, 500, 300)
@@ -6,7 +8,7 @@ test "an oval has the width and the height that were measured" {
 
 test "a quick stroke fills in the spokes that it skips, and leaves the rest" {
   var outline = oval(200, 200)
-  outline.trace(Point { x: 120, y: 0 }, Point { x: 0, y: 240 })
+  outline.trace([pen_at(120, 0), pen_at(0, 240)])
   expect outline.radii[..14]
     == [120, 130, 140, 150, 160, 170, 180, 190, 200, 210, 220, 230, 240, 100]
   expect outline.radii[14..].all(radius => radius == 100)
@@ -14,17 +16,37 @@ test "a quick stroke fills in the spokes that it skips, and leaves the rest" {
 
 test "a stroke goes the short way across the level line" {
   var outline = oval(200, 200)
-  outline.trace(Point { x: 198, y: 26 }, Point { x: 198, y: -26 })
+  outline.trace([pen_at(198, 26), pen_at(198, -26)])
   expect outline.radii.count(radius => radius == 200) == 3
   expect (outline.radii[47], outline.radii[0], outline.radii[1]) == (200, 200, 200)
 }
 
-test "any scribble leaves a loop round the ink cross" (stroke: List<(i16, i16)>) {
-  var outline = oval(200, 200), pen = geometry.origin
-  for (x, y) in stroke {
-    outline.trace(pen, Point { x, y })
-    pen = Point { x, y }
-  }
+test "a press moves the nearest point, even if it's only a little or the hand shakes" {
+  var outline = oval(600, 600)
+  outline.trace(each([pen_at(305, 15)], [pen_at(303, 14), pen_at(304, 16), pen_at(305, 15)]))
+  expect outline.radii[0] == 305 and outline.radii[1..].all(radius => radius == 300)
+}
 
+test "the last crossing of a spoke counts, and not where the pen is lifted" {
+  var outline = oval(600, 600)
+  outline.trace([pen_at(200, -2), pen_at(200, 2), pen_at(250, 2), pen_at(250, -2), pen_at(280, -2)])
+  expect outline.radii[0] == 250 and outline.radii[1..].all(radius => radius == 300)
+}
+
+test "a loop that isn't quite closed leaves no spike in its gap" {
+  var outline = oval(600, 600)
+  outline.trace([pen_at(200, 8), pen_at(0, 200), pen_at(-200, 0), pen_at(0, -200), pen_at(200, -8)])
+  expect outline == oval(400, 400)
+}
+
+test "a stroke that begins beside a point that's in line with it leaves that point alone" {
+  var outline = oval(600, 600)
+  outline.trace([pen_at(293, 15), pen_at(284, 50)])
+  expect outline.radii[..3] == [300, 290, 300]
+}
+
+test "any scribble leaves a loop round the ink cross" (stroke: List<(i16, i16)>) {
+  var outline = oval(200, 200)
+  outline.trace([pen_at(0, 0)] + stroke.map(((x, y)) => pen_at(x, y)))
   expect geometry.encloses(outline.corners(), geometry.origin)
 }

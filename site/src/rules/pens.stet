@@ -1,6 +1,5 @@
 // The pens with which an end is traced, and what a stroke of each one does.
-import ./geometry { Point }
-import ./outline
+import ./geometry { Position }
 import ./trunk { Crack, Depth, Section }
 
 pub table Pen | label: Str | hint: Str {
@@ -13,23 +12,20 @@ pub table Pen | label: Str | hint: Str {
 // Anything shorter is taken for a slip of the hand.
 const shortest_crack = 5.0
 
-// Draws a stroke, given as the points that the pen has passed. A new crack gets `crack_depth`.
-pub fn Pen.draw(self, edit section: Section, path: [Point], crack_depth: Depth) {
-  first = trunk.kept_in_reach(path.first() else return)
-  last = trunk.kept_in_reach(path[path.size - 1])
+// Draws a stroke, given as the positions that the pen has passed. A new crack gets `crack_depth`.
+pub fn Pen.draw(self, edit section: Section, path: [Position], crack_depth: Depth) {
+  points = path.map(position => position.rounded())
+  first = trunk.kept_in_reach(points.first() else return)
+  last = trunk.kept_in_reach(points[points.size - 1])
   match self {
-    :bark => follow(edit section.bark, path)
-    :sapwood => follow(edit section.sap_line, path)
+    :bark => section.bark.trace(path)
+    :sapwood => section.sap_line.trace(path)
     :center => {
       wood = section.bark.corners()
-      section.center = path.last_where(point => geometry.encloses(wood, point)) else return
+      section.center = points.last_where(point => geometry.encloses(wood, point)) else return
     }
     :crack => if last.minus(first).length() >= shortest_crack {
       section.cracks.push(Crack { from: first, to: last, depth: crack_depth })
     }
   }
-}
-
-fn follow(edit line: outline.Outline, path: [Point]) {
-  for index, point in path { line.trace(path[max(index - 1, 0)], point) }
 }

@@ -9,7 +9,7 @@ import ./strokes { Stroke, along_oval, directions, distance_kept, expect_distanc
 // The stroke goes through the drawing's frame, as it does on the page.
 fn draw(edit plan: Plan, pen: Pen, end: End, stroke: Stroke) {
   frame = Frame { end, extent: 512 }
-  path = stroke.map(((right, up)) => frame.point_at(0.5 + right / 1024.0, 0.5 - up / 1024.0))
+  path = stroke.map(((right, up)) => frame.position_at(0.5 + right / 1024.0, 0.5 - up / 1024.0))
   pen.draw(edit plan.log.end(end), path, plan.log.length)
 }
 
@@ -75,8 +75,10 @@ fn Scribble.stroke(self) -> Stroke {
   points
 }
 
+const hair = 0.000_000_01
+
 // The model: how far out the pen last met a direction, going straight from each point to the next.
-fn last_crossing(stroke: Stroke, degrees: F64) -> F64? {
+fn last_crossing(stroke: Stroke, degrees: F64, beyond: F64 = hair) -> F64? {
   (cos, sin) = (degrees.to_radians().cos(), degrees.to_radians().sin())
   turned =
     stroke.map(((right, up)) => (right * cos + up * sin, (up * cos - right * sin).round_to(10)))
@@ -85,7 +87,7 @@ fn last_crossing(stroke: Stroke, degrees: F64) -> F64? {
     if aside * next_aside > 0.0 { continue }
     share = if next_aside == 0.0 { 1.0 } else { aside / (aside - next_aside) }
     distance = out + (next_out - out) * share
-    if distance > 0.0 { return distance }
+    if distance > beyond { return distance }
   }
 
   none
@@ -105,6 +107,13 @@ test "any slow stroke is kept where it last crossed each direction" (
   draw(edit plan, pen, end, stroke)
   (before, after) = (line_of(wide_log(), pen, end), line_of(plan, pen, end))
   for degrees in directions {
+    // A pen that goes dead through the ink cross may be taken to pass on either side of it.
+    if last_crossing(stroke, degrees, beyond: -hair) is some(met)
+        and met <= hair
+        and distance_kept(after, end, degrees) == 10.0 {
+      continue
+    }
+
     if last_crossing(stroke, degrees) is some(distance) {
       expect_distances(after, end, [(degrees, distance.clamp(10.0, 1500.0))])
     } else if not [stroke[0], stroke[stroke.size - 1]].any(
@@ -113,6 +122,22 @@ test "any slow stroke is kept where it last crossed each direction" (
       expect distance_kept(after, end, degrees) == distance_kept(before, end, degrees)
     }
   }
+}
+
+test "a stroke that begins right on a direction has met it, wherever it ends" {
+  var plan = wide_log()
+  legs: List<Leg> = [
+    Leg { heading: 238, steps: 43, pace: 149 },
+    Leg { heading: 235, steps: 46, pace: 5 },
+  ]
+  draw(edit plan, :bark, :top, Scribble { angle: 330, distance: 140, legs }.stroke())
+  expect_distances(plan.log.top.bark, :top, [(330.0, 140.0)])
+}
+
+test "a stroke through the ink cross crosses the directions on one side of it" {
+  var plan = wide_log()
+  draw(edit plan, :bark, :top, strokes.along_level(0.0, -22, 23))
+  expect plan.log.top.bark.radii == [23] + List.filled(24, 10) + List.filled(23, 380)
 }
 
 type Diameter = Int where 400 <= it <= 700

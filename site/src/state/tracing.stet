@@ -1,10 +1,10 @@
 // Tracing an end of the log with the pointer.
 import ../drawing/frames { Frame }
-import ../rules/geometry { Point }
+import ../rules/geometry { Position }
 import ../rules/pens { Pen }
 import ./workshop
 
-data Stroke { pointer: Int, pen: Pen, path: List<Point> }
+data Stroke { pointer: Int, pen: Pen, path: List<Position> }
 
 pub var pen = Pen.bark
 var stroke: Stroke? = none
@@ -19,7 +19,7 @@ pub fn press(frame: Frame, event: PointerEvent) {
 
 pub fn move(frame: Frame, event: PointerEvent) {
   if edit @stroke is some(under_way) and under_way.pointer == event.id {
-    under_way.path.push(frame.pointed_at(event))
+    under_way.path.push(frame.position_of(event))
     show(frame, under_way)
   }
 }
