@@ -53,8 +53,8 @@ that were worked out by hand.
 
 ## How closely an outline follows the pen
 
-The bark and the sapwood line are each kept as 48 distances from the ink cross, one every 7.5°. All of
-this is tested, on generated strokes too, and none of it is proved.
+The bark and the sapwood line are each kept as 48 distances from the ink cross, one every 7.5°. The
+proofs above are about that outline. How it follows the pen is only tested.
 
 - **Wherever a slow stroke crosses one of those directions, the distance kept is within 2 mm of where
   the pen crossed it.** A stroke is slow if its pen points are at most 5 mm apart. That holds on both
