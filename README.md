@@ -77,7 +77,8 @@ proofs above are about that outline. How it follows the pen is only tested.
 - **Neighbors need room for one flat cut,** on the same side at both ends. The order of the cuts isn't
   planned, so a tight layout may have no cut that goes right across the log.
 - **A crack runs parallel to the center,** for the depth that's entered, which starts as the whole log.
-  It may enter a timber only in a length that can be cut off.
+  A crack that's just as deep as the log is long stays so when the length is changed. It may enter a
+  timber only in a length that can be cut off.
 - **A timber that's placed but fails counts as missing,** and gets no ink lines.
 - **Grain is a wish, and doesn't fail a timber.** The rings are taken to be smoothed copies of the bark.
   A face is straight if they meet it at 45° or more all over, rift at 15° or more, and otherwise flat.

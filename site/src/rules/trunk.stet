@@ -50,6 +50,33 @@ pub fn Trunk.end(self, end: End) -> edit Section {
   if end == :butt { @butt } else { @top }
 }
 
+// A crack that was taken to run the whole log still does. Any other keeps the depth that was
+// entered.
+pub fn Trunk.set_length(edit self, length: Length) {
+  claim @length == length
+  claim is_remeasured(old @butt, @butt, old @length, length)
+  claim is_remeasured(old @top, @top, old @length, length)
+
+  for edit crack in @butt.cracks {
+    if crack.depth == @length { crack.depth = length }
+  }
+
+  for edit crack in @top.cracks {
+    if crack.depth == @length { crack.depth = length }
+  }
+
+  @length = length
+}
+
+spec fn is_remeasured(before: Section, after: Section, old_length: Length, length: Length) -> Bool {
+  after == Section { ..before, cracks: after.cracks }
+    and after.cracks.size == before.cracks.size
+    and every index, crack in before.cracks {
+      after.cracks[index]
+        == if crack.depth == old_length { Crack { ..crack, depth: length } } else { crack }
+    }
+}
+
 pub fn Trunk.wood(self) -> Tube {
   Tube { butt: @butt.bark.corners(), top: @top.bark.corners() }
 }

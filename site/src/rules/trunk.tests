@@ -26,6 +26,15 @@ test "a crack follows the center of the rings, as far as its depth" {
   expect log.section_at(3000).cracks.map(crack => crack.to) == [Point { x: 80, y: 5 }]
 }
 
+test "a crack that runs the whole log follows its length, and one that was measured doesn't" {
+  var log = tapered()
+  log.butt.cracks[0].depth = 4000
+  for length in [400, 6000] {
+    log.set_length(length)
+    expect (log.butt.cracks[0].depth, log.top.cracks[0].depth) == (length, 1000)
+  }
+}
+
 test "heartwood never reaches past the bark" {
   section = Section { ..oval_section(600, 600, 40), bark: outline.oval(300, 700) }
   expect (section.heartwood().width(), section.heartwood().height()) == (300, 520)

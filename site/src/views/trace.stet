@@ -22,7 +22,7 @@ pub view TraceScreen() {
         <input
           inputmode="numeric"
           value={workshop.log.length}
-          on.change={workshop.change(plan => plan.log.length = value)}
+          on.change={workshop.change(plan => plan.log.set_length(value))}
         />
       </label>
       <div class="pens" role="group" aria-label="Pen">

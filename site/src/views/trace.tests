@@ -106,6 +106,20 @@ test "a new crack spoils the whole length until its depth is entered" {
   expect saved(tab) == plan
 }
 
+// If the crack stayed 4 m deep, the board would pass, with its crosscuts in the other 2 m.
+test "a crack whose depth wasn't entered still runs the whole log when the length is corrected" {
+  var plan = round_log()
+  put(edit plan, timbers.Design { ..board, length: 2000 }, at(0, 100))
+  tab = open_trace(plan)
+  tab.click("Crack")
+  stroke(tab, :top, [at(0, 0), at(10, 150)])
+  tab.type("Log length, mm", "6000")
+  tab.press("enter")
+  tab.click("Lay out")
+  expect progress(tab)[0] == "0 of 1"
+  expect saved(tab).log.top.cracks.map(crack => crack.depth) == [6000]
+}
+
 test "Escape drops a stroke, and so does leaving the screen" {
   tab = open_trace(round_log())
   press_along(tab, :top, [at(100, 0), at(0, 100)])
