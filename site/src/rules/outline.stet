@@ -4,6 +4,7 @@
 import json { Json }
 import math { tau }
 import ./geometry { Point, Position }
+import ./spokes { is_on_spoke }
 
 pub const spoke_count = 48
 pub const min_radius = 10
@@ -32,10 +33,41 @@ pub fn oval(width: Int, height: Int) -> Outline {
 
 // In whole millimeters, so each may be a hair off its spoke.
 pub fn Outline.corners(self) -> List<Point> {
-  List.filled_by(spoke_count, spoke => {
-    (radius, angle) = (F64(@radii[spoke]), spoke_angle(spoke))
-    geometry.nearest(radius * angle.cos(), radius * angle.sin())
-  })
+  claim result.size == spoke_count
+  claim every spoke in 0..spoke_count { is_on_spoke(result[spoke], spoke, @radii[spoke]) }
+
+  List.filled_by(spoke_count, spoke => corner_on(spoke, @radii[spoke]))
+}
+
+// The prover can read these from a table, where it couldn't work out a sine.
+const spoke_directions: List<Position> = List.filled_by(spoke_count, spoke => {
+  Position { x: spoke_angle(spoke).cos(), y: spoke_angle(spoke).sin() }
+})
+
+fn corner_on(spoke: Int, radius: Radius) -> Point {
+  require 0 <= spoke < spoke_count
+  claim is_on_spoke(result, spoke, radius)
+
+  direction = spoke_directions[spoke]
+  spec exact = spokes.direction(spoke)
+  prove agrees(direction.x, exact.x) by { cases spoke }
+  prove agrees(direction.y, exact.y) by { cases spoke }
+  proof rounds_closely(radius, direction.x, exact.x)
+  proof rounds_closely(radius, direction.y, exact.y)
+  geometry.nearest(F64(radius) * direction.x, F64(radius) * direction.y)
+}
+
+spec fn agrees(cosine: F64, millionths: Int) -> Bool {
+  -1.0 <= cosine <= 1.0
+    and -1_000_000 <= millionths <= 1_000_000
+    and (cosine * 1e6 - F64(millionths)).abs() <= 0.6
+}
+
+proof fn rounds_closely(radius: Radius, cosine: F64, millionths: Int) {
+  require agrees(cosine, millionths)
+
+  spec rounded = (F64(radius) * cosine).round().to_int_clamped()
+  claim -501_000 <= rounded * 1_000_000 - radius * millionths <= 501_000
 }
 
 // Along the level line, and along the plumb line.

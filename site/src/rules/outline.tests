@@ -6,6 +6,19 @@ test "an oval has the width and the height that were measured" {
   expect outline.corners()[12] == Point { x: 0, y: 250 }
 }
 
+// The claim lets a corner that's half a millimeter from two others go either way. But a saved plan
+// has only the distances, so a snug timber could fail if the rounding ever changed.
+test "every corner that an outline could have is rounded as it always was" {
+  for radius in min_radius..=max_radius {
+    circle = Outline { radii: List.filled(spoke_count, radius) }
+    for spoke, corner in circle.corners() {
+      angle = tau * F64(spoke) / 48.0
+      expect F64(corner.x) == (F64(radius) * angle.cos()).round()
+      expect F64(corner.y) == (F64(radius) * angle.sin()).round()
+    }
+  }
+}
+
 test "a quick stroke fills in the spokes that it skips, and leaves the rest" {
   var outline = oval(200, 200)
   outline.trace([pen_at(120, 0), pen_at(0, 240)])
