@@ -1,5 +1,6 @@
 // Flat geometry on the end of a log, in whole millimeters, so that every answer is exact.
 import json { Json }
+import ./crossings { is_crossed_oddly }
 
 // A point is measured from the ink cross on an end: x from the plumb line, and y up from the level
 // line. It also serves as the step from one point to another.
@@ -63,8 +64,12 @@ pub fn side(polygon: [Point], index: Int) -> Segment {
 
 // A point is inside a polygon if a line from it to the right crosses an odd number of sides.
 pub fn encloses(polygon: [Point], point: Point) -> Bool {
+  claim result == is_crossed_oddly(polygon, point, polygon.size)
+
   var is_inside = false
   for index in 0..polygon.size {
+    invariant is_inside == is_crossed_oddly(polygon, point, index)
+
     if side(polygon, index).passes_right_of(point) { is_inside = not is_inside }
   }
 

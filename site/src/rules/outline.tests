@@ -63,3 +63,24 @@ test "any scribble leaves a loop round the ink cross" (stroke: List<(i16, i16)>)
   outline.trace([pen_at(0, 0)] + stroke.map(((x, y)) => pen_at(x, y)))
   expect geometry.encloses(outline.corners(), geometry.origin)
 }
+
+type Short = Int where 10 <= it <= 40
+type Nearby = Int where -42 <= it <= 42
+
+// The proofs show that a point which `encloses` accepts is in a wedge. This shows the converse too.
+test "a jagged outline encloses just the points of its wedges" (radii: [Short; 48], y: Nearby) {
+  corners = Outline { radii: radii.map(radius => radius) }.corners()
+  for x in -42..=42 {
+    point = Point { x, y }
+    var depths = List<Int>()
+    for spoke, from in corners {
+      to = corners[(spoke + 1) % 48]
+      if from.x * y >= from.y * x and x * to.y >= y * to.x {
+        depths.push((to.x - from.x) * (y - from.y) - (to.y - from.y) * (x - from.x))
+      }
+    }
+
+    // A point that's right on the line may go either way.
+    if depths[0] != 0 { expect geometry.encloses(corners, point) == (depths[0] > 0) }
+  }
+}

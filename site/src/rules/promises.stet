@@ -5,10 +5,12 @@ import ./checks { passes }
 import ./crosscuts {
   Share, a_missed_strip_never_enters, enters, is_apart, is_between, mix, saw_room_lasts,
 }
-import ./geometry
+import ./geometry { Point }
 import ./plans { Plan }
 import ./tallies
 import ./timbers { Placement, Timber }
+import ./vectors { Vector, exactly }
+import ./wedges { a_held_blank_is_within, is_in_blank, is_within }
 
 // A timber that passes has a blank, which is larger than the timber by its allowance on every face.
 pub proof fn keeps_its_allowance(plan: Plan, timber: Timber, end: End) {
@@ -51,6 +53,51 @@ pub proof fn fits_in_the_log(
   claim not enters(plan.log.wood().facet(facet), sawn, along, across)
 
   a_missed_strip_never_enters(plan.log.wood().facet(facet), sawn, along, across)
+}
+
+// Every point of the blank is in wood, at every crosscut. This shares nothing with the check but
+// the outlines' corners, which have their own claim.
+pub proof fn is_all_wood(plan: Plan, timber: Timber, sawn: Blank, along: Share, point: Vector) {
+  require passes(plan, timber) and timber.blank() == sawn
+  require is_between(along) and is_in_blank(point, sawn, along)
+
+  spec log = plan.log
+  claim is_within(point, log.butt.bark, log.top.bark, along)
+  claim if timber.design.avoids_sapwood {
+    is_within(point, log.butt.heartwood(), log.top.heartwood(), along)
+  }
+
+  a_held_blank_is_within(log.butt.bark, log.top.bark, log.wood(), sawn, along, point)
+  if timber.design.avoids_sapwood {
+    a_held_blank_is_within(
+      log.butt.heartwood(),
+      log.top.heartwood(),
+      log.heartwood(),
+      sawn,
+      along,
+      point,
+    )
+  }
+}
+
+// So the corners that are inked on each end are inside that end's outlines, or on them.
+pub proof fn has_its_corners_inside(
+  plan: Plan,
+  timber: Timber,
+  sawn: Blank,
+  end: End,
+  corner: Point,
+) {
+  require passes(plan, timber) and timber.blank() == sawn and sawn.on(end).corners().has(corner)
+
+  spec log = plan.log
+  spec there = Share { first: Int(end == :butt), second: Int(end == :top) }
+  claim is_within(exactly(corner), log.butt.bark, log.top.bark, there)
+  claim if timber.design.avoids_sapwood {
+    is_within(exactly(corner), log.butt.heartwood(), log.top.heartwood(), there)
+  }
+
+  is_all_wood(plan, timber, sawn, there, exactly(corner))
 }
 
 // (x, y) is the center of the rings, as it's seen from the blank's corner at one crosscut.

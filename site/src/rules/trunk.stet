@@ -37,7 +37,13 @@ pub fn oval_section(width: Int, height: Int, sapwood: Int) -> Section {
   Section { bark, sap_line, center: geometry.origin }
 }
 
-pub fn Section.heartwood(self) -> Outline { @sap_line.kept_within(@bark) }
+pub fn Section.heartwood(self) -> Outline {
+  claim every spoke in 0..outline.spoke_count {
+    result.radii[spoke] == min(@sap_line.radii[spoke], @bark.radii[spoke])
+  }
+
+  @sap_line.kept_within(@bark)
+}
 
 pub fn Section.is_wood_at(self, point: Point) -> Bool { geometry.encloses(@bark.corners(), point) }
 
