@@ -1,6 +1,6 @@
 // Decides whether a timber passes.
 import ./blank { Blank, End, Strip }
-import ./geometry { Segment }
+import ./cracks { stays_clear }
 import ./plans { Plan }
 import ./timbers { Timber }
 import ./trunk { Crack, Trunk }
@@ -98,6 +98,9 @@ pub fn cut_stretch(log: Trunk, design: timbers.Design, place: timbers.Placement)
 
 fn cracked_depth(log: Trunk, end: End, sawn: Blank) -> Int {
   claim result >= 0
+  claim every crack in log.end(end).cracks {
+    crack.depth <= result or stays_clear(log, end, crack, sawn)
+  }
 
   var deepest = 0
   for crack in log.end(end).cracks {
@@ -109,6 +112,8 @@ fn cracked_depth(log: Trunk, end: End, sawn: Blank) -> Int {
 
 // This looks only at the part of the blank between the crack's mouth and its tip.
 fn is_entered(log: Trunk, end: End, sawn: Blank, crack: Crack) -> Bool {
+  claim result or stays_clear(log, end, crack, sawn)
+
   (mouth, tip) = (log.distance_in_from(end, 0), log.distance_in_from(end, crack.depth))
   part = Blank {
     ..sawn,
@@ -117,5 +122,11 @@ fn is_entered(log: Trunk, end: End, sawn: Blank, crack: Crack) -> Bool {
   }
 
   path = Strip { butt: log.crack_at(end, crack, mouth), top: log.crack_at(end, crack, tip) }
-  not part.grown_by(crack_margin).misses(path)
+  zone = part.grown_by(crack_margin)
+  spec center = log.center_at(tip)
+  prove cracks.stands_for(log, end, crack, sawn, zone, path, center) by { cases end }
+
+  if not zone.misses(path) { return true }
+  proof cracks.a_missed_path_is_enough(log, end, crack, sawn, zone, path, center)
+  false
 }

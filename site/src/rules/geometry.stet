@@ -23,7 +23,16 @@ pub fn Point.toward(self, other: Point, part: Int, whole: Int) -> Point {
 
 // The whole number nearest to `part / whole` of the way from one number to another.
 pub fn between(from: Int, to: Int, part: Int, whole: Int) -> Int {
+  claim if whole > 0 { is_rounded(result, from, to, part, whole) }
+  claim if whole > 0 { is_rounded(result, to, from, whole - part, whole) }
+  claim if whole > 0 and part == 0 { result == from }
+  claim if whole > 0 and part == whole { result == to }
+
   from + (2 * (to - from) * part + whole).floor_div(2 * whole)
+}
+
+pub spec fn is_rounded(number: Int, from: Int, to: Int, part: Int, whole: Int) -> Bool {
+  -whole <= 2 * ((number - from) * whole - (to - from) * part) <= whole
 }
 
 pub fn nearest(x: F64, y: F64) -> Point {

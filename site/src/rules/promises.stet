@@ -2,6 +2,7 @@
 // prover shows that each of these holds for every plan, at every crosscut of the log.
 import ./blank { Blank, End }
 import ./checks { passes }
+import ./cracks
 import ./crosscuts {
   Share, a_missed_strip_never_enters, enters, is_apart, is_between, mix, saw_room_lasts,
 }
@@ -9,6 +10,7 @@ import ./geometry { Point }
 import ./plans { Plan }
 import ./tallies
 import ./timbers { Placement, Timber }
+import ./trunk { Crack }
 import ./vectors { Vector, exactly }
 import ./wedges { a_held_blank_is_within, is_in_blank, is_within }
 
@@ -34,6 +36,35 @@ pub proof fn is_cut_to_length(plan: Plan, timber: Timber, place: Placement) {
 
   spec cut = checks.cut_stretch(plan.log, timber.design, place)
   claim 0 <= cut.from and cut.to <= plan.log.length and cut.to - cut.from == timber.design.length
+}
+
+// No point of any crack is in the blank between its two crosscuts, or even on its faces there.
+pub proof fn is_cut_clear_of_cracks(
+  plan: Plan,
+  timber: Timber,
+  place: Placement,
+  end: End,
+  crack: Crack,
+  along: Share,
+  across: Share,
+) {
+  spec log = plan.log
+  spec cut = checks.cut_stretch(log, timber.design, place)
+  spec weight = along.first + along.second
+
+  require passes(plan, timber) and timber.place == place
+  require if end == :butt { log.butt.cracks.has(crack) } else { log.top.cracks.has(crack) }
+  require is_between(along) and is_between(across)
+  require cut.from * weight < along.second * log.length < cut.to * weight
+
+  spec sawn = timber.design.blank_at(place)
+  claim not (cracks.reaches(log, end, crack, along)
+    and cracks.meets(log, end, crack, sawn, along, across))
+
+  if cracks.reaches(log, end, crack, along) {
+    prove if end == :butt { cut.from < crack.depth } else { log.length - cut.to < crack.depth }
+    prove cracks.stays_clear(log, end, crack, sawn)
+  }
 }
 
 // Each facet of the bark is a strip from one end to the other.
