@@ -73,7 +73,8 @@ proofs above are about that outline. How it follows the pen is only tested.
   a knot. An outline can't show a narrow notch, so mark one as a crack.
 - **Each end is drawn and measured as you face it,** so the butt mirrors the top.
 - **Timbers are plumb and level,** and turn by quarter turns. One may slant along the log by up to 1 in
-  20 each way. Each takes the log's whole length, so short ones aren't put end to end.
+  20 each way. Across a sawn side of more than 400 mm, it's 1 in that side's square root, rounded up:
+  1 in 29 for 800 mm. Each takes the log's whole length, so short ones aren't put end to end.
 - **Neighbors need room for one flat cut,** on the same side at both ends. The order of the cuts isn't
   planned, so a tight layout may have no cut that goes right across the log.
 - **A crack runs parallel to the center,** for the depth that's entered, which starts as the whole log.

@@ -5,9 +5,14 @@ import ./plans { Plan }
 import ./timbers { Timber }
 import ./trunk { Crack, Trunk }
 
-// A blank may drift sideways by one part in this many. Any steeper, and the ink lines on its ends
-// would overstate its true section.
-pub const steepest_slope = 20
+// A blank may drift across a side of this size by one part in this many. Any steeper, and the ink
+// lines on its ends would overstate that side by half a millimeter.
+pub fn steepest_slope(size: Int) -> Int {
+  claim result >= 20 and result * result >= size
+  claim result == 20 or (result - 1) * (result - 1) < size
+
+  if size <= 400 { 20 } else { (size - 1).isqrt() + 1 }
+}
 
 // A crack's path is rounded to whole millimeters, and this more than covers that.
 const crack_margin = 2
@@ -19,7 +24,7 @@ pub type Fault =
   | center
   | sapwood
   | cracked(sound_length: Int)
-  | too_steep
+  | too_steep(one_in: Int)
   | neighbor(number: Int)
 
 // A timber passes if it has no faults.
@@ -52,7 +57,13 @@ pub fn wood_faults(plan: Plan, design: timbers.Design, sawn: Blank) -> List<Faul
   }
 
   drift = sawn.top.minus(sawn.butt)
-  if max(drift.x.abs(), drift.y.abs()) * steepest_slope > log.length { found.push(:too_steep) }
+  (sideways, upward) = (steepest_slope(sawn.width), steepest_slope(sawn.height))
+  if drift.x.abs() * sideways > log.length {
+    found.push(:too_steep(sideways))
+  } else if drift.y.abs() * upward > log.length {
+    found.push(:too_steep(upward))
+  }
+
   found
 }
 

@@ -69,8 +69,26 @@ test "a crack can enter a timber that it doesn't touch on the end" {
 test "a timber can't be longer than the log, or lie steeply across it" {
   expect faults_alone(round_log(), Design { ..post, length: 4001 }, at(0, 0)) == [:too_long]
   expect faults_alone(round_log(), post, at(0, -100), top: at(0, 100)).is_empty()
-  expect faults_alone(round_log(), post, at(0, -100), top: at(0, 101)) == [:too_steep]
+  expect faults_alone(round_log(), post, at(0, -100), top: at(0, 101)) == [:too_steep(20)]
+  expect faults_alone(round_log(), post, at(100, 0), top: at(-100, 0)).is_empty()
+  expect faults_alone(round_log(), post, at(100, 0), top: at(-101, 0)) == [:too_steep(20)]
 }
+
+// Square to its edges, it would be 799.0 mm wide at 1 in 20, and it's 799.53 mm at 1 in 29.
+test "an 800 mm slab can't slant so far that it comes out a millimeter narrow" {
+  var plan = round_log()
+  (plan.log.butt, plan.log.top) =
+    (trunk.oval_section(1400, 1400, 40), trunk.oval_section(1300, 1300, 40))
+  slab = Design { ..board, width: 800, allowance: 0 }
+  expect faults_alone(plan, slab, at(0, 0), top: at(each(200, 138, -138), 0)) == [:too_steep(29)]
+  expect faults_alone(plan, slab, at(0, 0), top: at(137, 200)).is_empty()
+
+  on_edge = Design { ..slab, width: 30, thickness: 800 }
+  expect faults_alone(plan, on_edge, at(0, 0), top: at(0, 138)) == [:too_steep(29)]
+  expect faults_alone(plan, on_edge, at(0, 0), top: at(200, 137)).is_empty()
+}
+
+expect [5, 400, 401, 441, 442, 2200].map(steepest_slope) == [20, 20, 21, 21, 22, 47]
 
 type Offset = Int where -220 <= it <= 220
 type Dent = Int where 0 <= it <= 80

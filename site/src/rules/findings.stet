@@ -44,7 +44,7 @@ pub fn Finding.sentence(self, plan: Plan) -> Text {
     :center => "Within {plan.center_margin} mm of the center{place}."
     :sapwood => "Runs into sapwood{place}."
     :cracked(sound_length) => "Cracks leave only {sound_length.with_commas()} mm of it sound."
-    :too_steep => "Slants across the log by more than 1 in {checks.steepest_slope}."
+    :too_steep(one_in) => "Slants across the log by more than 1 in {one_in}."
     :neighbor(number) if @whereabouts == :no_one_place => {
       "No straight cut passes between it and timber {number}."
     }

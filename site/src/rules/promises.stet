@@ -8,6 +8,8 @@ import ./crosscuts {
 }
 import ./geometry { Point }
 import ./plans { Plan }
+import ./slants { Spot, a_slab_keeps_them_apart, are_apart, is_slab_between, share_a_scale }
+import ./spokes
 import ./tallies
 import ./timbers { Placement, Timber }
 import ./trunk { Crack }
@@ -186,6 +188,61 @@ pub proof fn leaves_room_for_the_saw(
   prove a.has_saw_room(b, plan.kerf)
 
   saw_room_lasts(a, b, plan.kerf, along)
+}
+
+pub proof fn slants_gently(plan: Plan, timber: Timber, sawn: Blank) {
+  require passes(plan, timber) and timber.blank() == sawn
+  claim 20 * (sawn.top.x - sawn.butt.x).abs() <= plan.log.length
+  claim 20 * (sawn.top.y - sawn.butt.y).abs() <= plan.log.length
+}
+
+// However it slants, a blank's opposite faces are nowhere closer than its ink lines, less 0.5 mm.
+pub proof fn is_as_large_as_its_lines(plan: Plan, timber: Timber, sawn: Blank, a: Spot, b: Spot) {
+  require passes(plan, timber) and timber.blank() == sawn and share_a_scale(a, b)
+
+  (length, weight) = (plan.log.length, a.along.first + a.along.second)
+  claim if a.point.x == mix(a.along, sawn.butt.x, sawn.top.x)
+      and b.point.x == mix(b.along, sawn.butt.x, sawn.top.x) + sawn.width * weight {
+    are_apart(a, b, length, 100 * sawn.width - 50)
+  }
+
+  claim if a.point.y == mix(a.along, sawn.butt.y, sawn.top.y)
+      and b.point.y == mix(b.along, sawn.butt.y, sawn.top.y) + sawn.height * weight {
+    are_apart(a, b, length, 100 * sawn.height - 50)
+  }
+
+  (sideways, upward) = (sawn.top.x - sawn.butt.x, sawn.top.y - sawn.butt.y)
+  if is_slab_between(a, b, true, sideways, sawn.width) {
+    a_slab_keeps_them_apart(a, b, true, sideways, sawn.width, length, checks.steepest_slope(sawn.width), 50)
+  }
+
+  if is_slab_between(a, b, false, upward, sawn.height) {
+    a_slab_keeps_them_apart(a, b, false, upward, sawn.height, length, checks.steepest_slope(sawn.height), 50)
+  }
+}
+
+// In any direction, and not just on a crosscut, a neighbor is the saw's width away, less 0.04 mm.
+pub proof fn the_saw_passes_at_a_slant(plan: Plan, timber: Timber, other: Timber, sawn: Blank, beside: Blank, a: Spot, b: Spot) {
+  require passes(plan, timber) and timber.blank() == sawn
+  require plan.order.timbers.has(other) and other.number != timber.number and other.blank() == beside
+  require share_a_scale(a, b) and is_in_blank(a.point, sawn, a.along) and is_in_blank(b.point, beside, b.along)
+  claim are_apart(a, b, plan.log.length, 100 * plan.kerf - 4)
+
+  slants_gently(plan, timber, sawn)
+  leaves_room_for_the_saw(plan, timber, other, sawn, beside, b.along)
+  slants.a_gap_holds_at_a_slant(sawn, a, b, plan.kerf, plan.log.length, 4)
+}
+
+// Likewise, the center of the rings is its margin away, less 0.4 mm.
+pub proof fn avoids_the_center_at_a_slant(plan: Plan, timber: Timber, sawn: Blank, a: Spot, center: Spot) {
+  require passes(plan, timber) and timber.blank() == sawn and timber.design.avoids_center
+  require share_a_scale(a, center) and is_in_blank(a.point, sawn, a.along)
+  require center.point == spokes.corner_at(center.along, plan.log.butt.center, plan.log.top.center)
+  claim are_apart(a, center, plan.log.length, 100 * plan.center_margin - 40)
+
+  slants_gently(plan, timber, sawn)
+  avoids_the_center(plan, timber, sawn, center.along)
+  slants.a_gap_holds_at_a_slant(sawn, a, center, plan.center_margin, plan.log.length, 40)
 }
 
 // Nobody is left waiting for a timber that was forgotten, or promised one that's counted twice.
