@@ -1,6 +1,7 @@
 import ./geometry { Point }
 import ./samples { at, board, post, put, round_log }
 import ./timbers { Design }
+import ./trunk
 
 fn said_of(take plan: Plan, design: Design, butt: Point, top: Point) -> List<Text> {
   timber = put(edit plan, design, butt, top: top)
@@ -30,4 +31,18 @@ test "timbers that never meet may still leave no straight cut" {
     == ["No straight cut passes between it and timber 1."]
   expect said_of(plan, small, at(90, 0), at(29, 0))
     == ["No room for the saw beside timber 1 at the top end."]
+}
+
+test "every other fault has its sentence" {
+  var plan = round_log()
+  expect said_of(plan, Design { ..post, length: 4001 }, at(0, 0), at(0, 0))
+    == ["Longer than the log, which is 4,000 mm."]
+  expect said_of(plan, Design { ..post, avoids_sapwood: true }, at(170, 0), at(170, 0))
+    == ["Runs into sapwood at the top end."]
+  expect said_of(plan, post, at(-110, 0), at(110, 0))
+    == ["Slants across the log by more than 1 in 20."]
+  expect said_of(samples.wide_log(), Design { ..board, width: 478 }, at(-95, 0), at(95, 0))
+    == ["Slants across the log by more than 1 in 22."]
+  plan.log.top.cracks = [trunk.Crack { from: at(0, 0), to: at(0, 90), depth: 1500 }]
+  expect said_of(plan, post, at(0, 0), at(0, 0)) == ["Cracks leave only 2,500 mm of it sound."]
 }

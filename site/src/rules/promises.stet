@@ -213,19 +213,49 @@ pub proof fn is_as_large_as_its_lines(plan: Plan, timber: Timber, sawn: Blank, a
 
   (sideways, upward) = (sawn.top.x - sawn.butt.x, sawn.top.y - sawn.butt.y)
   if is_slab_between(a, b, true, sideways, sawn.width) {
-    a_slab_keeps_them_apart(a, b, true, sideways, sawn.width, length, checks.steepest_slope(sawn.width), 50)
+    a_slab_keeps_them_apart(
+      a,
+      b,
+      true,
+      sideways,
+      sawn.width,
+      length,
+      checks.steepest_slope(sawn.width),
+      50,
+    )
   }
 
   if is_slab_between(a, b, false, upward, sawn.height) {
-    a_slab_keeps_them_apart(a, b, false, upward, sawn.height, length, checks.steepest_slope(sawn.height), 50)
+    a_slab_keeps_them_apart(
+      a,
+      b,
+      false,
+      upward,
+      sawn.height,
+      length,
+      checks.steepest_slope(sawn.height),
+      50,
+    )
   }
 }
 
 // In any direction, and not just on a crosscut, a neighbor is the saw's width away, less 0.04 mm.
-pub proof fn the_saw_passes_at_a_slant(plan: Plan, timber: Timber, other: Timber, sawn: Blank, beside: Blank, a: Spot, b: Spot) {
+pub proof fn the_saw_passes_at_a_slant(
+  plan: Plan,
+  timber: Timber,
+  other: Timber,
+  sawn: Blank,
+  beside: Blank,
+  a: Spot,
+  b: Spot,
+) {
   require passes(plan, timber) and timber.blank() == sawn
-  require plan.order.timbers.has(other) and other.number != timber.number and other.blank() == beside
-  require share_a_scale(a, b) and is_in_blank(a.point, sawn, a.along) and is_in_blank(b.point, beside, b.along)
+  require plan.order.timbers.has(other)
+    and other.number != timber.number
+    and other.blank() == beside
+  require share_a_scale(a, b)
+    and is_in_blank(a.point, sawn, a.along)
+    and is_in_blank(b.point, beside, b.along)
   claim are_apart(a, b, plan.log.length, 100 * plan.kerf - 4)
 
   slants_gently(plan, timber, sawn)
@@ -234,7 +264,13 @@ pub proof fn the_saw_passes_at_a_slant(plan: Plan, timber: Timber, other: Timber
 }
 
 // Likewise, the center of the rings is its margin away, less 0.4 mm.
-pub proof fn avoids_the_center_at_a_slant(plan: Plan, timber: Timber, sawn: Blank, a: Spot, center: Spot) {
+pub proof fn avoids_the_center_at_a_slant(
+  plan: Plan,
+  timber: Timber,
+  sawn: Blank,
+  a: Spot,
+  center: Spot,
+) {
   require passes(plan, timber) and timber.blank() == sawn and timber.design.avoids_center
   require share_a_scale(a, center) and is_in_blank(a.point, sawn, a.along)
   require center.point == spokes.corner_at(center.along, plan.log.butt.center, plan.log.top.center)
