@@ -3,6 +3,7 @@ import random
 import ./checks
 import ./geometry { Point }
 import ./grain
+import ./orders { asks_the_same }
 import ./plans { Plan }
 import ./rings
 import ./spots { Habit, Pull }
@@ -14,6 +15,8 @@ pub const attempts = 16
 // One try, which goes from the largest timber to the smallest, more or less. Each number gives
 // another layout, and the caller keeps the best.
 pub fn attempt(plan: Plan, number: Int) -> Plan {
+  claim only_moves_timbers(plan, result)
+
   var rng = random.new(number), arranged = without_failures(plan)
   growth = rings.growth_of(plan.log)
   habit = habit_for(plan, number, edit rng)
@@ -36,6 +39,11 @@ pub fn attempt(plan: Plan, number: Int) -> Plan {
   arranged
 }
 
+// The search can't drop a timber that's hard to place, or shrink it, or narrow the saw.
+spec fn only_moves_timbers(before: Plan, after: Plan) -> Bool {
+  after == Plan { ..before, order: after.order } and asks_the_same(before.order, after.order)
+}
+
 // Where one timber could go, with every other left as it is.
 pub fn spot_for(plan: Plan, timber: Timber) -> Placement? {
   growth = rings.growth_of(plan.log)
@@ -50,6 +58,8 @@ pub fn spot_for(plan: Plan, timber: Timber) -> Placement? {
 
 // They come out one at a time, so that of two that are in each other's way, the first can stay.
 fn without_failures(plan: Plan) -> Plan {
+  claim only_moves_timbers(plan, result)
+
   var cleared = plan
   for timber in reverse plan.order.timbers {
     if not checks.passes(cleared, timber) { cleared.order.place(timber.number, none) }

@@ -21,6 +21,13 @@ test "a timber that fits nowhere is left out" {
   expect attempt(plan, 0).order.timbers[0].place is none
 }
 
+test "a timber that's longer than the log stays on the order, unplaced" {
+  var plan = round_log()
+  number = plan.order.add(Design { ..post, length: 4001 })
+  expect attempt(plan, 0).order.timbers
+    == [Timber { number, design: Design { ..post, length: 4001 } }]
+}
+
 test "a timber goes straight down the log if the grain is too steep to follow" {
   var plan = round_log()
   (plan.log.butt.center, plan.log.top.center) = (at(120, 0), at(-120, 0))

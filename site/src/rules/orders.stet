@@ -50,7 +50,17 @@ pub fn Order.place(edit self, number: Int, place: Placement?) {
   }
 }
 
+// Whether two orders ask for the same timbers, wherever those are placed.
+pub spec fn asks_the_same(a: Order, b: Order) -> Bool {
+  a.timbers.size == b.timbers.size and every index, timber in a.timbers {
+    b.timbers[index].number == timber.number and b.timbers[index].design == timber.design
+  }
+}
+
 pub fn Order.take_all_out(edit self) {
+  claim asks_the_same(old self, self)
+  claim every timber in @timbers { timber.place is none }
+
   for number in @timbers.map(timber => timber.number) { @place(number, none) }
 }
 

@@ -44,3 +44,53 @@ test "a smaller batch keeps the timbers that are placed, and a larger one gets n
   expect order.timbers.map(timber => (timber.number, timber.place is none))
     == [(1, true), (3, false), (4, true), (5, true)]
 }
+
+type Kind = Int where 0 <= it <= 2
+type Few = Int where 0 <= it <= 4
+
+type Step =
+  | order(Kind)
+  | put(Few)
+  | take_out(Few)
+  | revise(before: Kind, after: Kind, quantity: Few)
+
+fn design_of(kind: Kind) -> Design { Design { ..post, width: 100 + kind } }
+
+// The model is just how many of each design have been asked for.
+test "however an order is changed, it holds what was asked for and keeps what was placed" (
+  steps: List<Step>,
+) {
+  var order = three_posts(), asked = [0; 3]
+  order.revise(post, design_of(0), 3)
+  asked[0] = 3
+  for step in steps {
+    earlier = copy order.timbers
+    match step {
+      :order(kind) => {
+        _ = order.add(design_of(kind))
+        asked[kind] += 1
+      }
+      :put(number) => order.place(number, Placement { butt: geometry.origin, top: geometry.origin })
+      :take_out(number) => order.place(number, none)
+      :revise(before, after, quantity) => {
+        order.revise(design_of(before), design_of(after), quantity)
+        asked[before] = 0
+        asked[after] += quantity
+
+        placed =
+          earlier.filter(timber => timber.design == design_of(before) and timber.place is not none)
+        kept =
+          placed.first_items(quantity).map(timber => Timber { ..timber, design: design_of(after) })
+        others = earlier.filter(timber => timber.design != design_of(before))
+        expect (kept + others).all(timber => order.timbers.has(timber))
+      }
+    }
+
+    for kind in 0..3 {
+      batch = order.batches().filter(batch => batch.design == design_of(kind))
+      expect batch.map(it => it.timbers.size) == [asked[kind]].filter(count => count > 0)
+    }
+
+    expect order.timbers.size == asked.sum()
+  }
+}
