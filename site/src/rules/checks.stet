@@ -135,6 +135,8 @@ fn is_entered(log: Trunk, end: End, sawn: Blank, crack: Crack) -> Bool {
   path = Strip { butt: log.crack_at(end, crack, mouth), top: log.crack_at(end, crack, tip) }
   zone = part.grown_by(crack_margin)
   spec center = log.center_at(tip)
+
+  // At the tip, the center and the blank are each rounded by at most half a millimeter.
   prove cracks.stands_for(log, end, crack, sawn, zone, path, center) by { cases end }
 
   if not zone.misses(path) { return true }

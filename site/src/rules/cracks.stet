@@ -171,7 +171,6 @@ pub proof fn a_missed_path_is_enough(
     }
   } by {
     spec way = way_in(end, along)
-    prove is_between(inward(way, depth, log.length))
     a_missed_strip_never_enters(path, zone, inward(way, depth, log.length), across)
     the_margin_covers_rounding(
       sideways_trace(zone, path),
@@ -232,7 +231,6 @@ proof fn the_margin_covers_rounding(
   spec slip = breadth * way.second * error
   prove -length <= error <= length
   prove seen == depth * beyond_edge(course, way, across) + slip + 2 * millimeter
-  prove millimeter > 0
   prove -millimeter <= slip <= millimeter
   if is_between_faces(course, way, across) {
     prove 0 <= depth * beyond_edge(course, way, across) <= course.size * millimeter

@@ -65,7 +65,11 @@ pub proof fn a_missed_strip_never_enters(strip: Strip, sawn: Blank, along: Share
   if sawn.wall_against(strip) is some(facing) {
     (a, b) = (sight(strip.butt.from, sawn.butt, sawn), sight(strip.butt.to, sawn.butt, sawn))
     (c, d) = (sight(strip.top.from, sawn.top, sawn), sight(strip.top.to, sawn.top, sawn))
+
+    // On the butt, the whole line is beyond the wall.
     blend_stays_beyond(across, a, b, facing)
+
+    // So is the line on the top.
     blend_stays_beyond(across, c, d, facing)
 
     // What holds across the strip on both ends also holds along it.

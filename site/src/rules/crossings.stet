@@ -24,7 +24,6 @@ proof fn crossing_changes_part(facing: Vector, a: Vector, b: Vector) {
   claim crosses(a, b) == (is_in_first_part(facing, a) != is_in_first_part(facing, b))
 
   prove facing.x * cross(a, b) == dot(facing, a) * b.y - dot(facing, b) * a.y
-  prove a.y * dot(a, b) == b.y * dot(a, a) - a.x * cross(a, b)
 }
 
 // A line that starts strictly inside a half plane can only reach its edge by ending there.
@@ -52,6 +51,8 @@ pub proof fn quadrilateral_crosses_evenly(
   passes_clear(facing, a, b)
   passes_clear(facing, a, c)
   passes_clear(facing, b, d)
+
+  // Each of the four sides crosses the ray just when it changes part.
   crossing_changes_part(facing, a, b)
   crossing_changes_part(facing, c, d)
   crossing_changes_part(facing, a, c)
@@ -67,10 +68,11 @@ pub proof fn triangle_crosses_evenly(a: Vector, b: Vector, c: Vector) {
   // It's in the half plane beyond whichever side the point is outside.
   (from, to) = if cross(a, b) < 0 { (a, b) } else if cross(b, c) < 0 { (b, c) } else { (c, a) }
   spec facing = Vector { x: from.y - to.y, y: to.x - from.x }
-  prove dot(facing, a) > 0 and dot(facing, b) > 0 and dot(facing, c) > 0
   passes_clear(facing, b, a)
   passes_clear(facing, b, c)
   passes_clear(facing, c, a)
+
+  // Each of the three sides crosses the ray just when it changes part.
   crossing_changes_part(facing, b, a)
   crossing_changes_part(facing, b, c)
   crossing_changes_part(facing, c, a)

@@ -258,7 +258,6 @@ pub proof fn the_saw_passes_at_a_slant(
     and is_in_blank(b.point, beside, b.along)
   claim are_apart(a, b, plan.log.length, 100 * plan.kerf - 4)
 
-  slants_gently(plan, timber, sawn)
   leaves_room_for_the_saw(plan, timber, other, sawn, beside, b.along)
   slants.a_gap_holds_at_a_slant(sawn, a, b, plan.kerf, plan.log.length, 4)
 }

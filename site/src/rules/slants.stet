@@ -47,7 +47,6 @@ pub proof fn a_slab_keeps_them_apart(
   claim are_apart(a, b, length, 100 * gap - loss)
 
   spec step = if is_sideways { b.point.x - a.point.x } else { b.point.y - a.point.y }
-  spec aside = if is_sideways { b.point.y - a.point.y } else { b.point.x - a.point.x }
   spec run = b.along.second - a.along.second
   no_way_is_shorter(step, run, drift, gap * scale(a), length, one_in)
   the_loss_is_enough(
@@ -57,23 +56,31 @@ pub proof fn a_slab_keeps_them_apart(
     one_in * one_in,
     loss,
   )
-  prove aside * aside >= 0
 }
 
-// `a` is in the blank, and `b` is `gap` beyond one of its faces, as that's measured on b's crosscut.
-pub proof fn a_gap_holds_at_a_slant(sawn: Blank, a: Spot, b: Spot, gap: Int, length: Int, loss: Int) {
+// `a` is in the blank, and `b` is `gap` beyond one of its faces, as that's measured on b's
+// crosscut.
+pub proof fn a_gap_holds_at_a_slant(
+  sawn: Blank,
+  a: Spot,
+  b: Spot,
+  gap: Int,
+  length: Int,
+  loss: Int,
+) {
   (sideways, upward) = (sawn.top.x - sawn.butt.x, sawn.top.y - sawn.butt.y)
   spec corner = corner_at(b.along, sawn.butt, sawn.top)
+
   require share_a_scale(a, b) and is_in_blank(a.point, sawn, a.along)
-  require b.point.x <= corner.x - gap * scale(b) or b.point.x >= corner.x + (sawn.width + gap) * scale(b)
-    or b.point.y <= corner.y - gap * scale(b) or b.point.y >= corner.y + (sawn.height + gap) * scale(b)
+  require b.point.x <= corner.x - gap * scale(b)
+    or b.point.x >= corner.x + (sawn.width + gap) * scale(b)
+    or b.point.y <= corner.y - gap * scale(b)
+    or b.point.y >= corner.y + (sawn.height + gap) * scale(b)
   require length > 0 and 20 * sideways.abs() <= length and 20 * upward.abs() <= length
   require 0 <= loss <= 100 * gap <= 800 * loss
+
   claim are_apart(a, b, length, 100 * gap - loss)
 
-  spec run = b.along.second - a.along.second
-  prove corner.x == mix(a.along, sawn.butt.x, sawn.top.x) + sideways * run
-  prove corner.y == mix(a.along, sawn.butt.y, sawn.top.y) + upward * run
   if is_slab_between(a, b, true, sideways, gap) {
     a_slab_keeps_them_apart(a, b, true, sideways, gap, length, 20, loss)
   } else {
@@ -91,11 +98,8 @@ proof fn no_way_is_shorter(step: Int, run: Int, drift: Int, gap: Int, length: In
   (level, far) = (step.abs(), run.abs() * length)
   prove gap <= level + drift.abs() * run.abs()
   prove drift.abs() * run.abs() * one_in <= far
-  prove gap * one_in <= level * one_in + far
   product_grows(gap * one_in, gap * one_in, level * one_in + far, level * one_in + far)
   prove (level - far * one_in) * (level - far * one_in) >= 0
-  prove (level * level + far * far) * (one_in * one_in + 1) >= gap * gap * one_in * one_in
-  prove level * level == step * step and far * far == run * length * run * length
 }
 
 proof fn the_loss_is_enough(squared: Int, gap: Int, weight: Int, slope: Int, loss: Int) {
@@ -105,8 +109,8 @@ proof fn the_loss_is_enough(squared: Int, gap: Int, weight: Int, slope: Int, los
   (whole, left) = (100 * gap, 100 * gap - loss)
   claim 10_000 * squared >= left * weight * left * weight
 
-  prove 2 * slope * loss * (whole + left) >= whole * (whole + left)
+  // At a slant of 1 in n, the square of a gap keeps n² parts in n² + 1. Here `slope` is n².
   prove left * left * (slope + 1) <= whole * whole * slope
+
   mul_monotonic(left * left * (slope + 1), whole * whole * slope, weight * weight)
-  prove 10_000 * squared * (slope + 1) >= left * weight * left * weight * (slope + 1)
 }

@@ -72,6 +72,7 @@ pub proof fn corners_keep_their_order(butt: Outline, top: Outline, spoke: Int, a
   spec next_corner = corner_at(along, butt.corners()[next], top.corners()[next])
   claim cross(this_corner, next_corner) > 0
 
+  // On both ends, one corner is before the divider and the next is after it.
   stays_before_the_divider(butt.corners()[spoke], spoke, butt.radii[spoke])
   stays_before_the_divider(top.corners()[spoke], spoke, top.radii[spoke])
   stays_after_the_divider(butt.corners()[next], spoke, butt.radii[next])
