@@ -10,6 +10,15 @@ it has been tried only in Chromium.
     stet test           # runs the tests, some of them in Chromium
     stet release        # writes the site to site/dist
 
+## Open questions for the owner
+
+- **Is half a millimeter the right loss to allow for a slant?** A slanting blank is narrower than its
+  ink lines, and at 1 in 20 an 800 mm slab lost a whole millimeter. So a side over 400 mm may now slant
+  less than that. A saved plan with such a timber shows it as failing, and gives its limit.
+- **Should a slanting timber get extra wood for squaring?** It gets none. Its crosscuts are parallel to
+  the log's ends, so squaring them takes up to a twentieth of its width and of its thickness from its
+  length. If it slants both ways, its faces are also up to 0.15° out of square.
+
 ## Using it
 
 It opens on an example, which has three timbers left to place.
@@ -30,26 +39,46 @@ A timber's *blank* is its section with the drying allowance on each face, from e
 
 **Proved,** for every plan, mostly in [promises.stet](site/src/rules/promises.stet). If a timber passes:
 
-- Its blank is larger than the ordered section by the allowance on every face.
-- No part of the bark enters its blank, at either end or anywhere between. The same goes for the sapwood
-  line, if it was ordered without sapwood. Its middle has also been found inside that outline on both
-  ends. That point-in-outline test, and turning two tracings into the facets of the log's surface,
-  are only tested.
-- It's at least a saw's width from every other placed timber, at every point along the log.
-- If it has to avoid the center, it keeps the center margin from it at every point along the log.
-- Its crosscuts are within the log, and leave the ordered length. That they miss the cracks is only
-  tested.
+- On the ends, its blank is larger than the ordered section by the allowance on every face.
+- Every point of its blank, corners included, is inside the bark's outline or on it, at both ends and
+  everywhere between. The same goes for the sapwood line, if it was ordered without sapwood.
+- It's at least a saw's width from every other placed timber, on every crosscut of the log.
+- If it has to avoid the center, it keeps the center margin from it on every crosscut.
+- Its two crosscuts are within the log, and leave the ordered length. Between them, no marked crack
+  enters or touches its blank. A crack's tip may end right at a crosscut.
+- It slants by at most 1 in 20 each way. Measured square to the timber, its blank's width and thickness
+  are at most 0.5 mm less than its ink lines show, the saw's room at most 0.04 mm less, and the center
+  margin at most 0.4 mm less. So with no allowance, a slanting timber may be up to 0.5 mm under size.
 
 Also proved:
 
+- Each corner of an outline is at its distance along its direction, to within 0.501 mm each way. On
+  every crosscut the corners stay in order round the ink cross.
 - Each ordered timber is either among those that pass or among the missing, exactly once. A timber has
   room for only one place, and no two share a number.
-- The ink lines are a blank's edges, mirrored on the butt. Putting them into words is only tested.
+- Each try of "Place the missing" only moves timbers. It never drops or resizes one, or changes the log
+  or the saw.
+- The ink lines are a blank's edges, mirrored on the butt.
 
-**Only tested:** that a timber which should pass does pass, the cracks, the limit on slant, the grain
-and its pictures, the yield, the search for places, the sentences that explain a fault, and all that
-the page draws and does. The page tests read the figures, tables and drawings back against answers
-that were worked out by hand.
+**Where the proofs stop.** They begin at the plan that's kept: the outlines' distances, the centers and
+the cracks, on a log that runs straight between its ends. They end at the numbers, before those are put
+into words or drawn. They're about checks that finish, and don't rule out a panic. They'd also hold if
+no timber ever passed.
+
+**Only tested:**
+
+- That a timber which should pass does pass. Generated layouts in oval logs, and generated cracks that
+  are drawn with the pen, are compared with plain models. The checks err on the safe side: a crack
+  counts if it comes within about 2 mm, and where the two ends differ much in shape, a timber may be
+  refused though it would clear the bark or the sapwood by a few millimeters.
+- How the pens and the fields change the plan, and that changing one batch of the order leaves the rest.
+- The grain and its pictures, the yield, which places the search finds, and the sentences that explain
+  a fault.
+- All that the page draws and does. The page tests read the figures, tables and drawings back against
+  answers that were worked out by hand.
+
+**Checked as the page runs:** a plan that's opened or reloaded is refused if a number is outside its
+limits, or if two timbers share a number.
 
 ## How closely an outline follows the pen
 
@@ -89,7 +118,8 @@ proofs above are about that outline. How it follows the pen is only tested.
 ## The code
 
 In site/src, rules/ has the geometry and the checks, drawing/ turns them into paths, state/ has the
-vars and gestures, and views/ has the markup.
+vars and gestures, and views/ has the markup. In rules/, the proofs behind promises.stet are in
+crosscuts, spokes, wedges, crossings, cracks, slants and vectors, none of which is ever run.
 
 The page uses Stet's look, data_table, undo, uploads, icons, dialog, toasts, tabs, menus, tooltips and
 shortcuts. It leaves out zoomable and gestures, because a drag on an end moves a timber or a pen, and a

@@ -89,7 +89,7 @@ pub proof fn fits_in_the_log(
 }
 
 // Every point of the blank is in wood, at every crosscut. This shares nothing with the check but
-// the outlines' corners, which have their own claim.
+// `Outline.corners` and `Section.heartwood`, which have their own claims.
 pub proof fn is_all_wood(plan: Plan, timber: Timber, sawn: Blank, along: Share, point: Vector) {
   require passes(plan, timber) and timber.blank() == sawn
   require is_between(along) and is_in_blank(point, sawn, along)
