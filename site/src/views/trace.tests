@@ -1,7 +1,7 @@
 import test_tabs { BrowserTab, css }
 import ../rules/blank { End }
 import ../rules/plans { Plan }
-import ../rules/samples { at, board, put, round_log, wide_log, wide_post }
+import ../rules/samples { at, board, post, put, round_log, wide_log, wide_post }
 import ../rules/strokes { Stroke, along_level, along_oval, expect_distances }
 import ../rules/timbers
 import ../rules/trunk { Crack }
@@ -104,6 +104,20 @@ test "a new crack spoils the whole length until its depth is entered" {
   tab.click("Trace")
   tab.click("Remove crack 1 from the top end")
   expect saved(tab) == plan
+}
+
+// The crack follows a ring, through the post. A straight line between its tips is 97 mm below it.
+test "a post that a curved crack runs through gets no ink lines" {
+  var plan = round_log()
+  put(edit plan, post, at(0, 150))
+  tab = open_trace(plan)
+  tab.click("Crack")
+  arc = [at(-150, 0), at(-106, 106), at(0, 150), at(106, 106), at(150, 0)]
+  is_closed = each(false, true)
+  stroke(tab, :top, if is_closed { arc + [at(0, -150), at(-150, 0)] } else { arc.list() })
+  tab.click("Ink")
+  expect tab.texts(css(".missing li"))
+    == ["1 · Post, 100 × 100 × 3,000 mm. Cracks leave only 0 mm of it sound."]
 }
 
 // If the crack stayed 4 m deep, the board would pass, with its crosscuts in the other 2 m.
