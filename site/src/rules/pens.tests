@@ -5,6 +5,7 @@ import ./outline { Outline }
 import ./plans { Plan }
 import ./samples { at, put, wide_log, wide_post }
 import ./strokes { Stroke, along_oval, directions, distance_kept, expect_distances, oval_distance }
+import ./checks
 
 // The stroke goes through the drawing's frame, as it does on the page.
 fn draw(edit plan: Plan, pen: Pen, end: End, stroke: Stroke) {
@@ -170,4 +171,37 @@ test "an oval stays on its line, however it's begun and however often parts are 
     end,
     directions.map(degrees => (degrees, oval_distance(width, height, degrees))),
   )
+}
+
+type Aside = Int where -30 <= it <= 30
+
+// How far a pen point is outside the 10 mm square that has this lower left corner.
+fn gap_to_square(point: (F64, F64), left: Int, lower: Int) -> F64 {
+  max((point.0 - F64(left + 5)).abs(), (point.1 - F64(lower + 5)).abs()) - 5.0
+}
+
+// The pen's points are up to 5 mm apart, so between two of them it may come 2.5 mm nearer.
+test "a crack spoils the wood wherever the pen went, and nowhere else" (
+  end: End,
+  scribble: Scribble,
+  chosen: u16,
+  aside: (Aside, Aside),
+) {
+  var plan = wide_log()
+  stroke = scribble.stroke()
+  draw(edit plan, :crack, end, stroke)
+  is_slip = stroke.all(((right, up)) => (right - stroke[0].0).hypot(up - stroke[0].1) < 6.5)
+  probed = stroke[Int(chosen) % stroke.size]
+  if is_slip or max(probed.0.abs(), probed.1.abs()) > 2900.0 { return }
+
+  spot = geometry.nearest(probed.0, probed.1)
+  for (sideways, upward) in [(0, 0), (-10, 0), (0, -10), (-10, -10), (-5, -5), aside] {
+    (left, lower) = (spot.x + sideways, spot.y + upward)
+    corner = at(if end == :butt { -left - 10 } else { left }, lower)
+    stick = blank.Blank { butt: corner, top: corner, width: 10, height: 10 }
+    gap = stroke.map(point => gap_to_square(point, left, lower)).min() else panic("it has points")
+    sound = checks.sound_stretch(plan.log, stick).length()
+    if gap <= 0.5 { expect sound == 0 }
+    if gap >= 5.5 { expect sound == 4000 }
+  }
 }
