@@ -106,6 +106,7 @@ proofs above are about that outline. How it follows the pen is only tested.
   1 in 29 for 800 mm. Each takes the log's whole length, so short ones aren't put end to end.
 - **Neighbors need room for one flat cut,** on the same side at both ends. The order of the cuts isn't
   planned, so a tight layout may have no cut that goes right across the log.
+- **A crack follows the pen,** to within a millimeter, so it may bend or go round a ring.
 - **A crack runs parallel to the center,** for the depth that's entered, which starts as the whole log.
   A crack that's just as deep as the log is long stays so when the length is changed. It may enter a
   timber only in a length that can be cut off.

@@ -4,9 +4,11 @@ import ../rules/geometry { Point, Segment }
 import ../rules/grain { Wedge }
 import ../rules/rings { Rings, mix }
 
-pub fn polygon(corners: [Point]) -> Text {
-  "M{corners.map(corner => "{corner.x} {corner.y}").join("L")}Z"
+pub fn polyline(points: [Point]) -> Text {
+  "M{points.map(point => "{point.x} {point.y}").join("L")}"
 }
+
+pub fn polygon(corners: [Point]) -> Text { "{polyline(corners)}Z" }
 
 pub fn line(segment: Segment) -> Text {
   "M{segment.from.x} {segment.from.y}L{segment.to.x} {segment.to.y}"

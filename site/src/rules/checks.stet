@@ -3,7 +3,7 @@ import ./blank { Blank, End, Strip }
 import ./cracks { stays_clear }
 import ./plans { Plan }
 import ./timbers { Timber }
-import ./trunk { Crack, Trunk }
+import ./trunk { Split, Trunk }
 
 // A blank may drift across a side of this size by one part in this many. Any steeper, and the ink
 // lines on its ends would overstate that side by half a millimeter.
@@ -110,36 +110,38 @@ pub fn cut_stretch(log: Trunk, design: timbers.Design, place: timbers.Placement)
 fn cracked_depth(log: Trunk, end: End, sawn: Blank) -> Int {
   claim result >= 0
   claim every crack in log.end(end).cracks {
-    crack.depth <= result or stays_clear(log, end, crack, sawn)
+    crack.depth <= result or every split in crack.splits() { stays_clear(log, end, split, sawn) }
   }
 
   var deepest = 0
   for crack in log.end(end).cracks {
-    if crack.depth > deepest and is_entered(log, end, sawn, crack) { deepest = crack.depth }
+    if crack.depth > deepest and crack.splits().any(split => is_entered(log, end, sawn, split)) {
+      deepest = crack.depth
+    }
   }
 
   deepest
 }
 
 // This looks only at the part of the blank between the crack's mouth and its tip.
-fn is_entered(log: Trunk, end: End, sawn: Blank, crack: Crack) -> Bool {
-  claim result or stays_clear(log, end, crack, sawn)
+fn is_entered(log: Trunk, end: End, sawn: Blank, split: Split) -> Bool {
+  claim result or stays_clear(log, end, split, sawn)
 
-  (mouth, tip) = (log.distance_in_from(end, 0), log.distance_in_from(end, crack.depth))
+  (mouth, tip) = (log.distance_in_from(end, 0), log.distance_in_from(end, split.depth))
   part = Blank {
     ..sawn,
     butt: sawn.butt.toward(sawn.top, mouth, log.length),
     top: sawn.butt.toward(sawn.top, tip, log.length),
   }
 
-  path = Strip { butt: log.crack_at(end, crack, mouth), top: log.crack_at(end, crack, tip) }
+  path = Strip { butt: log.split_at(end, split, mouth), top: log.split_at(end, split, tip) }
   zone = part.grown_by(crack_margin)
   spec center = log.center_at(tip)
 
   // At the tip, the center and the blank are each rounded by at most half a millimeter.
-  prove cracks.stands_for(log, end, crack, sawn, zone, path, center) by { cases end }
+  prove cracks.stands_for(log, end, split, sawn, zone, path, center) by { cases end }
 
   if not zone.misses(path) { return true }
-  proof cracks.a_missed_path_is_enough(log, end, crack, sawn, zone, path, center)
+  proof cracks.a_missed_path_is_enough(log, end, split, sawn, zone, path, center)
   false
 }

@@ -1,6 +1,7 @@
 import ./geometry { Point }
 import ./samples { at, board, post, put, round_log }
 import ./timbers { Design }
+import ./trunk { Crack }
 
 fn faults_alone(take plan: Plan, design: Design, butt: Point, top: Point? = none) -> List<Fault> {
   timber = put(edit plan, design, butt, top: top)

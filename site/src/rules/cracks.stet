@@ -1,13 +1,13 @@
 // Where a crack really is, and why the check's rounded path for it is good enough. Nothing here is
-// ever run.
+// ever run. A crack is taken one straight part at a time.
 import ./blank { Blank, End, Strip }
 import ./crosscuts { Share, a_missed_strip_never_enters, is_between, mix }
 import ./geometry { Point, is_rounded }
-import ./trunk { Crack, Trunk }
+import ./trunk { Split, Trunk }
 
 // Whether a crack from this end is deep enough to reach a crosscut.
-pub spec fn reaches(log: Trunk, end: End, crack: Crack, along: Share) -> Bool {
-  way_in(end, along).second * log.length <= crack.depth * (along.first + along.second)
+pub spec fn reaches(log: Trunk, end: End, split: Split, along: Share) -> Bool {
+  way_in(end, along).second * log.length <= split.depth * (along.first + along.second)
 }
 
 // A crack and a blank in one direction, sideways or upward. `from` and `to` are the crack's mouth.
@@ -19,20 +19,20 @@ spec fn from_end(end: End, butt: Int, top: Int) -> (Int, Int) {
   if end == :butt { (butt, top) } else { (top, butt) }
 }
 
-spec fn sideways(log: Trunk, end: End, crack: Crack, sawn: Blank) -> Course {
+spec fn sideways(log: Trunk, end: End, split: Split, sawn: Blank) -> Course {
   Course {
-    from: crack.from.x,
-    to: crack.to.x,
+    from: split.from.x,
+    to: split.to.x,
     center: from_end(end, log.butt.center.x, log.top.center.x),
     edge: from_end(end, sawn.butt.x, sawn.top.x),
     size: sawn.width,
   }
 }
 
-spec fn upward(log: Trunk, end: End, crack: Crack, sawn: Blank) -> Course {
+spec fn upward(log: Trunk, end: End, split: Split, sawn: Blank) -> Course {
   Course {
-    from: crack.from.y,
-    to: crack.to.y,
+    from: split.from.y,
+    to: split.to.y,
     center: from_end(end, log.butt.center.y, log.top.center.y),
     edge: from_end(end, sawn.butt.y, sawn.top.y),
     size: sawn.height,
@@ -62,21 +62,21 @@ spec fn is_between_faces(course: Course, way: Share, across: Share) -> Bool {
 pub spec fn meets(
   log: Trunk,
   end: End,
-  crack: Crack,
+  split: Split,
   sawn: Blank,
   along: Share,
   across: Share,
 ) -> Bool {
-  is_between_faces(sideways(log, end, crack, sawn), way_in(end, along), across)
-    and is_between_faces(upward(log, end, crack, sawn), way_in(end, along), across)
+  is_between_faces(sideways(log, end, split, sawn), way_in(end, along), across)
+    and is_between_faces(upward(log, end, split, sawn), way_in(end, along), across)
 }
 
 // Whether a crack stays out of a blank and off its faces, for all of its depth.
-pub spec fn stays_clear(log: Trunk, end: End, crack: Crack, sawn: Blank) -> Bool {
+pub spec fn stays_clear(log: Trunk, end: End, split: Split, sawn: Blank) -> Bool {
   every along: Share {
     every across: Share {
-      if is_between(along) and is_between(across) and reaches(log, end, crack, along) {
-        not meets(log, end, crack, sawn, along, across)
+      if is_between(along) and is_between(across) and reaches(log, end, split, along) {
+        not meets(log, end, split, sawn, along, across)
       }
     }
   }
@@ -125,16 +125,16 @@ spec fn follows(
 pub spec fn stands_for(
   log: Trunk,
   end: End,
-  crack: Crack,
+  split: Split,
   sawn: Blank,
   zone: Blank,
   path: Strip,
   center: Point,
 ) -> Bool {
-  depth = min(crack.depth, log.length)
+  depth = min(split.depth, log.length)
   follows(
     sideways_trace(zone, path),
-    sideways(log, end, crack, sawn),
+    sideways(log, end, split, sawn),
     center.x,
     zone.top.x + 2,
     depth,
@@ -142,7 +142,7 @@ pub spec fn stands_for(
   )
     and follows(
       upward_trace(zone, path),
-      upward(log, end, crack, sawn),
+      upward(log, end, split, sawn),
       center.y,
       zone.top.y + 2,
       depth,
@@ -153,20 +153,20 @@ pub spec fn stands_for(
 pub proof fn a_missed_path_is_enough(
   log: Trunk,
   end: End,
-  crack: Crack,
+  split: Split,
   sawn: Blank,
   zone: Blank,
   path: Strip,
   center: Point,
 ) {
-  require stands_for(log, end, crack, sawn, zone, path, center) and zone.misses(path)
-  claim stays_clear(log, end, crack, sawn)
+  require stands_for(log, end, split, sawn, zone, path, center) and zone.misses(path)
+  claim stays_clear(log, end, split, sawn)
 
-  spec depth = min(crack.depth, log.length)
+  spec depth = min(split.depth, log.length)
   prove every along: Share {
     every across: Share {
-      if is_between(along) and is_between(across) and reaches(log, end, crack, along) {
-        not meets(log, end, crack, sawn, along, across)
+      if is_between(along) and is_between(across) and reaches(log, end, split, along) {
+        not meets(log, end, split, sawn, along, across)
       }
     }
   } by {
@@ -174,7 +174,7 @@ pub proof fn a_missed_path_is_enough(
     a_missed_strip_never_enters(path, zone, inward(way, depth, log.length), across)
     the_margin_covers_rounding(
       sideways_trace(zone, path),
-      sideways(log, end, crack, sawn),
+      sideways(log, end, split, sawn),
       center.x,
       zone.top.x + 2,
       depth,
@@ -184,7 +184,7 @@ pub proof fn a_missed_path_is_enough(
     )
     the_margin_covers_rounding(
       upward_trace(zone, path),
-      upward(log, end, crack, sawn),
+      upward(log, end, split, sawn),
       center.y,
       zone.top.y + 2,
       depth,

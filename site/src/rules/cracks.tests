@@ -3,6 +3,7 @@ import ./checks { Stretch }
 import ./pens { Pen }
 import ./samples { at, post, put, wide_log }
 import ./timbers { Design, Placement }
+import ./trunk { Crack }
 
 type Offset = Int where -150 <= it <= 150
 type Lean = Int where -60 <= it <= 60

@@ -49,6 +49,14 @@ pub fn Position.angle(self) -> F64 { @y.atan2(@x) }
 
 pub data Segment { from: Point, to: Point }
 
+pub fn Segment.distance_to(self, position: Position) -> F64 {
+  (x, y) = (position.x - F64(@from.x), position.y - F64(@from.y))
+  (across, up) = (F64(@to.x - @from.x), F64(@to.y - @from.y))
+  if @from == @to { return x.hypot(y) }
+  share = ((x * across + y * up) / (across * across + up * up)).clamp(0.0, 1.0)
+  (x - share * across).hypot(y - share * up)
+}
+
 // An upright rectangle.
 pub data Rectangle { left: Int, right: Int, lower: Int, upper: Int }
 

@@ -1,6 +1,6 @@
 // The pens with which an end is traced, and what a stroke of each one does.
-import ./geometry { Position }
-import ./trunk { Crack, Depth, Section }
+import ./geometry { Point, Position, Segment }
+import ./trunk { Depth, Section }
 
 pub table Pen | label: Str | hint: Str {
   bark        | "Bark"     | "Draw round each end, just inside the bark. Draw over any part again to correct it."
@@ -12,11 +12,13 @@ pub table Pen | label: Str | hint: Str {
 // Anything shorter is taken for a slip of the hand.
 const shortest_crack = 5.0
 
+// A crack is kept this close to the pen, which is within the margin that the checks give it.
+const crack_tolerance = 0.8
+
 // Draws a stroke, given as the positions that the pen has passed. A new crack gets `crack_depth`.
 pub fn Pen.draw(self, edit section: Section, path: [Position], crack_depth: Depth) {
   points = path.map(position => position.rounded())
-  first = trunk.kept_in_reach(points.first() else return)
-  last = trunk.kept_in_reach(points[points.size - 1])
+  first = points.first() else return
   match self {
     :bark => section.bark.trace(path)
     :sapwood => section.sap_line.trace(path)
@@ -24,8 +26,27 @@ pub fn Pen.draw(self, edit section: Section, path: [Position], crack_depth: Dept
       wood = section.bark.corners()
       section.center = points.last_where(point => geometry.encloses(wood, point)) else return
     }
-    :crack => if last.minus(first).length() >= shortest_crack {
-      section.cracks.push(Crack { from: first, to: last, depth: crack_depth })
+    :crack => if points.any(point => point.minus(first).length() >= shortest_crack) {
+      section.cracks.push(trunk.crack_through(turning_points(path), crack_depth))
     }
   }
+}
+
+// A stroke's tips, and the bends between them that it takes to stay close to the pen.
+fn turning_points(stroke: [Position]) -> List<Point> {
+  // This comes first, since to pull in a far tip afterward would swing the line that leads to it.
+  reach = F64(trunk.max_offset)
+  path =
+    stroke.map(pen => Position { x: pen.x.clamp(-reach, reach), y: pen.y.clamp(-reach, reach) })
+  var kept: List<Point> = [path[0].rounded()], start = 0
+  for index in 2..path.size {
+    line = Segment { from: path[start].rounded(), to: path[index].rounded() }
+    if path[start + 1..index].any(passed => line.distance_to(passed) > crack_tolerance) {
+      start = index - 1
+      kept.push(path[start].rounded())
+    }
+  }
+
+  kept.push(path[path.size - 1].rounded())
+  kept
 }

@@ -205,3 +205,15 @@ test "a crack spoils the wood wherever the pen went, and nowhere else" (
     if gap >= 5.5 { expect sound == 4000 }
   }
 }
+
+test "a straight crack is kept as its two tips, however slowly it's drawn" {
+  var plan = wide_log()
+  draw(edit plan, :crack, :butt, strokes.along_level(40.4, 20, 220))
+  expect plan.log.butt.cracks == [trunk.Crack { from: at(-20, 40), to: at(-220, 40), depth: 4000 }]
+}
+
+test "a crack that's dragged far off the drawing stays where it crossed the log" {
+  var plan = wide_log()
+  draw(edit plan, :crack, :top, List.filled_by(81, step => (100.0 * F64(step), 50.0 * F64(step))))
+  expect plan.log.top.cracks[0].points()[..2] == [at(0, 0), at(3000, 1500)]
+}

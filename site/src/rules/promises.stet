@@ -12,7 +12,7 @@ import ./slants { Spot, a_slab_keeps_them_apart, are_apart, is_slab_between, sha
 import ./spokes
 import ./tallies
 import ./timbers { Placement, Timber }
-import ./trunk { Crack }
+import ./trunk { Crack, Split }
 import ./vectors { Vector, exactly }
 import ./wedges { a_held_blank_is_within, is_in_blank, is_within }
 
@@ -47,6 +47,7 @@ pub proof fn is_cut_clear_of_cracks(
   place: Placement,
   end: End,
   crack: Crack,
+  split: Split,
   along: Share,
   across: Share,
 ) {
@@ -56,16 +57,18 @@ pub proof fn is_cut_clear_of_cracks(
 
   require passes(plan, timber) and timber.place == place
   require if end == :butt { log.butt.cracks.has(crack) } else { log.top.cracks.has(crack) }
+  require crack.splits().has(split)
   require is_between(along) and is_between(across)
   require cut.from * weight < along.second * log.length < cut.to * weight
 
   spec sawn = timber.design.blank_at(place)
-  claim not (cracks.reaches(log, end, crack, along)
-    and cracks.meets(log, end, crack, sawn, along, across))
+  claim not (cracks.reaches(log, end, split, along)
+    and cracks.meets(log, end, split, sawn, along, across))
 
-  if cracks.reaches(log, end, crack, along) {
+  if cracks.reaches(log, end, split, along) {
+    prove split.depth == crack.depth
     prove if end == :butt { cut.from < crack.depth } else { log.length - cut.to < crack.depth }
-    prove cracks.stays_clear(log, end, crack, sawn)
+    prove cracks.stays_clear(log, end, split, sawn)
   }
 }
 

@@ -20,9 +20,34 @@ pub fn kept_in_reach(point: Point) -> Point {
 }
 
 // A crack runs in from its end along the grain, which is to say parallel to the center of the
-// rings.
-pub data Crack { from: Point, to: Point, depth: Depth } where is_in_reach(from) and is_in_reach(to)
+// rings. On the end, it goes from one tip to the other by way of its bends.
+pub data Crack { from: Point, bends: List<Point> = [], to: Point, depth: Depth }
+  where is_in_reach(from) and is_in_reach(to) and bends.all(bend => is_in_reach(bend))
+
 pub Crack is Json
+
+pub fn crack_through(points: [Point], depth: Depth) -> Crack {
+  require points.size >= 2
+
+  last = points.size - 1
+  Crack { from: points[0], bends: points[1..last].list(), to: points[last], depth }
+}
+
+pub fn Crack.points(self) -> List<Point> { [@from] + @bends + [@to] }
+
+// A straight part of a crack.
+pub data Split { from: Point, to: Point, depth: Depth }
+
+pub fn Crack.splits(self) -> List<Split> {
+  claim result.size == @bends.size + 1 and every split in result { split.depth == @depth }
+  claim result[0].from == @from and result[@bends.size].to == @to
+  claim every index, bend in @bends { result[index].to == bend and result[index + 1].from == bend }
+
+  points = @points()
+  List.filled_by(points.size - 1, index => {
+    Split { from: points[index], to: points[index + 1], depth: @depth }
+  })
+}
 
 // `sap_line` is where the pale sapwood meets the heartwood, and `center` is that of the rings.
 pub data Section { bark: Outline, sap_line: Outline, center: Point, cracks: List<Crack> = [] }
@@ -102,10 +127,16 @@ pub fn Trunk.distance_in_from(self, end: End, depth: Int) -> Int {
   if end == :butt { min(depth, @length) } else { max(@length - depth, 0) }
 }
 
-// Where a crack from one of the ends would be at this distance, if it ran that far.
-pub fn Trunk.crack_at(self, end: End, crack: Crack, distance: Int) -> Segment {
-  drift = @center_at(distance).minus(@end(end).center)
-  Segment { from: crack.from.plus(drift), to: crack.to.plus(drift) }
+// Where a point of a crack on one of the ends would be at this distance, if it ran that far.
+fn Trunk.follow_grain(self, end: End, point: Point, distance: Int) -> Point {
+  point.plus(@center_at(distance).minus(@end(end).center))
+}
+
+pub fn Trunk.split_at(self, end: End, split: Split, distance: Int) -> Segment {
+  Segment {
+    from: @follow_grain(end, split.from, distance),
+    to: @follow_grain(end, split.to, distance),
+  }
 }
 
 // What a crosscut at this distance would show.
@@ -115,8 +146,8 @@ pub fn Trunk.section_at(self, distance: Int) -> Section {
     depth_here = if end == :butt { distance } else { @length - distance }
     for crack in @end(end).cracks {
       if crack.depth < depth_here { continue }
-      line = @crack_at(end, crack, distance)
-      cracks.push(Crack { ..crack, from: kept_in_reach(line.from), to: kept_in_reach(line.to) })
+      points = crack.points().map(point => kept_in_reach(@follow_grain(end, point, distance)))
+      cracks.push(crack_through(points, crack.depth))
     }
   }
 

@@ -70,3 +70,13 @@ test "a timber stands out of the opened log from the crosscut to the top end" {
   expect path_of(tab, ".beam [data-face=side_a]")
     == "M724.5 93.6L724.5 57.6L1440.5 46.6L1440.5 82.6Z"
 }
+
+// Halfway along, the center has moved 10 mm toward side B.
+test "a crack is drawn through its bends, on its end and on a crosscut" {
+  var plan = round_log()
+  plan.log.top.center = at(20, 0)
+  plan.log.butt.cracks = [Crack { from: at(0, 0), bends: [at(50, 40)], to: at(90, 0), depth: 3000 }]
+  tab = open_with(plan)
+  expect path_of(tab, "#butt .crack") == "M0 0L50 40L90 0"
+  expect path_of(tab, "#crosscut .crack") == "M10 0L60 40L100 0"
+}

@@ -94,7 +94,8 @@ test "a new crack spoils the whole length until its depth is entered" {
   tab.click("Crack")
   stroke(tab, :top, [at(50, 50)])
   stroke(tab, :top, [at(0, 0), at(40, 40), at(10, 150)])
-  expect saved(tab).log.top.cracks == [Crack { from: at(0, 0), to: at(10, 150), depth: 4000 }]
+  expect saved(tab).log.top.cracks
+    == [Crack { from: at(0, 0), bends: [at(40, 40)], to: at(10, 150), depth: 4000 }]
   tab.click("Lay out")
   expect progress(tab)[0] == "0 of 1"
   tab.click("Trace")

@@ -7,7 +7,7 @@ path, circle { vector-effect: non-scaling-stroke; stroke-linejoin: round; pointe
 .sapwood { fill: var(--sapwood) }
 .heartwood { fill: var(--heartwood) }
 .rings { fill: none; stroke: var(--latewood); stroke-width: 0.8; opacity: 0.55 }
-.crack { stroke: var(--crack); stroke-width: 3; stroke-linecap: round }
+.crack { fill: none; stroke: var(--crack); stroke-width: 3; stroke-linecap: round }
 .center { fill: var(--vermilion); stroke: #fff; stroke-width: 1.2 }
 .ink-cross { stroke: #77685a; stroke-width: 0.8; stroke-dasharray: 10 3 2 3 }
 .sides { fill: var(--muted-foreground); text-anchor: middle; font-weight: 600; pointer-events: none }

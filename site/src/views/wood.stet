@@ -2,7 +2,6 @@
 import ../drawing/frames { Frame }
 import ../drawing/paths
 import ../rules/blank { End }
-import ../rules/geometry { Point, Segment }
 import ../rules/rings
 import ../rules/trunk { Section }
 
@@ -50,7 +49,7 @@ pub view Wood(number: Int, section: Section, children: view()) {
 // The cracks and the center go over the timbers, so that one that's inside a timber still shows.
 pub view Flaws(section: Section, unit: F64) {
   for index, crack in section.cracks key index {
-    <path class="crack" d={paths.line(Segment { from: crack.from, to: crack.to })}/>
+    <path class="crack" d={paths.polyline(crack.points())}/>
   }
   <circle class="center" cx={section.center.x} cy={section.center.y} r={1.5 * unit}/>
 }
