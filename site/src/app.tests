@@ -1,5 +1,9 @@
-import test_tabs { css, open_blank_tab, open_tab }
-import ./views/visits { chip, progress }
+import json
+import test_tabs { BrowserTab, css, open_blank_tab, open_tab }
+import ./rules/example
+import ./rules/plans { Plan }
+import ./rules/samples { round_log }
+import ./views/visits { chip, open_with, progress, saved }
 
 with test_tabs
 
@@ -27,6 +31,21 @@ test "two tabs share the plan, and neither can undo the other's work" {
   second.click(chip(2))
   second.click("Take out")
   expect progress(first)[0] == "15 of 20" and first.is_disabled("Undo")
+}
+
+// A tab that's frozen in the background, or kept for the Back button, hears of no saves.
+fn save_unheard(tab: BrowserTab, plan: Plan) {
+  tab.store(:local, "plan", json.encode(plan), is_heard: false)
+}
+
+test "a tab that slept through another's work doesn't save over it" {
+  tab = open_with(round_log())
+  tab.hide()
+  save_unheard(tab, example.cypress())
+  tab.show()
+  tab.type("Saw width, mm", "5")
+  tab.press("enter")
+  expect saved(tab) == Plan { ..example.cypress(), kerf: 5 }
 }
 
 test "work goes on when the browser can't save it" {
