@@ -1,8 +1,8 @@
 import json
-import test_tabs { BrowserTab, css, open_blank_tab, open_tab }
+import test_tabs { BrowserTab, css, open_blank_tab, open_tab, wait }
 import ./rules/example
 import ./rules/plans { Plan }
-import ./rules/samples { round_log }
+import ./rules/samples { at, post, put, round_log }
 import ./views/visits { chip, open_with, progress, saved }
 
 with test_tabs
@@ -46,6 +46,40 @@ test "a tab that slept through another's work doesn't save over it" {
   tab.type("Saw width, mm", "5")
   tab.press("enter")
   expect saved(tab) == Plan { ..example.cypress(), kerf: 5 }
+}
+
+test "whatever is done to a plan that's out of date, the newer one is kept and shown" {
+  var plan = round_log()
+  plan.log.top.bark.radii[5] = 240
+  put(edit plan, post, at(0, 0))
+  _ = plan.order.add(post)
+  tab = open_with(plan)
+
+  // This leaves something to undo, and something to redo.
+  tab.click(chip(1))
+  for button in ["Turn", "Turn", "Undo"] { tab.click(button) }
+
+  save_unheard(tab, example.cypress())
+  buttons: List<Text> = each(
+    ["Undo"],
+    ["Redo"],
+    ["Turn"],
+    ["Take all out"],
+    ["Place the missing"],
+    ["Place 2 · Post", "Find a place"],
+    ["Change Post 100 × 100 × 3,000", "Remove from the order"],
+    ["New", "New log and order"],
+    ["Trace", css("[data-end=top] form button")],
+  )
+
+  for button in buttons { tab.click(button) }
+  wait(1s)
+  expect saved(tab) == example.cypress()
+  expect tab.is_visible(
+    "Another tab has changed the plan, so that wasn't done. This is the plan now."
+  )
+  tab.click("Lay out")
+  expect progress(tab)[0] == "17 of 20" and tab.is_disabled("Undo")
 }
 
 test "work goes on when the browser can't save it" {
