@@ -32,6 +32,7 @@ It opens on an example, which has three timbers left to place.
    timbers and the yield.
 
 The plan is kept in the browser, and can be downloaded and opened again. Photos last until a reload.
+Tabs share the plan. If one has missed what another saved, its change is refused, and it says so.
 
 ## The rules
 

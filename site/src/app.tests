@@ -91,6 +91,9 @@ test "work goes on when the browser can't save it" {
   }
 
   expect progress(tab)[0] == "15 of 20"
+  tab.hide()
+  tab.show()
+  expect progress(tab)[0] == "15 of 20" and tab.is_enabled("Undo")
 }
 
 test "a damaged save is reported" {

@@ -40,9 +40,9 @@ pub action open_file(file: File) {
 }
 
 fn switch_to(next: Plan, screen: Screen, news: Str) {
+  if not workshop.change(plan => plan = copy next) { return }
   viewing.show(screen)
   workshop.select(none)
   photos.remove_all()
-  workshop.change(plan => plan = copy next)
   toasts.show("{news} Undo brings back the plan that you had.")
 }

@@ -21,7 +21,7 @@ pub action place_missing() {
     if arranging.is_perfect(best) { break }
   }
 
-  workshop.change(plan => plan = copy best)
+  if not workshop.change(plan => plan = copy best) { return }
   left_over = workshop.tally.missing.size
   if left_over == 0 {
     toasts.show("Every timber has a place.", kind: :success)

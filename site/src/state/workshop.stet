@@ -1,6 +1,7 @@
 // The plan that's on the page, and all that follows from it.
 import storage
 import extra/undo
+import widgets/toasts
 import ../drawing/frames
 import ../rules/blank { End }
 import ../rules/example
@@ -37,8 +38,8 @@ pub fn passes(number: Int) -> Bool { @tally.passed.any(timber => timber.number =
 
 pub fn select(number: Int?) { @selected_number = number }
 
-// Changes the plan, as one step for Undo.
-pub fn change(make_change: fn(edit Plan)) {
+// Changes the plan, as one step for Undo. Returns false if that was refused.
+pub fn change(make_change: fn(edit Plan)) -> ignorable Bool {
   preview(make_change)
   keep_preview()
 }
@@ -50,25 +51,55 @@ pub fn preview(make_change: fn(edit Plan)) {
   @draft = changed
 }
 
-pub fn keep_preview() {
-  changed = @draft.take() else return
-  if changed == @store.value { return }
-  @history.record(@store.value)
-  @store.set(changed)
+pub fn keep_preview() -> ignorable Bool {
+  changed = @draft.take() else return true
+  before = copy @store.value
+  if changed == before { return true }
+  if not save(changed) { return false }
+  @history.record(before)
+  true
 }
 
 pub fn drop_preview() { @draft = none }
 
 pub fn go_back() {
   var earlier = copy @store.value
-  if @history.undo(edit earlier) { @store.set(earlier) }
+  if @history.undo(edit earlier) { _ = save(earlier) }
   drop_preview()
 }
 
 pub fn go_forward() {
   var later = copy @store.value
-  if @history.redo(edit later) { @store.set(later) }
+  if @history.redo(edit later) { _ = save(later) }
   drop_preview()
+}
+
+// Every save goes through here, so that none replaces a plan that this tab hasn't shown.
+fn save(next: Plan) -> Bool {
+  shown = copy @store.value
+  @store.read_again()
+  if @store.value != shown {
+    refuse_as_outdated()
+    return false
+  }
+
+  @store.set(next)
+  true
+}
+
+fn refuse_as_outdated() {
+  toasts.show(
+    "Another tab has changed the plan, so that wasn't done. This is the plan now.",
+    kind: :warning,
+  )
+}
+
+// A tab that's frozen, or kept for the Back button, hears nothing of what other tabs save.
+task catch_up_on_waking {
+  loop {
+    await Window.wait_for(["visibilitychange", "pageshow", "focus"])
+    @store.read_again()
+  }
 }
 
 // Another tab has changed the plan, and Undo mustn't erase its work.
