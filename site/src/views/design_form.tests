@@ -1,4 +1,4 @@
-import test_tabs { BrowserTab, css, role }
+import test_tabs { BrowserTab, css, open_tab, role }
 import ../rules/plans { Plan }
 import ../rules/samples { at, post, put, round_log }
 import ../rules/timbers { Design }
@@ -91,4 +91,14 @@ test "a wider saw fails timbers that were snug, and a saw with no width is refus
   tab.type("Center margin, mm", "40")
   tab.press("enter")
   expect (saved(tab).kerf, saved(tab).center_margin) == (5, 40)
+}
+
+test "a batch that another tab has renamed isn't ordered a second time" {
+  (first, second) = (open_with(snug_posts()), open_tab("/"))
+  for tab in [first, second] { tab.click("Change Post 100 × 100 × 3,000") }
+  second.type("Name", "Pillar")
+  second.click("Save")
+  first.type("Allowance, mm", "2")
+  first.click("Save")
+  expect saved(first).order.timbers.map(timber => timber.title()) == ["1 · Pillar", "2 · Pillar"]
 }
