@@ -1,3 +1,4 @@
+import json
 import test_tabs { BrowserTab, css, open_tab, role }
 import ../rules/plans { Plan }
 import ../rules/samples { at, post, put, round_log }
@@ -101,4 +102,30 @@ test "a batch that another tab has renamed isn't ordered a second time" {
   first.type("Allowance, mm", "2")
   first.click("Save")
   expect saved(first).order.timbers.map(timber => timber.title()) == ["1 · Pillar", "2 · Pillar"]
+}
+
+test "the dialog changes the timbers that it was opened on, or else nothing" {
+  tab = open_with(snug_posts())
+  tab.click("Change Post 100 × 100 × 3,000")
+  tab.type("Name", "Pillar")
+
+  // Meanwhile, another tab moves a post, and may redesign the batch or change its size.
+  var elsewhere = snug_posts()
+  (width, quantity) = (each(100, 90), each(0..=3))
+  elsewhere.order.place(1, none)
+  elsewhere.order.revise(post, Design { ..post, width }, quantity)
+  tab.store(:local, "plan", json.encode(elsewhere))
+
+  button = each("Save", "Remove from the order")
+  tab.click(button)
+  after = saved(tab).order.timbers.map(timber => (timber.title(), timber.place is none))
+  if (width, quantity) != (100, 2) {
+    expect saved(tab) == elsewhere and tab.has_text(css("body"), "so that wasn't done")
+  } else if button == "Save" {
+    expect after.size == 2
+      and after[0] == ("1 · Pillar", true)
+      and after[1] == ("2 · Pillar", false)
+  } else {
+    expect after.is_empty()
+  }
 }
