@@ -80,6 +80,12 @@ pub fn Order.batches(self) -> List<Batch> {
   batches
 }
 
+// Whether a batch that was listed earlier is still the same timbers, wherever they lie now.
+pub fn Order.still_has(self, batch: Batch) -> Bool {
+  now = @timbers.filter(timber => timber.design == batch.design)
+  now.map(timber => timber.number) == batch.timbers.map(timber => timber.number)
+}
+
 // Gives a batch a new design and quantity. Its timbers keep their numbers and their places. If
 // there are too many, those that aren't placed go first, and then the newest.
 pub fn Order.revise(edit self, before: Design, after: Design, quantity: Size) {

@@ -87,7 +87,7 @@ fn save(next: Plan) -> Bool {
   true
 }
 
-fn refuse_as_outdated() {
+pub fn refuse_as_outdated() {
   toasts.show(
     "Another tab has changed the plan, so that wasn't done. This is the plan now.",
     kind: :warning,

@@ -35,13 +35,11 @@ pub view DesignForm(batch: Batch?, on.close) {
 
   fn save(count: Size) {
     design = entered_design() else return
-    workshop.change(plan => {
-      if batch is some(existing) {
-        plan.order.revise(existing.design, design, count)
-      } else {
-        for _ in 0..count { _ = plan.order.add(design) }
-      }
-    })
+    if batch is some(existing) {
+      revise(existing, design, count)
+    } else {
+      workshop.change(plan => for _ in 0..count { _ = plan.order.add(design) })
+    }
 
     on.close()
   }
@@ -78,7 +76,7 @@ pub view DesignForm(batch: Batch?, on.close) {
             type="button"
             class="ghost danger remove"
             on.click={
-              remove(existing)
+              revise(existing, existing.design, 0)
               on.close()
             }
           >
@@ -92,6 +90,8 @@ pub view DesignForm(batch: Batch?, on.close) {
   </dialog.AlertDialog>
 }
 
-fn remove(batch: Batch) {
-  workshop.change(plan => plan.order.revise(batch.design, batch.design, 0))
+// `batch` is as it was when the dialog opened, and another tab may have changed it since.
+fn revise(batch: Batch, design: Design, quantity: Size) {
+  if not workshop.plan.order.still_has(batch) { return workshop.refuse_as_outdated() }
+  workshop.change(plan => plan.order.revise(batch.design, design, quantity))
 }
