@@ -31,6 +31,12 @@ test "a saved order that uses a number twice isn't loaded" {
   expect json.try_decode<Order>(saved.replace(`"number":3`, `"number":1`)) is none
 }
 
+test "timbers can be added to an opened order that has the largest number there is" {
+  saved = json.encode(three_posts()).replace(`"number":3`, `"number":9223372036854775807`)
+  var order = json.try_decode<Order>(saved) else panic("any number is allowed")
+  expect order.add(post) == 3 and order.add(post) == 4
+}
+
 test "a smaller batch keeps the timbers that are placed, and a larger one gets new numbers" {
   var order = three_posts()
   _ = order.add(Design { ..post, name: "Beam" })
