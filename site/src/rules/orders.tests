@@ -37,6 +37,12 @@ test "timbers can be added to an opened order that has the largest number there 
   expect order.add(post) == 3 and order.add(post) == 4
 }
 
+test "a new timber gets a number of its own, whatever numbers a file has used" (used: Set<Int>) {
+  var order = Order()
+  for number in used { order.timbers.push(Timber { number, design: post }) }
+  expect not used.has(order.add(post))
+}
+
 test "a smaller batch keeps the timbers that are placed, and a larger one gets new numbers" {
   var order = three_posts()
   _ = order.add(Design { ..post, name: "Beam" })
