@@ -21,7 +21,10 @@ pub fn Order.find(self, number: Int) -> read Timber? {
 pub fn Order.add(edit self, design: Design) -> Int {
   claim @timbers == old @timbers + [Timber { number: result, design }]
 
-  number = 1 + (@timbers.map(timber => timber.number).max() else 0)
+  // A file may have used the largest number that there is, and then the first free one will do.
+  used = @timbers.map(timber => timber.number)
+  var number = (used.max() else 0).checked_add(1) else 1
+  while used.has(number) { number += 1 }
   @timbers.push(Timber { number, design })
   number
 }
