@@ -47,3 +47,15 @@ test "keys other than Escape wait until a drag is over" {
   tab.press("ctrl+z")
   expect saved(tab) == one_board() and tab.is_disabled("Undo")
 }
+
+test "a timber that the search can't place can be put in the log with the keys" {
+  var plan = round_log()
+  plan.log.butt.center = at(10, 20)
+  _ = plan.order.add(timbers.Design { ..board, width: 520 })
+  tab = open_with(plan)
+  tab.press_in(chip(1), "enter")
+  tab.press_in("Put it at the center", "enter")
+  tab.press("right")
+  expect saved_place(tab, 1) == Placement { butt: at(11, 20), top: at(1, 0) }
+  expect visits.verdict(tab) == ["Runs out of the log at the top end."]
+}

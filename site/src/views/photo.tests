@@ -38,6 +38,18 @@ test "a drag moves the photo while it's being lined up, and traces afterward" {
   expect tab.count(css("img")) == 0
 }
 
+// The drawing is 660 mm across.
+test "the photo can be moved without a pointer" {
+  tab = open_with(round_log())
+  choose(tab, codec.from_hex(picture) else panic("it's hex"))
+  before = tab.bounding_box(css("img"))
+  tab.type("Across", "66")
+  tab.type("Down", "-132")
+  after = tab.bounding_box(css("img"))
+  expect after.x.is_near(before.x + before.width / 10.0, 0.5)
+  expect after.y.is_near(before.y - before.width / 5.0, 0.5)
+}
+
 test "a file that isn't a picture is refused" {
   tab = open_with(round_log())
 

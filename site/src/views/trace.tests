@@ -176,3 +176,24 @@ test "the ruler's marks are as far from the cross as they say" {
   expect tab.texts(marks) == ["100", "100", "200", "200"]
   expect tab.texts(css("#top .ruler text[x='-200']")) == ["200"]
 }
+
+// Moves the pen as you face the end, 10 mm at a time with Shift and then by single millimeters.
+fn steer(tab: BrowserTab, right: Int, up: Int) {
+  for (distance, back, forth) in [(right, "left", "right"), (up, "down", "up")] {
+    key = if distance < 0 { back } else { forth }
+    for _ in 0..distance.abs() / 10 { tab.press("shift+{key}") }
+    for _ in 0..distance.abs() % 10 { tab.press(key) }
+  }
+}
+
+test "a crack can be marked with the keys" {
+  tab = open_trace(round_log())
+  tab.press_in("Crack", "enter")
+  tab.focus(css("#butt"))
+  steer(tab, 21, -10)
+  tab.press("space")
+  steer(tab, 40, 32)
+  tab.press("enter")
+  expect saved(tab).log.butt.cracks == [Crack { from: at(-21, -10), to: at(-61, 22), depth: 4000 }]
+  expect tab.texts(css("#butt .cursor")) == ["61 right, 22 up"]
+}
