@@ -1,5 +1,6 @@
 import test_tabs { BrowserTab, css }
 import ../rules/blank { End }
+import ../rules/pens { Pen }
 import ../rules/plans { Plan }
 import ../rules/samples { at, board, post, put, round_log, wide_log, wide_post }
 import ../rules/strokes { Stroke, along_level, along_oval, expect_distances }
@@ -196,4 +197,25 @@ test "a crack can be marked with the keys" {
   tab.press("enter")
   expect saved(tab).log.butt.cracks == [Crack { from: at(-21, -10), to: at(-61, 22), depth: 4000 }]
   expect tab.texts(css("#butt .cursor")) == ["61 right, 22 up"]
+}
+
+test "the keys draw what the pointer does, with any pen and on either end" {
+  set_time_limit(2m)
+  (pen, end) = (Pen.all[each(0..4)], each(End.butt, End.top))
+  path = [at(40, 3), at(-1, 42), at(-30, -11)]
+  tab = open_trace(round_log())
+  tab.click(pen.label)
+  stroke(tab, end, path)
+  by_pointer = saved(tab)
+  tab.click("Undo")
+
+  tab.focus(css("#{end.name}"))
+  var from = at(0, 0)
+  for index, to in path {
+    steer(tab, to.x - from.x, to.y - from.y)
+    tab.press(if index == 2 { "enter" } else { "space" })
+    from = to
+  }
+
+  expect saved(tab) == by_pointer and by_pointer != round_log()
 }
