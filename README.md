@@ -31,6 +31,8 @@ It opens on an example, which has three timbers left to place.
 3. **Ink.** Print each timber's edges on both ends, in mm or sun, with the cutting list, the missing
    timbers and the yield.
 
+All of this can be done with the keys too.
+
 The plan is kept in the browser, and can be downloaded and opened again. Photos last until a reload.
 Tabs share the plan. If one has missed what another saved, its change is refused, and it says so.
 

@@ -37,4 +37,10 @@ pub fn find_place(timber: Timber) {
   workshop.change(plan => plan.order.place(timber.number, spot))
 }
 
+// From there it can be nudged, whether or not it passes.
+pub fn put_at_center(timber: Timber) {
+  place = timbers.along_the_grain(workshop.log, :top, workshop.log.top.center, false)
+  workshop.change(plan => plan.order.place(timber.number, place))
+}
+
 pub fn take_all_out() { workshop.change(plan => plan.order.take_all_out()) }

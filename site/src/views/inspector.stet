@@ -20,8 +20,13 @@ pub view Inspector(timber: Timber) {
       if timber.place is not none { <Moves/> }
       <Verdict timber={timber}/>
       if not workshop.tally.passed.has(timber) {
-        <div>
+        <div class="row moves">
           <button class="small" on.click={placing.find_place(timber)}>"Find a place"</button>
+          if timber.place is none {
+            <button class="small" on.click={placing.put_at_center(timber)}>
+              "Put it at the center"
+            </button>
+          }
         </div>
       }
       if timber.place is not none {

@@ -73,6 +73,26 @@ view LiningUp(end: End, photo: Photo, extent: Int) {
     "Draw an oval of the size that you measured. Then drag, size and turn the photo to match it and the cross."
   </p>
   <label>
+    "Across"
+    <input
+      type="range"
+      min={-4 * extent}
+      max={4 * extent}
+      value={photo.right}
+      on.input={photos.adjust(end, it => it.right = value)}
+    />
+  </label>
+  <label>
+    "Down"
+    <input
+      type="range"
+      min={-4 * extent}
+      max={4 * extent}
+      value={photo.down}
+      on.input={photos.adjust(end, it => it.down = value)}
+    />
+  </label>
+  <label>
     "Size"
     <input
       type="range"

@@ -14,3 +14,9 @@
 .ruler text { fill: #4a3b2e; stroke: var(--sapwood); stroke-width: 0.2em; paint-order: stroke }
 .pin { fill: #fff; stroke: var(--straight); stroke-width: 1.2; vector-effect: non-scaling-stroke }
 .crack-number { fill: var(--crack); stroke: var(--sapwood); stroke-width: 0.25em; paint-order: stroke; font-weight: 700; text-anchor: middle }
+
+.cursor { visibility: hidden; pointer-events: none }
+.pad :global(svg:focus-visible) .cursor { visibility: visible }
+.pad :global(svg:focus-visible) { outline-offset: -2px }
+.cursor circle { fill: none; stroke: var(--straight); stroke-width: 2.5; vector-effect: non-scaling-stroke }
+.cursor text { fill: var(--straight); stroke: var(--sapwood); stroke-width: 0.25em; paint-order: stroke; font-weight: 600 }

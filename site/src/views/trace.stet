@@ -1,6 +1,8 @@
 // The screen on which the log is traced.
 import ../drawing/frames { Frame }
 import ../rules/blank { End }
+import ../rules/geometry { Point }
+import ../rules/ink { Unit }
 import ../rules/pens { Pen }
 import ../rules/trunk { Section }
 import ../state/photos
@@ -36,6 +38,9 @@ pub view TraceScreen() {
       <p class="muted">
         "Each end is drawn as you face it, so sides A and B swap from one to the other."
       </p>
+      <p class="muted">
+        "With the keys: Tab to an end, and move the pen with the arrows, by 10 mm with Shift. Space marks a point of a stroke, and Enter marks its last."
+      </p>
     </aside>
     <div class="ends">
       for end in End.all { <TracedEnd end={end}/> }
@@ -47,6 +52,36 @@ view TracedEnd(end: End) {
   live frame = Frame { end, extent: workshop.extent }
   live section = workshop.log.end(end)
   live picture = photos.by_end.get(end)
+
+  // Where the keys have put the pen.
+  var cursor = geometry.origin
+
+  fn press(event: KeyEvent) {
+    if event.ctrl or event.alt or event.meta { return }
+    stride = if event.shift { 10 } else { 1 }
+    match event.key {
+      "ArrowLeft" => steer(-stride, 0)
+      "ArrowRight" => steer(stride, 0)
+      "ArrowUp" => steer(0, stride)
+      "ArrowDown" => steer(0, -stride)
+      " " => tracing.mark(@frame, @cursor)
+      "Enter" => {
+        tracing.mark(@frame, @cursor)
+        tracing.finish_marking()
+      }
+      else => return
+    }
+
+    event.prevent_default()
+  }
+
+  fn steer(right: Int, up: Int) {
+    reach = @frame.extent
+    @cursor = Point {
+      x: (@cursor.x + frames.rightward(end, right)).clamp(-reach, reach),
+      y: (@cursor.y + up).clamp(-reach, reach),
+    }
+  }
 
   <figure>
     <EndCaption end={end} section={@section}/>
@@ -63,6 +98,8 @@ view TracedEnd(end: End) {
         on.pointermove={tracing.move(@frame, event)}
         on.pointerup={tracing.release(event)}
         on.pointercancel={tracing.cancel()}
+        on.keydown={press(event)}
+        on.blur={tracing.finish_marking()}
       >
         <InPlan frame={@frame}>
           <Wood number={Int(end)} section={@section}></Wood>
@@ -72,12 +109,26 @@ view TracedEnd(end: End) {
         <InkCross frame={@frame}/>
         <Ruler frame={@frame}/>
         <CrackNumbers section={@section} frame={@frame}/>
+        <Cursor point={@cursor} frame={@frame}/>
       </EndDrawing>
       if @picture is some(shown) and not shown.is_lined_up { <PhotoGrip frame={@frame}/> }
     </div>
     <PhotoControls end={end} photo={@picture} extent={@frame.extent}/>
     <EndFields end={end} section={@section}/>
   </figure>
+}
+
+// This shows only while the keys are in use on its drawing.
+view Cursor(point: Point, frame: Frame) {
+  (at, unit) = (frame.drawn(point), frame.unit())
+  corner = F64(frame.extent) - 3.0 * unit
+
+  <g class="cursor">
+    <circle cx={at.x} cy={at.y} r={2.5 * unit}/>
+    <text x={-corner} y={corner} font-size={5.0 * unit}>
+      "{Unit.mm.sideways(at.x)}, {Unit.mm.upward(point.y)}"
+    </text>
+  </g>
 }
 
 // The points that the pen in hand would move.

@@ -219,3 +219,17 @@ test "the keys draw what the pointer does, with any pen and on either end" {
 
   expect saved(tab) == by_pointer and by_pointer != round_log()
 }
+
+test "a stroke that's begun with the keys is kept when the focus moves on, unless by Escape" {
+  tab = open_trace(round_log())
+  tab.focus(css("#butt"))
+  steer(tab, 50, 0)
+  tab.press("space")
+  tab.press("escape")
+  tab.focus(css("#top"))
+  expect saved(tab) == round_log()
+  steer(tab, 30, 0)
+  tab.press("space")
+  tab.focus(css("#butt"))
+  expect saved(tab).log.top.bark.radii[0] == 30 and saved(tab).log.butt == round_log().log.butt
+}
