@@ -1,7 +1,7 @@
 // Looks for a free spot for one timber. The search only proposes, and the checks decide.
 import ./blank { Blank, End }
 import ./checks
-import ./geometry { Point }
+import ./geometry { Point, Rectangle }
 import ./grain
 import ./moves
 import ./outline { Outline }
@@ -34,11 +34,15 @@ pub fn find_spot(plan: Plan, growth: Growth, timber: Timber, habit: Habit) -> Pl
 
   wished = free.first_where(place => {
     seems_to_suit(growth, design, place)
-      and is_sound(plan, design, place)
+      and is_sound(plan, design, others, place)
       and grain.gets_its_wish(growth, design, place)
   })
 
-  if wished is not none { wished } else { free.first_where(place => is_sound(plan, design, place)) }
+  if wished is not none {
+    wished
+  } else {
+    free.first_where(place => is_sound(plan, design, others, place))
+  }
 }
 
 fn Pull.rank(self, offset: Point) -> Int {
@@ -49,8 +53,10 @@ fn Pull.rank(self, offset: Point) -> Int {
   }
 }
 
-fn is_sound(plan: Plan, design: Design, place: Placement) -> Bool {
-  checks.wood_faults(plan, design, design.blank_at(place)).is_empty()
+fn is_sound(plan: Plan, design: Design, others: [Blank], place: Placement) -> Bool {
+  sawn = design.blank_at(place)
+  checks.wood_faults(plan, design, sawn).is_empty()
+    and others.all(other => sawn.has_saw_room(other, plan.kerf))
 }
 
 // The spots that leave room for the saw and seem to be in wood. They're on a grid, which has extra
@@ -64,22 +70,26 @@ fn free_spots(
 ) -> List<Placement> {
   shape = design.blank_at(timbers.placement(lean, geometry.origin, is_turned))
   reach = plan.log.top.bark.reach()
-  var xs = grid(reach), ys = grid(reach)
-  for other in others {
+
+  // Where the timber's middle may not be, apart from on the edge.
+  barred = others.map(other => {
     (rightward, leftward, up, down) = moves.ways_out(shape, other.grown_by(plan.kerf), End.all)
-    xs.extend([rightward, -leftward])
-    ys.extend([up, -down])
-  }
+    Rectangle { left: -leftward, right: rightward, lower: -down, upper: up }
+  })
+
+  xs = grid(reach) + barred.flat_map(zone => [zone.right, zone.left])
+  ys = grid(reach) + barred.flat_map(zone => [zone.upper, zone.lower])
 
   (butt, top) = (usable(plan.log.butt, design), usable(plan.log.top, design))
   var spots = List<Placement>()
   rows = Set.of(ys)
   for x in Set.of(xs) {
+    in_column = barred.filter(zone => zone.left < x < zone.right)
     for y in rows {
+      if in_column.any(zone => zone.lower < y < zone.upper) { continue }
       middle = Point { x, y }
       sawn = Blank { ..shape, butt: shape.butt.plus(middle), top: shape.top.plus(middle) }
-      if others.all(other => sawn.has_saw_room(other, plan.kerf))
-          and sawn.on(:top).corners().all(corner => top.seems_to_hold(corner))
+      if sawn.on(:top).corners().all(corner => top.seems_to_hold(corner))
           and sawn.on(:butt).corners().all(corner => butt.seems_to_hold(corner)) {
         spots.push(timbers.placement(middle.plus(lean), middle, is_turned))
       }
