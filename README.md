@@ -17,7 +17,23 @@ it has been tried only in Chromium.
   less than that. A saved plan with such a timber shows it as failing, and gives its limit.
 - **Should a slanting timber get extra wood for squaring?** It gets none. Its crosscuts are parallel to
   the log's ends, so squaring them takes up to a twentieth of its width and of its thickness from its
-  length. If it slants both ways, its faces are also up to 0.15° out of square.
+  length. A 394 mm board that's as long as its 4 m log passes at 1 in 20, and squares to about 3,985 mm.
+  Asking for that wood would fail every slanting timber that's ordered at the log's full length. If it
+  slants both ways, its faces are also up to 0.15° out of square.
+- **Should a notch that's traced between two of an outline's points count?** It's lost, and the pen's
+  hint says to mark it as a crack. On a 760 mm end, a post passes with 30 mm of such a notch in it. The
+  points on each side could be pulled in to its depth, but they'd then be off the pen's line.
+- **Should a layout pass if no cut goes right across it?** Four timbers that interlock like a pinwheel
+  pass, though a saw that cuts through the whole log can't free any of them.
+- **Should timbers pass while the center is outside the bark?** If the bark is redrawn so as to leave the
+  center outside, timbers still pass and get ink lines, under a warning that's printed too. Those that
+  have to avoid the center could fail instead.
+- **Should a crack spoil only the length in which it's inside a timber?** It spoils all of its depth. A
+  post that leaves a full-length crack 300 mm from the butt is said to have 0 mm sound.
+- **Should a measured crack be told apart from one that runs the whole log?** If a crack is 400 mm deep,
+  and the log's length is mistyped as 400 and put right, the crack becomes as deep as the log.
+- **Should New and Open ask first?** They replace the only plan that the browser keeps. Undo brings it
+  back, but not after a reload, or a change in another tab.
 
 ## Using it
 
@@ -47,8 +63,9 @@ A timber's *blank* is its section with the drying allowance on each face, from e
   everywhere between. The same goes for the sapwood line, if it was ordered without sapwood.
 - It's at least a saw's width from every other placed timber, on every crosscut of the log.
 - If it has to avoid the center, it keeps the center margin from it on every crosscut.
-- Its two crosscuts are within the log, and leave the ordered length. Between them, no marked crack
-  enters or touches its blank. A crack's tip may end right at a crosscut.
+- Its two crosscuts are within the log, and the ordered length apart as that's measured along the log.
+  Between them, no part of a marked crack enters or touches its blank. A crack may end right at a
+  crosscut.
 - It slants by at most 1 in 20 each way. Measured square to the timber, its blank's width and thickness
   are at most 0.5 mm less than its ink lines show, the saw's room at most 0.04 mm less, and the center
   margin at most 0.4 mm less. So with no allowance, a slanting timber may be up to 0.5 mm under size.
@@ -72,9 +89,11 @@ no timber ever passed.
 
 - That a timber which should pass does pass. Generated layouts in oval logs, and generated cracks that
   are drawn with the pen, are compared with plain models. The checks err on the safe side: a crack
-  counts if it comes within about 2 mm, and where the two ends differ much in shape, a timber may be
-  refused though it would clear the bark or the sapwood by a few millimeters.
+  counts for all its depth if it comes within about 2 mm anywhere, and where the two ends differ much
+  in shape, a timber may be refused though it would clear the bark or the sapwood by a few millimeters.
 - How the pens and the fields change the plan, and that changing one batch of the order leaves the rest.
+- That "Place the missing" leaves a timber that passes where it is, and that one tab doesn't save over
+  another's work.
 - The grain and its pictures, the yield, which places the search finds, and the sentences that explain
   a fault.
 - All that the page draws and does. The page tests read the figures, tables and drawings back against
@@ -117,7 +136,8 @@ proofs above are about that outline. How it follows the pen is only tested.
 - **Grain is a wish, and doesn't fail a timber.** The rings are taken to be smoothed copies of the bark.
   A face is straight if they meet it at 45° or more all over, rift at 15° or more, and otherwise flat.
 - **Yield** is the finished volume of the timbers that pass, over the volume inside the bark.
-- **"Place the missing"** keeps the best of up to 16 tries, and may overlook a layout that exists.
+- **"Place the missing"** keeps the best of up to 16 tries, and may overlook a layout that exists. With 200
+  small timbers it takes most of a minute, and the page stands still for some seconds at each try.
 
 ## The code
 

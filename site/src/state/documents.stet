@@ -44,5 +44,5 @@ fn switch_to(next: Plan, screen: Screen, news: Str) {
   viewing.show(screen)
   workshop.select(none)
   photos.remove_all()
-  toasts.show("{news} Undo brings back the plan that you had.")
+  toasts.show("{news} Until you close or reload the page, Undo brings back the plan that you had.")
 }
