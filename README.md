@@ -29,7 +29,7 @@ it has been tried only in Chromium.
   center outside, timbers still pass and get ink lines, under a warning that's printed too. Those that
   have to avoid the center could fail instead.
 - **Should a crack spoil only the length in which it's inside a timber?** It spoils all of its depth. A
-  post that leaves a full-length crack 300 mm from the butt is said to have 0 mm sound.
+  post that leaves a full-length crack 200 mm from the butt is said to have 0 mm sound.
 - **Should a measured crack be told apart from one that runs the whole log?** If a crack is 400 mm deep,
   and the log's length is mistyped as 400 and put right, the crack becomes as deep as the log.
 - **Should New and Open ask first?** They replace the only plan that the browser keeps. Undo brings it
