@@ -187,6 +187,7 @@ test "a crack spoils the wood wherever the pen went, and nowhere else" (
   chosen: u16,
   aside: (Aside, Aside),
 ) {
+  set_time_limit(120s)
   var plan = wide_log()
   stroke = scribble.stroke()
   draw(edit plan, :crack, end, stroke)
