@@ -10,31 +10,6 @@ it has been tried only in Chromium.
     stet test           # runs the tests, some of them in Chromium
     stet release        # writes the site to site/dist
 
-## Open questions for the owner
-
-- **Is half a millimeter the right loss to allow for a slant?** A slanting blank is narrower than its
-  ink lines, and at 1 in 20 an 800 mm slab lost a whole millimeter. So a side over 400 mm may now slant
-  less than that. A saved plan with such a timber shows it as failing, and gives its limit.
-- **Should a slanting timber get extra wood for squaring?** It gets none. Its crosscuts are parallel to
-  the log's ends, so squaring them takes up to a twentieth of its width and of its thickness from its
-  length. A 394 mm board that's as long as its 4 m log passes at 1 in 20, and squares to about 3,985 mm.
-  Asking for that wood would fail every slanting timber that's ordered at the log's full length. If it
-  slants both ways, its faces are also up to 0.15° out of square.
-- **Should a notch that's traced between two of an outline's points count?** It's lost, and the pen's
-  hint says to mark it as a crack. On a 760 mm end, a post passes with 30 mm of such a notch in it. The
-  points on each side could be pulled in to its depth, but they'd then be off the pen's line.
-- **Should a layout pass if no cut goes right across it?** Four timbers that interlock like a pinwheel
-  pass, though a saw that cuts through the whole log can't free any of them.
-- **Should timbers pass while the center is outside the bark?** If the bark is redrawn so as to leave the
-  center outside, timbers still pass and get ink lines, under a warning that's printed too. Those that
-  have to avoid the center could fail instead.
-- **Should a crack spoil only the length in which it's inside a timber?** It spoils all of its depth. A
-  post that leaves a full-length crack 200 mm from the butt is said to have 0 mm sound.
-- **Should a measured crack be told apart from one that runs the whole log?** If a crack is 400 mm deep,
-  and the log's length is mistyped as 400 and put right, the crack becomes as deep as the log.
-- **Should New and Open ask first?** They replace the only plan that the browser keeps. Undo brings it
-  back, but not after a reload, or a change in another tab.
-
 ## Using it
 
 It opens on an example, which has three timbers left to place.
@@ -50,11 +25,22 @@ It opens on an example, which has three timbers left to place.
 All of this can be done with the keys too.
 
 The plan is kept in the browser, and can be downloaded and opened again. Photos last until a reload.
+New and Open replace it without asking. Undo brings it back, but not after a reload.
 Tabs share the plan. If one has missed what another saved, its change is refused, and it says so.
 
 ## The rules
 
 A timber's *blank* is its section with the drying allowance on each face, from end to end of the log.
+
+- A *through cut* is flat, as wide as the saw, and plumb or level, though it may slant along the log. It
+  divides the piece in hand in two, from end to end, and enters no blank of a timber that passes.
+  Timbers are *locked* if they still share a piece when no through cut can part them further. They pass
+  and get ink lines, but the layout, the selected timber and the printed sheet name each locked group.
+  "Place the missing" and "Find a place" leave a timber missing rather than lock it or any other.
+- A slanting timber needs *squaring wood* besides its ordered length. That's its blank's sideways size
+  times its sideways drift, plus its upright size times its upward drift, over the log's length and
+  rounded up to a millimeter. A drift is the distance between its places on the two ends.
+- While the marked center is outside the bark on either end, a timber that has to avoid it fails.
 
 **Proved,** for every plan, mostly in [promises.stet](site/src/rules/promises.stet). If a timber passes:
 
