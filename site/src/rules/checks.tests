@@ -91,6 +91,15 @@ test "an 800 mm slab can't slant so far that it comes out a millimeter narrow" {
 
 expect [5, 400, 401, 441, 442, 2200].map(steepest_slope) == [20, 20, 21, 21, 22, 47]
 
+// Its blank is 400 mm wide and slants by 1 in 20, so each crosscut is 20 mm out of square.
+test "a slanting board passes only if it can spare the wood to square its ends" {
+  var plan = samples.log_of(900, 900)
+  length = each(3980, 3981, 4000)
+  design = Design { ..board, width: 394, thickness: 40, length }
+  timber = put(edit plan, design, at(0, 0), top: at(200, 0))
+  expect passes(plan, timber) == (length == 3980)
+}
+
 type Offset = Int where -220 <= it <= 220
 type Dent = Int where 0 <= it <= 80
 

@@ -16,25 +16,21 @@ pub const wide_post = Design { ..post, width: 120, thickness: 120 }
 // It's sawn 206 by 36 mm.
 pub const board = Design { name: "Board", width: 200, thickness: 30, length: 4000, allowance: 3 }
 
-// A round log, 4 m long, that tapers from 600 to 500 mm and has 40 mm of sapwood. The saw is 4 mm
+// A round log with these diameters, which is 4 m long and has 40 mm of sapwood. The saw is 4 mm
 // wide, and the center is given 15 mm.
-pub fn round_log() -> Plan {
+pub fn log_of(butt: Int, top: Int) -> Plan {
   log = Trunk {
     length: 4000,
-    butt: trunk.oval_section(600, 600, 40),
-    top: trunk.oval_section(500, 500, 40),
+    butt: trunk.oval_section(butt, butt, 40),
+    top: trunk.oval_section(top, top, 40),
   }
 
   Plan { log, order: Order() }
 }
 
-// The same, but tapering from 800 to 760 mm.
-pub fn wide_log() -> Plan {
-  var plan = round_log()
-  plan.log.butt = trunk.oval_section(800, 800, 40)
-  plan.log.top = trunk.oval_section(760, 760, 40)
-  plan
-}
+pub fn round_log() -> Plan { log_of(600, 500) }
+
+pub fn wide_log() -> Plan { log_of(800, 760) }
 
 // Orders a timber and places it. It's at the same point on both ends, unless `top` is given.
 pub fn put(edit plan: Plan, design: Design, butt: Point, top: Point? = none) -> ignorable Timber {
