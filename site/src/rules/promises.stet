@@ -40,6 +40,20 @@ pub proof fn is_cut_to_length(plan: Plan, timber: Timber, place: Placement) {
   claim 0 <= cut.from and cut.to <= plan.log.length and cut.to - cut.from == timber.design.length
 }
 
+// Every point of the upper crosscut is the ordered length beyond every point of the lower one, so
+// that much is left once both ends are squared.
+pub proof fn squares_to_its_length(plan: Plan, timber: Timber, place: Placement, a: Spot, b: Spot) {
+  spec sawn = timber.design.blank_at(place)
+  spec cut = checks.cut_stretch(plan.log, timber.design, place)
+  (length, weight) = (plan.log.length, a.along.first + a.along.second)
+
+  require passes(plan, timber) and timber.place == place and share_a_scale(a, b)
+  require a.along.second * length == cut.from * weight and is_in_blank(a.point, sawn, a.along)
+  require b.along.second * length == cut.to * weight and is_in_blank(b.point, sawn, b.along)
+
+  claim slants.is_further_along(sawn, a, b, length, timber.design.length)
+}
+
 // No point of any crack is in the blank between its two crosscuts, or even on its faces there.
 pub proof fn is_cut_clear_of_cracks(
   plan: Plan,

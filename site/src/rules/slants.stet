@@ -1,5 +1,5 @@
-// A gap that's measured on the ends of the log is a little narrower square to a slanting timber.
-// This says by how much. Nothing here is ever run.
+// What's measured on the ends of the log, or along it, is a little less square to a slanting
+// timber. This says by how much. Nothing here is ever run.
 import ./blank { Blank }
 import ./crosscuts { Share, is_between, mix }
 import ./spokes { corner_at }
@@ -21,6 +21,18 @@ pub spec fn are_apart(a: Spot, b: Spot, length: Int, hundredths: Int) -> Bool {
   (x, y) = (b.point.x - a.point.x, b.point.y - a.point.y)
   z = (b.along.second - a.along.second) * length
   10_000 * (x * x + y * y + z * z) >= hundredths * scale(a) * hundredths * scale(a)
+}
+
+// Whether `b` is at least this far beyond `a`, as that's measured along the blank's own edges. So
+// two cuts that are square to the blank, one through each point, are at least as far apart.
+pub spec fn is_further_along(sawn: Blank, a: Spot, b: Spot, length: Int, distance: Int) -> Bool {
+  (sideways, upward) = (sawn.top.x - sawn.butt.x, sawn.top.y - sawn.butt.y)
+  (x, y) = (b.point.x - a.point.x, b.point.y - a.point.y)
+  z = (b.along.second - a.along.second) * length
+  (advance, least) = (x * sideways + y * upward + z * length, distance * scale(a))
+  advance >= 0
+    and advance * advance
+      >= least * least * (sideways * sideways + upward * upward + length * length)
 }
 
 // Whether two points have a slab between them that's `gap` wide on the ends, and drifts this far
