@@ -49,9 +49,10 @@ A timber's *blank* is its section with the drying allowance on each face, from e
   everywhere between. The same goes for the sapwood line, if it was ordered without sapwood.
 - It's at least a saw's width from every other placed timber, on every crosscut of the log.
 - If it has to avoid the center, it keeps the center margin from it on every crosscut.
-- Its two crosscuts are within the log, and the ordered length apart as that's measured along the log.
+- Its two crosscuts are within the log, and are apart by just its ordered length and its squaring wood.
   Between them, no part of a marked crack enters or touches its blank. A crack may end right at a
   crosscut.
+- Cut there and then squared, it's at least as long as ordered, as that's measured along the timber.
 - It slants by at most 1 in 20 each way. Measured square to the timber, its blank's width and thickness
   are at most 0.5 mm less than its ink lines show, the saw's room at most 0.04 mm less, and the center
   margin at most 0.4 mm less. So with no allowance, a slanting timber may be up to 0.5 mm under size.

@@ -24,6 +24,7 @@ pub type Fault =
   | center
   | sapwood
   | cracked(sound_length: Int)
+  | cannot_be_squared(needed: Int, spare: Int)
   | too_steep(one_in: Int)
   | neighbor(number: Int)
 
@@ -44,6 +45,8 @@ pub fn wood_faults(plan: Plan, design: timbers.Design, sawn: Blank) -> List<Faul
     found.push(:too_long)
   } else if design.length > sound.length() {
     found.push(:cracked(sound.length()))
+  } else if needed_length(log, design, sawn) > sound.length() {
+    found.push(:cannot_be_squared(squaring_wood(log, sawn), sound.length() - design.length))
   }
 
   if not log.wood().holds(sawn) {
@@ -92,17 +95,29 @@ pub fn sound_stretch(log: Trunk, sawn: Blank) -> Stretch {
   }
 }
 
+// A crosscut is parallel to the log's ends, so a slanting timber loses this much when it's squared.
+fn squaring_wood(log: Trunk, sawn: Blank) -> Int {
+  drift = sawn.top.minus(sawn.butt)
+  (sawn.width * drift.x.abs() + sawn.height * drift.y.abs()).ceil_div(log.length)
+}
+
+pub fn needed_length(log: Trunk, design: timbers.Design, sawn: Blank) -> Int {
+  design.length + squaring_wood(log, sawn)
+}
+
 // Where to crosscut a timber: in the middle of its sound stretch, so that both ends get trimmed.
 pub fn cut_stretch(log: Trunk, design: timbers.Design, place: timbers.Placement) -> Stretch {
   spec sound_part = sound_stretch(log, design.blank_at(place))
-  claim if design.length <= sound_part.length() {
+  spec needed = needed_length(log, design, design.blank_at(place))
+  claim if needed <= sound_part.length() {
     sound_part.from <= result.from
       and result.to <= sound_part.to
-      and result.to - result.from == design.length
+      and result.to - result.from == needed
   }
 
-  sound = sound_stretch(log, design.blank_at(place))
-  spare = max(sound.length() - design.length, 0)
+  sawn = design.blank_at(place)
+  sound = sound_stretch(log, sawn)
+  spare = max(sound.length() - needed_length(log, design, sawn), 0)
   from = sound.from + spare / 2
   Stretch { from, to: from + sound.length() - spare }
 }

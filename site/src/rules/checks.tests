@@ -1,5 +1,5 @@
 import ./geometry { Point }
-import ./samples { at, board, post, put, round_log }
+import ./samples { at, beam, board, post, put, round_log, short_board }
 import ./timbers { Design }
 import ./trunk { Crack }
 
@@ -80,7 +80,7 @@ test "an 800 mm slab can't slant so far that it comes out a millimeter narrow" {
   var plan = round_log()
   (plan.log.butt, plan.log.top) =
     (trunk.oval_section(1400, 1400, 40), trunk.oval_section(1300, 1300, 40))
-  slab = Design { ..board, width: 800, allowance: 0 }
+  slab = Design { ..short_board, width: 800, allowance: 0 }
   expect faults_alone(plan, slab, at(0, 0), top: at(each(200, 138, -138), 0)) == [:too_steep(29)]
   expect faults_alone(plan, slab, at(0, 0), top: at(137, 200)).is_empty()
 
@@ -116,7 +116,7 @@ test "a timber that passes is in wood at every crosscut of a dented log" (
   }
 
   butt = at(middle.0, middle.1)
-  timber = put(edit plan, board, butt, top: butt.plus(at(lean.0 - 40, lean.1 - 40)))
+  timber = put(edit plan, short_board, butt, top: butt.plus(at(lean.0 - 40, lean.1 - 40)))
   if not passes(plan, timber) { return }
 
   for distance in 0..=4000 by 500 {
@@ -130,4 +130,29 @@ test "a timber that passes is in wood at every crosscut of a dented log" (
         and geometry.encloses(bark, at(x, edges.upper))
     }
   }
+}
+
+fn crosscuts(take plan: Plan, design: Design, top: Point) -> (Int, Int) {
+  timber = put(edit plan, design, at(0, 0), top: top)
+  expect passes(plan, timber)
+  cut = cut_stretch(plan.log, design, timber.place else panic("it's placed"))
+  (cut.from, cut.to)
+}
+
+// 206 × 200 / 4,000 is 10.3, and 106 × 100 / 4,000 is 2.65 more.
+test "the crosscuts leave the squaring wood, whichever way a timber slants" {
+  (plan, way) = (samples.log_of(800, 800), each(1, -1))
+  expect crosscuts(plan, beam, at(0, 0)) == (500, 3500)
+  expect crosscuts(plan, beam, at(200 * way, 0)) == (494, 494 + 3011)
+  expect crosscuts(plan, beam, at(200 * way, each(100, -100))) == (493, 493 + 3013)
+}
+
+test "squaring wood has to be clear of cracks too" {
+  var plan = samples.log_of(800, 800)
+  plan.log.butt.cracks = [Crack { from: at(0, 0), to: at(0, 90), depth: 989 }]
+  expect crosscuts(plan, beam, at(200, 0)) == (989, 4000)
+  plan.log.butt.cracks[0].depth = 990
+  expect faults_alone(plan, beam, at(0, 0), top: at(200, 0)) == [:cannot_be_squared(11, 10)]
+  plan.log.butt.cracks[0].depth = 1001
+  expect faults_alone(plan, beam, at(0, 0), top: at(200, 0)) == [:cracked(2999)]
 }

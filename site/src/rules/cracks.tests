@@ -87,9 +87,14 @@ test "a post is cut clear of the cracks that were drawn, and loses no length to 
   least = sound_by_model(cracks, 57.0, plan.log, place)
   sound = checks.sound_stretch(plan.log, design.blank_at(place))
   expect most.from <= sound.from <= least.from and least.to <= sound.to <= most.to
-  if design.length <= sound.to - sound.from {
+  spare = sound.to - sound.from - design.length
+  squaring = (106 * (lean.0.abs() + lean.1.abs()) + 3999) / 4000
+  if spare >= squaring {
     cut = checks.cut_stretch(plan.log, design, place)
     expect checks.passes(plan, timber) and most.from <= cut.from and cut.to <= most.to
+    expect cut.to - cut.from == design.length + squaring
+  } else if spare >= 0 {
+    expect checks.faults(plan, timber) == [:cannot_be_squared(squaring, spare)]
   } else {
     expect checks.faults(plan, timber) == [:cracked(max(sound.to - sound.from, 0))]
   }

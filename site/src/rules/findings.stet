@@ -44,6 +44,9 @@ pub fn Finding.sentence(self, plan: Plan) -> Text {
     :center => "Within {plan.center_margin} mm of the center{place}."
     :sapwood => "Runs into sapwood{place}."
     :cracked(sound_length) => "Cracks leave only {sound_length.with_commas()} mm of it sound."
+    :cannot_be_squared(needed, spare) => {
+      "Needs {needed.with_commas()} mm for squaring its slanted ends, and has {spare.with_commas()} mm to spare."
+    }
     :too_steep(one_in) => "Slants across the log by more than 1 in {one_in}."
     :neighbor(number) if @whereabouts == :no_one_place => {
       "No straight cut passes between it and timber {number}."

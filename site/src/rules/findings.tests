@@ -1,5 +1,5 @@
 import ./geometry { Point }
-import ./samples { at, board, post, put, round_log }
+import ./samples { at, post, put, round_log, short_board }
 import ./timbers { Design }
 import ./trunk
 
@@ -18,7 +18,7 @@ test "a fault is put at the end that has it" {
 
 // The board climbs from -40 to 120, so it's level with the center a quarter of the way along.
 test "a fault that neither end shows is found inside the log" {
-  clear_board = Design { ..board, avoids_center: true }
+  clear_board = Design { ..short_board, avoids_center: true }
   expect said_of(round_log(), clear_board, at(0, -40), at(0, 120))
     == ["Within 15 mm of the center inside the log, about 1,000 mm from the butt."]
 }
@@ -41,7 +41,7 @@ test "every other fault has its sentence" {
     == ["Runs into sapwood at the top end."]
   expect said_of(plan, post, at(-110, 0), at(110, 0))
     == ["Slants across the log by more than 1 in 20."]
-  expect said_of(samples.wide_log(), Design { ..board, width: 478 }, at(-95, 0), at(95, 0))
+  expect said_of(samples.wide_log(), Design { ..short_board, width: 478 }, at(-95, 0), at(95, 0))
     == ["Slants across the log by more than 1 in 22."]
   plan.log.top.cracks = [trunk.Crack { from: at(0, 0), to: at(0, 90), depth: 1500 }]
   expect said_of(plan, post, at(0, 0), at(0, 0)) == ["Cracks leave only 2,500 mm of it sound."]

@@ -32,12 +32,21 @@ pub proof fn keeps_its_allowance(plan: Plan, timber: Timber, end: End) {
   }
 }
 
-// The crosscuts on the cutting list are in the log, and leave the length that was ordered.
+// The crosscuts on the cutting list are in the log, and leave the length that was ordered and
+// its squaring wood, which is `skew` over the log's length, rounded up.
 pub proof fn is_cut_to_length(plan: Plan, timber: Timber, place: Placement) {
   require passes(plan, timber) and timber.place == place
 
   spec cut = checks.cut_stretch(plan.log, timber.design, place)
-  claim 0 <= cut.from and cut.to <= plan.log.length and cut.to - cut.from == timber.design.length
+  spec sawn = timber.design.blank_at(place)
+  spec skew =
+    sawn.width * (sawn.top.x - sawn.butt.x).abs() + sawn.height * (sawn.top.y - sawn.butt.y).abs()
+  spec extra = cut.to - cut.from - timber.design.length
+  claim 0 <= cut.from and cut.to <= plan.log.length
+  claim (extra - 1) * plan.log.length < skew <= extra * plan.log.length
+
+  prove cut.to - cut.from == checks.needed_length(plan.log, timber.design, sawn)
+  prove extra == skew.ceil_div(plan.log.length)
 }
 
 // Every point of the upper crosscut is the ordered length beyond every point of the lower one, so
@@ -52,6 +61,9 @@ pub proof fn squares_to_its_length(plan: Plan, timber: Timber, place: Placement,
   require b.along.second * length == cut.to * weight and is_in_blank(b.point, sawn, b.along)
 
   claim slants.is_further_along(sawn, a, b, length, timber.design.length)
+
+  is_cut_to_length(plan, timber, place)
+  slants.the_squaring_wood_is_enough(sawn, a, b, length, timber.design.length, cut.to - cut.from)
 }
 
 // No point of any crack is in the blank between its two crosscuts, or even on its faces there.

@@ -11,11 +11,13 @@ type Offset = Int where -25 <= it <= 25
 type Lean = Int where -11 <= it <= 11
 type Inches = Int where 1 <= it <= 8
 type Small = Int where 1 <= it <= 12
+type Spare = Int where 0 <= it <= 24
 
-// Offsets and leans are in centimeters.
+// Offsets and leans are in centimeters. A timber is shorter than the log by `spare` millimeters.
 data Wanted {
   width: Inches,
   thickness: Inches,
+  spare: Spare,
   allowance: Small,
   is_turned: Bool,
   avoids_center: Bool,
@@ -30,6 +32,11 @@ fn Wanted.reach(self) -> (F64, F64) {
   if @is_turned { (thick, wide) } else { (wide, thick) }
 }
 
+fn Wanted.squaring(self) -> Int {
+  skew = 20.0 * (@reach().0 * F64(@lean.0.abs()) + @reach().1 * F64(@lean.1.abs()))
+  (skew / 2000.0).ceil().to_int_clamped()
+}
+
 // `share` goes from 0 at the butt to 1 at the top.
 fn Wanted.middle_at(self, share: F64) -> (F64, F64) {
   (10.0 * (F64(@middle.0) + F64(@lean.0) * share), 10.0 * (F64(@middle.1) + F64(@lean.1) * share))
@@ -40,7 +47,7 @@ fn Wanted.put_in(self, edit plan: Plan) -> Timber {
     ..post,
     width: 24 * @width,
     thickness: 24 * @thickness,
-    length: 2000,
+    length: 2000 - @spare,
     allowance: @allowance,
     avoids_center: @avoids_center,
     avoids_sapwood: @avoids_sapwood,
@@ -137,6 +144,7 @@ test "timbers in an oval log get the faults that a model gives them, and no othe
   for index, one in wanted {
     found = checks.faults(plan, placed[index])
     var expected = List<Fault>()
+    if one.squaring() > one.spare { expected.push(:cannot_be_squared(one.squaring(), one.spare)) }
     if one.is_out(diameters, 0, found.has(:bark)) {
       expected.push(:bark)
     } else if one.avoids_sapwood and one.is_out(diameters, 40, found.has(:sapwood)) {

@@ -13,8 +13,14 @@ pub const post = Design { name: "Post", width: 100, thickness: 100, length: 3000
 // It's sawn 126 mm square.
 pub const wide_post = Design { ..post, width: 120, thickness: 120 }
 
+// It's sawn 206 by 106 mm.
+pub const beam = Design { name: "Beam", width: 200, thickness: 100, length: 3000, allowance: 3 }
+
 // It's sawn 206 by 36 mm.
 pub const board = Design { name: "Board", width: 200, thickness: 30, length: 4000, allowance: 3 }
+
+// It's short enough to slant in a 4 m log, and still be squared.
+pub const short_board = Design { ..board, length: 3900 }
 
 // A round log with these diameters, which is 4 m long and has 40 mm of sapwood. The saw is 4 mm
 // wide, and the center is given 15 mm.

@@ -100,6 +100,60 @@ pub proof fn a_gap_holds_at_a_slant(
   }
 }
 
+// `a` and `b` are in the blank, on crosscuts that are `run` apart.
+pub proof fn the_squaring_wood_is_enough(
+  sawn: Blank,
+  a: Spot,
+  b: Spot,
+  length: Int,
+  ordered: Int,
+  run: Int,
+) {
+  (sideways, upward) = (sawn.top.x - sawn.butt.x, sawn.top.y - sawn.butt.y)
+  (steps, weight) = (b.along.second - a.along.second, scale(a))
+
+  require share_a_scale(a, b) and length > 0 and ordered > 0 and steps * length == run * weight
+  require is_in_blank(a.point, sawn, a.along) and is_in_blank(b.point, sawn, b.along)
+  require sawn.width >= 0 and sawn.height >= 0
+  require sawn.width * sideways.abs() + sawn.height * upward.abs() <= (run - ordered) * length
+
+  claim is_further_along(sawn, a, b, length, ordered)
+
+  // The way from `a` to `b` goes along the blank's edges, and then (x, y) across the crosscut.
+  (x, y) = (b.point.x - a.point.x - steps * sideways, b.point.y - a.point.y - steps * upward)
+  prove x.abs() <= sawn.width * weight and y.abs() <= sawn.height * weight
+  prove x * sideways >= -sawn.width * weight * sideways.abs()
+  prove y * upward >= -sawn.height * weight * upward.abs()
+  spec loss = steps * length - ordered * weight
+  prove loss >= 0
+  prove x * sideways + y * upward >= -loss * length
+  spec edge_squared = sideways * sideways + upward * upward + length * length
+  a_slant_only_lengthens(
+    steps * edge_squared + x * sideways + y * upward,
+    steps,
+    edge_squared,
+    length,
+    ordered * weight,
+  )
+}
+
+proof fn a_slant_only_lengthens(
+  advance: Int,
+  steps: Int,
+  edge_squared: Int,
+  length: Int,
+  least: Int,
+) {
+  require length > 0 and edge_squared >= length * length and 0 <= least <= steps * length
+  require advance >= steps * edge_squared - (steps * length - least) * length
+  claim advance >= 0 and advance * advance >= least * least * edge_squared
+
+  prove advance >= least * length
+  prove advance * length >= least * edge_squared
+
+  product_grows(least * length, least * edge_squared, advance, advance * length)
+}
+
 // The shortest way through a slab is square to its faces.
 proof fn no_way_is_shorter(step: Int, run: Int, drift: Int, gap: Int, length: Int, one_in: Int) {
   require length > 0 and one_in > 0 and drift.abs() * one_in <= length

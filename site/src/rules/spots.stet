@@ -21,7 +21,6 @@ const grid_lines = 40
 // A spot that gives the grain that's wished for beats any that doesn't.
 pub fn find_spot(plan: Plan, growth: Growth, timber: Timber, habit: Habit) -> Placement? {
   design = timber.design
-  if design.length > plan.log.length { return none }
   others = plan.order.timbers
     .filter(other => other.number != timber.number)
     .filter_map(other => other.blank())
@@ -69,6 +68,7 @@ fn free_spots(
   is_turned: Bool,
 ) -> List<Placement> {
   shape = design.blank_at(timbers.placement(lean, geometry.origin, is_turned))
+  if checks.needed_length(plan.log, design, shape) > plan.log.length { return [] }
   reach = plan.log.top.bark.reach()
 
   // Where the timber's middle may not be, apart from on the edge.

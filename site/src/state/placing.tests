@@ -32,6 +32,18 @@ test "a timber that fits nowhere is reported, and another is moved to where it p
   expect tab.is_visible("No place was found for 1 timber.")
 }
 
+test "both searches place a timber that's as long as the log, with no slant" {
+  var plan = samples.log_of(600, 560)
+  plan.log.butt.center = at(20, 0)
+  _ = plan.order.add(Design { ..samples.beam, length: 4000 })
+  tab = open_with(plan)
+  tab.click(chip(1))
+  tab.click(each("Place the missing", "Find a place"))
+  wait(1s)
+  expect progress(tab)[0] == "1 of 1"
+  expect visits.saved_place(tab, 1) is some(place) and place.butt == place.top
+}
+
 test "a change that's made during the search isn't overwritten" {
   var plan = round_log()
   put(edit plan, post, at(0, 0))

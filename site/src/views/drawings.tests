@@ -1,7 +1,7 @@
 // These read the drawings back, in millimeters as they're seen by someone who faces each end.
 import test_tabs { BrowserTab, css }
 import ../rules/geometry { Point }
-import ../rules/samples { at, board, put, round_log }
+import ../rules/samples { at, put, round_log, short_board }
 import ../rules/trunk { Crack }
 import ./visits { chip, open_with }
 
@@ -12,7 +12,7 @@ fn open_slanted_board() -> BrowserTab {
   var plan = round_log()
   (plan.log.butt.center, plan.log.top.center) = (at(30, 20), at(-10, 0))
   plan.log.butt.cracks.push(Crack { from: at(-200, 0), to: at(-100, 60), depth: 100 })
-  put(edit plan, board, at(120, -90), top: at(80, -60))
+  put(edit plan, short_board, at(120, -90), top: at(80, -60))
   open_with(plan)
 }
 

@@ -13,7 +13,7 @@ pub view Help(on.close) {
     </p>
     <h3>"When a timber passes"</h3>
     <p>
-      "With its drying allowance, it has to stay in the log from end to end, and leave room for one straight saw cut beside each neighbor. If it was ordered so, it also has to avoid the center and the sapwood all the way. A crack may enter it only in a length that can be cut off."
+      "With its drying allowance, it has to stay in the log from end to end, and leave room for one straight saw cut beside each neighbor. If it was ordered so, it also has to avoid the center and the sapwood all the way. A crack may enter it only in a length that can be cut off. If it slants, it needs a little more length, so that its ends can be squared."
     </p>
     <h3>"Grain"</h3>
     <ul>

@@ -34,11 +34,11 @@ test "each end's ink lines are measured by someone who faces it" {
 }
 
 // At the butt, the post's side B is 170 mm out and comes within 40 mm of the level line, where the
-// rings meet it at 13 degrees.
+// rings meet it at 13 degrees. Its slant takes 106 × (20 + 14) / 4,000, or 1 mm, for squaring.
 test "each timber is either on the cutting list or missing" {
   tab = open_sheet()
   expect rows(tab, "cutting-list") == [
-    "1 Post 100 × 100 × 3,000 106 × 106 500 and 3,500 rift, flat, rift, rift",
+    "1 Post 100 × 100 × 3,000 106 × 106 499 and 3,500 rift, flat, rift, rift",
     "3 Board 200 × 30 × 4,000 206 × 36 0 and 4,000 rift, flat, straight, flat",
   ]
 
@@ -47,6 +47,23 @@ test "each timber is either on the cutting list or missing" {
     "2 · Post, 100 × 100 × 3,000 mm. Not placed.",
     "4 · Post, 100 × 100 × 3,000 mm. Runs out of the log at the top end.",
   ]
+}
+
+test "a slanting board that lacks only its squaring wood is missing, and the sheet says how much" {
+  var plan = samples.log_of(900, 900)
+  (length, spare) = each((3980, 20), (3981, 19), (4000, 0))
+  put(edit plan, Design { ..board, width: 394, thickness: 40, length }, at(0, 0), top: at(200, 0))
+  tab = sheet_for(plan)
+  if length == 3980 {
+    expect rows(tab, "cutting-list")[0]
+      .starts_with("1 Board 394 × 40 × 3,980 400 × 46 0 and 4,000 ")
+    expect tab.is_visible("Nothing is missing")
+  } else {
+    expect rows(tab, "cutting-list").is_empty()
+    expect tab.texts(css(".missing li")) == [
+      "1 · Board, 394 × 40 × {length.with_commas()} mm. Needs 20 mm for squaring its slanted ends, and has {spare} mm to spare.",
+    ]
+  }
 }
 
 // The blanks are (106 × 106 + 206 × 36) × 4,000 = 0.075 m³, and the log is a cone of 0.953 less

@@ -1,5 +1,5 @@
 import test_tabs { css }
-import ../rules/samples { at, board, put, round_log }
+import ../rules/samples { at, board, put, round_log, short_board }
 import ../rules/timbers { Design }
 import ./visits { chip, open_with }
 
@@ -8,7 +8,7 @@ with test_tabs
 test "the crosscut shows a timber and the center where they are, and finds a hidden fault" {
   var plan = round_log()
   plan.log.top.center = at(20, 0)
-  put(edit plan, Design { ..board, avoids_center: true }, at(0, -40), top: at(0, 120))
+  put(edit plan, Design { ..short_board, avoids_center: true }, at(0, -40), top: at(0, 120))
   tab = open_with(plan)
   tab.type("Crosscut", "3000")
   expect tab.attribute(css("#crosscut .piece rect"), "y") == "62"

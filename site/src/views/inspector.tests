@@ -1,6 +1,6 @@
 import test_tabs { css }
 import ../rules/plans { Plan }
-import ../rules/samples { at, board, put, round_log }
+import ../rules/samples { at, board, put, round_log, short_board }
 import ../rules/timbers { Placement }
 import ./visits { chip, open_with, press_along, saved, saved_place }
 
@@ -51,7 +51,7 @@ test "keys other than Escape wait until a drag is over" {
 test "a timber that the search can't place can be put in the log with the keys" {
   var plan = round_log()
   plan.log.butt.center = at(10, 20)
-  _ = plan.order.add(timbers.Design { ..board, width: 520 })
+  _ = plan.order.add(timbers.Design { ..short_board, width: 520 })
   tab = open_with(plan)
   tab.press_in(chip(1), "enter")
   tab.press_in("Put it at the center", "enter")
