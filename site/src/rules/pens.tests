@@ -4,8 +4,11 @@ import ./findings
 import ./outline { Outline }
 import ./plans { Plan }
 import ./samples { at, put, wide_log, wide_post }
-import ./strokes { Stroke, along_oval, directions, distance_kept, expect_distances, oval_distance }
+import ./strokes {
+  Stroke, along_oval, by_way_of, notch, directions, distance_kept, expect_distances, oval_distance,
+}
 import ./checks
+import ./timbers
 
 // The stroke goes through the drawing's frame, as it does on the page.
 fn draw(edit plan: Plan, pen: Pen, end: End, stroke: Stroke) {
@@ -46,6 +49,20 @@ test "the sapwood line follows the pen, and leaves the bark alone" {
   draw(edit plan, :sapwood, :top, along_oval(620, 420, 0.0, 360.0))
   expect_distances(plan.log.top.sap_line, :top, [(30.0, 272.0), (150.0, 272.0)])
   expect plan.log.top.bark == wide_log().log.top.bark
+}
+
+// The post reaches 350 mm from the plumb line, so 30 mm of the notch is in it.
+test "a post with a traced notch in it fails, until the notch is drawn over" {
+  var plan = samples.log_of(760, 760)
+  timber = put(edit plan, timbers.Design { ..samples.post, allowance: 0 }, at(300, 25))
+  notched = by_way_of([(0.0, 380.0)] + notch + [(360.0, 380.0)])
+  draw(edit plan, :bark, :top, each(notched, notched.reversed()))
+  expect findings.sentences(plan, timber) == ["Runs out of the log at the top end."]
+  expect plan.log.top.bark.radii[..2].all(radius => radius >= 317)
+  expect plan.log.top.bark.radii[2..].all(radius => radius == 380)
+
+  draw(edit plan, :bark, :top, along_oval(760, 760, 0.0, 360.0))
+  expect findings.sentences(plan, timber) == []
 }
 
 type LinePen = Pen where it is :bark | :sapwood

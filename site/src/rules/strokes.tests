@@ -25,6 +25,29 @@ pub fn along_level(up: F64, from: Int, to: Int) -> Stroke {
   List.filled_by((to - from) / 5 + 1, step => (F64(from + 5 * step), up))
 }
 
+// Each corner is an angle and a distance, and both change evenly from one corner to the next.
+pub fn by_way_of(corners: [(F64, F64)]) -> Stroke {
+  var points: Stroke = [point_toward(corners[0].0, corners[0].1)]
+  for index in 1..corners.size {
+    ((from, near), (to, far)) = (corners[index - 1], corners[index])
+    length = ((to - from).to_radians() * max(near, far)).hypot(far - near)
+    steps = (length / 4.5).ceil().to_int_clamped()
+    for step in 1..=steps {
+      share = F64(step) / F64(steps)
+      points.push(point_toward(from + (to - from) * share, near + (far - near) * share))
+    }
+  }
+
+  points
+}
+
+pub fn point_toward(degrees: F64, distance: F64) -> (F64, F64) {
+  (distance * degrees.to_radians().cos(), distance * degrees.to_radians().sin())
+}
+
+// The corners of a V that's 60 mm deep in a 760 mm circle, between the first two directions.
+pub const notch: List<(F64, F64)> = [(1.0, 380.0), (3.75, 320.0), (6.5, 380.0)]
+
 // The 48 directions in which a distance is kept.
 pub const directions: List<F64> = List.filled_by(48, index => 7.5 * F64(index))
 
