@@ -5,7 +5,8 @@ import ./outline { Outline }
 import ./plans { Plan }
 import ./samples { at, put, wide_log, wide_post }
 import ./strokes {
-  Stroke, along_oval, by_way_of, notch, directions, distance_kept, expect_distances, oval_distance,
+  Stroke, along_oval, by_way_of, point_toward, notch, directions, distance_kept, expect_distances,
+  oval_distance,
 }
 import ./checks
 import ./timbers
@@ -140,6 +141,75 @@ test "any slow stroke is kept where it last crossed each direction" (
       expect distance_kept(after, end, degrees) == distance_kept(before, end, degrees)
     }
   }
+}
+
+// How far out a side is at an angle, if it runs straight from one direction to the next.
+fn side_distance(first: F64, distances: (F64, F64), degrees: F64) -> F64 {
+  (a, b) =
+    (point_toward(first - degrees, distances.0), point_toward(first + 7.5 - degrees, distances.1))
+  a.0 + (b.0 - a.0) * a.1 / (a.1 - b.1)
+}
+
+fn degrees_of(point: (F64, F64)) -> F64 { point.1.atan2(point.0).to_degrees().floor_mod(360.0) }
+
+// This looks along 15 lines from the ink cross to each side, and toward its deepest pen points.
+fn expect_no_notch_lost(line: Outline, end: End, stroke: Stroke) {
+  var by_depth = stroke
+  by_depth.sort_with((a, b) => a.0.hypot(a.1) < b.0.hypot(b.1))
+  bearings = by_depth.map(degrees_of)
+  for first in directions {
+    kept = (distance_kept(line, end, first), distance_kept(line, end, first + 7.5))
+    if [first, first + 7.5].any(degrees => last_crossing(stroke, degrees) is none) { continue }
+    deepest = bearings.filter(degrees => first < degrees < first + 7.5)
+    for degrees in List.filled_by(15, step => first + 0.25 + 0.5 * F64(step))
+        + deepest.first_items(10) {
+      pen = last_crossing(stroke, degrees) else continue
+      expect side_distance(first, kept, degrees) <= max(pen, 10.0) + 3.0
+    }
+  }
+}
+
+test "no side lies more than 3 mm outside any slow stroke's last pass" (
+  pen: LinePen,
+  end: End,
+  scribble: Scribble,
+) {
+  set_time_limit(120s)
+  var plan = wide_log()
+  draw(edit plan, pen, end, scribble.stroke())
+  expect_no_notch_lost(line_of(plan, pen, end), end, scribble.stroke())
+}
+
+// A turn is in tenths of a degree, and may go back a little.
+type Turn = Int where -20 <= it <= 60
+type Dent = Int where 0 <= it <= 90
+type Jags = List<(Turn, Dent)> where it.size <= 12
+
+// A loop that's jagged where it begins, and again as it comes round and runs on past there.
+data RoughLoop { from: Degrees, is_clockwise: Bool, first: Jags, last: Jags }
+
+fn RoughLoop.stroke(self) -> Stroke {
+  way = if @is_clockwise { -1.0 } else { 1.0 }
+  var corners = List<(F64, F64)>()
+  for (start, jags) in [(0, @first), (3550, @last)] {
+    var tenths = start
+    for (turn, dent) in [(0, 0)] + jags {
+      tenths += turn
+      corners.push((F64(@from) + way * F64(tenths) / 10.0, F64(380 - dent)))
+    }
+  }
+
+  by_way_of(corners)
+}
+
+test "a rough loop keeps its notches, wherever it begins and ends" (
+  pen: LinePen,
+  end: End,
+  rough: RoughLoop,
+) {
+  var plan = wide_log()
+  draw(edit plan, pen, end, rough.stroke())
+  expect_no_notch_lost(line_of(plan, pen, end), end, rough.stroke())
 }
 
 test "a stroke that begins right on a direction has met it, wherever it ends" {
