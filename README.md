@@ -95,11 +95,17 @@ The bark and the sapwood line are each kept as 48 distances from the ink cross, 
 proofs above are about that outline. How it follows the pen is only tested.
 
 - **Wherever a slow stroke crosses one of those directions, the distance kept is within 2 mm of where
-  the pen crossed it.** A stroke is slow if its pen points are at most 5 mm apart. That holds on both
-  ends, either way round, wherever the stroke begins and however short it is. The last crossing counts.
-  A distance is never less than 10 mm or more than 1,500 mm.
-- Between two directions the outline runs straight, so it cuts across any bump or notch there.
-- A quick stroke fills in a round curve between its pen points.
+  the pen crossed it,** unless there's a notch beside it. A stroke is slow if its pen points are at most
+  5 mm apart. That holds on both ends, either way round, wherever the stroke begins and however short it
+  is. The last crossing counts. A distance is never less than 10 mm or more than 1,500 mm.
+- **Where one slow stroke crosses two neighboring directions, the outline between them is at most 3 mm
+  outside it.** The outline runs straight there, so it cuts off a bump, and for a notch both points come
+  in, by at most its depth and 3 mm. Depth is measured toward the ink cross.
+- The last pass counts, so drawing over a notch removes it, in the same stroke or a later one.
+- Only the 48 distances are kept. So a later stroke that moves one of a notch's two points undoes that
+  side of it, and a notch that's drawn in two strokes is lost. An undercut that hooks under a direction
+  can count as drawn over, so mark that as a crack.
+- A quick stroke fills in a round curve between its pen points, and keeps any notch that they show.
 - A press, or a stroke that crosses no direction, moves the nearest point to the pen's distance.
 - Where a stroke begins or ends just short of a direction, that point moves to the pen's distance too,
   so a small gap leaves no spike. But it stays if it lies more to one side of the pen than further in
@@ -108,7 +114,7 @@ proofs above are about that outline. How it follows the pen is only tested.
 ## What was decided where the brief is silent
 
 - **The log runs straight between its ends,** and so does its center. The page can't know of a bend or
-  a knot. An outline can't show a narrow notch, so mark one as a crack.
+  a knot. A narrow notch costs the wood on both sides of it, and less if it's marked as a crack.
 - **Each end is drawn and measured as you face it,** so the butt mirrors the top.
 - **Timbers are plumb and level,** and turn by quarter turns. One may slant along the log by up to 1 in
   20 each way. Across a sawn side of more than 400 mm, it's 1 in that side's square root, rounded up:

@@ -5,10 +5,14 @@ import json { Json }
 import math { tau }
 import ./geometry { Point, Position }
 import ./spokes { is_on_spoke }
+import ./sweeps { Bearing, Sweep }
 
 pub const spoke_count = 48
 pub const min_radius = 10
 pub const max_radius = 1500
+
+// A side may lie this far outside the pen, which is still under 3 mm once its corners are rounded.
+const notch_tolerance = 2.1
 
 pub type Radius = Int where min_radius <= it <= max_radius
 
@@ -103,12 +107,16 @@ pub fn Outline.toward(self, other: Outline, part: Int, whole: Int) -> Outline {
 }
 
 // Follows a stroke, given as the positions that the pen has passed. Each spoke that it crosses
-// takes the distance at which it last did so. A stroke that crosses none is a press.
+// takes the distance at which it last did so, less any notch beside it. A stroke that crosses none
+// is a press.
 pub fn Outline.trace(edit self, path: [Position]) {
   require not path.is_empty()
 
-  var crossed = List<Crossing>()
-  for index in 1..path.size { crossed.append(crossings(path[index - 1], path[index])) }
+  stroke = List.filled_by(path.size - 1, index => Sweep(path[index], path[index + 1]))
+  var crossed = Map<Int, F64>()
+  for crossing in stroke.flat_map(sweep => sweep.crossings()) {
+    crossed[crossing.spoke] = min(crossing.distance, F64(max_radius))
+  }
 
   // The spoke nearest each tip comes to the pen, so that a loop that's not quite closed leaves no
   // spike. But if the line might well run on to it, an earlier stroke may have put it just right.
@@ -119,7 +127,8 @@ pub fn Outline.trace(edit self, path: [Position]) {
     }
   }
 
-  for crossing in crossed { @radii[crossing.spoke] = crossing.radius }
+  for spoke, distance in crossed { @radii[spoke] = nearest_radius(distance) }
+  @take_in_notches(stroke, crossed)
 }
 
 // Whether the corner on a spoke lies more to one side of the pen than further in or out.
@@ -128,29 +137,40 @@ fn Outline.is_in_line_with(self, spoke: Int, pen: Position) -> Bool {
   (F64(@radii[spoke]) - pen.length()).abs() < sideways.abs()
 }
 
-data Crossing { spoke: Int, radius: Radius }
-
-// The spokes that one move of the pen meets, the short way round. Its distance from the ink cross
-// is taken to change evenly as it turns, so a quick hand draws a round curve.
-fn crossings(from: Position, to: Position) -> List<Crossing> {
-  // These are rounded so that a pen that's right on a spoke can't miss it by a float's last digit.
-  (start, bearing) = (in_spokes(from.angle()).round_to(9), in_spokes(to.angle()).round_to(9))
-  whole_turn = F64(spoke_count)
-  finish = bearing - whole_turn * ((bearing - start) / whole_turn).round_half_ceiling()
-  first = min(start, finish).ceil().to_int_clamped()
-  last = max(start, finish).floor().to_int_clamped()
-  var met = List<Crossing>()
-  for spoke in first..=last {
-    share = if start == finish { 1.0 } else { (F64(spoke) - start) / (finish - start) }
-    radius = nearest_radius(from.length() + (to.length() - from.length()) * share)
-    met.push(Crossing { spoke: spoke.floor_mod(spoke_count), radius })
+// Wherever a stroke crossed two neighboring spokes and went inside the side between them, both of
+// its corners come in. A corner that's between two notches comes in for the deeper.
+fn Outline.take_in_notches(edit self, stroke: [Sweep], crossed: Map<Int, F64>) {
+  for spoke, distance in crossed {
+    next = (spoke + 1) % spoke_count
+    next_distance = crossed.get(next) else continue
+    (first, second) = side_within(sweeps.last_pass(stroke, spoke), distance, next_distance)
+    (@radii[spoke], @radii[next]) = (min(@radii[spoke], first), min(@radii[next], second))
   }
+}
 
-  met
+// Brings two corners in together from these distances, no further than it takes. Once either is at
+// the least radius, the wood between them is narrower than the tolerance.
+fn side_within(pass: [Bearing], first: F64, second: F64) -> (Radius, Radius) {
+  var inset = 0.0
+  loop {
+    (a, b) = (nearest_radius(first - inset), nearest_radius(second - inset))
+    if min(a, b) == min_radius
+        or pass.all(pen => side_distance(a, b, pen.turn) <= pen.distance + notch_tolerance) {
+      return (a, b)
+    }
+
+    inset += 0.2
+  }
+}
+
+// How far out the straight side between two corners is, a share of the turn from one to the next.
+fn side_distance(first: Radius, second: Radius, share: F64) -> F64 {
+  (a, b, angle) = (F64(first), F64(second), spoke_angle(1))
+  a * b * angle.sin() / (a * (angle * share).sin() + b * (angle * (1.0 - share)).sin())
 }
 
 // An angle, counted in spokes from the first.
-fn in_spokes(angle: F64) -> F64 { angle / tau * F64(spoke_count) }
+pub fn in_spokes(angle: F64) -> F64 { angle / tau * F64(spoke_count) }
 
 fn nearest_spoke(angle: F64) -> Int {
   in_spokes(angle).round().to_int_clamped().floor_mod(spoke_count)

@@ -3,7 +3,7 @@ import ./geometry { Point, Position, Segment }
 import ./trunk { Depth, Section }
 
 pub table Pen | label: Str | hint: Str {
-  bark        | "Bark"     | "Draw round each end, just inside the bark. Draw over any part again to correct it. A notch between two pins is lost, so mark it as a crack."
+  bark        | "Bark"     | "Draw round each end, just inside the bark. Draw over any part again to correct it. Trace a notch in one stroke, past the pin on each side of it."
   sapwood     | "Sapwood"  | "Draw round the line where the pale sapwood meets the darker heartwood."
   center      | "Center"   | "Press on the center of the rings. It's seldom in the middle of the log."
   crack       | "Crack"    | "Drag along a crack. It's taken to run the whole log until you enter its depth."

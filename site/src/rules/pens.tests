@@ -116,11 +116,56 @@ fn is_nearest_direction(degrees: F64, point: (F64, F64)) -> Bool {
   ((point.1.atan2(point.0).to_degrees() - degrees + 180.0).floor_mod(360.0) - 180.0).abs() < 3.751
 }
 
-test "any slow stroke is kept where it last crossed each direction" (
+// How far out a side is at an angle, if it runs straight from one direction to the next.
+fn side_distance(first: F64, distances: (F64, F64), degrees: F64) -> F64 {
+  (a, b) =
+    (point_toward(first - degrees, distances.0), point_toward(first + 7.5 - degrees, distances.1))
+  a.0 + (b.0 - a.0) * a.1 / (a.1 - b.1)
+}
+
+fn degrees_of(point: (F64, F64)) -> F64 { point.1.atan2(point.0).to_degrees().floor_mod(360.0) }
+
+// How far the pen went inside the straight line between its last crossings of two directions,
+// since it last set out from one of them for the other.
+fn notch_depth(stroke: Stroke, first: F64) -> F64 {
+  pins = [first, first + 7.5].filter_map(degrees => last_crossing(stroke, degrees, beyond: -hair))
+  [near, far] = pins.map(distance => distance.clamp(10.0, 1500.0)) else return 0.0
+  var deepest = 0.0, met = Set<Int>()
+  for index in reverse 0..stroke.size {
+    move = stroke[index..min(index + 2, stroke.size)].list()
+    for side, pin in [near, far] {
+      crossing = last_crossing(move, first + 7.5 * F64(side)) else continue
+      deepest = max(deepest, pin - crossing)
+      _ = met.add(side)
+    }
+
+    if met.size == 2 { break }
+    (degrees, distance) = (degrees_of(stroke[index]), stroke[index].0.hypot(stroke[index].1))
+    if (degrees - first + hair).floor_mod(360.0) <= 7.5 + 2.0 * hair {
+      deepest = max(deepest, side_distance(first, (near, far), degrees) - distance)
+    } else {
+      met = Set()
+    }
+  }
+
+  deepest
+}
+
+// A point is within 2 mm of the pen, unless it has come in for a notch of over 3 mm beside it.
+fn expect_near_the_pen(line: Outline, end: End, stroke: Stroke, degrees: F64, pen: F64) {
+  moved_in = pen.clamp(10.0, 1500.0) - distance_kept(line, end, degrees)
+  expect moved_in >= -2.0
+  if moved_in <= 2.0 { return }
+  depth = max(notch_depth(stroke, degrees - 7.5), notch_depth(stroke, degrees))
+  expect depth > 3.0 and moved_in <= depth + 3.0
+}
+
+test "any slow stroke is kept where it last crossed each direction, less any notch" (
   pen: LinePen,
   end: End,
   scribble: Scribble,
 ) {
+  set_time_limit(120s)
   var plan = wide_log()
   stroke = scribble.stroke()
   draw(edit plan, pen, end, stroke)
@@ -134,7 +179,7 @@ test "any slow stroke is kept where it last crossed each direction" (
     }
 
     if last_crossing(stroke, degrees) is some(distance) {
-      expect_distances(after, end, [(degrees, distance.clamp(10.0, 1500.0))])
+      expect_near_the_pen(after, end, stroke, degrees, distance)
     } else if not [stroke[0], stroke[stroke.size - 1]].any(
       tip => is_nearest_direction(degrees, tip)
     ) {
@@ -142,15 +187,6 @@ test "any slow stroke is kept where it last crossed each direction" (
     }
   }
 }
-
-// How far out a side is at an angle, if it runs straight from one direction to the next.
-fn side_distance(first: F64, distances: (F64, F64), degrees: F64) -> F64 {
-  (a, b) =
-    (point_toward(first - degrees, distances.0), point_toward(first + 7.5 - degrees, distances.1))
-  a.0 + (b.0 - a.0) * a.1 / (a.1 - b.1)
-}
-
-fn degrees_of(point: (F64, F64)) -> F64 { point.1.atan2(point.0).to_degrees().floor_mod(360.0) }
 
 // This looks along 15 lines from the ink cross to each side, and toward its deepest pen points.
 fn expect_no_notch_lost(line: Outline, end: End, stroke: Stroke) {
@@ -160,11 +196,14 @@ fn expect_no_notch_lost(line: Outline, end: End, stroke: Stroke) {
   for first in directions {
     kept = (distance_kept(line, end, first), distance_kept(line, end, first + 7.5))
     if [first, first + 7.5].any(degrees => last_crossing(stroke, degrees) is none) { continue }
+
+    // Beside a point at the least distance the wood is 1.3 mm wide, so the pen is never far in it.
+    if min(kept.0, kept.1) == 10.0 { continue }
     deepest = bearings.filter(degrees => first < degrees < first + 7.5)
     for degrees in List.filled_by(15, step => first + 0.25 + 0.5 * F64(step))
         + deepest.first_items(10) {
       pen = last_crossing(stroke, degrees) else continue
-      expect side_distance(first, kept, degrees) <= max(pen, 10.0) + 3.0
+      expect side_distance(first, kept, degrees) <= pen + 3.0
     }
   }
 }
@@ -208,8 +247,45 @@ test "a rough loop keeps its notches, wherever it begins and ends" (
   rough: RoughLoop,
 ) {
   var plan = wide_log()
-  draw(edit plan, pen, end, rough.stroke())
-  expect_no_notch_lost(line_of(plan, pen, end), end, rough.stroke())
+  stroke = rough.stroke()
+  draw(edit plan, pen, end, stroke)
+  line = line_of(plan, pen, end)
+  expect_no_notch_lost(line, end, stroke)
+  for degrees in directions {
+    expect_near_the_pen(line, end, stroke, degrees, last_crossing(stroke, degrees) else continue)
+  }
+}
+
+// The distances at 0° and 7.5°, after one stroke on a 760 mm end. No other may have changed.
+fn first_side_after(corners: [(F64, F64)]) -> List<Int> {
+  var plan = wide_log()
+  draw(edit plan, :bark, :top, by_way_of(corners))
+  radii = plan.log.top.bark.radii
+  expect radii[2..].all(radius => radius == 380)
+  [radii[0], radii[1]]
+}
+
+test "a stroke that comes round again removes its notch only by drawing over it" {
+  begun = [(-20.0, 380.0)] + notch
+  expect first_side_after(begun + [(each(20.0, 360.5, 363.0), 380.0)]) == [322, 322]
+  expect first_side_after(begun + [(each(367.0, 380.0), 380.0)]) == [380, 380]
+  expect first_side_after(begun + [(20.0, 380.0), (5.0, 380.0)]) == [322, 322]
+  expect first_side_after(begun + [(20.0, 380.0), (-20.0, 380.0)]) == [380, 380]
+}
+
+test "a loop that begins and ends in a notch keeps it" {
+  corners = [(3.75, 320.0), (6.5, 380.0), (361.0, 380.0), (363.0, 336.0)].list()
+  expect first_side_after(each(corners, corners.reversed())) == [322, 322]
+}
+
+test "an undercut notch is kept, either way round" {
+  corners = [(-20.0, 380.0), (6.0, 380.0), (3.75, 320.0), (7.0, 380.0), (20.0, 380.0)].list()
+  expect first_side_after(each(corners, corners.reversed())) == [322, 322]
+}
+
+test "a bump, or a hand that shakes by 2 mm, moves no point" {
+  corners = [(-20.0, 380.0), (1.0, 380.0), (3.75, each(440.0, 378.0)), (6.5, 380.0), (20.0, 380.0)]
+  expect first_side_after(corners) == [380, 380]
 }
 
 test "a stroke that begins right on a direction has met it, wherever it ends" {

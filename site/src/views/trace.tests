@@ -57,6 +57,17 @@ test "only the post that's inside the line that was drawn gets ink lines" {
   expect tab.texts(css("#ink-top tbody tr")) == ["2 145 right 271 right 153 up 27 up"]
 }
 
+test "a post with a traced notch in it gets no ink lines" {
+  set_time_limit(2m)
+  var plan = samples.log_of(760, 760)
+  put(edit plan, timbers.Design { ..post, allowance: 0 }, at(300, 25))
+  tab = open_trace(plan)
+  draw(tab, :top, strokes.by_way_of([(-2.0, 380.0)] + strokes.notch + [(9.0, 380.0)]))
+  tab.click("Ink")
+  expect tab.texts(css(".missing li"))
+    == ["1 · Post, 100 × 100 × 3,000 mm. Runs out of the log at the top end."]
+}
+
 test "a short correction follows the pen, and one Undo takes it back" {
   tab = open_trace(wide_log())
   draw(tab, :top, along_level(260.0, -140, 140))
