@@ -182,6 +182,23 @@ test "a center outside the bark is refused, or reported if the bark leaves it th
   expect tab.has_text(css(".alert"), "outside the bark on the top end")
 }
 
+test "a timber can't be said to avoid a center that's outside the bark" {
+  var plan = samples.log_of(600, 400)
+  plan.log.top.center = at(250, 0)
+  put(edit plan, timbers.Design { ..post, avoids_center: true }, at(-100, 0))
+  put(edit plan, post, at(50, 0))
+  tab = open_with(plan)
+  tab.click("Ink")
+  expect tab.texts(css("#ink-top tbody tr")) == ["2 3 left 103 right 53 up 53 down"]
+  expect tab.texts(css(".missing li"))
+    == ["1 · Post, 100 × 100 × 3,000 mm. The center is outside the bark, and must be marked again."]
+
+  tab.click("Trace")
+  enter(tab, "top", "right", "0")
+  tab.click("Lay out")
+  expect progress(tab)[0] == "2 of 2"
+}
+
 test "the ruler's marks are as far from the cross as they say" {
   tab = open_trace(round_log())
   marks = css("#top .ruler text[text-anchor]")
