@@ -184,6 +184,13 @@ pub proof fn avoids_the_center(plan: Plan, timber: Timber, sawn: Blank, along: S
   )
 }
 
+// The center that it avoids could be the real one, since it's marked in the wood on both ends.
+pub proof fn avoids_a_center_in_the_log(plan: Plan, timber: Timber) {
+  require passes(plan, timber) and timber.design.avoids_center
+  claim geometry.encloses(plan.log.butt.bark.corners(), plan.log.butt.center)
+  claim geometry.encloses(plan.log.top.bark.corners(), plan.log.top.center)
+}
+
 pub proof fn avoids_the_sapwood(
   plan: Plan,
   timber: Timber,
