@@ -48,7 +48,8 @@ A timber's *blank* is its section with the drying allowance on each face, from e
 - Every point of its blank, corners included, is inside the bark's outline or on it, at both ends and
   everywhere between. The same goes for the sapwood line, if it was ordered without sapwood.
 - It's at least a saw's width from every other placed timber, on every crosscut of the log.
-- If it has to avoid the center, it keeps the center margin from it on every crosscut.
+- If it has to avoid the center, it keeps the center margin from it on every crosscut, and that center
+  isn't marked outside the bark on either end.
 - Its two crosscuts are within the log, and are apart by just its ordered length and its squaring wood.
   Between them, no part of a marked crack enters or touches its blank. A crack may end right at a
   crosscut.

@@ -22,6 +22,7 @@ pub type Fault =
   | too_long
   | bark
   | center
+  | stray_center
   | sapwood
   | cracked(sound_length: Int)
   | cannot_be_squared(needed: Int, spare: Int)
@@ -58,6 +59,8 @@ pub fn wood_faults(plan: Plan, design: timbers.Design, sawn: Blank) -> List<Faul
   if design.avoids_center and not sawn.grown_by(plan.center_margin).misses(log.center_line()) {
     found.push(:center)
   }
+
+  if design.avoids_center and not log.holds_its_center() { found.push(:stray_center) }
 
   drift = sawn.top.minus(sawn.butt)
   (sideways, upward) = (steepest_slope(sawn.width), steepest_slope(sawn.height))

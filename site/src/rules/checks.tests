@@ -39,6 +39,13 @@ test "the center can pass through a board that's clear of it at both ends" {
   expect passes(plan.slice_at(0), timber) and passes(plan.slice_at(4000), timber)
 }
 
+test "a center that's outside either end fails just the timbers that have to avoid it" {
+  var plan = round_log()
+  plan.log.end(each(End.butt, End.top)).center = at(0, 310)
+  expect faults_alone(plan, Design { ..post, avoids_center: true }, at(100, 0)) == [:stray_center]
+  expect faults_alone(plan, post, at(100, 0)).is_empty()
+}
+
 test "neighbors need a saw's width between their allowances, and both fail without it" {
   var plan = round_log()
   first = put(edit plan, post, at(0, 0))

@@ -42,6 +42,7 @@ pub fn Finding.sentence(self, plan: Plan) -> Text {
     :too_long => "Longer than the log, which is {plan.log.length.with_commas()} mm."
     :bark => "Runs out of the log{place}."
     :center => "Within {plan.center_margin} mm of the center{place}."
+    :stray_center => "The center is outside the bark, and must be marked again."
     :sapwood => "Runs into sapwood{place}."
     :cracked(sound_length) => "Cracks leave only {sound_length.with_commas()} mm of it sound."
     :cannot_be_squared(needed, spare) => {

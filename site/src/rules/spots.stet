@@ -21,6 +21,7 @@ const grid_lines = 40
 // A spot that gives the grain that's wished for beats any that doesn't.
 pub fn find_spot(plan: Plan, growth: Growth, timber: Timber, habit: Habit) -> Placement? {
   design = timber.design
+  if design.avoids_center and not plan.log.holds_its_center() { return none }
   others = plan.order.timbers
     .filter(other => other.number != timber.number)
     .filter_map(other => other.blank())

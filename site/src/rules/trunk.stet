@@ -116,6 +116,8 @@ pub fn Trunk.heartwood(self) -> Tube {
   Tube { butt: @butt.heartwood().corners(), top: @top.heartwood().corners() }
 }
 
+pub fn Trunk.holds_its_center(self) -> Bool { @butt.holds_its_center() and @top.holds_its_center() }
+
 pub fn Trunk.center_line(self) -> Strip { blank.thread(@butt.center, @top.center) }
 
 pub fn Trunk.center_at(self, distance: Int) -> Point {
