@@ -2,6 +2,7 @@
 import ./geometry { Point }
 import ./orders { Order }
 import ./plans { Plan }
+import ./tallies
 import ./timbers { Design, Placement, Timber }
 import ./trunk { Trunk }
 
@@ -45,3 +46,18 @@ pub fn put(edit plan: Plan, design: Design, butt: Point, top: Point? = none) -> 
   plan.order.place(number, place)
   Timber { number, design, place }
 }
+
+// In a log of 700 mm, beams 1 to 4 lie round the center a saw's width apart, each across the end of
+// the next. Board 5 lies above them.
+pub fn pinwheel() -> Plan {
+  var plan = log_of(700, 700)
+  for index, middle in [at(-52, 102), at(102, 52), at(52, -102), at(-102, -52)] {
+    number = plan.order.add(Design { ..beam, allowance: 0 })
+    plan.order.place(number, Placement { butt: middle, top: middle, is_turned: index % 2 == 1 })
+  }
+
+  put(edit plan, Design { ..board, width: 100, length: 3000, allowance: 0 }, at(0, 220))
+  plan
+}
+
+pub fn locked_in(plan: Plan) -> List<List<Int>> { tallies.tally(plan).locked_groups(plan.kerf) }

@@ -1,6 +1,7 @@
 // What a plan gets from the log, and what it doesn't.
 import ./checks
-import ./plans { Plan }
+import ./plans { Kerf, Plan }
+import ./sawing
 import ./timbers { Timber }
 import ./trunk
 
@@ -20,6 +21,11 @@ pub fn tally(plan: Plan) -> Tally {
   }
 
   Tally { passed, missing }
+}
+
+// The numbers of each group that no through cut parts. A timber that fails is in no cut's way.
+pub fn Tally.locked_groups(self, kerf: Kerf) -> List<List<Int>> {
+  sawing.locked_groups(sawing.members(@passed), kerf)
 }
 
 // Volumes in cubic millimeters. `finished` counts the timbers that pass at their ordered sizes, and
