@@ -50,7 +50,7 @@ const rafter = Design {
 
 pub fn cypress() -> Plan {
   var plan = Plan { log: cypress_log(), order: Order() }
-  add(edit plan, post, 3, [at(-134, 134), at(134, 134)])
+  add(edit plan, post, 3, [at(-136, 134), at(136, 134)])
   add(edit plan, beam, 1, [at(0, 0)])
   add(edit plan, door_board, 3, [at(-170, 41), at(-170, 0), at(-170, -41)])
   add(edit plan, door_board, 3, [at(170, 41), at(170, 0), at(170, -41)])
