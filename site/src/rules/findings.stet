@@ -69,3 +69,11 @@ fn Whereabouts.phrase(self) -> Text {
 pub fn sentences(plan: Plan, timber: Timber) -> List<Text> {
   findings(plan, timber).map(finding => finding.sentence(plan))
 }
+
+pub fn lock_sentence(group: [Int]) -> Text {
+  require group.size >= 2
+
+  last = group.size - 1
+  others = group[..last].map(number => "{number}").join(", ")
+  "Timbers {others} and {group[last]} are locked: no through cut parts them."
+}

@@ -22,6 +22,7 @@ pub live plan = @draft else @settled
 pub live log = @plan.log
 pub live growth = rings.growth_of(@log)
 pub live tally = tallies.tally(@plan)
+pub live locked_groups = @tally.locked_groups(@plan.kerf)
 pub live volumes = @tally.volumes(@log)
 pub live selected = @plan.order.timbers.first_where(timber => timber.number == @selected_number)
 pub live can_undo = @history.can_undo()

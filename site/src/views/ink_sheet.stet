@@ -7,6 +7,7 @@ import ../rules/ink { Unit }
 import ../state/viewing
 import ../state/workshop
 import ./ink_tables { CutTable, LineTable }
+import ./locks { LockWarning }
 import ./pieces { Piece }
 import ./wood { EndDrawing, Flaws, InPlan, InkCross, Wood }
 
@@ -35,6 +36,7 @@ pub view InkScreen() {
       </div>
     </header>
     <Totals/>
+    <LockWarning/>
     <Missing/>
     <p class="how">
       "Face the end. Measure left and right from its plumb line, and up and down from its level line. Each line includes the drying allowance, so saw just outside it."

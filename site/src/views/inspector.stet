@@ -73,6 +73,9 @@ view Verdict(timber: Timber) {
         </span>
       </li>
     }
+    if workshop.locked_groups.first_where(it => it.has(timber.number)) is some(group) {
+      <li class="warning"><Icon name={icons.triangle_alert}/>{findings.lock_sentence(group)}</li>
+    }
     if timber.place is some(place)
         and not grain.gets_its_wish(workshop.growth, timber.design, place) {
       <li class="warning">

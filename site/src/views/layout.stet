@@ -10,6 +10,7 @@ import ./chips { Tray }
 import ./grain_zones { GrainKey, GrainZones }
 import ./inside { Inside }
 import ./inspector { Inspector }
+import ./locks { LockWarning }
 import ./order_list { OrderList }
 import ./pieces { Piece }
 import ./wood { EndCaption, EndDrawing, Flaws, InPlan, InkCross, Wood }
@@ -33,6 +34,8 @@ pub view LayoutScreen() {
         <Tray/>
         <GrainKey selected={workshop.selected}/>
       </div>
+      // This comes and goes during a drag, so it's below the drawings.
+      <LockWarning/>
       if workshop.selected is some(timber) { <Inspector timber={timber}/> }
       <Inside/>
     </div>
