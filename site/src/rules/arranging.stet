@@ -6,6 +6,7 @@ import ./grain
 import ./orders { asks_the_same }
 import ./plans { Plan }
 import ./rings
+import ./sawing
 import ./spots { Habit, Pull }
 import ./tallies
 import ./timbers { Placement, Timber }
@@ -31,7 +32,7 @@ pub fn attempt(plan: Plan, number: Int) -> Plan {
   var hopeless = List<timbers.Design>()
   for (timber, _) in waiting {
     if hopeless.has(timber.design) { continue }
-    spot = spots.find_spot(arranged, growth, timber, habit)
+    spot = spots.find_spot(arranged, sawing.members(arranged.order.timbers), growth, timber, habit)
     if spot is none { hopeless.push(timber.design) }
     arranged.order.place(timber.number, spot)
   }
@@ -46,9 +47,16 @@ spec fn only_moves_timbers(before: Plan, after: Plan) -> Bool {
 
 // Where one timber could go, with every other left as it is.
 pub fn spot_for(plan: Plan, timber: Timber) -> Placement? {
-  growth = rings.growth_of(plan.log)
+  // A neighbor that it was crowding will pass once it has gone, and mustn't be locked by that.
+  var vacated = plan
+  vacated.order.place(timber.number, none)
+  (before, after) = (tallies.tally(plan), tallies.tally(vacated))
+  locked = after.locked_groups(plan.kerf)
+  if before.missing.any(other => locked.any(group => group.has(other.number))) { return none }
+
+  (passing, growth) = (sawing.members(after.passed), rings.growth_of(plan.log))
   for lean in leans(plan) {
-    if spots.find_spot(plan, growth, timber, Habit { pull: :inward, lean }) is some(spot) {
+    if spots.find_spot(plan, passing, growth, timber, Habit { pull: :inward, lean }) is some(spot) {
       return spot
     }
   }
@@ -63,6 +71,13 @@ fn without_failures(plan: Plan) -> Plan {
   var cleared = plan
   for timber in reverse plan.order.timbers {
     if not checks.passes(cleared, timber) { cleared.order.place(timber.number, none) }
+  }
+
+  // One that passes only now can't stay if it's locked.
+  for timber in reverse tallies.tally(plan).missing {
+    if timber.place is none { continue }
+    locked = sawing.locked_groups(sawing.members(cleared.order.timbers), plan.kerf)
+    if locked.any(group => group.has(timber.number)) { cleared.order.place(timber.number, none) }
   }
 
   cleared

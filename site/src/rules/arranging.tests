@@ -1,5 +1,5 @@
 import ./example
-import ./samples { at, board, post, put, round_log }
+import ./samples { at, board, locked_in, pinwheel, post, put, round_log }
 import ./timbers { Design }
 
 test "the rest of the example fits, with the grain that it wants" {
@@ -76,4 +76,74 @@ test "one post is worth more than two laths" {
   }
 
   expect merit(with_post) > merit(with_laths)
+}
+
+test "a full log is laid out with nothing locked" {
+  var plan = samples.full_order()
+  for number in 0..attempts { expect locked_in(attempt(plan, number)) == [] }
+}
+
+test "neither search puts a timber in the eye of a pinwheel" {
+  var plan = pinwheel()
+  peg = put(edit plan, Design { ..post, width: 50, thickness: 50 }, at(900, 0))
+  arranged = attempt(plan, 0)
+  plan.order.place(peg.number, spot_for(plan, peg))
+  for after in [arranged, plan] {
+    expect is_perfect(after) and locked_in(after) == [[1, 2, 3, 4]]
+  }
+}
+
+// Beam 1 fails while the peg is in it. With the peg gone, it would pass and close the pinwheel.
+test "neither search locks timbers by moving another out of their way" {
+  var plan = pinwheel()
+  peg = put(edit plan, Design { ..post, width: 20, thickness: 20 }, at(-52, 102))
+  expect locked_in(plan) == [] and spot_for(plan, peg) is none
+  arranged = attempt(plan, 0)
+  expect locked_in(arranged) == [] and is_perfect(arranged)
+}
+
+// A pinwheel whose timbers may be out or shifted on one end, with others dropped over it.
+fn untidy(seed: Int) -> Plan {
+  var rng = random.new(seed), plan = pinwheel()
+  plan.log.butt.center = at(rng.between(-20, 20), rng.between(-20, 20))
+  for timber in pinwheel().order.timbers {
+    step = at(rng.between(-30, 30), rng.between(-30, 30))
+    match rng.below(8) {
+      0 => plan.order.place(timber.number, none)
+      1 => plan.order.place(
+        timber.number,
+        timber.place.map(place => place.moved(:top, step, is_other_pinned: true)),
+      )
+      else => {}
+    }
+  }
+
+  for _ in 0..8 {
+    design = Design { ..post, width: rng.between(20, 200), thickness: rng.between(20, 80) }
+    timber = put(edit plan, design, at(rng.between(-300, 300), rng.between(-300, 300)))
+    if rng.below(4) > 0 { plan.order.place(timber.number, none) }
+  }
+
+  plan
+}
+
+test "no search changes which timbers are locked, or moves one that passes" (
+  seed: u32,
+  number: u8,
+) {
+  set_time_limit(120s)
+  plan = untidy(seed)
+  before = tallies.tally(plan)
+  var results: List<Plan> = [attempt(plan, number)]
+  for timber in before.missing {
+    var moved = plan
+    moved.order.place(timber.number, spot_for(plan, timber) else continue)
+    results.push(moved)
+  }
+
+  for after in results {
+    counted = tallies.tally(after)
+    expect counted.locked_groups(plan.kerf) == before.locked_groups(plan.kerf)
+    expect before.passed.all(timber => counted.passed.has(timber))
+  }
 }

@@ -207,7 +207,8 @@ test "the largest log and timber are judged rightly, even at the edge of the pla
   plan.log.top.cracks = [Crack { from: at(-3000, -3000), to: at(3000, 3000), depth: 20_000 }]
   astray =
     put(edit plan, Design { ..largest, avoids_center: true }, at(3000, -3000), top: at(-3000, 3000))
-  expect checks.faults(plan, astray) == [:cracked(0), :bark, :center, :stray_center, :too_steep(47), :neighbor(1)]
+  expect checks.faults(plan, astray)
+    == [:cracked(0), :bark, :center, :stray_center, :too_steep(47), :neighbor(1)]
 }
 
 // The corner is 3 mm inside the bark at both ends, but it moves round toward where each is narrow.

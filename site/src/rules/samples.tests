@@ -61,3 +61,17 @@ pub fn pinwheel() -> Plan {
 }
 
 pub fn locked_in(plan: Plan) -> List<List<Int>> { tallies.tally(plan).locked_groups(plan.kerf) }
+
+// Forty timbers that nearly fill a log, with none placed.
+pub fn full_order() -> Plan {
+  var plan = log_of(760, 660)
+  for (quantity, design) in [
+    (4, Design { ..wide_post, length: 3300 }),
+    (12, Design { name: "Board", width: 180, thickness: 24, length: 3800, allowance: 2 }),
+    (24, Design { name: "Rafter", width: 60, thickness: 50, length: 3600, allowance: 2 }),
+  ] {
+    for _ in 0..quantity { _ = plan.order.add(Design { ..design, avoids_center: true }) }
+  }
+
+  plan
+}

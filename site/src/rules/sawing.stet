@@ -156,3 +156,16 @@ pub fn locked_groups(passing: [Member], kerf: Kerf) -> List<List<Int>> {
   shared = saw_up(passing, kerf).filter(piece => piece.size > 1)
   shared.map(piece => piece.map(member => member.number)).sorted()
 }
+
+// Whether through cuts would free one more blank from a piece. If so it locks no other either,
+// since the cuts that parted the rest still do.
+pub fn comes_free(sawn: Blank, others: [Member], kerf: Kerf) -> Bool {
+  var piece = others.list() + [Member { number: 0, sawn }]
+  while piece.size > 1 {
+    cut = through_cut(piece, kerf) else return false
+    side = cut.is_past(sawn)
+    piece.retain(member => cut.is_past(member.sawn) == side)
+  }
+
+  true
+}

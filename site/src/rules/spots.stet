@@ -7,6 +7,7 @@ import ./moves
 import ./outline { Outline }
 import ./plans { Plan }
 import ./rings { Growth }
+import ./sawing { Member }
 import ./timbers { Design, Placement, Timber }
 import ./trunk { Section }
 
@@ -18,8 +19,15 @@ pub data Habit { pull: Pull, lean: Point }
 
 const grid_lines = 40
 
-// A spot that gives the grain that's wished for beats any that doesn't.
-pub fn find_spot(plan: Plan, growth: Growth, timber: Timber, habit: Habit) -> Placement? {
+// A spot that gives the grain that's wished for beats any that doesn't. None is locked among the
+// timbers that are `passing`.
+pub fn find_spot(
+  plan: Plan,
+  passing: [Member],
+  growth: Growth,
+  timber: Timber,
+  habit: Habit,
+) -> Placement? {
   design = timber.design
   if design.avoids_center and not plan.log.holds_its_center() { return none }
   others = plan.order.timbers
@@ -34,14 +42,14 @@ pub fn find_spot(plan: Plan, growth: Growth, timber: Timber, habit: Habit) -> Pl
 
   wished = free.first_where(place => {
     seems_to_suit(growth, design, place)
-      and is_sound(plan, design, others, place)
+      and is_sound(plan, design, others, passing, place)
       and grain.gets_its_wish(growth, design, place)
   })
 
   if wished is not none {
     wished
   } else {
-    free.first_where(place => is_sound(plan, design, others, place))
+    free.first_where(place => is_sound(plan, design, others, passing, place))
   }
 }
 
@@ -53,9 +61,16 @@ fn Pull.rank(self, offset: Point) -> Int {
   }
 }
 
-fn is_sound(plan: Plan, design: Design, others: [Blank], place: Placement) -> Bool {
+fn is_sound(
+  plan: Plan,
+  design: Design,
+  others: [Blank],
+  passing: [Member],
+  place: Placement,
+) -> Bool {
   sawn = design.blank_at(place)
-  checks.wood_faults(plan, design, sawn).is_empty()
+  sawing.comes_free(sawn, passing, plan.kerf)
+    and checks.wood_faults(plan, design, sawn).is_empty()
     and others.all(other => sawn.has_saw_room(other, plan.kerf))
 }
 

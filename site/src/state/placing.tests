@@ -1,4 +1,5 @@
 import test_tabs { css, open_tab, wait }
+import ../rules/example
 import ../rules/samples { at, post, put, round_log }
 import ../rules/timbers { Design }
 import ../views/visits { chip, open_with, progress, saved, verdict }
@@ -14,6 +15,15 @@ test "the page lays out a whole order, as one step for Undo" {
   expect progress(tab)[0] == "20 of 20" and tab.is_visible("Every timber has a place.")
   tab.click("Undo")
   expect progress(tab)[0] == "0 of 20"
+}
+
+test "the rest of the example is placed with nothing locked, and so is a full log" {
+  set_time_limit(2m)
+  (plan, passing) = each((example.cypress(), "20 of 20"), (samples.full_order(), "40 of 40"))
+  tab = open_with(plan)
+  tab.click("Place the missing")
+  wait(1s)
+  expect progress(tab)[0] == passing and samples.locked_in(saved(tab)) == []
 }
 
 test "a timber that fits nowhere is reported, and another is moved to where it passes" {
