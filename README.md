@@ -66,12 +66,14 @@ Also proved:
   room for only one place, and no two share a number.
 - Each try of "Place the missing" only moves timbers. It never drops or resizes one, or changes the log
   or the saw.
+- Among the timbers that pass, no through cut parts a group that's named as locked, and timbers that no
+  through cut parts are named together.
 - The ink lines are a blank's edges, mirrored on the butt.
 
 **Where the proofs stop.** They begin at the plan that's kept: the outlines' distances, the centers and
 the cracks, on a log that runs straight between its ends. They end at the numbers, before those are put
-into words or drawn. They're about checks that finish, and don't rule out a panic. They'd also hold if
-no timber ever passed.
+into words or drawn. A sheet in sun rounds each figure to a hundredth, which can shift it by 0.15 mm.
+The proofs are about checks that finish, and don't rule out a panic. They'd also hold if no timber ever passed.
 
 **Only tested:**
 
@@ -82,6 +84,7 @@ no timber ever passed.
 - How the pens and the fields change the plan, and that changing one batch of the order leaves the rest.
 - That "Place the missing" leaves a timber that passes where it is, and that one tab doesn't save over
   another's work.
+- That neither search changes which timbers are locked.
 - The grain and its pictures, the yield, which places the search finds, and the sentences that explain
   a fault.
 - All that the page draws and does. The page tests read the figures, tables and drawings back against
@@ -120,18 +123,20 @@ proofs above are about that outline. How it follows the pen is only tested.
 - **Timbers are plumb and level,** and turn by quarter turns. One may slant along the log by up to 1 in
   20 each way. Across a sawn side of more than 400 mm, it's 1 in that side's square root, rounded up:
   1 in 29 for 800 mm. Each takes the log's whole length, so short ones aren't put end to end.
-- **Neighbors need room for one flat cut,** on the same side at both ends. The order of the cuts isn't
-  planned, so a tight layout may have no cut that goes right across the log.
+- **Neighbors need room for one flat cut,** on the same side at both ends. The page warns of locked
+  timbers, but doesn't print an order for the cuts.
 - **A crack follows the pen,** to within a millimeter, so it may bend or go round a ring.
 - **A crack runs parallel to the center,** for the depth that's entered, which starts as the whole log.
   A crack that's just as deep as the log is long stays so when the length is changed. It may enter a
-  timber only in a length that can be cut off.
+  timber only in a length that can be cut off, and spoils all of its depth.
 - **A timber that's placed but fails counts as missing,** and gets no ink lines.
 - **Grain is a wish, and doesn't fail a timber.** The rings are taken to be smoothed copies of the bark.
   A face is straight if they meet it at 45° or more all over, rift at 15° or more, and otherwise flat.
 - **Yield** is the finished volume of the timbers that pass, over the volume inside the bark.
 - **"Place the missing"** keeps the best of up to 16 tries, and may overlook a layout that exists. With 200
   small timbers it takes most of a minute, and the page stands still for some seconds at each try.
+- **"Find a place"** moves just one timber. If a neighbor that it's crowding would pass once it had gone,
+  and would then be locked, it finds no place.
 
 ## The code
 
