@@ -157,7 +157,7 @@ fn is_entered(log: Trunk, end: End, sawn: Blank, split: Split) -> Bool {
   spec center = log.center_at(tip)
 
   // At the tip, the center and the blank are each rounded by at most half a millimeter.
-  prove cracks.stands_for(log, end, split, sawn, zone, path, center) by { cases end }
+  prove cracks.stands_for(log, end, split, sawn, zone, path, center)
 
   if not zone.misses(path) { return true }
   proof cracks.a_missed_path_is_enough(log, end, split, sawn, zone, path, center)

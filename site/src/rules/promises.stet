@@ -46,7 +46,6 @@ pub proof fn is_cut_to_length(plan: Plan, timber: Timber, place: Placement) {
   claim (extra - 1) * plan.log.length < skew <= extra * plan.log.length
 
   prove cut.to - cut.from == checks.needed_length(plan.log, timber.design, sawn)
-  prove extra == skew.ceil_div(plan.log.length)
 }
 
 // Every point of the upper crosscut is the ordered length beyond every point of the lower one, so
@@ -92,7 +91,6 @@ pub proof fn is_cut_clear_of_cracks(
     and cracks.meets(log, end, split, sawn, along, across))
 
   if cracks.reaches(log, end, split, along) {
-    prove split.depth == crack.depth
     prove if end == :butt { cut.from < crack.depth } else { log.length - cut.to < crack.depth }
     prove cracks.stays_clear(log, end, split, sawn)
   }

@@ -150,8 +150,6 @@ proof fn a_slant_only_lengthens(
 
   prove advance >= least * length
   prove advance * length >= least * edge_squared
-
-  product_grows(least * length, least * edge_squared, advance, advance * length)
 }
 
 // The shortest way through a slab is square to its faces.
