@@ -66,14 +66,16 @@ Also proved:
   room for only one place, and no two share a number.
 - Each try of "Place the missing" only moves timbers. It never drops or resizes one, or changes the log
   or the saw.
-- Among the timbers that pass, no through cut parts a group that's named as locked, and timbers that no
-  through cut parts are named together.
+- No through cut parts a group that's named as locked, and timbers that no through cut parts are named
+  together. That's in [sawing.stet](site/src/rules/sawing.stet). That it's given just the timbers that
+  pass, and the plan's saw, is only tested.
 - The ink lines are a blank's edges, mirrored on the butt.
 
 **Where the proofs stop.** They begin at the plan that's kept: the outlines' distances, the centers and
 the cracks, on a log that runs straight between its ends. They end at the numbers, before those are put
 into words or drawn. A sheet in sun rounds each figure to a hundredth, which can shift it by 0.15 mm.
-The proofs are about checks that finish, and don't rule out a panic. They'd also hold if no timber ever passed.
+The proofs are about checks that finish, and don't rule out a panic. They'd also hold if no timber
+ever passed.
 
 **Only tested:**
 
