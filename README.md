@@ -30,12 +30,29 @@ Tabs share the plan. If one has missed what another saved, its change is refused
 
 ## The rules
 
-A timber's *blank* is its section with the drying allowance on each face, from end to end of the log.
+A *blank* is what the saw cuts out, from end to end of the log. It holds one timber, or several in order
+from the butt. Each lies on the blank's middle line, turned or not, and the blank is just wide and tall
+enough for each of them with its drying allowance on every face.
 
+- Each timber takes its ordered length and the whole blank's squaring wood, and the next begins a saw's
+  width further on. The row is centered in the length that cracks leave sound in the whole blank, with
+  an odd millimeter left at the top.
+- The whole blank is judged. If it runs out of the log, crowds a neighbor or slants too much, all its
+  timbers fail. The center and the sapwood fail only those that must avoid them. Of the rest, counting
+  from the butt, one that doesn't fit in the sound length that's left fails. A timber that fails takes
+  no length.
+- A timber can *join* another blank if it fits that blank's section and passes there. It joins last, and
+  is turned only if it must be.
+- "Find a place" tries the blanks that the timber could join with its grain as ordered, then new wood,
+  and then the other blanks that it could join. It takes the smallest section, and on a tie the blank
+  that holds the lowest number. Neither search moves or fails a timber that passes, though its crosscuts
+  may shift.
+- A blank is inked once if any of its timbers passes, under the numbers of those that do.
 - A *through cut* is flat, as wide as the saw, and plumb or level, though it may slant along the log. It
   divides the piece in hand in two, from end to end, and enters no blank of a timber that passes.
-  Timbers are *locked* if they still share a piece when no through cut can part them further. They pass
-  and get ink lines, but the layout, the selected timber and the printed sheet name each locked group.
+  Blanks are *locked* if they still share a piece when no through cut can part them further. Their
+  timbers pass and get ink lines, but the layout, the selected timber and the printed sheet name each
+  locked group, with every passing timber in its blanks.
   "Place the missing" and "Find a place" leave a timber missing rather than lock it or any other.
 - A slanting timber needs *squaring wood* besides its ordered length. That's its blank's sideways size
   times its sideways drift, plus its upright size times its upward drift, over the log's length and
@@ -124,7 +141,7 @@ proofs above are about that outline. How it follows the pen is only tested.
 - **Each end is drawn and measured as you face it,** so the butt mirrors the top.
 - **Timbers are plumb and level,** and turn by quarter turns. One may slant along the log by up to 1 in
   20 each way. Across a sawn side of more than 400 mm, it's 1 in that side's square root, rounded up:
-  1 in 29 for 800 mm. Each takes the log's whole length, so short ones aren't put end to end.
+  1 in 29 for 800 mm.
 - **Neighbors need room for one flat cut,** on the same side at both ends. The page warns of locked
   timbers, but doesn't print an order for the cuts.
 - **A crack follows the pen,** to within a millimeter, so it may bend or go round a ring.
