@@ -7,8 +7,8 @@ pub table End | label: Str {
   top         | "Top end"
 }
 
-// What the saw cuts out for one timber, from one end of the log to the other. `butt` and `top` are
-// its lower left corner on each end.
+// What the saw cuts out for a timber or a row of them, from one end of the log to the other. `butt`
+// and `top` are its lower left corner on each end.
 pub data Blank { butt: Point, top: Point, width: Int, height: Int }
 
 // A line on one end, joined to a line on the other: a facet of the bark, say, or a crack.
@@ -31,6 +31,20 @@ pub fn Blank.grown_by(self, margin: Int) -> Blank {
     top: @top.minus(step),
     width: @width + 2 * margin,
     height: @height + 2 * margin,
+  }
+}
+
+// The least blank that holds two which have the same middle line.
+pub fn Blank.around(self, other: Blank) -> Blank {
+  (wider, taller) = (
+    if other.width > @width { other } else { self },
+    if other.height > @height { other } else { self },
+  )
+  Blank {
+    butt: Point { x: wider.butt.x, y: taller.butt.y },
+    top: Point { x: wider.top.x, y: taller.top.y },
+    width: wider.width,
+    height: taller.height,
   }
 }
 

@@ -23,6 +23,12 @@ pub const board = Design { name: "Board", width: 200, thickness: 30, length: 400
 // It's short enough to slant in a 4 m log, and still be squared.
 pub const short_board = Design { ..board, length: 3900 }
 
+// It's sawn 126 by 106 mm, and three go end to end in 4 m.
+pub const arm = Design { name: "Arm", width: 120, thickness: 100, length: 1200, allowance: 3 }
+
+// It fits a beam's blank only if it's turned.
+pub const strut = Design { name: "Strut", width: 80, thickness: 150, length: 1000, allowance: 3 }
+
 // A round log with these diameters, which is 4 m long and has 40 mm of sapwood. The saw is 4 mm
 // wide, and the center is given 15 mm.
 pub fn log_of(butt: Int, top: Int) -> Plan {
@@ -45,6 +51,20 @@ pub fn put(edit plan: Plan, design: Design, butt: Point, top: Point? = none) -> 
   place = Placement { butt, top: top else butt }
   plan.order.place(number, place)
   Timber { number, design, place }
+}
+
+// Orders a timber, and puts it last in the blank of another.
+pub fn join(edit plan: Plan, design: Design, host: Int, is_turned: Bool = false) {
+  number = plan.order.add(design)
+  plan.order.join(number, host, is_turned)
+}
+
+// In a log of 700 mm, arms 1, 2 and 3 share a blank.
+pub fn three_arms() -> Plan {
+  var plan = log_of(700, 700)
+  put(edit plan, arm, at(150, 0))
+  for _ in 0..2 { join(edit plan, arm, 1) }
+  plan
 }
 
 // In a log of 700 mm, beams 1 to 4 lie round the center a saw's width apart, each across the end of

@@ -77,9 +77,18 @@ pub fn Design.finished_at(self, place: Placement) -> Blank {
 
 pub fn Design.blank_at(self, place: Placement) -> Blank { @finished_at(place).grown_by(@allowance) }
 
-// A timber has room for just one place, so it can't be in the log twice.
-pub data Timber { key number: Int, design: Design, place: Placement? = none }
+// Timbers whose seats name the same blank share it, in order of `position` from the butt.
+pub data Seat { blank: Int, position: Int }
+pub Seat is Json
+
+// A timber has room for just one place, so it can't be in the log twice. With no seat, it has a
+// blank to itself.
+pub data Timber { key number: Int, design: Design, place: Placement? = none, seat: Seat? = none }
 pub Timber is Json
+
+pub fn Timber.shares_with(self, other: Timber) -> Bool {
+  @number == other.number or (@seat is not none and @seat?.blank == other.seat?.blank)
+}
 
 pub fn Timber.blank(self) -> Blank? { @design.blank_at(try @place) }
 
