@@ -6,7 +6,7 @@ import ./grain
 import ./orders { asks_the_same }
 import ./plans { Plan }
 import ./rings
-import ./sawing
+import ./sawing { Member }
 import ./spots { Habit, Pull }
 import ./tallies
 import ./timbers { Placement, Timber }
@@ -29,11 +29,16 @@ pub fn attempt(plan: Plan, number: Int) -> Plan {
   })
 
   waiting.sort_with((a, b) => a.1 > b.1)
-  var hopeless = List<timbers.Design>()
+  var hopeless = List<timbers.Design>(), passing = sawing.members(checks.judge_all(arranged))
   for (timber, _) in waiting {
     if hopeless.has(timber.design) { continue }
-    spot = spots.find_spot(arranged, sawing.members(arranged.order.timbers), growth, timber, habit)
-    if spot is none { hopeless.push(timber.design) }
+    spot = spots.find_spot(arranged, passing, growth, timber, habit)
+    match spot {
+      some(place) =>
+        passing.push(Member { number: timber.number, sawn: timber.design.blank_at(place) })
+      none => hopeless.push(timber.design)
+    }
+
     arranged.order.place(timber.number, spot)
   }
 
@@ -54,9 +59,10 @@ pub fn spot_for(plan: Plan, timber: Timber) -> Placement? {
   locked = after.locked_groups(plan.kerf)
   if before.missing.any(other => locked.any(group => group.has(other.number))) { return none }
 
-  (passing, growth) = (sawing.members(after.passed), rings.growth_of(plan.log))
+  (passing, growth) = (sawing.members(after.blanks), rings.growth_of(plan.log))
   for lean in leans(plan) {
-    if spots.find_spot(plan, passing, growth, timber, Habit { pull: :inward, lean }) is some(spot) {
+    if spots.find_spot(vacated, passing, growth, timber, Habit { pull: :inward, lean })
+        is some(spot) {
       return spot
     }
   }
@@ -76,7 +82,7 @@ fn without_failures(plan: Plan) -> Plan {
   // One that passes only now can't stay if it's locked.
   for timber in reverse tallies.tally(plan).missing {
     if timber.place is none { continue }
-    locked = sawing.locked_groups(sawing.members(cleared.order.timbers), plan.kerf)
+    locked = tallies.tally(cleared).locked_groups(plan.kerf)
     if locked.any(group => group.has(timber.number)) { cleared.order.place(timber.number, none) }
   }
 

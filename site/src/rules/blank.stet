@@ -24,6 +24,9 @@ pub fn Blank.on(self, end: End) -> Rectangle {
   Rectangle { left: corner.x, right: corner.x + @width, lower: corner.y, upper: corner.y + @height }
 }
 
+// Of its section, in square millimeters.
+pub fn Blank.area(self) -> Int { @width * @height }
+
 pub fn Blank.grown_by(self, margin: Int) -> Blank {
   step = Point { x: margin, y: margin }
   Blank {

@@ -1,8 +1,9 @@
-// Decides whether a timber passes.
+// Decides whether a timber passes, and where it's crosscut.
 import ./blank { Blank, End, Strip }
 import ./cracks { stays_clear }
 import ./plans { Plan }
-import ./timbers { Timber }
+import ./rows { Row }
+import ./timbers { Design, Timber }
 import ./trunk { Split, Trunk }
 
 // A blank may drift across a side of this size by one part in this many. Any steeper, and the ink
@@ -26,41 +27,131 @@ pub type Fault =
   | sapwood
   | cracked(sound_length: Int)
   | cannot_be_squared(needed: Int, spare: Int)
+  | lacks(length: Int)
   | too_steep(one_in: Int)
   | neighbor(number: Int)
 
-// A timber passes if it has no faults.
+table concerns(fault: Fault, avoids_center: Bool, avoids_sapwood: Bool) -> Bool {
+  :center or :stray_center | false | _     => false
+  :sapwood                 | _     | false => false
+  _                        | _     | _     => true
+}
+
+// A timber passes if it has no faults, and only then does it have crosscuts.
+pub data Verdict { timber: Timber, faults: List<Fault>, cut: Stretch? }
+
+pub fn Verdict.passes(self) -> Bool { @faults.is_empty() }
+
+// What comes of one blank. The verdicts are in the row's order. `used` runs from its first crosscut
+// to its last, and `crowding` names the neighbors that it's too near.
+pub data Judgment {
+  row: Row,
+  crowding: List<Fault>,
+  sound: Stretch,
+  used: Stretch,
+  verdicts: List<Verdict>,
+}
+
+pub fn Judgment.verdict_on(self, timber: Timber) -> read Verdict? {
+  @verdicts.first_where(verdict => verdict.timber == timber)
+}
+
+pub fn Judgment.passing(self) -> List<Int> {
+  @verdicts.filter(verdict => verdict.passes()).map(verdict => verdict.timber.number)
+}
+
+pub fn Judgment.failing(self) -> List<Int> {
+  @verdicts.filter(verdict => not verdict.passes()).map(verdict => verdict.timber.number)
+}
+
+pub fn Judgment.spare_length(self) -> Int { @sound.length() - @used.length() }
+
+pub fn judge_all(plan: Plan) -> List<Judgment> {
+  all = rows.rows_in(plan.order)
+  all.map(row => judge(plan, row, crowding(all, row, plan.kerf)))
+}
+
+// What comes of the blank that a timber of this plan is in.
+pub fn judgment_of(plan: Plan, timber: Timber) -> Judgment? {
+  if timber.place is none { return none }
+  all = rows.rows_in(plan.order)
+  row = try all.first_where(it => it.timbers.has(timber))
+  judge(plan, row, crowding(all, row, plan.kerf))
+}
+
 pub fn faults(plan: Plan, timber: Timber) -> List<Fault> {
-  sawn = timber.blank() else return [:not_placed]
-  wood_faults(plan, timber.design, sawn) + crowding(plan, timber.number, sawn)
+  judged = judgment_of(plan, timber) else return [:not_placed]
+  (judged.verdict_on(timber) else panic("every timber in a row has a verdict")).faults
 }
 
 pub fn passes(plan: Plan, timber: Timber) -> Bool { faults(plan, timber).is_empty() }
 
-// The faults that a blank would have even if it were alone in the log.
-pub fn wood_faults(plan: Plan, design: timbers.Design, sawn: Blank) -> List<Fault> {
-  log = plan.log
-  var found = List<Fault>()
+pub fn judge(plan: Plan, row: Row, crowded: [Fault]) -> Judgment {
+  (log, sawn) = (plan.log, row.sawn)
   sound = sound_stretch(log, sawn)
-  if design.length > log.length {
-    found.push(:too_long)
-  } else if design.length > sound.length() {
-    found.push(:cracked(sound.length()))
-  } else if needed_length(log, design, sawn) > sound.length() {
-    found.push(:cannot_be_squared(squaring_wood(log, sawn), sound.length() - design.length))
+  common = wood_faults(plan, row) + crowded.list()
+
+  // Until the row's length is known, its crosscuts are measured from the first.
+  var verdicts = List<Verdict>(), next = 0
+  for timber in row.timbers {
+    design = timber.design
+    var found = common.filter(fault => concerns(fault, design.avoids_center, design.avoids_sapwood))
+    cut = Stretch { from: next, to: next + needed_length(log, design, sawn) }
+    if cut.to > sound.length() {
+      if row.timbers.size == 1 {
+        found.insert(0, why_too_short(log, design, sawn, sound))
+      } else if found.is_empty() {
+        found.push(:lacks(cut.to - sound.length()))
+      }
+    }
+
+    if found.is_empty() {
+      verdicts.push(Verdict { timber, faults: [], cut })
+      next = cut.to + plan.kerf
+    } else {
+      verdicts.push(Verdict { timber, faults: found, cut: none })
+    }
   }
 
+  used = sound.middle(max(next - plan.kerf, 0))
+  Judgment {
+    row,
+    crowding: crowded.list(),
+    sound,
+    used,
+    verdicts: verdicts.map(it => Verdict { ..it, cut: it.cut.map(cut => cut.shifted(used.from)) }),
+  }
+}
+
+// Why a blank is too short for the one timber that it holds.
+fn why_too_short(log: Trunk, design: Design, sawn: Blank, sound: Stretch) -> Fault {
+  if design.length > log.length {
+    :too_long
+  } else if design.length > sound.length() {
+    :cracked(sound.length())
+  } else {
+    :cannot_be_squared(squaring_wood(log, sawn), sound.length() - design.length)
+  }
+}
+
+// The faults that a blank would have even if it were alone in the log. It looks for the center and
+// the sapwood only if one of its timbers has to avoid them.
+fn wood_faults(plan: Plan, row: Row) -> List<Fault> {
+  (log, sawn) = (plan.log, row.sawn)
+  avoids_center = row.timbers.any(timber => timber.design.avoids_center)
+  avoids_sapwood = row.timbers.any(timber => timber.design.avoids_sapwood)
+  var found = List<Fault>()
   if not log.wood().holds(sawn) {
     found.push(:bark)
-  } else if design.avoids_sapwood and not log.heartwood().holds(sawn) {
+  } else if avoids_sapwood and not log.heartwood().holds(sawn) {
     found.push(:sapwood)
   }
 
-  if design.avoids_center and not sawn.grown_by(plan.center_margin).misses(log.center_line()) {
+  if avoids_center and not sawn.grown_by(plan.center_margin).misses(log.center_line()) {
     found.push(:center)
   }
 
-  if design.avoids_center and not log.holds_its_center() { found.push(:stray_center) }
+  if avoids_center and not log.holds_its_center() { found.push(:stray_center) }
 
   drift = sawn.top.minus(sawn.butt)
   (sideways, upward) = (steepest_slope(sawn.width), steepest_slope(sawn.height))
@@ -73,20 +164,29 @@ pub fn wood_faults(plan: Plan, design: timbers.Design, sawn: Blank) -> List<Faul
   found
 }
 
-fn crowding(plan: Plan, number: Int, sawn: Blank) -> List<Fault> {
-  plan.order.timbers
-    .filter(other => other.number != number and crowds(other, sawn, plan.kerf))
-    .map(other => Fault.neighbor(other.number))
-}
-
-pub fn crowds(timber: Timber, sawn: Blank, kerf: Int) -> Bool {
-  timber.blank() is some(other) and not sawn.has_saw_room(other, kerf)
+// A neighbor that holds several timbers goes by the lowest of their numbers.
+fn crowding(all: [Row], row: Row, kerf: Int) -> List<Fault> {
+  all
+    .filter(other => not row.sawn.has_saw_room(other.sawn, kerf) and other != row)
+    .map(other => Fault.neighbor(other.lowest_number()))
 }
 
 // A part of the log's length, measured from the butt.
 pub data Stretch { from: Int, to: Int }
 
 pub fn Stretch.length(self) -> Int { max(@to - @from, 0) }
+
+fn Stretch.shifted(self, distance: Int) -> Stretch {
+  Stretch { from: @from + distance, to: @to + distance }
+}
+
+// This much of a stretch, or all of it, so placed that both ends get trimmed. An odd millimeter is
+// left at the top.
+pub fn Stretch.middle(self, length: Int) -> Stretch {
+  spare = max(@length() - length, 0)
+  from = @from + spare / 2
+  Stretch { from, to: from + @length() - spare }
+}
 
 // What's left of a blank once each end has been cut back past the cracks that enter it.
 pub fn sound_stretch(log: Trunk, sawn: Blank) -> Stretch {
@@ -104,25 +204,8 @@ fn squaring_wood(log: Trunk, sawn: Blank) -> Int {
   (sawn.width * drift.x.abs() + sawn.height * drift.y.abs()).ceil_div(log.length)
 }
 
-pub fn needed_length(log: Trunk, design: timbers.Design, sawn: Blank) -> Int {
+pub fn needed_length(log: Trunk, design: Design, sawn: Blank) -> Int {
   design.length + squaring_wood(log, sawn)
-}
-
-// Where to crosscut a timber: in the middle of its sound stretch, so that both ends get trimmed.
-pub fn cut_stretch(log: Trunk, design: timbers.Design, place: timbers.Placement) -> Stretch {
-  spec sound_part = sound_stretch(log, design.blank_at(place))
-  spec needed = needed_length(log, design, design.blank_at(place))
-  claim if needed <= sound_part.length() {
-    sound_part.from <= result.from
-      and result.to <= sound_part.to
-      and result.to - result.from == needed
-  }
-
-  sawn = design.blank_at(place)
-  sound = sound_stretch(log, sawn)
-  spare = max(sound.length() - needed_length(log, design, sawn), 0)
-  from = sound.from + spare / 2
-  Stretch { from, to: from + sound.length() - spare }
 }
 
 fn cracked_depth(log: Trunk, end: End, sawn: Blank) -> Int {

@@ -1,6 +1,8 @@
 import ./geometry { Point }
-import ./samples { at, beam, board, post, put, round_log, short_board }
-import ./timbers { Design }
+import ./samples {
+  arm, at, beam, board, cuts_in, join, post, put, round_log, short_board, three_arms,
+}
+import ./timbers { Placement }
 import ./trunk { Crack }
 
 fn faults_alone(take plan: Plan, design: Design, butt: Point, top: Point? = none) -> List<Fault> {
@@ -142,8 +144,7 @@ test "a timber that passes is in wood at every crosscut of a dented log" (
 fn crosscuts(take plan: Plan, design: Design, top: Point) -> (Int, Int) {
   timber = put(edit plan, design, at(0, 0), top: top)
   expect passes(plan, timber)
-  cut = cut_stretch(plan.log, design, timber.place else panic("it's placed"))
-  (cut.from, cut.to)
+  samples.cuts_in(plan)[0] else panic("it passes")
 }
 
 // 206 × 200 / 4,000 is 10.3, and 106 × 100 / 4,000 is 2.65 more.
@@ -162,4 +163,55 @@ test "squaring wood has to be clear of cracks too" {
   expect faults_alone(plan, beam, at(0, 0), top: at(200, 0)) == [:cannot_be_squared(11, 10)]
   plan.log.butt.cracks[0].depth = 1001
   expect faults_alone(plan, beam, at(0, 0), top: at(200, 0)) == [:cracked(2999)]
+}
+
+fn all_faults(plan: Plan) -> List<List<Fault>> {
+  plan.order.timbers.map(timber => faults(plan, timber))
+}
+
+test "timbers that share a blank are cut a saw's width apart, in the middle of it" {
+  expect all_faults(three_arms()) == [[], [], []]
+  expect cuts_in(three_arms()) == [(196, 1396), (1400, 2600), (2604, 3804)]
+}
+
+// 126 × 100 + 106 × 40 over 4,000 is 4.21.
+test "each takes the whole blank's squaring wood, wherever it is in the row" {
+  var plan = three_arms()
+  plan.order.move_blank(2, Placement { butt: at(150, 0), top: at(250, 40) })
+  expect cuts_in(plan) == [(188, 1393), (1397, 2602), (2606, 3811)]
+  plan.order.trade(3, :butt)
+  expect cuts_in(plan) == [(188, 1393), (2606, 3811), (1397, 2602)]
+}
+
+test "one that doesn't fit the sound length lacks some, and leaves its room to the next" {
+  var plan = three_arms()
+  plan.log.butt.cracks = [Crack { from: at(100, 0), to: at(200, 0), depth: 392 }]
+  expect cuts_in(plan) == [(392, 1592), (1596, 2796), (2800, 4000)]
+  plan.log.butt.cracks[0].depth = 393
+  expect all_faults(plan) == [[], [], [:lacks(1)]]
+  expect cuts_in(plan) == [(994, 2194), (2198, 3398), none]
+  join(edit plan, Design { ..arm, length: 1199 }, 1)
+  expect cuts_in(plan) == [(393, 1593), (1597, 2797), none, (2801, 4000)]
+}
+
+test "the center fails only the timber that must avoid it, and the bark fails them all" {
+  var plan = samples.log_of(700, 700)
+  put(edit plan, arm, at(78, 0))
+  join(edit plan, Design { ..arm, avoids_center: true }, 1)
+  join(edit plan, arm, 1)
+  expect all_faults(plan) == [[], [], []]
+  plan.order.move_blank(1, Placement { butt: at(77, 0), top: at(77, 0) })
+  expect all_faults(plan) == [[], [:center], []]
+  expect cuts_in(plan) == [(798, 1998), none, (2002, 3202)]
+  plan.order.move_blank(1, Placement { butt: at(300, 0), top: at(300, 0) })
+  expect all_faults(plan) == [[:bark], [:bark], [:bark]]
+}
+
+test "a small timber is judged by the whole blank that it's in" {
+  var plan = samples.log_of(700, 700)
+  put(edit plan, arm, at(250, 0))
+  join(edit plan, Design { ..arm, width: 20, thickness: 20, avoids_sapwood: true }, 1)
+  expect all_faults(plan) == [[], [:sapwood]]
+  put(edit plan, post, at(131, 0))
+  expect all_faults(plan) == [[:neighbor(3)], [:sapwood, :neighbor(3)], [:neighbor(1)]]
 }

@@ -90,9 +90,9 @@ test "a post is cut clear of the cracks that were drawn, and loses no length to 
   spare = sound.to - sound.from - design.length
   squaring = (106 * (lean.0.abs() + lean.1.abs()) + 3999) / 4000
   if spare >= squaring {
-    cut = checks.cut_stretch(plan.log, design, place)
-    expect checks.passes(plan, timber) and most.from <= cut.from and cut.to <= most.to
-    expect cut.to - cut.from == design.length + squaring
+    (from, to) = samples.cuts_in(plan)[0] else panic("it should pass")
+    expect checks.passes(plan, timber) and most.from <= from and to <= most.to
+    expect to - from == design.length + squaring
   } else if spare >= 0 {
     expect checks.faults(plan, timber) == [:cannot_be_squared(squaring, spare)]
   } else {

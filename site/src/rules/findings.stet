@@ -48,6 +48,7 @@ pub fn Finding.sentence(self, plan: Plan) -> Text {
     :cannot_be_squared(needed, spare) => {
       "Needs {needed.with_commas()} mm for squaring its slanted ends, and has {spare.with_commas()} mm to spare."
     }
+    :lacks(length) => "Lacks {length.with_commas()} mm of sound length in its blank."
     :too_steep(one_in) => "Slants across the log by more than 1 in {one_in}."
     :neighbor(number) if @whereabouts == :no_one_place => {
       "No straight cut passes between it and timber {number}."

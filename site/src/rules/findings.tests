@@ -46,3 +46,11 @@ test "every other fault has its sentence" {
   plan.log.top.cracks = [trunk.Crack { from: at(0, 0), to: at(0, 90), depth: 1500 }]
   expect said_of(plan, post, at(0, 0), at(0, 0)) == ["Cracks leave only 2,500 mm of it sound."]
 }
+
+test "a timber that shares a blank says what it lacks, or where the whole blank is at fault" {
+  var plan = samples.three_arms()
+  samples.join(edit plan, Design { ..post, width: 20, thickness: 20, length: 1500 }, 1)
+  expect sentences(plan, plan.order.timbers[3]) == ["Lacks 1,112 mm of sound length in its blank."]
+  plan.order.move_blank(1, timbers.placement(at(200, 0), at(300, 0), false))
+  expect sentences(plan, plan.order.timbers[3]) == ["Runs out of the log at the top end."]
+}

@@ -80,6 +80,7 @@ pub fn Order.move_blank(edit self, number: Int, to: Placement) {
 
   held = copy (@find(number) else return)
   turns = (held.place else return).is_turned != to.is_turned
+  if held.seat is none { return @place(number, to) }
   @timbers = @timbers.map(timber => {
     if timber.shares_with(held) and timber.place is some(place) {
       Timber { ..timber, place: Placement { ..to, is_turned: place.is_turned != turns } }

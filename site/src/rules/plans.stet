@@ -1,6 +1,7 @@
 // A plan is all that the carpenter has entered: the log, the order and the saw.
 import json { Json }
 import ./orders { Order }
+import ./rows
 import ./timbers { Placement }
 import ./trunk { Trunk }
 
@@ -15,10 +16,11 @@ pub Plan is Json
 pub fn Plan.slice_at(self, distance: Int) -> Plan {
   section = @log.section_at(distance)
   var order = @order
-  for timber in @order.timbers {
+  for row in rows.rows_in(@order) {
+    timber = row.timbers[0]
     place = timber.place else continue
     middle = place.butt.toward(place.top, distance, @log.length)
-    order.place(timber.number, timbers.placement(middle, middle, place.is_turned))
+    order.move_blank(timber.number, timbers.placement(middle, middle, place.is_turned))
   }
 
   Plan { ..self, log: Trunk { length: @log.length, butt: section, top: section }, order }

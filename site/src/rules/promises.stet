@@ -1,7 +1,7 @@
 // What it means for a timber to pass, said without the walls and shortcuts that the checks use. The
 // prover shows that each of these holds for every plan, at every crosscut of the log.
 import ./blank { Blank, End }
-import ./checks { passes }
+import ./checks { Stretch, passes }
 import ./cracks
 import ./crosscuts {
   Share, a_missed_strip_never_enters, enters, is_apart, is_between, mix, saw_room_lasts,
@@ -11,57 +11,77 @@ import ./plans { Plan }
 import ./slants { Spot, a_slab_keeps_them_apart, are_apart, is_slab_between, share_a_scale }
 import ./spokes
 import ./tallies
-import ./timbers { Placement, Timber }
+import ./timbers { Timber }
 import ./trunk { Crack, Split }
 import ./vectors { Vector, exactly }
 import ./wedges { a_held_blank_is_within, is_in_blank, is_within }
 
-// A timber that passes has a blank, which is larger than the timber by its allowance on every face.
+// The blank that's inked for a timber, which it may share.
+pub spec fn blank_of(plan: Plan, timber: Timber) -> Blank? {
+  (try checks.judgment_of(plan, timber)).row.sawn
+}
+
+// The crosscuts that the cutting list gives for it.
+pub spec fn cut_of(plan: Plan, timber: Timber) -> Stretch? {
+  (try (try checks.judgment_of(plan, timber)).verdict_on(timber)).cut
+}
+
+// A timber that passes has a blank, which is larger than the timber by its allowance on every face:
+// by just that, unless it's shared.
 pub proof fn keeps_its_allowance(plan: Plan, timber: Timber, end: End) {
   require passes(plan, timber)
 
   spec design = timber.design
-  claim timber.place is some(place) and timber.blank() is some(sawn) and {
+  claim timber.place is some(place) and blank_of(plan, timber) is some(sawn) and {
     finished = design.finished_at(place).on(end)
     size = (finished.right - finished.left, finished.upper - finished.lower)
+    margins = [
+      finished.left - sawn.on(end).left,
+      sawn.on(end).right - finished.right,
+      finished.lower - sawn.on(end).lower,
+      sawn.on(end).upper - finished.upper,
+    ]
+
+    is_alone = plan.order.timbers.all(other => other == timber or not other.shares_with(timber))
     (size == (design.width, design.thickness) or size == (design.thickness, design.width))
-      and sawn.on(end).left == finished.left - design.allowance
-      and sawn.on(end).right == finished.right + design.allowance
-      and sawn.on(end).lower == finished.lower - design.allowance
-      and sawn.on(end).upper == finished.upper + design.allowance
+      and margins.all(margin => margin >= design.allowance)
+      and (not is_alone or margins.all(margin => margin == design.allowance))
   }
 }
 
-// The crosscuts on the cutting list are in the log, and leave the length that was ordered and
-// its squaring wood, which is `skew` over the log's length, rounded up.
-pub proof fn is_cut_to_length(plan: Plan, timber: Timber, place: Placement) {
-  require passes(plan, timber) and timber.place == place
+// The crosscuts on the cutting list are in the log, and leave the length that was ordered and the
+// whole blank's squaring wood, which is `skew` over the log's length, rounded up.
+pub proof fn is_cut_to_length(plan: Plan, timber: Timber, sawn: Blank) {
+  require passes(plan, timber) and blank_of(plan, timber) == sawn
 
-  spec cut = checks.cut_stretch(plan.log, timber.design, place)
-  spec sawn = timber.design.blank_at(place)
   spec skew =
     sawn.width * (sawn.top.x - sawn.butt.x).abs() + sawn.height * (sawn.top.y - sawn.butt.y).abs()
-  spec extra = cut.to - cut.from - timber.design.length
-  claim 0 <= cut.from and cut.to <= plan.log.length
-  claim (extra - 1) * plan.log.length < skew <= extra * plan.log.length
-
-  prove cut.to - cut.from == checks.needed_length(plan.log, timber.design, sawn)
+  claim cut_of(plan, timber) is some(cut) and 0 <= cut.from and cut.to <= plan.log.length and {
+    extra = cut.to - cut.from - timber.design.length
+    (extra - 1) * plan.log.length < skew <= extra * plan.log.length
+  }
 }
 
 // Every point of the upper crosscut is the ordered length beyond every point of the lower one, so
 // that much is left once both ends are squared.
-pub proof fn squares_to_its_length(plan: Plan, timber: Timber, place: Placement, a: Spot, b: Spot) {
-  spec sawn = timber.design.blank_at(place)
-  spec cut = checks.cut_stretch(plan.log, timber.design, place)
+pub proof fn squares_to_its_length(
+  plan: Plan,
+  timber: Timber,
+  sawn: Blank,
+  cut: Stretch,
+  a: Spot,
+  b: Spot,
+) {
   (length, weight) = (plan.log.length, a.along.first + a.along.second)
 
-  require passes(plan, timber) and timber.place == place and share_a_scale(a, b)
+  require passes(plan, timber) and blank_of(plan, timber) == sawn and cut_of(plan, timber) == cut
+  require share_a_scale(a, b)
   require a.along.second * length == cut.from * weight and is_in_blank(a.point, sawn, a.along)
   require b.along.second * length == cut.to * weight and is_in_blank(b.point, sawn, b.along)
 
   claim slants.is_further_along(sawn, a, b, length, timber.design.length)
 
-  is_cut_to_length(plan, timber, place)
+  is_cut_to_length(plan, timber, sawn)
   slants.the_squaring_wood_is_enough(sawn, a, b, length, timber.design.length, cut.to - cut.from)
 }
 
@@ -69,7 +89,8 @@ pub proof fn squares_to_its_length(plan: Plan, timber: Timber, place: Placement,
 pub proof fn is_cut_clear_of_cracks(
   plan: Plan,
   timber: Timber,
-  place: Placement,
+  sawn: Blank,
+  cut: Stretch,
   end: End,
   crack: Crack,
   split: Split,
@@ -77,16 +98,14 @@ pub proof fn is_cut_clear_of_cracks(
   across: Share,
 ) {
   spec log = plan.log
-  spec cut = checks.cut_stretch(log, timber.design, place)
   spec weight = along.first + along.second
 
-  require passes(plan, timber) and timber.place == place
+  require passes(plan, timber) and blank_of(plan, timber) == sawn and cut_of(plan, timber) == cut
   require if end == :butt { log.butt.cracks.has(crack) } else { log.top.cracks.has(crack) }
   require crack.splits().has(split)
   require is_between(along) and is_between(across)
   require cut.from * weight < along.second * log.length < cut.to * weight
 
-  spec sawn = timber.design.blank_at(place)
   claim not (cracks.reaches(log, end, split, along)
     and cracks.meets(log, end, split, sawn, along, across))
 
@@ -105,7 +124,7 @@ pub proof fn fits_in_the_log(
   along: Share,
   across: Share,
 ) {
-  require passes(plan, timber) and timber.blank() == sawn
+  require passes(plan, timber) and blank_of(plan, timber) == sawn
   require is_between(along) and is_between(across) and 0 <= facet < plan.log.wood().butt.size
   claim timber.design.length <= plan.log.length
   claim geometry.encloses(plan.log.butt.bark.corners(), sawn.on(:butt).middle())
@@ -118,7 +137,7 @@ pub proof fn fits_in_the_log(
 // Every point of the blank is in wood, at every crosscut. This shares nothing with the check but
 // `Outline.corners` and `Section.heartwood`, which have their own claims.
 pub proof fn is_all_wood(plan: Plan, timber: Timber, sawn: Blank, along: Share, point: Vector) {
-  require passes(plan, timber) and timber.blank() == sawn
+  require passes(plan, timber) and blank_of(plan, timber) == sawn
   require is_between(along) and is_in_blank(point, sawn, along)
 
   spec log = plan.log
@@ -148,7 +167,9 @@ pub proof fn has_its_corners_inside(
   end: End,
   corner: Point,
 ) {
-  require passes(plan, timber) and timber.blank() == sawn and sawn.on(end).corners().has(corner)
+  require passes(plan, timber)
+    and blank_of(plan, timber) == sawn
+    and sawn.on(end).corners().has(corner)
 
   spec log = plan.log
   spec there = Share { first: Int(end == :butt), second: Int(end == :top) }
@@ -162,7 +183,7 @@ pub proof fn has_its_corners_inside(
 
 // (x, y) is the center of the rings, as it's seen from the blank's corner at one crosscut.
 pub proof fn avoids_the_center(plan: Plan, timber: Timber, sawn: Blank, along: Share) {
-  require passes(plan, timber) and timber.blank() == sawn and timber.design.avoids_center
+  require passes(plan, timber) and blank_of(plan, timber) == sawn and timber.design.avoids_center
   require is_between(along)
 
   spec x = mix(along, plan.log.butt.center.x - sawn.butt.x, plan.log.top.center.x - sawn.top.x)
@@ -197,7 +218,7 @@ pub proof fn avoids_the_sapwood(
   along: Share,
   across: Share,
 ) {
-  require passes(plan, timber) and timber.blank() == sawn and timber.design.avoids_sapwood
+  require passes(plan, timber) and blank_of(plan, timber) == sawn and timber.design.avoids_sapwood
   require is_between(along) and is_between(across) and 0 <= facet < plan.log.heartwood().butt.size
   claim geometry.encloses(plan.log.butt.heartwood().corners(), sawn.on(:butt).middle())
   claim geometry.encloses(plan.log.top.heartwood().corners(), sawn.on(:top).middle())
@@ -214,8 +235,10 @@ pub proof fn leaves_room_for_the_saw(
   b: Blank,
   along: Share,
 ) {
-  require passes(plan, timber) and timber.blank() == a and is_between(along)
-  require plan.order.timbers.has(other) and other.number != timber.number and other.blank() == b
+  require passes(plan, timber) and blank_of(plan, timber) == a and is_between(along)
+  require plan.order.timbers.has(other)
+    and not other.shares_with(timber)
+    and blank_of(plan, other) == b
   claim is_apart(a, b, plan.kerf, along) or is_apart(b, a, plan.kerf, along)
 
   // The gap is on the same side at both ends, so it's there all the way between them.
@@ -225,14 +248,14 @@ pub proof fn leaves_room_for_the_saw(
 }
 
 pub proof fn slants_gently(plan: Plan, timber: Timber, sawn: Blank) {
-  require passes(plan, timber) and timber.blank() == sawn
+  require passes(plan, timber) and blank_of(plan, timber) == sawn
   claim 20 * (sawn.top.x - sawn.butt.x).abs() <= plan.log.length
   claim 20 * (sawn.top.y - sawn.butt.y).abs() <= plan.log.length
 }
 
 // However it slants, a blank's opposite faces are nowhere closer than its ink lines, less 0.5 mm.
 pub proof fn is_as_large_as_its_lines(plan: Plan, timber: Timber, sawn: Blank, a: Spot, b: Spot) {
-  require passes(plan, timber) and timber.blank() == sawn and share_a_scale(a, b)
+  require passes(plan, timber) and blank_of(plan, timber) == sawn and share_a_scale(a, b)
 
   (length, weight) = (plan.log.length, a.along.first + a.along.second)
   claim if a.point.x == mix(a.along, sawn.butt.x, sawn.top.x)
@@ -283,10 +306,10 @@ pub proof fn the_saw_passes_at_a_slant(
   a: Spot,
   b: Spot,
 ) {
-  require passes(plan, timber) and timber.blank() == sawn
+  require passes(plan, timber) and blank_of(plan, timber) == sawn
   require plan.order.timbers.has(other)
-    and other.number != timber.number
-    and other.blank() == beside
+    and not other.shares_with(timber)
+    and blank_of(plan, other) == beside
   require share_a_scale(a, b)
     and is_in_blank(a.point, sawn, a.along)
     and is_in_blank(b.point, beside, b.along)
@@ -304,7 +327,7 @@ pub proof fn avoids_the_center_at_a_slant(
   a: Spot,
   center: Spot,
 ) {
-  require passes(plan, timber) and timber.blank() == sawn and timber.design.avoids_center
+  require passes(plan, timber) and blank_of(plan, timber) == sawn and timber.design.avoids_center
   require share_a_scale(a, center) and is_in_blank(a.point, sawn, a.along)
   require center.point == spokes.corner_at(center.along, plan.log.butt.center, plan.log.top.center)
   claim are_apart(a, center, plan.log.length, 100 * plan.center_margin - 40)

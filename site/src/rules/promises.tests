@@ -3,7 +3,7 @@
 import ./checks { Fault }
 import ./samples { at, post, put, round_log }
 import ./strokes { oval_distance }
-import ./timbers { Design }
+import ./timbers { Design, Placement }
 import ./trunk
 
 type Diameter = Int where 500 <= it <= 700

@@ -80,6 +80,15 @@ pub fn pinwheel() -> Plan {
   plan
 }
 
+// Each timber's crosscuts, in the order of their numbers.
+pub fn cuts_in(plan: Plan) -> List<(Int, Int)?> {
+  verdicts = tallies.tally(plan).blanks.flat_map(judged => judged.verdicts)
+  plan.order.timbers.map(timber => {
+    cut = try verdicts.first_where(verdict => verdict.timber == timber)?.cut
+    (cut.from, cut.to)
+  })
+}
+
 pub fn locked_in(plan: Plan) -> List<List<Int>> { tallies.tally(plan).locked_groups(plan.kerf) }
 
 // Forty timbers that nearly fill a log, with none placed.

@@ -1,8 +1,8 @@
 // Which timbers a saw can free with cuts that go right through the piece in hand.
 import ./blank { Blank }
+import ./checks { Judgment }
 import ./geometry { Point }
 import ./plans { Kerf }
-import ./timbers { Timber }
 
 // A through cut is plumb or level. `butt` and `top` say where its left or lower face is on each
 // end.
@@ -26,17 +26,20 @@ fn Cut.is_short_of(self, sawn: Blank, kerf: Int) -> Bool {
   }
 }
 
-// A timber's blank, in a piece of the log.
+// A timber and the whole of its blank, in a piece of the log.
 pub data Member { number: Int, sawn: Blank } where sawn.width > 0 and sawn.height > 0
 
-pub fn members(placed: [Timber]) -> List<Member> {
+// The timbers that pass, in order of their numbers.
+pub fn members(blanks: [Judgment]) -> List<Member> {
   claim every member: Member {
-    result.has(member) == any timber in placed {
-      timber.number == member.number and timber.blank() == member.sawn
+    result.has(member) == any judged in blanks {
+      judged.passing().has(member.number) and judged.row.sawn == member.sawn
     }
   }
 
-  placed.filter_map(timber => Member { number: timber.number, sawn: try timber.blank() })
+  blanks
+    .flat_map(judged => judged.passing().map(number => Member { number, sawn: judged.row.sawn }))
+    .sorted_by(member => member.number)
 }
 
 // Whether a cut enters no blank of a piece, and leaves some on each side.
@@ -131,37 +134,40 @@ fn saw_up(piece: [Member], kerf: Kerf) -> List<List<Member>> {
   saw_up(near, kerf) + saw_up(far, kerf)
 }
 
+spec fn has_several_blanks(piece: [Member]) -> Bool {
+  any a in piece {
+    any b in piece { a.sawn != b.sawn }
+  }
+}
+
 // The numbers of each group that's locked, among the timbers that pass.
 pub fn locked_groups(passing: [Member], kerf: Kerf) -> List<List<Int>> {
   // No through cut parts a group that's named.
   claim every group in result {
     group.size > 1 and any few: List<Member> {
       is_among(few, passing)
+        and has_several_blanks(few)
         and is_inseparable(few, kerf)
         and group == few.map(member => member.number)
     }
   }
 
-  // And if none parts some timbers, any two of them are named together.
+  // And if none parts some timbers of several blanks, they're all named together.
   claim every few: List<Member> {
-    if is_among(few, passing) and is_inseparable(few, kerf) {
-      every a in few {
-        every b in few {
-          a == b or any group in result { group.has(a.number) and group.has(b.number) }
-        }
-      }
+    if is_among(few, passing) and has_several_blanks(few) and is_inseparable(few, kerf) {
+      any group in result { few.all(member => group.has(member.number)) }
     }
   }
 
-  shared = saw_up(passing, kerf).filter(piece => piece.size > 1)
+  shared = saw_up(passing, kerf).filter(piece => piece.any(member => member.sawn != piece[0].sawn))
   shared.map(piece => piece.map(member => member.number)).sorted()
 }
 
-// Whether through cuts would free one more blank from a piece. If so it locks no other either,
-// since the cuts that parted the rest still do.
+// Whether through cuts would free a blank from the others in a piece. If so it locks no other
+// either, since the cuts that parted the rest still do.
 pub fn comes_free(sawn: Blank, others: [Member], kerf: Kerf) -> Bool {
   var piece = others.list() + [Member { number: 0, sawn }]
-  while piece.size > 1 {
+  while piece.any(member => member.sawn != sawn) {
     cut = through_cut(piece, kerf) else return false
     side = cut.is_past(sawn)
     piece.retain(member => cut.is_past(member.sawn) == side)

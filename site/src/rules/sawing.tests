@@ -77,3 +77,13 @@ test "the crowded layouts include both locked ones and free ones" {
   locked = List.filled_by(100, seed => locked_groups(crowded(seed, 1), 1))
   expect 10 <= locked.count(groups => groups.is_empty()) <= 90
 }
+
+test "a blank isn't locked by its own timbers, and a locked one names all that pass" {
+  expect locked_in(samples.three_arms()) == []
+  var plan = pinwheel()
+  for length in [5000, 500] {
+    samples.join(edit plan, Design { ..post, width: 50, thickness: 50, length }, 1)
+  }
+
+  expect locked_in(plan) == [[1, 2, 3, 4, 7]]
+}

@@ -7,6 +7,7 @@ import ./moves
 import ./outline { Outline }
 import ./plans { Plan }
 import ./rings { Growth }
+import ./rows { Row }
 import ./sawing { Member }
 import ./timbers { Design, Placement, Timber }
 import ./trunk { Section }
@@ -20,7 +21,7 @@ pub data Habit { pull: Pull, lean: Point }
 const grid_lines = 40
 
 // A spot that gives the grain that's wished for beats any that doesn't. None is locked among the
-// timbers that are `passing`.
+// timbers that are `passing`. The timber has to be out of the plan.
 pub fn find_spot(
   plan: Plan,
   passing: [Member],
@@ -30,9 +31,7 @@ pub fn find_spot(
 ) -> Placement? {
   design = timber.design
   if design.avoids_center and not plan.log.holds_its_center() { return none }
-  others = plan.order.timbers
-    .filter(other => other.number != timber.number)
-    .filter_map(other => other.blank())
+  others = rows.rows_in(plan.order).map(row => row.sawn)
   var free = free_spots(plan, design, others, habit.lean, false)
   if design.width != design.thickness {
     free.append(free_spots(plan, design, others, habit.lean, true))
@@ -42,14 +41,14 @@ pub fn find_spot(
 
   wished = free.first_where(place => {
     seems_to_suit(growth, design, place)
-      and is_sound(plan, design, others, passing, place)
+      and is_sound(plan, timber, others, passing, place)
       and grain.gets_its_wish(growth, design, place)
   })
 
   if wished is not none {
     wished
   } else {
-    free.first_where(place => is_sound(plan, design, others, passing, place))
+    free.first_where(place => is_sound(plan, timber, others, passing, place))
   }
 }
 
@@ -63,14 +62,15 @@ fn Pull.rank(self, offset: Point) -> Int {
 
 fn is_sound(
   plan: Plan,
-  design: Design,
+  timber: Timber,
   others: [Blank],
   passing: [Member],
   place: Placement,
 ) -> Bool {
-  sawn = design.blank_at(place)
+  sawn = timber.design.blank_at(place)
   sawing.comes_free(sawn, passing, plan.kerf)
-    and checks.wood_faults(plan, design, sawn).is_empty()
+    and checks.judge(plan, Row { timbers: [Timber { ..timber, place }], sawn }, []).verdicts[0]
+      .passes()
     and others.all(other => sawn.has_saw_room(other, plan.kerf))
 }
 

@@ -8,7 +8,9 @@ import ../state/workshop
 
 pub view Faces(design: Design, place: Placement) {
   live piece = design.finished_at(place)
-  live cut = checks.cut_stretch(workshop.log, design, place)
+  live sawn = design.blank_at(place)
+  live cut = checks.sound_stretch(workshop.log, @sawn)
+    .middle(checks.needed_length(workshop.log, design, @sawn))
 
   <div class="faces">
     for face in Face.all { <FaceRow face={face} piece={@piece} cut={@cut}/> }

@@ -2,7 +2,7 @@
 import fields
 import extra/data_table
 import ../rules/blank { End }
-import ../rules/checks
+import ../rules/checks { Verdict }
 import ../rules/grain { Face }
 import ../rules/ink { Unit }
 import ../rules/timbers { Timber }
@@ -41,9 +41,9 @@ pub view LineTable(end: End, unit: Unit) {
 data CutRow { number: Int, name: Text, finished: Text, sawn: Text, crosscuts: Text, faces: Text }
 pub CutRow is fields.Fields
 
-fn cut_row(timber: Timber, unit: Unit) -> CutRow? {
-  (design, place) = (timber.design, try timber.place)
-  cut = checks.cut_stretch(workshop.log, design, place)
+fn cut_row(verdict: Verdict, unit: Unit) -> CutRow? {
+  timber = verdict.timber
+  (design, place, cut) = (timber.design, try timber.place, try verdict.cut)
   piece = design.finished_at(place)
   CutRow {
     number: timber.number,
@@ -58,7 +58,9 @@ fn cut_row(timber: Timber, unit: Unit) -> CutRow? {
 }
 
 pub view CutTable(unit: Unit) {
-  live rows = workshop.tally.passed.filter_map(timber => cut_row(timber, unit))
+  live rows = workshop.tally.blanks
+    .flat_map(judged => judged.verdicts.filter_map(verdict => cut_row(verdict, unit)))
+    .sorted_by(row => row.number)
   live columns = fixed_columns([
     ("number", "No."),
     ("name", "Timber"),
