@@ -1,5 +1,6 @@
 // The promises would all hold of a page that passed nothing. So these compare its verdicts with a
 // plain model, which also says when a timber has to pass.
+import random
 import ./checks { Fault }
 import ./samples { at, post, put, round_log }
 import ./strokes { oval_distance }
@@ -224,4 +225,98 @@ test "a timber that fits two ovals may not fit between them" {
   )
   expect checks.faults(plan, timber) == [:bark]
   expect [0, 4000].all(distance => tallies.tally(plan.slice_at(distance)).missing.is_empty())
+}
+
+data Drawn { plan: Plan, row: List<Timber>, cracked: (Int, Int) }
+
+// Up to six timbers of any size in one blank, beside a neighbor. A crack may cross it on each end.
+fn drawn_row(seed: Int) -> Drawn {
+  var rng = random.new(seed), plan = Plan { ..samples.log_of(700, 640), kerf: 1 + rng.below(30) }
+  butt = at(rng.between(-190, 190), rng.between(-190, 190))
+  top = butt.plus(at(rng.between(-70, 70) * rng.below(4), rng.between(-70, 70) * rng.below(2)))
+  for index in 0..2 + rng.below(5) {
+    design = Design {
+      ..post,
+      width: rng.between(5, 160),
+      thickness: rng.between(5, 160),
+      length: rng.between(100, 2000),
+      allowance: rng.below(8),
+      avoids_center: rng.below(3) == 0,
+      avoids_sapwood: rng.below(3) == 0,
+    }
+
+    if index == 0 {
+      put(edit plan, design, butt, top: top)
+    } else {
+      samples.join(edit plan, design, 1, is_turned: rng.below(2) == 0)
+    }
+  }
+
+  row = copy plan.order.timbers
+  put(edit plan, Design { ..post, width: 30, thickness: 30 }, at(0, -250))
+  cracked = (rng.below(2) * rng.below(2500), rng.below(2) * rng.below(2500))
+  for (end, middle, depth) in [(End.butt, butt, cracked.0), (End.top, top, cracked.1)] {
+    if depth == 0 { continue }
+    plan.log.end(end).cracks = [Crack { from: middle, to: middle.plus(at(1, 1)), depth }]
+  }
+
+  Drawn { plan, row, cracked }
+}
+
+// The model judges the blank as one timber of its whole section, and then measures along it.
+fn by_the_model(drawn: Drawn) -> (List<List<Fault>>, List<(Int, Int)?>) {
+  (plan, line) = (drawn.plan, drawn.row[0].place else panic("it's placed"))
+  var wide = 0, tall = 0
+  for timber in drawn.row {
+    (width, thickness) = (timber.design.sawn_width(), timber.design.sawn_thickness())
+    is_turned = timber.place?.is_turned == true
+    wide = max(wide, if is_turned { thickness } else { width })
+    tall = max(tall, if is_turned { width } else { thickness })
+  }
+
+  drift = line.top.minus(line.butt)
+  squaring = (wide * drift.x.abs() + tall * drift.y.abs() + 3999) / 4000
+  var left = max(4000 - drawn.cracked.0 - drawn.cracked.1, 0)
+  var faults = List<List<Fault>>(), lengths = List<Int?>()
+  for timber in drawn.row {
+    var alone = plan
+    alone.log.butt.cracks.clear()
+    alone.log.top.cracks.clear()
+    for other in drawn.row { alone.order.place(other.number, none) }
+    whole = Design { ..timber.design, width: wide, thickness: tall, length: 100, allowance: 0 }
+    stand_in = put(edit alone, whole, line.butt, top: line.top)
+    var found = checks.faults(alone, stand_in)
+    saw = if lengths.any(length => length is not none) { plan.kerf } else { 0 }
+    taken = timber.design.length + squaring
+    if found.is_empty() and saw + taken > left { found.push(:lacks(saw + taken - left)) }
+    if found.is_empty() { left -= saw + taken }
+    lengths.push(if found.is_empty() { taken } else { none })
+    faults.push(found)
+  }
+
+  var cuts = List<(Int, Int)?>(), mark = drawn.cracked.0 + left / 2
+  for length in lengths {
+    cuts.push(length.map(taken => (mark, mark + taken)))
+    if length is some(taken) { mark += taken + plan.kerf }
+  }
+
+  (faults, cuts)
+}
+
+test "timbers that share a blank get the faults and the crosscuts that a model gives" (seed: u32) {
+  drawn = drawn_row(seed)
+  (faults, cuts) = by_the_model(drawn)
+  expect drawn.row.map(timber => checks.faults(drawn.plan, timber)) == faults
+  expect samples.cuts_in(drawn.plan).first_items(cuts.size) == cuts
+}
+
+test "the drawn rows include every fault that a shared blank can have, and timbers that pass" {
+  found = List.filled_by(200, seed => by_the_model(drawn_row(seed)).0).flat_map(row => row)
+  expect found.count(faults => faults.is_empty()) > 100
+  for fault in [Fault.bark, :center, :sapwood, :too_steep(20)] {
+    expect found.any(faults => faults.has(fault))
+  }
+
+  expect found.any(faults => faults is [:lacks(_)])
+    and found.any(faults => faults is [:neighbor(_)])
 }
