@@ -13,6 +13,10 @@ pub fn Row.numbers(self) -> List<Int> { @timbers.map(timber => timber.number) }
 
 pub fn Row.lowest_number(self) -> Int { @numbers().min() else panic("no row is empty") }
 
+pub fn Row.timber_or_first(self, number: Int?) -> Timber {
+  @timbers.first_where(timber => timber.number == number) else @timbers[0]
+}
+
 // Whether a timber has to be sawn smaller once it has been cut from the blank.
 pub fn Row.is_larger_than(self, timber: Timber) -> Bool { timber.blank() != @sawn }
 

@@ -7,6 +7,7 @@ import ../rules/blank { End }
 import ../rules/example
 import ../rules/plans { Plan }
 import ../rules/rings
+import ../rules/rows { Row }
 import ../rules/tallies
 
 live store = storage.slot("plan", example.cypress(), on.outside_change: start_afresh())
@@ -36,6 +37,8 @@ pub live ends_with_stray_centers =
 pub live extent = frames.extent_for(@settled.log)
 
 pub fn passes(number: Int) -> Bool { @tally.passed.any(timber => timber.number == number) }
+
+pub fn is_selected(row: Row) -> Bool { @selected_number is some(number) and row.has(number) }
 
 pub fn select(number: Int?) { @selected_number = number }
 

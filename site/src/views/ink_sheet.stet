@@ -98,8 +98,14 @@ view InkedEnd(end: End, unit: Unit) {
       aria-label="The timbers on the {end.label.lower_ascii()}"
     >
       <InPlan frame={@frame}><Wood number={Int(end)} section={@section}></Wood></InPlan>
-      for timber in workshop.tally.passed {
-        <Piece timber={timber} frame={@frame} center={@section.center} passes={true}/>
+      for judged in workshop.tally.inked() key judged.row.lowest_number() {
+        <Piece
+          sawn={judged.row.sawn}
+          passing={judged.passing()}
+          failing={[]}
+          frame={@frame}
+          center={@section.center}
+        ></Piece>
       }
       <InkCross frame={@frame}/>
       <InPlan frame={@frame}><Flaws section={@section} unit={@frame.unit()}/></InPlan>

@@ -7,6 +7,7 @@ import ../rules/geometry
 import ../rules/grain { Face }
 import ../rules/outline
 import ../rules/plans { Plan }
+import ../rules/rows
 import ../rules/trunk { Section }
 import ../state/viewing
 import ../state/workshop
@@ -46,14 +47,16 @@ view Crosscut(slice: Plan) {
   >
     <InPlan frame={frame}><Wood number={2} section={slice.log.top}></Wood></InPlan>
     <InkCross frame={frame}/>
-    for timber in slice.order.timbers {
+    for index, row in rows.rows_in(slice.order) key row.lowest_number() {
+      judged = workshop.tally.blanks[index]
       <Piece
-        timber={timber}
+        sawn={row.sawn}
+        passing={judged.passing()}
+        failing={judged.failing()}
         frame={frame}
         center={slice.log.top.center}
-        passes={workshop.passes(timber.number)}
-        class.selected={workshop.selected?.number == timber.number}
-      />
+        class.selected={workshop.is_selected(row)}
+      ></Piece>
     }
     <InPlan frame={frame}>
       <g clip-path="url(#bark-2)"><Flaws section={slice.log.top} unit={frame.unit()}/></g>

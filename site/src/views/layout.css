@@ -17,6 +17,7 @@
 
 .toolbar, .caption { --gap: 0.25rem 0.5rem }
 .caption { justify-content: space-between }
+.long-label { margin: 0; font-size: 0.85rem }
 
 /* The drawings leave room under them for the selected timber. */
 .ends :global(.end-drawing) { max-width: max(22rem, 100dvh - 24.5rem); margin-inline: auto }

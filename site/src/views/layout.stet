@@ -1,6 +1,7 @@
 // The screen on which timbers are laid out.
 import widgets/shortcuts
 import ../drawing/frames { Frame }
+import ../drawing/labels
 import ../rules/blank { End }
 import ../state/commands
 import ../state/handling
@@ -12,7 +13,7 @@ import ./inside { Inside }
 import ./inspector { Inspector }
 import ./locks { LockWarning }
 import ./order_list { OrderList }
-import ./pieces { Piece }
+import ./pieces { FaceEdges, Piece }
 import ./wood { EndCaption, EndDrawing, Flaws, InPlan, InkCross, Wood }
 
 pub view LayoutScreen() {
@@ -34,7 +35,8 @@ pub view LayoutScreen() {
         <Tray/>
         <GrainKey selected={workshop.selected}/>
       </div>
-      // This comes and goes during a drag, so it's below the drawings.
+      // These come and go during a drag, so they're below the drawings.
+      <LongLabels/>
       <LockWarning/>
       if workshop.selected is some(timber) { <Inspector timber={timber}/> }
       <Inside/>
@@ -45,6 +47,22 @@ pub view LayoutScreen() {
       <div class="carried" style.left="{x}px" style.top="{y}px">{timber.title()}</div>
     }
   </div>
+}
+
+// Spells out the blanks that are too small to show all their numbers.
+view LongLabels() {
+  unit = Frame { end: :top, extent: workshop.extent }.unit()
+
+  for judged in workshop.tally.blanks key judged.row.lowest_number() {
+    failing = judged.failing()
+    label = labels.label_for(judged.passing(), failing, judged.row.sawn, unit)
+    if not label.is_cut_short { continue }
+    <p class="long-label">
+      <strong>{label.lines[0][0].text}</strong>
+      " holds {labels.listed(judged.row.numbers())}."
+      if not failing.is_empty() { <span class="danger">" Failing: {labels.listed(failing)}."</span> }
+    </p>
+  }
 }
 
 view Toolbar() {
@@ -86,7 +104,7 @@ view Toolbar() {
 view LayoutEnd(end: End) {
   live frame = Frame { end, extent: workshop.extent }
   live section = workshop.log.end(end)
-  live selected_last = workshop.plan.order.timbers.sorted_by(timber => workshop.selected == timber)
+  live selected_last = workshop.tally.blanks.sorted_by(judged => workshop.is_selected(judged.row))
 
   <figure>
     <EndCaption end={end} section={@section}/>
@@ -110,15 +128,22 @@ view LayoutEnd(end: End) {
         </Wood>
       </InPlan>
       <InkCross frame={@frame}/>
-      for timber in @selected_last {
+      for judged in @selected_last key judged.row.lowest_number() {
+        // The faces are those of the selected timber, or else of the first.
+        shown = judged.row.timber_or_first(workshop.selected?.number)
         <Piece
-          timber={timber}
+          sawn={judged.row.sawn}
+          passing={judged.passing()}
+          failing={judged.failing()}
           frame={@frame}
           center={@section.center}
-          passes={workshop.passes(timber.number)}
-          growth={workshop.growth}
-          class.selected={workshop.selected == timber}
-        />
+          data-number={judged.row.lowest_number()}
+          class.selected={workshop.is_selected(judged.row)}
+        >
+          if shown.place is some(place) {
+            <FaceEdges piece={shown.design.finished_at(place)} frame={@frame} growth={workshop.growth}/>
+          }
+        </Piece>
       }
       <InPlan frame={@frame}><Flaws section={@section} unit={@frame.unit()}/></InPlan>
     </EndDrawing>

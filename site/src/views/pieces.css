@@ -1,6 +1,7 @@
 rect, path { vector-effect: non-scaling-stroke }
 rect { fill: rgb(255 252 243 / 0.72); stroke: var(--sumi); stroke-width: 1.1 }
 .fails rect { fill: rgb(214 60 38 / 0.45); stroke: var(--vermilion); stroke-dasharray: 5 3; stroke-width: 1.6 }
+.partly-fails rect { stroke: var(--vermilion); stroke-dasharray: 5 3; stroke-width: 1.6 }
 
 text {
   fill: var(--sumi);
@@ -11,6 +12,8 @@ text {
   text-anchor: middle;
   dominant-baseline: central;
 }
+
+.partly-fails .failing { fill: var(--vermilion); text-decoration: line-through }
 
 .face { stroke-width: 2.6; stroke: none }
 .face[data-grain="straight"] { stroke: var(--straight) }

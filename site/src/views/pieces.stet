@@ -1,46 +1,53 @@
-// A timber's section, as it's drawn on an end of the log.
+// A blank's section, as it's drawn on an end of the log.
 import ../drawing/frames { Frame }
+import ../drawing/labels { Label }
 import ../drawing/paths
 import ../rules/blank { Blank }
 import ../rules/geometry { Point }
 import ../rules/grain { Face }
 import ../rules/rings { Growth }
-import ../rules/timbers { Timber }
 import ./wood { InPlan }
 
-// The thin outline is the blank that the saw cuts. With `growth`, the finished faces inside it are
-// colored by their grain.
+// The thin outline is the blank that the saw cuts, under the numbers of its timbers. Its children
+// are drawn in the plan's coordinates.
 pub view Piece(
-  timber: Timber,
+  sawn: Blank,
+  passing: [Int],
+  failing: [Int],
   frame: Frame,
   center: Point,
-  passes: Bool,
-  growth: Growth? = none,
+  children: view(),
   ...g,
 ) {
-  place = timber.place else return
-  edges = timber.design.blank_at(place).on(frame.end)
-  middle = frame.drawn(label_spot(place.on(frame.end), center, frame))
-  <g class="piece" class.fails={not passes} data-number={timber.number} ...>
+  live label = labels.label_for(passing, failing, sawn, frame.unit())
+
+  edges = sawn.on(frame.end)
+  <g
+    class="piece"
+    class.fails={passing.is_empty() and not failing.is_empty()}
+    class.partly-fails={not passing.is_empty() and not failing.is_empty()}
+    ...
+  >
     <InPlan frame={frame}>
-      <rect
-        x={edges.left}
-        y={edges.lower}
-        width={edges.right - edges.left}
-        height={edges.upper - edges.lower}
-      />
-      if growth is some(rings) {
-        <FaceEdges piece={timber.design.finished_at(place)} frame={frame} growth={rings}/>
-      }
+      <rect x={edges.left} y={edges.lower} width={sawn.width} height={sawn.height}/>
+      children()
     </InPlan>
-    <text x={middle.x} y={middle.y} font-size={label_size(timber, frame)}>"{timber.number}"</text>
+    <Numbers label={@label} middle={frame.drawn(label_spot(edges.middle(), center, frame))}/>
   </g>
 }
 
-// A number shrinks to suit a thin timber, but only so far as it can still be read.
-fn label_size(timber: Timber, frame: Frame) -> F64 {
-  room = 0.8 * F64(min(timber.design.width, timber.design.thickness))
-  room.clamp(3.5 * frame.unit(), 6.5 * frame.unit())
+view Numbers(label: Label, middle: Point) {
+  last = label.lines.size - 1
+
+  for row, line in label.lines key row {
+    drop = (F64(row) - F64(last) / 2.0) * labels.line_height * label.size
+    <text x={middle.x} y={F64(middle.y) + drop} font-size={label.size}>
+      for index, word in line key index {
+        <tspan class.failing={word.is_failing}>{word.text}</tspan>
+        if index < line.size - 1 { ", " } else if row < last { "," }
+      }
+    </text>
+  }
 }
 
 // A number steps aside, so as not to be hidden by the mark at the center of the rings.
@@ -53,7 +60,8 @@ fn label_spot(middle: Point, center: Point, frame: Frame) -> Point {
   }
 }
 
-view FaceEdges(piece: Blank, frame: Frame, growth: Growth) {
+// A timber's finished faces, colored by their grain.
+pub view FaceEdges(piece: Blank, frame: Frame, growth: Growth) {
   live grains = Face.all.map(face => grain.grain_on(growth, piece, face))
 
   // The colored lines are drawn a little way in, so that they don't hide the blank's outline.

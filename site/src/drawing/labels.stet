@@ -1,0 +1,77 @@
+// The numbers that a blank goes by, in words and on a drawing.
+import ../rules/blank { Blank }
+
+// In rising order, with four or more in a row as a range: "1, 2, 5–16".
+pub fn listed(numbers: [Int]) -> Text { runs(numbers).join(", ") }
+
+fn runs(numbers: [Int]) -> List<Text> {
+  var groups = List<List<Int>>()
+  for number in numbers.sorted() {
+    if groups.last() is some(group) and group.last() == number - 1 {
+      groups[groups.size - 1].push(number)
+    } else {
+      groups.push([number])
+    }
+  }
+
+  groups.flat_map(group => {
+    if group.size < 4 {
+      group.map(number => "{number}")
+    } else {
+      ["{group[0]}–{group[group.size - 1]}"]
+    }
+  })
+}
+
+pub data Word { text: Text, is_failing: Bool }
+
+// `size` is that of the letters, in millimeters. A label that's cut short has just one number.
+pub data Label { lines: List<List<Word>>, size: F64, is_cut_short: Bool = false }
+
+// These are shares of the letters' size. A comma and its space are about as wide as a digit.
+pub const line_height = 1.15
+const digit_width = 0.7
+
+// The numbers shrink to suit the blank, but only so far as they can still be read. `unit` is the
+// frame's.
+pub fn label_for(passing: [Int], failing: [Int], sawn: Blank, unit: F64) -> Label {
+  words = runs(passing).map(text => Word { text, is_failing: false })
+    + runs(failing).map(text => Word { text, is_failing: true })
+  (wide, tall, least) = (F64(sawn.width), F64(sawn.height), 3.5 * unit)
+  largest = (0.75 * min(wide, tall)).clamp(least, 6.5 * unit)
+  if passing.size + failing.size <= 1 { return Label { lines: [words], size: largest } }
+
+  for step in 0..=6 {
+    size = largest - (largest - least) * F64(step) / 6.0
+
+    // However narrow a blank is, it's given room for one small number on a line.
+    room = max(wide, 3.0 * digit_width * least) / (digit_width * size)
+    lines = wrapped(words, room)
+    if lines.all(line => digits_in(line) <= room)
+        and (lines.size == 1 or F64(lines.size) * line_height * size <= tall) {
+      return Label { lines, size }
+    }
+  }
+
+  first = Word {
+    text: "{passing.min() else (failing.min() else panic("there are several"))}…",
+    is_failing: passing.is_empty(),
+  }
+
+  Label { lines: [[first]], size: least, is_cut_short: true }
+}
+
+fn wrapped(words: [Word], room: F64) -> List<List<Word>> {
+  var lines = List<List<Word>>()
+  for word in words {
+    if lines.last() is some(line) and digits_in(line) + digits_in([word]) <= room {
+      lines[lines.size - 1].push(word)
+    } else {
+      lines.push([word])
+    }
+  }
+
+  lines
+}
+
+fn digits_in(line: [Word]) -> F64 { F64(line.sum(word => word.text.char_count() + 1)) }

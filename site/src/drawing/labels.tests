@@ -1,0 +1,26 @@
+import ../rules/geometry
+
+expect listed([3, 1, 2]) == "1, 2, 3" and listed([9, 4, 3, 1, 5, 6]) == "1, 3–6, 9"
+
+const odd_dozen: List<Int> = List.filled_by(12, index => 2 * index + 1)
+
+fn label_in(width: Int, height: Int, passing: [Int], failing: [Int]) -> Label {
+  label_for(
+    passing,
+    failing,
+    Blank { butt: geometry.origin, top: geometry.origin, width, height },
+    4.0,
+  )
+}
+
+test "a dozen numbers are wrapped, and shrunk to fit an arm's blank" {
+  label = label_in(126, 106, odd_dozen, [])
+  expect label.lines.flat_map(line => line.map(word => word.text)) == odd_dozen.map(it => "{it}")
+  expect label.size >= 14.0 and F64(label.lines.size) * line_height * label.size <= 106.0
+}
+
+test "a label that can't fit is cut short, but one number is always shown" {
+  expect label_in(30, 30, odd_dozen, [2])
+    == Label { lines: [[Word { text: "1…", is_failing: false }]], size: 14.0, is_cut_short: true }
+  expect label_in(5, 5, [], [1234]).lines == [[Word { text: "1234", is_failing: true }]]
+}
