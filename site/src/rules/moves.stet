@@ -2,28 +2,30 @@
 import ./blank { Blank, End }
 import ./geometry { Point, Rectangle }
 import ./plans { Plan }
+import ./rows { Row }
 import ./timbers { Placement, Timber }
 
-// Where timbers overlap, the smallest is picked, so that none can be lost under another.
-pub fn timber_at(plan: Plan, end: End, point: Point) -> Timber? {
-  under = plan.order.timbers.filter(
-    timber => timber.blank() is some(sawn) and covers(sawn.on(end), point)
-  )
-  under.min_by(timber => timber.design.width * timber.design.thickness)
+// Where blanks overlap, the smallest is picked, so that none can be lost under another.
+pub fn row_at(plan: Plan, end: End, point: Point) -> Row? {
+  under = rows.rows_in(plan.order).filter(row => covers(row.sawn.on(end), point))
+  under.min_by(row => row.sawn.area())
 }
 
 fn covers(edges: Rectangle, point: Point) -> Bool {
   edges.left <= point.x <= edges.right and edges.lower <= point.y <= edges.upper
 }
 
-// The step of at most `reach` each way that leaves a timber exactly a saw's width from a neighbor,
-// at whichever of `ends` is tighter.
+// The step of at most `reach` each way that leaves a placed timber's blank exactly a saw's width
+// from a neighbor once it has moved to `place`, at whichever of `ends` is tighter.
 pub fn snap(plan: Plan, timber: Timber, place: Placement, ends: [End], reach: Int) -> Point {
-  sawn = timber.design.blank_at(place)
+  var moved = plan.order
+  moved.move_blank(timber.number, place)
+  all = rows.rows_in(moved)
+  sawn = (all.first_where(row => row.has(timber.number)) else panic("it's placed")).sawn
   var sideways = List<Int>(), upward = List<Int>()
-  for other in plan.order.timbers {
-    if other.number == timber.number { continue }
-    zone = (other.blank() else continue).grown_by(plan.kerf)
+  for other in all {
+    if other.has(timber.number) { continue }
+    zone = other.sawn.grown_by(plan.kerf)
     (rightward, leftward, up, down) = ways_out(sawn, zone, ends)
     if up > 0 and down > 0 { sideways.extend([rightward, -leftward]) }
     if rightward > 0 and leftward > 0 { upward.extend([up, -down]) }

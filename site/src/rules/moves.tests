@@ -20,7 +20,7 @@ test "the smallest timber under the pointer is picked" {
   var plan = round_log()
   small = put(edit plan, board, at(0, 0))
   large = put(edit plan, post, at(0, 0), top: at(0, 100))
-  expect timber_at(plan, :butt, at(0, 0)) == small
-  expect timber_at(plan, :butt, at(0, 40)) == large
-  expect timber_at(plan, :top, at(0, 40)) is none
+  expect row_at(plan, :butt, at(0, 0))?.timbers == [small]
+  expect row_at(plan, :butt, at(0, 40))?.timbers == [large]
+  expect row_at(plan, :top, at(0, 40)) is none
 }

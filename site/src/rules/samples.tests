@@ -2,6 +2,7 @@
 import ./geometry { Point }
 import ./orders { Order }
 import ./plans { Plan }
+import ./rows
 import ./tallies
 import ./timbers { Design, Placement, Timber }
 import ./trunk { Trunk }
@@ -79,6 +80,9 @@ pub fn pinwheel() -> Plan {
   put(edit plan, Design { ..board, width: 100, length: 3000, allowance: 0 }, at(0, 220))
   plan
 }
+
+// The numbers in each blank, from the butt.
+pub fn rows_in(plan: Plan) -> List<List<Int>> { rows.rows_in(plan.order).map(row => row.numbers()) }
 
 // Each timber's crosscuts, in the order of their numbers.
 pub fn cuts_in(plan: Plan) -> List<(Int, Int)?> {

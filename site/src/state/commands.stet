@@ -2,6 +2,7 @@
 import widgets/shortcuts
 import ../drawing/frames
 import ../rules/geometry { Point }
+import ../rules/orders { Order }
 import ../rules/timbers { Placement }
 import ./handling
 import ./workshop
@@ -10,8 +11,8 @@ import ./workshop
 pub type Command = turn | straighten | take_out | nudge(right: Int, up: Int) | escape
 
 pub const keys: List<shortcuts.Command<Command>> = [
-  shortcuts.Command { id: :turn, label: "Turn the timber", keys: "r" },
-  shortcuts.Command { id: :straighten, label: "Lay it along the grain", keys: "g" },
+  shortcuts.Command { id: :turn, label: "Turn its blank", keys: "r" },
+  shortcuts.Command { id: :straighten, label: "Lay its blank along the grain", keys: "g" },
   shortcuts.Command { id: :take_out, label: "Take it out of the log", keys: "delete" },
   shortcuts.Command { id: :take_out, label: "Take it out of the log", keys: "backspace" },
   shortcuts.Command { id: :nudge(-1, 0), label: "Left 1 mm", keys: "left" },
@@ -37,7 +38,7 @@ pub fn run(command: Command) {
     :straighten => move_selected(
       place => timbers.along_the_grain(workshop.log, end, place.on(end), place.is_turned)
     )
-    :take_out => move_selected(_ => none)
+    :take_out => change_selected((order, number) => order.place(number, none))
     :nudge(right, up) => {
       step = Point { x: frames.rightward(end, right), y: up }
       move_selected(place => place.moved(end, step, is_other_pinned: handling.moves_one_end))
@@ -46,8 +47,13 @@ pub fn run(command: Command) {
   }
 }
 
-fn move_selected(new_place: fn(Placement) -> Placement?) {
-  timber = workshop.selected else return
-  place = new_place(timber.place else return)
-  workshop.change(plan => plan.order.place(timber.number, place))
+// The rest of its blank goes with it.
+fn move_selected(new_place: fn(Placement) -> Placement) {
+  place = new_place(workshop.selected?.place else return)
+  change_selected((order, number) => order.move_blank(number, place))
+}
+
+fn change_selected(make_change: fn(edit Order, Int)) {
+  number = workshop.selected?.number else return
+  workshop.change(plan => make_change(edit plan.order, number))
 }

@@ -1,6 +1,7 @@
 // Dragging timbers, on an end of the log or out of the order.
 import page
 import ../drawing/frames { Frame }
+import ../drawing/labels
 import ../rules/blank { End }
 import ../rules/geometry { Point }
 import ../rules/moves
@@ -22,8 +23,10 @@ pub var moves_one_end = false
 // The end that the arrow keys work on.
 pub var active_end = End.top
 
-// Where in the window a timber is being carried, while it isn't over the log.
-pub var carried_at: (F64, F64)? = none
+// What's being carried, and where in the window, while it isn't over the log.
+pub data Carried { title: Text, x: F64, y: F64 }
+
+pub var carried: Carried? = none
 
 // If Undo or another tab changes the plan, the timber may have gone, so the drag is over.
 pub live is_holding = @grip is some(held) and held.plan == workshop.settled
@@ -35,8 +38,8 @@ pub fn use_end(end: End) { @active_end = end }
 pub fn press_end(frame: Frame, event: PointerEvent) {
   if event.button != 0 or @is_holding { return }
   use_end(frame.end)
-  if moves.timber_at(workshop.plan, frame.end, frame.pointed_at(event)) is some(timber) {
-    pick_up(timber, event)
+  if moves.row_at(workshop.plan, frame.end, frame.pointed_at(event)) is some(row) {
+    pick_up(row.timber_or_first(workshop.selected?.number), event)
   } else {
     workshop.select(none)
   }
@@ -45,40 +48,42 @@ pub fn press_end(frame: Frame, event: PointerEvent) {
 pub fn pick_up(timber: Timber, event: PointerEvent) {
   if event.button != 0 or @is_holding { return }
   workshop.select(timber.number)
-  @carried_at = none
+  @carried = none
   @grip = Grip { timber, plan: workshop.settled, press: event }
 }
 
-// A timber that's dragged off the drawing goes back to the order.
+// This moves the whole blank. If it's dragged off the drawing, its timbers go back to the order.
 pub fn drag_on_end(frame: Frame, event: PointerEvent) {
   held = dragged_by(event) else return
   start = held.timber.place else return
   if not (0.0 <= event.x <= event.width and 0.0 <= event.y <= event.height) {
-    @carried_at = (event.client_x, event.client_y)
-    return workshop.preview(plan => plan.order.place(held.timber.number, none))
+    sharing = held.plan.order.sharing_with(held.timber)
+    title = if sharing.size == 1 {
+      held.timber.title()
+    } else {
+      "Timbers {labels.listed(sharing.map(timber => timber.number))}"
+    }
+
+    @carried = Carried { title, x: event.client_x, y: event.client_y }
+    return workshop.preview(plan => for timber in sharing { plan.order.place(timber.number, none) })
   }
 
   step = frame.pointed_at(event).minus(frame.pointed_at(held.press))
-  show_at(
-    held.timber,
-    start.moved(frame.end, step, is_other_pinned: @moves_one_end),
-    frame,
-    @moves_one_end,
-  )
+  place = start.moved(frame.end, step, is_other_pinned: @moves_one_end)
+  show_at(held.plan, held.timber, place, frame, @moves_one_end)
 }
 
+// This moves one timber, which gets a blank of its own.
 pub fn drag_from_order(event: PointerEvent) {
   held = dragged_by(event) else return
   if under_pointer(event) is some((frame, point)) {
     is_turned = held.timber.place?.is_turned else false
-    show_at(
-      held.timber,
-      timbers.along_the_grain(workshop.log, frame.end, point, is_turned),
-      frame,
-      false,
-    )
+    place = timbers.along_the_grain(workshop.log, frame.end, point, is_turned)
+    var parted = held.plan
+    parted.order.place(held.timber.number, place)
+    show_at(parted, held.timber, place, frame, false)
   } else {
-    @carried_at = (event.client_x, event.client_y)
+    @carried = Carried { title: held.timber.title(), x: event.client_x, y: event.client_y }
     workshop.drop_preview()
   }
 }
@@ -91,7 +96,7 @@ pub fn release(event: PointerEvent) {
 
 // Ends a drag, and forgets whatever it hasn't kept.
 pub fn let_go() {
-  (@grip, @carried_at) = (none, none)
+  (@grip, @carried) = (none, none)
   workshop.drop_preview()
 }
 
@@ -107,12 +112,13 @@ fn dragged_by(event: PointerEvent) -> Grip? {
   none
 }
 
-fn show_at(timber: Timber, place: Placement, frame: Frame, is_other_pinned: Bool) {
+fn show_at(take moved: Plan, timber: Timber, place: Placement, frame: Frame, is_other_pinned: Bool) {
   ends: List<End> = if is_other_pinned { [frame.end] } else { End.all.list() }
-  step = moves.snap(workshop.plan, timber, place, ends, frame.extent / 50)
+  step = moves.snap(moved, timber, place, ends, frame.extent / 50)
   snapped = place.moved(frame.end, step, is_other_pinned: is_other_pinned)
-  (@carried_at, @active_end) = (none, frame.end)
-  workshop.preview(plan => plan.order.place(timber.number, snapped))
+  (@carried, @active_end) = (none, frame.end)
+  moved.order.move_blank(timber.number, snapped)
+  workshop.preview(plan => plan.order = copy moved.order)
 }
 
 fn under_pointer(event: PointerEvent) -> (Frame, Point)? {

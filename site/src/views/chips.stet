@@ -46,7 +46,7 @@ pub view Tray() {
 
   <div class="tray">
     if @waiting.is_empty() {
-      "Drag a timber on either end, or off the drawing to take it out."
+      "Drag a blank on either end, or off the drawing to take it out."
     } else {
       "Drag onto either end:"
     }

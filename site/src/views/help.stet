@@ -33,7 +33,7 @@ pub view Help(on.close) {
       "The page takes the log to run straight between its ends. It can't see a bend or a knot, so look at the log too."
     </p>
     <h3>"Keys for the selected timber"</h3>
-    <p>"The arrow keys nudge it by 1 mm, or by 10 mm with Shift."</p>
+    <p>"The arrow keys nudge its blank by 1 mm, or by 10 mm with Shift."</p>
     <shortcuts.Sheet
       commands={commands.keys.filter(it => it.id is not :nudge(_, _) and it.keys != "backspace")}
     />

@@ -31,7 +31,7 @@ pub view Inspector(timber: Timber) {
       }
       if timber.place is not none {
         <small class="muted">
-          "Arrow keys nudge it 1 mm on the {handling.active_end.label.lower_ascii()}, or 10 mm with Shift."
+          "Arrow keys nudge its blank 1 mm on the {handling.active_end.label.lower_ascii()}, or 10 mm with Shift."
         </small>
       }
     </div>
@@ -41,11 +41,17 @@ pub view Inspector(timber: Timber) {
 
 view Moves() {
   <div class="row moves">
-    <Move command={:turn} tip="Turn it a quarter turn" shortcut="R">"Turn"</Move>
-    <Move command={:straighten} tip="Lay it parallel to the center of the rings" shortcut="G">
+    <Move command={:turn} tip="Turn its blank a quarter turn" shortcut="R">"Turn"</Move>
+    <Move
+      command={:straighten}
+      tip="Lay its blank parallel to the center of the rings"
+      shortcut="G"
+    >
       "Follow the grain"
     </Move>
-    <Move command={:take_out} tip="Put it back in the order" shortcut="Delete">"Take out"</Move>
+    <Move command={:take_out} tip="Put just this timber back in the order" shortcut="Delete">
+      "Take out"
+    </Move>
   </div>
 }
 

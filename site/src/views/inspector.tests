@@ -59,3 +59,37 @@ test "a timber that the search can't place can be put in the log with the keys" 
   expect saved_place(tab, 1) == Placement { butt: at(11, 20), top: at(1, 0) }
   expect visits.verdict(tab) == ["Runs out of the log at the top end."]
 }
+
+// The strut lies turned in the beam's blank.
+fn beam_and_strut() -> Plan {
+  var plan = samples.log_of(700, 700)
+  put(edit plan, timbers.Design { ..samples.beam, length: 2000 }, at(0, 150))
+  samples.join(edit plan, samples.strut, 1, is_turned: true)
+  plan
+}
+
+test "nudging, turning and following the grain move the whole blank" {
+  var plan = beam_and_strut()
+  plan.log.butt.center = at(10, 20)
+  tab = open_with(plan)
+  tab.click(chip(2))
+  for key in ["shift+right", "r", "g"] { tab.press(key) }
+  expect saved_place(tab, 1) == Placement { butt: at(20, 170), top: at(10, 150), is_turned: true }
+  expect saved_place(tab, 2) == Placement { butt: at(20, 170), top: at(10, 150) }
+  expect tab.attribute(css("#top .piece rect"), "height") == "206"
+  for _ in 0..3 { tab.click("Undo") }
+  expect saved(tab) == plan
+}
+
+test "taking a timber out leaves the rest where they are, in a blank that's just their size" {
+  tab = open_with(beam_and_strut())
+  expect samples.cuts_in(saved(tab)) == [(498, 2498), (2502, 3502)]
+  tab.click(chip(1))
+  tab.click("Take out")
+  expect saved_place(tab, 2) == Placement { butt: at(0, 150), top: at(0, 150), is_turned: true }
+  expect ["width", "height"].map(side => tab.attribute(css("#top .piece rect"), side))
+    == ["156", "86"]
+  expect samples.cuts_in(saved(tab)) == [none, (1500, 2500)]
+  tab.click("Undo")
+  expect saved(tab) == beam_and_strut()
+}

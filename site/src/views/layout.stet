@@ -41,10 +41,10 @@ pub view LayoutScreen() {
       if workshop.selected is some(timber) { <Inspector timber={timber}/> }
       <Inside/>
     </div>
-    if handling.is_holding
-        and handling.carried_at is some((x, y))
-        and workshop.selected is some(timber) {
-      <div class="carried" style.left="{x}px" style.top="{y}px">{timber.title()}</div>
+    if handling.is_holding and handling.carried is some(carried) {
+      <div class="carried" style.left="{carried.x}px" style.top="{carried.y}px">
+        {carried.title}
+      </div>
     }
   </div>
 }
@@ -60,7 +60,9 @@ view LongLabels() {
     <p class="long-label">
       <strong>{label.lines[0][0].text}</strong>
       " holds {labels.listed(judged.row.numbers())}."
-      if not failing.is_empty() { <span class="danger">" Failing: {labels.listed(failing)}."</span> }
+      if not failing.is_empty() {
+        <span class="danger">" Failing: {labels.listed(failing)}."</span>
+      }
     </p>
   }
 }
@@ -141,7 +143,11 @@ view LayoutEnd(end: End) {
           class.selected={workshop.is_selected(judged.row)}
         >
           if shown.place is some(place) {
-            <FaceEdges piece={shown.design.finished_at(place)} frame={@frame} growth={workshop.growth}/>
+            <FaceEdges
+              piece={shown.design.finished_at(place)}
+              frame={@frame}
+              growth={workshop.growth}
+            />
           }
         </Piece>
       }

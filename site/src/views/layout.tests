@@ -1,7 +1,7 @@
 import test_tabs { css }
 import ../rules/plans { Plan }
-import ../rules/samples { at, post, put, round_log }
-import ../rules/timbers { Placement }
+import ../rules/samples { at, post, put, round_log, rows_in, three_arms }
+import ../rules/timbers { Design, Placement }
 import ./visits {
   chip, open_with, point, press_along, progress, saved, saved_place, stroke, verdict,
 }
@@ -113,4 +113,39 @@ test "a timber that's waiting can be dragged onto the butt, and then leaves the 
   expect tab.count(css(".tray button")) == 0
   tab.press("r")
   expect saved_place(tab, 2)?.is_turned == true
+}
+
+test "a drag on an end moves the whole blank, which snaps by its own edge" {
+  var plan = three_arms()
+  samples.join(edit plan, Design { ..samples.arm, width: 20, length: 300 }, 1)
+  put(edit plan, post, at(-100, 0))
+  tab = open_with(plan)
+  tab.click(chip(4))
+  stroke(tab, :top, [at(150, 0), at(23, 30)])
+  expect [1, 2, 3, 4].all(number => saved_place(tab, number)?.butt == at(20, 30))
+  expect tab.is_visible("4 · Arm") and rows_in(saved(tab)) == [[1, 2, 3, 4], [5]]
+  tab.click("Undo")
+  expect saved(tab) == plan
+}
+
+test "a blank that's dragged off the drawing takes all its timbers out" {
+  tab = open_with(three_arms())
+  press_along(tab, :top, [at(150, 0), at(150, 400)])
+  expect tab.texts(css(".carried")) == ["Timbers 1, 2, 3"]
+  tab.pointer_up()
+  expect rows_in(saved(tab)) == []
+  tab.click("Undo")
+  expect saved(tab) == three_arms()
+}
+
+test "a timber that's dragged from the order leaves its blank, and snaps beside it" {
+  tab = open_with(three_arms())
+  tab.hover(chip(2))
+  tab.pointer_down()
+  point(tab, :top, at(23, 0))
+  tab.pointer_up()
+  expect rows_in(saved(tab)) == [[1, 3], [2]] and progress(tab)[0] == "3 of 3"
+  expect [1, 2].map(number => saved_place(tab, number)?.top) == [at(150, 0), at(20, 0)]
+  tab.click("Undo")
+  expect saved(tab) == three_arms()
 }
