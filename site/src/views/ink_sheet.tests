@@ -1,7 +1,8 @@
 import test_tabs { BrowserTab, css }
 import ../rules/plans { Plan }
-import ../rules/samples { at, board, post, put, round_log }
-import ../rules/timbers { Design }
+import ../rules/samples { arm, at, board, join, post, put, round_log, three_arms }
+import ../rules/timbers { Design, Placement }
+import ../rules/trunk { Crack }
 import ./visits { open_with }
 
 with test_tabs
@@ -38,8 +39,8 @@ test "each end's ink lines are measured by someone who faces it" {
 test "each timber is either on the cutting list or missing" {
   tab = open_sheet()
   expect rows(tab, "cutting-list") == [
-    "1 Post 100 × 100 × 3,000 106 × 106 499 and 3,500 rift, flat, rift, rift",
-    "3 Board 200 × 30 × 4,000 206 × 36 0 and 4,000 rift, flat, straight, flat",
+    "1 Post 100 × 100 × 3,000 1 106 × 106 499 and 3,500 rift, flat, rift, rift",
+    "3 Board 200 × 30 × 4,000 3 206 × 36 0 and 4,000 rift, flat, straight, flat",
   ]
 
   expect tab.texts(css(".missing h3, .missing li")) == [
@@ -56,7 +57,7 @@ test "a slanting board that lacks only its squaring wood is missing, and the she
   tab = sheet_for(plan)
   if length == 3980 {
     expect rows(tab, "cutting-list")[0]
-      .starts_with("1 Board 394 × 40 × 3,980 400 × 46 0 and 4,000 ")
+      .starts_with("1 Board 394 × 40 × 3,980 1 400 × 46 0 and 4,000 ")
     expect tab.is_visible("Nothing is missing")
   } else {
     expect rows(tab, "cutting-list").is_empty()
@@ -101,4 +102,51 @@ test "no measurement is cut off, on a wide screen or on a phone" {
     tab.resize(width, 800)
     expect not tab.overflows_horizontally(css("html, .ink-sheet td, .ink-sheet div:has(> table)"))
   }
+}
+
+fn column(tab: BrowserTab, index: Int) -> List<Text> {
+  tab.texts(css("#cutting-list tbody tr:has(td + td) > :nth-child({index})"))
+}
+
+test "a shared blank is inked and counted once, and each timber has its own crosscuts" {
+  tab = sheet_for(three_arms())
+  expect rows(tab, "ink-top") == ["1, 2, 3 87 right 213 right 53 up 53 down"]
+  expect rows(tab, "ink-butt") == ["1, 2, 3 213 left 87 left 53 up 53 down"]
+  expect tab.count(css("#ink-top .piece")) == 1
+  expect tab.texts(css("#ink-top .piece tspan")) == ["1", "2", "3"]
+  expect column(tab, 4) == ["1, 2, 3"; 3] and column(tab, 5) == ["126 × 106"; 3]
+  expect column(tab, 6) == ["196 and 1,396", "1,400 and 2,600", "2,604 and 3,804"]
+  expect tab.texts(css(".totals dd"))[1..3] == ["0.043 m³", "0.010 m³"]
+  expect not tab.is_visible(css(".locks"))
+}
+
+test "a blank is inked under just the numbers that pass, and not at all if none does" {
+  var plan = three_arms()
+  plan.log.butt.cracks = [Crack { from: at(100, 0), to: at(200, 0), depth: 393 }]
+  if each(true, false) {
+    tab = sheet_for(plan)
+    expect rows(tab, "ink-top") == ["1, 2 87 right 213 right 53 up 53 down"]
+    expect tab.texts(css("#ink-top .piece tspan")) == ["1", "2"]
+    expect column(tab, 6) == ["994 and 2,194", "2,198 and 3,398"]
+    expect tab.texts(css(".missing li"))
+      == ["3 · Arm, 120 × 100 × 1,200 mm. Lacks 1 mm of sound length in its blank."]
+  } else {
+    plan.order.move_blank(1, Placement { butt: at(300, 0), top: at(300, 0) })
+    tab = sheet_for(plan)
+    expect rows(tab, "ink-top") == [] and tab.count(css(".piece")) == 0
+    expect tab.texts(css(".missing li")).count(line => line.contains("Runs out of the log")) == 3
+    expect tab.texts(css(".totals dd"))[2] == "0.000 m³"
+  }
+}
+
+// The strut's side B is 75 mm out and from 110 to 190 mm up, where the rings meet it at 56 degrees
+// or more. The beam's is 110 mm out, from 100 mm up, where they meet it at 42.
+test "a timber that's smaller than its blank is marked to be resawn, and has its own grain" {
+  var plan = samples.log_of(700, 700)
+  put(edit plan, Design { ..samples.beam, width: 220, length: 2000 }, at(0, 150))
+  join(edit plan, samples.strut, 1, is_turned: true)
+  join(edit plan, Design { ..arm, width: 100, thickness: 220, length: 500 }, 1, is_turned: true)
+  tab = sheet_for(plan)
+  expect column(tab, 5) == ["226 × 106", "resaw to 86 × 156", "106 × 226"]
+  expect column(tab, 7)[..2] == ["flat, rift, flat, rift", "flat, straight, flat, straight"]
 }

@@ -1,20 +1,20 @@
 // The tables on the ink sheet. They list only the timbers that pass.
 import fields
 import extra/data_table
+import ../drawing/labels
 import ../rules/blank { End }
-import ../rules/checks { Verdict }
+import ../rules/checks { Judgment, Verdict }
 import ../rules/grain { Face }
 import ../rules/ink { Unit }
-import ../rules/timbers { Timber }
 import ../state/workshop
 
-data LineRow { number: Int, left: Text, right: Text, upper: Text, lower: Text }
+data LineRow { numbers: Text, left: Text, right: Text, upper: Text, lower: Text }
 pub LineRow is fields.Fields
 
-fn line_row(timber: Timber, end: End, unit: Unit) -> LineRow? {
-  edges = ink.lines(try timber.blank(), end)
+fn line_row(judged: Judgment, end: End, unit: Unit) -> LineRow {
+  edges = ink.lines(judged.row.sawn, end)
   LineRow {
-    number: timber.number,
+    numbers: labels.listed(judged.passing()),
     left: unit.sideways(edges.left),
     right: unit.sideways(edges.right),
     upper: unit.upward(edges.upper),
@@ -23,12 +23,14 @@ fn line_row(timber: Timber, end: End, unit: Unit) -> LineRow? {
 }
 
 pub view LineTable(end: End, unit: Unit) {
-  live rows = workshop.tally.passed.filter_map(timber => line_row(timber, end, unit))
+  live rows = workshop.tally.inked()
+    .sorted_by(judged => judged.passing().sorted())
+    .map(judged => line_row(judged, end, unit))
   live columns = fixed_columns([
-    ("number", "No."), ("left", "Left edge"), ("right", "Right edge"), ("upper", "Upper edge"),
+    ("numbers", "No."), ("left", "Left edge"), ("right", "Right edge"), ("upper", "Upper edge"),
     ("lower", "Lower edge"),
   ])
-  live table = data_table.table(@rows, row => "{row.number}", @columns, is_paged: false)
+  live table = data_table.table(@rows, row => row.numbers, @columns, is_paged: false)
 
   <data_table.Table
     table={@table}
@@ -38,20 +40,23 @@ pub view LineTable(end: End, unit: Unit) {
   />
 }
 
-data CutRow { number: Int, name: Text, finished: Text, sawn: Text, crosscuts: Text, faces: Text }
+data CutRow { number: Int, name: Text, finished: Text, blank: Text, sawn: Text, crosscuts: Text, faces: Text }
 pub CutRow is fields.Fields
 
-fn cut_row(verdict: Verdict, unit: Unit) -> CutRow? {
+// A blank goes by the numbers that are inked on it.
+fn cut_row(judged: Judgment, verdict: Verdict, unit: Unit) -> CutRow? {
   timber = verdict.timber
   (design, place, cut) = (timber.design, try timber.place, try verdict.cut)
   piece = design.finished_at(place)
+  section = "{unit.show(design.sawn_width())} × {unit.show(design.sawn_thickness())}"
   CutRow {
     number: timber.number,
     name: design.name,
     finished: [design.width, design.thickness, design.length]
       .map(size => unit.show(size))
       .join(" × "),
-    sawn: "{unit.show(design.sawn_width())} × {unit.show(design.sawn_thickness())}",
+    blank: labels.listed(judged.passing()),
+    sawn: if judged.row.is_larger_than(timber) { "resaw to {section}" } else { section },
     crosscuts: "{unit.show(cut.from)} and {unit.show(cut.to)}",
     faces: Face.all.map(face => "{grain.grain_on(workshop.growth, piece, face).name}").join(", "),
   }
@@ -59,12 +64,13 @@ fn cut_row(verdict: Verdict, unit: Unit) -> CutRow? {
 
 pub view CutTable(unit: Unit) {
   live rows = workshop.tally.blanks
-    .flat_map(judged => judged.verdicts.filter_map(verdict => cut_row(verdict, unit)))
+    .flat_map(judged => judged.verdicts.filter_map(verdict => cut_row(judged, verdict, unit)))
     .sorted_by(row => row.number)
   live columns = fixed_columns([
     ("number", "No."),
     ("name", "Timber"),
     ("finished", "Finished"),
+    ("blank", "From blank"),
     ("sawn", "Sawn"),
     ("crosscuts", "Crosscuts, from the butt"),
     ("faces", "Grain: upper, B, lower, A"),
