@@ -1,6 +1,7 @@
 // What can be done to the selected timber, by a key or by a button.
 import widgets/shortcuts
 import ../drawing/frames
+import ../rules/blank { End }
 import ../rules/geometry { Point }
 import ../rules/orders { Order }
 import ../rules/timbers { Placement }
@@ -8,11 +9,13 @@ import ./handling
 import ./workshop
 
 // A nudge is in millimeters, as it's seen on the end that was last used.
-pub type Command = turn | straighten | take_out | nudge(right: Int, up: Int) | escape
+pub type Command = turn | straighten | trade(toward: End) | take_out | nudge(right: Int, up: Int) | escape
 
 pub const keys: List<shortcuts.Command<Command>> = [
   shortcuts.Command { id: :turn, label: "Turn its blank", keys: "r" },
   shortcuts.Command { id: :straighten, label: "Lay its blank along the grain", keys: "g" },
+  shortcuts.Command { id: :trade(:butt), label: "Trade places toward the butt", keys: "[" },
+  shortcuts.Command { id: :trade(:top), label: "Trade places toward the top", keys: "]" },
   shortcuts.Command { id: :take_out, label: "Take it out of the log", keys: "delete" },
   shortcuts.Command { id: :take_out, label: "Take it out of the log", keys: "backspace" },
   shortcuts.Command { id: :nudge(-1, 0), label: "Left 1 mm", keys: "left" },
@@ -38,6 +41,7 @@ pub fn run(command: Command) {
     :straighten => move_selected(
       place => timbers.along_the_grain(workshop.log, end, place.on(end), place.is_turned)
     )
+    :trade(toward) => change_selected((order, number) => order.trade(number, toward))
     :take_out => change_selected((order, number) => order.place(number, none))
     :nudge(right, up) => {
       step = Point { x: frames.rightward(end, right), y: up }

@@ -26,6 +26,7 @@ pub live tally = tallies.tally(@plan)
 pub live locked_groups = @tally.locked_groups(@plan.kerf)
 pub live volumes = @tally.volumes(@log)
 pub live selected = @plan.order.timbers.first_where(timber => timber.number == @selected_number)
+pub live selected_blank = @tally.blanks.first_where(judged => is_selected(judged.row))
 pub live can_undo = @history.can_undo()
 pub live can_redo = @history.can_redo()
 pub live is_saved_plan_unreadable = @store.is_unreadable

@@ -14,6 +14,7 @@
   user-select: none;
 }
 
+.timber-chip.in-row { min-width: 1.6rem; height: 1.5rem; font-size: 0.78rem; cursor: pointer; touch-action: auto }
 .timber-chip[data-standing="fails_checks"] { color: #fff; background: var(--vermilion); border-color: var(--vermilion) }
 .timber-chip[data-standing="not_placed"] { color: var(--foreground); background: none; border: 1.5px dashed var(--foreground) }
 .timber-chip[aria-pressed="true"] { box-shadow: 0 0 0 2px var(--sheet), 0 0 0 4px var(--primary-text) }

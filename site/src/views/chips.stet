@@ -1,4 +1,5 @@
 // A timber's number, which shows how it stands, and can be dragged onto the log.
+import ../rules/rows { Row }
 import ../rules/timbers { Timber }
 import ../state/handling
 import ../state/workshop
@@ -9,15 +10,19 @@ table Standing | label: Str {
   not_placed   | "not placed"
 }
 
+fn standing_of(timber: Timber) -> Standing {
+  if workshop.passes(timber.number) {
+    :passes
+  } else if timber.place is none {
+    :not_placed
+  } else {
+    :fails_checks
+  }
+}
+
 // `id` has to be unique on the page.
 pub view Chip(timber: Timber, id: HtmlName, label: Str? = none) {
-  live standing = if workshop.passes(timber.number) {
-    Standing.passes
-  } else if timber.place is none {
-    Standing.not_placed
-  } else {
-    Standing.fails_checks
-  }
+  live standing = standing_of(timber)
 
   <button
     class="plain timber-chip"
@@ -37,6 +42,22 @@ pub view Chip(timber: Timber, id: HtmlName, label: Str? = none) {
   >
     "{timber.number}"
   </button>
+}
+
+// The timbers of one blank, from the butt. These only select.
+pub view RowChips(row: Row) {
+  for timber in row.timbers {
+    standing = standing_of(timber)
+    <button
+      class="plain timber-chip in-row"
+      data-standing={standing.name}
+      aria-label="In this blank: {timber.design.name} {timber.number}, {standing.label}"
+      aria-pressed={workshop.selected?.number == timber.number}
+      on.click={workshop.select(timber.number)}
+    >
+      "{timber.number}"
+    </button>
+  }
 }
 
 // The timbers that are still to be placed, kept near the log. One stays here until it's let go,

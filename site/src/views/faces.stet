@@ -1,27 +1,40 @@
 // The four faces of a timber, unfolded, with the figure that each is expected to show.
 import ../drawing/figures { columns, rows }
 import ../rules/blank { Blank }
-import ../rules/checks { Stretch }
+import ../rules/checks { Judgment, Stretch }
 import ../rules/grain { Face }
-import ../rules/timbers { Design, Placement }
+import ../rules/timbers { Timber }
 import ../state/workshop
 
-pub view Faces(design: Design, place: Placement) {
-  live piece = design.finished_at(place)
-  live sawn = design.blank_at(place)
-  live cut = checks.sound_stretch(workshop.log, @sawn)
-    .middle(checks.needed_length(workshop.log, design, @sawn))
+pub view Faces(timber: Timber, judged: Judgment) {
+  piece = timber.design.finished_at(timber.place else return)
+  cut = cut_to_show(timber, judged)
 
   <div class="faces">
-    for face in Face.all { <FaceRow face={face} piece={@piece} cut={@cut}/> }
+    for face in Face.all {
+      <FaceRow
+        face={face}
+        piece={piece}
+        cut={cut else Stretch { from: 0, to: workshop.log.length }}
+      />
+    }
     <small class="ruler">
       <span>"Butt"</span>
       <span class="cut">
-        "Crosscut at {@cut.from.with_commas()} and {@cut.to.with_commas()} mm"
+        match cut {
+          some(part) => "Crosscut at {part.from.with_commas()} and {part.to.with_commas()} mm"
+          none => "It takes no length while it fails"
+        }
       </span>
       <span>"Top"</span>
     </small>
   </div>
+}
+
+// A timber that has its blank to itself shows where it would be cut, even while it fails.
+fn cut_to_show(timber: Timber, judged: Judgment) -> Stretch? {
+  if judged.row.timbers.size > 1 { return judged.verdict_on(timber)?.cut }
+  judged.sound.middle(checks.needed_length(workshop.log, timber.design, judged.row.sawn))
 }
 
 view FaceRow(face: Face, piece: Blank, cut: Stretch) {

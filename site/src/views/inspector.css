@@ -1,5 +1,6 @@
 .inspector { display: grid; grid-template-columns: 17rem minmax(0, 1fr); gap: 0.75rem 1rem; align-items: start }
 .about { display: grid; gap: 0.4rem; min-width: 0 }
+.lengthwise { display: grid; gap: 0.5rem; min-width: 0 }
 .about p { margin: 0; font-size: 0.85rem }
 .moves { --gap: 0.35rem; margin-top: 0.2rem }
 h2 { overflow-wrap: anywhere }

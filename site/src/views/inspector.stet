@@ -2,6 +2,7 @@
 import icons { Icon }
 import ../rules/findings
 import ../rules/grain
+import ../rules/rows { Row }
 import ../rules/timbers { Timber }
 import ../state/commands
 import ../state/handling
@@ -9,15 +10,22 @@ import ../state/placing
 import ../state/viewing
 import ../state/workshop
 import ./faces { Faces }
+import ./side_view { SideView }
 
 pub view Inspector(timber: Timber) {
+  is_resawn = workshop.selected_blank is some(it) and it.row.is_larger_than(timber)
+  sawing = if is_resawn { "to be resawn to" } else { "sawn" }
+
   <section class="panel inspector" aria-label="Selected timber">
     <div class="about">
       <h2>{timber.title()}</h2>
       <p class="muted">
-        "{timber.design.size_text()} mm, sawn {timber.design.sawn_width()} × {timber.design.sawn_thickness()}"
+        "{timber.design.size_text()} mm, {sawing} {timber.design.sawn_width()} × {timber.design.sawn_thickness()}"
       </p>
       if timber.place is not none { <Moves/> }
+      if workshop.selected_blank is some(judged) and judged.row.timbers.size > 1 {
+        <Trades timber={timber} row={judged.row}/>
+      }
       <Verdict timber={timber}/>
       if not workshop.tally.passed.has(timber) {
         <div class="row moves">
@@ -35,7 +43,12 @@ pub view Inspector(timber: Timber) {
         </small>
       }
     </div>
-    if timber.place is some(place) { <Faces design={timber.design} place={place}/> }
+    <div class="lengthwise">
+      if workshop.selected_blank is some(judged) {
+        <SideView judged={judged}/>
+        <Faces timber={timber} judged={judged}/>
+      }
+    </div>
   </section>
 }
 
@@ -55,8 +68,37 @@ view Moves() {
   </div>
 }
 
-view Move(command: commands.Command, tip: Str, shortcut: Str, children: view()) {
-  <button class="small" data-tip={tip} data-tip-keys={shortcut} on.click={commands.run(command)}>
+view Trades(timber: Timber, row: Row) {
+  <div class="row moves">
+    <Move
+      command={:trade(:butt)}
+      tip="Trade places with the timber before it"
+      shortcut="["
+      aria-label="Trade toward the butt"
+      disabled={row.timbers.first() == timber}
+    >
+      "Toward the butt"
+    </Move>
+    <Move
+      command={:trade(:top)}
+      tip="Trade places with the timber after it"
+      shortcut="]"
+      aria-label="Trade toward the top"
+      disabled={row.timbers.last() == timber}
+    >
+      "Toward the top"
+    </Move>
+  </div>
+}
+
+view Move(command: commands.Command, tip: Str, shortcut: Str, children: view(), ...button) {
+  <button
+    class="small"
+    data-tip={tip}
+    data-tip-keys={shortcut}
+    on.click={commands.run(command)}
+    ...
+  >
     children()
   </button>
 }
