@@ -1,11 +1,12 @@
 // Plans for the tests, with round numbers that can be checked by hand.
+import random
 import ./geometry { Point }
 import ./orders { Order }
 import ./plans { Plan }
 import ./rows
 import ./tallies
 import ./timbers { Design, Placement, Timber }
-import ./trunk { Trunk }
+import ./trunk { Crack, Trunk }
 
 pub fn at(x: Int, y: Int) -> Point { Point { x, y } }
 
@@ -78,6 +79,43 @@ pub fn pinwheel() -> Plan {
   }
 
   put(edit plan, Design { ..board, width: 100, length: 3000, allowance: 0 }, at(0, 220))
+  plan
+}
+
+// The four beams, with peg 5 on the order in place of the board.
+pub fn pinwheel_and_peg() -> Plan {
+  var plan = pinwheel()
+  plan.order.revise(plan.order.timbers[4].design, post, 0)
+  _ = plan.order.add(Design { ..post, name: "Peg", width: 50, thickness: 50, length: 500 })
+  plan
+}
+
+// Twelve timbers that are placed or joined at random, so that many fail, in a log with a crack.
+pub fn jumble(seed: Int) -> Plan {
+  var rng = random.new(seed), plan = log_of(700, 660)
+  plan.log.butt.cracks = [Crack { from: at(0, 0), to: at(200, 90), depth: 1 + rng.below(2000) }]
+  for _ in 0..12 {
+    design = Design {
+      ..post,
+      width: 30 * rng.between(1, 5),
+      thickness: 30 * rng.between(1, 5),
+      length: rng.between(100, 2400),
+      avoids_center: rng.below(2) == 0,
+      avoids_sapwood: rng.below(3) == 0,
+      grain: if rng.below(4) == 0 { :wide_faces } else { :any_grain },
+    }
+
+    placed = plan.order.timbers.filter(timber => timber.place is not none)
+    middle = at(rng.between(-220, 220), rng.between(-220, 220))
+    match rng.below(6) {
+      0 => _ = plan.order.add(design)
+      1..=3 if not placed.is_empty() => {
+        join(edit plan, design, placed[rng.below(placed.size)].number, is_turned: rng.below(2) == 0)
+      }
+      else => put(edit plan, design, middle, top: middle.plus(at(20 * rng.below(2), 0)))
+    }
+  }
+
   plan
 }
 

@@ -10,6 +10,7 @@ import ../state/placing
 import ../state/viewing
 import ../state/workshop
 import ./faces { Faces }
+import ./offers { Offers }
 import ./side_view { SideView }
 
 pub view Inspector(timber: Timber) {
@@ -48,6 +49,7 @@ pub view Inspector(timber: Timber) {
         <SideView judged={judged}/>
         <Faces timber={timber} judged={judged}/>
       }
+      <Offers number={timber.number}/>
     </div>
   </section>
 }
