@@ -1,12 +1,14 @@
 // Lays out the timbers that are missing, round those that already pass.
 import random
-import ./checks
+import ./checks { Judgment }
 import ./geometry { Point }
 import ./grain
+import ./joining { Offer }
 import ./orders { asks_the_same }
 import ./plans { Plan }
-import ./rings
-import ./sawing { Member }
+import ./rings { Growth }
+import ./rows
+import ./sawing
 import ./spots { Habit, Pull }
 import ./tallies
 import ./timbers { Placement, Timber }
@@ -28,21 +30,76 @@ pub fn attempt(plan: Plan, number: Int) -> Plan {
     )
   })
 
-  waiting.sort_with((a, b) => a.1 > b.1)
-  var hopeless = List<timbers.Design>(), passing = sawing.members(checks.judge_all(arranged))
+  // Of two that are as thick, the longer goes first, and the shorter may fit after it.
+  waiting.sort_with((a, b) => a.1 > b.1 or (a.1 == b.1 and a.0.design.length > b.0.design.length))
+  second_best = if (number + number / 4) % 2 == 0 { SecondBest.better_grain } else { :spare_length }
+  var hopeless = List<timbers.Design>(), blanks = checks.judge_all(arranged)
   for (timber, _) in waiting {
     if hopeless.has(timber.design) { continue }
-    spot = spots.find_spot(arranged, passing, growth, timber, habit)
-    match spot {
-      some(place) =>
-        passing.push(Member { number: timber.number, sawn: timber.design.blank_at(place) })
-      none => hopeless.push(timber.design)
+    offers = joining.offers_among(arranged, blanks, timber)
+    choice = choose(arranged, blanks, offers, growth, timber, [habit], second_best) else {
+      hopeless.push(timber.design)
+      continue
     }
 
-    arranged.order.place(timber.number, spot)
+    choice.apply(edit arranged, timber.number)
+
+    // No other blank has changed, and this one crowds none.
+    placed = arranged.order.find(timber.number) else panic("it's on the order")
+    row = rows.row_of(arranged.order, placed) else panic("it has just been placed")
+    blanks.retain(judged => judged.row.sawn != row.sawn)
+    blanks.push(checks.judge(arranged, row, []))
   }
 
   arranged
+}
+
+type Choice = join(Offer) | new_wood(Placement)
+
+fn Choice.apply(self, edit plan: Plan, number: Int) {
+  claim only_moves_timbers(old plan, plan)
+
+  match self {
+    :join(offer) => offer.accept(edit plan, number)
+    :new_wood(place) => plan.order.place(number, place)
+  }
+}
+
+// What a timber takes if no blank that it could join gives it its grain: any new wood, new wood
+// only if that gives the grain, or the spare length all the same.
+type SecondBest = new_wood | better_grain | spare_length
+
+// The timber is out of the plan, and `blanks` are the plan's.
+fn choose(
+  plan: Plan,
+  blanks: [Judgment],
+  offers: [Offer],
+  growth: Growth,
+  timber: Timber,
+  habits: [Habit],
+  second_best: SecondBest,
+) -> Choice? {
+  passing = sawing.members(blanks)
+  suited: read Offer? = offers.first_where(offer => {
+    grain.gets_its_wish(growth, timber.design, offer.place)
+      and sawing.comes_free(offer.row.sawn, passing, plan.kerf)
+  })
+
+  if suited is some(offer) { return Choice.join(offer) }
+  spare: read Offer? =
+    offers.first_where(offer => sawing.comes_free(offer.row.sawn, passing, plan.kerf))
+  if spare is none or second_best != :spare_length {
+    for habit in habits {
+      place = spots.find_spot(plan, passing, growth, timber, habit) else continue
+      if spare is none
+          or second_best == :new_wood
+          or grain.gets_its_wish(growth, timber.design, place) {
+        return Choice.new_wood(place)
+      }
+    }
+  }
+
+  Choice.join(try spare)
 }
 
 // The search can't drop a timber that's hard to place, or shrink it, or narrow the saw.
@@ -50,37 +107,54 @@ spec fn only_moves_timbers(before: Plan, after: Plan) -> Bool {
   after == Plan { ..before, order: after.order } and asks_the_same(before.order, after.order)
 }
 
-// Where one timber could go, with every other left as it is.
-pub fn spot_for(plan: Plan, timber: Timber) -> Placement? {
-  // A neighbor that it was crowding will pass once it has gone, and mustn't be locked by that.
-  var vacated = plan
-  vacated.order.place(timber.number, none)
-  (before, after) = (tallies.tally(plan), tallies.tally(vacated))
-  locked = after.locked_groups(plan.kerf)
-  if before.missing.any(other => locked.any(group => group.has(other.number))) { return none }
+// The plan with a place found for one timber, and every other left as it is.
+pub fn with_a_place_for(plan: Plan, timber: Timber) -> Plan? {
+  claim if result is some(after) { only_moves_timbers(plan, after) }
 
-  (passing, growth) = (sawing.members(after.blanks), rings.growth_of(plan.log))
-  for lean in leans(plan) {
-    if spots.find_spot(vacated, passing, growth, timber, Habit { pull: :inward, lean })
-        is some(spot) {
-      return spot
+  // A timber that passed still does, where it was.
+  claim if result is some(after) {
+    every was in plan.order.timbers {
+      not checks.passes(plan, was) or any now in after.order.timbers {
+        now.number == was.number and now.place == was.place and checks.passes(after, now)
+      }
     }
   }
 
-  none
+  var moved = plan
+  moved.order.place(timber.number, none)
+  habits = leans(plan).map(lean => Habit { pull: :inward, lean })
+  (offers, growth) = (joining.offers(plan, timber), rings.growth_of(plan.log))
+  choice = try choose(moved, checks.judge_all(moved), offers, growth, timber, habits, :new_wood)
+  choice.apply(edit moved, timber.number)
+
+  // Its leaving may let another pass, which could then be locked, or take a third one's length.
+  (before, after) = (tallies.tally(plan), tallies.tally(moved))
+  was_locked = before.locked_groups(plan.kerf).flat_map(group => group)
+  locks_no_more =
+    after.locked_groups(plan.kerf).all(group => group.all(number => was_locked.has(number)))
+  fails_none = before.passed.all(was => {
+    after.passed.any(now => now.number == was.number and now.place == was.place)
+  })
+
+  if locks_no_more and fails_none { moved } else { none }
 }
 
-// They come out one at a time, so that of two that are in each other's way, the first can stay.
+// They come out a blank at a time, so that of two that are in each other's way, the first can stay.
+// A blank's failures all go at once, or one might pass as the blank shrank and take another's
+// length.
 fn without_failures(plan: Plan) -> Plan {
   claim only_moves_timbers(plan, result)
 
   var cleared = plan
-  for timber in reverse plan.order.timbers {
-    if not checks.passes(cleared, timber) { cleared.order.place(timber.number, none) }
+  counted = tallies.tally(plan)
+  for judged in reverse counted.blanks {
+    if judged.failing().is_empty() { continue }
+    now = checks.judgment_of(cleared, judged.row.timbers[0]) else panic("it's still placed")
+    for number in now.failing() { cleared.order.place(number, none) }
   }
 
   // One that passes only now can't stay if it's locked.
-  for timber in reverse tallies.tally(plan).missing {
+  for timber in reverse counted.missing {
     if timber.place is none { continue }
     locked = tallies.tally(cleared).locked_groups(plan.kerf)
     if locked.any(group => group.has(timber.number)) { cleared.order.place(timber.number, none) }

@@ -1,6 +1,10 @@
 import ./example
-import ./samples { at, board, locked_in, pinwheel, post, put, round_log }
+import ./samples { at, board, join, locked_in, pinwheel, post, put, round_log, rows_in }
 import ./timbers { Design }
+
+fn spot_for(plan: Plan, timber: Timber) -> Placement? {
+  (try with_a_place_for(plan, timber)).order.find(timber.number)?.place
+}
 
 test "the rest of the example fits, with the grain that it wants" {
   expect is_perfect(attempt(example.cypress(), 0))
@@ -135,15 +139,126 @@ test "no search changes which timbers are locked, or moves one that passes" (
   plan = untidy(seed)
   before = tallies.tally(plan)
   var results: List<Plan> = [attempt(plan, number)]
-  for timber in before.missing {
-    var moved = plan
-    moved.order.place(timber.number, spot_for(plan, timber) else continue)
-    results.push(moved)
-  }
+  for timber in before.missing { results.push(with_a_place_for(plan, timber) else continue) }
 
   for after in results {
     counted = tallies.tally(after)
     expect counted.locked_groups(plan.kerf) == before.locked_groups(plan.kerf)
     expect before.passed.all(timber => counted.passed.has(timber))
+  }
+}
+
+// Orders a timber, and finds it a place.
+fn found_for(take plan: Plan, design: Design) -> Plan {
+  number = plan.order.add(design)
+  with_a_place_for(plan, Timber { number, design }) else panic("no place was found")
+}
+
+const block = Design { ..post, length: 500 }
+
+test "a place is found in the smallest blank, and on a tie in the one with the lowest number" {
+  var plan = samples.log_of(700, 700)
+  put(edit plan, Design { ..samples.beam, length: 2000 }, at(0, 150))
+  put(edit plan, Design { ..samples.wide_post, length: 2000 }, at(0, -150))
+  expect rows_in(found_for(plan, block)) == [[1], [2, 3]]
+
+  put(edit plan, Design { ..samples.wide_post, length: 2000 }, at(200, 0))
+  plan.order.revise(plan.order.timbers[0].design, block, 1)
+  plan.order.join(1, 3, false)
+  expect rows_in(found_for(plan, block)) == [[3, 1, 4], [2]]
+}
+
+// A lying board has straight grain beside the center, and flat grain above it.
+test "a blank with the right grain comes first, then new wood, and then any other blank" {
+  slat = Design { ..board, width: 100, length: 500, grain: :wide_faces }
+  var plan = samples.log_of(700, 700)
+  put(edit plan, Design { ..board, width: 100, length: 2000 }, at(0, 150))
+  expect rows_in(found_for(plan, slat)) == [[1], [2]]
+  put(edit plan, Design { ..board, length: 2000 }, at(200, 0))
+  expect rows_in(found_for(plan, slat)) == [[1], [2, 3]]
+
+  var narrow = samples.log_of(170, 170)
+  put(edit narrow, post, at(0, 0))
+  expect rows_in(found_for(narrow, slat)) == [[1, 2]]
+}
+
+test "neither search puts a timber in a locked blank" {
+  plan = samples.pinwheel_and_peg()
+  found = with_a_place_for(plan, plan.order.timbers[4]) else panic("there's new wood")
+  for after in [found, attempt(plan, each(0, 1))] {
+    expect rows_in(after).last() == [5] and is_perfect(after) and locked_in(after) == [[1, 2, 3, 4]]
+  }
+}
+
+// Beam 1 fails, so its blank isn't sawn. If the peg passed in it, that would close the pinwheel.
+test "neither search locks timbers by putting one in a blank that had none that passed" {
+  var plan = samples.pinwheel_and_peg()
+  plan.order.revise(plan.order.timbers[4].design, Design { ..block, width: 94, thickness: 94 }, 1)
+  plan.order.place(1, none)
+  put(edit plan, Design { ..samples.beam, allowance: 0, length: 4001 }, at(-52, 102))
+  expect joining.offers(plan, plan.order.timbers[4]).size == 4
+  found = with_a_place_for(plan, plan.order.timbers[4]) else panic("there's room")
+  expect rows_in(found).has([2, 5]) and locked_in(found) == []
+}
+
+// Timber 1 fails only because timber 3 widens the blank toward the center. Without 3 it would pass,
+// and leave too little for timber 2.
+test "neither search fails a timber by taking another out of its blank" {
+  var plan = samples.log_of(700, 700)
+  put(edit plan, Design { ..post, avoids_center: true }, at(70, 0))
+  for design in [post, samples.wide_post] { join(edit plan, design, 1) }
+  expect tallies.tally(plan).passed.map(timber => timber.number) == [2]
+  expect with_a_place_for(plan, plan.order.timbers[2]) is none
+  arranged = attempt(plan, 0)
+  expect is_perfect(arranged) and arranged.order.timbers[1].place == plan.order.timbers[1].place
+}
+
+test "short timbers whose grain can't be had share a blank all the same" {
+  var plan = round_log()
+  for _ in 0..6 {
+    _ = plan.order.add(Design { ..block, width: 240, thickness: 120, grain: :wide_faces })
+  }
+
+  expect rows_in(attempt(plan, each(0, 1))) == [[1, 2, 3, 4, 5, 6]]
+}
+
+// An untidy pinwheel, with short timbers on the order or joined to others, which may not suit them.
+fn untidy_with_blocks(seed: Int) -> Plan {
+  var rng = random.new(seed), plan = untidy(seed)
+  for _ in 0..5 {
+    design = Design {
+      ..block,
+      width: rng.between(20, 100),
+      thickness: 50,
+      length: rng.between(100, 1200),
+    }
+
+    join(edit plan, design, rng.between(1, 13), is_turned: rng.below(2) == 0)
+  }
+
+  plan
+}
+
+test "among shared blanks, no search moves, fails or locks a timber that passes" (
+  seed: u32,
+  number: u8,
+) {
+  set_time_limit(120s)
+  plan = if seed % 2 == 0 { samples.jumble(seed) } else { untidy_with_blocks(seed) }
+  (before, arranged) = (tallies.tally(plan), attempt(plan, number))
+  expect tallies.tally(arranged).missing.all(timber => timber.place is none)
+  var results: List<Plan> = [arranged]
+  for timber in before.missing.reversed().first_items(3) {
+    found = with_a_place_for(plan, timber) else continue
+    expect tallies.tally(found).passed.any(now => now.number == timber.number)
+    results.push(found)
+  }
+
+  for after in results {
+    passed = tallies.tally(after).passed.map(timber => (timber.number, timber.place))
+    expect before.passed.all(timber => passed.has((timber.number, timber.place)))
+    for group in locked_in(after) {
+      expect locked_in(plan).any(earlier => group.all(member => earlier.has(member)))
+    }
   }
 }

@@ -133,6 +133,35 @@ pub fn cuts_in(plan: Plan) -> List<(Int, Int)?> {
 
 pub fn locked_in(plan: Plan) -> List<List<Int>> { tallies.tally(plan).locked_groups(plan.kerf) }
 
+const bearing_block =
+  Design { name: "Block", width: 180, thickness: 180, length: 300, allowance: 4 }
+
+// Every timber avoids the center, and all but the rafters avoid sapwood.
+fn with_order(take plan: Plan, batches: [(Int, Design)]) -> Plan {
+  for (quantity, design) in batches {
+    wanted = Design { ..design, avoids_center: true, avoids_sapwood: design.name != "Rafter" }
+    for _ in 0..quantity { _ = plan.order.add(wanted) }
+  }
+
+  plan
+}
+
+// Thirty-six short timbers, which six blanks would hold.
+pub fn bracket_order() -> Plan { with_order(log_of(720, 640), [(24, bearing_block), (12, arm)]) }
+
+// Fifty-two long and short timbers for a 6 m log, which twenty blanks would hold.
+pub fn hall_order() -> Plan {
+  var plan = log_of(800, 660)
+  plan.log.length = 6000
+  with_order(plan, [
+    (4, Design { ..wide_post, length: 3300 }),
+    (20, Design { name: "Board", width: 180, thickness: 24, length: 1900, allowance: 2 }),
+    (12, bearing_block),
+    (8, arm),
+    (8, Design { name: "Rafter", width: 60, thickness: 50, length: 3600, allowance: 2 }),
+  ])
+}
+
 // Forty timbers that nearly fill a log, with none placed.
 pub fn full_order() -> Plan {
   var plan = log_of(760, 660)

@@ -1,7 +1,8 @@
 import json
 import test_tabs { BrowserTab, css, open_tab }
 import ../rules/samples { at, post, put, round_log }
-import ../views/visits { open_with, progress, saved }
+import ../rules/timbers { Design }
+import ../views/visits { chip, open_with, progress, saved }
 
 with test_tabs
 
@@ -48,4 +49,35 @@ test "the guide opens and closes" {
   expect tab.is_visible("When a timber passes")
   tab.click("Close")
   expect not tab.is_visible("When a timber passes")
+}
+
+test "a timber that's found a place in a blank keeps it after a reload, and in a file" {
+  var plan = samples.log_of(700, 700)
+  put(edit plan, Design { ..samples.beam, length: 2000 }, at(0, 150))
+  put(edit plan, Design { ..samples.wide_post, length: 2000 }, at(0, -150))
+  _ = plan.order.add(Design { ..post, length: 500 })
+  first = open_with(plan)
+  first.click(chip(3))
+  first.click("Find a place")
+  first.reload()
+  first.click("Download")
+  second = open_tab("/", browser: "another")
+  open_bytes(second, first.downloads()[0].body)
+  for tab in [first, second] {
+    tab.click(chip(2))
+    expect tab.is_visible("Crosscut at 748 and 2,748 mm")
+    tab.click(chip(3))
+    expect tab.is_visible("Crosscut at 2,752 and 3,252 mm")
+  }
+}
+
+test "a plan from before blanks were shared opens with each timber in a blank of its own" {
+  var plan = round_log()
+  plan.log.length = 7000
+  for x in [0, 0, 150] { put(edit plan, post, at(x, 0)) }
+  text = json.encode(plan).replace(`,"seat":null`, "")
+  expect not text.contains("seat")
+  tab = open_tab("/")
+  open_bytes(tab, text.bytes)
+  expect saved(tab) == plan and progress(tab)[0] == "1 of 3"
 }

@@ -31,10 +31,10 @@ pub action place_missing() {
 }
 
 pub fn find_place(timber: Timber) {
-  spot = arranging.spot_for(workshop.plan, timber)
+  placed = arranging.with_a_place_for(workshop.plan, timber)
     else return toasts.show("No place was found for timber {timber.number}.", kind: :warning)
 
-  workshop.change(plan => plan.order.place(timber.number, spot))
+  workshop.change(plan => plan = copy placed)
 }
 
 // From there it can be nudged, whether or not it passes.

@@ -65,3 +65,12 @@ test "a change that's made during the search isn't overwritten" {
   expect progress(tab)[0] == "0 of 2"
     and tab.is_visible("The plan changed, so the search was stopped.")
 }
+
+test "orders of short timbers are placed in full, with nothing locked" {
+  set_time_limit(2m)
+  (plan, passing) = each((samples.bracket_order(), "36 of 36"), (samples.hall_order(), "52 of 52"))
+  tab = open_with(plan)
+  tab.click("Place the missing")
+  wait(1s)
+  expect progress(tab)[0] == passing and samples.locked_in(saved(tab)) == []
+}
