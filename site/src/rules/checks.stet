@@ -64,6 +64,11 @@ pub fn Judgment.failing(self) -> List<Int> {
   @verdicts.filter(verdict => not verdict.passes()).map(verdict => verdict.timber.number)
 }
 
+// The timber that a crosscut at this distance from the butt goes through, or trims.
+pub fn Judgment.timber_at(self, distance: Int) -> Timber? {
+  @verdicts.first_where(it => it.cut is some(cut) and cut.from <= distance <= cut.to)?.timber
+}
+
 pub fn Judgment.spare_length(self) -> Int { @sound.length() - @used.length() }
 
 pub fn judge_all(plan: Plan) -> List<Judgment> {

@@ -15,9 +15,13 @@ pub view Help(on.close) {
     <p>
       "With its drying allowance, it has to stay in the log from end to end, and leave room for one straight saw cut beside each neighbor. If it was ordered so, it also has to avoid the center and the sapwood all the way. A crack may enter it only in a length that can be cut off. If it slants, it needs a little more length, so that its ends can be squared."
     </p>
+    <h3>"Sharing a blank"</h3>
+    <p>
+      "Short timbers can be cut end to end from one blank. Select a timber, and join it to a blank that has the section and the length to spare. The whole blank is checked, and moves as one. A timber that fails takes none of its length."
+    </p>
     <h3>"Locked timbers"</h3>
     <p>
-      "A through cut is plumb or level, and goes right through the piece in hand. Timbers that no such cuts can part are locked. They still pass, since a hand saw can stop in a cut, but the page warns of them, and its searches lock none."
+      "A through cut is plumb or level, and goes right through the piece in hand. Blanks that no such cuts can part are locked. Their timbers still pass, since a hand saw can stop in a cut, but the page warns of them, and its searches lock none."
     </p>
     <h3>"Grain"</h3>
     <ul>

@@ -8,6 +8,8 @@ path { vector-effect: non-scaling-stroke; stroke-linejoin: round }
 .facet { fill: currentColor; stroke: currentColor }
 .ghost { fill: none; stroke: var(--muted-foreground); stroke-dasharray: 4 4 }
 
+.resawn { fill: none; stroke: var(--sumi); stroke-width: 0.8; stroke-dasharray: 2 2 }
+
 .beam { --tone: #f0cfa4 }
 .beam.selected { --tone: #a9c6f0 }
 .beam.fails { --tone: #e8826c }

@@ -3,11 +3,10 @@ import ../drawing/frames { Frame }
 import ../drawing/oblique { Camera }
 import ../drawing/paths
 import ../rules/blank { Blank }
+import ../rules/checks { Judgment }
 import ../rules/geometry
 import ../rules/grain { Face }
 import ../rules/outline
-import ../rules/plans { Plan }
-import ../rules/rows
 import ../rules/trunk { Section }
 import ../state/viewing
 import ../state/workshop
@@ -15,7 +14,7 @@ import ./pieces { Piece }
 import ./wood { EndDrawing, Flaws, InPlan, InkCross, Wood }
 
 pub view Inside() {
-  live slice = workshop.plan.slice_at(viewing.crosscut)
+  live section = workshop.log.section_at(viewing.crosscut)
 
   <section id="inside" class="panel inside" aria-label="Inside the log">
     <header>
@@ -31,12 +30,12 @@ pub view Inside() {
       />
       <output>"{viewing.crosscut.with_commas()} mm from the butt"</output>
     </header>
-    <OpenedLog slice={@slice}/>
-    <Crosscut slice={@slice}/>
+    <OpenedLog section={@section}/>
+    <Crosscut section={@section}/>
   </section>
 }
 
-view Crosscut(slice: Plan) {
+view Crosscut(section: Section) {
   frame = Frame { end: :top, extent: workshop.extent }
 
   <EndDrawing
@@ -45,42 +44,64 @@ view Crosscut(slice: Plan) {
     role="img"
     aria-label="The crosscut, seen from the top end"
   >
-    <InPlan frame={frame}><Wood number={2} section={slice.log.top}></Wood></InPlan>
+    <InPlan frame={frame}><Wood number={2} section={section}></Wood></InPlan>
     <InkCross frame={frame}/>
-    for index, row in rows.rows_in(slice.order) key row.lowest_number() {
-      judged = workshop.tally.blanks[index]
-      <Piece
-        sawn={row.sawn}
-        passing={judged.passing()}
-        failing={judged.failing()}
-        frame={frame}
-        center={slice.log.top.center}
-        class.selected={workshop.is_selected(row)}
-      ></Piece>
+    for judged in workshop.tally.blanks key judged.row.lowest_number() {
+      <CutBlank judged={judged} frame={frame} center={section.center}/>
     }
     <InPlan frame={frame}>
-      <g clip-path="url(#bark-2)"><Flaws section={slice.log.top} unit={frame.unit()}/></g>
+      <g clip-path="url(#bark-2)"><Flaws section={section} unit={frame.unit()}/></g>
     </InPlan>
   </EndDrawing>
 }
 
-// One timber's blank, from the crosscut to the top end.
-data Beam { key number: Int, blank: Blank }
+// A blank's section at the crosscut, with both its ends alike.
+fn at_crosscut(sawn: Blank) -> Blank {
+  corner = sawn.butt.toward(sawn.top, viewing.crosscut, workshop.log.length)
+  Blank { ..sawn, butt: corner, top: corner }
+}
 
-fn beams_from(slice: Plan) -> List<Beam> {
-  var beams = List<Beam>()
-  for index, timber in workshop.plan.order.timbers {
-    whole = timber.blank() else continue
-    cut = slice.order.timbers[index].blank() else continue
-    beams.push(Beam { number: timber.number, blank: Blank { ..whole, butt: cut.top } })
-  }
+// A blank has the number of the timber that's cut here, and none in an offcut. One in which no
+// timber passes has all its numbers.
+view CutBlank(judged: Judgment, frame: Frame, center: geometry.Point) {
+  here = judged.timber_at(viewing.crosscut)
+  is_sawn = not judged.passing().is_empty()
+
+  <Piece
+    sawn={at_crosscut(judged.row.sawn)}
+    passing={if here is some(timber) { [timber.number] } else { [] }}
+    failing={if is_sawn { [] } else { judged.failing() }}
+    frame={frame}
+    center={center}
+    class.selected={workshop.is_selected(judged.row)}
+  >
+    if here is some(timber) and judged.row.is_larger_than(timber) and timber.blank() is some(own) {
+      <path class="resawn" d={paths.polygon(at_crosscut(own).on(:top).corners())}/>
+    }
+  </Piece>
+}
+
+// One blank, from the crosscut to the top end. It goes by its lowest number.
+data Beam { key number: Int, blank: Blank, is_shared: Bool, is_sawn: Bool, is_selected: Bool }
+
+fn standing_beams() -> List<Beam> {
+  beams = workshop.tally.blanks.map(judged => {
+    row = judged.row
+    Beam {
+      number: row.lowest_number(),
+      blank: Blank { ..row.sawn, butt: at_crosscut(row.sawn).top },
+      is_shared: row.timbers.size > 1,
+      is_sawn: not judged.passing().is_empty(),
+      is_selected: workshop.is_selected(row),
+    }
+  })
 
   oblique.back_to_front(beams.map(beam => beam.blank.on(:top))).map(index => beams[index])
 }
 
-view OpenedLog(slice: Plan) {
+view OpenedLog(section: Section) {
   live camera = Camera { extent: workshop.extent, log_length: workshop.log.length }
-  live beams = beams_from(slice)
+  live beams = standing_beams()
 
   (left, top, width, height) = @camera.bounds()
 
@@ -90,14 +111,9 @@ view OpenedLog(slice: Plan) {
     role="img"
     aria-label="The timbers, standing out of the log"
   >
-    <Bark
-      camera={@camera}
-      butt={workshop.log.butt}
-      cut={slice.log.top}
-      distance={viewing.crosscut}
-    />
+    <Bark camera={@camera} butt={workshop.log.butt} cut={section} distance={viewing.crosscut}/>
     <g transform={@camera.onto_crosscut(viewing.crosscut)}>
-      <Wood number={3} section={slice.log.top}></Wood>
+      <Wood number={3} section={section}></Wood>
     </g>
     for beam in @beams { <BeamFaces camera={@camera} beam={beam}/> }
     <path
@@ -130,11 +146,7 @@ view BeamFaces(camera: Camera, beam: Beam) {
   edges = beam.blank.on(:top)
   (label_x, label_y) = camera.drawn(edges.middle(), to)
 
-  <g
-    class="beam"
-    class.fails={not workshop.passes(beam.number)}
-    class.selected={workshop.selected?.number == beam.number}
-  >
+  <g class="beam" class.fails={not beam.is_sawn} class.selected={beam.is_selected}>
     for face in [Face.side_a, Face.upper] {
       <path
         data-face={face.name}
@@ -144,6 +156,7 @@ view BeamFaces(camera: Camera, beam: Beam) {
     <path transform={camera.onto_crosscut(to)} d={paths.polygon(edges.corners())}/>
     <text x={label_x} y={label_y} font-size={min(camera.extent / 14, beam.blank.width * 2 / 5)}>
       "{beam.number}"
+      if beam.is_shared { "…" }
     </text>
   </g>
 }

@@ -29,3 +29,23 @@ test "the arrow keys on the slider don't nudge the selected timber" {
   tab.press_in("Crosscut", "right")
   expect tab.is_disabled("Undo")
 }
+
+// The beam is cut at 498 and 2,498, and the strut at 2,502 and 3,502.
+test "the crosscut shows which timber of a blank is cut there, and none in an offcut" {
+  var plan = samples.log_of(700, 700)
+  put(edit plan, Design { ..samples.beam, length: 2000 }, at(0, 150))
+  samples.join(edit plan, samples.strut, 1, is_turned: true)
+  tab = open_with(plan)
+  for (distance, number) in [
+    (497, ""), (498, "1"), (2498, "1"), (2500, ""), (3503, ""), (2502, "2"),
+  ] {
+    tab.type("Crosscut", "{distance}")
+    expect tab.texts(css("#crosscut .piece tspan")).join("") == number
+    expect tab.count(css("#crosscut .offcut")) == Int(number == "")
+    expect tab.count(css("#crosscut .resawn")) == Int(number == "2")
+  }
+
+  expect tab.attribute(css("#crosscut .piece rect"), "width") == "206"
+  expect tab.attribute(css("#crosscut .resawn"), "d") == "M-78 193L78 193L78 107L-78 107Z"
+  expect tab.count(css(".beam")) == 1
+}

@@ -20,4 +20,5 @@ text {
 .face[data-grain="rift"] { stroke: var(--rift); stroke-dasharray: 5 2.5 }
 
 .selected rect { stroke-width: 3 }
-.selected:not(.fails) rect { fill: rgb(255 255 255 / 0.85) }
+.offcut rect { fill: rgb(255 252 243 / 0.2); stroke-opacity: 0.55 }
+.selected:not(.fails, .offcut) rect { fill: rgb(255 255 255 / 0.85) }

@@ -8,8 +8,8 @@ import ../rules/grain { Face }
 import ../rules/rings { Growth }
 import ./wood { InPlan }
 
-// The thin outline is the blank that the saw cuts, under the numbers of its timbers. Its children
-// are drawn in the plan's coordinates.
+// The thin outline is the blank that the saw cuts, under the numbers of its timbers. With none,
+// it's an offcut. Its children are drawn in the plan's coordinates.
 pub view Piece(
   sawn: Blank,
   passing: [Int],
@@ -25,6 +25,7 @@ pub view Piece(
   <g
     class="piece"
     class.fails={passing.is_empty() and not failing.is_empty()}
+    class.offcut={passing.is_empty() and failing.is_empty()}
     class.partly-fails={not passing.is_empty() and not failing.is_empty()}
     ...
   >
