@@ -26,7 +26,12 @@ fn runs(numbers: [Int]) -> List<Text> {
 pub data Word { text: Text, is_failing: Bool }
 
 // `size` is that of the letters, in millimeters. A label that's cut short has just one number.
-pub data Label { lines: List<List<Word>>, size: F64, is_cut_short: Bool = false }
+pub data Label {
+  lines: List<List<Word>>,
+  size: F64,
+  runs_upward: Bool = false,
+  is_cut_short: Bool = false,
+}
 
 // These are shares of the letters' size. A comma and its space are about as wide as a digit.
 pub const line_height = 1.15
@@ -44,12 +49,9 @@ pub fn label_for(passing: [Int], failing: [Int], sawn: Blank, unit: F64) -> Labe
   for step in 0..=6 {
     size = largest - (largest - least) * F64(step) / 6.0
 
-    // However narrow a blank is, it's given room for one small number on a line.
-    room = max(wide, 3.0 * digit_width * least) / (digit_width * size)
-    lines = wrapped(words, room)
-    if lines.all(line => digits_in(line) <= room)
-        and (lines.size == 1 or F64(lines.size) * line_height * size <= tall) {
-      return Label { lines, size }
+    if fitted(words, size, wide, tall) is some(lines) { return Label { lines, size } }
+    if tall > wide and fitted(words, size, tall, wide) is some(lines) {
+      return Label { lines, size, runs_upward: true }
     }
   }
 
@@ -61,9 +63,12 @@ pub fn label_for(passing: [Int], failing: [Int], sawn: Blank, unit: F64) -> Labe
   Label { lines: [[first]], size: least, is_cut_short: true }
 }
 
-fn wrapped(words: [Word], room: F64) -> List<List<Word>> {
+// However thin a blank is, it's given room for one line.
+fn fitted(words: [Word], size: F64, along: F64, across: F64) -> List<List<Word>>? {
+  room = along / (digit_width * size)
   var lines = List<List<Word>>()
   for word in words {
+    if digits_in([word]) > room { return none }
     if lines.last() is some(line) and digits_in(line) + digits_in([word]) <= room {
       lines[lines.size - 1].push(word)
     } else {
@@ -71,7 +76,7 @@ fn wrapped(words: [Word], room: F64) -> List<List<Word>> {
     }
   }
 
-  lines
+  if lines.size == 1 or F64(lines.size) * line_height * size <= across { lines } else { none }
 }
 
 fn digits_in(line: [Word]) -> F64 { F64(line.sum(word => word.text.char_count() + 1)) }

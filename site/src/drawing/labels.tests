@@ -24,3 +24,9 @@ test "a label that can't fit is cut short, but one number is always shown" {
     == Label { lines: [[Word { text: "1…", is_failing: false }]], size: 14.0, is_cut_short: true }
   expect label_in(5, 5, [], [1234]).lines == [[Word { text: "1234", is_failing: true }]]
 }
+
+test "the numbers of a board that's on edge run up it" {
+  label = label_in(28, 184, [15, 16, 17], [])
+  expect label.runs_upward and label.lines.map(line => line.size) == [3]
+  expect not label_in(184, 28, [15, 16, 17], []).runs_upward
+}

@@ -13,6 +13,9 @@ import ./wood { EndDrawing, Flaws, InPlan, InkCross, Wood }
 
 pub view InkScreen() {
   unit = viewing.unit
+  has_resawing = workshop.tally.blanks.any(judged => {
+    judged.verdicts.any(verdict => verdict.passes() and judged.row.is_larger_than(verdict.timber))
+  })
 
   <article class="panel ink-sheet">
     <header>
@@ -46,6 +49,11 @@ pub view InkScreen() {
     </div>
     <section id="cutting-list">
       <h3>"Cutting list"</h3>
+      if has_resawing {
+        <p class="how">
+          "Resaw a timber from the middle of its blank, with its width level unless it's turned."
+        </p>
+      }
       <CutTable unit={unit}/>
     </section>
   </article>

@@ -147,6 +147,7 @@ test "a timber that's smaller than its blank is marked to be resawn, and has its
   join(edit plan, samples.strut, 1, is_turned: true)
   join(edit plan, Design { ..arm, width: 100, thickness: 220, length: 500 }, 1, is_turned: true)
   tab = sheet_for(plan)
-  expect column(tab, 5) == ["226 × 106", "resaw to 86 × 156", "106 × 226"]
+  expect column(tab, 5) == ["226 × 106", "resaw to 86 × 156, turned", "106 × 226"]
+  expect tab.has_text(css("#cutting-list"), "Resaw a timber from the middle of its blank")
   expect column(tab, 7)[..2] == ["flat, rift, flat, rift", "flat, straight, flat, straight"]
 }

@@ -49,6 +49,7 @@ fn cut_row(judged: Judgment, verdict: Verdict, unit: Unit) -> CutRow? {
   (design, place, cut) = (timber.design, try timber.place, try verdict.cut)
   piece = design.finished_at(place)
   section = "{unit.show(design.sawn_width())} × {unit.show(design.sawn_thickness())}"
+  way = if place.is_turned { ", turned" } else { "" }
   CutRow {
     number: timber.number,
     name: design.name,
@@ -56,7 +57,7 @@ fn cut_row(judged: Judgment, verdict: Verdict, unit: Unit) -> CutRow? {
       .map(size => unit.show(size))
       .join(" × "),
     blank: labels.listed(judged.passing()),
-    sawn: if judged.row.is_larger_than(timber) { "resaw to {section}" } else { section },
+    sawn: if judged.row.is_larger_than(timber) { "resaw to {section}{way}" } else { section },
     crosscuts: "{unit.show(cut.from)} and {unit.show(cut.to)}",
     faces: Face.all.map(face => "{grain.grain_on(workshop.growth, piece, face).name}").join(", "),
   }

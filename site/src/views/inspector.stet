@@ -15,7 +15,7 @@ import ./side_view { SideView }
 
 pub view Inspector(timber: Timber) {
   is_resawn = workshop.selected_blank is some(it) and it.row.is_larger_than(timber)
-  sawing = if is_resawn { "to be resawn to" } else { "sawn" }
+  sawing = if is_resawn { "resaw to" } else { "sawn" }
 
   <section class="panel inspector" aria-label="Selected timber">
     <div class="about">

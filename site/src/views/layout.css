@@ -17,7 +17,8 @@
 
 .toolbar, .caption { --gap: 0.25rem 0.5rem }
 .caption { justify-content: space-between }
-.long-label { margin: 0; font-size: 0.85rem }
+.long-labels { --gap: 0 1rem; font-size: 0.85rem }
+.long-labels p { margin: 0 }
 
 /* The drawings leave room under them for the selected timber. */
 .ends :global(.end-drawing) { max-width: max(22rem, 100dvh - 24.5rem); margin-inline: auto }

@@ -51,20 +51,23 @@ pub view LayoutScreen() {
 
 // Spells out the blanks that are too small to show all their numbers.
 view LongLabels() {
-  unit = Frame { end: :top, extent: workshop.extent }.unit()
+  live unit = Frame { end: :top, extent: workshop.extent }.unit()
+  live crammed = workshop.tally.blanks.filter_map(judged => {
+    label = labels.label_for(judged.passing(), judged.failing(), judged.row.sawn, @unit)
+    if label.is_cut_short { (label.lines[0][0].text, judged) } else { none }
+  })
 
-  for judged in workshop.tally.blanks key judged.row.lowest_number() {
-    failing = judged.failing()
-    label = labels.label_for(judged.passing(), failing, judged.row.sawn, unit)
-    if not label.is_cut_short { continue }
-    <p class="long-label">
-      <strong>{label.lines[0][0].text}</strong>
-      " holds {labels.listed(judged.row.numbers())}."
-      if not failing.is_empty() {
-        <span class="danger">" Failing: {labels.listed(failing)}."</span>
-      }
-    </p>
-  }
+  if @crammed.is_empty() { return }
+  <div class="row long-labels">
+    for (short, judged) in @crammed key short {
+      failing = judged.failing()
+      <p>
+        <strong>{short}</strong>
+        " holds {labels.listed(judged.row.numbers())}."
+        if not failing.is_empty() { <span class="danger">" Failing: {labels.listed(failing)}."</span> }
+      </p>
+    }
+  </div>
 }
 
 view Toolbar() {

@@ -36,7 +36,7 @@ test "a timber that has to be turned says so, and joins turned" {
   tab.click(chip(2))
   tab.click("Join 1 206 × 106, turned")
   expect saved_place(tab, 2) == Placement { butt: at(0, 150), top: at(0, 150), is_turned: true }
-  expect tab.is_visible("80 × 150 × 1,000 mm, to be resawn to 86 × 156")
+  expect tab.is_visible("80 × 150 × 1,000 mm, resaw to 86 × 156")
   expect tab.is_visible("Crosscut at 2,502 and 3,502 mm")
 }
 

@@ -13,7 +13,7 @@ text {
   dominant-baseline: central;
 }
 
-.partly-fails .failing { fill: var(--vermilion); text-decoration: line-through }
+.partly-fails .failing { fill: var(--vermilion); font-style: italic }
 
 .face { stroke-width: 2.6; stroke: none }
 .face[data-grain="straight"] { stroke: var(--straight) }

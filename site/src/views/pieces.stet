@@ -39,10 +39,11 @@ pub view Piece(
 
 view Numbers(label: Label, middle: Point) {
   last = label.lines.size - 1
+  turn: Text? = if label.runs_upward { "rotate(-90 {middle.x} {middle.y})" } else { none }
 
   for row, line in label.lines key row {
     drop = (F64(row) - F64(last) / 2.0) * labels.line_height * label.size
-    <text x={middle.x} y={F64(middle.y) + drop} font-size={label.size}>
+    <text x={middle.x} y={F64(middle.y) + drop} font-size={label.size} transform={turn}>
       for index, word in line key index {
         <tspan class.failing={word.is_failing}>{word.text}</tspan>
         if index < line.size - 1 { ", " } else if row < last { "," }

@@ -20,7 +20,7 @@ test "each end shows a shared blank once, under all its numbers, and marks one t
   expect tab.attribute(css("#top .face:nth-of-type(1)"), "d") == "M91 49L209 49"
   tab.click(chip(4))
   expect tab.attribute(css("#top .selected .face:nth-of-type(1)"), "d") == "M141 49L159 49"
-  expect tab.count(css(".long-label")) == 0
+  expect tab.count(css(".long-labels p")) == 0
 }
 
 test "blanks that are too small for a dozen numbers are spelled out below the ends" {
@@ -30,7 +30,7 @@ test "blanks that are too small for a dozen numbers are spelled out below the en
   for index in 0..21 { join(edit plan, peg, 1 + index % 2) }
   tab = open_with(plan)
   expect tab.texts(css("#top .piece")) == ["1…", "2…"]
-  expect tab.texts(css(".long-label")) == [
+  expect tab.texts(css(".long-labels p")) == [
     "1… holds 1, 3, 5, 7, 9, 11, 13, 15, 17, 19, 21, 23. Failing: 23.",
     "2… holds 2, 4, 6, 8, 10, 12, 14, 16, 18, 20, 22.",
   ]

@@ -42,7 +42,7 @@ test "a blank is shown from the side, with its timbers and its cracked and spare
   expect verdict(tab) == ["Lacks 101 mm of sound length in its blank."]
   expect tab.is_visible("It takes no length while it fails")
   tab.click("In this blank: Arm 4, passes")
-  expect tab.is_visible("120 × 40 × 500 mm, to be resawn to 126 × 46")
+  expect tab.is_visible("120 × 40 × 500 mm, resaw to 126 × 46")
 }
 
 test "a timber trades places with the next, by a button or a key, and that can be undone" {
