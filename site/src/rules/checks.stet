@@ -72,6 +72,10 @@ pub fn Judgment.timber_at(self, distance: Int) -> Timber? {
 pub fn Judgment.spare_length(self) -> Int { @sound.length() - @used.length() }
 
 pub fn judge_all(plan: Plan) -> List<Judgment> {
+  claim every timber in plan.order.timbers {
+    result.first_where(it => it.row.timbers.has(timber)) == judgment_of(plan, timber)
+  }
+
   all = rows.rows_in(plan.order)
   all.map(row => judge(plan, row, crowding(all, row, plan.kerf)))
 }
@@ -91,7 +95,56 @@ pub fn faults(plan: Plan, timber: Timber) -> List<Fault> {
 
 pub fn passes(plan: Plan, timber: Timber) -> Bool { faults(plan, timber).is_empty() }
 
+// Whether the wood of a blank is fit for a timber, apart from its length.
+pub spec fn suits(plan: Plan, design: Design, sawn: Blank) -> Bool {
+  log = plan.log
+  log.wood().holds(sawn)
+    and (not design.avoids_sapwood or log.heartwood().holds(sawn))
+    and (not design.avoids_center
+      or (sawn.grown_by(plan.center_margin).misses(log.center_line()) and log.holds_its_center()))
+    and (sawn.top.x - sawn.butt.x).abs() * steepest_slope(sawn.width) <= log.length
+    and (sawn.top.y - sawn.butt.y).abs() * steepest_slope(sawn.height) <= log.length
+}
+
+pub spec fn skew_of(sawn: Blank) -> Int {
+  sawn.width * (sawn.top.x - sawn.butt.x).abs() + sawn.height * (sawn.top.y - sawn.butt.y).abs()
+}
+
+// Whether a timber that passes is in fit wood, and has the length that it needs within a stretch.
+pub spec fn is_upheld(verdict: Verdict, plan: Plan, sawn: Blank, within: Stretch) -> Bool {
+  design = verdict.timber.design
+  match verdict.cut {
+    none => not verdict.passes()
+    some(cut) => {
+      verdict.passes()
+        and suits(plan, design, sawn)
+        and within.from <= cut.from
+        and cut.to <= within.to
+        and cut.to - cut.from == design.length + skew_of(sawn).ceil_div(plan.log.length)
+    }
+  }
+}
+
+// Whether each crosscut is at least a saw's width beyond those of the timbers before it.
+pub spec fn are_in_turn(verdicts: [Verdict], kerf: Int) -> Bool {
+  every later in 0..verdicts.size {
+    every earlier in 0..later {
+      if verdicts[earlier].cut is some(a) and verdicts[later].cut is some(b) {
+        a.to + kerf <= b.from
+      }
+    }
+  }
+}
+
 pub fn judge(plan: Plan, row: Row, crowded: [Fault]) -> Judgment {
+  claim result.row == row and result.verdicts.map(verdict => verdict.timber) == row.timbers
+  claim is_sound(plan.log, row.sawn, result.sound)
+  claim are_in_turn(result.verdicts, plan.kerf)
+  claim every verdict in result.verdicts { is_upheld(verdict, plan, row.sawn, result.sound) }
+  claim if crowded.any(fault => fault is :neighbor(_)) {
+    every verdict in result.verdicts { not verdict.passes() }
+  }
+
   (log, sawn) = (plan.log, row.sawn)
   sound = sound_stretch(log, sawn)
   common = wood_faults(plan, row) + crowded.list()
@@ -99,6 +152,15 @@ pub fn judge(plan: Plan, row: Row, crowded: [Fault]) -> Judgment {
   // Until the row's length is known, its crosscuts are measured from the first.
   var verdicts = List<Verdict>(), next = 0
   for timber in row.timbers {
+    invariant 0 <= next and next - plan.kerf <= sound.length() and are_in_turn(verdicts, plan.kerf)
+    invariant every verdict in verdicts {
+      is_upheld(verdict, plan, sawn, Stretch { from: 0, to: next - plan.kerf })
+    }
+
+    invariant if crowded.any(fault => fault is :neighbor(_)) {
+      every verdict in verdicts { not verdict.passes() }
+    }
+
     design = timber.design
     var found = common.filter(fault => concerns(fault, design.avoids_center, design.avoids_sapwood))
     cut = Stretch { from: next, to: next + needed_length(log, design, sawn) }
@@ -142,6 +204,12 @@ fn why_too_short(log: Trunk, design: Design, sawn: Blank, sound: Stretch) -> Fau
 // The faults that a blank would have even if it were alone in the log. It looks for the center and
 // the sapwood only if one of its timbers has to avoid them.
 fn wood_faults(plan: Plan, row: Row) -> List<Fault> {
+  claim every timber in row.timbers {
+    suits(plan, timber.design, row.sawn) or any fault in result {
+      concerns(fault, timber.design.avoids_center, timber.design.avoids_sapwood)
+    }
+  }
+
   (log, sawn) = (plan.log, row.sawn)
   avoids_center = row.timbers.any(timber => timber.design.avoids_center)
   avoids_sapwood = row.timbers.any(timber => timber.design.avoids_sapwood)
@@ -171,6 +239,9 @@ fn wood_faults(plan: Plan, row: Row) -> List<Fault> {
 
 // A neighbor that holds several timbers goes by the lowest of their numbers.
 fn crowding(all: [Row], row: Row, kerf: Int) -> List<Fault> {
+  claim result.any(fault => fault is :neighbor(_))
+    or every other in all { other == row or row.sawn.has_saw_room(other.sawn, kerf) }
+
   all
     .filter(other => not row.sawn.has_saw_room(other.sawn, kerf) and other != row)
     .map(other => Fault.neighbor(other.lowest_number()))
@@ -193,9 +264,24 @@ pub fn Stretch.middle(self, length: Int) -> Stretch {
   Stretch { from, to: from + @length() - spare }
 }
 
+// Whether a stretch is in the log, and each crack stops short of it or stays out of the blank.
+pub spec fn is_sound(log: Trunk, sawn: Blank, part: Stretch) -> Bool {
+  0 <= part.from
+    and part.to <= log.length
+    and stop_within(log, :butt, sawn, part.from)
+    and stop_within(log, :top, sawn, log.length - part.to)
+}
+
+spec fn stop_within(log: Trunk, end: End, sawn: Blank, depth: Int) -> Bool {
+  every crack in (if end == :butt { log.butt.cracks } else { log.top.cracks }) {
+    min(crack.depth, log.length) <= depth
+      or every split in crack.splits() { stays_clear(log, end, split, sawn) }
+  }
+}
+
 // What's left of a blank once each end has been cut back past the cracks that enter it.
 pub fn sound_stretch(log: Trunk, sawn: Blank) -> Stretch {
-  claim 0 <= result.from and result.to <= log.length
+  claim is_sound(log, sawn, result)
 
   Stretch {
     from: log.distance_in_from(:butt, cracked_depth(log, :butt, sawn)),
@@ -210,6 +296,9 @@ fn squaring_wood(log: Trunk, sawn: Blank) -> Int {
 }
 
 pub fn needed_length(log: Trunk, design: Design, sawn: Blank) -> Int {
+  claim result == design.length + skew_of(sawn).ceil_div(log.length)
+  claim if sawn.width > 0 and sawn.height > 0 { result >= design.length }
+
   design.length + squaring_wood(log, sawn)
 }
 

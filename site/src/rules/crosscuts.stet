@@ -78,6 +78,33 @@ pub proof fn a_missed_strip_never_enters(strip: Strip, sawn: Blank, along: Share
   }
 }
 
+// (x, y) is a line along the log, as it's seen from the blank's corner at one crosscut.
+pub proof fn a_missed_thread_stays_out(
+  butt: Point,
+  top: Point,
+  sawn: Blank,
+  gap: Int,
+  along: Share,
+) {
+  require is_between(along) and sawn.grown_by(gap).misses(blank.thread(butt, top))
+
+  spec x = mix(along, butt.x - sawn.butt.x, top.x - sawn.top.x)
+  spec y = mix(along, butt.y - sawn.butt.y, top.y - sawn.top.y)
+  spec weight = along.first + along.second
+  claim x <= -gap * weight
+    or x >= (sawn.width + gap) * weight
+    or y <= -gap * weight
+    or y >= (sawn.height + gap) * weight
+
+  (line, zone) = (blank.thread(butt, top), sawn.grown_by(gap))
+  spec seen = blend(along, sight(butt, zone.butt, zone), sight(top, zone.top, zone))
+  a_missed_strip_never_enters(line, zone, along, Share { first: 1, second: 0 })
+  prove not is_inside(seen)
+  prove seen.x == x + gap * weight and seen.y == y + gap * weight
+  prove seen.width == (sawn.width + 2 * gap) * weight
+  prove seen.height == (sawn.height + 2 * gap) * weight
+}
+
 // Whether `b` is at least `gap` to the right of `a`, or above it, at a crosscut.
 pub spec fn is_apart(a: Blank, b: Blank, gap: Int, along: Share) -> Bool {
   weight = along.first + along.second

@@ -4,10 +4,12 @@ import ./blank { Blank, End }
 import ./checks { Stretch, passes }
 import ./cracks
 import ./crosscuts {
-  Share, a_missed_strip_never_enters, enters, is_apart, is_between, mix, saw_room_lasts,
+  Share, a_missed_strip_never_enters, a_missed_thread_stays_out, enters, is_apart, is_between, mix,
+  saw_room_lasts,
 }
 import ./geometry { Point }
 import ./plans { Plan }
+import ./rows
 import ./slants { Spot, a_slab_keeps_them_apart, are_apart, is_slab_between, share_a_scale }
 import ./spokes
 import ./tallies
@@ -24,6 +26,18 @@ pub spec fn blank_of(plan: Plan, timber: Timber) -> Blank? {
 // The crosscuts that the cutting list gives for it.
 pub spec fn cut_of(plan: Plan, timber: Timber) -> Stretch? {
   (try (try checks.judgment_of(plan, timber)).verdict_on(timber)).cut
+}
+
+// What the checks found of a timber that passes. The promises about its wood all start here.
+proof fn was_upheld(plan: Plan, timber: Timber) {
+  require passes(plan, timber)
+
+  claim blank_of(plan, timber) is some(sawn)
+    and cut_of(plan, timber) is some(cut)
+    and checks.suits(plan, timber.design, sawn)
+    and checks.is_sound(plan.log, sawn, cut)
+    and cut.to - cut.from == timber.design.length + checks.skew_of(sawn).ceil_div(plan.log.length)
+    and cut.to - cut.from >= timber.design.length
 }
 
 // A timber that passes has a blank, which is larger than the timber by its allowance on every face:
@@ -49,6 +63,33 @@ pub proof fn keeps_its_allowance(plan: Plan, timber: Timber, end: End) {
   }
 }
 
+// Two timbers that pass never share wood. Either there's room for the saw between their blanks, or
+// they're in one blank, and one begins a saw's width beyond where the other ends.
+pub proof fn shares_no_wood(plan: Plan, timber: Timber, other: Timber, along: Share) {
+  require passes(plan, timber) and passes(plan, other) and timber.number != other.number
+  require is_between(along)
+
+  claim blank_of(plan, timber) is some(a) and blank_of(plan, other) is some(b) and {
+    is_apart(a, b, plan.kerf, along)
+      or is_apart(b, a, plan.kerf, along)
+      or (a == b
+        and cut_of(plan, timber) is some(one)
+        and cut_of(plan, other) is some(next)
+        and (one.to + plan.kerf <= next.from or next.to + plan.kerf <= one.from))
+  }
+
+  if other.shares_with(timber) {
+    spec all = rows.rows_in(plan.order)
+    prove plan.order.timbers.has(timber) and plan.order.timbers.has(other)
+    prove every row in all { row.timbers.has(timber) == row.timbers.has(other) }
+    prove all.find_where(row => row.timbers.has(timber))
+      == all.find_where(row => row.timbers.has(other))
+    prove checks.judgment_of(plan, timber) == checks.judgment_of(plan, other)
+  } else if blank_of(plan, timber) is some(a) and blank_of(plan, other) is some(b) {
+    leaves_room_for_the_saw(plan, timber, other, a, b, along)
+  }
+}
+
 // The crosscuts on the cutting list are in the log, and leave the length that was ordered and the
 // whole blank's squaring wood, which is `skew` over the log's length, rounded up.
 pub proof fn is_cut_to_length(plan: Plan, timber: Timber, sawn: Blank) {
@@ -60,6 +101,8 @@ pub proof fn is_cut_to_length(plan: Plan, timber: Timber, sawn: Blank) {
     extra = cut.to - cut.from - timber.design.length
     (extra - 1) * plan.log.length < skew <= extra * plan.log.length
   }
+
+  was_upheld(plan, timber)
 }
 
 // Every point of the upper crosscut is the ordered length beyond every point of the lower one, so
@@ -109,6 +152,7 @@ pub proof fn is_cut_clear_of_cracks(
   claim not (cracks.reaches(log, end, split, along)
     and cracks.meets(log, end, split, sawn, along, across))
 
+  was_upheld(plan, timber)
   if cracks.reaches(log, end, split, along) {
     prove if end == :butt { cut.from < crack.depth } else { log.length - cut.to < crack.depth }
     prove cracks.stays_clear(log, end, split, sawn)
@@ -131,6 +175,7 @@ pub proof fn fits_in_the_log(
   claim geometry.encloses(plan.log.top.bark.corners(), sawn.on(:top).middle())
   claim not enters(plan.log.wood().facet(facet), sawn, along, across)
 
+  was_upheld(plan, timber)
   a_missed_strip_never_enters(plan.log.wood().facet(facet), sawn, along, across)
 }
 
@@ -195,11 +240,9 @@ pub proof fn avoids_the_center(plan: Plan, timber: Timber, sawn: Blank, along: S
     or y <= -margin
     or y >= sawn.height * weight + margin
 
-  a_missed_strip_never_enters(
-    plan.log.center_line(),
-    sawn.grown_by(plan.center_margin),
-    along,
-    Share { first: 1, second: 0 },
+  was_upheld(plan, timber)
+  a_missed_thread_stays_out(
+    plan.log.butt.center, plan.log.top.center, sawn, plan.center_margin, along,
   )
 }
 
@@ -224,6 +267,7 @@ pub proof fn avoids_the_sapwood(
   claim geometry.encloses(plan.log.top.heartwood().corners(), sawn.on(:top).middle())
   claim not enters(plan.log.heartwood().facet(facet), sawn, along, across)
 
+  was_upheld(plan, timber)
   a_missed_strip_never_enters(plan.log.heartwood().facet(facet), sawn, along, across)
 }
 
@@ -341,6 +385,7 @@ pub proof fn avoids_the_center_at_a_slant(
 pub proof fn lists_each_timber_once(plan: Plan, ordered: Timber) {
   require plan.order.timbers.has(ordered)
 
-  spec counted = tallies.tally(plan)
-  claim (counted.passed + counted.missing).count(timber => timber.number == ordered.number) == 1
+  claim if tallies.tally(plan) returns counted {
+    (counted.passed + counted.missing).count(timber => timber.number == ordered.number) == 1
+  }
 }

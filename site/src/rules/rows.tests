@@ -2,7 +2,7 @@ import json
 import ./blank { End }
 import ./geometry { Rectangle }
 import ./samples { arm, at, beam, join, put, round_log, strut, three_arms }
-import ./timbers { Design }
+import ./timbers { Design, Placement }
 
 fn numbers_in(order: Order) -> List<List<Int>> { rows_in(order).map(row => row.numbers()) }
 

@@ -133,8 +133,13 @@ pub fn cuts_in(plan: Plan) -> List<(Int, Int)?> {
 
 pub fn locked_in(plan: Plan) -> List<List<Int>> { tallies.tally(plan).locked_groups(plan.kerf) }
 
-const bearing_block =
-  Design { name: "Block", width: 180, thickness: 180, length: 300, allowance: 4 }
+const bearing_block = Design {
+  name: "Block",
+  width: 180,
+  thickness: 180,
+  length: 300,
+  allowance: 4,
+}
 
 // Every timber avoids the center, and all but the rafters avoid sapwood.
 fn with_order(take plan: Plan, batches: [(Int, Design)]) -> Plan {
@@ -147,7 +152,9 @@ fn with_order(take plan: Plan, batches: [(Int, Design)]) -> Plan {
 }
 
 // Thirty-six short timbers, which six blanks would hold.
-pub fn bracket_order() -> Plan { with_order(log_of(720, 640), [(24, bearing_block), (12, arm)]) }
+pub fn bracket_order() -> Plan {
+  with_order(log_of(720, 640), [(24, bearing_block), (12, arm)])
+}
 
 // Fifty-two long and short timbers for a 6 m log, which twenty blanks would hold.
 pub fn hall_order() -> Plan {

@@ -122,6 +122,7 @@ fn through_cut(piece: [Member], kerf: Kerf) -> Cut? {
 fn saw_up(piece: [Member], kerf: Kerf) -> List<List<Member>> {
   claim is_permutation(result.flat_map(left => left), piece)
   claim every left in result { is_inseparable(left, kerf) and is_among(left, piece) }
+  claim every left in result { has_whole_blanks(left, piece) }
   claim every few: List<Member> {
     if is_among(few, piece) and is_inseparable(few, kerf) {
       any left in result { is_among(few, left) }
@@ -140,13 +141,20 @@ spec fn has_several_blanks(piece: [Member]) -> Bool {
   }
 }
 
+spec fn has_whole_blanks(few: [Member], piece: [Member]) -> Bool {
+  every member in few {
+    every other in piece { other.sawn != member.sawn or few.has(other) }
+  }
+}
+
 // The numbers of each group that's locked, among the timbers that pass.
 pub fn locked_groups(passing: [Member], kerf: Kerf) -> List<List<Int>> {
-  // No through cut parts a group that's named.
+  // No through cut parts a group that's named, and it has every timber that passes in its blanks.
   claim every group in result {
     group.size > 1 and any few: List<Member> {
       is_among(few, passing)
         and has_several_blanks(few)
+        and has_whole_blanks(few, passing)
         and is_inseparable(few, kerf)
         and group == few.map(member => member.number)
     }
@@ -159,8 +167,29 @@ pub fn locked_groups(passing: [Member], kerf: Kerf) -> List<List<Int>> {
     }
   }
 
-  shared = saw_up(passing, kerf).filter(piece => piece.any(member => member.sawn != piece[0].sawn))
-  shared.map(piece => piece.map(member => member.number)).sorted()
+  pieces = saw_up(passing, kerf)
+  shared = pieces.filter(piece => is_still_joined(piece))
+  groups = shared.map(piece => piece.map(member => member.number)).sorted()
+  prove every piece in pieces {
+    not has_several_blanks(piece) or groups.has(piece.map(member => member.number))
+  }
+
+  prove every few: List<Member> {
+    every piece in pieces {
+      if is_among(few, piece) and has_several_blanks(few) {
+        has_several_blanks(piece)
+          and few.all(member => piece.map(it => it.number).has(member.number))
+      }
+    }
+  }
+
+  groups
+}
+
+fn is_still_joined(piece: [Member]) -> Bool {
+  claim result == has_several_blanks(piece)
+
+  piece.any(member => member.sawn != piece[0].sawn)
 }
 
 // Whether through cuts would free a blank from the others in a piece. If so it locks no other

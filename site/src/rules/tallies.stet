@@ -15,9 +15,16 @@ pub fn tally(plan: Plan) -> Tally {
   // The two lists together are the order, with nothing dropped, added or repeated.
   claim is_permutation(result.passed + result.missing, plan.order.timbers)
 
+  // The blanks and the crosscuts that it lists are those that the promises are about.
+  claim every timber in plan.order.timbers {
+    result.blanks.first_where(it => it.row.timbers.has(timber)) == checks.judgment_of(plan, timber)
+  }
+
   blanks = checks.judge_all(plan)
   var passed = List<Timber>(), missing = List<Timber>()
-  for timber in plan.order.timbers {
+  for index, timber in plan.order.timbers {
+    invariant is_permutation(passed + missing, plan.order.timbers[..index])
+
     if blanks.first_where(it => it.row.timbers.has(timber)) is some(judged)
         and judged.verdict_on(timber) is some(verdict)
         and verdict.passes() {

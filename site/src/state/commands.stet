@@ -9,7 +9,13 @@ import ./handling
 import ./workshop
 
 // A nudge is in millimeters, as it's seen on the end that was last used.
-pub type Command = turn | straighten | trade(toward: End) | take_out | nudge(right: Int, up: Int) | escape
+pub type Command =
+  | turn
+  | straighten
+  | trade(toward: End)
+  | take_out
+  | nudge(right: Int, up: Int)
+  | escape
 
 pub const keys: List<shortcuts.Command<Command>> = [
   shortcuts.Command { id: :turn, label: "Turn its blank", keys: "r" },

@@ -112,7 +112,13 @@ fn dragged_by(event: PointerEvent) -> Grip? {
   none
 }
 
-fn show_at(take moved: Plan, timber: Timber, place: Placement, frame: Frame, is_other_pinned: Bool) {
+fn show_at(
+  take moved: Plan,
+  timber: Timber,
+  place: Placement,
+  frame: Frame,
+  is_other_pinned: Bool,
+) {
   ends: List<End> = if is_other_pinned { [frame.end] } else { End.all.list() }
   step = moves.snap(moved, timber, place, ends, frame.extent / 50)
   snapped = place.moved(frame.end, step, is_other_pinned: is_other_pinned)

@@ -40,7 +40,16 @@ pub view LineTable(end: End, unit: Unit) {
   />
 }
 
-data CutRow { number: Int, name: Text, finished: Text, blank: Text, sawn: Text, crosscuts: Text, faces: Text }
+data CutRow {
+  number: Int,
+  name: Text,
+  finished: Text,
+  blank: Text,
+  sawn: Text,
+  crosscuts: Text,
+  faces: Text,
+}
+
 pub CutRow is fields.Fields
 
 // A blank goes by the numbers that are inked on it.

@@ -64,7 +64,9 @@ view LongLabels() {
       <p>
         <strong>{short}</strong>
         " holds {labels.listed(judged.row.numbers())}."
-        if not failing.is_empty() { <span class="danger">" Failing: {labels.listed(failing)}."</span> }
+        if not failing.is_empty() {
+          <span class="danger">" Failing: {labels.listed(failing)}."</span>
+        }
       </p>
     }
   </div>
