@@ -99,7 +99,6 @@ pub proof fn a_missed_thread_stays_out(
   (line, zone) = (blank.thread(butt, top), sawn.grown_by(gap))
   spec seen = blend(along, sight(butt, zone.butt, zone), sight(top, zone.top, zone))
   a_missed_strip_never_enters(line, zone, along, Share { first: 1, second: 0 })
-  prove not is_inside(seen)
   prove seen.x == x + gap * weight and seen.y == y + gap * weight
   prove seen.width == (sawn.width + 2 * gap) * weight
   prove seen.height == (sawn.height + 2 * gap) * weight

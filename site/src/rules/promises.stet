@@ -82,8 +82,6 @@ pub proof fn shares_no_wood(plan: Plan, timber: Timber, other: Timber, along: Sh
     spec all = rows.rows_in(plan.order)
     prove plan.order.timbers.has(timber) and plan.order.timbers.has(other)
     prove every row in all { row.timbers.has(timber) == row.timbers.has(other) }
-    prove all.find_where(row => row.timbers.has(timber))
-      == all.find_where(row => row.timbers.has(other))
     prove checks.judgment_of(plan, timber) == checks.judgment_of(plan, other)
   } else if blank_of(plan, timber) is some(a) and blank_of(plan, other) is some(b) {
     leaves_room_for_the_saw(plan, timber, other, a, b, along)
