@@ -3,6 +3,7 @@ import test_tabs { BrowserTab, css, open_blank_tab, open_tab, wait }
 import ./rules/example
 import ./rules/plans { Plan }
 import ./rules/samples { at, post, put, round_log }
+import ./rules/timbers { Design }
 import ./views/visits { chip, open_with, progress, saved }
 
 with test_tabs
@@ -116,4 +117,26 @@ test "every screen fits a phone" {
 test "nothing that's pressed or typed at random breaks the page" {
   set_time_limit(3m)
   open_tab("/").run_random_steps(80)
+}
+
+test "blanks that hold a dozen timbers fit a phone, and survive random use" {
+  set_time_limit(3m)
+  var plan = round_log()
+  block = Design { ..post, length: 300 }
+  for x in [-100, 100] { put(edit plan, block, at(x, 0)) }
+  for index in 0..22 {
+    samples.join(edit plan, Design { ..block, width: 60 }, 1 + index % 2)
+  }
+
+  tab = open_with(plan)
+  tab.resize(360, 740)
+  tab.click(chip(3))
+  for screen in ["Ink", "Lay out"] {
+    tab.click(screen)
+    expect not tab.overflows_horizontally(
+      css("html, .inspector, .ink-sheet td, .ink-sheet div:has(> table)")
+    )
+  }
+
+  tab.run_random_steps(60)
 }
