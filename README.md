@@ -18,7 +18,8 @@ It opens on an example, which has three timbers left to place.
    oval from a tape measure. Mark the center of the rings and any cracks.
 2. **Lay out.** Order the timbers and drag them onto either end, or press "Place the missing". Select
    one to see why it fails, which wood would give it straight grain, and the figure on its four faces.
-   Slide the crosscut to look between the ends.
+   Join a short one to another's blank, and trade their places along it. Slide the crosscut to look
+   between the ends, and see which timber is cut there.
 3. **Ink.** Print each timber's edges on both ends, in mm or sun, with the cutting list, the missing
    timbers and the yield.
 
@@ -53,7 +54,8 @@ enough for each of them with its drying allowance on every face.
   Blanks are *locked* if they still share a piece when no through cut can part them further. Their
   timbers pass and get ink lines, but the layout, the selected timber and the printed sheet name each
   locked group, with every passing timber in its blanks.
-  "Place the missing" and "Find a place" leave a timber missing rather than lock it or any other.
+  "Place the missing" and "Find a place" leave a timber missing rather than lock it or any other, or put
+  it in a locked blank.
 - A slanting timber needs *squaring wood* besides its ordered length. That's its blank's sideways size
   times its sideways drift, plus its upright size times its upward drift, over the log's length and
   rounded up to a millimeter. A drift is the distance between its places on the two ends.
@@ -61,15 +63,18 @@ enough for each of them with its drying allowance on every face.
 
 **Proved,** for every plan, mostly in [promises.stet](site/src/rules/promises.stet). If a timber passes:
 
-- On the ends, its blank is larger than the ordered section by the allowance on every face.
+- On the ends, its blank is larger than the ordered section by at least the allowance on every face, and
+  by just that if it isn't shared.
 - Every point of its blank, corners included, is inside the bark's outline or on it, at both ends and
   everywhere between. The same goes for the sapwood line, if it was ordered without sapwood.
-- It's at least a saw's width from every other placed timber, on every crosscut of the log.
-- If it has to avoid the center, it keeps the center margin from it on every crosscut, and that center
+- Its blank is at least a saw's width from every other blank, on every crosscut of the log.
+- It shares no wood with another that passes. If the two are in one blank, one begins at least a saw's
+  width beyond where the other ends.
+- If it has to avoid the center, its blank keeps the center margin from it on every crosscut, and that center
   isn't marked outside the bark on either end.
-- Its two crosscuts are within the log, and are apart by just its ordered length and its squaring wood.
-  Between them, no part of a marked crack enters or touches its blank. A crack may end right at a
-  crosscut.
+- Its two crosscuts are within the log, and are apart by just its ordered length and the whole blank's
+  squaring wood. Between them, no part of a marked crack enters or touches its blank. A crack may end
+  right at a crosscut.
 - Cut there and then squared, it's at least as long as ordered, as that's measured along the timber.
 - It slants by at most 1 in 20 each way. Measured square to the timber, its blank's width and thickness
   are at most 0.5 mm less than its ink lines show, the saw's room at most 0.04 mm less, and the center
@@ -81,10 +86,13 @@ Also proved:
   every crosscut the corners stay in order round the ink cross.
 - Each ordered timber is either among those that pass or among the missing, exactly once. A timber has
   room for only one place, and no two share a number.
-- Each try of "Place the missing" only moves timbers. It never drops or resizes one, or changes the log
-  or the saw.
-- No through cut parts a group that's named as locked, and timbers that no through cut parts are named
-  together. That's in [sawing.stet](site/src/rules/sawing.stet). That it's given just the timbers that
+- Each placed timber is in a blank with just those that share it, on its middle line, and the blank is no
+  wider or taller than one of them needs. That's in [rows.stet](site/src/rules/rows.stet).
+- "Find a place" and each try of "Place the missing" only move timbers. They never drop or resize one, or
+  change the log or the saw.
+- No through cut parts a group that's named as locked. It has more than one blank, and every passing
+  timber in them. Blanks that no through cut parts are named together.
+  That's in [sawing.stet](site/src/rules/sawing.stet). That it's given just the timbers that
   pass, and the plan's saw, is only tested.
 - The ink lines are a blank's edges, mirrored on the butt.
 
@@ -100,17 +108,20 @@ ever passed.
   are drawn with the pen, are compared with plain models. The checks err on the safe side: a crack
   counts for all its depth if it comes within about 2 mm anywhere, and where the two ends differ much
   in shape, a timber may be refused though it would clear the bark or the sapwood by a few millimeters.
+- That a row is in the order that it was given and is centered, with no more than a saw's width between
+  its timbers, and how much one lacks. Generated rows are compared with a plain model, and so are
+  joining, trading and moving, and the blanks that are offered.
 - How the pens and the fields change the plan, and that changing one batch of the order leaves the rest.
-- That "Place the missing" leaves a timber that passes where it is, and that one tab doesn't save over
-  another's work.
-- That neither search changes which timbers are locked.
+- That "Place the missing" leaves a timber that passes where it is, and still passing, and locks none.
+- That one tab doesn't save over another's work.
 - The grain and its pictures, the yield, which places the search finds, and the sentences that explain
   a fault.
 - All that the page draws and does. The page tests read the figures, tables and drawings back against
   answers that were worked out by hand.
 
 **Checked as the page runs:** a plan that's opened or reloaded is refused if a number is outside its
-limits, or if two timbers share a number.
+limits, if two timbers share a number, or if two that share a blank lie in different places. "Find a
+place" checks each answer, and finds no place if that would move, fail or lock a timber that passes.
 
 ## How closely an outline follows the pen
 
@@ -142,6 +153,12 @@ proofs above are about that outline. How it follows the pen is only tested.
 - **Timbers are plumb and level,** and turn by quarter turns. One may slant along the log by up to 1 in
   20 each way. Across a sawn side of more than 400 mm, it's 1 in that side's square root, rounded up:
   1 in 29 for 800 mm.
+- **Timbers share a blank only once they're joined,** by hand or by a search. Two that are put in one
+  place crowd each other. A timber that fails still counts toward its blank's size.
+- **A blank goes by the numbers of its timbers,** and by the lowest in a neighbor's fault. One that's too
+  small for them all shows its lowest, and is spelled out below the ends or in the sheet's table.
+- **A blank that's dragged off the drawing** takes all its timbers back to the order.
+- **A timber that has a blank to itself** says why it's too short. Only one that shares says what it lacks.
 - **Neighbors need room for one flat cut,** on the same side at both ends. The page warns of locked
   timbers, but doesn't print an order for the cuts.
 - **A crack follows the pen,** to within a millimeter, so it may bend or go round a ring.
@@ -152,10 +169,13 @@ proofs above are about that outline. How it follows the pen is only tested.
 - **Grain is a wish, and doesn't fail a timber.** The rings are taken to be smoothed copies of the bark.
   A face is straight if they meet it at 45° or more all over, rift at 15° or more, and otherwise flat.
 - **Yield** is the finished volume of the timbers that pass, over the volume inside the bark.
-- **"Place the missing"** keeps the best of up to 16 tries, and may overlook a layout that exists. With 200
-  small timbers it takes most of a minute, and the page stands still for some seconds at each try.
+- **"Place the missing"** keeps the best of up to 16 tries, and may overlook a layout that exists. Half of
+  its tries use spare length before any new wood, and half take new wood where only that gives the grain.
+  With 200 small timbers it can take most of a minute, as it does with 1,000 that share blanks, and the
+  page stands still for some seconds at each try.
 - **"Find a place"** moves just one timber. If a neighbor that it's crowding would pass once it had gone,
-  and would then be locked, it finds no place.
+  and would then be locked, it finds no place. Nor does it if the blank that it leaves would shrink, so
+  that another timber there passed and took the length of one that passes now.
 
 ## The code
 
@@ -166,4 +186,5 @@ crosscuts, spokes, wedges, crossings, cracks, slants and vectors, none of which 
 The page uses Stet's look, data_table, undo, uploads, icons, dialog, toasts, tabs, menus, tooltips and
 shortcuts. It leaves out zoomable and gestures, because a drag on an end moves a timber or a pen, and a
 photo has to keep its scale in millimeters and turn. It leaves out sortable, because timbers are
-dropped at a point and not into a list, and panes, because the two ends have to stay at one scale.
+dropped at a point and not into a list, and in a blank they only trade with a neighbor. It leaves out
+panes, because the two ends have to stay at one scale.

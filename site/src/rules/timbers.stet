@@ -90,6 +90,7 @@ pub fn Timber.shares_with(self, other: Timber) -> Bool {
   @number == other.number or (@seat is not none and @seat?.blank == other.seat?.blank)
 }
 
+// Its own section with its allowance. A blank that it shares may be larger.
 pub fn Timber.blank(self) -> Blank? { @design.blank_at(try @place) }
 
 pub fn Timber.title(self) -> Text { "{@number} · {@design.name}" }
