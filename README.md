@@ -36,8 +36,14 @@ from the butt. Each lies on the blank's middle line, turned or not, and the blan
 enough for each of them with its drying allowance on every face.
 
 - Each timber takes its ordered length and the whole blank's squaring wood, and the next begins a saw's
-  width further on. The row is centered in the length that cracks leave sound in the whole blank, with
-  an odd millimeter left at the top.
+  width further on. The row lies in the length that cracks leave sound in the whole blank.
+- One choice for the whole plan says where. *Centered* puts the row in the middle of that length, with an
+  odd millimeter left at the top. *From the butt* puts its first crosscut the *end trim* from the butt,
+  and *From the top* puts its last crosscut the end trim from the top end. The trim is from 0 to 500 mm.
+  A new plan is centered, with a trim of 50, and so is one that was saved before there was a choice.
+- The trim gives way where it would put a timber in a crack or beyond the log. The row then lies as near
+  to it as the sound length allows, and the printed sheet names those timbers. So neither setting changes
+  which timbers pass, their ink lines or the yield.
 - The whole blank is judged. If it runs out of the log, crowds a neighbor or slants too much, all its
   timbers fail. The center and the sapwood fail only those that must avoid them. Of the rest, counting
   from the butt, one that doesn't fit in the sound length that's left fails. A timber that fails takes
