@@ -180,7 +180,7 @@ pub fn judge(plan: Plan, row: Row, crowded: [Fault]) -> Judgment {
     }
   }
 
-  used = sound.middle(max(next - plan.kerf, 0))
+  used = aligned(plan, sound, max(next - plan.kerf, 0))
   Judgment {
     row,
     crowding: crowded.list(),
@@ -256,12 +256,19 @@ fn Stretch.shifted(self, distance: Int) -> Stretch {
   Stretch { from: @from + distance, to: @to + distance }
 }
 
-// This much of a stretch, or all of it, so placed that both ends get trimmed. An odd millimeter is
-// left at the top.
-pub fn Stretch.middle(self, length: Int) -> Stretch {
-  spare = max(@length() - length, 0)
-  from = @from + spare / 2
-  Stretch { from, to: from + @length() - spare }
+// This much of a blank's sound length, or all of it, where the plan has its crosscuts. The trim
+// gives way to a crack, and to a row that can't spare it.
+pub fn aligned(plan: Plan, sound: Stretch, length: Int) -> Stretch {
+  taken = min(length, sound.length())
+  spare = sound.length() - taken
+  wanted = match plan.alignment {
+    :centered => sound.from + spare / 2
+    :from_butt => plan.end_trim
+    :from_top => plan.log.length - plan.end_trim - taken
+  }
+
+  from = wanted.clamp(sound.from, sound.from + spare)
+  Stretch { from, to: from + taken }
 }
 
 // Whether a stretch is in the log, and each crack stops short of it or stays out of the blank.

@@ -294,7 +294,18 @@ fn by_the_model(drawn: Drawn) -> (List<List<Fault>>, List<(Int, Int)?>) {
     faults.push(found)
   }
 
-  var cuts = List<(Int, Int)?>(), mark = drawn.cracked.0 + left / 2
+  // Wood is set aside at the chosen end, a millimeter at a time, until the trim is reached or none
+  // is left.
+  var aside = 0
+  cracked = if plan.alignment == :from_top { drawn.cracked.1 } else { drawn.cracked.0 }
+  while cracked + aside < plan.end_trim and aside < left { aside += 1 }
+  before_row = match plan.alignment {
+    :centered => left / 2
+    :from_butt => aside
+    :from_top => left - aside
+  }
+
+  var cuts = List<(Int, Int)?>(), mark = drawn.cracked.0 + before_row
   for length in lengths {
     cuts.push(length.map(taken => (mark, mark + taken)))
     if length is some(taken) { mark += taken + plan.kerf }
@@ -303,8 +314,13 @@ fn by_the_model(drawn: Drawn) -> (List<List<Fault>>, List<(Int, Int)?>) {
   (faults, cuts)
 }
 
-test "timbers that share a blank get the faults and the crosscuts that a model gives" (seed: u32) {
-  drawn = drawn_row(seed)
+test "timbers that share a blank get the faults and the crosscuts that a model gives" (
+  seed: u32,
+  end_trim: plans.EndTrim,
+) {
+  var drawn = drawn_row(seed)
+  drawn.plan.alignment = each(plans.Alignment.all)
+  drawn.plan.end_trim = end_trim
   (faults, cuts) = by_the_model(drawn)
   expect drawn.row.map(timber => checks.faults(drawn.plan, timber)) == faults
   expect samples.cuts_in(drawn.plan).first_items(cuts.size) == cuts

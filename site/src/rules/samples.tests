@@ -69,6 +69,14 @@ pub fn three_arms() -> Plan {
   plan
 }
 
+// A rafter of 3,600 mm, in a log that's 700 mm across and 6 m long.
+pub fn one_rafter() -> Plan {
+  var plan = log_of(700, 700)
+  plan.log.length = 6000
+  put(edit plan, Design { name: "Rafter", width: 60, thickness: 50, length: 3600 }, at(150, 0))
+  plan
+}
+
 // In a log of 700 mm, beams 1 to 4 lie round the center a saw's width apart, each across the end of
 // the next. Board 5 lies above them.
 pub fn pinwheel() -> Plan {

@@ -1,5 +1,6 @@
 import json
 import test_tabs { BrowserTab, css, open_tab }
+import ../rules/plans { Plan }
 import ../rules/samples { at, post, put, round_log }
 import ../rules/timbers { Design }
 import ../views/visits { chip, open_with, progress, saved }
@@ -69,6 +70,22 @@ test "a timber that's found a place in a blank keeps it after a reload, and in a
     tab.click(chip(3))
     expect tab.is_visible("Crosscut at 2,752 and 3,252 mm")
   }
+}
+
+test "a plan from before crosscuts could start from an end opens centered" {
+  plan = samples.three_arms()
+  text = json.encode(plan).replace(`,"alignment":"centered","end_trim":50`, "")
+  expect not text.contains("alignment") and not text.contains("trim")
+  tab = open_with(Plan { ..round_log(), alignment: :from_top, end_trim: 80 })
+  if each(true, false) {
+    open_bytes(tab, text.bytes)
+  } else {
+    tab.store(:local, "plan", text)
+    tab.reload()
+  }
+
+  tab.click(chip(1))
+  expect saved(tab) == plan and tab.is_visible("Crosscut at 196 and 1,396 mm")
 }
 
 test "a plan from before blanks were shared opens with each timber in a blank of its own" {

@@ -34,7 +34,8 @@ pub view Faces(timber: Timber, judged: Judgment) {
 // A timber that has its blank to itself shows where it would be cut, even while it fails.
 fn cut_to_show(timber: Timber, judged: Judgment) -> Stretch? {
   if judged.row.timbers.size > 1 { return judged.verdict_on(timber)?.cut }
-  judged.sound.middle(checks.needed_length(workshop.log, timber.design, judged.row.sawn))
+  needed = checks.needed_length(workshop.log, timber.design, judged.row.sawn)
+  checks.aligned(workshop.plan, judged.sound, needed)
 }
 
 view FaceRow(face: Face, piece: Blank, cut: Stretch) {

@@ -35,3 +35,13 @@ test "the crosscuts are clear of a crack, and share out the spare length" {
   expect tab.attribute(css(".faces svg:first-of-type .offcut"), "d")
     == "M0 0H12V20H0ZM60 0H57V20H60Z"
 }
+
+test "a timber that fails in a blank of its own shows where it would be cut, from the chosen end" {
+  var plan = round_log()
+  plan.alignment = :from_top
+  (length, cuts) = each((3000, "950 and 3,950"), (4001, "0 and 4,000"))
+  put(edit plan, Design { ..board, length }, at(250, 0))
+  tab = open_with(plan)
+  tab.click("Board 1, fails")
+  expect tab.is_visible("Crosscut at {cuts} mm")
+}

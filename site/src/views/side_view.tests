@@ -1,4 +1,5 @@
 import test_tabs { BrowserTab, css }
+import ../rules/plans { Plan }
 import ../rules/samples { arm, at, join, rows_in, three_arms }
 import ../rules/timbers { Design }
 import ../rules/trunk { Crack }
@@ -60,4 +61,23 @@ test "a timber trades places with the next, by a button or a key, and that can b
   expect rows_in(saved(tab)) == [[1, 3, 2]]
   for _ in 0..3 { tab.click("Undo") }
   expect saved(tab) == three_arms() and tab.is_disabled("Undo")
+}
+
+test "every view follows crosscuts that start from the butt, as a timber is taken out" {
+  tab = open_with(Plan { ..three_arms(), alignment: :from_butt })
+  tab.click(chip(1))
+  tab.click("Take out")
+  tab.click(chip(2))
+  expect boxes(tab, "timber") == ["50 0 1200 106", "1254 0 1200 106"]
+  expect tab.is_visible("Crosscut at 50 and 1,250 mm")
+  expect tab.attribute(css(".faces svg:first-of-type .offcut"), "d")
+    == "M0 0H0.75V20H0ZM60 0H18.75V20H60Z"
+  for (distance, number) in [(49, ""), (1000, "2"), (2454, "3"), (3000, "")] {
+    tab.type("Crosscut", "{distance}")
+    expect tab.texts(css("#crosscut .piece tspan")).join("") == number
+  }
+
+  tab.click("Ink")
+  expect tab.texts(css("#cutting-list tbody tr > :nth-child(6)"))
+    == ["50 and 1,250", "1,254 and 2,454"]
 }
