@@ -19,7 +19,9 @@ pub fn start_new_log(keeps_order: Bool) {
     top: trunk.oval_section(520, 520, 30),
   }
 
-  switch_to(Plan { ..workshop.plan, log, order }, :trace, "Started a new log.")
+  // The saw and the margin carry over, but the crosscuts and the trim start afresh.
+  (kerf, center_margin) = (workshop.plan.kerf, workshop.plan.center_margin)
+  switch_to(Plan { log, order, kerf, center_margin }, :trace, "Started a new log.")
 }
 
 pub fn open_example() { switch_to(example.cypress(), :layout, "Opened the example.") }

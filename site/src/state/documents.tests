@@ -72,6 +72,44 @@ test "a timber that's found a place in a blank keeps it after a reload, and in a
   }
 }
 
+test "where crosscuts start, and the trim, are kept after a reload, and in a file" {
+  first = open_with(samples.one_rafter())
+  first.click("From the top")
+  first.type("End trim, mm", "500")
+  first.press("enter")
+  first.reload()
+  first.click("Download")
+  second = open_tab("/", browser: "another")
+  open_bytes(second, first.downloads()[0].body)
+  for tab in [first, second] {
+    tab.click(chip(1))
+    expect tab.is_visible("Crosscut at 1,900 and 5,500 mm") and tab.value("End trim, mm") == "500"
+  }
+}
+
+test "a file whose trim or choice of crosscuts is unknown is refused" {
+  tab = open_with(round_log())
+  (valid, invalid) = each((`"end_trim":50`, `"end_trim":501`), (`"centered"`, `"anywhere"`))
+  open_bytes(tab, json.encode(example.cypress()).replace(valid, invalid).bytes)
+  expect saved(tab) == round_log()
+}
+
+test "a new log keeps the saw and the margin, and starts centered with a trim of 50" {
+  tab = open_with(Plan {
+    ..round_log(),
+    kerf: 7,
+    center_margin: 20,
+    alignment: :from_top,
+    end_trim: 80,
+  })
+
+  tab.click("New")
+  tab.click(each("New log and order", "New log for this order"))
+  plan = saved(tab)
+  expect (plan.kerf, plan.center_margin) == (7, 20)
+  expect plan.alignment == :centered and plan.end_trim == 50
+}
+
 test "a plan from before crosscuts could start from an end opens centered" {
   plan = samples.three_arms()
   text = json.encode(plan).replace(`,"alignment":"centered","end_trim":50`, "")

@@ -19,6 +19,10 @@ pub view Help(on.close) {
     <p>
       "Short timbers can be cut end to end from one blank. Select a timber, and join it to a blank that has the section and the length to spare. The whole blank is checked, and moves as one. A timber that fails takes none of its length."
     </p>
+    <h3>"Crosscuts"</h3>
+    <p>
+      "Centered crosscuts leave an offcut at each end of a blank. To keep its spare length in one piece, start them from the butt or the top. The end trim comes off that end first: more if a crack runs deeper, and less if the blank can't spare it."
+    </p>
     <h3>"Locked timbers"</h3>
     <p>
       "A through cut is plumb or level, and goes right through the piece in hand. Blanks that no such cuts can part are locked. Their timbers still pass, since a hand saw can stop in a cut, but the page warns of them, and its searches lock none."

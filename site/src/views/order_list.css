@@ -25,3 +25,6 @@ small { display: block; font-size: 0.75rem; line-height: 1.3; color: var(--muted
 
 .settings { display: grid; grid-template-columns: 1fr 1fr; gap: 0.6rem }
 .settings label { font-size: 0.8rem }
+.alignment { grid-column: 1 / -1; display: grid; gap: 0.35rem; font-size: 0.8rem; font-weight: 500 }
+.alignment button { flex: auto; padding-inline: 0.3rem }
+.unused { align-self: end; padding-bottom: 0.2rem }

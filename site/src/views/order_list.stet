@@ -1,6 +1,7 @@
 // The order, with a chip for each timber that shows how it stands.
 import icons { Icon }
 import ../rules/orders { Batch }
+import ../rules/plans { Alignment }
 import ../rules/timbers { Timber }
 import ../state/handling
 import ../state/workshop
@@ -51,6 +52,31 @@ view SawSettings() {
         on.change={workshop.change(plan => plan.center_margin = value)}
       />
     </label>
+    <div class="alignment">
+      <span id="alignment">"Crosscuts"</span>
+      <div class="segmented" role="group" aria-labelledby="alignment">
+        for choice in Alignment.all {
+          <button
+            class="small"
+            aria-pressed={choice == workshop.plan.alignment}
+            on.click={workshop.change(plan => plan.alignment = choice)}
+          >
+            {choice.label}
+          </button>
+        }
+      </div>
+    </div>
+    <label>
+      "End trim, mm"
+      <input
+        inputmode="numeric"
+        value={workshop.plan.end_trim}
+        on.change={workshop.change(plan => plan.end_trim = value)}
+      />
+    </label>
+    if workshop.plan.alignment == :centered {
+      <small class="unused">"Centered crosscuts ignore the trim."</small>
+    }
   </div>
 }
 

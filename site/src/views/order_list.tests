@@ -1,7 +1,8 @@
-import test_tabs { css }
-import ../rules/samples { at, board, post, put, round_log }
+import test_tabs { BrowserTab, css }
+import ../rules/plans { Plan }
+import ../rules/samples { at, board, one_rafter, post, put, round_log }
 import ../rules/timbers { Design }
-import ./visits { chip, open_with, progress, verdict }
+import ./visits { chip, open_with, progress, saved, verdict }
 
 with test_tabs
 
@@ -32,4 +33,51 @@ test "an empty order says what to do" {
   tab = open_with(round_log())
   expect progress(tab) == ["0 of 0", "0.0%"]
   expect tab.has_text(css(".order"), "Nothing is ordered yet.")
+}
+
+fn crosscuts(tab: BrowserTab) -> List<Text> { tab.texts(css(".faces .cut")) }
+
+fn chosen(tab: BrowserTab) -> List<Text> { tab.texts(css(".settings [aria-pressed=true]")) }
+
+fn enter_trim(tab: BrowserTab, entry: Str) {
+  tab.type("End trim, mm", entry)
+  tab.press("enter")
+}
+
+test "the crosscuts follow the choice and the trim at once, and each change can be undone" {
+  tab = open_with(one_rafter())
+  tab.click(chip(1))
+  expect chosen(tab) == ["Centered"] and tab.value("End trim, mm") == "50"
+  expect tab.is_visible("Centered crosscuts ignore the trim.")
+  tab.click("From the top")
+  expect not tab.is_visible("Centered crosscuts ignore the trim.")
+  enter_trim(tab, "500")
+  expect crosscuts(tab) == ["Crosscut at 1,900 and 5,500 mm"] and chosen(tab) == ["From the top"]
+  tab.click("Undo")
+  expect crosscuts(tab) == ["Crosscut at 2,350 and 5,950 mm"] and tab.value("End trim, mm") == "50"
+  tab.click("Undo")
+  expect crosscuts(tab) == ["Crosscut at 1,200 and 4,800 mm"] and chosen(tab) == ["Centered"]
+}
+
+test "a trim that isn't a whole number from 0 to 500 is refused" {
+  tab = open_with(one_rafter())
+  enter_trim(tab, "500")
+  enter_trim(tab, each("501", "-1", "−1", "2.5", "", "some"))
+  tab.click(chip(1))
+  expect saved(tab).end_trim == 500 and tab.value("End trim, mm") == "500"
+  enter_trim(tab, "0")
+  expect saved(tab).end_trim == 0
+}
+
+test "both settings work with the keys, which leave the selected timber alone" {
+  tab = open_with(one_rafter())
+  tab.click(chip(1))
+  tab.focus("Center margin, mm")
+  for key in ["tab", "tab", "space"] { tab.press(key) }
+  expect crosscuts(tab) == ["Crosscut at 50 and 3,650 mm"]
+  for key in ["tab", "enter", "ctrl+z", "tab"] { tab.press(key) }
+  expect tab.is_focused("End trim, mm")
+  for key in ["left", "backspace", "delete"] { tab.press(key) }
+  enter_trim(tab, "80")
+  expect saved(tab) == Plan { ..one_rafter(), alignment: :from_butt, end_trim: 80 }
 }
