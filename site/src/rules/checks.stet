@@ -71,6 +71,11 @@ pub fn Judgment.timber_at(self, distance: Int) -> Timber? {
 
 pub fn Judgment.spare_length(self) -> Int { @sound.length() - @used.length() }
 
+// How much of the blank lies between one end of the log and the nearest crosscut.
+pub fn Judgment.offcut_at(self, end: End, log: Trunk) -> Int {
+  if end == :butt { @used.from } else { log.length - @used.to }
+}
+
 pub fn judge_all(plan: Plan) -> List<Judgment> {
   claim every timber in plan.order.timbers {
     result.first_where(it => it.row.timbers.has(timber)) == judgment_of(plan, timber)

@@ -1,6 +1,7 @@
 // The sheet that's printed and taken to the log.
 import icons { Icon }
 import ../drawing/frames { Frame }
+import ../drawing/labels
 import ../rules/blank { End }
 import ../rules/findings
 import ../rules/ink { Unit }
@@ -49,6 +50,11 @@ pub view InkScreen() {
     </div>
     <section id="cutting-list">
       <h3>"Cutting list"</h3>
+      match workshop.plan.alignment {
+        :centered => {}
+        :from_butt => <Trim end={:butt} unit={unit}/>
+        :from_top => <Trim end={:top} unit={unit}/>
+      }
       if has_resawing {
         <p class="how">
           "Resaw a timber from the middle of its blank, with its width level unless it's turned."
@@ -57,6 +63,25 @@ pub view InkScreen() {
       <CutTable unit={unit}/>
     </section>
   </article>
+}
+
+// Says which end the crosscuts start from, and which blanks lose more or less than the trim there.
+view Trim(end: End, unit: Unit) {
+  (trim, inked) = (workshop.plan.end_trim, workshop.tally.inked())
+  more = inked.filter(it => it.offcut_at(end, workshop.log) > trim).flat_map(it => it.passing())
+  less = inked.filter(it => it.offcut_at(end, workshop.log) < trim).flat_map(it => it.passing())
+
+  <p id="trim" class="how">
+    "Crosscuts start from the {end.name}, with a trim of {unit.show(trim)}."
+    if not more.is_empty() { " More comes off for {named(more)}, to clear a crack." }
+    if not less.is_empty() {
+      " Less comes off for {named(less)}, for lack of sound length."
+    }
+  </p>
+}
+
+fn named(numbers: [Int]) -> Text {
+  "{if numbers.size == 1 { "timber" } else { "timbers" }} {labels.listed(numbers)}"
 }
 
 view Totals() {

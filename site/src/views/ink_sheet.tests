@@ -1,6 +1,7 @@
 import test_tabs { BrowserTab, css }
-import ../rules/plans { Plan }
-import ../rules/samples { arm, at, board, join, post, put, round_log, three_arms }
+import ../rules/blank { End }
+import ../rules/plans { Alignment, Plan }
+import ../rules/samples { arm, at, board, join, one_rafter, post, put, round_log, three_arms }
 import ../rules/timbers { Design, Placement }
 import ../rules/trunk { Crack }
 import ./visits { open_with }
@@ -150,4 +151,43 @@ test "a timber that's smaller than its blank is marked to be resawn, and has its
   expect column(tab, 5) == ["226 × 106", "resaw to 86 × 156, turned", "106 × 226"]
   expect tab.has_text(css("#cutting-list"), "Resaw a timber from the middle of its blank")
   expect column(tab, 7)[..2] == ["flat, rift, flat, rift", "flat, straight, flat, straight"]
+}
+
+test "the printed sheet says which end crosscuts start from, and gives the trim in its unit" {
+  tab = sheet_for(Plan { ..one_rafter(), alignment: :from_butt })
+  expect tab.is_visible("Crosscuts start from the butt, with a trim of 50.")
+  tab.click("sun")
+  tab.set_printing(true)
+  expect column(tab, 6) == ["1.65 and 120.45"]
+  expect tab.is_visible("Crosscuts start from the butt, with a trim of 1.65.")
+}
+
+test "the ink lines and the yield are the same all three ways, and only two speak of a trim" {
+  (alignment, cuts) = each(
+    (Alignment.centered, "1,200 and 4,800"),
+    (Alignment.from_butt, "50 and 3,650"),
+    (Alignment.from_top, "2,350 and 5,950"),
+  )
+
+  tab = sheet_for(Plan { ..one_rafter(), alignment })
+  expect column(tab, 6) == [cuts]
+  expect rows(tab, "ink-top") == ["1 117 right 183 right 28 up 28 down"]
+  expect rows(tab, "ink-butt") == ["1 183 left 117 left 28 up 28 down"]
+  expect tab.texts(css(".totals dd"))[..3] == ["0.5%", "0.011 m³", "0.011 m³"]
+  expect tab.has_text(css(".ink-sheet"), "trim") == (alignment != :centered)
+}
+
+// A crack enters the arms' blank, board 4 has 10 mm to spare, post 5 gets just the trim, and board
+// 6 is out in the bark.
+test "the sheet names the timbers whose blanks lose more or less than the trim" {
+  var plan = three_arms()
+  (alignment, end) = each((Alignment.from_butt, End.butt), (Alignment.from_top, End.top))
+  plan.alignment = alignment
+  plan.log.end(end).cracks = [Crack { from: at(100, 0), to: at(200, 0), depth: 51 }]
+  put(edit plan, Design { ..board, length: 3990 }, at(0, 150))
+  put(edit plan, post, at(-150, 0))
+  put(edit plan, board, at(0, -340))
+  expect sheet_for(plan).texts(css("#trim")) == [
+    "Crosscuts start from the {end.name}, with a trim of 50. More comes off for timbers 1, 2, 3, to clear a crack. Less comes off for timber 4, for lack of sound length.",
+  ]
 }
