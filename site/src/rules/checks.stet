@@ -141,10 +141,22 @@ pub spec fn are_in_turn(verdicts: [Verdict], kerf: Int) -> Bool {
   }
 }
 
+// Whether a stretch runs from the first of these crosscuts to the last, if there are any.
+pub spec fn spans(used: Stretch, verdicts: [Verdict]) -> Bool {
+  (every verdict in verdicts { verdict.cut is none })
+    or ((every verdict in verdicts {
+      if verdict.cut is some(cut) { used.from <= cut.from and cut.to <= used.to }
+    })
+      and (any first in verdicts { first.cut?.from == used.from })
+      and (any last in verdicts { last.cut?.to == used.to }))
+}
+
 pub fn judge(plan: Plan, row: Row, crowded: [Fault]) -> Judgment {
   claim result.row == row and result.verdicts.map(verdict => verdict.timber) == row.timbers
   claim is_sound(plan.log, row.sawn, result.sound)
   claim are_in_turn(result.verdicts, plan.kerf)
+  claim spans(result.used, result.verdicts)
+  claim result.used == aligned(plan, result.sound, result.used.length())
   claim every verdict in result.verdicts { is_upheld(verdict, plan, row.sawn, result.sound) }
   claim if crowded.any(fault => fault is :neighbor(_)) {
     every verdict in result.verdicts { not verdict.passes() }
@@ -158,6 +170,8 @@ pub fn judge(plan: Plan, row: Row, crowded: [Fault]) -> Judgment {
   var verdicts = List<Verdict>(), next = 0
   for timber in row.timbers {
     invariant 0 <= next and next - plan.kerf <= sound.length() and are_in_turn(verdicts, plan.kerf)
+    invariant spans(Stretch { from: 0, to: next - plan.kerf }, verdicts)
+    invariant (next == 0) == every verdict in verdicts { verdict.cut is none }
     invariant every verdict in verdicts {
       is_upheld(verdict, plan, sawn, Stretch { from: 0, to: next - plan.kerf })
     }

@@ -1,7 +1,7 @@
 // What it means for a timber to pass, said without the walls and shortcuts that the checks use. The
 // prover shows that each of these holds for every plan, at every crosscut of the log.
 import ./blank { Blank, End }
-import ./checks { Stretch, passes }
+import ./checks { Judgment, Stretch, passes }
 import ./cracks
 import ./crosscuts {
   Share, a_missed_strip_never_enters, a_missed_thread_stays_out, enters, is_apart, is_between, mix,
@@ -61,6 +61,8 @@ pub proof fn keeps_its_allowance(plan: Plan, timber: Timber, end: End) {
       and margins.all(margin => margin >= design.allowance)
       and (not is_alone or margins.all(margin => margin == design.allowance))
   }
+
+  prove blank_of(plan, timber) is some(whole) and rows.lies_in(timber, whole)
 }
 
 // Two timbers that pass never share wood. Either there's room for the saw between their blanks, or
@@ -101,6 +103,28 @@ pub proof fn is_cut_to_length(plan: Plan, timber: Timber, sawn: Blank) {
   }
 
   was_upheld(plan, timber)
+}
+
+// A blank's row begins or ends at the trim. It loses more only to a crack at that end, and less
+// only if it reaches the far end of the sound length. A centered row has any odd millimeter at the
+// top.
+pub proof fn lies_where_it_was_asked(plan: Plan, timber: Timber, judged: Judgment) {
+  require passes(plan, timber) and checks.judgment_of(plan, timber) == judged
+
+  (used, sound, trim) = (judged.used, judged.sound, plan.end_trim)
+  (spare_at_butt, spare_at_top) = (used.from - sound.from, sound.to - used.to)
+  claim checks.spans(used, judged.verdicts) and spare_at_butt >= 0 and spare_at_top >= 0
+  claim match plan.alignment {
+    :centered => 0 <= spare_at_top - spare_at_butt <= 1
+    :from_butt => is_trimmed(used.from, trim, spare_at_butt, spare_at_top)
+    :from_top => is_trimmed(plan.log.length - used.to, trim, spare_at_top, spare_at_butt)
+  }
+
+  was_upheld(plan, timber)
+}
+
+spec fn is_trimmed(offcut: Int, trim: Int, spare_here: Int, spare_beyond: Int) -> Bool {
+  offcut == trim or (offcut > trim and spare_here == 0) or (offcut < trim and spare_beyond == 0)
 }
 
 // Every point of the upper crosscut is the ordered length beyond every point of the lower one, so
