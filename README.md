@@ -19,7 +19,8 @@ It opens on an example, which has three timbers left to place.
 2. **Lay out.** Order the timbers and drag them onto either end, or press "Place the missing". Select
    one to see why it fails, which wood would give it straight grain, and the figure on its four faces.
    Join a short one to another's blank, and trade their places along it. Slide the crosscut to look
-   between the ends, and see which timber is cut there.
+   between the ends, and see which timber is cut there. To leave each blank's spare length in one piece,
+   start the crosscuts from the butt or the top, below the saw's width.
 3. **Ink.** Print each timber's edges on both ends, in mm or sun, with the cutting list, the missing
    timbers and the yield.
 
@@ -81,6 +82,9 @@ enough for each of them with its drying allowance on every face.
 - Its two crosscuts are within the log, and are apart by just its ordered length and the whole blank's
   squaring wood. Between them, no part of a marked crack enters or touches its blank. A crack may end
   right at a crosscut.
+- Its row is centered in the blank's sound length, or else begins or ends at the trim from the chosen end.
+  More comes off only if the row starts right at that end of the sound length, and less only if it
+  reaches the other. That the sound length is no shorter than it need be is only tested.
 - Cut there and then squared, it's at least as long as ordered, as that's measured along the timber.
 - It slants by at most 1 in 20 each way. Measured square to the timber, its blank's width and thickness
   are at most 0.5 mm less than its ink lines show, the saw's room at most 0.04 mm less, and the center
@@ -114,9 +118,11 @@ ever passed.
   are drawn with the pen, are compared with plain models. The checks err on the safe side: a crack
   counts for all its depth if it comes within about 2 mm anywhere, and where the two ends differ much
   in shape, a timber may be refused though it would clear the bark or the sapwood by a few millimeters.
-- That a row is in the order that it was given and is centered, with no more than a saw's width between
+- That a row is in the order that it was given, with no more than a saw's width between
   its timbers, and how much one lacks. Generated rows are compared with a plain model, and so are
   joining, trading and moving, and the blanks that are offered.
+- That the choice of crosscuts and the trim change no fault, ink line or yield, and which timbers the
+  sheet names as losing more or less than the trim.
 - How the pens and the fields change the plan, and that changing one batch of the order leaves the rest.
 - That "Place the missing" leaves a timber that passes where it is, and still passing, and locks none.
 - That one tab doesn't save over another's work.
@@ -164,6 +170,10 @@ proofs above are about that outline. How it follows the pen is only tested.
 - **A blank goes by the numbers of its timbers,** and by the lowest in a neighbor's fault. One that's too
   small for them all shows its lowest, and is spelled out below the ends or in the sheet's table.
 - **A blank that's dragged off the drawing** takes all its timbers back to the order.
+- **The trim is measured from the log's end,** and isn't added to a crack's depth. It counts in a blank's
+  "Spare" figure, since another timber may take it.
+- **Both kinds of new log are new plans,** so they start centered, with a trim of 50. They keep the saw's
+  width and the center margin.
 - **A timber that has a blank to itself** says why it's too short. Only one that shares says what it lacks.
 - **Neighbors need room for one flat cut,** on the same side at both ends. The page warns of locked
   timbers, but doesn't print an order for the cuts.
