@@ -82,35 +82,38 @@ enough for each of them with its drying allowance on every face.
 - Its two crosscuts are within the log, and are apart by just its ordered length and the whole blank's
   squaring wood. Between them, no part of a marked crack enters or touches its blank. A crack may end
   right at a crosscut.
-- Its row is centered in the blank's sound length, or else begins or ends at the trim from the chosen end.
-  More comes off only if the row starts right at that end of the sound length, and less only if it
-  reaches the other. That the sound length is no shorter than it need be is only tested.
-- Cut there and then squared, it's at least as long as ordered, as that's measured along the timber.
+- Once its ends are squared, it's at least as long as ordered, as that's measured along the timber.
+- The row of timbers in its blank lies where the plan asks: in the middle of the sound length, or at the
+  trim from the chosen end. If that would take the row out of the sound length, it lies as near to the
+  trim as it can. So a timber can pass and keep some or all of the weathered end. That the page finds
+  all of the sound length is only tested.
 - It slants by at most 1 in 20 each way. Measured square to the timber, its blank's width and thickness
   are at most 0.5 mm less than its ink lines show, the saw's room at most 0.04 mm less, and the center
   margin at most 0.4 mm less. So with no allowance, a slanting timber may be up to 0.5 mm under size.
 
 Also proved:
 
-- Each corner of an outline is at its distance along its direction, to within 0.501 mm each way. On
-  every crosscut the corners stay in order round the ink cross.
+- An outline is kept as 48 distances from the ink cross. The checks put each of those points where it
+  belongs, to within 0.501 mm each way, and the outline never crosses itself anywhere along the log.
 - Each ordered timber is either among those that pass or among the missing, exactly once. A timber has
   room for only one place, and no two share a number.
-- Each placed timber is in a blank with just those that share it, on its middle line, and the blank is no
-  wider or taller than one of them needs. That's in [rows.stet](site/src/rules/rows.stet).
+- A blank holds just the timbers that share it, each on its middle line. It's no wider than the widest
+  needs, and no taller than the tallest needs. That's in [rows.stet](site/src/rules/rows.stet).
 - "Find a place" and each try of "Place the missing" only move timbers. They never drop or resize one, or
   change the log or the saw.
-- No through cut parts a group that's named as locked. It has more than one blank, and every passing
-  timber in them. Blanks that no through cut parts are named together.
-  That's in [sawing.stet](site/src/rules/sawing.stet). That it's given just the timbers that
-  pass, and the plan's saw, is only tested.
-- The ink lines are a blank's edges, mirrored on the butt.
+- Blanks are named as locked just when no through cut parts them, and a locked group names every passing
+  timber in its blanks. That's in [sawing.stet](site/src/rules/sawing.stet). That the page gives this
+  check the right timbers and the plan's saw is only tested.
+- The ink lines are a blank's edges, as seen by someone who faces that end.
 
-**Where the proofs stop.** They begin at the plan that's kept: the outlines' distances, the centers and
-the cracks, on a log that runs straight between its ends. They end at the numbers, before those are put
-into words or drawn. A sheet in sun rounds each figure to a hundredth, which can shift it by 0.15 mm.
-The proofs are about checks that finish, and don't rule out a panic. They'd also hold if no timber
-ever passed.
+**Where the proofs stop.** They're about the log as the page keeps it, which runs straight between its
+ends, with each crack parallel to the center of the rings. A kept outline can lie outside the real bark,
+as it does after a quick stroke along a flat side, or a notch that's traced in two strokes. A timber can
+then pass where there's no wood.
+
+The proofs end at the numbers. Which blanks the sheet prints, and its words, such as "left" and "turned",
+are only tested. A sheet in sun rounds each figure to a hundredth, which can shift it by 0.15 mm. The
+proofs don't rule out a check that crashes or takes too long, and they'd also hold if no timber ever passed.
 
 **Only tested:**
 
