@@ -70,3 +70,82 @@ Each of these was seen. They may be deliberate, but could cost a carpenter wood.
    shows an offcut, but the picture beside it shows a timber numbered 1 running on to the top end.
 6. **Should a smaller quantity drop a timber that passes before one that fails?** Of two like posts,
    1 runs out of the log and 2 passes. Changing the quantity to 1 removes post 2, and leaves "0 of 1".
+
+## 2027-01-09, a second look, at b7961b5
+
+The code is as it was for the review above, whose bugs are still open. Sizes and places are given as there.
+
+**Tried,** on the built page in Chromium, where that review didn't look. Apart from what's listed below,
+all of it held.
+
+- Tracing over a photo, which kept its scale as the log and the window changed size. Emulated touch at a
+  phone's width. A4 printouts in sun, in dark mode and with long names.
+- The grain of 1,920 faces in 40 tapered oval logs with wandering centers, against exact oval rings. The
+  sheet's word was never more than 3° out, and its yield never more than about 0.2 of a point.
+- 90 runs of 130 random presses, drags, keys and entries. None crashed, and Undo and Redo gave the right
+  plan. A reload gave the same sheet in the 89 runs where it could be compared.
+- A plan that was saved by the build before the ticket, which gave the same sheet. A tab that still ran
+  that build couldn't save over the new settings, and said so.
+- A damaged saved plan, full-width digits, drawing with an entry half typed, ends of unlike shape, and
+  searching and nudging among 1,000 timbers. I didn't try another browser, or a real touch screen.
+
+### Bugs, worst first
+
+**1. Ctrl+Z during a keyed stroke erases the stroke before it for good, and takes back none of this one.**
+
+- *Input:* A post 120 × 120 × 3,000 is at (150, 0). On the top end, drag a crack from (100, 0) to (300, 0),
+  so that the post fails. Begin a second crack with the keys, and mark (0, 100) and (−50, 100) with Space.
+  Press Ctrl+Z to take back that mark. Then move to (−50, 200), and press Enter.
+- *Right answer:* One Undo takes back one thing, here the last mark or the unfinished stroke. The first
+  crack stays, and the post still fails.
+- *What it did:* Ctrl+Z cleared both cracks from the drawing. Enter brought back the second, with the
+  unwanted mark in it. Neither Undo nor Redo could then reach the first, and the post passed.
+
+**2. The sheet's drawing puts a board's number on its neighbor.**
+
+- *Input:* Boards 1, 2 and 3, each 300 × 15 × 3,000, are at (0, 25), (0, 0) and (0, −25). Press "Ink".
+- *Right answer:* From above, the blanks read 1, 2 and 3, as the table under the drawing has them.
+- *What it did:* They read 2, nothing and 3. The 2 is drawn in board 1's blank, and hides its 1. The table
+  is right, so the drawing that the carpenter numbers the log from disagrees with it.
+
+**3. The figure on the faces is a mirror image, so side A is upside down.**
+
+- *Input:* A log 760 across at the butt and 660 at the top, with 100 of sapwood. Select a post
+  120 × 120 × 3,000 at (−150, 150), whose upper corner on side A is in sapwood.
+- *Right answer:* Side A has the sapwood along its upper edge. It's drawn with the butt at the left, which
+  is how someone who stands at that side sees it, and how "Inside the log" shows it just below.
+- *What it did:* The sapwood runs along the lower edge. The four faces are unfolded as if seen from inside
+  the timber, and nothing says so. The words for their grain are right.
+
+**4. Like timbers that were ordered in two lots can't be changed once they come to more than 200.**
+
+- *Input:* Order 150 slats, 40 × 20 × 770, and then 150 more. They're listed as one batch. Press its
+  pencil, change the length to 760, and save.
+- *Right answer:* 300 slats of 760. The page took the order, and README.md speaks of orders of 1,000.
+- *What it did:* "How many" opened empty, and Save was refused, as it was with 300 typed in. The form takes
+  at most 200, so no change to the batch can keep all of it.
+
+**5. New or Open throws away the photos, and Undo doesn't bring them back.**
+
+- *Input:* Line up a photo on the top end, and press "Start tracing". Choose New, "The example", or open a
+  file. Press Undo, and go back to "Trace".
+- *Right answer:* The log with its photo, or a warning. README.md says "Photos last until a reload".
+- *What it did:* The tracing came back without the photo, which has to be chosen and lined up again.
+
+### For the owner to decide
+
+Each of these was seen.
+
+1. **Should the sheet say when grain isn't as ordered?** A door board 190 × 33 × 2,400 that's ordered
+   straight on the wide faces is at (0, 150). The sheet says "Nothing is missing" and "flat, straight,
+   flat, straight", but not what was ordered. The order list shows it as passing. The page warns only
+   while that timber is selected.
+2. **Should a double click remove two cracks?** In the example, double-click the bin beside the butt's
+   crack 2. Crack 3, which is 2,200 deep, moves up under the pointer and goes too, with no message.
+3. **Should a slip in the log's length change a crack's depth?** In the example, enter a length of 500, and
+   correct it to 5,000. The butt's crack of 500 is now 5,000 deep, and one more timber fails.
+4. **Should a pinch draw?** On a phone, spread two fingers on an end to zoom in, with the bark pen in hand.
+   The page doesn't zoom, and the first finger cuts a notch, which was 154 deep.
+5. **Should the search find a lone timber that only just fits?** In a log 520 across, a post
+   210 × 210 × 3,000 that avoids the center passes at (123, 0). Take it out, and "Place the missing" leaves
+   it missing from the empty log. It does place one of 205 × 205.
