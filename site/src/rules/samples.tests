@@ -69,6 +69,13 @@ pub fn three_arms() -> Plan {
   plan
 }
 
+// In a log of 700 mm, a post that's 120 mm square.
+pub fn one_post() -> Plan {
+  var plan = log_of(700, 700)
+  put(edit plan, wide_post, at(150, 0))
+  plan
+}
+
 // A rafter of 3,600 mm, in a log that's 700 mm across and 6 m long.
 pub fn one_rafter() -> Plan {
   var plan = log_of(700, 700)

@@ -6,7 +6,7 @@ import ../rules/samples { at, board, post, put, round_log, wide_log, wide_post }
 import ../rules/strokes { Stroke, along_level, along_oval, expect_distances }
 import ../rules/timbers
 import ../rules/trunk { Crack }
-import ./visits { open_with, press_along, progress, saved, stroke }
+import ./visits { open_with, press_along, progress, saved, steer, stroke }
 
 with test_tabs
 
@@ -204,15 +204,6 @@ test "the ruler's marks are as far from the cross as they say" {
   marks = css("#top .ruler text[text-anchor]")
   expect tab.texts(marks) == ["100", "100", "200", "200"]
   expect tab.texts(css("#top .ruler text[x='-200']")) == ["200"]
-}
-
-// Moves the pen as you face the end, 10 mm at a time with Shift and then by single millimeters.
-fn steer(tab: BrowserTab, right: Int, up: Int) {
-  for (distance, back, forth) in [(right, "left", "right"), (up, "down", "up")] {
-    key = if distance < 0 { back } else { forth }
-    for _ in 0..distance.abs() / 10 { tab.press("shift+{key}") }
-    for _ in 0..distance.abs() % 10 { tab.press(key) }
-  }
 }
 
 test "a crack can be marked with the keys" {

@@ -45,3 +45,12 @@ pub fn stroke(tab: BrowserTab, end: End, path: [Point]) {
   press_along(tab, end, path)
   tab.pointer_up()
 }
+
+// Moves the pen as you face the end, 10 mm at a time with Shift and then by single millimeters.
+pub fn steer(tab: BrowserTab, right: Int, up: Int) {
+  for (distance, back, forth) in [(right, "left", "right"), (up, "down", "up")] {
+    key = if distance < 0 { back } else { forth }
+    for _ in 0..distance.abs() / 10 { tab.press("shift+{key}") }
+    for _ in 0..distance.abs() % 10 { tab.press(key) }
+  }
+}
