@@ -26,6 +26,9 @@ It opens on an example, which has three timbers left to place.
 
 All of this can be done with the keys too.
 
+One Undo takes back one thing. While a stroke or a drag is under way, Undo cancels just that, as Escape
+does, and Redo does nothing.
+
 The plan is kept in the browser, and can be downloaded and opened again. Photos last until a reload.
 New and Open replace it without asking. Undo brings it back, but not after a reload.
 Tabs share the plan. If one has missed what another saved, its change is refused, and it says so.

@@ -3,6 +3,7 @@ import widgets/shortcuts
 import widgets/tabs
 import widgets/toasts
 import widgets/tooltips
+import ./state/undoing
 import ./state/viewing
 import ./state/workshop
 import ./views/ink_sheet { InkScreen }
@@ -24,8 +25,8 @@ view Page() {
   fn press(event: KeyEvent) {
     direction = @listener.press(event, history_keys) else return
     match direction {
-      :back => workshop.go_back()
-      :forward => workshop.go_forward()
+      :back => undoing.undo()
+      :forward => undoing.redo()
     }
   }
 

@@ -28,7 +28,7 @@ pub data Carried { title: Text, x: F64, y: F64 }
 
 pub var carried: Carried? = none
 
-// If Undo or another tab changes the plan, the timber may have gone, so the drag is over.
+// If a search or another tab changes the plan, the timber may have gone, so the drag is over.
 pub live is_holding = @grip is some(held) and held.plan == workshop.settled
 
 pub fn set_moves_one_end(is_on: Bool) { @moves_one_end = is_on }

@@ -10,6 +10,8 @@ data Stroke { pointer: Int?, pen: Pen, path: List<Position> }
 pub var pen = Pen.bark
 var stroke: Stroke? = none
 
+pub live is_drawing = @stroke is not none
+
 pub fn choose(chosen: Pen) { @pen = chosen }
 
 pub fn press(frame: Frame, event: PointerEvent) {

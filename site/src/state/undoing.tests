@@ -183,3 +183,16 @@ test "Redo does nothing during any stroke or drag, which ends as it would have" 
     }
   }
 }
+
+test "a keyed stroke stays open when Redo is pressed with nothing to redo" {
+  tab = open_with(one_post())
+  gesture = Gesture.keyed(:crack)
+  gesture.choose_tool(tab)
+  gesture.begin(tab)
+  gesture.extend(tab, 1)
+  box = tab.bounding_box("Redo")
+  tab.point_at(css(".masthead"), box.x + box.width / 2.0, box.y + box.height / 2.0)
+  tab.pointer_down()
+  tab.pointer_up()
+  expect saved(tab) == one_post() and tab.count(css("#top .crack")) == 1
+}

@@ -1,7 +1,6 @@
 // What the carpenter is looking at.
 import ../rules/ink { Unit }
-import ./handling
-import ./tracing
+import ./undoing
 import ./workshop
 
 pub table Screen | label: Str {
@@ -17,8 +16,7 @@ pub fn measure_in(chosen: Unit) { @unit = chosen }
 
 // A drawing that's gone will never hear the end of a gesture that began on it.
 pub fn show(next: Screen) {
-  handling.let_go()
-  tracing.cancel()
+  undoing.cancel_gesture()
   @screen = next
 }
 

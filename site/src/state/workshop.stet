@@ -27,8 +27,8 @@ pub live locked_groups = @tally.locked_groups(@plan.kerf)
 pub live volumes = @tally.volumes(@log)
 pub live selected = @plan.order.timbers.first_where(timber => timber.number == @selected_number)
 pub live selected_blank = @tally.blanks.first_where(judged => is_selected(judged.row))
-pub live can_undo = @history.can_undo()
-pub live can_redo = @history.can_redo()
+pub live can_go_back = @history.can_undo()
+pub live can_go_forward = @history.can_redo()
 pub live is_saved_plan_unreadable = @store.is_unreadable
 
 // These ignore the draft, so that a drawing keeps its scale and its place under the pen.

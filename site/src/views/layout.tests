@@ -93,10 +93,13 @@ test "a second finger doesn't take over a drag, and an interrupted one changes n
 test "Undo in the middle of a drag ends the drag, and the next one works" {
   tab = open_with(two_posts())
   tab.drag(chip(2), css("#top"))
+  before = saved(tab)
   press_along(tab, :top, [at(-20, 0), at(-20, 100)])
   tab.press("ctrl+z")
   point(tab, :top, at(-20, 120))
   tab.pointer_up()
+  expect saved(tab) == before
+  tab.press("ctrl+z")
   expect saved(tab) == two_posts()
   stroke(tab, :top, [at(100, 0), at(100, 50)])
   expect saved_place(tab, 1)?.top == at(100, 50)

@@ -4,8 +4,9 @@ import uploads
 import widgets/menus
 import widgets/tabs
 import ../state/documents
+import ../state/tracing
+import ../state/undoing
 import ../state/viewing { Screen }
-import ../state/workshop
 import ./help { Help }
 
 pub view Masthead() {
@@ -30,8 +31,9 @@ pub view Masthead() {
         class="ghost icon"
         aria-label="Undo"
         data-tip="Undo"
-        disabled={not workshop.can_undo}
-        on.click={workshop.go_back()}
+        disabled={not undoing.can_undo}
+        on.mousedown={leave_stroke_open(event)}
+        on.click={undoing.undo()}
       >
         <Icon name={icons.undo_2}/>
       </button>
@@ -39,8 +41,10 @@ pub view Masthead() {
         class="ghost icon"
         aria-label="Redo"
         data-tip="Redo"
-        disabled={not workshop.can_redo}
-        on.click={workshop.go_forward()}
+        disabled={not undoing.can_redo and not tracing.is_drawing}
+        aria-disabled={not undoing.can_redo}
+        on.mousedown={leave_stroke_open(event)}
+        on.click={undoing.redo()}
       >
         <Icon name={icons.redo_2}/>
       </button>
@@ -55,6 +59,12 @@ pub view Masthead() {
     </div>
   </header>
   if @shows_help { <Help on.close={@shows_help = false}/> }
+}
+
+// If the focus left the drawing, a keyed stroke would be finished before the click came. A button
+// that's `disabled` can't stop that, so Redo only looks so during a stroke.
+fn leave_stroke_open(event: PointerEvent) {
+  if tracing.is_drawing { event.prevent_default() }
 }
 
 view FileButtons() {
