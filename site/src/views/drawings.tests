@@ -1,7 +1,9 @@
 // These read the drawings back, in millimeters as they're seen by someone who faces each end.
-import test_tabs { BrowserTab, css }
+import test_tabs { BoundingBox, BrowserTab, css }
 import ../rules/geometry { Point }
 import ../rules/samples { at, put, round_log, short_board }
+import ../rules/plans { Plan }
+import ../rules/timbers { Design, Placement }
 import ../rules/trunk { Crack }
 import ./visits { chip, open_with }
 
@@ -79,4 +81,48 @@ test "a crack is drawn through its bends, on its end and on a crosscut" {
   tab = open_with(plan)
   expect path_of(tab, "#butt .crack") == "M0 0L50 40L90 0"
   expect path_of(tab, "#crosscut .crack") == "M10 0L60 40L100 0"
+}
+
+// Calls `check` on each drawing of an end or a crosscut, and says whether it's of the butt.
+fn on_every_drawing(plan: Plan, check: fn(BrowserTab, Str, Bool)) {
+  tab = open_with(plan)
+  for drawing in ["#butt", "#top", "#crosscut"] { check(tab, drawing, drawing == "#butt") }
+  tab.click("Ink")
+  for drawing in ["#ink-butt", "#ink-top"] { check(tab, drawing, drawing == "#ink-butt") }
+}
+
+fn has_middle_in(label: BoundingBox, blank: BoundingBox) -> Bool {
+  blank.x < label.x + label.width / 2.0 < blank.x + blank.width
+    and blank.y < label.y + label.height / 2.0 < blank.y + blank.height
+}
+
+test "three thin boards at the center each have their own number, which nothing covers" {
+  var plan = samples.log_of(700, 700)
+  is_turned = each(false, true)
+  for offset in [25, 0, -25] {
+    number = plan.order.add(Design { name: "Board", width: 300, thickness: 15, length: 3000 })
+    middle = if is_turned { at(-offset, 0) } else { at(0, offset) }
+    plan.order.place(number, Placement { butt: middle, top: middle, is_turned })
+  }
+
+  on_every_drawing(plan, (tab, drawing, is_butt) => {
+    numbers = [1, 2, 3].map(it => tab.bounding_box(css("{drawing} .piece text", text: "{it}")))
+    blanks = tab.bounding_boxes(css("{drawing} .piece rect"))
+      .sorted_by(box => (if is_turned { box.x } else { box.y }).ordered_bits())
+    mark = tab.bounding_box(css("{drawing} .center"))
+    for index, number in numbers {
+      expect has_middle_in(number, blanks[if is_turned and is_butt { 2 - index } else { index }])
+      expect numbers.count(other => other.overlaps(number)) == 1 and not mark.overlaps(number)
+    }
+  })
+}
+
+test "a slat just below the center has its number on it" {
+  var plan = samples.log_of(700, 700)
+  put(edit plan, Design { name: "Slat", width: 40, thickness: 20, length: 770 }, at(0, -15))
+  on_every_drawing(plan, (tab, drawing, _) => {
+    number = tab.bounding_box(css("{drawing} .piece text"))
+    expect has_middle_in(number, tab.bounding_box(css("{drawing} .piece rect")))
+    expect not number.overlaps(tab.bounding_box(css("{drawing} .center")))
+  })
 }
