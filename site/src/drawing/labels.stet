@@ -1,5 +1,6 @@
 // The numbers that a blank goes by, in words and on a drawing.
 import ../rules/blank { Blank }
+import ../rules/geometry { Point, Rectangle }
 
 // In rising order, with four or more in a row as a range: "1, 2, 5–16".
 pub fn listed(numbers: [Int]) -> Text { runs(numbers).join(", ") }
@@ -80,3 +81,59 @@ fn fitted(words: [Word], size: F64, along: F64, across: F64) -> List<List<Word>>
 }
 
 fn digits_in(line: [Word]) -> F64 { F64(line.sum(word => word.text.char_count() + 1)) }
+
+// Where a label's middle goes, in the plan's coordinates. `center` is that of the rings.
+pub fn Label.spot(self, edges: Rectangle, center: Point, unit: F64) -> Point {
+  spot_in(edges, @reach(), center, rounded_up(6.25 * unit))
+}
+
+// How far a label reaches from its middle, sideways and upward.
+fn Label.reach(self) -> Point {
+  var digits = 0.0
+  for row, line in @lines {
+    // The last line ends without a comma.
+    digits = max(digits, digits_in(line) - if row == @lines.size - 1 { 1.0 } else { 0.0 })
+  }
+
+  along = rounded_up(digits * digit_width * @size / 2.0)
+  across = rounded_up(F64(@lines.size) * line_height * @size / 2.0)
+  if @runs_upward { Point { x: across, y: along } } else { Point { x: along, y: across } }
+}
+
+fn rounded_up(length: F64) -> Int { length.ceil().to_int_clamped() }
+
+// Whether a label with its middle here is within its blank. Where it's too wide or too tall for
+// that, it has to stick out evenly.
+spec fn is_room_at(spot: Point, reach: Point, edges: Rectangle) -> Bool {
+  (edges.left + reach.x <= spot.x <= edges.right - reach.x or spot.x == edges.middle().x)
+    and (edges.lower + reach.y <= spot.y <= edges.upper - reach.y or spot.y == edges.middle().y)
+}
+
+// How far a point is beyond a label's nearest edge. It's negative if the point is under the label.
+fn gap(spot: Point, reach: Point, point: Point) -> Int {
+  max((point.x - spot.x).abs() - reach.x, (point.y - spot.y).abs() - reach.y)
+}
+
+// A label steps aside, so as not to be hidden by the mark at the center of the rings.
+fn spot_in(edges: Rectangle, reach: Point, center: Point, clearance: Int) -> Point {
+  require reach.x > 0 and reach.y > 0
+  require edges.right - edges.left >= 2 and edges.upper - edges.lower >= 2
+
+  // It's never on another blank.
+  claim edges.left < result.x < edges.right and edges.lower < result.y < edges.upper
+  claim is_room_at(result, reach, edges)
+
+  // It has its clearance, or else as much as it could have anywhere in the blank.
+  claim every spot: Point {
+    if is_room_at(spot, reach, edges) {
+      gap(result, reach, center) >= min(gap(spot, reach, center), clearance)
+    }
+  }
+
+  middle = edges.middle()
+  if middle.minus(center).length() < F64(clearance) {
+    Point { x: center.x, y: center.y + clearance }
+  } else {
+    middle
+  }
+}

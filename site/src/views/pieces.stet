@@ -33,7 +33,7 @@ pub view Piece(
       <rect x={edges.left} y={edges.lower} width={sawn.width} height={sawn.height}/>
       children()
     </InPlan>
-    <Numbers label={@label} middle={frame.drawn(label_spot(edges.middle(), center, frame))}/>
+    <Numbers label={@label} middle={frame.drawn(@label.spot(edges, center, frame.unit()))}/>
   </g>
 }
 
@@ -49,16 +49,6 @@ view Numbers(label: Label, middle: Point) {
         if index < line.size - 1 { ", " } else if row < last { "," }
       }
     </text>
-  }
-}
-
-// A number steps aside, so as not to be hidden by the mark at the center of the rings.
-fn label_spot(middle: Point, center: Point, frame: Frame) -> Point {
-  room = frame.extent / 16
-  if middle.minus(center).length() < F64(room) {
-    Point { x: center.x, y: center.y + room }
-  } else {
-    middle
   }
 }
 
