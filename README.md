@@ -175,6 +175,9 @@ proofs above are about that outline. How it follows the pen is only tested.
   place crowd each other. A timber that fails still counts toward its blank's size.
 - **A blank goes by the numbers of its timbers,** and by the lowest in a neighbor's fault. One that's too
   small for them all shows its lowest, and is spelled out below the ends or in the sheet's table.
+- **A blank's label** has its middle inside that blank, on every drawing of an end or a crosscut. It steps
+  up, down or sideways from the center's mark, as far as the blank has room for it. Numbers shrink only
+  so far as they can be read, so on a very thin blank they stick out evenly on both sides.
 - **A blank that's dragged off the drawing** takes all its timbers back to the order.
 - **The trim is measured from the log's end,** and isn't added to a crack's depth. It counts in a blank's
   "Spare" figure, since another timber may take it.

@@ -43,5 +43,8 @@ pub fn Frame.pointed_at(self, event: PointerEvent) -> Point { @position_of(event
 // A length for letters and handles, which keep their size on the screen whatever the log's size.
 pub fn Frame.unit(self) -> F64 { F64(@extent) / 100.0 }
 
+// Of the dot at the center of the rings, in those units.
+pub const center_mark_radius = 1.5
+
 expect Frame { end: :top, extent: 400 }.point_at(0.75, 0.0) == Point { x: 200, y: 400 }
 expect Frame { end: :butt, extent: 400 }.point_at(0.75, 1.0) == Point { x: -200, y: -400 }

@@ -1,6 +1,7 @@
 // The numbers that a blank goes by, in words and on a drawing.
 import ../rules/blank { Blank }
 import ../rules/geometry { Point, Rectangle }
+import ./frames
 
 // In rising order, with four or more in a row as a range: "1, 2, 5–16".
 pub fn listed(numbers: [Int]) -> Text { runs(numbers).join(", ") }
@@ -84,7 +85,7 @@ fn digits_in(line: [Word]) -> F64 { F64(line.sum(word => word.text.char_count() 
 
 // Where a label's middle goes, in the plan's coordinates. `center` is that of the rings.
 pub fn Label.spot(self, edges: Rectangle, center: Point, unit: F64) -> Point {
-  spot_in(edges, @reach(), center, rounded_up(6.25 * unit))
+  spot_in(edges, @reach(), center, just_over((frames.center_mark_radius + 1.0) * unit))
 }
 
 // How far a label reaches from its middle, sideways and upward.
@@ -95,12 +96,13 @@ fn Label.reach(self) -> Point {
     digits = max(digits, digits_in(line) - if row == @lines.size - 1 { 1.0 } else { 0.0 })
   }
 
-  along = rounded_up(digits * digit_width * @size / 2.0)
-  across = rounded_up(F64(@lines.size) * line_height * @size / 2.0)
+  along = just_over(digits * digit_width * @size / 2.0)
+  across = just_over(F64(@lines.size) * line_height * @size / 2.0)
   if @runs_upward { Point { x: across, y: along } } else { Point { x: along, y: across } }
 }
 
-fn rounded_up(length: F64) -> Int { length.ceil().to_int_clamped() }
+// Even an offcut's label, which is empty, comes to a millimeter.
+fn just_over(length: F64) -> Int { length.floor().to_int_clamped() + 1 }
 
 // Whether a label with its middle here is within its blank. Where it's too wide or too tall for
 // that, it has to stick out evenly.
@@ -124,16 +126,35 @@ fn spot_in(edges: Rectangle, reach: Point, center: Point, clearance: Int) -> Poi
   claim is_room_at(result, reach, edges)
 
   // It has its clearance, or else as much as it could have anywhere in the blank.
-  claim every spot: Point {
-    if is_room_at(spot, reach, edges) {
-      gap(result, reach, center) >= min(gap(spot, reach, center), clearance)
+  claim every x in edges.left..edges.right {
+    every y in edges.lower..edges.upper {
+      if is_room_at(Point { x, y }, reach, edges) {
+        gap(result, reach, center) >= min(gap(Point { x, y }, reach, center), clearance)
+      }
     }
   }
 
   middle = edges.middle()
-  if middle.minus(center).length() < F64(clearance) {
-    Point { x: center.x, y: center.y + clearance }
-  } else {
-    middle
+  (aside_x, aside_y) = (reach.x + clearance, reach.y + clearance)
+  up_or_down = [center.y + aside_y, center.y - aside_y].filter_map(y => Point {
+    ..middle,
+    y: try kept_in(y, edges.lower, edges.upper, reach.y),
+  })
+
+  sideways = [center.x + aside_x, center.x - aside_x].filter_map(x => Point {
+    ..middle,
+    x: try kept_in(x, edges.left, edges.right, reach.x),
+  })
+
+  var best = middle
+  for spot in up_or_down + sideways {
+    if gap(best, reach, center) < min(gap(spot, reach, center), clearance) { best = spot }
   }
+
+  best
+}
+
+// The nearest place to the one that's wanted where a label is between two edges, if there's any.
+fn kept_in(wanted: Int, low: Int, high: Int, reach: Int) -> Int? {
+  if low + reach <= high - reach { wanted.clamp(low + reach, high - reach) } else { none }
 }

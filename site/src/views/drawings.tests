@@ -126,3 +126,33 @@ test "a slat just below the center has its number on it" {
     expect not number.overlaps(tab.bounding_box(css("{drawing} .center")))
   })
 }
+
+type Offset = Int where -40 <= it <= 40
+type Thickness = Int where 5 <= it <= 60
+type Quantity = Int where 1 <= it <= 3
+
+// The center wanders, so that it meets the blank in another place on each drawing.
+test "a label is on its blank and clear of the center, if the blank is wide or tall" (
+  x: Offset,
+  y: Offset,
+  thickness: Thickness,
+  quantity: Quantity,
+  is_turned: Bool,
+) {
+  var plan = samples.log_of(700, 700)
+  (plan.log.butt.center, plan.log.top.center) = (at(x, y), at(y / 4, x / 4))
+  plank = Design { name: "Plank", width: 220, thickness, length: 1200 }
+  number = plan.order.add(plank)
+  plan.order.place(number, Placement { butt: at(0, 0), top: at(0, 0), is_turned })
+  for _ in 1..quantity { samples.join(edit plan, plank, number, is_turned: is_turned) }
+
+  on_every_drawing(plan, (tab, drawing, _) => {
+    // With two timbers, the crosscut at 2,000 mm goes between them.
+    if drawing == "#crosscut" and quantity == 2 { return }
+    blank = tab.bounding_box(css("{drawing} .piece rect"))
+    mark = tab.bounding_box(css("{drawing} .center"))
+    for line in tab.bounding_boxes(css("{drawing} .piece text")) {
+      expect has_middle_in(line, blank) and not line.overlaps(mark)
+    }
+  })
+}

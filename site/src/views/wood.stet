@@ -51,7 +51,12 @@ pub view Flaws(section: Section, unit: F64) {
   for index, crack in section.cracks key index {
     <path class="crack" d={paths.polyline(crack.points())}/>
   }
-  <circle class="center" cx={section.center.x} cy={section.center.y} r={1.5 * unit}/>
+  <circle
+    class="center"
+    cx={section.center.x}
+    cy={section.center.y}
+    r={frames.center_mark_radius * unit}
+  />
 }
 
 // The plumb line and the level line, from which everything on an end is measured.
