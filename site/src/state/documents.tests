@@ -1,7 +1,7 @@
 import json
 import test_tabs { BrowserTab, css, open_tab }
 import ../rules/plans { Plan }
-import ../rules/samples { at, post, put, round_log }
+import ../rules/samples { at, one_post, post, put, round_log }
 import ../rules/timbers { Design }
 import ../views/visits { chip, open_with, progress, saved }
 
@@ -135,4 +135,74 @@ test "a plan from before blanks were shared opens with each timber in a blank of
   tab = open_tab("/")
   open_bytes(tab, text.bytes)
   expect saved(tab) == plan and progress(tab)[0] == "1 of 3"
+}
+
+fn choose_new(tab: BrowserTab, kind: Str) {
+  tab.click("New")
+  tab.click(kind)
+}
+
+// Timber 1 goes up and down, and ends a little higher for every ten nudges.
+fn nudge(tab: BrowserTab, count: Int) {
+  tab.click(chip(1))
+  for index in 0..count {
+    tab.press(if index % 10 < 6 { "up" } else { "down" })
+  }
+}
+
+// The plans that Undo or Redo goes through, as far as it goes.
+fn plans_by(tab: BrowserTab, button: Str) -> List<Plan> {
+  var plans = List<Plan>()
+  while tab.is_enabled(button) {
+    tab.click(button)
+    plans.push(saved(tab))
+  }
+
+  plans
+}
+
+test "Undo reaches the plan that New or Open replaced after 500 nudges, and Redo the last nudge" {
+  set_time_limit(3m)
+  tab = open_with(one_post())
+  if each(true, false) {
+    choose_new(tab, "The example")
+  } else {
+    open_bytes(tab, json.encode(samples.three_arms()).bytes)
+  }
+
+  nudge(tab, 500)
+  nudged = saved(tab)
+  expect plans_by(tab, "Undo").last() == one_post()
+  expect plans_by(tab, "Redo").last() == nudged
+}
+
+test "Undo passes through the plan that a second New replaced, and ends on the first" {
+  set_time_limit(3m)
+  tab = open_with(one_post())
+  choose_new(tab, "The example")
+  nudge(tab, 500)
+  nudged = saved(tab)
+  choose_new(tab, "The example")
+  nudge(tab, 300)
+  plans = plans_by(tab, "Undo")
+  expect plans[plans.size - 2..] == [nudged, one_post()]
+}
+
+test "the notice says all that stops Undo from bringing a plan back" {
+  first = open_with(one_post())
+  choose_new(first, "The example")
+  expect first.is_visible(
+    "Opened the example. Undo brings back the plan that you had, until you close or reload the page, or change the plan in another tab."
+  )
+
+  nudge(open_tab("/"), 1)
+  expect first.is_disabled("Undo")
+}
+
+test "Undo brings back the plan that you had, even if the one that was opened is just the same" {
+  tab = open_with(one_post())
+  nudge(tab, 1)
+  had = saved(tab)
+  open_bytes(tab, json.encode(had).bytes)
+  expect plans_by(tab, "Undo") == [had, one_post()]
 }
