@@ -1,17 +1,17 @@
 // The plan that's on the page, and all that follows from it.
 import storage
-import extra/undo
 import widgets/toasts
 import ../drawing/frames
 import ../rules/blank { End }
 import ../rules/example
+import ../rules/histories { History }
 import ../rules/plans { Plan }
 import ../rules/rings
 import ../rules/rows { Row }
 import ../rules/tallies
 
 live store = storage.slot("plan", example.cypress(), on.outside_change: start_afresh())
-var history = undo.History<Plan>.new(max_steps: 200)
+var history = History<Plan>.new(recent_steps: 200)
 
 // What the plan would be if the gesture that's under way ended now. It isn't saved until then.
 var draft: Plan? = none
@@ -61,7 +61,7 @@ pub fn keep_preview() -> ignorable Bool {
   before = copy @store.value
   if changed == before { return true }
   if not save(changed) { return false }
-  @history.record(before)
+  @history.record(before, is_replacement: false)
   true
 }
 
