@@ -30,7 +30,9 @@ One Undo takes back one thing. While a stroke or a drag is under way, Undo cance
 does, and Redo does nothing.
 
 The plan is kept in the browser, and can be downloaded and opened again. Photos last until a reload.
-New and Open replace it without asking. Undo brings it back, but not after a reload.
+New and Open replace it without asking. Undo reaches every plan that they replaced, however many changes
+follow, though it skips small changes that are more than 200 steps back. A reload clears Undo, and so does
+a change in another tab. A change after Undo discards what Redo would have brought back.
 Tabs share the plan. If one has missed what another saved, its change is refused, and it says so.
 
 ## The rules
@@ -208,8 +210,9 @@ In site/src, rules/ has the geometry and the checks, drawing/ turns them into pa
 vars and gestures, and views/ has the markup. In rules/, the proofs behind promises.stet are in
 crosscuts, spokes, wedges, crossings, cracks, slants and vectors, none of which is ever run.
 
-The page uses Stet's look, data_table, undo, uploads, icons, dialog, toasts, tabs, menus, tooltips and
+The page uses Stet's look, data_table, uploads, icons, dialog, toasts, tabs, menus, tooltips and
 shortcuts. It leaves out zoomable and gestures, because a drag on an end moves a timber or a pen, and a
 photo has to keep its scale in millimeters and turn. It leaves out sortable, because timbers are
 dropped at a point and not into a list, and in a blank they only trade with a neighbor. It leaves out
-panes, because the two ends have to stay at one scale.
+panes, because the two ends have to stay at one scale. It leaves out undo, because that forgets its oldest
+step even if it's a plan that was replaced.

@@ -40,7 +40,10 @@ pub fn History.record(edit self, take before: T, is_replacement: Bool) {
 
   @past.push(Version { value: before, was_replaced: is_replacement or @present_was_replaced })
   (@present_was_replaced, @future) = (false, [])
-  if @past.size > @recent_steps { _ = @past.remove(0) }
+
+  // One step has just stopped being recent.
+  aged = @past.size - 1 - @recent_steps
+  if aged >= 0 and not @past[aged].was_replaced { _ = @past.remove(aged) }
 }
 
 // Returns false, and does nothing, if there's no step to undo.

@@ -42,9 +42,11 @@ pub action open_file(file: File) {
 }
 
 fn switch_to(next: Plan, screen: Screen, news: Str) {
-  if not workshop.change(plan => plan = copy next) { return }
+  if not workshop.replace_plan(next) { return }
   viewing.show(screen)
   workshop.select(none)
   photos.remove_all()
-  toasts.show("{news} Until you close or reload the page, Undo brings back the plan that you had.")
+  toasts.show(
+    "{news} Undo brings back the plan that you had, until you close or reload the page, or change the plan in another tab."
+  )
 }

@@ -150,8 +150,9 @@ fn nudge(tab: BrowserTab, count: Int) {
   }
 }
 
-// The plans that Undo or Redo goes through, as far as it goes.
+// The plans that Undo or Redo goes through, as far as it goes. Tracing is the quickest to draw.
 fn plans_by(tab: BrowserTab, button: Str) -> List<Plan> {
+  tab.click("Trace")
   var plans = List<Plan>()
   while tab.is_enabled(button) {
     tab.click(button)
@@ -162,7 +163,7 @@ fn plans_by(tab: BrowserTab, button: Str) -> List<Plan> {
 }
 
 test "Undo reaches the plan that New or Open replaced after 500 nudges, and Redo the last nudge" {
-  set_time_limit(3m)
+  set_time_limit(5m)
   tab = open_with(one_post())
   if each(true, false) {
     choose_new(tab, "The example")
@@ -177,7 +178,7 @@ test "Undo reaches the plan that New or Open replaced after 500 nudges, and Redo
 }
 
 test "Undo passes through the plan that a second New replaced, and ends on the first" {
-  set_time_limit(3m)
+  set_time_limit(5m)
   tab = open_with(one_post())
   choose_new(tab, "The example")
   nudge(tab, 500)

@@ -58,10 +58,20 @@ pub fn preview(make_change: fn(edit Plan)) {
 
 pub fn keep_preview() -> ignorable Bool {
   changed = @draft.take() else return true
+  changed == @store.value or take_step(changed, is_replacement: false)
+}
+
+// Puts another plan in place of this one, which Undo then reaches however many changes follow. It's
+// a step even if the two are alike. Returns false if that was refused.
+pub fn replace_plan(next: Plan) -> Bool {
+  drop_preview()
+  take_step(next, is_replacement: true)
+}
+
+fn take_step(next: Plan, is_replacement: Bool) -> Bool {
   before = copy @store.value
-  if changed == before { return true }
-  if not save(changed) { return false }
-  @history.record(before, is_replacement: false)
+  if not save(next) { return false }
+  @history.record(before, is_replacement)
   true
 }
 
