@@ -12,7 +12,7 @@ fn upper_face(middle: Point) -> Figure {
   )
 }
 
-fn points_of(path: Str) -> List<(F64, F64)> {
+pub fn points_of(path: Str) -> List<(F64, F64)> {
   var points = List<(F64, F64)>()
   for pair in path.replace("Z", "").replace("M", "L").split('L') {
     if pair.cut(' ') is (x, some(y)) {

@@ -1,4 +1,6 @@
-import test_tabs { css }
+import test_tabs { BrowserTab, css }
+import ../drawing/figures { columns, points_of, rows }
+import ../rules/geometry { Point }
 import ../rules/samples { at, board, put, round_log }
 import ../rules/timbers { Design }
 import ../rules/trunk { Crack }
@@ -44,4 +46,53 @@ test "a timber that fails in a blank of its own shows where it would be cut, fro
   tab = open_with(plan)
   tab.click("Board 1, fails")
   expect tab.is_visible("Crosscut at {cuts} mm")
+}
+
+// The log is 760 across at the butt and 660 at the top, with 100 of sapwood.
+fn open_faces(design: Design, butt: Point, top: Point) -> BrowserTab {
+  var plan = samples.log_of(760, 660)
+  plan.log.butt = trunk.oval_section(760, 760, 100)
+  plan.log.top = trunk.oval_section(660, 660, 100)
+  put(edit plan, design, butt, top: top)
+  tab = open_with(plan)
+  tab.click(chip(1))
+  tab
+}
+
+// The corners of the patches on one strip, which is counted from 0. They're right and down from its
+// upper left corner.
+fn patches(tab: BrowserTab, strip: Int, kind: Str) -> List<(F64, F64)> {
+  points_of(tab.attribute(css(".faces svg:nth-of-type({strip + 1}) .{kind}"), "d") else "")
+}
+
+test "sapwood at a post's corner is one band where two strips meet, and widens toward the top" {
+  (middle, above) = each((at(-150, 150), 0), (at(150, -150), 2))
+  tab = open_faces(samples.wide_post, middle, middle)
+  for strip in 0..4 {
+    sapwood = patches(tab, strip, "sapwood")
+    expect sapwood.is_empty() == (strip != above and strip != above + 1)
+    if sapwood.is_empty() { continue }
+
+    // How far the band reaches from the edge that the two share, at one end.
+    edge = if strip == above { F64(rows) } else { 0.0 }
+    breadths = [0, columns].map(column => {
+      depths = sapwood.filter(((x, _)) => x == F64(column)).map(((_, y)) => (y - edge).abs())
+      expect depths.has(0.0)
+      depths.max() else panic("it's there")
+    })
+
+    expect 0.0 < breadths[0] < breadths[1] < F64(rows)
+  }
+}
+
+test "the faces go round from the upper by way of side A, and a caption says which way up" {
+  tab = open_faces(samples.wide_post, at(-150, 150), at(-150, 150))
+  expect tab.texts(css(".faces .name")) == [
+    "Upper face Rift oimasa",
+    "Side A Rift oimasa",
+    "Lower face Straight masame",
+    "Side B Straight masame",
+  ]
+
+  expect tab.is_visible("Seen from outside, so side A is upright and side B is upside down.")
 }
