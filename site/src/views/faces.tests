@@ -96,3 +96,46 @@ test "the faces go round from the upper by way of side A, and a caption says whi
 
   expect tab.is_visible("Seen from outside, so side A is upright and side B is upside down.")
 }
+
+type Offset = Int where -250 <= it <= 250
+type Drift = Int where -60 <= it <= 60
+type Breadth = Int where 10 <= it <= 120
+
+// The way that each face looks, in the plan's coordinates.
+table outward(name: Str) -> (F64, F64) {
+  "Upper face" => (0.0, 1.0)
+  "Side A"     => (-1.0, 0.0)
+  "Lower face" => (0.0, -1.0)
+  "Side B"     => (1.0, 0.0)
+  else         => panic("no face has this name")
+}
+
+// Someone stands outside a face, with the butt at his left. The top of what he sees is then a
+// quarter turn clockwise from the way that the face looks, as that's seen from the top end.
+test "each strip shows the sapwood and the bark where someone who faces it would see them" (
+  x: Offset,
+  y: Offset,
+  drift: Drift,
+  half_width: Breadth,
+  half_height: Breadth,
+) {
+  design = Design { ..samples.post, width: 2 * half_width, thickness: 2 * half_height }
+  tab = open_faces(design, at(x, y), at(x + drift, y - drift))
+  for strip, heading in tab.texts(css(".faces .name")) {
+    (out_x, out_y) = outward(heading.words().list()[..2].join(" "))
+    for (kind, butt_radius) in [("sapwood", 280.0), ("beyond-bark", 380.0)] {
+      drawn = patches(tab, strip, kind)
+      for column in 0..=columns by 20 {
+        for row in 0..=rows by 5 {
+          (along, up) = (F64(column) / F64(columns), 1.0 - 2.0 * F64(row) / F64(rows))
+          seen_x = F64(x) + F64(drift) * along + F64(half_width) * (out_x + up * out_y)
+          seen_y = F64(y) - F64(drift) * along + F64(half_height) * (out_y - up * out_x)
+          past = seen_x.hypot(seen_y) - (butt_radius - 50.0 * along)
+
+          // An outline is 48 straight sides, which stay within a millimeter of the circle.
+          if past.abs() > 1.0 { expect drawn.has((F64(column), F64(row))) == (past > 0.0) }
+        }
+      }
+    }
+  }
+}
