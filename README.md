@@ -170,6 +170,9 @@ proofs above are about that outline. How it follows the pen is only tested.
 - **The log runs straight between its ends,** and so does its center. The page can't know of a bend or
   a knot. A narrow notch costs the wood on both sides of it, and less if it's marked as a crack.
 - **Each end is drawn and measured as you face it,** so the butt mirrors the top.
+- **Each face is drawn as it's seen from outside the timber,** with the butt at the left. From above come
+  the upper face, side A, the lower face and side B, so that neighbors meet along the edge that they share.
+  Side A is upright, and side B is upside down.
 - **Timbers are plumb and level,** and turn by quarter turns. One may slant along the log by up to 1 in
   20 each way. Across a sawn side of more than 400 mm, it's 1 in that side's square root, rounded up:
   1 in 29 for 800 mm.

@@ -6,7 +6,11 @@ import ../rules/rings { Growth, mix }
 import ../rules/trunk { Trunk }
 import ./paths
 
-// A face is sampled on a grid, which has the butt at the left. Its paths are in grid steps.
+// From above, so that each face meets the next along the edge that they share.
+pub const unfolded = [Face.upper, Face.side_a, Face.lower, Face.side_b]
+
+// A face is sampled on a grid, as it's seen from outside with the butt at the left. Its paths are
+// in grid steps.
 pub const columns = 60
 pub const rows = 20
 
@@ -23,7 +27,8 @@ pub fn figure_of(log: Trunk, growth: Growth, piece: Blank, face: Face) -> Figure
     along = F64(column) / F64(columns)
     rings_here = growth.at(along)
     for row in 0..=rows {
-      (x, y) = grain.point_on(butt, top, along, F64(row) / F64(rows))
+      // Seen so, a face's edge runs from the bottom of the grid to the top.
+      (x, y) = grain.point_on(butt, top, along, F64(rows - row) / F64(rows))
       ages.push(rings_here.age_at(x, y) + waver(x, y, along))
       past_heartwood.push(distance_past(butt_heart, top_heart, along, x, y))
       past_bark.push(distance_past(log.butt.bark, log.top.bark, along, x, y))

@@ -35,6 +35,6 @@ test "sapwood comes through the outer edge, toward the top end" {
   figure = upper_face(at(130, 0))
   sapwood = points_of(figure.sapwood)
   first = sapwood.min_by(point => point.0.ordered_bits()) else panic("there's no sapwood")
-  expect (first.0 / F64(columns)).is_near(0.59, 0.01) and first.1 == F64(rows)
+  expect (first.0 / F64(columns)).is_near(0.59, 0.01) and first.1 == 0.0
   expect figure.beyond_bark == "" and upper_face(at(170, 0)).beyond_bark != ""
 }

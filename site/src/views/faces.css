@@ -11,7 +11,9 @@ path { vector-effect: non-scaling-stroke }
 .beyond-bark { fill: var(--bark) }
 .offcut { fill: var(--sheet); opacity: 0.72 }
 
-.ruler { grid-column: -2; display: flex; justify-content: space-between; font-size: 0.75rem; color: var(--muted-foreground) }
+.ruler, .caption { grid-column: -2; font-size: 0.75rem; color: var(--muted-foreground) }
+.ruler { display: flex; justify-content: space-between }
+.caption { text-align: center }
 
 @media (max-width: 34rem) {
   .faces { grid-template-columns: minmax(0, 1fr) }

@@ -11,7 +11,7 @@ pub view Faces(timber: Timber, judged: Judgment) {
   cut = cut_to_show(timber, judged)
 
   <div class="faces">
-    for face in Face.all {
+    for face in figures.unfolded {
       <FaceRow
         face={face}
         piece={piece}
@@ -27,6 +27,9 @@ pub view Faces(timber: Timber, judged: Judgment) {
         }
       </span>
       <span>"Top"</span>
+    </small>
+    <small class="caption">
+      "Seen from outside, so side A is upright and side B is upside down."
     </small>
   </div>
 }

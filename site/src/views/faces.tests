@@ -17,14 +17,14 @@ test "each face is named with its grain, here and on the end" {
   // The corners are 50 and 250 mm out, and 35 and 65 mm up.
   expect tab.texts(css(".faces .name")) == [
     "Upper face Rift oimasa",
-    "Side B Flat itame",
-    "Lower face Straight masame",
     "Side A Rift oimasa",
+    "Lower face Straight masame",
+    "Side B Flat itame",
   ]
 
   expect tab.attribute(css("#top .face[data-grain=straight]"), "d") == "M249 36L51 36"
-  expect tab.attribute(css(".faces svg:nth-of-type(4) .sapwood"), "d") == ""
-  expect tab.attribute(css(".faces svg:nth-of-type(2) .sapwood"), "d") != ""
+  expect tab.attribute(css(".faces svg:nth-of-type(2) .sapwood"), "d") == ""
+  expect tab.attribute(css(".faces svg:nth-of-type(4) .sapwood"), "d") != ""
 }
 
 test "the crosscuts are clear of a crack, and share out the spare length" {
