@@ -1,10 +1,10 @@
-import test_tabs { BrowserTab, css }
+import test_tabs { BrowserTab, becomes_true, css }
 import ../rules/blank { End }
 import ../rules/plans { Alignment, Plan }
 import ../rules/samples { arm, at, board, join, one_rafter, post, put, round_log, three_arms }
 import ../rules/timbers { Design, Placement }
 import ../rules/trunk { Crack }
-import ./visits { open_with }
+import ./visits { open_with, progress, saved }
 
 with test_tabs
 
@@ -190,4 +190,48 @@ test "the sheet names the timbers whose blanks lose more or less than the trim" 
   expect sheet_for(plan).texts(css("#trim")) == [
     "Crosscuts start from the {end.name}, with a trim of 50. More comes off for timbers 1, 2, 3, to clear a crack. Less comes off for timber 4, for lack of sound length.",
   ]
+}
+
+// A slat's blank is 46 × 26, and the search lays each one straight along the log.
+fn are_within_a_saw(a: Placement, b: Placement, kerf: Int) -> Bool {
+  halves = [a, b].map(place => if place.is_turned { at(13, 23) } else { at(23, 13) })
+  (reach, apart) = (halves[0].plus(halves[1]), a.top.minus(b.top))
+  apart.x.abs() < reach.x + kerf and apart.y.abs() < reach.y + kerf
+}
+
+// test/large_sheets.py times the built page.
+test "the sheet gives the reasons of 1,000 slats in shared blanks that a wider saw has failed" {
+  set_time_limit(1m)
+  var plan = samples.log_of(900, 900)
+  for _ in 0..1000 {
+    _ = plan.order.add(Design { name: "Slat", width: 40, thickness: 20, length: 770 })
+  }
+
+  tab = open_with(plan)
+  tab.click(css(".toolbar .primary"))
+  expect becomes_true(1s, () => progress(tab)[0] == "1000 of 1000")
+  tab.type("Saw width, mm", "5")
+  tab.press("enter")
+  tab.click("Ink")
+
+  sawn = saved(tab)
+  blanks = samples.rows_in(sawn).map(row => {
+    first = sawn.order.timbers[(row.min() else panic("no row is empty")) - 1]
+    (row, first.number, first.place else panic("it's in a row"))
+  })
+
+  var expected = List<Text>.filled(1000, "")
+  for (row, lowest, place) in blanks {
+    reasons = blanks
+      .filter(((_, other, there)) => other != lowest and are_within_a_saw(place, there, 5))
+      .map(((_, other, _)) => "No room for the saw beside timber {other} at both ends.")
+    for number in row {
+      expected[number - 1] = "{number} · Slat, 40 × 20 × 770 mm. {reasons.join(" ")}"
+    }
+  }
+
+  expect tab.texts(css(".missing h3")) == ["Missing: 1000 of 1000"]
+  expect tab.texts(css(".missing li")) == expected
+  tab.click("sun")
+  expect tab.texts(css(".missing li")) == expected
 }
