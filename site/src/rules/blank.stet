@@ -24,6 +24,12 @@ pub fn Blank.on(self, end: End) -> Rectangle {
   Rectangle { left: corner.x, right: corner.x + @width, lower: corner.y, upper: corner.y + @height }
 }
 
+// Its section at this distance along a log of this length, as a blank whose two ends are alike.
+pub fn Blank.slice_at(self, distance: Int, length: Int) -> Blank {
+  corner = @butt.toward(@top, distance, length)
+  Blank { ..self, butt: corner, top: corner }
+}
+
 // Of its section, in square millimeters.
 pub fn Blank.area(self) -> Int { @width * @height }
 

@@ -222,7 +222,7 @@ fn why_too_short(log: Trunk, design: Design, sawn: Blank, sound: Stretch) -> Fau
 
 // The faults that a blank would have even if it were alone in the log. It looks for the center and
 // the sapwood only if one of its timbers has to avoid them.
-fn wood_faults(plan: Plan, row: Row) -> List<Fault> {
+pub fn wood_faults(plan: Plan, row: Row) -> List<Fault> {
   claim every timber in row.timbers {
     suits(plan, timber.design, row.sawn) or any fault in result {
       concerns(fault, timber.design.avoids_center, timber.design.avoids_sapwood)

@@ -40,7 +40,7 @@ test "the center can pass through a board that's clear of it at both ends" {
   (plan.log.butt.center, plan.log.top.center) = (at(0, 40), at(0, -40))
   timber = put(edit plan, Design { ..board, avoids_center: true }, at(0, 0))
   expect faults(plan, timber) == [:center]
-  expect passes(plan.slice_at(0), timber) and passes(plan.slice_at(4000), timber)
+  expect passes(samples.slice_of(plan, 0), timber) and passes(samples.slice_of(plan, 4000), timber)
 }
 
 test "a center that's outside either end fails just the timbers that have to avoid it" {
@@ -131,7 +131,7 @@ test "a timber that passes is in wood at every crosscut of a dented log" (
   if not passes(plan, timber) { return }
 
   for distance in 0..=4000 by 500 {
-    slice = plan.slice_at(distance)
+    slice = samples.slice_of(plan, distance)
     bark = slice.log.top.bark.corners()
 
     // A slice is rounded to whole millimeters, so this looks just inside the blank.

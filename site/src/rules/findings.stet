@@ -1,38 +1,71 @@
 // Where along the log each of a timber's faults lies, and how to say it to the carpenter.
-import ./checks { Fault }
+import ./blank { Blank }
+import ./checks { Fault, Judgment }
+import ./orders { Order }
 import ./plans { Plan }
+import ./rows { Row }
 import ./timbers { Timber }
+import ./trunk { Trunk }
 
 pub type Whereabouts = at_butt | at_top | at_both_ends | inside(distance: Int) | no_one_place
 
 pub data Finding { fault: Fault, whereabouts: Whereabouts }
 
-pub fn findings(plan: Plan, timber: Timber) -> List<Finding> {
-  checks.faults(plan, timber)
-    .map(fault => Finding { fault, whereabouts: locate(plan, timber.number, fault) })
+// The findings of each of these timbers. `blanks` is what the checks made of the plan, which is
+// too much work to do again for each timber of a long list.
+pub fn findings_of(plan: Plan, blanks: [Judgment], timbers: [Timber]) -> List<List<Finding>> {
+  // By a timber's number: the index of its blank, and its position in that blank.
+  var seats = Map<Int, (Int, Int)>()
+  for index, judged in blanks {
+    for position, timber in judged.row.timbers { seats[timber.number] = (index, position) }
+  }
+
+  timbers.map(timber => {
+    (index, position) = seats.get(timber.number)
+      else return [Finding { fault: :not_placed, whereabouts: :no_one_place }]
+    judged = blanks[index]
+    judged.verdicts[position].faults.map(fault => {
+      whereabouts = match fault {
+        :bark | :center | :sapwood => locate(plan, at => is_unfit_at(plan, judged.row, fault, at))
+        :neighbor(number) => {
+          other = blanks[(seats.get(number) else panic("a neighbor is placed")).0]
+          locate(plan, at => is_crowded_at(plan, judged.row.sawn, other.row.sawn, at))
+        }
+        else => Whereabouts.no_one_place
+      }
+
+      Finding { fault, whereabouts }
+    })
+  })
 }
 
 const stations = 40
 
 // A fault that neither end shows is put in the middle of the crosscuts that do show it.
-fn locate(plan: Plan, number: Int, fault: Fault) -> Whereabouts {
-  if fault is not (:bark | :center | :sapwood | :neighbor(_)) { return :no_one_place }
+fn locate(plan: Plan, shows_at: fn(Int) -> Bool) -> Whereabouts {
   length = plan.log.length
-  match (shows_at(plan, number, fault, 0), shows_at(plan, number, fault, length)) {
+  match (shows_at(0), shows_at(length)) {
     (true, true) => :at_both_ends
     (true, false) => :at_butt
     (false, true) => :at_top
     (false, false) => {
       distances = List.filled_by(stations, station => length * station / stations)
-      showing = distances.filter(distance => shows_at(plan, number, fault, distance))
+      showing = distances.filter(distance => shows_at(distance))
       :inside(showing.get(showing.size / 2) else return :no_one_place)
     }
   }
 }
 
-fn shows_at(plan: Plan, number: Int, fault: Fault, distance: Int) -> Bool {
-  slice = plan.slice_at(distance)
-  slice.order.find(number) is some(timber) and checks.faults(slice, timber).has(fault)
+// Whether a blank would have this fault in a log that was all like its crosscut at this distance.
+fn is_unfit_at(plan: Plan, row: Row, fault: Fault, distance: Int) -> Bool {
+  (section, length) = (plan.log.section_at(distance), plan.log.length)
+  disk = Plan { ..plan, log: Trunk { length, butt: section, top: section }, order: Order() }
+  checks.wood_faults(disk, Row { ..row, sawn: row.sawn.slice_at(distance, length) }).has(fault)
+}
+
+fn is_crowded_at(plan: Plan, sawn: Blank, other: Blank, distance: Int) -> Bool {
+  length = plan.log.length
+  not sawn.slice_at(distance, length).has_saw_room(other.slice_at(distance, length), plan.kerf)
 }
 
 pub fn Finding.sentence(self, plan: Plan) -> Text {
@@ -65,10 +98,6 @@ fn Whereabouts.phrase(self) -> Text {
     :inside(distance) => " inside the log, about {distance.with_commas()} mm from the butt"
     :no_one_place => ""
   }
-}
-
-pub fn sentences(plan: Plan, timber: Timber) -> List<Text> {
-  findings(plan, timber).map(finding => finding.sentence(plan))
 }
 
 pub fn lock_sentence(group: [Int]) -> Text {

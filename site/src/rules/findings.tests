@@ -1,7 +1,12 @@
+import random
 import ./geometry { Point }
 import ./samples { at, post, put, round_log, short_board }
 import ./timbers { Design }
 import ./trunk
+
+pub fn sentences(plan: Plan, timber: Timber) -> List<Text> {
+  findings_of(plan, checks.judge_all(plan), [timber])[0].map(finding => finding.sentence(plan))
+}
 
 fn said_of(take plan: Plan, design: Design, butt: Point, top: Point) -> List<Text> {
   timber = put(edit plan, design, butt, top: top)
@@ -53,4 +58,45 @@ test "a timber that shares a blank says what it lacks, or where the whole blank 
   expect sentences(plan, plan.order.timbers[3]) == ["Lacks 1,112 mm of sound length in its blank."]
   plan.order.move_blank(1, timbers.placement(at(200, 0), at(300, 0), false))
   expect sentences(plan, plan.order.timbers[3]) == ["Runs out of the log at the top end."]
+}
+
+// The slow way to say where a fault lies is to check a whole slice of the plan at each crosscut.
+fn plain_findings(plan: Plan, slices: [Plan], timber: Timber) -> List<Finding> {
+  checks.faults(plan, timber).map(fault => {
+    if fault is not (:bark | :center | :sapwood | :neighbor(_)) {
+      return Finding { fault, whereabouts: :no_one_place }
+    }
+
+    shows = slices.map(slice => {
+      slice.order.find(timber.number) is some(thin) and checks.faults(slice, thin).has(fault)
+    })
+
+    showing = List.filled_by(40, index => index).filter(index => shows[index])
+    whereabouts: Whereabouts = match (shows[0], shows[40]) {
+      (true, true) => :at_both_ends
+      (true, false) => :at_butt
+      (false, true) => :at_top
+      _ if showing.is_empty() => :no_one_place
+      else => :inside(100 * showing[showing.size / 2])
+    }
+
+    Finding { fault, whereabouts }
+  })
+}
+
+// Blanks slant far enough to pass one another and the center, in a log whose ends are unlike.
+test "each timber's faults are put where slices of the whole plan show them" (seed: Int) {
+  var plan = samples.jumble(seed), rng = random.new(seed)
+  plan.log.butt = trunk.oval_section(rng.between(400, 800), rng.between(400, 800), 60)
+  plan.log.top.center = at(rng.between(-150, 150), rng.between(-150, 150))
+  for row in samples.rows_in(plan) {
+    place = plan.order.timbers[row[0] - 1].place else panic("it's in a row")
+    drift = at(rng.between(-250, 250), rng.between(-250, 250))
+    plan.order.move_blank(row[0], place.moved(:top, drift, is_other_pinned: true))
+  }
+
+  slices = List.filled_by(41, index => samples.slice_of(plan, 100 * index))
+  ordered = plan.order.timbers
+  expect findings_of(plan, checks.judge_all(plan), ordered)
+    == ordered.map(timber => plain_findings(plan, slices, timber))
 }

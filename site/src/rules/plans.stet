@@ -1,8 +1,6 @@
 // A plan is all that the carpenter has entered: the log, the order and the saw.
 import json { Json }
 import ./orders { Order }
-import ./rows
-import ./timbers { Placement }
 import ./trunk { Trunk }
 
 pub type Kerf = Int where 1 <= it <= 30, "must be from 1 to 30 mm"
@@ -30,17 +28,3 @@ pub data Plan {
 }
 
 pub Plan is Json
-
-// The plan of a thin disk that's cut from the log at this distance, whose two ends are alike.
-pub fn Plan.slice_at(self, distance: Int) -> Plan {
-  section = @log.section_at(distance)
-  var order = @order
-  for row in rows.rows_in(@order) {
-    timber = row.timbers[0]
-    place = timber.place else continue
-    middle = place.butt.toward(place.top, distance, @log.length)
-    order.move_blank(timber.number, timbers.placement(middle, middle, place.is_turned))
-  }
-
-  Plan { ..self, log: Trunk { length: @log.length, butt: section, top: section }, order }
-}

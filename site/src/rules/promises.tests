@@ -224,7 +224,9 @@ test "a timber that fits two ovals may not fit between them" {
     top: at(160, 80),
   )
   expect checks.faults(plan, timber) == [:bark]
-  expect [0, 4000].all(distance => tallies.tally(plan.slice_at(distance)).missing.is_empty())
+  expect [0, 4000].all(
+    distance => tallies.tally(samples.slice_of(plan, distance)).missing.is_empty()
+  )
 }
 
 data Drawn { plan: Plan, row: List<Timber>, cracked: (Int, Int) }

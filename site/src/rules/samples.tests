@@ -134,6 +134,20 @@ pub fn jumble(seed: Int) -> Plan {
   plan
 }
 
+// The plan of a thin disk that's cut from the log at this distance, whose two ends are alike.
+pub fn slice_of(plan: Plan, distance: Int) -> Plan {
+  (section, length) = (plan.log.section_at(distance), plan.log.length)
+  var order = plan.order
+  for row in rows.rows_in(plan.order) {
+    timber = row.timbers[0]
+    place = timber.place else continue
+    middle = place.butt.toward(place.top, distance, length)
+    order.move_blank(timber.number, timbers.placement(middle, middle, place.is_turned))
+  }
+
+  Plan { ..plan, log: Trunk { length, butt: section, top: section }, order }
+}
+
 // The numbers in each blank, from the butt.
 pub fn rows_in(plan: Plan) -> List<List<Int>> { rows.rows_in(plan.order).map(row => row.numbers()) }
 

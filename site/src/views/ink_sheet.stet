@@ -101,6 +101,8 @@ view Totals() {
 fn cubic_meters(cubic_millimeters: F64) -> Text { "{(cubic_millimeters / 1e9).to_fixed(3)} m³" }
 
 view Missing() {
+  live found = findings.findings_of(workshop.plan, workshop.tally.blanks, workshop.tally.missing)
+
   (missing, ordered) = (workshop.tally.missing, workshop.plan.order.timbers.size)
 
   <section class="missing" class.has-some={not missing.is_empty()}>
@@ -108,10 +110,11 @@ view Missing() {
       if missing.is_empty() { "Nothing is missing" } else { "Missing: {missing.size} of {ordered}" }
     </h3>
     <ul>
-      for timber in missing {
+      for index, timber in missing {
+        reasons = @found[index].map(finding => finding.sentence(workshop.plan))
         <li>
           <strong>{timber.title()}</strong>
-          ", {timber.design.size_text()} mm. {findings.sentences(workshop.plan, timber).join(" ")}"
+          ", {timber.design.size_text()} mm. {reasons.join(" ")}"
         </li>
       }
     </ul>

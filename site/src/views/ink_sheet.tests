@@ -235,3 +235,18 @@ test "the sheet gives the reasons of 1,000 slats in shared blanks that a wider s
   tab.click("sun")
   expect tab.texts(css(".missing li")) == expected
 }
+
+test "the reasons stay with their timbers as the list of the missing changes" {
+  var plan = round_log()
+  put(edit plan, post, at(0, 0))
+  put(edit plan, post, at(0, 200))
+  tab = open_with(plan)
+  tab.click("Take all out")
+  tab.click("Ink")
+  tab.click("Undo")
+  expect tab.texts(css(".missing li"))
+    == ["2 · Post, 100 × 100 × 3,000 mm. Runs out of the log at the top end."]
+  tab.click("Redo")
+  expect tab.texts(css(".missing li"))
+    == [1, 2].map(number => "{number} · Post, 100 × 100 × 3,000 mm. Not placed.")
+}

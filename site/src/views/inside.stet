@@ -56,10 +56,7 @@ view Crosscut(section: Section) {
 }
 
 // A blank's section at the crosscut, with both its ends alike.
-fn at_crosscut(sawn: Blank) -> Blank {
-  corner = sawn.butt.toward(sawn.top, viewing.crosscut, workshop.log.length)
-  Blank { ..sawn, butt: corner, top: corner }
-}
+fn at_crosscut(sawn: Blank) -> Blank { sawn.slice_at(viewing.crosscut, workshop.log.length) }
 
 // A blank has the number of the timber that's cut here, and none in an offcut. One in which no
 // timber passes has all its numbers.

@@ -106,7 +106,7 @@ view Move(command: commands.Command, tip: Str, shortcut: Str, children: view(), 
 }
 
 view Verdict(timber: Timber) {
-  live found = findings.findings(workshop.plan, timber)
+  live found = findings.findings_of(workshop.plan, workshop.tally.blanks, [timber])[0]
 
   <ul class="verdict" aria-live="polite">
     if @found.is_empty() {
