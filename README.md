@@ -7,7 +7,7 @@ it has been tried only in Chromium.
 
     stet run --watch    # serves it at http://127.0.0.1:8080, with Node 22.15 or later
     stet prove          # proves the rules
-    stet test           # runs the tests, some of them in Chromium
+    stet test           # runs the tests, some of them in Chromium; --scripts also times the sheet
     stet release        # writes the site to site/dist
 
 ## Using it
@@ -29,11 +29,29 @@ All of this can be done with the keys too.
 One Undo takes back one thing. While a stroke or a drag is under way, Undo cancels just that, as Escape
 does, and Redo does nothing.
 
-The plan is kept in the browser, and can be downloaded and opened again. Photos last until a reload.
-New and Open replace it without asking. Undo reaches every plan that they replaced, however many changes
-follow, though it skips small changes that are more than 200 steps back. A reload clears Undo, and so does
-a change in another tab. A change after Undo discards what Redo would have brought back.
+The plan is kept in the browser, and can be downloaded and opened again. New and Open replace it without
+asking. Undo reaches every plan that they replaced, however many changes follow, though it skips small
+changes that are more than 200 steps back. A reload clears Undo, and so does a change in another tab. A
+change after Undo discards what Redo would have brought back, even a plan that was once replaced.
 Tabs share the plan. If one has missed what another saved, its change is refused, and it says so.
+
+**Limits:**
+
+- Ctrl+Z in a field undoes only its text. The Undo button takes back the change to the plan.
+- The form takes at most 200 like timbers. Lots that come to more are listed as one batch, which can't be
+  changed without dropping some. A smaller quantity drops those that aren't placed and then the newest,
+  so it may drop one that passes and keep one that fails.
+- A reload, New and Open discard the photos, and Undo doesn't bring them back.
+- A search may use up a trim, by putting another timber in that blank. It may overlook a tight fit, even
+  for one timber in an empty log.
+- Grain is judged over the log's whole length, and not just between a timber's crosscuts. The sheet gives
+  each face's grain, but doesn't flag an unmet wish. Only the selected timber does.
+- A quick or keyed stroke of the bark or the sapwood is rounded, so it can bulge past a flat side. A notch
+  needs one stroke.
+- The opened log shows whole blanks, and not where their timbers end.
+- Each press of a crack's bin removes a crack, so a double click can remove two.
+- A crack that's just as deep as the log follows its length, even if a slip in the length made it so.
+- A finger on an end draws or drags, and doesn't zoom.
 
 ## The rules
 
@@ -110,6 +128,12 @@ Also proved:
   timber in its blanks. That's in [sawing.stet](site/src/rules/sawing.stet). That the page gives this
   check the right timbers and the plan's saw is only tested.
 - The ink lines are a blank's edges, as seen by someone who faces that end.
+- The middle of a label is inside its blank, and the label is as clear of the center's mark as the blank
+  has room for. That's in [labels.stet](site/src/drawing/labels.stet). How large the label and the mark
+  are, and that each drawing puts the label there, are only tested.
+- A new step keeps each replaced plan that Undo could reach, and the most recent steps. Undo and Redo each
+  go one step, and lose none. That's in [histories.stet](site/src/rules/histories.stet). That New and Open
+  count as replacing, and that the page keeps 200 recent steps, are only tested.
 
 **Where the proofs stop.** They're about the log as the page keeps it, which runs straight between its
 ends, with each crack parallel to the center of the rings. A kept outline can lie outside the real bark,
@@ -134,6 +158,10 @@ proofs don't rule out a check that crashes or takes too long, and they'd also ho
 - How the pens and the fields change the plan, and that changing one batch of the order leaves the rest.
 - That "Place the missing" leaves a timber that passes where it is, and still passing, and locks none.
 - That one tab doesn't save over another's work.
+- That Undo cancels a stroke or a drag and Redo waits for it, with every pen and each kind of drag.
+- That no face is mirrored. Generated timbers are compared with a model of someone who faces each one.
+- That the sheet opens within five seconds with 1,000 timbers missing, for a dozen mixes of reasons. Where
+  along the log it puts each fault is compared with a slow model.
 - The grain and its pictures, the yield, which places the search finds, and the sentences that explain
   a fault.
 - All that the page draws and does. The page tests read the figures, tables and drawings back against
@@ -193,8 +221,7 @@ proofs above are about that outline. How it follows the pen is only tested.
   timbers, but doesn't print an order for the cuts.
 - **A crack follows the pen,** to within a millimeter, so it may bend or go round a ring.
 - **A crack runs parallel to the center,** for the depth that's entered, which starts as the whole log.
-  A crack that's just as deep as the log is long stays so when the length is changed. It may enter a
-  timber only in a length that can be cut off, and spoils all of its depth.
+  It may enter a timber only in a length that can be cut off, and spoils all of its depth.
 - **A timber that's placed but fails counts as missing,** and gets no ink lines.
 - **Grain is a wish, and doesn't fail a timber.** The rings are taken to be smoothed copies of the bark.
   A face is straight if they meet it at 45° or more all over, rift at 15° or more, and otherwise flat.
