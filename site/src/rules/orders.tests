@@ -1,17 +1,16 @@
 import ./geometry
-
-const post = Design { name: "Post", width: 120, thickness: 120, length: 3000 }
+import ./samples { wide_post }
 
 fn three_posts() -> Order {
   var order = Order()
-  for _ in 0..3 { _ = order.add(post) }
+  for _ in 0..3 { _ = order.add(wide_post) }
   order
 }
 
 test "timbers keep their numbers when another is removed" {
   var order = three_posts()
   order.remove(2)
-  expect order.add(post) == 4
+  expect order.add(wide_post) == 4
   expect order.timbers.map(timber => timber.number) == [1, 3, 4]
 }
 
@@ -34,21 +33,21 @@ test "a saved order that uses a number twice isn't loaded" {
 test "timbers can be added to an opened order that has the largest number there is" {
   saved = json.encode(three_posts()).replace(`"number":3`, `"number":9223372036854775807`)
   var order = json.try_decode<Order>(saved) else panic("any number is allowed")
-  expect order.add(post) == 3 and order.add(post) == 4
+  expect order.add(wide_post) == 3 and order.add(wide_post) == 4
 }
 
 test "a new timber gets a number of its own, whatever numbers a file has used" (used: Set<Int>) {
   var order = Order()
-  for number in used { order.timbers.push(Timber { number, design: post }) }
-  expect not used.has(order.add(post))
+  for number in used { order.timbers.push(Timber { number, design: wide_post }) }
+  expect not used.has(order.add(wide_post))
 }
 
 test "a smaller batch keeps the timbers that are placed, and a larger one gets new numbers" {
   var order = three_posts()
-  _ = order.add(Design { ..post, name: "Beam" })
+  _ = order.add(Design { ..wide_post, name: "Beam" })
   order.place(3, Placement { butt: geometry.origin, top: geometry.origin })
-  longer = Design { ..post, length: 3500 }
-  order.revise(post, longer, 2)
+  longer = Design { ..wide_post, length: 3500 }
+  order.revise(wide_post, longer, 2)
   expect order.batches()
       .map(batch => (batch.design.length, batch.timbers.map(timber => timber.number)))
     == [(3500, [1, 3]), (3000, [4])]
@@ -66,14 +65,14 @@ type Step =
   | take_out(Few)
   | revise(before: Kind, after: Kind, quantity: Few)
 
-fn design_of(kind: Kind) -> Design { Design { ..post, width: 100 + kind } }
+fn design_of(kind: Kind) -> Design { Design { ..wide_post, width: 100 + kind } }
 
 // The model is just how many of each design have been asked for.
 test "however an order is changed, it holds what was asked for and keeps what was placed" (
   steps: List<Step>,
 ) {
   var order = three_posts(), asked = [0; 3]
-  order.revise(post, design_of(0), 3)
+  order.revise(wide_post, design_of(0), 3)
   asked[0] = 3
   for step in steps {
     earlier = copy order.timbers

@@ -4,7 +4,7 @@ import random
 import ./checks { Fault }
 import ./samples { at, post, put, round_log }
 import ./strokes { oval_distance }
-import ./timbers { Design, Placement }
+import ./timbers { Design }
 import ./trunk
 
 type Diameter = Int where 500 <= it <= 700
@@ -55,10 +55,8 @@ fn Wanted.put_in(self, edit plan: Plan) -> Timber {
   }
 
   butt = at(10 * @middle.0, 10 * @middle.1)
-  place = Placement { butt, top: butt.plus(at(10 * @lean.0, 10 * @lean.1)), is_turned: @is_turned }
-  number = plan.order.add(design)
-  plan.order.place(number, place)
-  Timber { number, design, place }
+  top = butt.plus(at(10 * @lean.0, 10 * @lean.1))
+  put(edit plan, design, butt, top: top, is_turned: @is_turned)
 }
 
 // The least that a corner is inside the line, at any of 21 crosscuts. The line is an oval on each

@@ -48,9 +48,15 @@ pub fn round_log() -> Plan { log_of(600, 500) }
 pub fn wide_log() -> Plan { log_of(800, 760) }
 
 // Orders a timber and places it. It's at the same point on both ends, unless `top` is given.
-pub fn put(edit plan: Plan, design: Design, butt: Point, top: Point? = none) -> ignorable Timber {
+pub fn put(
+  edit plan: Plan,
+  design: Design,
+  butt: Point,
+  top: Point? = none,
+  is_turned: Bool = false,
+) -> ignorable Timber {
   number = plan.order.add(design)
-  place = Placement { butt, top: top else butt }
+  place = Placement { butt, top: top else butt, is_turned }
   plan.order.place(number, place)
   Timber { number, design, place }
 }
@@ -76,6 +82,14 @@ pub fn one_post() -> Plan {
   plan
 }
 
+// In a log of 700 mm, strut 2 lies turned in the blank of beam 1, which is 2 m long.
+pub fn beam_and_strut() -> Plan {
+  var plan = log_of(700, 700)
+  put(edit plan, Design { ..beam, length: 2000 }, at(0, 150))
+  join(edit plan, strut, 1, is_turned: true)
+  plan
+}
+
 // A rafter of 3,600 mm, in a log that's 700 mm across and 6 m long.
 pub fn one_rafter() -> Plan {
   var plan = log_of(700, 700)
@@ -85,22 +99,26 @@ pub fn one_rafter() -> Plan {
 }
 
 // In a log of 700 mm, beams 1 to 4 lie round the center a saw's width apart, each across the end of
-// the next. Board 5 lies above them.
-pub fn pinwheel() -> Plan {
+// the next.
+pub fn bare_pinwheel() -> Plan {
   var plan = log_of(700, 700)
   for index, middle in [at(-52, 102), at(102, 52), at(52, -102), at(-102, -52)] {
-    number = plan.order.add(Design { ..beam, allowance: 0 })
-    plan.order.place(number, Placement { butt: middle, top: middle, is_turned: index % 2 == 1 })
+    put(edit plan, Design { ..beam, allowance: 0 }, middle, is_turned: index % 2 == 1)
   }
 
+  plan
+}
+
+// The four beams, with board 5 above them.
+pub fn pinwheel() -> Plan {
+  var plan = bare_pinwheel()
   put(edit plan, Design { ..board, width: 100, length: 3000, allowance: 0 }, at(0, 220))
   plan
 }
 
-// The four beams, with peg 5 on the order in place of the board.
+// The four beams, with peg 5 on the order.
 pub fn pinwheel_and_peg() -> Plan {
-  var plan = pinwheel()
-  plan.order.revise(plan.order.timbers[4].design, post, 0)
+  var plan = bare_pinwheel()
   _ = plan.order.add(Design { ..post, name: "Peg", width: 50, thickness: 50, length: 500 })
   plan
 }
@@ -170,11 +188,19 @@ const bearing_block = Design {
   allowance: 4,
 }
 
-// Every timber avoids the center, and all but the rafters avoid sapwood.
+const hall_post = Design { ..wide_post, length: 3300 }
+const hall_board = Design { name: "Board", width: 180, thickness: 24, length: 3800, allowance: 2 }
+const hall_rafter = Design { name: "Rafter", width: 60, thickness: 50, length: 3600, allowance: 2 }
+
+fn without_center(design: Design) -> Design { Design { ..design, avoids_center: true } }
+
+fn without_center_or_sapwood(design: Design) -> Design {
+  Design { ..design, avoids_center: true, avoids_sapwood: true }
+}
+
 fn with_order(take plan: Plan, batches: [(Int, Design)]) -> Plan {
   for (quantity, design) in batches {
-    wanted = Design { ..design, avoids_center: true, avoids_sapwood: design.name != "Rafter" }
-    for _ in 0..quantity { _ = plan.order.add(wanted) }
+    for _ in 0..quantity { _ = plan.order.add(design) }
   }
 
   plan
@@ -182,7 +208,10 @@ fn with_order(take plan: Plan, batches: [(Int, Design)]) -> Plan {
 
 // Thirty-six short timbers, which six blanks would hold.
 pub fn bracket_order() -> Plan {
-  with_order(log_of(720, 640), [(24, bearing_block), (12, arm)])
+  with_order(log_of(720, 640), [
+    (24, without_center_or_sapwood(bearing_block)),
+    (12, without_center_or_sapwood(arm)),
+  ])
 }
 
 // Fifty-two long and short timbers for a 6 m log, which twenty blanks would hold.
@@ -190,24 +219,19 @@ pub fn hall_order() -> Plan {
   var plan = log_of(800, 660)
   plan.log.length = 6000
   with_order(plan, [
-    (4, Design { ..wide_post, length: 3300 }),
-    (20, Design { name: "Board", width: 180, thickness: 24, length: 1900, allowance: 2 }),
-    (12, bearing_block),
-    (8, arm),
-    (8, Design { name: "Rafter", width: 60, thickness: 50, length: 3600, allowance: 2 }),
+    (4, without_center_or_sapwood(hall_post)),
+    (20, without_center_or_sapwood(Design { ..hall_board, length: 1900 })),
+    (12, without_center_or_sapwood(bearing_block)),
+    (8, without_center_or_sapwood(arm)),
+    (8, without_center(hall_rafter)),
   ])
 }
 
 // Forty timbers that nearly fill a log, with none placed.
 pub fn full_order() -> Plan {
-  var plan = log_of(760, 660)
-  for (quantity, design) in [
-    (4, Design { ..wide_post, length: 3300 }),
-    (12, Design { name: "Board", width: 180, thickness: 24, length: 3800, allowance: 2 }),
-    (24, Design { name: "Rafter", width: 60, thickness: 50, length: 3600, allowance: 2 }),
-  ] {
-    for _ in 0..quantity { _ = plan.order.add(Design { ..design, avoids_center: true }) }
-  }
-
-  plan
+  with_order(log_of(760, 660), [
+    (4, without_center(hall_post)),
+    (12, without_center(hall_board)),
+    (24, without_center(hall_rafter)),
+  ])
 }

@@ -1,14 +1,15 @@
 import ./geometry { Rectangle }
 
-const board = Design { name: "Board", width: 201, thickness: 30, length: 3000, allowance: 3 }
+// Its width is odd, so its middle can't be halfway between its faces.
+const odd_board = Design { name: "Board", width: 201, thickness: 30, length: 3000, allowance: 3 }
 const slanted = Placement { butt: Point { x: 10, y: 20 }, top: Point { x: 0, y: 0 } }
 
 test "a blank is the timber with its allowance on each face" {
-  lying = board.blank_at(slanted)
+  lying = odd_board.blank_at(slanted)
   expect lying.on(:top) == Rectangle { left: -103, right: 104, lower: -18, upper: 18 }
   expect lying.on(:butt) == Rectangle { left: -93, right: 114, lower: 2, upper: 38 }
 
-  turned = board.blank_at(Placement { ..slanted, is_turned: true })
+  turned = odd_board.blank_at(Placement { ..slanted, is_turned: true })
   expect turned.on(:top) == Rectangle { left: -18, right: 18, lower: -103, upper: 104 }
 }
 

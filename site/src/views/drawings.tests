@@ -3,7 +3,7 @@ import test_tabs { BoundingBox, BrowserTab, css }
 import ../rules/geometry { Point }
 import ../rules/samples { at, put, round_log, short_board }
 import ../rules/plans { Plan }
-import ../rules/timbers { Design, Placement }
+import ../rules/timbers { Design }
 import ../rules/trunk { Crack }
 import ./visits { chip, open_with }
 
@@ -99,10 +99,10 @@ fn has_middle_in(label: BoundingBox, blank: BoundingBox) -> Bool {
 test "three thin boards at the center each have their own number, which nothing covers" {
   var plan = samples.log_of(700, 700)
   is_turned = each(false, true)
+  thin_board = Design { name: "Board", width: 300, thickness: 15, length: 3000 }
   for offset in [25, 0, -25] {
-    number = plan.order.add(Design { name: "Board", width: 300, thickness: 15, length: 3000 })
     middle = if is_turned { at(-offset, 0) } else { at(0, offset) }
-    plan.order.place(number, Placement { butt: middle, top: middle, is_turned })
+    put(edit plan, thin_board, middle, is_turned: is_turned)
   }
 
   on_every_drawing(plan, (tab, drawing, is_butt) => {
@@ -142,9 +142,8 @@ test "a label is on its blank and clear of the center, if the blank is wide or t
   var plan = samples.log_of(700, 700)
   (plan.log.butt.center, plan.log.top.center) = (at(x, y), at(y / 4, x / 4))
   plank = Design { name: "Plank", width: 220, thickness, length: 1200 }
-  number = plan.order.add(plank)
-  plan.order.place(number, Placement { butt: at(0, 0), top: at(0, 0), is_turned })
-  for _ in 1..quantity { samples.join(edit plan, plank, number, is_turned: is_turned) }
+  put(edit plan, plank, at(0, 0), is_turned: is_turned)
+  for _ in 1..quantity { samples.join(edit plan, plank, 1, is_turned: is_turned) }
 
   on_every_drawing(plan, (tab, drawing, _) => {
     // With two timbers, the crosscut at 2,000 mm goes between them.

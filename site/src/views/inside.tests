@@ -32,10 +32,7 @@ test "the arrow keys on the slider don't nudge the selected timber" {
 
 // The beam is cut at 498 and 2,498, and the strut at 2,502 and 3,502.
 test "the crosscut shows which timber of a blank is cut there, and none in an offcut" {
-  var plan = samples.log_of(700, 700)
-  put(edit plan, Design { ..samples.beam, length: 2000 }, at(0, 150))
-  samples.join(edit plan, samples.strut, 1, is_turned: true)
-  tab = open_with(plan)
+  tab = open_with(samples.beam_and_strut())
   for (distance, number) in [
     (497, ""), (498, "1"), (2498, "1"), (2500, ""), (3503, ""), (2502, "2"),
   ] {

@@ -1,6 +1,6 @@
 import test_tabs { css }
 import ../rules/plans { Plan }
-import ../rules/samples { at, board, put, round_log, short_board }
+import ../rules/samples { at, beam_and_strut, board, put, round_log, short_board }
 import ../rules/timbers { Placement }
 import ./visits { chip, open_with, press_along, saved, saved_place }
 
@@ -58,14 +58,6 @@ test "a timber that the search can't place can be put in the log with the keys" 
   tab.press("right")
   expect saved_place(tab, 1) == Placement { butt: at(11, 20), top: at(1, 0) }
   expect visits.verdict(tab) == ["Runs out of the log at the top end."]
-}
-
-// The strut lies turned in the beam's blank.
-fn beam_and_strut() -> Plan {
-  var plan = samples.log_of(700, 700)
-  put(edit plan, timbers.Design { ..samples.beam, length: 2000 }, at(0, 150))
-  samples.join(edit plan, samples.strut, 1, is_turned: true)
-  plan
 }
 
 test "nudging, turning and following the grain move the whole blank" {

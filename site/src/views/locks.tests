@@ -1,5 +1,5 @@
 import test_tabs { BrowserTab, css }
-import ../rules/samples { at, pinwheel }
+import ../rules/samples { at, pinwheel, put }
 import ./visits { chip, open_with, point, press_along, progress, saved, verdict }
 
 with test_tabs
@@ -37,10 +37,10 @@ test "the warning follows a drag, and doesn't shift the drawing under it" {
 
 test "the printed sheet names each locked group, and still gives its ink lines" {
   var plan = samples.log_of(1000, 1000)
-  for timber in pinwheel().order.timbers[..4] {
+  for timber in samples.bare_pinwheel().order.timbers {
+    place = timber.place else panic("every beam is placed")
     for x in [160, -160] {
-      number = plan.order.add(timber.design)
-      plan.order.place(number, timber.place.map(place => place.moved(:top, at(x, 0))))
+      put(edit plan, timber.design, place.top.plus(at(x, 0)), is_turned: place.is_turned)
     }
   }
 
