@@ -4,7 +4,7 @@ import ./rules/example
 import ./rules/plans { Plan }
 import ./rules/samples { at, post, put, round_log }
 import ./rules/timbers { Design }
-import ./views/visits { chip, open_with, progress, saved }
+import ./views/visits { chip, enter, open_with, progress, saved }
 
 with test_tabs
 
@@ -44,8 +44,7 @@ test "a tab that slept through another's work doesn't save over it" {
   tab.hide()
   save_unheard(tab, example.cypress())
   tab.show()
-  tab.type("Saw width, mm", "5")
-  tab.press("enter")
+  enter(tab, "Saw width, mm", "5")
   expect saved(tab) == Plan { ..example.cypress(), kerf: 5 }
 }
 

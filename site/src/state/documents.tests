@@ -3,7 +3,7 @@ import test_tabs { BrowserTab, css, open_tab }
 import ../rules/plans { Plan }
 import ../rules/samples { at, one_post, post, put, round_log }
 import ../rules/timbers { Design }
-import ../views/visits { chip, open_with, progress, saved }
+import ../views/visits { chip, enter, open_with, progress, saved }
 
 with test_tabs
 
@@ -75,8 +75,7 @@ test "a timber that's found a place in a blank keeps it after a reload, and in a
 test "where crosscuts start, and the trim, are kept after a reload, and in a file" {
   first = open_with(samples.one_rafter())
   first.click("From the top")
-  first.type("End trim, mm", "500")
-  first.press("enter")
+  enter(first, "End trim, mm", "500")
   first.reload()
   first.click("Download")
   second = open_tab("/", browser: "another")

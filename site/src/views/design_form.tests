@@ -3,7 +3,7 @@ import test_tabs { BrowserTab, css, open_tab, role }
 import ../rules/plans { Plan }
 import ../rules/samples { at, post, put, round_log }
 import ../rules/timbers { Design }
-import ./visits { chip, open_with, progress, saved, verdict }
+import ./visits { chip, enter, open_with, progress, saved, verdict }
 
 with test_tabs
 
@@ -84,13 +84,10 @@ test "removing the selected timber's batch closes its panel, and can be undone" 
 test "a wider saw fails timbers that were snug, and a saw with no width is refused" {
   tab = open_with(snug_posts())
   tab.click(chip(1))
-  tab.type("Saw width, mm", "5")
-  tab.press("enter")
+  enter(tab, "Saw width, mm", "5")
   expect verdict(tab) == ["No room for the saw beside timber 2 at both ends."]
-  tab.type("Saw width, mm", "0")
-  tab.press("enter")
-  tab.type("Center margin, mm", "40")
-  tab.press("enter")
+  enter(tab, "Saw width, mm", "0")
+  enter(tab, "Center margin, mm", "40")
   expect (saved(tab).kerf, saved(tab).center_margin) == (5, 40)
 }
 

@@ -4,7 +4,7 @@ import ../rules/plans { Alignment, Plan }
 import ../rules/samples { arm, at, board, join, one_rafter, post, put, round_log, three_arms }
 import ../rules/timbers { Design, Placement }
 import ../rules/trunk { Crack }
-import ./visits { open_with, progress, saved }
+import ./visits { enter, open_with, progress, saved }
 
 with test_tabs
 
@@ -210,8 +210,7 @@ test "the sheet gives the reasons of 1,000 slats in shared blanks that a wider s
   tab = open_with(plan)
   tab.click(css(".toolbar .primary"))
   expect becomes_true(1s, () => progress(tab)[0] == "1000 of 1000")
-  tab.type("Saw width, mm", "5")
-  tab.press("enter")
+  enter(tab, "Saw width, mm", "5")
   tab.click("Ink")
 
   sawn = saved(tab)

@@ -2,7 +2,7 @@ import test_tabs { BrowserTab, css }
 import ../rules/plans { Plan }
 import ../rules/samples { at, board, one_rafter, post, put, round_log }
 import ../rules/timbers { Design }
-import ./visits { chip, open_with, progress, saved, verdict }
+import ./visits { chip, enter, open_with, progress, saved, verdict }
 
 with test_tabs
 
@@ -39,11 +39,6 @@ fn crosscuts(tab: BrowserTab) -> List<Text> { tab.texts(css(".faces .cut")) }
 
 fn chosen(tab: BrowserTab) -> List<Text> { tab.texts(css(".settings [aria-pressed=true]")) }
 
-fn enter_trim(tab: BrowserTab, entry: Str) {
-  tab.type("End trim, mm", entry)
-  tab.press("enter")
-}
-
 test "the crosscuts follow the choice and the trim at once, and each change can be undone" {
   tab = open_with(one_rafter())
   tab.click(chip(1))
@@ -51,7 +46,7 @@ test "the crosscuts follow the choice and the trim at once, and each change can 
   expect tab.is_visible("Centered crosscuts ignore the trim.")
   tab.click("From the top")
   expect not tab.is_visible("Centered crosscuts ignore the trim.")
-  enter_trim(tab, "500")
+  enter(tab, "End trim, mm", "500")
   expect crosscuts(tab) == ["Crosscut at 1,900 and 5,500 mm"] and chosen(tab) == ["From the top"]
   tab.click("Undo")
   expect crosscuts(tab) == ["Crosscut at 2,350 and 5,950 mm"] and tab.value("End trim, mm") == "50"
@@ -61,11 +56,11 @@ test "the crosscuts follow the choice and the trim at once, and each change can 
 
 test "a trim that isn't a whole number from 0 to 500 is refused" {
   tab = open_with(one_rafter())
-  enter_trim(tab, "500")
-  enter_trim(tab, each("501", "-1", "−1", "2.5", "", "some"))
+  enter(tab, "End trim, mm", "500")
+  enter(tab, "End trim, mm", each("501", "-1", "−1", "2.5", "", "some"))
   tab.click(chip(1))
   expect saved(tab).end_trim == 500 and tab.value("End trim, mm") == "500"
-  enter_trim(tab, "0")
+  enter(tab, "End trim, mm", "0")
   expect saved(tab).end_trim == 0
 }
 
@@ -78,6 +73,6 @@ test "both settings work with the keys, which leave the selected timber alone" {
   for key in ["tab", "enter", "ctrl+z", "tab"] { tab.press(key) }
   expect tab.is_focused("End trim, mm")
   for key in ["left", "backspace", "delete"] { tab.press(key) }
-  enter_trim(tab, "80")
+  enter(tab, "End trim, mm", "80")
   expect saved(tab) == Plan { ..one_rafter(), alignment: :from_butt, end_trim: 80 }
 }

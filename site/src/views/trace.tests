@@ -3,10 +3,10 @@ import ../rules/blank { End }
 import ../rules/pens { Pen }
 import ../rules/plans { Plan }
 import ../rules/samples { at, board, post, put, round_log, wide_log, wide_post }
-import ../rules/strokes { Stroke, along_level, along_oval, expect_distances }
+import ../rules/strokes { along_level, along_oval, expect_distances }
 import ../rules/timbers
 import ../rules/trunk { Crack }
-import ./visits { open_with, press_along, progress, saved, steer, stroke }
+import ./visits { enter, open_with, press_along, progress, saved, steer, stroke, stroke_finely }
 
 with test_tabs
 
@@ -16,10 +16,7 @@ fn open_trace(plan: Plan) -> BrowserTab {
   tab
 }
 
-fn enter(tab: BrowserTab, end: Str, field: Str, text: Str) {
-  tab.type(css("[data-end={end}] [name={field}]"), text)
-  tab.press("enter")
-}
+fn field(end: End, name: Str) -> Text { css("[data-end={end.name}] [name={name}]") }
 
 test "a stroke round an end traces its bark, as one step for Undo" {
   tab = open_trace(round_log())
@@ -28,18 +25,9 @@ test "a stroke round an end traces its bark, as one step for Undo" {
 
   // The right of the butt's drawing is side A, where x is negative.
   expect saved(tab).log.butt.bark.corners()[24] == at(-280, 0)
-  expect tab.value(css("[data-end=butt] [name=wide]")) == "520"
+  expect tab.value(field(:butt, "wide")) == "520"
   tab.click("Undo")
   expect saved(tab) == round_log()
-}
-
-fn draw(tab: BrowserTab, end: End, path: Stroke) {
-  for index, (right, up) in path {
-    tab.point_at(css("#{end.name}"), right, -up)
-    if index == 0 { tab.pointer_down() }
-  }
-
-  tab.pointer_up()
 }
 
 // Each pen point is slow to send to a browser, so this draws only the part of the oval that
@@ -50,7 +38,7 @@ test "only the post that's inside the line that was drawn gets ink lines" {
   for x in [-221, 208] { put(edit plan, wide_post, at(x, 90)) }
   tab = open_trace(plan)
   (from, to) = each((20.0, 160.0), (160.0, 20.0))
-  draw(tab, :top, along_oval(700, 500, from, to))
+  stroke_finely(tab, :top, along_oval(700, 500, from, to))
   tab.click("Ink")
   expect tab.texts(css(".missing li"))
     == ["1 · Post, 120 × 120 × 3,000 mm. Runs out of the log at the top end."]
@@ -62,7 +50,7 @@ test "a post with a traced notch in it gets no ink lines" {
   var plan = samples.log_of(760, 760)
   put(edit plan, timbers.Design { ..post, allowance: 0 }, at(300, 25))
   tab = open_trace(plan)
-  draw(tab, :top, strokes.by_way_of([(-2.0, 380.0)] + strokes.notch + [(9.0, 380.0)]))
+  stroke_finely(tab, :top, strokes.by_way_of([(-2.0, 380.0)] + strokes.notch + [(9.0, 380.0)]))
   tab.click("Ink")
   expect tab.texts(css(".missing li"))
     == ["1 · Post, 100 × 100 × 3,000 mm. Runs out of the log at the top end."]
@@ -70,7 +58,7 @@ test "a post with a traced notch in it gets no ink lines" {
 
 test "a short correction follows the pen, and one Undo takes it back" {
   tab = open_trace(wide_log())
-  draw(tab, :top, along_level(260.0, -140, 140))
+  stroke_finely(tab, :top, along_level(260.0, -140, 140))
   bark = saved(tab).log.top.bark
   expect_distances(bark, :top, [
     (90.0, 260.0), (75.0, 269.0), (105.0, 269.0), (67.5, 281.0), (112.5, 281.0),
@@ -84,7 +72,7 @@ test "a short correction follows the pen, and one Undo takes it back" {
 // A stroke that's 40 mm up would cross at 306 mm.
 test "a stroke that crosses a direction at a glancing angle is followed as closely" {
   tab = open_trace(wide_log())
-  draw(tab, :butt, along_level(40.45, 280, 340))
+  stroke_finely(tab, :butt, along_level(40.45, 280, 340))
   expect_distances(saved(tab).log.butt.bark, :butt, [(7.5, 309.9)])
 }
 
@@ -96,7 +84,7 @@ test "the sapwood and the center have their own pens, and the center stays in th
   stroke(tab, :butt, [at(0, 0), at(30, 20), at(310, 310)])
   log = saved(tab).log
   expect log.top.sap_line.radii[0] == 150 and log.top.bark == round_log().log.top.bark
-  expect log.butt.center == at(-30, 20) and tab.value(css("[data-end=butt] [name=right]")) == "30"
+  expect log.butt.center == at(-30, 20) and tab.value(field(:butt, "right")) == "30"
 }
 
 test "a new crack spoils the whole length until its depth is entered" {
@@ -111,7 +99,7 @@ test "a new crack spoils the whole length until its depth is entered" {
   tab.click("Lay out")
   expect progress(tab)[0] == "0 of 1"
   tab.click("Trace")
-  enter(tab, "top", "depth", "500")
+  enter(tab, field(:top, "depth"), "500")
   tab.click("Lay out")
   expect progress(tab)[0] == "1 of 1"
   tab.click("Trace")
@@ -140,8 +128,7 @@ test "a crack whose depth wasn't entered still runs the whole log when the lengt
   tab = open_trace(plan)
   tab.click("Crack")
   stroke(tab, :top, [at(0, 0), at(10, 150)])
-  tab.type("Log length, mm", "6000")
-  tab.press("enter")
+  enter(tab, "Log length, mm", "6000")
   tab.click("Lay out")
   expect progress(tab)[0] == "0 of 1"
   expect saved(tab).log.top.cracks.map(crack => crack.depth) == [6000]
@@ -160,13 +147,12 @@ test "Escape drops a stroke, and so does leaving the screen" {
 
 test "an end can be entered from a tape measure" {
   tab = open_trace(round_log())
-  tab.type(css("[data-end=butt] [name=wide]"), "820")
-  tab.type(css("[data-end=butt] [name=high]"), "760")
-  enter(tab, "butt", "sapwood", "30")
-  enter(tab, "butt", "right", "25")
-  enter(tab, "butt", "up", "-15")
-  tab.type("Log length, mm", "5000")
-  tab.press("enter")
+  tab.type(field(:butt, "wide"), "820")
+  tab.type(field(:butt, "high"), "760")
+  enter(tab, field(:butt, "sapwood"), "30")
+  enter(tab, field(:butt, "right"), "25")
+  enter(tab, field(:butt, "up"), "-15")
+  enter(tab, "Log length, mm", "5000")
   log = saved(tab).log
   expect log.butt == trunk.Section { ..trunk.oval_section(820, 760, 30), center: at(-25, -15) }
   expect log.length == 5000
@@ -174,11 +160,11 @@ test "an end can be entered from a tape measure" {
 
 test "a center outside the bark is refused, or reported if the bark leaves it there" {
   tab = open_trace(round_log())
-  enter(tab, "top", "up", "260")
+  enter(tab, field(:top, "up"), "260")
   expect tab.is_visible("The center of the rings has to be inside the bark.")
     and saved(tab) == round_log()
-  enter(tab, "top", "up", "200")
-  enter(tab, "top", "high", "300")
+  enter(tab, field(:top, "up"), "200")
+  enter(tab, field(:top, "high"), "300")
   expect tab.has_text(css(".alert"), "outside the bark on the top end")
 }
 
@@ -194,7 +180,7 @@ test "a timber can't be said to avoid a center that's outside the bark" {
     == ["1 · Post, 100 × 100 × 3,000 mm. The center is outside the bark, and must be marked again."]
 
   tab.click("Trace")
-  enter(tab, "top", "right", "0")
+  enter(tab, field(:top, "right"), "0")
   tab.click("Lay out")
   expect progress(tab)[0] == "2 of 2"
 }
