@@ -39,6 +39,22 @@ test "a timber goes straight down the log if the grain is too steep to follow" {
   expect spot_for(plan, timber) is some(spot) and spot.butt == spot.top
 }
 
+// A seat may change, since another timber may join the blank.
+fn expect_passing_left_alone(before: Plan, after: Plan) {
+  passed = tallies.tally(after).passed.map(timber => Timber { ..timber, seat: none })
+  expect tallies.tally(before).passed.all(timber => passed.has(Timber { ..timber, seat: none }))
+  for group in locked_in(after) {
+    expect locked_in(before).any(earlier => group.all(member => earlier.has(member)))
+  }
+}
+
+// No two timbers of 3 m fit in one blank, so no search gives them seats.
+fn has_no_seats(plan: Plan) -> Bool { plan.order.timbers.all(timber => timber.seat is none) }
+
+fn has_no_failures(plan: Plan) -> Bool {
+  tallies.tally(plan).missing.all(timber => timber.place is none)
+}
+
 type Inches = Int where 2 <= it <= 8
 type Step = Int where -5 <= it <= 5
 data Wanted { width: Inches, thickness: Inches, avoids_center: Bool, spot: (Step, Step)? }
@@ -65,9 +81,8 @@ test "arranging leaves alone what passed, and all that it places passes" (
   }
 
   arranged = attempt(plan, number)
-  after = tallies.tally(arranged)
-  expect tallies.tally(plan).passed.all(timber => after.passed.has(timber))
-  expect after.missing.all(timber => timber.place is none)
+  expect_passing_left_alone(plan, arranged)
+  expect has_no_seats(arranged) and has_no_failures(arranged)
   expect arranged.order.timbers.map(timber => timber.design)
     == plan.order.timbers.map(timber => timber.design)
 }
@@ -137,14 +152,14 @@ test "no search changes which timbers are locked, or moves one that passes" (
 ) {
   set_time_limit(120s)
   plan = untidy(seed)
-  before = tallies.tally(plan)
   var results: List<Plan> = [attempt(plan, number)]
-  for timber in before.missing { results.push(with_a_place_for(plan, timber) else continue) }
+  for timber in tallies.tally(plan).missing {
+    results.push(with_a_place_for(plan, timber) else continue)
+  }
 
   for after in results {
-    counted = tallies.tally(after)
-    expect counted.locked_groups(plan.kerf) == before.locked_groups(plan.kerf)
-    expect before.passed.all(timber => counted.passed.has(timber))
+    expect_passing_left_alone(plan, after)
+    expect has_no_seats(after) and locked_in(after) == locked_in(plan)
   }
 }
 
@@ -246,7 +261,7 @@ test "among shared blanks, no search moves, fails or locks a timber that passes"
   set_time_limit(120s)
   plan = if seed % 2 == 0 { samples.jumble(seed) } else { untidy_with_blocks(seed) }
   (before, arranged) = (tallies.tally(plan), attempt(plan, number))
-  expect tallies.tally(arranged).missing.all(timber => timber.place is none)
+  expect has_no_failures(arranged)
   var results: List<Plan> = [arranged]
   for timber in before.missing.reversed().first_items(3) {
     found = with_a_place_for(plan, timber) else continue
@@ -254,11 +269,5 @@ test "among shared blanks, no search moves, fails or locks a timber that passes"
     results.push(found)
   }
 
-  for after in results {
-    passed = tallies.tally(after).passed.map(timber => (timber.number, timber.place))
-    expect before.passed.all(timber => passed.has((timber.number, timber.place)))
-    for group in locked_in(after) {
-      expect locked_in(plan).any(earlier => group.all(member => earlier.has(member)))
-    }
-  }
+  for after in results { expect_passing_left_alone(plan, after) }
 }

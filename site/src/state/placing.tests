@@ -17,9 +17,15 @@ test "the page lays out a whole order, as one step for Undo" {
   expect progress(tab)[0] == "0 of 20"
 }
 
-test "the rest of the example is placed with nothing locked, and so is a full log" {
+test "the example, a full log and orders of short timbers are all placed, with nothing locked" {
   set_time_limit(2m)
-  (plan, passing) = each((example.cypress(), "20 of 20"), (samples.full_order(), "40 of 40"))
+  (plan, passing) = each(
+    (example.cypress(), "20 of 20"),
+    (samples.full_order(), "40 of 40"),
+    (samples.bracket_order(), "36 of 36"),
+    (samples.hall_order(), "52 of 52"),
+  )
+
   tab = open_with(plan)
   tab.click("Place the missing")
   wait(1s)
@@ -64,13 +70,4 @@ test "a change that's made during the search isn't overwritten" {
   wait(1s)
   expect progress(tab)[0] == "0 of 2"
     and tab.is_visible("The plan changed, so the search was stopped.")
-}
-
-test "orders of short timbers are placed in full, with nothing locked" {
-  set_time_limit(2m)
-  (plan, passing) = each((samples.bracket_order(), "36 of 36"), (samples.hall_order(), "52 of 52"))
-  tab = open_with(plan)
-  tab.click("Place the missing")
-  wait(1s)
-  expect progress(tab)[0] == passing and samples.locked_in(saved(tab)) == []
 }
