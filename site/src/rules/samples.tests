@@ -75,6 +75,15 @@ pub fn three_arms() -> Plan {
   plan
 }
 
+// In a log of 700 mm, arms 1 to 5 share a blank. Each is 700 mm long.
+pub fn five_short_arms(middle: Point) -> Plan {
+  var plan = log_of(700, 700)
+  short_arm = Design { ..arm, length: 700 }
+  put(edit plan, short_arm, middle)
+  for _ in 0..4 { join(edit plan, short_arm, 1) }
+  plan
+}
+
 // In a log of 700 mm, a post that's 120 mm square.
 pub fn one_post() -> Plan {
   var plan = log_of(700, 700)

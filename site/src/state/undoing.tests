@@ -66,6 +66,17 @@ test "Ctrl+Z in the middle of a drag leaves the nudge before it" {
   expect [1, 2].map(number => saved_place(tab, number)?.top) == [at(150, 0), at(-150, 10)]
 }
 
+test "Backspace takes a timber out, Ctrl+Z puts it back, and Ctrl+Y takes it out again" {
+  tab = open_with(one_post())
+  tab.click(chip(1))
+  tab.press("backspace")
+  expect saved_place(tab, 1) is none
+  tab.press("ctrl+z")
+  expect saved(tab) == one_post()
+  tab.press("ctrl+y")
+  expect saved_place(tab, 1) is none
+}
+
 // All that can be under way when Undo or Redo is pressed.
 type Gesture = drawn(Pen) | keyed(Pen) | drag_on_end | drag_from_order
 

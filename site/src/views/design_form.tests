@@ -126,3 +126,18 @@ test "the dialog changes the timbers that it was opened on, or else nothing" {
     expect after.is_empty()
   }
 }
+
+test "a smaller batch drops its newest timber even if that passes, and a blank name is Timber" {
+  var plan = samples.log_of(700, 700)
+  for middle in [at(340, 0), at(0, 150)] { put(edit plan, samples.wide_post, middle) }
+  tab = open_with(plan)
+  expect progress(tab)[0] == "1 of 2"
+  tab.click("Change Post 120 × 120 × 3,000")
+  tab.type("How many", "1")
+  tab.type("Name", "  ")
+  tab.click("Save")
+  expect progress(tab)[0] == "0 of 1"
+  tab.click("Ink")
+  expect tab.texts(css(".missing li"))
+    == ["1 · Timber, 120 × 120 × 3,000 mm. Runs out of the log at both ends."]
+}

@@ -249,3 +249,13 @@ test "the reasons stay with their timbers as the list of the missing changes" {
   expect tab.texts(css(".missing li"))
     == [1, 2].map(number => "{number} · Post, 100 × 100 × 3,000 mm. Not placed.")
 }
+
+test "a timber's reasons go from its length to its wood, and then to its neighbors" {
+  var plan = samples.log_of(700, 700)
+  put(edit plan, Design { ..samples.wide_post, length: 4100 }, at(300, 0))
+  put(edit plan, samples.wide_post, at(200, 0))
+  expect sheet_for(plan).texts(css(".missing li")) == [
+    "1 · Post, 120 × 120 × 4,100 mm. Longer than the log, which is 4,000 mm. Runs out of the log at both ends. No room for the saw beside timber 2 at both ends.",
+    "2 · Post, 120 × 120 × 3,000 mm. No room for the saw beside timber 1 at both ends.",
+  ]
+}

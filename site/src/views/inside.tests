@@ -1,7 +1,8 @@
 import test_tabs { css }
 import ../rules/samples { at, board, put, round_log, short_board }
 import ../rules/timbers { Design }
-import ./visits { chip, open_with }
+import ../rules/trunk { Crack }
+import ./visits { chip, open_with, press_along }
 
 with test_tabs
 
@@ -45,4 +46,26 @@ test "the crosscut shows which timber of a blank is cut there, and none in an of
   expect tab.attribute(css("#crosscut .piece rect"), "width") == "206"
   expect tab.attribute(css("#crosscut .resawn"), "d") == "M-78 193L78 193L78 107L-78 107Z"
   expect tab.count(css(".beam")) == 1
+}
+
+test "five timbers in one blank go by a range, by the one that's cut, or by the lowest" {
+  var plan = samples.five_short_arms(at(150, 0))
+  plan.log.butt.cracks = [Crack { from: at(100, 0), to: at(200, 0), depth: 200 }]
+  plan.alignment = :from_butt
+  tab = open_with(plan)
+  tab.click(chip(5))
+  expect tab.is_visible("Crosscut at 3,016 and 3,716 mm")
+  tab.type("Crosscut", "2000")
+  expect tab.texts(css("#crosscut .piece")) == ["3"] and tab.texts(css(".beam")) == ["1…"]
+  tab.click("Ink")
+  expect tab.has_text(css("#trim"), "More comes off for timbers 1–5, to clear a crack.")
+  tab.click("Lay out")
+  press_along(tab, :top, [at(150, 0), at(150, 400)])
+  expect tab.texts(css(".carried")) == ["Timbers 1–5"]
+}
+
+test "a blank in which every timber fails is marked so, with all its numbers on the crosscut" {
+  tab = open_with(samples.five_short_arms(at(300, 0)))
+  expect tab.texts(css("#crosscut .piece.fails")) == ["1–5"]
+  expect tab.texts(css(".beam.fails")) == ["1…"]
 }

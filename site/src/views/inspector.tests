@@ -85,3 +85,17 @@ test "taking a timber out leaves the rest where they are, in a blank that's just
   tab.click("Undo")
   expect saved(tab) == beam_and_strut()
 }
+
+test "a timber says what it lacks while it shares a blank, and why once it's alone" {
+  var plan = samples.log_of(700, 700)
+  put(edit plan, samples.arm, at(150, 0))
+  samples.join(edit plan, timbers.Design { ..samples.arm, length: 4100 }, 1)
+  tab = open_with(plan)
+  tab.click(chip(2))
+  expect visits.verdict(tab) == ["Lacks 1,304 mm of sound length in its blank."]
+  tab.click(chip(1))
+  expect tab.is_visible("Crosscut at 1,400 and 2,600 mm")
+  tab.click("Take out")
+  tab.click(chip(2))
+  expect visits.verdict(tab) == ["Longer than the log, which is 4,000 mm."]
+}

@@ -1,9 +1,9 @@
-import test_tabs { css }
+import test_tabs { BrowserTab, css, open_tab }
 import ../rules/plans { Plan }
 import ../rules/samples { at, post, put, round_log, rows_in, three_arms }
 import ../rules/timbers { Design, Placement }
 import ./visits {
-  chip, open_with, point, press_along, progress, saved, saved_place, stroke, verdict,
+  chip, enter, open_with, point, press_along, progress, saved, saved_place, stroke, verdict,
 }
 
 with test_tabs
@@ -151,4 +151,46 @@ test "a timber that's dragged from the order leaves its blank, and snaps beside 
   expect [1, 2].map(number => saved_place(tab, number)?.top) == [at(150, 0), at(20, 0)]
   tab.click("Undo")
   expect saved(tab) == three_arms()
+}
+
+// The post is nudged to (160, 0), and is then held 60 mm above that.
+fn nudge_and_hold() -> BrowserTab {
+  tab = open_with(samples.one_post())
+  tab.click(chip(1))
+  tab.press("shift+right")
+  press_along(tab, :top, [at(160, 0), at(160, 60)])
+  expect lower_left_corner(tab) == ("97", "-3")
+  tab
+}
+
+fn lower_left_corner(tab: BrowserTab) -> (Text?, Text?) {
+  piece = css("#top .piece rect")
+  (tab.attribute(piece, "x"), tab.attribute(piece, "y"))
+}
+
+test "one Escape cancels just the drag, and a second deselects" {
+  tab = nudge_and_hold()
+  tab.press("escape")
+  expect lower_left_corner(tab) == ("97", "-63") and tab.is_visible("1 · Post")
+  tab.press("escape")
+  expect saved_place(tab, 1)?.top == at(160, 0) and not tab.is_visible("1 · Post")
+}
+
+test "a drag is over once another tab has changed the plan" {
+  tab = nudge_and_hold()
+  enter(open_tab("/"), "Saw width, mm", "5")
+  expect lower_left_corner(tab) == ("97", "-63")
+  point(tab, :top, at(160, 90))
+  tab.pointer_up()
+  expect saved_place(tab, 1)?.top == at(160, 0) and saved(tab).kerf == 5
+  expect tab.is_disabled("Undo")
+}
+
+test "while a waiting timber is held where it fails, only its chip in the order says so" {
+  tab = open_with(two_posts())
+  tab.hover("Place 2 · Post")
+  tab.pointer_down()
+  point(tab, :top, at(-240, 0))
+  expect tab.attribute(chip(2), "data-standing") == "fails_checks"
+  expect tab.attribute(css("#waiting-2"), "data-standing") == "not_placed"
 }

@@ -59,3 +59,11 @@ test "a file that isn't a picture is refused" {
   expect becomes_true(5s, () => tab.is_visible("That file can't be shown. Try a JPEG or a PNG."))
   expect tab.count(css("img")) == 0
 }
+
+test "Undo brings back the plan that New replaced, but not its photo" {
+  tab = open_with(samples.one_post())
+  choose(tab, codec.from_hex(picture) else panic("it's hex"))
+  expect tab.count(css("img")) == 1
+  for button in ["New", "The example", "Undo", "Trace"] { tab.click(button) }
+  expect saved(tab) == samples.one_post() and tab.count(css("img")) == 0
+}
