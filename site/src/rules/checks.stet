@@ -1,6 +1,6 @@
 // Decides whether a timber passes, and where it's crosscut.
+import ../proofs/crack_paths { stays_clear }
 import ./blank { Blank, End, Strip }
-import ./cracks { stays_clear }
 import ./plans { Plan }
 import ./rows { Row }
 import ./timbers { Design, Timber }
@@ -360,9 +360,9 @@ fn is_entered(log: Trunk, end: End, sawn: Blank, split: Split) -> Bool {
   spec center = log.center_at(tip)
 
   // At the tip, the center and the blank are each rounded by at most half a millimeter.
-  prove cracks.stands_for(log, end, split, sawn, zone, path, center)
+  prove crack_paths.stands_for(log, end, split, sawn, zone, path, center)
 
   if not zone.misses(path) { return true }
-  proof cracks.a_missed_path_is_enough(log, end, split, sawn, zone, path, center)
+  proof crack_paths.a_missed_path_is_enough(log, end, split, sawn, zone, path, center)
   false
 }

@@ -1,9 +1,10 @@
 import ../drawing/frames { Frame }
+import ./blank { End }
 import ./checks { Stretch }
 import ./pens { Pen }
 import ./samples { at, post, put, wide_log }
 import ./timbers { Design, Placement }
-import ./trunk { Crack }
+import ./trunk { Crack, Trunk }
 
 type Offset = Int where -150 <= it <= 150
 type Lean = Int where -60 <= it <= 60

@@ -1,6 +1,6 @@
 // Flat geometry on the end of a log, in whole millimeters, so that every answer is exact.
 import json { Json }
-import ./crossings { is_crossed_oddly }
+import ../proofs/crossings { is_crossed_oddly }
 
 // A point is measured from the ink cross on an end: x from the plumb line, and y up from the level
 // line. It also serves as the step from one point to another.

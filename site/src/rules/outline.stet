@@ -3,8 +3,8 @@
 // itself.
 import json { Json }
 import math { tau }
+import ../proofs/spokes { is_on_spoke }
 import ./geometry { Point, Position }
-import ./spokes { is_on_spoke }
 import ./sweeps { Bearing, Sweep }
 
 pub const spoke_count = 48

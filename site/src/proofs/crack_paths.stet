@@ -1,9 +1,9 @@
 // Where a crack really is, and why the check's rounded path for it is good enough. Nothing here is
 // ever run. A crack is taken one straight part at a time.
-import ./blank { Blank, End, Strip }
-import ./crosscuts { Share, a_missed_strip_never_enters, is_between, mix }
-import ./geometry { Point, is_rounded }
-import ./trunk { Split, Trunk }
+import ../rules/blank { Blank, End, Strip }
+import ../rules/geometry { Point, is_rounded }
+import ../rules/trunk { Split, Trunk }
+import ./between_ends { Share, a_missed_strip_never_enters, is_between, mix }
 
 // Whether a crack from this end is deep enough to reach a crosscut.
 pub spec fn reaches(log: Trunk, end: End, split: Split, along: Share) -> Bool {

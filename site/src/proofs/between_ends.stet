@@ -1,6 +1,6 @@
 // Why a check on the two ends settles every crosscut between them. Nothing here is ever run.
-import ./blank { Blank, Strip }
-import ./geometry { Point }
+import ../rules/blank { Blank, Strip }
+import ../rules/geometry { Point }
 
 // A place between two ends, as a weight for each. Any fraction of the way can be written so.
 pub spec data Share { first: Int, second: Int }

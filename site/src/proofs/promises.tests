@@ -1,11 +1,11 @@
 // The promises would all hold of a page that passed nothing. So these compare its verdicts with a
 // plain model, which also says when a timber has to pass.
 import random
-import ./checks { Fault }
-import ./samples { at, post, put, round_log }
-import ./strokes { oval_distance }
-import ./timbers { Design }
-import ./trunk
+import ../rules/checks { Fault }
+import ../rules/samples { at, post, put, round_log }
+import ../rules/strokes { oval_distance }
+import ../rules/timbers { Design }
+import ../rules/trunk
 
 type Diameter = Int where 500 <= it <= 700
 type Offset = Int where -25 <= it <= 25

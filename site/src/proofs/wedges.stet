@@ -3,11 +3,11 @@
 //
 // The wood at a crosscut is 48 wedges, each between the ink cross and one side of the outline. A
 // point is a Vector on the scale that `mix` uses, so any fraction of a millimeter can be written.
-import ./blank { Blank, Strip, Tube }
-import ./crosscuts { Share, is_between, mix }
+import ../rules/blank { Blank, Strip, Tube }
+import ../rules/geometry { Point }
+import ../rules/outline { Outline }
+import ./between_ends { Share, is_between, mix }
 import ./crossings { crosses, is_zero, touches }
-import ./geometry { Point }
-import ./outline { Outline }
 import ./spokes { corner_at }
 import ./vectors { Vector, cross, dot, exactly, minus }
 

@@ -1,7 +1,7 @@
 // What's measured on the ends of the log, or along it, is a little less square to a slanting
 // timber. This says by how much. Nothing here is ever run.
-import ./blank { Blank }
-import ./crosscuts { Share, is_between, mix }
+import ../rules/blank { Blank }
+import ./between_ends { Share, is_between, mix }
 import ./spokes { corner_at }
 import ./vectors { Vector }
 import ./wedges { is_in_blank }

@@ -1,20 +1,20 @@
 // What it means for a timber to pass, said without the walls and shortcuts that the checks use. The
 // prover shows that each of these holds for every plan, at every crosscut of the log.
-import ./blank { Blank, End }
-import ./checks { Judgment, Stretch, passes }
-import ./cracks
-import ./crosscuts {
+import ../rules/blank { Blank, End }
+import ../rules/checks { Judgment, Stretch, passes }
+import ../rules/geometry { Point }
+import ../rules/plans { Plan }
+import ../rules/rows
+import ../rules/tallies
+import ../rules/timbers { Timber }
+import ../rules/trunk { Crack, Split }
+import ./between_ends {
   Share, a_missed_strip_never_enters, a_missed_thread_stays_out, enters, is_apart, is_between, mix,
   saw_room_lasts,
 }
-import ./geometry { Point }
-import ./plans { Plan }
-import ./rows
+import ./crack_paths
 import ./slants { Spot, a_slab_keeps_them_apart, are_apart, is_slab_between, share_a_scale }
 import ./spokes
-import ./tallies
-import ./timbers { Timber }
-import ./trunk { Crack, Split }
 import ./vectors { Vector, exactly }
 import ./wedges { a_held_blank_is_within, is_in_blank, is_within }
 
@@ -171,13 +171,13 @@ pub proof fn is_cut_clear_of_cracks(
   require is_between(along) and is_between(across)
   require cut.from * weight < along.second * log.length < cut.to * weight
 
-  claim not (cracks.reaches(log, end, split, along)
-    and cracks.meets(log, end, split, sawn, along, across))
+  claim not (crack_paths.reaches(log, end, split, along)
+    and crack_paths.meets(log, end, split, sawn, along, across))
 
   was_upheld(plan, timber)
-  if cracks.reaches(log, end, split, along) {
+  if crack_paths.reaches(log, end, split, along) {
     prove if end == :butt { cut.from < crack.depth } else { log.length - cut.to < crack.depth }
-    prove cracks.stays_clear(log, end, split, sawn)
+    prove crack_paths.stays_clear(log, end, split, sawn)
   }
 }
 

@@ -1,5 +1,5 @@
 // Flat geometry for the proofs, whose numbers have no limit. Nothing here is ever run.
-import ./geometry { Point }
+import ../rules/geometry { Point }
 
 pub spec data Vector { x: Int, y: Int }
 

@@ -1,8 +1,8 @@
 // Where an outline's corners should be, said in whole numbers and without the code's sines. Nothing
 // here is ever run.
-import ./crosscuts { Share, is_between, mix }
-import ./geometry { Point }
-import ./outline { Outline }
+import ../rules/geometry { Point }
+import ../rules/outline { Outline }
+import ./between_ends { Share, is_between, mix }
 import ./vectors { Vector, cross, dot, exactly }
 
 // The cosines of 0°, 7.5° and so on up to 90°, in millionths, as a printed table has them.

@@ -1,6 +1,6 @@
 // When a line crosses the ray that goes to the right from a point. Everything here is measured from
 // that point, and is never run.
-import ./geometry { Point }
+import ../rules/geometry { Point }
 import ./vectors { Vector, cross, dot, exactly, minus }
 
 pub spec fn crosses(a: Vector, b: Vector) -> Bool {
