@@ -1,7 +1,10 @@
 // What it means for a timber to pass, said without the walls and shortcuts that the checks use. The
 // prover shows that each of these holds for every plan, at every crosscut of the log.
-import ../rules/blank { Blank, End }
-import ../rules/checks { Judgment, Stretch, passes }
+import ../rules/blank { Blank, End, Stretch }
+import ../rules/checks { Judgment, passes }
+import ../rules/cracks
+import ../rules/crosscuts
+import ../rules/faults
 import ../rules/geometry { Point }
 import ../rules/plans { Plan }
 import ../rules/rows
@@ -34,9 +37,10 @@ proof fn was_upheld(plan: Plan, timber: Timber) {
 
   claim blank_of(plan, timber) is some(sawn)
     and cut_of(plan, timber) is some(cut)
-    and checks.suits(plan, timber.design, sawn)
-    and checks.is_sound(plan.log, sawn, cut)
-    and cut.to - cut.from == timber.design.length + checks.skew_of(sawn).ceil_div(plan.log.length)
+    and faults.suits(plan, timber.design, sawn)
+    and cracks.is_sound(plan.log, sawn, cut)
+    and cut.to - cut.from
+      == timber.design.length + crosscuts.skew_of(sawn).ceil_div(plan.log.length)
     and cut.to - cut.from >= timber.design.length
 }
 
@@ -343,7 +347,7 @@ pub proof fn is_as_large_as_its_lines(plan: Plan, timber: Timber, sawn: Blank, a
       sideways,
       sawn.width,
       length,
-      checks.steepest_slope(sawn.width),
+      faults.steepest_slope(sawn.width),
       50,
     )
   }
@@ -356,7 +360,7 @@ pub proof fn is_as_large_as_its_lines(plan: Plan, timber: Timber, sawn: Blank, a
       upward,
       sawn.height,
       length,
-      checks.steepest_slope(sawn.height),
+      faults.steepest_slope(sawn.height),
       50,
     )
   }

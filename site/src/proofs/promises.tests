@@ -1,7 +1,8 @@
 // The promises would all hold of a page that passed nothing. So these compare its verdicts with a
 // plain model, which also says when a timber has to pass.
 import random
-import ../rules/checks { Fault }
+import ../rules/checks
+import ../rules/faults { Fault }
 import ../rules/samples { at, post, put, round_log }
 import ../rules/strokes { oval_distance }
 import ../rules/timbers { Design }
@@ -141,7 +142,7 @@ test "timbers in an oval log get the faults that a model gives them, and no othe
   for one in wanted { placed.push(one.put_in(edit plan)) }
 
   for index, one in wanted {
-    found = checks.faults(plan, placed[index])
+    found = checks.faults_of(plan, placed[index])
     var expected = List<Fault>()
     if one.squaring() > one.spare { expected.push(:cannot_be_squared(one.squaring(), one.spare)) }
     if one.is_out(diameters, 0, found.has(:bark)) {
@@ -187,7 +188,7 @@ test "however jagged the bark, a timber that's inside its deepest dents passes" 
     at(6 * middles[0], 6 * middles[1]),
     top: at(6 * middles[2], 6 * middles[3]),
   )
-  expect checks.faults(plan, timber) == []
+  expect checks.faults_of(plan, timber) == []
 }
 
 test "the largest log and timber are judged rightly, even at the edge of the plan" {
@@ -206,7 +207,7 @@ test "the largest log and timber are judged rightly, even at the edge of the pla
   plan.log.top.cracks = [Crack { from: at(-3000, -3000), to: at(3000, 3000), depth: 20_000 }]
   astray =
     put(edit plan, Design { ..largest, avoids_center: true }, at(3000, -3000), top: at(-3000, 3000))
-  expect checks.faults(plan, astray)
+  expect checks.faults_of(plan, astray)
     == [:cracked(0), :bark, :center, :stray_center, :too_steep(47), :neighbor(1)]
 }
 
@@ -221,7 +222,7 @@ test "a timber that fits two ovals may not fit between them" {
     at(120, 120),
     top: at(160, 80),
   )
-  expect checks.faults(plan, timber) == [:bark]
+  expect checks.faults_of(plan, timber) == [:bark]
   expect [0, 4000].all(
     distance => tallies.tally(samples.slice_of(plan, distance)).missing.is_empty()
   )
@@ -285,7 +286,7 @@ fn by_the_model(drawn: Drawn) -> (List<List<Fault>>, List<(Int, Int)?>) {
     for other in drawn.row { alone.order.place(other.number, none) }
     whole = Design { ..timber.design, width: wide, thickness: tall, length: 100, allowance: 0 }
     stand_in = put(edit alone, whole, line.butt, top: line.top)
-    var found = checks.faults(alone, stand_in)
+    var found = checks.faults_of(alone, stand_in)
     saw = if lengths.any(length => length is not none) { plan.kerf } else { 0 }
     taken = timber.design.length + squaring
     if found.is_empty() and saw + taken > left { found.push(:lacks(saw + taken - left)) }
@@ -322,7 +323,7 @@ test "timbers that share a blank get the faults and the crosscuts that a model g
   drawn.plan.alignment = each(plans.Alignment.all)
   drawn.plan.end_trim = end_trim
   (faults, cuts) = by_the_model(drawn)
-  expect drawn.row.map(timber => checks.faults(drawn.plan, timber)) == faults
+  expect drawn.row.map(timber => checks.faults_of(drawn.plan, timber)) == faults
   expect samples.cuts_in(drawn.plan).first_items(cuts.size) == cuts
 }
 

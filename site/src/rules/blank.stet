@@ -138,3 +138,12 @@ pub fn Tube.holds(self, blank: Blank) -> Bool {
     and geometry.encloses(@top, blank.on(:top).middle())
     and @butt.size.all_below(index => blank.misses(@facet(index)))
 }
+
+// A part of the log's length, measured from the butt.
+pub data Stretch { from: Int, to: Int }
+
+pub fn Stretch.length(self) -> Int { max(@to - @from, 0) }
+
+pub fn Stretch.shifted(self, distance: Int) -> Stretch {
+  Stretch { from: @from + distance, to: @to + distance }
+}

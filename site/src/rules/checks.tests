@@ -1,15 +1,15 @@
 import ./geometry { Point }
 import ./plans { Alignment }
 import ./samples {
-  arm, at, beam, board, cuts_in, join, one_rafter, post, put, round_log, short_board, three_arms,
+  arm, at, beam, board, cuts_in, join, post, put, round_log, short_board, three_arms,
 }
 import ./tallies
-import ./timbers { Placement }
+import ./timbers { Design, Placement }
 import ./trunk { Crack }
 
 fn faults_alone(take plan: Plan, design: Design, butt: Point, top: Point? = none) -> List<Fault> {
   timber = put(edit plan, design, butt, top: top)
-  faults(plan, timber)
+  faults_of(plan, timber)
 }
 
 // At 53 mm above the level line, the bark of the top end is 244 mm out.
@@ -39,7 +39,7 @@ test "the center can pass through a board that's clear of it at both ends" {
   var plan = round_log()
   (plan.log.butt.center, plan.log.top.center) = (at(0, 40), at(0, -40))
   timber = put(edit plan, Design { ..board, avoids_center: true }, at(0, 0))
-  expect faults(plan, timber) == [:center]
+  expect faults_of(plan, timber) == [:center]
   expect passes(samples.slice_of(plan, 0), timber) and passes(samples.slice_of(plan, 4000), timber)
 }
 
@@ -55,7 +55,7 @@ test "neighbors need a saw's width between their allowances, and both fail witho
   first = put(edit plan, post, at(0, 0))
   expect faults_alone(plan, post, at(110, 0)).is_empty()
   second = put(edit plan, post, at(110, 0), top: at(109, 0))
-  expect faults(plan, first) == [:neighbor(2)] and faults(plan, second) == [:neighbor(1)]
+  expect faults_of(plan, first) == [:neighbor(2)] and faults_of(plan, second) == [:neighbor(1)]
 }
 
 test "a cracked end is cut off, if the timber can spare it" {
@@ -99,8 +99,6 @@ test "an 800 mm slab can't slant so far that it comes out a millimeter narrow" {
   expect faults_alone(plan, on_edge, at(0, 0), top: at(0, 138)) == [:too_steep(29)]
   expect faults_alone(plan, on_edge, at(0, 0), top: at(200, 137)).is_empty()
 }
-
-expect [5, 400, 401, 441, 442, 2200].map(steepest_slope) == [20, 20, 21, 21, 22, 47]
 
 // Its blank is 400 mm wide and slants by 1 in 20, so each crosscut is 20 mm out of square.
 test "a slanting board passes only if it can spare the wood to square its ends" {
@@ -168,7 +166,7 @@ test "squaring wood has to be clear of cracks too" {
 }
 
 fn all_faults(plan: Plan) -> List<List<Fault>> {
-  plan.order.timbers.map(timber => faults(plan, timber))
+  plan.order.timbers.map(timber => faults_of(plan, timber))
 }
 
 test "timbers that share a blank are cut a saw's width apart, in the middle of it" {
@@ -216,50 +214,6 @@ test "a small timber is judged by the whole blank that it's in" {
   expect all_faults(plan) == [[], [:sapwood]]
   put(edit plan, post, at(131, 0))
   expect all_faults(plan) == [[:neighbor(3)], [:sapwood, :neighbor(3)], [:neighbor(1)]]
-}
-
-fn cuts_when(plan: Plan, alignment: Alignment, trim: plans.EndTrim = 50) -> List<(Int, Int)?> {
-  cuts_in(Plan { ..plan, alignment, end_trim: trim })
-}
-
-test "a timber is cut from the middle of its blank, or the trim's distance from either end" {
-  expect cuts_in(one_rafter()) == [(1200, 4800)]
-  expect cuts_when(one_rafter(), :from_butt) == [(50, 3650)]
-  expect cuts_when(one_rafter(), :from_top) == [(2350, 5950)]
-}
-
-test "a row keeps its order from the butt, whichever end its crosscuts start from" {
-  expect cuts_when(three_arms(), :from_butt) == [(50, 1250), (1254, 2454), (2458, 3658)]
-  expect cuts_when(three_arms(), :from_top) == [(342, 1542), (1546, 2746), (2750, 3950)]
-  expect cuts_when(three_arms(), :from_top, trim: 0)[2] == (2800, 4000)
-  expect cuts_when(three_arms(), :centered, trim: each(0, 50, 500))[0] == (196, 1396)
-}
-
-test "squaring wood comes after the trim" {
-  var plan = three_arms()
-  plan.order.move_blank(1, Placement { butt: at(150, 0), top: at(250, 40) })
-  expect cuts_when(plan, :from_butt) == [(50, 1255), (1259, 2464), (2468, 3673)]
-}
-
-test "a row starts where a crack ends, if that's deeper than the trim" {
-  var plan = one_rafter()
-  (depth, start) = each((49, 50), (50, 50), (51, 51), (900, 900))
-  for end in End.all {
-    plan.log.end(end).cracks = [Crack { from: at(100, 0), to: at(200, 0), depth }]
-  }
-
-  expect cuts_when(plan, :from_butt) == [(start, start + 3600)]
-  expect cuts_when(plan, :from_top) == [(2400 - start, 6000 - start)]
-}
-
-// The arms leave 392 mm.
-test "a row that can't spare the whole trim gets what it can spare, and still passes" {
-  var plan = three_arms()
-  trim = each(392, 393, 500)
-  expect cuts_when(plan, :from_butt, trim: trim) == [(392, 1592), (1596, 2796), (2800, 4000)]
-  expect cuts_when(plan, :from_top, trim: trim) == [(0, 1200), (1204, 2404), (2408, 3608)]
-  plan.log.top.cracks = [Crack { from: at(100, 0), to: at(200, 0), depth: 380 }]
-  expect cuts_when(plan, :from_butt, trim: trim) == [(12, 1212), (1216, 2416), (2420, 3620)]
 }
 
 test "where crosscuts start changes no fault, blank or yield" (seed: u32, end_trim: plans.EndTrim) {

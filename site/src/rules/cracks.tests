@@ -1,10 +1,9 @@
 import ../drawing/frames { Frame }
-import ./blank { End }
-import ./checks { Stretch }
+import ./checks
 import ./pens { Pen }
 import ./samples { at, post, put, wide_log }
 import ./timbers { Design, Placement }
-import ./trunk { Crack, Trunk }
+import ./trunk { Crack }
 
 type Offset = Int where -150 <= it <= 150
 type Lean = Int where -60 <= it <= 60
@@ -86,7 +85,7 @@ test "a post is cut clear of the cracks that were drawn, and loses no length to 
 
   most = sound_by_model(cracks, 53.99, plan.log, place)
   least = sound_by_model(cracks, 57.0, plan.log, place)
-  sound = checks.sound_stretch(plan.log, design.blank_at(place))
+  sound = sound_stretch(plan.log, design.blank_at(place))
   expect most.from <= sound.from <= least.from and least.to <= sound.to <= most.to
   spare = sound.to - sound.from - design.length
   squaring = (106 * (lean.0.abs() + lean.1.abs()) + 3999) / 4000
@@ -95,9 +94,9 @@ test "a post is cut clear of the cracks that were drawn, and loses no length to 
     expect checks.passes(plan, timber) and most.from <= from and to <= most.to
     expect to - from == design.length + squaring
   } else if spare >= 0 {
-    expect checks.faults(plan, timber) == [:cannot_be_squared(squaring, spare)]
+    expect checks.faults_of(plan, timber) == [:cannot_be_squared(squaring, spare)]
   } else {
-    expect checks.faults(plan, timber) == [:cracked(max(sound.to - sound.from, 0))]
+    expect checks.faults_of(plan, timber) == [:cracked(max(sound.to - sound.from, 0))]
   }
 }
 
@@ -107,7 +106,7 @@ test "a crack counts if it's less than 2 mm from a blank" {
   plan.log.top.cracks = [Crack { from: at(55, -90), to: at(55, 90), depth: 1001 }]
   expect checks.passes(plan, timber)
   plan.log.top.cracks[0].to.x = 54
-  expect checks.faults(plan, timber) == [:cracked(2999)]
+  expect checks.faults_of(plan, timber) == [:cracked(2999)]
 }
 
 test "cracks from both ends that pass each other leave nothing sound" {
@@ -115,5 +114,5 @@ test "cracks from both ends that pass each other leave nothing sound" {
   timber = put(edit plan, Design { ..post, length: 100 }, at(0, 0))
   plan.log.butt.cracks = [Crack { from: at(-20, 0), to: at(-20, 90), depth: 2500 }]
   plan.log.top.cracks = [Crack { from: at(20, 0), to: at(20, 0), depth: each(1500, 2500, 20_000) }]
-  expect checks.faults(plan, timber) == [:cracked(0)]
+  expect checks.faults_of(plan, timber) == [:cracked(0)]
 }

@@ -8,7 +8,7 @@ test "every timber that's placed passes, with the grain that it wants" {
   growth = rings.growth_of(plan.log)
   for timber in plan.order.timbers {
     place = timber.place else continue
-    expect checks.faults(plan, timber).is_empty()
+    expect checks.faults_of(plan, timber).is_empty()
     expect grain.gets_its_wish(growth, timber.design, place)
   }
 }

@@ -1,6 +1,7 @@
 // Where along the log each of a timber's faults lies, and how to say it to the carpenter.
 import ./blank { Blank }
-import ./checks { Fault, Judgment }
+import ./checks { Judgment }
+import ./faults { Fault }
 import ./orders { Order }
 import ./plans { Plan }
 import ./rows { Row }
@@ -60,7 +61,7 @@ fn locate(plan: Plan, shows_at: fn(Int) -> Bool) -> Whereabouts {
 fn is_unfit_at(plan: Plan, row: Row, fault: Fault, distance: Int) -> Bool {
   (section, length) = (plan.log.section_at(distance), plan.log.length)
   disk = Plan { ..plan, log: Trunk { length, butt: section, top: section }, order: Order() }
-  checks.wood_faults(disk, Row { ..row, sawn: row.sawn.slice_at(distance, length) }).has(fault)
+  faults.wood_faults(disk, Row { ..row, sawn: row.sawn.slice_at(distance, length) }).has(fault)
 }
 
 fn is_crowded_at(plan: Plan, sawn: Blank, other: Blank, distance: Int) -> Bool {

@@ -62,13 +62,13 @@ test "a timber that shares a blank says what it lacks, or where the whole blank 
 
 // The slow way to say where a fault lies is to check a whole slice of the plan at each crosscut.
 fn plain_findings(plan: Plan, slices: [Plan], timber: Timber) -> List<Finding> {
-  checks.faults(plan, timber).map(fault => {
+  checks.faults_of(plan, timber).map(fault => {
     if fault is not (:bark | :center | :sapwood | :neighbor(_)) {
       return Finding { fault, whereabouts: :no_one_place }
     }
 
     shows = slices.map(slice => {
-      slice.order.find(timber.number) is some(thin) and checks.faults(slice, thin).has(fault)
+      slice.order.find(timber.number) is some(thin) and checks.faults_of(slice, thin).has(fault)
     })
 
     showing = List.filled_by(40, index => index).filter(index => shows[index])

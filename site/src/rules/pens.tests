@@ -1,5 +1,6 @@
 import ../drawing/frames { Frame }
 import ./blank { End }
+import ./cracks
 import ./findings
 import ./outline { Outline }
 import ./plans { Plan }
@@ -8,7 +9,6 @@ import ./strokes {
   Stroke, along_oval, by_way_of, point_toward, notch, directions, distance_kept, expect_distances,
   oval_distance,
 }
-import ./checks
 import ./timbers
 
 // The stroke goes through the drawing's frame, as it does on the page.
@@ -364,7 +364,7 @@ test "a crack spoils the wood wherever the pen went, and nowhere else" (
     corner = at(if end == :butt { -left - 10 } else { left }, lower)
     stick = blank.Blank { butt: corner, top: corner, width: 10, height: 10 }
     gap = stroke.map(point => gap_to_square(point, left, lower)).min() else panic("it has points")
-    sound = checks.sound_stretch(plan.log, stick).length()
+    sound = cracks.sound_stretch(plan.log, stick).length()
     if gap <= 0.5 { expect sound == 0 }
     if gap >= 5.5 { expect sound == 4000 }
   }

@@ -1,6 +1,7 @@
 // Looks for a free spot for one timber. The search only proposes, and the checks decide.
 import ./blank { Blank, End }
 import ./checks
+import ./crosscuts
 import ./geometry { Point, Rectangle }
 import ./grain
 import ./moves
@@ -84,7 +85,7 @@ fn free_spots(
   is_turned: Bool,
 ) -> List<Placement> {
   shape = design.blank_at(timbers.placement(lean, geometry.origin, is_turned))
-  if checks.needed_length(plan.log, design, shape) > plan.log.length { return [] }
+  if crosscuts.needed_length(plan.log, design, shape) > plan.log.length { return [] }
   reach = plan.log.top.bark.reach()
 
   // Where the timber's middle may not be, apart from on the edge.

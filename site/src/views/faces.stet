@@ -1,7 +1,8 @@
 // The four faces of a timber, unfolded, with the figure that each is expected to show.
 import ../drawing/figures { columns, rows }
-import ../rules/blank { Blank }
-import ../rules/checks { Judgment, Stretch }
+import ../rules/blank { Blank, Stretch }
+import ../rules/checks { Judgment }
+import ../rules/crosscuts
 import ../rules/grain { Face }
 import ../rules/timbers { Timber }
 import ../state/workshop
@@ -37,8 +38,8 @@ pub view Faces(timber: Timber, judged: Judgment) {
 // A timber that has its blank to itself shows where it would be cut, even while it fails.
 fn cut_to_show(timber: Timber, judged: Judgment) -> Stretch? {
   if judged.row.timbers.size > 1 { return judged.verdict_on(timber)?.cut }
-  needed = checks.needed_length(workshop.log, timber.design, judged.row.sawn)
-  checks.aligned(workshop.plan, judged.sound, needed)
+  needed = crosscuts.needed_length(workshop.log, timber.design, judged.row.sawn)
+  crosscuts.aligned(workshop.plan, judged.sound, needed)
 }
 
 view FaceRow(face: Face, piece: Blank, cut: Stretch) {

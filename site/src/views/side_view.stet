@@ -1,5 +1,6 @@
 // A blank from the side, to scale, with the butt at the left.
-import ../rules/checks { Judgment, Stretch }
+import ../rules/blank { Stretch }
+import ../rules/checks { Judgment }
 import ../state/workshop
 import ./chips { RowChips }
 
