@@ -267,6 +267,7 @@ pub proof fn avoids_the_center(plan: Plan, timber: Timber, sawn: Blank, along: S
     or y >= sawn.height * weight + margin
 
   was_upheld(plan, timber)
+  prove sawn.grown_by(plan.center_margin).misses(plan.log.center_line())
   a_missed_thread_stays_out(
     plan.log.butt.center, plan.log.top.center, sawn, plan.center_margin, along,
   )

@@ -143,7 +143,3 @@ pub fn Tube.holds(self, blank: Blank) -> Bool {
 pub data Stretch { from: Int, to: Int }
 
 pub fn Stretch.length(self) -> Int { max(@to - @from, 0) }
-
-pub fn Stretch.shifted(self, distance: Int) -> Stretch {
-  Stretch { from: @from + distance, to: @to + distance }
-}

@@ -3,7 +3,7 @@ import ./blank { Blank, End, Stretch }
 import ./cracks
 import ./crosscuts
 import ./faults { Fault }
-import ./plans { Plan }
+import ./plans { Kerf, Plan }
 import ./rows { Row }
 import ./timbers { Timber }
 import ./trunk { Trunk }
@@ -14,10 +14,10 @@ pub data Verdict { timber: Timber, faults: List<Fault>, cut: Stretch? }
 pub fn Verdict.passes(self) -> Bool { @faults.is_empty() }
 
 // What comes of one blank. The verdicts are in the row's order. `used` runs from its first crosscut
-// to its last, and `crowding` names the neighbors that it's too near.
+// to its last, and `neighbors` are the blanks that it's too near.
 pub data Judgment {
   row: Row,
-  crowding: List<Fault>,
+  neighbors: List<Int>,
   sound: Stretch,
   used: Stretch,
   verdicts: List<Verdict>,
@@ -53,7 +53,7 @@ pub fn judge_all(plan: Plan) -> List<Judgment> {
   }
 
   all = rows.rows_in(plan.order)
-  all.map(row => judge(plan, row, faults.crowding(all, row, plan.kerf)))
+  all.map(row => judge(plan, row, faults.crowding_neighbors(all, row, plan.kerf)))
 }
 
 // What comes of the blank that a timber of this plan is in.
@@ -61,7 +61,7 @@ pub fn judgment_of(plan: Plan, timber: Timber) -> Judgment? {
   if timber.place is none { return none }
   all = rows.rows_in(plan.order)
   row = try all.first_where(it => it.timbers.has(timber))
-  judge(plan, row, faults.crowding(all, row, plan.kerf))
+  judge(plan, row, faults.crowding_neighbors(all, row, plan.kerf))
 }
 
 pub fn faults_of(plan: Plan, timber: Timber) -> List<Fault> {
@@ -99,69 +99,114 @@ pub spec fn are_in_turn(verdicts: [Verdict], kerf: Int) -> Bool {
 
 // Whether a stretch runs from the first of these crosscuts to the last, if there are any.
 pub spec fn spans(used: Stretch, verdicts: [Verdict]) -> Bool {
-  (every verdict in verdicts { verdict.cut is none })
-    or ((every verdict in verdicts {
-      if verdict.cut is some(cut) { used.from <= cut.from and cut.to <= used.to }
-    })
-      and (any first in verdicts { first.cut?.from == used.from })
-      and (any last in verdicts { last.cut?.to == used.to }))
+  run_between(used.from, used.to, verdicts)
 }
 
-pub fn judge(plan: Plan, row: Row, crowded: [Fault]) -> Judgment {
+spec fn run_between(from: Int, to: Int, verdicts: [Verdict]) -> Bool {
+  (every verdict in verdicts { verdict.cut is none })
+    or ((every verdict in verdicts {
+      if verdict.cut is some(cut) { from <= cut.from and cut.to <= to }
+    })
+      and (any first in verdicts { first.cut?.from == from })
+      and (any last in verdicts { last.cut?.to == to }))
+}
+
+// `neighbors` are the blanks that this one is too near.
+pub fn judge(plan: Plan, row: Row, neighbors: [Int]) -> Judgment {
   claim result.row == row and result.verdicts.map(verdict => verdict.timber) == row.timbers
   claim cracks.is_sound(plan.log, row.sawn, result.sound)
   claim are_in_turn(result.verdicts, plan.kerf)
   claim spans(result.used, result.verdicts)
   claim result.used == crosscuts.aligned(plan, result.sound, result.used.length())
   claim every verdict in result.verdicts { is_upheld(verdict, plan, row.sawn, result.sound) }
-  claim if crowded.any(fault => fault is :neighbor(_)) {
-    every verdict in result.verdicts { not verdict.passes() }
-  }
+  claim neighbors.is_empty() or every verdict in result.verdicts { not verdict.passes() }
 
-  (log, sawn) = (plan.log, row.sawn)
-  sound = cracks.sound_stretch(log, sawn)
-  common = faults.wood_faults(plan, row) + crowded.list()
+  sound = cracks.sound_stretch(plan.log, row.sawn)
+  found = faults.blank_faults(plan, row, sound, neighbors)
+  entered = row.timbers.map(timber => Candidate {
+    timber,
+    length: crosscuts.needed_length(plan.log, timber.design, row.sawn),
+    faults: faults.concerning(timber.design, found),
+  })
 
-  // Until the row's length is known, its crosscuts are measured from the first.
-  var verdicts = List<Verdict>(), next = 0
-  for timber in row.timbers {
-    invariant 0 <= next and next - plan.kerf <= sound.length() and are_in_turn(verdicts, plan.kerf)
-    invariant spans(Stretch { from: 0, to: next - plan.kerf }, verdicts)
-    invariant (next == 0) == every verdict in verdicts { verdict.cut is none }
-    invariant every verdict in verdicts {
-      is_upheld(verdict, plan, sawn, Stretch { from: 0, to: next - plan.kerf })
-    }
+  prove neighbors.is_empty() or every it in entered { it.faults.has(:neighbor(neighbors[0])) }
+  candidates = share_out(entered, sound.length(), plan.kerf)
+  used = crosscuts.aligned(plan, sound, row_length(candidates, plan.kerf))
+  verdicts = cut_in_turn(candidates, used.from, plan.kerf)
+  Judgment { row, neighbors: neighbors.list(), sound, used, verdicts }
+}
 
-    invariant if crowded.any(fault => fault is :neighbor(_)) {
-      every verdict in verdicts { not verdict.passes() }
-    }
+// A timber that has no crosscuts yet, and the length that it would take between them.
+data Candidate { timber: Timber, length: Int, faults: List<Fault> } where length > 0
 
-    design = timber.design
-    var found =
-      common.filter(fault => faults.concerns(fault, design.avoids_center, design.avoids_sapwood))
-    cut = Stretch { from: next, to: next + crosscuts.needed_length(log, design, sawn) }
-    if cut.to > sound.length() {
-      if row.timbers.size == 1 {
-        found.insert(0, faults.why_too_short(log, design, sawn, sound))
-      } else if found.is_empty() {
-        found.push(:lacks(cut.to - sound.length()))
-      }
-    }
+// From where it begins to where the next one does. A timber that fails takes no length.
+fn Candidate.stride(self, kerf: Kerf) -> Int {
+  if @faults.is_empty() { @length + kerf } else { 0 }
+}
 
-    if found.is_empty() {
-      verdicts.push(Verdict { timber, faults: [], cut })
-      next = cut.to + plan.kerf
+// From the first crosscut to the last, which needs no saw's width after it.
+fn row_length(candidates: [Candidate], kerf: Kerf) -> Int {
+  max(candidates.sum(candidate => candidate.stride(kerf)) - kerf, 0)
+}
+
+// Counting from the butt, this fails each timber that has no other fault but doesn't fit in the
+// sound length that's left.
+fn share_out(candidates: [Candidate], sound_length: Size, kerf: Kerf) -> List<Candidate> {
+  claim result.sum(it => it.stride(kerf)) - kerf <= sound_length
+  claim result.size == candidates.size
+  claim every index, after in result { is_kept_or_failed(candidates[index], after) }
+
+  var settled = List<Candidate>(), taken = 0
+  for candidate in candidates {
+    invariant taken == settled.sum(it => it.stride(kerf)) and taken - kerf <= sound_length
+
+    lacking = taken + candidate.length - sound_length
+    outcome = if candidate.faults.is_empty() and lacking > 0 {
+      Candidate { ..candidate, faults: [:lacks(lacking)] }
     } else {
-      verdicts.push(Verdict { timber, faults: found, cut: none })
+      candidate
     }
+
+    taken += outcome.stride(kerf)
+    settled.push(outcome)
   }
 
-  used = crosscuts.aligned(plan, sound, max(next - plan.kerf, 0))
-  Judgment {
-    row,
-    crowding: crowded.list(),
-    sound,
-    used,
-    verdicts: verdicts.map(it => Verdict { ..it, cut: it.cut.map(cut => cut.shifted(used.from)) }),
+  settled
+}
+
+spec fn is_kept_or_failed(before: Candidate, after: Candidate) -> Bool {
+  after == before or (after.timber == before.timber and not after.faults.is_empty())
+}
+
+// Gives crosscuts to the timbers that pass. The first is at `start`.
+fn cut_in_turn(candidates: [Candidate], start: Int, kerf: Kerf) -> List<Verdict> {
+  claim are_in_turn(result, kerf)
+  claim run_between(start, start + candidates.sum(it => it.stride(kerf)) - kerf, result)
+  claim result.size == candidates.size
+  claim every index, verdict in result { is_verdict_on(candidates[index], verdict) }
+
+  var verdicts = List<Verdict>(), next = start
+  for index, candidate in candidates {
+    invariant next == start + candidates[..index].sum(it => it.stride(kerf))
+    invariant are_in_turn(verdicts, kerf) and run_between(start, next - kerf, verdicts)
+    invariant next >= start and (next == start) == every verdict in verdicts { verdict.cut is none }
+
+    cut: Stretch? = if candidate.faults.is_empty() {
+      Stretch { from: next, to: next + candidate.length }
+    } else {
+      none
+    }
+
+    verdicts.push(Verdict { timber: candidate.timber, faults: candidate.faults, cut })
+    next += candidate.stride(kerf)
+  }
+
+  verdicts
+}
+
+spec fn is_verdict_on(candidate: Candidate, verdict: Verdict) -> Bool {
+  verdict.timber == candidate.timber and verdict.faults == candidate.faults and match verdict.cut {
+    none => not verdict.passes()
+    some(cut) => verdict.passes() and cut.to - cut.from == candidate.length
   }
 }

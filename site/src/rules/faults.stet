@@ -30,7 +30,7 @@ pub type Fault =
   | too_steep(one_in: Int)
   | neighbor(number: Int)
 
-pub table concerns(fault: Fault, avoids_center: Bool, avoids_sapwood: Bool) -> Bool {
+table concerns(fault: Fault, avoids_center: Bool, avoids_sapwood: Bool) -> Bool {
   :center or :stray_center | false | _     => false
   :sapwood                 | _     | false => false
   _                        | _     | _     => true
@@ -47,14 +47,34 @@ pub spec fn suits(plan: Plan, design: Design, sawn: Blank) -> Bool {
     and (sawn.top.y - sawn.butt.y).abs() * steepest_slope(sawn.height) <= log.length
 }
 
-// Why a blank is too short for the one timber that it holds.
-pub fn why_too_short(log: Trunk, design: Design, sawn: Blank, sound: Stretch) -> Fault {
+// Those of a blank's faults that fail a timber of this design.
+pub fn concerning(design: Design, found: [Fault]) -> List<Fault> {
+  found.filter(fault => concerns(fault, design.avoids_center, design.avoids_sapwood))
+}
+
+// All that's wrong with a blank as a whole, in the order that the carpenter is told it.
+pub fn blank_faults(plan: Plan, row: Row, sound: Stretch, neighbors: [Int]) -> List<Fault> {
+  claim every number in neighbors { result.has(:neighbor(number)) }
+
+  length_faults(plan.log, row, sound)
+    + wood_faults(plan, row)
+    + neighbors.map(number => Fault.neighbor(number))
+}
+
+// Why a blank is too short for the one timber that it holds. One that's shared is never too short
+// as a whole, since each of its timbers may still fit or say what it lacks.
+fn length_faults(log: Trunk, row: Row, sound: Stretch) -> List<Fault> {
+  if row.is_shared() { return [] }
+  design = row.timbers[0].design
+  (squaring, spare) = (crosscuts.squaring_wood(log, row.sawn), sound.length() - design.length)
   if design.length > log.length {
-    :too_long
-  } else if design.length > sound.length() {
-    :cracked(sound.length())
+    [:too_long]
+  } else if spare < 0 {
+    [:cracked(sound.length())]
+  } else if spare < squaring {
+    [:cannot_be_squared(squaring, spare)]
   } else {
-    :cannot_be_squared(crosscuts.squaring_wood(log, sawn), sound.length() - design.length)
+    []
   }
 }
 
@@ -95,11 +115,11 @@ pub fn wood_faults(plan: Plan, row: Row) -> List<Fault> {
 }
 
 // A neighbor that holds several timbers goes by the lowest of their numbers.
-pub fn crowding(all: [Row], row: Row, kerf: Int) -> List<Fault> {
-  claim result.any(fault => fault is :neighbor(_))
-    or every other in all { other == row or row.sawn.has_saw_room(other.sawn, kerf) }
+pub fn crowding_neighbors(all: [Row], row: Row, kerf: Int) -> List<Int> {
+  claim result.is_empty()
+    == every other in all { other == row or row.sawn.has_saw_room(other.sawn, kerf) }
 
   all
     .filter(other => not row.sawn.has_saw_room(other.sawn, kerf) and other != row)
-    .map(other => Fault.neighbor(other.lowest_number()))
+    .map(other => other.lowest_number())
 }

@@ -34,7 +34,7 @@ fn offer_of(plan: Plan, judged: Judgment, timber: Timber) -> Offer? {
   ways = [false, true].map(is_turned => Placement { ..line, is_turned })
   place = try ways.first_where(way => row.sawn.around(design.blank_at(way)) == row.sawn)
   joined = Row { ..row, timbers: row.timbers + [Timber { ..timber, place }] }
-  verdicts = checks.judge(plan, joined, judged.crowding).verdicts
+  verdicts = checks.judge(plan, joined, judged.neighbors).verdicts
   if verdicts[row.timbers.size].passes() { Offer { row, place } } else { none }
 }
 

@@ -8,6 +8,8 @@ pub data Row { timbers: List<Timber>, sawn: Blank } where sawn.width > 0 and saw
 
 pub fn Row.has(self, number: Int) -> Bool { @timbers.any(timber => timber.number == number) }
 
+pub fn Row.is_shared(self) -> Bool { @timbers.size > 1 }
+
 pub fn Row.numbers(self) -> List<Int> { @timbers.map(timber => timber.number) }
 
 pub fn Row.lowest_number(self) -> Int { @numbers().min() else panic("no row is empty") }

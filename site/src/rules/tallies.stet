@@ -24,6 +24,7 @@ pub fn tally(plan: Plan) -> Tally {
   var passed = List<Timber>(), missing = List<Timber>()
   for index, timber in plan.order.timbers {
     invariant is_permutation(passed + missing, plan.order.timbers[..index])
+    invariant every earlier in missing { not checks.passes(plan, earlier) }
 
     if blanks.first_where(it => it.row.timbers.has(timber)) is some(judged)
         and judged.verdict_on(timber) is some(verdict)
