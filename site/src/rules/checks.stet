@@ -27,6 +27,9 @@ pub fn Judgment.verdict_on(self, timber: Timber) -> read Verdict? {
   @verdicts.first_where(verdict => verdict.timber == timber)
 }
 
+// A blank is inked and sawn if any of its timbers passes.
+pub fn Judgment.is_sawn(self) -> Bool { @verdicts.any(verdict => verdict.passes()) }
+
 pub fn Judgment.passing(self) -> List<Int> {
   @verdicts.filter(verdict => verdict.passes()).map(verdict => verdict.timber.number)
 }

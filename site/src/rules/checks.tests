@@ -133,7 +133,7 @@ test "a timber that passes is in wood at every crosscut of a dented log" (
     bark = slice.log.top.bark.corners()
 
     // A slice is rounded to whole millimeters, so this looks just inside the blank.
-    edges = (slice.order.timbers[0].blank() else panic("it's placed")).grown_by(-2).on(:top)
+    edges = (slice.order.timbers[0].rough_sawn() else panic("it's placed")).grown_by(-2).on(:top)
     for x in edges.left..=edges.right by 2 {
       expect geometry.encloses(bark, at(x, edges.lower))
         and geometry.encloses(bark, at(x, edges.upper))

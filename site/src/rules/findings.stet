@@ -1,43 +1,37 @@
 // Where along the log each of a timber's faults lies, and how to say it to the carpenter.
 import ./blank { Blank }
-import ./checks { Judgment }
 import ./faults { Fault }
 import ./orders { Order }
 import ./plans { Plan }
 import ./rows { Row }
-import ./timbers { Timber }
+import ./tallies { Tally }
 import ./trunk { Trunk }
 
 pub type Whereabouts = at_butt | at_top | at_both_ends | inside(distance: Int) | no_one_place
 
 pub data Finding { fault: Fault, whereabouts: Whereabouts }
 
-// The findings of each of these timbers. `blanks` is what the checks made of the plan, which is
-// too much work to do again for each timber of a long list.
-pub fn findings_of(plan: Plan, blanks: [Judgment], timbers: [Timber]) -> List<List<Finding>> {
-  // By a timber's number: the index of its blank, and its position in that blank.
-  var seats = Map<Int, (Int, Int)>()
-  for index, judged in blanks {
-    for position, timber in judged.row.timbers { seats[timber.number] = (index, position) }
-  }
-
-  timbers.map(timber => {
-    (index, position) = seats.get(timber.number)
-      else return [Finding { fault: :not_placed, whereabouts: :no_one_place }]
-    judged = blanks[index]
-    judged.verdicts[position].faults.map(fault => {
-      whereabouts = match fault {
-        :bark | :center | :sapwood => locate(plan, at => is_unfit_at(plan, judged.row, fault, at))
-        :neighbor(number) => {
-          other = blanks[(seats.get(number) else panic("a neighbor is placed")).0]
-          locate(plan, at => is_crowded_at(plan, judged.row.sawn, other.row.sawn, at))
-        }
-        else => Whereabouts.no_one_place
+// `counted` is the plan's tally, which is too much work to do again for each timber of a long list.
+pub fn findings_of(plan: Plan, counted: Tally, number: Int) -> List<Finding> {
+  verdict = counted.verdict_on(number)
+    else return [Finding { fault: :not_placed, whereabouts: :no_one_place }]
+  row = row_of_placed(counted, number)
+  verdict.faults.map(fault => {
+    whereabouts = match fault {
+      :bark | :center | :sapwood => locate(plan, at => is_unfit_at(plan, row, fault, at))
+      :neighbor(other) => {
+        beside = row_of_placed(counted, other)
+        locate(plan, at => is_crowded_at(plan, row.sawn, beside.sawn, at))
       }
+      else => Whereabouts.no_one_place
+    }
 
-      Finding { fault, whereabouts }
-    })
+    Finding { fault, whereabouts }
   })
+}
+
+fn row_of_placed(counted: Tally, number: Int) -> read Row {
+  (counted.blank_of(number) else panic("a timber that's placed has a blank")).row
 }
 
 const stations = 40

@@ -1,11 +1,12 @@
 import random
+import ./checks
 import ./geometry { Point }
 import ./samples { at, post, put, round_log, short_board }
-import ./timbers { Design }
+import ./timbers { Design, Timber }
 import ./trunk
 
 pub fn sentences(plan: Plan, timber: Timber) -> List<Text> {
-  findings_of(plan, checks.judge_all(plan), [timber])[0].map(finding => finding.sentence(plan))
+  findings_of(plan, tallies.tally(plan), timber.number).map(finding => finding.sentence(plan))
 }
 
 fn said_of(take plan: Plan, design: Design, butt: Point, top: Point) -> List<Text> {
@@ -96,7 +97,8 @@ test "each timber's faults are put where slices of the whole plan show them" (se
   }
 
   slices = List.filled_by(41, index => samples.slice_of(plan, 100 * index))
-  ordered = plan.order.timbers
-  expect findings_of(plan, checks.judge_all(plan), ordered)
-    == ordered.map(timber => plain_findings(plan, slices, timber))
+  counted = tallies.tally(plan)
+  for timber in plan.order.timbers {
+    expect findings_of(plan, counted, timber.number) == plain_findings(plan, slices, timber)
+  }
 }

@@ -19,11 +19,11 @@ pub fn Row.timber_or_first(self, number: Int?) -> Timber {
 }
 
 // Whether a timber has to be sawn smaller once it has been cut from the blank.
-pub fn Row.is_larger_than(self, timber: Timber) -> Bool { timber.blank() != @sawn }
+pub fn Row.is_larger_than(self, timber: Timber) -> Bool { timber.rough_sawn() != @sawn }
 
 // Whether a timber's own section, with its allowance, is in a blank and on its middle line.
 pub spec fn lies_in(timber: Timber, sawn: Blank) -> Bool {
-  timber.blank() is some(own)
+  timber.rough_sawn() is some(own)
     and own.width <= sawn.width
     and own.height <= sawn.height
     and own.butt.x + own.width / 2 == sawn.butt.x + sawn.width / 2
@@ -38,8 +38,8 @@ pub spec fn is_row_of(order: Order, row: Row) -> Bool {
     and (every timber in row.timbers {
       every other in order.timbers { row.timbers.has(other) == other.shares_with(timber) }
     })
-    and (any timber in row.timbers { timber.blank()?.width == row.sawn.width })
-    and (any timber in row.timbers { timber.blank()?.height == row.sawn.height })
+    and (any timber in row.timbers { timber.rough_sawn()?.width == row.sawn.width })
+    and (any timber in row.timbers { timber.rough_sawn()?.height == row.sawn.height })
 }
 
 // The row that a timber of this order is in, if it's placed.
@@ -49,18 +49,18 @@ pub fn row_of(order: Order, timber: Timber) -> Row? {
     row.timbers.has(timber) and is_row_of(order, row)
   }
 
-  var sawn = try timber.blank()
+  var sawn = try timber.rough_sawn()
   if timber.seat is none { return Row { timbers: [timber], sawn } }
   sharing = order.sharing_with(timber)
   for index, other in sharing {
     invariant if order.timbers.has(timber) {
       lies_in(timber, sawn)
         and (every done in sharing[..index] { lies_in(done, sawn) })
-        and (any widest in sharing { widest.blank()?.width == sawn.width })
-        and (any tallest in sharing { tallest.blank()?.height == sawn.height })
+        and (any widest in sharing { widest.rough_sawn()?.width == sawn.width })
+        and (any tallest in sharing { tallest.rough_sawn()?.height == sawn.height })
     }
 
-    sawn = sawn.around(other.blank() else panic("a timber that has a seat is placed"))
+    sawn = sawn.around(other.rough_sawn() else panic("a timber that has a seat is placed"))
   }
 
   Row { timbers: sharing, sawn }

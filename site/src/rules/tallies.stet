@@ -1,12 +1,20 @@
 // What a plan gets from the log, and what it doesn't.
-import ./checks { Judgment }
+import ./checks { Judgment, Verdict }
 import ./plans { Kerf, Plan }
 import ./sawing
 import ./timbers { Timber }
 import ./trunk
 
 // A timber that's placed but fails its checks is missing too, since it mustn't be sawn.
-pub data Tally { passed: List<Timber>, missing: List<Timber>, blanks: List<Judgment> }
+pub type Tally {
+  pub readonly passed: List<Timber>,
+  pub readonly missing: List<Timber>,
+  pub readonly blanks: List<Judgment>,
+  by_number: Map<Int, Entry>,
+}
+
+// Where a placed timber's verdict is: which of the blanks, and which of that blank's verdicts.
+data Entry { blank: Size, verdict: Size }
 
 pub fn tally(plan: Plan) -> Tally {
   claim every timber in result.passed { checks.passes(plan, timber) }
@@ -21,27 +29,55 @@ pub fn tally(plan: Plan) -> Tally {
   }
 
   blanks = checks.judge_all(plan)
-  var passed = List<Timber>(), missing = List<Timber>()
+  var passed = List<Timber>(), missing = List<Timber>(), by_number = Map<Int, Entry>()
   for index, timber in plan.order.timbers {
     invariant is_permutation(passed + missing, plan.order.timbers[..index])
     invariant every earlier in missing { not checks.passes(plan, earlier) }
 
-    if blanks.first_where(it => it.row.timbers.has(timber)) is some(judged)
-        and judged.verdict_on(timber) is some(verdict)
-        and verdict.passes() {
+    entry = entry_for(blanks, timber)
+    if entry is some(found) { by_number[timber.number] = found }
+    if entry is some(found) and blanks[found.blank].verdicts[found.verdict].passes() {
       passed.push(timber)
     } else {
       missing.push(timber)
     }
   }
 
-  Tally { passed, missing, blanks }
+  Tally { passed, missing, blanks, by_number }
 }
 
-// The blanks that are inked and sawn, which are those in which some timber passes.
-pub fn Tally.inked(self) -> List<Judgment> {
-  @blanks.filter(judged => judged.verdicts.any(verdict => verdict.passes()))
+fn entry_for(blanks: [Judgment], timber: Timber) -> Entry? {
+  blank = try blanks.find_where(it => it.row.timbers.has(timber))
+  Entry { blank, verdict: try blanks[blank].verdicts.find_where(it => it.timber == timber) }
 }
+
+// A timber that isn't placed has no blank and no verdict.
+pub fn Tally.blank_of(self, number: Int) -> read Judgment? {
+  @blanks[(try @by_number.get(number)).blank]
+}
+
+pub fn Tally.verdict_on(self, number: Int) -> read Verdict? {
+  entry = try @by_number.get(number)
+  @blanks[entry.blank].verdicts[entry.verdict]
+}
+
+pub table Standing | label: Str {
+  passes           | "passes"
+  fails_checks     | "fails"
+  not_placed       | "not placed"
+}
+
+pub fn Tally.standing_of(self, timber: Timber) -> Standing {
+  if @verdict_on(timber.number) is some(verdict) and verdict.passes() {
+    :passes
+  } else if timber.place is none {
+    :not_placed
+  } else {
+    :fails_checks
+  }
+}
+
+pub fn Tally.inked(self) -> List<Judgment> { @blanks.filter(judged => judged.is_sawn()) }
 
 // The numbers of each group that no through cut parts. A blank that isn't inked is in no cut's way.
 pub fn Tally.locked_groups(self, kerf: Kerf) -> List<List<Int>> {

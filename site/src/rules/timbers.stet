@@ -90,8 +90,8 @@ pub fn Timber.shares_with(self, other: Timber) -> Bool {
   @number == other.number or (@seat is not none and @seat?.blank == other.seat?.blank)
 }
 
-// Its own section with its allowance. A blank that it shares may be larger.
-pub fn Timber.blank(self) -> Blank? { @design.blank_at(try @place) }
+// Its own section with its allowance. The blank that it's cut from is its Row's, and may be larger.
+pub fn Timber.rough_sawn(self) -> Blank? { @design.blank_at(try @place) }
 
 pub fn Timber.title(self) -> Text { "{@number} · {@design.name}" }
 

@@ -6,6 +6,7 @@ import ../rules/blank { End }
 import ../rules/geometry { Point }
 import ../rules/moves
 import ../rules/plans { Plan }
+import ../rules/rows
 import ../rules/timbers { Placement, Timber }
 import ./workshop
 
@@ -57,15 +58,17 @@ pub fn drag_on_end(frame: Frame, event: PointerEvent) {
   held = dragged_by(event) else return
   start = held.timber.place else return
   if not (0.0 <= event.x <= event.width and 0.0 <= event.y <= event.height) {
-    sharing = held.plan.order.sharing_with(held.timber)
-    title = if sharing.size == 1 {
-      held.timber.title()
+    row = rows.row_of(held.plan.order, held.timber) else panic("it's placed")
+    title = if row.is_shared() {
+      "Timbers {labels.listed(row.numbers())}"
     } else {
-      "Timbers {labels.listed(sharing.map(timber => timber.number))}"
+      held.timber.title()
     }
 
     @carried = Carried { title, x: event.client_x, y: event.client_y }
-    return workshop.preview(plan => for timber in sharing { plan.order.place(timber.number, none) })
+    return workshop.preview(
+      plan => for timber in row.timbers { plan.order.place(timber.number, none) }
+    )
   }
 
   step = frame.pointed_at(event).minus(frame.pointed_at(held.press))

@@ -26,7 +26,13 @@ pub live tally = tallies.tally(@plan)
 pub live locked_groups = @tally.locked_groups(@plan.kerf)
 pub live volumes = @tally.volumes(@log)
 pub live selected = @plan.order.timbers.first_where(timber => timber.number == @selected_number)
-pub live selected_blank = @tally.blanks.first_where(judged => is_selected(judged.row))
+
+pub live selected_blank = if @selected_number is some(number) {
+  @tally.blank_of(number)
+} else {
+  none
+}
+
 pub live can_go_back = @history.can_undo()
 pub live can_go_forward = @history.can_redo()
 pub live is_saved_plan_unreadable = @store.is_unreadable
@@ -36,8 +42,6 @@ pub live ends_with_stray_centers =
   End.all.filter(end => not @settled.log.end(end).holds_its_center())
 
 pub live extent = frames.extent_for(@settled.log)
-
-pub fn passes(number: Int) -> Bool { @tally.passed.any(timber => timber.number == number) }
 
 pub fn is_selected(row: Row) -> Bool { @selected_number is some(number) and row.has(number) }
 

@@ -4,25 +4,9 @@ import ../rules/timbers { Timber }
 import ../state/handling
 import ../state/workshop
 
-table Standing | label: Str {
-  passes       | "passes"
-  fails_checks | "fails"
-  not_placed   | "not placed"
-}
-
-fn standing_of(timber: Timber) -> Standing {
-  if workshop.passes(timber.number) {
-    :passes
-  } else if timber.place is none {
-    :not_placed
-  } else {
-    :fails_checks
-  }
-}
-
 // `id` has to be unique on the page.
 pub view Chip(timber: Timber, id: HtmlName, label: Str? = none) {
-  live standing = standing_of(timber)
+  live standing = workshop.tally.standing_of(timber)
 
   <button
     class="plain timber-chip"
@@ -47,7 +31,7 @@ pub view Chip(timber: Timber, id: HtmlName, label: Str? = none) {
 // The timbers of one blank, from the butt. These only select.
 pub view RowChips(row: Row) {
   for timber in row.timbers {
-    standing = standing_of(timber)
+    standing = workshop.tally.standing_of(timber)
     <button
       class="plain timber-chip in-row"
       data-standing={standing.name}

@@ -37,7 +37,7 @@ pub view Faces(timber: Timber, judged: Judgment) {
 
 // A timber that has its blank to itself shows where it would be cut, even while it fails.
 fn cut_to_show(timber: Timber, judged: Judgment) -> Stretch? {
-  if judged.row.timbers.size > 1 { return judged.verdict_on(timber)?.cut }
+  if judged.row.is_shared() { return judged.verdict_on(timber)?.cut }
   needed = crosscuts.needed_length(workshop.log, timber.design, judged.row.sawn)
   crosscuts.aligned(workshop.plan, judged.sound, needed)
 }

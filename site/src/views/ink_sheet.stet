@@ -101,7 +101,9 @@ view Totals() {
 fn cubic_meters(cubic_millimeters: F64) -> Text { "{(cubic_millimeters / 1e9).to_fixed(3)} m³" }
 
 view Missing() {
-  live found = findings.findings_of(workshop.plan, workshop.tally.blanks, workshop.tally.missing)
+  live found = workshop.tally.missing.map(timber => {
+    findings.findings_of(workshop.plan, workshop.tally, timber.number)
+  })
 
   (missing, ordered) = (workshop.tally.missing, workshop.plan.order.timbers.size)
 

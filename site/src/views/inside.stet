@@ -62,17 +62,18 @@ fn at_crosscut(sawn: Blank) -> Blank { sawn.slice_at(viewing.crosscut, workshop.
 // timber passes has all its numbers.
 view CutBlank(judged: Judgment, frame: Frame, center: geometry.Point) {
   here = judged.timber_at(viewing.crosscut)
-  is_sawn = not judged.passing().is_empty()
 
   <Piece
     sawn={at_crosscut(judged.row.sawn)}
     passing={if here is some(timber) { [timber.number] } else { [] }}
-    failing={if is_sawn { [] } else { judged.failing() }}
+    failing={if judged.is_sawn() { [] } else { judged.failing() }}
     frame={frame}
     center={center}
     class.selected={workshop.is_selected(judged.row)}
   >
-    if here is some(timber) and judged.row.is_larger_than(timber) and timber.blank() is some(own) {
+    if here is some(timber)
+        and judged.row.is_larger_than(timber)
+        and timber.rough_sawn() is some(own) {
       <path class="resawn" d={paths.polygon(at_crosscut(own).on(:top).corners())}/>
     }
   </Piece>
@@ -87,8 +88,8 @@ fn standing_beams() -> List<Beam> {
     Beam {
       number: row.lowest_number(),
       blank: Blank { ..row.sawn, butt: at_crosscut(row.sawn).top },
-      is_shared: row.timbers.size > 1,
-      is_sawn: not judged.passing().is_empty(),
+      is_shared: row.is_shared(),
+      is_sawn: judged.is_sawn(),
       is_selected: workshop.is_selected(row),
     }
   })

@@ -24,11 +24,11 @@ pub view Inspector(timber: Timber) {
         "{timber.design.size_text()} mm, {sawing} {timber.design.sawn_width()} × {timber.design.sawn_thickness()}"
       </p>
       if timber.place is not none { <Moves/> }
-      if workshop.selected_blank is some(judged) and judged.row.timbers.size > 1 {
+      if workshop.selected_blank is some(judged) and judged.row.is_shared() {
         <Trades timber={timber} row={judged.row}/>
       }
       <Verdict timber={timber}/>
-      if not workshop.tally.passed.has(timber) {
+      if workshop.tally.standing_of(timber) != :passes {
         <div class="row moves">
           <button class="small" on.click={placing.find_place(timber)}>"Find a place"</button>
           if timber.place is none {
@@ -106,7 +106,7 @@ view Move(command: commands.Command, tip: Str, shortcut: Str, children: view(), 
 }
 
 view Verdict(timber: Timber) {
-  live found = findings.findings_of(workshop.plan, workshop.tally.blanks, [timber])[0]
+  live found = findings.findings_of(workshop.plan, workshop.tally, timber.number)
 
   <ul class="verdict" aria-live="polite">
     if @found.is_empty() {

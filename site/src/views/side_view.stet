@@ -22,7 +22,7 @@ pub view SideView(judged: Judgment) {
         }
         for verdict in judged.verdicts key verdict.timber.number {
           cut = verdict.cut else continue
-          own = verdict.timber.blank() else continue
+          own = verdict.timber.rough_sawn() else continue
           <rect
             class="timber"
             class.selected={workshop.selected == verdict.timber}
