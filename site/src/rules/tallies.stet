@@ -28,19 +28,30 @@ pub fn tally(plan: Plan) -> Tally {
     result.blanks.first_where(it => it.row.timbers.has(timber)) == checks.judgment_of(plan, timber)
   }
 
+  // What's shown of one timber agrees with the lists.
+  claim every timber in plan.order.timbers {
+    (result.standing_of(timber) == :passes) == result.passed.has(timber)
+  }
+
   blanks = checks.judge_all(plan)
+  prove every judged in blanks {
+    every timber in judged.row.timbers { judged.verdict_on(timber) is not none }
+  }
+
   var passed = List<Timber>(), missing = List<Timber>(), by_number = Map<Int, Entry>()
   for index, timber in plan.order.timbers {
     invariant is_permutation(passed + missing, plan.order.timbers[..index])
+    invariant every earlier in passed { passes_at(blanks, entry_for(blanks, earlier)) }
+    invariant every earlier in missing { not passes_at(blanks, entry_for(blanks, earlier)) }
     invariant every earlier in missing { not checks.passes(plan, earlier) }
+    invariant every at, other in plan.order.timbers {
+      by_number.get(other.number) == if at < index { entry_for(blanks, other) } else { none }
+    }
 
     entry = entry_for(blanks, timber)
+    prove passes_at(blanks, entry) == checks.passes(plan, timber)
     if entry is some(found) { by_number[timber.number] = found }
-    if entry is some(found) and blanks[found.blank].verdicts[found.verdict].passes() {
-      passed.push(timber)
-    } else {
-      missing.push(timber)
-    }
+    if passes_at(blanks, entry) { passed.push(timber) } else { missing.push(timber) }
   }
 
   Tally { passed, missing, blanks, by_number }
@@ -49,6 +60,10 @@ pub fn tally(plan: Plan) -> Tally {
 fn entry_for(blanks: [Judgment], timber: Timber) -> Entry? {
   blank = try blanks.find_where(it => it.row.timbers.has(timber))
   Entry { blank, verdict: try blanks[blank].verdicts.find_where(it => it.timber == timber) }
+}
+
+fn passes_at(blanks: [Judgment], entry: Entry?) -> Bool {
+  entry is some(found) and blanks[found.blank].verdicts[found.verdict].passes()
 }
 
 // A timber that isn't placed has no blank and no verdict.
@@ -68,7 +83,7 @@ pub table Standing | label: Str {
 }
 
 pub fn Tally.standing_of(self, timber: Timber) -> Standing {
-  if @verdict_on(timber.number) is some(verdict) and verdict.passes() {
+  if passes_at(@blanks, @by_number.get(timber.number)) {
     :passes
   } else if timber.place is none {
     :not_placed
