@@ -8,7 +8,7 @@ import ./orders { asks_the_same }
 import ./plans { Plan }
 import ./rings { Growth }
 import ./rows
-import ./sawing
+import ./sawing { Member }
 import ./spots { Habit, Pull }
 import ./tallies
 import ./timbers { Placement, Timber }
@@ -82,12 +82,21 @@ fn choose(
   passing = sawing.members(blanks)
   suited: read Offer? = offers.first_where(offer => {
     grain.gets_its_wish(growth, timber.design, offer.place)
-      and sawing.comes_free(offer.row.sawn, passing, plan.kerf)
+      and sawing.comes_free(
+        Member { number: timber.number, sawn: offer.row.sawn },
+        passing,
+        plan.kerf,
+      )
   })
 
   if suited is some(offer) { return Choice.join(offer) }
-  spare: read Offer? =
-    offers.first_where(offer => sawing.comes_free(offer.row.sawn, passing, plan.kerf))
+  spare: read Offer? = offers.first_where(
+    offer => sawing.comes_free(
+      Member { number: timber.number, sawn: offer.row.sawn },
+      passing,
+      plan.kerf,
+    )
+  )
   if spare is none or second_best != :spare_length {
     for habit in habits {
       place = spots.find_spot(plan, passing, growth, timber, habit) else continue
@@ -181,15 +190,18 @@ fn habit_for(plan: Plan, number: Int, edit rng: random.Rng) -> Habit {
 
 // More finished wood is better, so a post is never given up for two laths. After that, more timbers
 // with the right grain are.
-pub fn merit(plan: Plan) -> (Int, Int) {
+pub data Merit { finished_volume: Int, with_their_grain: Int }
+pub Merit is Ordered
+
+pub fn merit(plan: Plan) -> Merit {
   passed = tallies.tally(plan).passed
   growth = rings.growth_of(plan.log)
-  (
-    passed.sum(timber => timber.design.volume()),
-    passed.count(
+  Merit {
+    finished_volume: passed.sum(timber => timber.design.volume()),
+    with_their_grain: passed.count(
       timber => timber.place is some(place) and grain.gets_its_wish(growth, timber.design, place)
     ),
-  )
+  }
 }
 
-pub fn is_perfect(plan: Plan) -> Bool { merit(plan).1 == plan.order.timbers.size }
+pub fn is_perfect(plan: Plan) -> Bool { merit(plan).with_their_grain == plan.order.timbers.size }

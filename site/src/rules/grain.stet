@@ -1,7 +1,7 @@
 // Predicts the grain on each face of a timber, from the angle at which the rings meet that face.
 import math { tau }
-import ./geometry { Segment }
 import ./blank { Blank, End }
+import ./geometry { Segment }
 import ./rings { Growth, Rings, mix }
 import ./timbers { Design, GrainWish, Placement }
 
@@ -89,9 +89,9 @@ fn wide_pairs(piece: Blank) -> List<[Face; 2]> {
   pairs
 }
 
-// Whether the wood on one ray from the center suits a timber: with lines on all four faces if
+// Whether the wood on one ray from the center is good for a timber: with lines on all four faces if
 // that's its wish, and otherwise with straight grain on its wide faces.
-pub fn suits(end_rings: Rings, angle: F64, wish: GrainWish, piece: Blank) -> Bool {
+pub fn is_good_ray(end_rings: Rings, angle: F64, wish: GrainWish, piece: Blank) -> Bool {
   outward = end_rings.outward(angle)
   level = grain_for(ring_degrees(outward, true).abs())
   plumb = grain_for(ring_degrees(outward, false).abs())
@@ -109,7 +109,7 @@ pub fn good_wedges(end_rings: Rings, wish: GrainWish, piece: Blank) -> List<Wedg
   var wedges = List<Wedge>(), was_good = false
   for step in 0..wedge_steps {
     (from, to) = (tau * F64(step) / F64(wedge_steps), tau * F64(step + 1) / F64(wedge_steps))
-    is_good = suits(end_rings, (from + to) / 2.0, wish, piece)
+    is_good = is_good_ray(end_rings, (from + to) / 2.0, wish, piece)
     if is_good and was_good {
       wedges[wedges.size - 1].to = to
     } else if is_good {

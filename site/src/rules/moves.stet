@@ -26,22 +26,24 @@ pub fn snap(plan: Plan, timber: Timber, place: Placement, ends: [End], reach: In
   for other in all {
     if other.has(timber.number) { continue }
     zone = other.sawn.grown_by(plan.kerf)
-    (rightward, leftward, up, down) = ways_out(sawn, zone, ends)
-    if up > 0 and down > 0 { sideways.extend([rightward, -leftward]) }
-    if rightward > 0 and leftward > 0 { upward.extend([up, -down]) }
+    out = ways_out(sawn, zone, ends)
+    if out.up > 0 and out.down > 0 { sideways.extend([out.right, -out.left]) }
+    if out.right > 0 and out.left > 0 { upward.extend([out.up, -out.down]) }
   }
 
   Point { x: shortest(sideways, reach), y: shortest(upward, reach) }
 }
 
-// How far a blank would have to go right, left, up or down to be just clear of a zone.
-pub fn ways_out(sawn: Blank, zone: Blank, ends: [End]) -> (Int, Int, Int, Int) {
-  (
-    most(ends, end => zone.on(end).right - sawn.on(end).left),
-    most(ends, end => sawn.on(end).right - zone.on(end).left),
-    most(ends, end => zone.on(end).upper - sawn.on(end).lower),
-    most(ends, end => sawn.on(end).upper - zone.on(end).lower),
-  )
+// How far a blank would have to go each way to be just clear of a zone.
+pub data WaysOut { right: Int, left: Int, up: Int, down: Int }
+
+pub fn ways_out(sawn: Blank, zone: Blank, ends: [End]) -> WaysOut {
+  WaysOut {
+    right: most(ends, end => zone.on(end).right - sawn.on(end).left),
+    left: most(ends, end => sawn.on(end).right - zone.on(end).left),
+    up: most(ends, end => zone.on(end).upper - sawn.on(end).lower),
+    down: most(ends, end => sawn.on(end).upper - zone.on(end).lower),
+  }
 }
 
 fn most(ends: [End], distance: fn(End) -> Int) -> Int {

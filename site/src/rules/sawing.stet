@@ -192,10 +192,11 @@ fn is_still_joined(piece: [Member]) -> Bool {
   piece.any(member => member.sawn != piece[0].sawn)
 }
 
-// Whether through cuts would free a blank from the others in a piece. If so it locks no other
-// either, since the cuts that parted the rest still do.
-pub fn comes_free(sawn: Blank, others: [Member], kerf: Kerf) -> Bool {
-  var piece = others.list() + [Member { number: 0, sawn }]
+// Whether through cuts would free a newcomer's blank from the others in a piece. If so it locks no
+// other either, since the cuts that parted the rest still do.
+pub fn comes_free(newcomer: Member, others: [Member], kerf: Kerf) -> Bool {
+  sawn = newcomer.sawn
+  var piece = others.list() + [newcomer]
   while piece.any(member => member.sawn != sawn) {
     cut = through_cut(piece, kerf) else return false
     side = cut.is_past(sawn)

@@ -41,15 +41,15 @@ pub fn find_spot(
   free.sort_by(place => habit.pull.rank(place.top.minus(plan.log.top.center)))
 
   wished = free.first_where(place => {
-    seems_to_suit(growth, design, place)
-      and is_sound(plan, timber, others, passing, place)
+    seems_to_get_its_wish(growth, design, place)
+      and can_go_at(plan, timber, others, passing, place)
       and grain.gets_its_wish(growth, design, place)
   })
 
   if wished is not none {
     wished
   } else {
-    free.first_where(place => is_sound(plan, timber, others, passing, place))
+    free.first_where(place => can_go_at(plan, timber, others, passing, place))
   }
 }
 
@@ -61,7 +61,8 @@ fn Pull.rank(self, offset: Point) -> Int {
   }
 }
 
-fn is_sound(
+// Whether the timber would pass in a blank of its own there, and be locked with no other.
+fn can_go_at(
   plan: Plan,
   timber: Timber,
   others: [Blank],
@@ -69,7 +70,7 @@ fn is_sound(
   place: Placement,
 ) -> Bool {
   sawn = timber.design.blank_at(place)
-  sawing.comes_free(sawn, passing, plan.kerf)
+  sawing.comes_free(Member { number: timber.number, sawn }, passing, plan.kerf)
     and checks.judge(plan, Row { timbers: [Timber { ..timber, place }], sawn }, []).verdicts[0]
       .passes()
     and others.all(other => sawn.has_saw_room(other, plan.kerf))
@@ -90,8 +91,8 @@ fn free_spots(
 
   // Where the timber's middle may not be, apart from on the edge.
   barred = others.map(other => {
-    (rightward, leftward, up, down) = moves.ways_out(shape, other.grown_by(plan.kerf), End.all)
-    Rectangle { left: -leftward, right: rightward, lower: -down, upper: up }
+    out = moves.ways_out(shape, other.grown_by(plan.kerf), End.all)
+    Rectangle { left: -out.left, right: out.right, lower: -out.down, upper: out.up }
   })
 
   xs = grid(reach) + barred.flat_map(zone => [zone.right, zone.left])
@@ -125,7 +126,7 @@ fn grid(reach: Int) -> List<Int> {
 }
 
 // A quick look at the corners on the top end, which rules out most spots with the wrong grain.
-fn seems_to_suit(growth: Growth, design: Design, place: Placement) -> Bool {
+fn seems_to_get_its_wish(growth: Growth, design: Design, place: Placement) -> Bool {
   if design.grain == :any_grain
       or (design.grain == :wide_faces and design.width == design.thickness) {
     return true
@@ -135,5 +136,5 @@ fn seems_to_suit(growth: Growth, design: Design, place: Placement) -> Bool {
   center = geometry.nearest(growth.top.x, growth.top.y)
   piece.on(:top)
     .corners()
-    .all(corner => grain.suits(growth.top, corner.minus(center).angle(), design.grain, piece))
+    .all(corner => grain.is_good_ray(growth.top, corner.minus(center).angle(), design.grain, piece))
 }
