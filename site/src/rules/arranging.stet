@@ -1,7 +1,6 @@
 // Lays out the timbers that are missing, round those that already pass.
 import random
 import ./checks { Judgment }
-import ./geometry { Point }
 import ./grain
 import ./joining { Offer }
 import ./orders { asks_the_same }
@@ -9,35 +8,28 @@ import ./plans { Plan }
 import ./rings { Growth }
 import ./rows
 import ./sawing { Member }
-import ./spots { Habit, Pull }
+import ./spots { Habit }
+import ./strategies { Lean, SecondBest, Strategy }
 import ./tallies
 import ./timbers { Placement, Timber }
 
-pub const attempts = 16
-
-// One try, which goes from the largest timber to the smallest, more or less. Each number gives
-// another layout, and the caller keeps the best.
-pub fn attempt(plan: Plan, number: Int) -> Plan {
+// One try. Each strategy gives another layout, and the caller keeps the best.
+pub fn attempt(plan: Plan, strategy: Strategy) -> Plan {
   claim only_moves_timbers(plan, result)
 
-  var rng = random.new(number), arranged = without_failures(plan)
-  growth = rings.growth_of(plan.log)
-  habit = habit_for(plan, number, edit rng)
-  var waiting = arranged.order.timbers.filter(timber => timber.place is none).map(timber => {
-    (
-      timber,
-      F64(timber.design.width * timber.design.thickness) * (1.0 + rng.float() * F64(number / 4)),
-    )
-  })
+  var rng = random.new(strategy.seed), arranged = without_failures(plan)
+  search = Search {
+    growth: rings.growth_of(plan.log),
+    habits: [strategy.habit(plan.log, edit rng)],
+    second_best: strategy.second_best,
+  }
 
-  // Of two that are as thick, the longer goes first, and the shorter may fit after it.
-  waiting.sort_with((a, b) => a.1 > b.1 or (a.1 == b.1 and a.0.design.length > b.0.design.length))
-  second_best = if (number + number / 4) % 2 == 0 { SecondBest.better_grain } else { :spare_length }
+  waiting = arranged.order.timbers.filter(timber => timber.place is none)
   var hopeless = List<timbers.Design>(), blanks = checks.judge_all(arranged)
-  for (timber, _) in waiting {
+  for timber in strategy.in_turn(waiting, edit rng) {
     if hopeless.has(timber.design) { continue }
     offers = joining.offers_among(arranged, blanks, timber)
-    choice = choose(arranged, blanks, offers, growth, timber, [habit], second_best) else {
+    choice = search.choose(arranged, blanks, offers, timber) else {
       hopeless.push(timber.design)
       continue
     }
@@ -65,50 +57,45 @@ fn Choice.apply(self, edit plan: Plan, number: Int) {
   }
 }
 
-// What a timber takes if no blank that it could join gives it its grain: any new wood, new wood
-// only if that gives the grain, or the spare length all the same.
-type SecondBest = new_wood | better_grain | spare_length
+// How a place is chosen, whichever timber it's for. The habits are tried in order.
+data Search { growth: Growth, habits: List<Habit>, second_best: SecondBest }
 
 // The timber is out of the plan, and `blanks` are the plan's.
-fn choose(
-  plan: Plan,
-  blanks: [Judgment],
-  offers: [Offer],
-  growth: Growth,
-  timber: Timber,
-  habits: [Habit],
-  second_best: SecondBest,
-) -> Choice? {
+fn Search.choose(self, plan: Plan, blanks: [Judgment], offers: [Offer], timber: Timber) -> Choice? {
   passing = sawing.members(blanks)
-  suited: read Offer? = offers.first_where(offer => {
-    grain.gets_its_wish(growth, timber.design, offer.place)
-      and sawing.comes_free(
-        Member { number: timber.number, sawn: offer.row.sawn },
-        passing,
-        plan.kerf,
-      )
+  best: read Offer? = offers.first_where(offer => {
+    @gives_grain(timber, offer.place) and locks_none(plan, passing, timber, offer)
   })
 
-  if suited is some(offer) { return Choice.join(offer) }
-  spare: read Offer? = offers.first_where(
-    offer => sawing.comes_free(
-      Member { number: timber.number, sawn: offer.row.sawn },
-      passing,
-      plan.kerf,
-    )
-  )
-  if spare is none or second_best != :spare_length {
-    for habit in habits {
-      place = spots.find_spot(plan, passing, growth, timber, habit) else continue
-      if spare is none
-          or second_best == :new_wood
-          or grain.gets_its_wish(growth, timber.design, place) {
-        return Choice.new_wood(place)
-      }
+  if best is some(offer) { return Choice.join(offer) }
+  spare = offers.first_where(offer => locks_none(plan, passing, timber, offer))
+    else return Choice.new_wood(try @find_new_wood(plan, passing, timber))
+  preferred: Placement? = match @second_best {
+    :new_wood => @find_new_wood(plan, passing, timber)
+    :better_grain => {
+      found = @find_new_wood(plan, passing, timber)
+      if found is some(place) and @gives_grain(timber, place) { found } else { none }
     }
+    :spare_length => none
   }
 
-  Choice.join(try spare)
+  if preferred is some(place) { Choice.new_wood(place) } else { Choice.join(spare) }
+}
+
+fn Search.find_new_wood(self, plan: Plan, passing: [Member], timber: Timber) -> Placement? {
+  for habit in @habits {
+    if spots.find_spot(plan, passing, @growth, timber, habit) is some(place) { return place }
+  }
+
+  none
+}
+
+fn Search.gives_grain(self, timber: Timber, place: Placement) -> Bool {
+  grain.gets_its_wish(@growth, timber.design, place)
+}
+
+fn locks_none(plan: Plan, passing: [Member], timber: Timber, offer: Offer) -> Bool {
+  sawing.comes_free(Member { number: timber.number, sawn: offer.row.sawn }, passing, plan.kerf)
 }
 
 // The search can't drop a timber that's hard to place, or shrink it, or narrow the saw.
@@ -131,9 +118,13 @@ pub fn with_a_place_for(plan: Plan, timber: Timber) -> Plan? {
 
   var moved = plan
   moved.order.place(timber.number, none)
-  habits = leans(plan).map(lean => Habit { pull: :inward, lean })
-  (offers, growth) = (joining.offers(plan, timber), rings.growth_of(plan.log))
-  choice = try choose(moved, checks.judge_all(moved), offers, growth, timber, habits, :new_wood)
+  search = Search {
+    growth: rings.growth_of(plan.log),
+    habits: Lean.all.map(lean => Habit { pull: :inward, lean: lean.step_in(plan.log) }),
+    second_best: :new_wood,
+  }
+
+  choice = try search.choose(moved, checks.judge_all(moved), joining.offers(plan, timber), timber)
   choice.apply(edit moved, timber.number)
 
   // Its leaving may let another pass, which could then be locked, or take a third one's length.
@@ -171,21 +162,6 @@ fn without_failures(plan: Plan) -> Plan {
   }
 
   cleared
-}
-
-// Along the grain is best, but if the center wanders, more may fit straight down the log.
-fn leans(plan: Plan) -> [Point; 2] {
-  [plan.log.butt.center.minus(plan.log.top.center), geometry.origin]
-}
-
-fn habit_for(plan: Plan, number: Int, edit rng: random.Rng) -> Habit {
-  pull: Pull = match number % 4 {
-    0 => :inward
-    1 => :outward
-    else => :toward(Point { x: rng.between(-100, 100), y: rng.between(-100, 100) })
-  }
-
-  Habit { pull, lean: leans(plan)[Int(number % 3 == 2)] }
 }
 
 // More finished wood is better, so a post is never given up for two laths. After that, more timbers

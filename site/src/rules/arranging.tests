@@ -1,5 +1,6 @@
 import ./example
 import ./samples { at, board, join, locked_in, pinwheel, post, put, round_log, rows_in }
+import ./strategies { tries }
 import ./timbers { Design }
 
 fn spot_for(plan: Plan, timber: Timber) -> Placement? {
@@ -7,14 +8,14 @@ fn spot_for(plan: Plan, timber: Timber) -> Placement? {
 }
 
 test "the rest of the example fits, with the grain that it wants" {
-  expect is_perfect(attempt(example.cypress(), 0))
+  expect is_perfect(attempt(example.cypress(), tries[0]))
 }
 
 test "of two timbers in one place, the first stays and the second moves" {
   var plan = round_log()
   first = put(edit plan, post, at(0, 0))
   put(edit plan, post, at(0, 0))
-  arranged = attempt(plan, 0)
+  arranged = attempt(plan, tries[0])
   expect arranged.order.timbers[0] == first and is_perfect(arranged)
 }
 
@@ -22,13 +23,13 @@ test "a timber that fits nowhere is left out" {
   var plan = round_log()
   huge = put(edit plan, Design { ..post, width: 360, thickness: 360 }, at(0, 0))
   expect spot_for(plan, huge) is none
-  expect attempt(plan, 0).order.timbers[0].place is none
+  expect attempt(plan, tries[0]).order.timbers[0].place is none
 }
 
 test "a timber that's longer than the log stays on the order, unplaced" {
   var plan = round_log()
   number = plan.order.add(Design { ..post, length: 4001 })
-  expect attempt(plan, 0).order.timbers
+  expect attempt(plan, tries[0]).order.timbers
     == [Timber { number, design: Design { ..post, length: 4001 } }]
 }
 
@@ -80,7 +81,7 @@ test "arranging leaves alone what passed, and all that it places passes" (
     }
   }
 
-  arranged = attempt(plan, number)
+  arranged = attempt(plan, strategies.numbered(number))
   expect_passing_left_alone(plan, arranged)
   expect has_no_seats(arranged) and has_no_failures(arranged)
   expect arranged.order.timbers.map(timber => timber.design)
@@ -99,13 +100,13 @@ test "one post is worth more than two laths" {
 
 test "a full log is laid out with nothing locked" {
   var plan = samples.full_order()
-  for number in 0..attempts { expect locked_in(attempt(plan, number)) == [] }
+  for strategy in tries { expect locked_in(attempt(plan, strategy)) == [] }
 }
 
 test "neither search puts a timber in the eye of a pinwheel" {
   var plan = pinwheel()
   peg = put(edit plan, Design { ..post, width: 50, thickness: 50 }, at(900, 0))
-  arranged = attempt(plan, 0)
+  arranged = attempt(plan, tries[0])
   plan.order.place(peg.number, spot_for(plan, peg))
   for after in [arranged, plan] {
     expect is_perfect(after) and locked_in(after) == [[1, 2, 3, 4]]
@@ -117,7 +118,7 @@ test "neither search locks timbers by moving another out of their way" {
   var plan = pinwheel()
   peg = put(edit plan, Design { ..post, width: 20, thickness: 20 }, at(-52, 102))
   expect locked_in(plan) == [] and spot_for(plan, peg) is none
-  arranged = attempt(plan, 0)
+  arranged = attempt(plan, tries[0])
   expect locked_in(arranged) == [] and is_perfect(arranged)
 }
 
@@ -152,7 +153,7 @@ test "no search changes which timbers are locked, or moves one that passes" (
 ) {
   set_time_limit(120s)
   plan = untidy(seed)
-  var results: List<Plan> = [attempt(plan, number)]
+  var results: List<Plan> = [attempt(plan, strategies.numbered(number))]
   for timber in tallies.tally(plan).missing {
     results.push(with_a_place_for(plan, timber) else continue)
   }
@@ -200,7 +201,7 @@ test "a blank with the right grain comes first, then new wood, and then any othe
 test "neither search puts a timber in a locked blank" {
   plan = samples.pinwheel_and_peg()
   found = with_a_place_for(plan, plan.order.timbers[4]) else panic("there's new wood")
-  for after in [found, attempt(plan, each(0, 1))] {
+  for after in [found, attempt(plan, tries[each(0, 1)])] {
     expect rows_in(after).last() == [5] and is_perfect(after) and locked_in(after) == [[1, 2, 3, 4]]
   }
 }
@@ -224,7 +225,7 @@ test "neither search fails a timber by taking another out of its blank" {
   for design in [post, samples.wide_post] { join(edit plan, design, 1) }
   expect tallies.tally(plan).passed.map(timber => timber.number) == [2]
   expect with_a_place_for(plan, plan.order.timbers[2]) is none
-  arranged = attempt(plan, 0)
+  arranged = attempt(plan, tries[0])
   expect is_perfect(arranged) and arranged.order.timbers[1].place == plan.order.timbers[1].place
 }
 
@@ -234,7 +235,7 @@ test "short timbers whose grain can't be had share a blank all the same" {
     _ = plan.order.add(Design { ..block, width: 240, thickness: 120, grain: :wide_faces })
   }
 
-  expect rows_in(attempt(plan, each(0, 1))) == [[1, 2, 3, 4, 5, 6]]
+  expect rows_in(attempt(plan, tries[each(0, 1)])) == [[1, 2, 3, 4, 5, 6]]
 }
 
 // An untidy pinwheel, with short timbers on the order or joined to others, which may not suit them.
@@ -260,7 +261,7 @@ test "among shared blanks, no search moves, fails or locks a timber that passes"
 ) {
   set_time_limit(120s)
   plan = if seed % 2 == 0 { samples.jumble(seed) } else { untidy_with_blocks(seed) }
-  (before, arranged) = (tallies.tally(plan), attempt(plan, number))
+  (before, arranged) = (tallies.tally(plan), attempt(plan, strategies.numbered(number)))
   expect has_no_failures(arranged)
   var results: List<Plan> = [arranged]
   for timber in before.missing.reversed().first_items(3) {

@@ -1,6 +1,7 @@
 // Letting the page find places for timbers.
 import widgets/toasts
 import ../rules/arranging
+import ../rules/strategies
 import ../rules/timbers { Timber }
 import ./workshop
 
@@ -9,14 +10,14 @@ pub action place_missing() {
 
   start = workshop.settled
   var best = start
-  for number in 0..arranging.attempts {
+  for strategy in strategies.tries {
     // A try can take a moment, so the page gets to draw between them.
     await sleep(10ms)
     if workshop.plan != start {
       return toasts.show("The plan changed, so the search was stopped.")
     }
 
-    candidate = arranging.attempt(start, number)
+    candidate = arranging.attempt(start, strategy)
     if arranging.merit(candidate) > arranging.merit(best) { best = candidate }
     if arranging.is_perfect(best) { break }
   }
