@@ -6,6 +6,7 @@ import ../rules/geometry { Point }
 import ../rules/orders { Order }
 import ../rules/timbers { Placement }
 import ./handling
+import ./selection
 import ./workshop
 
 // A nudge is in millimeters, as it's seen on the end that was last used.
@@ -53,17 +54,17 @@ pub fn run(command: Command) {
       step = Point { x: frames.rightward(end, right), y: up }
       move_selected(place => place.moved(end, step, is_other_pinned: handling.moves_one_end))
     }
-    :escape => workshop.select(none)
+    :escape => selection.select(none)
   }
 }
 
 // The rest of its blank goes with it.
 fn move_selected(new_place: fn(Placement) -> Placement) {
-  place = new_place(workshop.selected?.place else return)
+  place = new_place(selection.timber?.place else return)
   change_selected((order, number) => order.move_blank(number, place))
 }
 
 fn change_selected(make_change: fn(edit Order, Int)) {
-  number = workshop.selected?.number else return
+  number = selection.timber?.number else return
   workshop.change(plan => make_change(edit plan.order, number))
 }

@@ -7,6 +7,7 @@ import ../rules/orders { Order }
 import ../rules/plans { Plan }
 import ../rules/trunk { Trunk }
 import ./photos
+import ./selection
 import ./viewing { Screen }
 import ./workshop
 
@@ -44,7 +45,7 @@ pub action open_file(file: File) {
 fn switch_to(next: Plan, screen: Screen, news: Str) {
   if not workshop.replace_plan(next) { return }
   viewing.show(screen)
-  workshop.select(none)
+  selection.select(none)
   photos.remove_all()
   toasts.show(
     "{news} Undo brings back the plan that you had, until you close or reload the page, or change the plan in another tab."

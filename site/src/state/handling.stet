@@ -8,6 +8,7 @@ import ../rules/moves
 import ../rules/plans { Plan }
 import ../rules/rows
 import ../rules/timbers { Placement, Timber }
+import ./selection
 import ./workshop
 
 // A press has to travel this many pixels to be a drag, so that a click never shifts a timber.
@@ -40,15 +41,15 @@ pub fn press_end(frame: Frame, event: PointerEvent) {
   if event.button != 0 or @is_holding { return }
   use_end(frame.end)
   if moves.row_at(workshop.plan, frame.end, frame.pointed_at(event)) is some(row) {
-    pick_up(row.timber_or_first(workshop.selected?.number), event)
+    pick_up(row.timber_or_first(selection.timber?.number), event)
   } else {
-    workshop.select(none)
+    selection.select(none)
   }
 }
 
 pub fn pick_up(timber: Timber, event: PointerEvent) {
   if event.button != 0 or @is_holding { return }
-  workshop.select(timber.number)
+  selection.select(timber.number)
   @carried = none
   @grip = Grip { timber, plan: workshop.settled, press: event }
 }

@@ -7,7 +7,6 @@ import ../rules/example
 import ../rules/histories { History }
 import ../rules/plans { Plan }
 import ../rules/rings
-import ../rules/rows { Row }
 import ../rules/tallies
 
 live store = storage.slot("plan", example.cypress(), on.outside_change: start_afresh())
@@ -16,8 +15,6 @@ var history = History<Plan>.new(recent_steps: 200)
 // What the plan would be if the gesture that's under way ended now. It isn't saved until then.
 var draft: Plan? = none
 
-var selected_number: Int? = none
-
 pub live settled = @store.value
 pub live plan = @draft else @settled
 pub live log = @plan.log
@@ -25,14 +22,6 @@ pub live growth = rings.growth_of(@log)
 pub live tally = tallies.tally(@plan)
 pub live locked_groups = @tally.locked_groups(@plan.kerf)
 pub live volumes = @tally.volumes(@log)
-pub live selected = @plan.order.timbers.first_where(timber => timber.number == @selected_number)
-
-pub live selected_blank = if @selected_number is some(number) {
-  @tally.blank_of(number)
-} else {
-  none
-}
-
 pub live can_go_back = @history.can_undo()
 pub live can_go_forward = @history.can_redo()
 pub live is_saved_plan_unreadable = @store.is_unreadable
@@ -42,10 +31,6 @@ pub live ends_with_stray_centers =
   End.all.filter(end => not @settled.log.end(end).holds_its_center())
 
 pub live extent = frames.extent_for(@settled.log)
-
-pub fn is_selected(row: Row) -> Bool { @selected_number is some(number) and row.has(number) }
-
-pub fn select(number: Int?) { @selected_number = number }
 
 // Changes the plan, as one step for Undo. Returns false if that was refused.
 pub fn change(make_change: fn(edit Plan)) -> ignorable Bool {

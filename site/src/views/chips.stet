@@ -2,6 +2,7 @@
 import ../rules/rows { Row }
 import ../rules/timbers { Timber }
 import ../state/handling
+import ../state/selection
 import ../state/workshop
 
 // `id` has to be unique on the page.
@@ -13,8 +14,8 @@ pub view Chip(timber: Timber, id: HtmlName, label: Str? = none) {
     id={id}
     data-standing={@standing.name}
     aria-label={label else "{timber.design.name} {timber.number}, {@standing.label}"}
-    aria-pressed={workshop.selected?.number == timber.number}
-    on.click={workshop.select(timber.number)}
+    aria-pressed={selection.timber?.number == timber.number}
+    on.click={selection.select(timber.number)}
     on.pointerdown={
       // Safari gives a button no focus when it's pressed, and the keys need it.
       Window.focus("{id}")
@@ -36,8 +37,8 @@ pub view RowChips(row: Row) {
       class="plain timber-chip in-row"
       data-standing={standing.name}
       aria-label="In this blank: {timber.design.name} {timber.number}, {standing.label}"
-      aria-pressed={workshop.selected?.number == timber.number}
-      on.click={workshop.select(timber.number)}
+      aria-pressed={selection.timber?.number == timber.number}
+      on.click={selection.select(timber.number)}
     >
       "{timber.number}"
     </button>

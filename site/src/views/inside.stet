@@ -8,6 +8,7 @@ import ../rules/geometry
 import ../rules/grain { Face }
 import ../rules/outline
 import ../rules/trunk { Section }
+import ../state/selection
 import ../state/viewing
 import ../state/workshop
 import ./pieces { Piece }
@@ -69,7 +70,7 @@ view CutBlank(judged: Judgment, frame: Frame, center: geometry.Point) {
     failing={if judged.is_sawn() { [] } else { judged.failing() }}
     frame={frame}
     center={center}
-    class.selected={workshop.is_selected(judged.row)}
+    class.selected={selection.is_in(judged.row)}
   >
     if here is some(timber)
         and judged.row.is_larger_than(timber)
@@ -90,7 +91,7 @@ fn standing_beams() -> List<Beam> {
       blank: Blank { ..row.sawn, butt: at_crosscut(row.sawn).top },
       is_shared: row.is_shared(),
       is_sawn: judged.is_sawn(),
-      is_selected: workshop.is_selected(row),
+      is_selected: selection.is_in(row),
     }
   })
 

@@ -7,6 +7,7 @@ import ../rules/timbers { Timber }
 import ../state/commands
 import ../state/handling
 import ../state/placing
+import ../state/selection
 import ../state/viewing
 import ../state/workshop
 import ./faces { Faces }
@@ -14,7 +15,7 @@ import ./offers { Offers }
 import ./side_view { SideView }
 
 pub view Inspector(timber: Timber) {
-  is_resawn = workshop.selected_blank is some(it) and it.row.is_larger_than(timber)
+  is_resawn = selection.blank is some(it) and it.row.is_larger_than(timber)
   sawing = if is_resawn { "resaw to" } else { "sawn" }
 
   <section class="panel inspector" aria-label="Selected timber">
@@ -24,7 +25,7 @@ pub view Inspector(timber: Timber) {
         "{timber.design.size_text()} mm, {sawing} {timber.design.sawn_width()} × {timber.design.sawn_thickness()}"
       </p>
       if timber.place is not none { <Moves/> }
-      if workshop.selected_blank is some(judged) and judged.row.is_shared() {
+      if selection.blank is some(judged) and judged.row.is_shared() {
         <Trades timber={timber} row={judged.row}/>
       }
       <Verdict timber={timber}/>
@@ -45,7 +46,7 @@ pub view Inspector(timber: Timber) {
       }
     </div>
     <div class="lengthwise">
-      if workshop.selected_blank is some(judged) {
+      if selection.blank is some(judged) {
         <SideView judged={judged}/>
         <Faces timber={timber} judged={judged}/>
       }

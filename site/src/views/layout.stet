@@ -6,6 +6,7 @@ import ../rules/blank { End }
 import ../state/commands
 import ../state/handling
 import ../state/placing
+import ../state/selection
 import ../state/workshop
 import ./chips { Tray }
 import ./grain_zones { GrainKey, GrainZones }
@@ -20,7 +21,7 @@ pub view LayoutScreen() {
   var listener = shortcuts.Listener()
 
   fn press(event: KeyEvent) {
-    if workshop.selected is none { return }
+    if selection.timber is none { return }
     commands.run(@listener.press(event, commands.keys) else return)
   }
 
@@ -33,12 +34,12 @@ pub view LayoutScreen() {
       </div>
       <div class="row caption">
         <Tray/>
-        <GrainKey selected={workshop.selected}/>
+        <GrainKey selected={selection.timber}/>
       </div>
       // These come and go during a drag, so they're below the drawings.
       <LongLabels/>
       <LockWarning/>
-      if workshop.selected is some(timber) { <Inspector timber={timber}/> }
+      if selection.timber is some(timber) { <Inspector timber={timber}/> }
       <Inside/>
     </div>
     if handling.is_holding and handling.carried is some(carried) {
@@ -111,7 +112,7 @@ view Toolbar() {
 view LayoutEnd(end: End) {
   live frame = Frame { end, extent: workshop.extent }
   live section = workshop.log.end(end)
-  live selected_last = workshop.tally.blanks.sorted_by(judged => workshop.is_selected(judged.row))
+  live selected_last = workshop.tally.blanks.sorted_by(judged => selection.is_in(judged.row))
 
   <figure>
     <EndCaption end={end} section={@section}/>
@@ -129,7 +130,7 @@ view LayoutEnd(end: End) {
     >
       <InPlan frame={@frame}>
         <Wood number={Int(end)} section={@section}>
-          if workshop.selected is some(timber) {
+          if selection.timber is some(timber) {
             <GrainZones timber={timber} end_rings={workshop.growth.on(end)}/>
           }
         </Wood>
@@ -137,7 +138,7 @@ view LayoutEnd(end: End) {
       <InkCross frame={@frame}/>
       for judged in @selected_last key judged.row.lowest_number() {
         // The faces are those of the selected timber, or else of the first.
-        shown = judged.row.timber_or_first(workshop.selected?.number)
+        shown = judged.row.timber_or_first(selection.timber?.number)
         <Piece
           sawn={judged.row.sawn}
           passing={judged.passing()}
@@ -145,7 +146,7 @@ view LayoutEnd(end: End) {
           frame={@frame}
           center={@section.center}
           data-number={judged.row.lowest_number()}
-          class.selected={workshop.is_selected(judged.row)}
+          class.selected={selection.is_in(judged.row)}
         >
           if shown.place is some(place) {
             <FaceEdges

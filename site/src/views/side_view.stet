@@ -1,6 +1,7 @@
 // A blank from the side, to scale, with the butt at the left.
 import ../rules/blank { Stretch }
 import ../rules/checks { Judgment }
+import ../state/selection
 import ../state/workshop
 import ./chips { RowChips }
 
@@ -25,7 +26,7 @@ pub view SideView(judged: Judgment) {
           own = verdict.timber.rough_sawn() else continue
           <rect
             class="timber"
-            class.selected={workshop.selected == verdict.timber}
+            class.selected={selection.timber == verdict.timber}
             x={cut.from}
             y={sawn.on(:top).upper - own.on(:top).upper}
             width={cut.length()}
