@@ -3,6 +3,7 @@ import widgets/shortcuts
 import widgets/tabs
 import widgets/toasts
 import widgets/tooltips
+import ./state/saving
 import ./state/undoing
 import ./state/viewing
 import ./state/workshop
@@ -11,29 +12,17 @@ import ./views/layout { LayoutScreen }
 import ./views/masthead { Masthead }
 import ./views/trace { TraceScreen }
 
-type Direction = back | forward
-
-const history_keys: List<shortcuts.Command<Direction>> = [
-  shortcuts.Command { id: :back, label: "Undo", keys: "mod+z" },
-  shortcuts.Command { id: :forward, label: "Redo", keys: "mod+shift+z" },
-  shortcuts.Command { id: :forward, label: "Redo", keys: "mod+y" },
-]
-
 view Page() {
   var listener = shortcuts.Listener()
 
   fn press(event: KeyEvent) {
-    direction = @listener.press(event, history_keys) else return
-    match direction {
-      :back => undoing.undo()
-      :forward => undoing.redo()
-    }
+    undoing.run(@listener.press(event, undoing.keys) else return)
   }
 
   <div class="app" on.keydown={press(event)}>
     <Masthead/>
     <main>
-      if workshop.is_saved_plan_unreadable {
+      if saving.is_unreadable {
         <p class="alert warning" role="alert">
           "The plan that this browser had saved couldn't be read, so this is the example."
         </p>

@@ -5,6 +5,8 @@ import ../rules/blank { End }
 import ../rules/geometry { Point }
 import ../rules/orders { Order }
 import ../rules/timbers { Placement }
+import ./editing
+import ./gestures
 import ./handling
 import ./selection
 import ./workshop
@@ -37,8 +39,8 @@ pub const keys: List<shortcuts.Command<Command>> = [
 ]
 
 pub fn run(command: Command) {
-  if handling.is_holding {
-    if command == :escape { handling.let_go() }
+  if gestures.is_under_way {
+    if command == :escape { gestures.cancel() }
     return
   }
 
@@ -66,5 +68,5 @@ fn move_selected(new_place: fn(Placement) -> Placement) {
 
 fn change_selected(make_change: fn(edit Order, Int)) {
   number = selection.timber?.number else return
-  workshop.change(plan => make_change(edit plan.order, number))
+  editing.change(plan => make_change(edit plan.order, number))
 }

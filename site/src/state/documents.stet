@@ -6,6 +6,7 @@ import ../rules/example
 import ../rules/orders { Order }
 import ../rules/plans { Plan }
 import ../rules/trunk { Trunk }
+import ./editing
 import ./photos
 import ./selection
 import ./viewing { Screen }
@@ -43,7 +44,7 @@ pub action open_file(file: File) {
 }
 
 fn switch_to(next: Plan, screen: Screen, news: Str) {
-  if not workshop.replace_plan(next) { return }
+  if not editing.replace_plan(next) { return }
   viewing.show(screen)
   selection.select(none)
   photos.remove_all()

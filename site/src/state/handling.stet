@@ -8,16 +8,13 @@ import ../rules/moves
 import ../rules/plans { Plan }
 import ../rules/rows
 import ../rules/timbers { Placement, Timber }
+import ./gestures { Carried, Drag }
+import ./saving
 import ./selection
 import ./workshop
 
 // A press has to travel this many pixels to be a drag, so that a click never shifts a timber.
 const drag_threshold = 4.0
-
-// `timber` and `plan` are as they were at the `press` that picked the timber up.
-data Grip { timber: Timber, plan: Plan, press: PointerEvent, is_dragging: Bool = false }
-
-var grip: Grip? = none
 
 // While this is on, a move leaves the other end where it is, and so slants the timber.
 pub var moves_one_end = false
@@ -25,20 +22,12 @@ pub var moves_one_end = false
 // The end that the arrow keys work on.
 pub var active_end = End.top
 
-// What's being carried, and where in the window, while it isn't over the log.
-pub data Carried { title: Text, x: F64, y: F64 }
-
-pub var carried: Carried? = none
-
-// If a search or another tab changes the plan, the timber may have gone, so the drag is over.
-pub live is_holding = @grip is some(held) and held.plan == workshop.settled
-
 pub fn set_moves_one_end(is_on: Bool) { @moves_one_end = is_on }
 
 pub fn use_end(end: End) { @active_end = end }
 
 pub fn press_end(frame: Frame, event: PointerEvent) {
-  if event.button != 0 or @is_holding { return }
+  if event.button != 0 or gestures.is_under_way { return }
   use_end(frame.end)
   if moves.row_at(workshop.plan, frame.end, frame.pointed_at(event)) is some(row) {
     pick_up(row.timber_or_first(selection.timber?.number), event)
@@ -48,10 +37,9 @@ pub fn press_end(frame: Frame, event: PointerEvent) {
 }
 
 pub fn pick_up(timber: Timber, event: PointerEvent) {
-  if event.button != 0 or @is_holding { return }
+  if event.button != 0 or gestures.is_under_way { return }
   selection.select(timber.number)
-  @carried = none
-  @grip = Grip { timber, plan: workshop.settled, press: event }
+  gestures.show(:drag(Drag { timber, plan: saving.settled, press: event }))
 }
 
 // This moves the whole blank. If it's dragged off the drawing, its timbers go back to the order.
@@ -66,15 +54,14 @@ pub fn drag_on_end(frame: Frame, event: PointerEvent) {
       held.timber.title()
     }
 
-    @carried = Carried { title, x: event.client_x, y: event.client_y }
-    return workshop.preview(
-      plan => for timber in row.timbers { plan.order.place(timber.number, none) }
-    )
+    var draft = held.plan
+    for timber in row.timbers { draft.order.place(timber.number, none) }
+    return show_off_the_log(held, draft, title, event)
   }
 
   step = frame.pointed_at(event).minus(frame.pointed_at(held.press))
   place = start.moved(frame.end, step, is_other_pinned: @moves_one_end)
-  show_at(held.plan, held.timber, place, frame, @moves_one_end)
+  show_at(held, held.plan, place, frame, @moves_one_end)
 }
 
 // This moves one timber, which gets a blank of its own.
@@ -85,50 +72,39 @@ pub fn drag_from_order(event: PointerEvent) {
     place = timbers.along_the_grain(workshop.log, frame.end, point, is_turned)
     var parted = held.plan
     parted.order.place(held.timber.number, place)
-    show_at(parted, held.timber, place, frame, false)
+    show_at(held, parted, place, frame, false)
   } else {
-    @carried = Carried { title: held.timber.title(), x: event.client_x, y: event.client_y }
-    workshop.drop_preview()
+    show_off_the_log(held, none, held.timber.title(), event)
   }
 }
 
-pub fn release(event: PointerEvent) {
-  if @grip?.press.id != event.id { return }
-  workshop.keep_preview()
-  let_go()
-}
-
-// Ends a drag, and forgets whatever it hasn't kept.
-pub fn let_go() {
-  (@grip, @carried) = (none, none)
-  workshop.drop_preview()
-}
-
-// The grip, if this event is part of its drag.
-fn dragged_by(event: PointerEvent) -> Grip? {
-  if not @is_holding { return none }
-  if edit @grip is some(held) and held.press.id == event.id {
-    travel = (event.client_x - held.press.client_x).hypot(event.client_y - held.press.client_y)
-    if travel >= drag_threshold { held.is_dragging = true }
-    if held.is_dragging { return held }
-  }
-
-  none
+// The drag that this event is part of, if any.
+fn dragged_by(event: PointerEvent) -> Drag? {
+  held = try gestures.drag
+  if held.press.id != event.id { return none }
+  travel = (event.client_x - held.press.client_x).hypot(event.client_y - held.press.client_y)
+  if held.has_moved or travel >= drag_threshold { Drag { ..held, has_moved: true } } else { none }
 }
 
 fn show_at(
-  take moved: Plan,
-  timber: Timber,
+  take held: Drag,
+  take draft: Plan,
   place: Placement,
   frame: Frame,
   is_other_pinned: Bool,
 ) {
   ends: List<End> = if is_other_pinned { [frame.end] } else { End.all.list() }
-  step = moves.snap(moved, timber, place, ends, frame.extent / 50)
+  step = moves.snap(draft, held.timber, place, ends, frame.extent / 50)
   snapped = place.moved(frame.end, step, is_other_pinned: is_other_pinned)
-  (@carried, @active_end) = (none, frame.end)
-  moved.order.move_blank(timber.number, snapped)
-  workshop.preview(plan => plan.order = copy moved.order)
+  use_end(frame.end)
+  draft.order.move_blank(held.timber.number, snapped)
+  held.carried = none
+  gestures.show(:drag(held), draft: draft)
+}
+
+fn show_off_the_log(take held: Drag, take draft: Plan?, title: Str, event: PointerEvent) {
+  held.carried = Carried { title, x: event.client_x, y: event.client_y }
+  gestures.show(:drag(held), draft: draft)
 }
 
 fn under_pointer(event: PointerEvent) -> (Frame, Point)? {

@@ -3,12 +3,14 @@ import widgets/toasts
 import ../rules/arranging
 import ../rules/strategies
 import ../rules/timbers { Timber }
+import ./editing
+import ./saving
 import ./workshop
 
 pub action place_missing() {
   skip if running
 
-  start = workshop.settled
+  start = saving.settled
   var best = start
   for strategy in strategies.tries {
     // A try can take a moment, so the page gets to draw between them.
@@ -22,7 +24,7 @@ pub action place_missing() {
     if arranging.is_perfect(best) { break }
   }
 
-  if not workshop.change(plan => plan = copy best) { return }
+  if not editing.change(plan => plan = copy best) { return }
   left_over = workshop.tally.missing.size
   if left_over == 0 {
     toasts.show("Every timber has a place.", kind: :success)
@@ -35,13 +37,13 @@ pub fn find_place(timber: Timber) {
   placed = arranging.with_a_place_for(workshop.plan, timber)
     else return toasts.show("No place was found for timber {timber.number}.", kind: :warning)
 
-  workshop.change(plan => plan = copy placed)
+  editing.change(plan => plan = copy placed)
 }
 
 // From there it can be nudged, whether or not it passes.
 pub fn put_at_center(timber: Timber) {
   place = timbers.along_the_grain(workshop.log, :top, workshop.log.top.center, false)
-  workshop.change(plan => plan.order.place(timber.number, place))
+  editing.change(plan => plan.order.place(timber.number, place))
 }
 
-pub fn take_all_out() { workshop.change(plan => plan.order.take_all_out()) }
+pub fn take_all_out() { editing.change(plan => plan.order.take_all_out()) }

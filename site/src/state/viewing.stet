@@ -1,6 +1,6 @@
 // What the carpenter is looking at.
 import ../rules/ink { Unit }
-import ./undoing
+import ./gestures
 import ./workshop
 
 pub table Screen | label: Str {
@@ -16,7 +16,7 @@ pub fn measure_in(chosen: Unit) { @unit = chosen }
 
 // A drawing that's gone will never hear the end of a gesture that began on it.
 pub fn show(next: Screen) {
-  undoing.cancel_gesture()
+  gestures.cancel()
   @screen = next
 }
 

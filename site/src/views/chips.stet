@@ -1,7 +1,10 @@
 // A timber's number, which shows how it stands, and can be dragged onto the log.
 import ../rules/rows { Row }
 import ../rules/timbers { Timber }
+import ../state/editing
+import ../state/gestures
 import ../state/handling
+import ../state/saving
 import ../state/selection
 import ../state/workshop
 
@@ -22,8 +25,8 @@ pub view Chip(timber: Timber, id: HtmlName, label: Str? = none) {
       handling.pick_up(timber, event)
     }
     on.pointermove={handling.drag_from_order(event)}
-    on.pointerup={handling.release(event)}
-    on.pointercancel={handling.let_go()}
+    on.pointerup={editing.finish_gesture(event.id)}
+    on.pointercancel={gestures.cancel()}
   >
     "{timber.number}"
   </button>
@@ -48,7 +51,7 @@ pub view RowChips(row: Row) {
 // The timbers that are still to be placed, kept near the log. One stays here until it's let go,
 // since its chip is what follows the pointer.
 pub view Tray() {
-  live waiting = workshop.settled.order.timbers.filter(timber => timber.place is none)
+  live waiting = saving.settled.order.timbers.filter(timber => timber.place is none)
 
   <div class="tray">
     if @waiting.is_empty() {

@@ -4,6 +4,8 @@ import widgets/dialog
 import ../rules/orders { Batch }
 import ../rules/timbers { Allowance, Design, GrainWish, Side }
 import ../rules/trunk { Length }
+import ../state/editing
+import ../state/saving
 import ../state/workshop
 
 type Quantity = Int where 1 <= it <= 200, "must be from 1 to 200"
@@ -38,7 +40,7 @@ pub view DesignForm(batch: Batch?, on.close) {
     if batch is some(existing) {
       revise(existing, design, count)
     } else {
-      workshop.change(plan => for _ in 0..count { _ = plan.order.add(design) })
+      editing.change(plan => for _ in 0..count { _ = plan.order.add(design) })
     }
 
     on.close()
@@ -92,6 +94,6 @@ pub view DesignForm(batch: Batch?, on.close) {
 
 // `batch` is as it was when the dialog opened, and another tab may have changed it since.
 fn revise(batch: Batch, design: Design, quantity: Size) {
-  if not workshop.plan.order.still_has(batch) { return workshop.refuse_as_outdated() }
-  workshop.change(plan => plan.order.revise(batch.design, design, quantity))
+  if not workshop.plan.order.still_has(batch) { return saving.refuse_as_outdated() }
+  editing.change(plan => plan.order.revise(batch.design, design, quantity))
 }

@@ -5,6 +5,7 @@ import ../drawing/frames { rightward }
 import ../rules/blank { End }
 import ../rules/geometry { Point }
 import ../rules/trunk { Crack, Section }
+import ../state/editing
 import ../state/workshop
 
 type Diameter = Int where 50 <= it <= 3000, "must be from 50 to 3,000 mm"
@@ -55,7 +56,7 @@ view Oval(end: End, section: Section) {
 
   fn draw() {
     oval = trunk.oval_section(@width else return, @height else return, @sapwood else return)
-    workshop.change(plan => {
+    editing.change(plan => {
       edit traced = plan.log.end(end)
       (traced.bark, traced.sap_line) = (oval.bark, oval.sap_line)
     })
@@ -73,7 +74,7 @@ view Oval(end: End, section: Section) {
 
 fn set_center(end: End, center: Point) {
   if trunk.is_in_reach(center) and workshop.log.end(end).is_wood_at(center) {
-    workshop.change(plan => plan.log.end(end).center = center)
+    editing.change(plan => plan.log.end(end).center = center)
   } else {
     toasts.show("The center of the rings has to be inside the bark.", kind: :warning)
   }
@@ -87,13 +88,13 @@ view CrackFields(end: End, index: Size, crack: Crack) {
         name="depth"
         inputmode="numeric"
         value={crack.depth}
-        on.change={workshop.change(plan => plan.log.end(end).cracks[index].depth = value)}
+        on.change={editing.change(plan => plan.log.end(end).cracks[index].depth = value)}
       />
     </label>
     <button
       class="ghost icon"
       aria-label="Remove crack {index + 1} from the {end.label.lower_ascii()}"
-      on.click={workshop.change(plan => _ = plan.log.end(end).cracks.remove(index))}
+      on.click={editing.change(plan => _ = plan.log.end(end).cracks.remove(index))}
     >
       <Icon name={icons.trash_2}/>
     </button>

@@ -4,6 +4,8 @@ import ../drawing/frames { Frame }
 import ../drawing/labels
 import ../rules/blank { End }
 import ../state/commands
+import ../state/editing
+import ../state/gestures
 import ../state/handling
 import ../state/placing
 import ../state/selection
@@ -42,7 +44,7 @@ pub view LayoutScreen() {
       if selection.timber is some(timber) { <Inspector timber={timber}/> }
       <Inside/>
     </div>
-    if handling.is_holding and handling.carried is some(carried) {
+    if gestures.drag?.carried is some(carried) {
       <div class="carried" style.left="{carried.x}px" style.top="{carried.y}px">
         {carried.title}
       </div>
@@ -125,8 +127,8 @@ view LayoutEnd(end: End) {
       on.focus={handling.use_end(end)}
       on.pointerdown={handling.press_end(@frame, event)}
       on.pointermove={handling.drag_on_end(@frame, event)}
-      on.pointerup={handling.release(event)}
-      on.pointercancel={handling.let_go()}
+      on.pointerup={editing.finish_gesture(event.id)}
+      on.pointercancel={gestures.cancel()}
     >
       <InPlan frame={@frame}>
         <Wood number={Int(end)} section={@section}>

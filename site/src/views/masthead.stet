@@ -4,7 +4,6 @@ import uploads
 import widgets/menus
 import widgets/tabs
 import ../state/documents
-import ../state/tracing
 import ../state/undoing
 import ../state/viewing { Screen }
 import ./help { Help }
@@ -27,27 +26,8 @@ pub view Masthead() {
     </tabs.Tabs>
     <div class="row actions">
       <FileButtons/>
-      <button
-        class="ghost icon"
-        aria-label="Undo"
-        data-tip="Undo"
-        disabled={not undoing.can_undo}
-        on.mousedown={leave_stroke_open(event)}
-        on.click={undoing.undo()}
-      >
-        <Icon name={icons.undo_2}/>
-      </button>
-      <button
-        class="ghost icon"
-        aria-label="Redo"
-        data-tip="Redo"
-        disabled={not undoing.can_redo and not tracing.is_drawing}
-        aria-disabled={not undoing.can_redo}
-        on.mousedown={leave_stroke_open(event)}
-        on.click={undoing.redo()}
-      >
-        <Icon name={icons.redo_2}/>
-      </button>
+      <HistoryButton command={:undo}><Icon name={icons.undo_2}/></HistoryButton>
+      <HistoryButton command={:redo}><Icon name={icons.redo_2}/></HistoryButton>
       <button
         class="ghost icon"
         aria-label="How it works"
@@ -61,10 +41,19 @@ pub view Masthead() {
   if @shows_help { <Help on.close={@shows_help = false}/> }
 }
 
-// If the focus left the drawing, a keyed stroke would be finished before the click came. A button
-// that's `disabled` can't stop that, so Redo only looks so during a stroke.
-fn leave_stroke_open(event: PointerEvent) {
-  if tracing.is_drawing { event.prevent_default() }
+// A press on a `disabled` button moves the focus regardless, so at times this only looks disabled.
+view HistoryButton(command: undoing.Command, children: view()) {
+  <button
+    class="ghost icon"
+    aria-label={command.label}
+    data-tip={command.label}
+    disabled={not undoing.can_run(command) and not undoing.must_leave_focus}
+    aria-disabled={not undoing.can_run(command)}
+    on.mousedown={if undoing.must_leave_focus { event.prevent_default() }}
+    on.click={undoing.run(command)}
+  >
+    children()
+  </button>
 }
 
 view FileButtons() {

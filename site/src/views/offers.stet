@@ -1,12 +1,13 @@
 // The other blanks that the selected timber could join.
 import ../drawing/labels
 import ../rules/joining
-import ../state/workshop
+import ../state/editing
+import ../state/saving
 
 pub view Offers(number: Int) {
   // These ignore the draft, since none can be taken up in the middle of a drag.
-  live offers = match workshop.settled.order.find(number) {
-    some(timber) => joining.offers(workshop.settled, timber)
+  live offers = match saving.settled.order.find(number) {
+    some(timber) => joining.offers(saving.settled, timber)
     none => []
   }
 
@@ -14,7 +15,7 @@ pub view Offers(number: Int) {
   <div class="row offers" role="group" aria-label="Blanks that it could join" tabindex="-1">
     if @offers.is_empty() { <small class="muted">"It could join no other blank."</small> }
     for offer in @offers key offer.row.lowest_number() {
-      <button class="small" on.click={workshop.change(plan => offer.accept(edit plan, number))}>
+      <button class="small" on.click={editing.change(plan => offer.accept(edit plan, number))}>
         "Join {labels.listed(offer.row.numbers())} "
         <small class="muted">
           "{offer.row.sawn.width} × {offer.row.sawn.height}"

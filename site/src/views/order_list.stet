@@ -3,6 +3,7 @@ import icons { Icon }
 import ../rules/orders { Batch }
 import ../rules/plans { Alignment }
 import ../rules/timbers { Timber }
+import ../state/editing
 import ../state/handling
 import ../state/workshop
 import ./chips { Chip }
@@ -41,7 +42,7 @@ view SawSettings() {
       <input
         inputmode="numeric"
         value={workshop.plan.kerf}
-        on.change={workshop.change(plan => plan.kerf = value)}
+        on.change={editing.change(plan => plan.kerf = value)}
       />
     </label>
     <label>
@@ -49,7 +50,7 @@ view SawSettings() {
       <input
         inputmode="numeric"
         value={workshop.plan.center_margin}
-        on.change={workshop.change(plan => plan.center_margin = value)}
+        on.change={editing.change(plan => plan.center_margin = value)}
       />
     </label>
     <div class="alignment">
@@ -59,7 +60,7 @@ view SawSettings() {
           <button
             class="small"
             aria-pressed={choice == workshop.plan.alignment}
-            on.click={workshop.change(plan => plan.alignment = choice)}
+            on.click={editing.change(plan => plan.alignment = choice)}
           >
             {choice.label}
           </button>
@@ -71,7 +72,7 @@ view SawSettings() {
       <input
         inputmode="numeric"
         value={workshop.plan.end_trim}
-        on.change={workshop.change(plan => plan.end_trim = value)}
+        on.change={editing.change(plan => plan.end_trim = value)}
       />
     </label>
     if workshop.plan.alignment == :centered {

@@ -5,6 +5,8 @@ import ../rules/geometry { Point }
 import ../rules/ink { Unit }
 import ../rules/pens { Pen }
 import ../rules/trunk { Section }
+import ../state/editing
+import ../state/gestures
 import ../state/photos
 import ../state/tracing
 import ../state/workshop
@@ -13,7 +15,7 @@ import ./photo { PhotoControls, PhotoGrip, Underlay }
 import ./wood { EndCaption, EndDrawing, Flaws, InPlan, InkCross, Wood }
 
 pub view TraceScreen() {
-  <div class="workbench" on.keydown.escape={tracing.cancel()}>
+  <div class="workbench" on.keydown.escape={gestures.cancel()}>
     <aside class="panel tools">
       <h2>"Trace the log"</h2>
       <p class="muted">
@@ -24,7 +26,7 @@ pub view TraceScreen() {
         <input
           inputmode="numeric"
           value={workshop.log.length}
-          on.change={workshop.change(plan => plan.log.set_length(value))}
+          on.change={editing.change(plan => plan.log.set_length(value))}
         />
       </label>
       <div class="pens" role="group" aria-label="Pen">
@@ -96,8 +98,8 @@ view TracedEnd(end: End) {
         tabindex="0"
         on.pointerdown={tracing.press(@frame, event)}
         on.pointermove={tracing.move(@frame, event)}
-        on.pointerup={tracing.release(event)}
-        on.pointercancel={tracing.cancel()}
+        on.pointerup={editing.finish_gesture(event.id)}
+        on.pointercancel={gestures.cancel()}
         on.keydown={press(event)}
         on.blur={tracing.finish_marking()}
       >
