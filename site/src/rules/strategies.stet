@@ -6,7 +6,7 @@ import ./timbers { Timber }
 import ./trunk { Trunk }
 
 // Where the timbers gather. The side is drawn at random, once for the whole try.
-pub type Goal = center | bark | one_side
+pub type Goal = center | bark | side
 
 // With the grain is best, but if the center wanders, more may fit straight down the log.
 pub type Lean = with_grain | straight
@@ -24,32 +24,20 @@ pub data Strategy { seed: Int, goal: Goal, lean: Lean, disorder: Int, second_bes
 pub const tries: List<Strategy> = [
   Strategy { seed: 0, goal: :center, lean: :with_grain, disorder: 0, second_best: :better_grain },
   Strategy { seed: 1, goal: :bark, lean: :with_grain, disorder: 0, second_best: :spare_length },
-  Strategy { seed: 2, goal: :one_side, lean: :straight, disorder: 0, second_best: :better_grain },
-  Strategy { seed: 3, goal: :one_side, lean: :with_grain, disorder: 0, second_best: :spare_length },
+  Strategy { seed: 2, goal: :side, lean: :straight, disorder: 0, second_best: :better_grain },
+  Strategy { seed: 3, goal: :side, lean: :with_grain, disorder: 0, second_best: :spare_length },
   Strategy { seed: 4, goal: :center, lean: :with_grain, disorder: 1, second_best: :spare_length },
   Strategy { seed: 5, goal: :bark, lean: :straight, disorder: 1, second_best: :better_grain },
-  Strategy { seed: 6, goal: :one_side, lean: :with_grain, disorder: 1, second_best: :spare_length },
-  Strategy { seed: 7, goal: :one_side, lean: :with_grain, disorder: 1, second_best: :better_grain },
+  Strategy { seed: 6, goal: :side, lean: :with_grain, disorder: 1, second_best: :spare_length },
+  Strategy { seed: 7, goal: :side, lean: :with_grain, disorder: 1, second_best: :better_grain },
   Strategy { seed: 8, goal: :center, lean: :straight, disorder: 2, second_best: :better_grain },
   Strategy { seed: 9, goal: :bark, lean: :with_grain, disorder: 2, second_best: :spare_length },
-  Strategy {
-    seed: 10,
-    goal: :one_side,
-    lean: :with_grain,
-    disorder: 2,
-    second_best: :better_grain,
-  },
-  Strategy { seed: 11, goal: :one_side, lean: :straight, disorder: 2, second_best: :spare_length },
+  Strategy { seed: 10, goal: :side, lean: :with_grain, disorder: 2, second_best: :better_grain },
+  Strategy { seed: 11, goal: :side, lean: :straight, disorder: 2, second_best: :spare_length },
   Strategy { seed: 12, goal: :center, lean: :with_grain, disorder: 3, second_best: :spare_length },
   Strategy { seed: 13, goal: :bark, lean: :with_grain, disorder: 3, second_best: :better_grain },
-  Strategy { seed: 14, goal: :one_side, lean: :straight, disorder: 3, second_best: :spare_length },
-  Strategy {
-    seed: 15,
-    goal: :one_side,
-    lean: :with_grain,
-    disorder: 3,
-    second_best: :better_grain,
-  },
+  Strategy { seed: 14, goal: :side, lean: :straight, disorder: 3, second_best: :spare_length },
+  Strategy { seed: 15, goal: :side, lean: :with_grain, disorder: 3, second_best: :better_grain },
 ]
 
 // The step from a timber's middle on the top end to its middle on the butt.
@@ -64,7 +52,7 @@ pub fn Strategy.habit(self, log: Trunk, edit rng: random.Rng) -> Habit {
   pull: Pull = match @goal {
     :center => :inward
     :bark => :outward
-    :one_side => :toward(Point { x: rng.between(-100, 100), y: rng.between(-100, 100) })
+    :side => :toward(Point { x: rng.between(-100, 100), y: rng.between(-100, 100) })
   }
 
   Habit { pull, lean: @lean.step_in(log) }

@@ -3,7 +3,7 @@ pub fn numbered(number: Int) -> Strategy {
   round = number / 4
   Strategy {
     seed: number,
-    goal: [Goal.center, :bark, :one_side, :one_side][number % 4],
+    goal: [Goal.center, :bark, :side, :side][number % 4],
     lean: if number % 3 == 2 { :straight } else { :with_grain },
     disorder: round,
     second_best: if (number + round) % 2 == 0 { :better_grain } else { :spare_length },
