@@ -1,29 +1,8 @@
-// The numbers that a blank goes by, in words and on a drawing.
+// The numbers that a blank goes by, as they're fitted onto a drawing.
 import ../rules/blank { Blank }
 import ../rules/geometry { Point, Rectangle }
 import ./frames
-
-// In rising order, with four or more in a row as a range: "1, 2, 5–16".
-pub fn listed(numbers: [Int]) -> Text { runs(numbers).join(", ") }
-
-fn runs(numbers: [Int]) -> List<Text> {
-  var groups = List<List<Int>>()
-  for number in numbers.sorted() {
-    if groups.last() is some(group) and group.last() == number - 1 {
-      groups[groups.size - 1].push(number)
-    } else {
-      groups.push([number])
-    }
-  }
-
-  groups.flat_map(group => {
-    if group.size < 4 {
-      group.map(number => "{number}")
-    } else {
-      ["{group[0]}–{group[group.size - 1]}"]
-    }
-  })
-}
+import ./wording
 
 pub data Word { text: Text, is_failing: Bool }
 
@@ -42,8 +21,8 @@ const digit_width = 0.7
 // The numbers shrink to suit the blank, but only so far as they can still be read. `unit` is the
 // frame's.
 pub fn label_for(passing: [Int], failing: [Int], sawn: Blank, unit: F64) -> Label {
-  words = runs(passing).map(text => Word { text, is_failing: false })
-    + runs(failing).map(text => Word { text, is_failing: true })
+  words = wording.runs(passing).map(text => Word { text, is_failing: false })
+    + wording.runs(failing).map(text => Word { text, is_failing: true })
   (wide, tall, least) = (F64(sawn.width), F64(sawn.height), 3.5 * unit)
   largest = (0.75 * min(wide, tall)).clamp(least, 6.5 * unit)
   if passing.size + failing.size <= 1 { return Label { lines: [words], size: largest } }

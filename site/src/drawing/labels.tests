@@ -1,7 +1,5 @@
 import ../rules/geometry
 
-expect listed([3, 1, 2]) == "1, 2, 3" and listed([9, 4, 3, 1, 5, 6]) == "1, 3–6, 9"
-
 const odd_dozen: List<Int> = List.filled_by(12, index => 2 * index + 1)
 
 fn label_in(width: Int, height: Int, passing: [Int], failing: [Int]) -> Label {

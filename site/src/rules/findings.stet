@@ -94,11 +94,3 @@ fn Whereabouts.phrase(self) -> Text {
     :no_one_place => ""
   }
 }
-
-pub fn lock_sentence(group: [Int]) -> Text {
-  require group.size >= 2
-
-  last = group.size - 1
-  others = group[..last].map(number => "{number}").join(", ")
-  "Timbers {others} and {group[last]} are locked: no through cut parts them."
-}

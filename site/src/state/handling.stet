@@ -1,7 +1,7 @@
 // Dragging timbers, on an end of the log or out of the order.
 import page
 import ../drawing/frames { Frame }
-import ../drawing/labels
+import ../drawing/wording
 import ../rules/blank { End }
 import ../rules/geometry { Point }
 import ../rules/moves
@@ -48,15 +48,9 @@ pub fn drag_on_end(frame: Frame, event: PointerEvent) {
   start = held.timber.place else return
   if not (0.0 <= event.x <= event.width and 0.0 <= event.y <= event.height) {
     row = rows.row_of(held.plan.order, held.timber) else panic("it's placed")
-    title = if row.is_shared() {
-      "Timbers {labels.listed(row.numbers())}"
-    } else {
-      held.timber.title()
-    }
-
     var draft = held.plan
     for timber in row.timbers { draft.order.place(timber.number, none) }
-    return show_off_the_log(held, draft, title, event)
+    return show_off_the_log(held, draft, wording.title_of(row), event)
   }
 
   step = frame.pointed_at(event).minus(frame.pointed_at(held.press))

@@ -1,7 +1,7 @@
 // The sheet that's printed and taken to the log.
 import icons { Icon }
 import ../drawing/frames { Frame }
-import ../drawing/labels
+import ../drawing/wording
 import ../rules/blank { End }
 import ../rules/findings
 import ../rules/ink { Unit }
@@ -73,15 +73,13 @@ view Trim(end: End, unit: Unit) {
 
   <p id="trim" class="how">
     "Crosscuts start from the {end.name}, with a trim of {unit.show(trim)}."
-    if not more.is_empty() { " More comes off for {named(more)}, to clear a crack." }
+    if not more.is_empty() {
+      " More comes off for {wording.named(more)}, to clear a crack."
+    }
     if not less.is_empty() {
-      " Less comes off for {named(less)}, for lack of sound length."
+      " Less comes off for {wording.named(less)}, for lack of sound length."
     }
   </p>
-}
-
-fn named(numbers: [Int]) -> Text {
-  "{if numbers.size == 1 { "timber" } else { "timbers" }} {labels.listed(numbers)}"
 }
 
 view Totals() {

@@ -1,7 +1,7 @@
 // The tables on the ink sheet. They list only the timbers that pass.
 import fields
 import extra/data_table
-import ../drawing/labels
+import ../drawing/wording
 import ../rules/blank { End }
 import ../rules/checks { Judgment, Verdict }
 import ../rules/grain { Face }
@@ -14,7 +14,7 @@ pub LineRow is fields.Fields
 fn line_row(judged: Judgment, end: End, unit: Unit) -> LineRow {
   edges = ink.lines(judged.row.sawn, end)
   LineRow {
-    numbers: labels.listed(judged.passing()),
+    numbers: wording.listed(judged.passing()),
     left: unit.sideways(edges.left),
     right: unit.sideways(edges.right),
     upper: unit.upward(edges.upper),
@@ -65,7 +65,7 @@ fn cut_row(judged: Judgment, verdict: Verdict, unit: Unit) -> CutRow? {
     finished: [design.width, design.thickness, design.length]
       .map(size => unit.show(size))
       .join(" × "),
-    blank: labels.listed(judged.passing()),
+    blank: wording.listed(judged.passing()),
     sawn: if judged.row.is_larger_than(timber) { "resaw to {section}{way}" } else { section },
     crosscuts: "{unit.show(cut.from)} and {unit.show(cut.to)}",
     faces: Face.all.map(face => "{grain.grain_on(workshop.growth, piece, face).name}").join(", "),

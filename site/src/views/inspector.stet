@@ -1,5 +1,6 @@
 // The selected timber: whether it passes, and why not.
 import icons { Icon }
+import ../drawing/wording
 import ../rules/findings
 import ../rules/grain
 import ../rules/rows { Row }
@@ -125,7 +126,7 @@ view Verdict(timber: Timber) {
       </li>
     }
     if workshop.locked_groups.first_where(it => it.has(timber.number)) is some(group) {
-      <li class="warning"><Icon name={icons.triangle_alert}/>{findings.lock_sentence(group)}</li>
+      <li class="warning"><Icon name={icons.triangle_alert}/>{wording.lock_sentence(group)}</li>
     }
     if timber.place is some(place)
         and not grain.gets_its_wish(workshop.growth, timber.design, place) {

@@ -2,6 +2,7 @@
 import widgets/shortcuts
 import ../drawing/frames { Frame }
 import ../drawing/labels
+import ../drawing/wording
 import ../rules/blank { End }
 import ../state/commands
 import ../state/editing
@@ -66,9 +67,9 @@ view LongLabels() {
       failing = judged.failing()
       <p>
         <strong>{short}</strong>
-        " holds {labels.listed(judged.row.numbers())}."
+        " holds {wording.listed(judged.row.numbers())}."
         if not failing.is_empty() {
-          <span class="danger">" Failing: {labels.listed(failing)}."</span>
+          <span class="danger">" Failing: {wording.listed(failing)}."</span>
         }
       </p>
     }

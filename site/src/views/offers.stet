@@ -1,5 +1,5 @@
 // The other blanks that the selected timber could join.
-import ../drawing/labels
+import ../drawing/wording
 import ../rules/joining
 import ../state/editing
 import ../state/saving
@@ -16,7 +16,7 @@ pub view Offers(number: Int) {
     if @offers.is_empty() { <small class="muted">"It could join no other blank."</small> }
     for offer in @offers key offer.row.lowest_number() {
       <button class="small" on.click={editing.change(plan => offer.accept(edit plan, number))}>
-        "Join {labels.listed(offer.row.numbers())} "
+        "Join {wording.listed(offer.row.numbers())} "
         <small class="muted">
           "{offer.row.sawn.width} × {offer.row.sawn.height}"
           if offer.place.is_turned { ", turned" }
