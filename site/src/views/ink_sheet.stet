@@ -133,7 +133,7 @@ view InkedEnd(end: End, unit: Unit) {
       role="img"
       aria-label="The timbers on the {end.label.lower_ascii()}"
     >
-      <InPlan frame={@frame}><Wood number={Int(end)} section={@section}></Wood></InPlan>
+      <InPlan frame={@frame}><Wood surface={:end(end)} section={@section}></Wood></InPlan>
       for judged in workshop.tally.inked() key judged.row.lowest_number() {
         <Piece
           sawn={judged.row.sawn}

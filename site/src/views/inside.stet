@@ -12,7 +12,7 @@ import ../state/selection
 import ../state/viewing
 import ../state/workshop
 import ./pieces { Piece }
-import ./wood { EndDrawing, Flaws, InPlan, InkCross, Wood }
+import ./wood { EndDrawing, Flaws, InPlan, InkCross, WithinBark, Wood }
 
 pub view Inside() {
   live section = workshop.log.section_at(viewing.crosscut)
@@ -45,13 +45,13 @@ view Crosscut(section: Section) {
     role="img"
     aria-label="The crosscut, seen from the top end"
   >
-    <InPlan frame={frame}><Wood number={2} section={section}></Wood></InPlan>
+    <InPlan frame={frame}><Wood surface={:crosscut} section={section}></Wood></InPlan>
     <InkCross frame={frame}/>
     for judged in workshop.tally.blanks key judged.row.lowest_number() {
       <CutBlank judged={judged} frame={frame} center={section.center}/>
     }
     <InPlan frame={frame}>
-      <g clip-path="url(#bark-2)"><Flaws section={section} unit={frame.unit()}/></g>
+      <WithinBark surface={:crosscut}><Flaws section={section} unit={frame.unit()}/></WithinBark>
     </InPlan>
   </EndDrawing>
 }
@@ -112,7 +112,7 @@ view OpenedLog(section: Section) {
   >
     <Bark camera={@camera} butt={workshop.log.butt} cut={section} distance={viewing.crosscut}/>
     <g transform={@camera.onto_crosscut(viewing.crosscut)}>
-      <Wood number={3} section={section}></Wood>
+      <Wood surface={:opened_log} section={section}></Wood>
     </g>
     for beam in @beams { <BeamFaces camera={@camera} beam={beam}/> }
     <path

@@ -69,3 +69,10 @@ test "a blank in which every timber fails is marked so, with all its numbers on 
   expect tab.texts(css("#crosscut .piece.fails")) == ["1–5"]
   expect tab.texts(css(".beam.fails")) == ["1…"]
 }
+
+test "the crosscut's wood and cracks are cut off at its own bark" {
+  tab = open_with(round_log())
+  id = tab.attribute(css("#crosscut [id]"), "id") else panic("it has a clip path")
+  expect tab.count(css("#{id}")) == 1
+  expect tab.count(css("#crosscut [clip-path='url(#{id})']")) == 2
+}

@@ -132,7 +132,7 @@ view LayoutEnd(end: End) {
       on.pointercancel={gestures.cancel()}
     >
       <InPlan frame={@frame}>
-        <Wood number={Int(end)} section={@section}>
+        <Wood surface={:end(end)} section={@section}>
           if selection.timber is some(timber) {
             <GrainZones timber={timber} end_rings={workshop.growth.on(end)}/>
           }

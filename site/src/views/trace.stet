@@ -104,7 +104,7 @@ view TracedEnd(end: End) {
         on.blur={tracing.finish_marking()}
       >
         <InPlan frame={@frame}>
-          <Wood number={Int(end)} section={@section}></Wood>
+          <Wood surface={:end(end)} section={@section}></Wood>
           <Flaws section={@section} unit={@frame.unit()}/>
           <Pins section={@section} unit={@frame.unit()}/>
         </InPlan>

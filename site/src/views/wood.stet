@@ -29,21 +29,35 @@ pub view InPlan(frame: Frame, children: view(), ...g) {
   <g transform="scale({frame.mirror()} -1)" ...>children()</g>
 }
 
-// Its children are drawn on the wood, and cut off at the bark. No two on a page may share a
-// `number`.
-pub view Wood(number: Int, section: Section, children: view()) {
+// The cut surfaces that a screen can show, each at most once.
+pub type Surface = end(End) | crosscut | opened_log
+
+table name_of(surface: Surface) -> Literal {
+  :end(:butt) => "butt"
+  :end(:top)  => "top"
+  :crosscut   => "crosscut"
+  :opened_log => "opened-log"
+}
+
+// Its children are drawn on the wood, and cut off at the bark.
+pub view Wood(surface: Surface, section: Section, children: view()) {
   live bark = paths.polygon(section.bark.corners())
   live heartwood = paths.polygon(section.heartwood().corners())
   live ring_lines = paths.growth_rings(rings.rings_of(section))
 
-  <clipPath id="bark-{number}"><path d={@bark}/></clipPath>
+  <clipPath id="bark-{name_of(surface)}"><path d={@bark}/></clipPath>
   <path class="bark" d={@bark}/>
-  <g clip-path="url(#bark-{number})">
+  <WithinBark surface={surface}>
     <path class="sapwood" d={@bark}/>
     <path class="heartwood" d={@heartwood}/>
     <path class="rings" d={@ring_lines}/>
     children()
-  </g>
+  </WithinBark>
+}
+
+// Cuts its children off at the bark that `Wood` has drawn for this surface.
+pub view WithinBark(surface: Surface, children: view()) {
+  <g clip-path="url(#bark-{name_of(surface)})">children()</g>
 }
 
 // The cracks and the center go over the timbers, so that one that's inside a timber still shows.
