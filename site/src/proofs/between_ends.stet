@@ -1,5 +1,5 @@
 // Why a check on the two ends settles every crosscut between them. Nothing here is ever run.
-import ../rules/blank { Blank, Strip }
+import ../rules/blank { Blank, Strip, Tube }
 import ../rules/geometry { Point }
 
 // A place between two ends, as a weight for each. Any fraction of the way can be written so.
@@ -75,6 +75,15 @@ pub proof fn a_missed_strip_never_enters(strip: Strip, sawn: Blank, along: Share
     // What holds across the strip on both ends also holds along it.
     blend_stays_beyond(along, blend(across, a, b), blend(across, c, d), facing)
     beyond_is_outside(blend(along, blend(across, a, b), blend(across, c, d)), facing)
+  }
+}
+
+pub proof fn no_facet_enters_a_held_blank(tube: Tube, sawn: Blank, along: Share, across: Share) {
+  require is_between(along) and is_between(across) and tube.holds(sawn)
+  claim every facet in 0..tube.butt.size { not enters(tube.facet(facet), sawn, along, across) }
+
+  prove every facet in 0..tube.butt.size { not enters(tube.facet(facet), sawn, along, across) } by {
+    a_missed_strip_never_enters(tube.facet(facet), sawn, along, across)
   }
 }
 

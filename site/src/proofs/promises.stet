@@ -1,18 +1,19 @@
 // What it means for a timber to pass, said without the walls and shortcuts that the checks use. The
 // prover shows that each of these holds for every plan, at every crosscut of the log.
-import ../rules/blank { Blank, End, Stretch }
+import ../rules/blank { Blank, End, Stretch, Tube }
 import ../rules/checks { Judgment, passes }
 import ../rules/cracks
 import ../rules/crosscuts
 import ../rules/faults
 import ../rules/geometry { Point }
+import ../rules/outline { Outline }
 import ../rules/plans { Plan }
 import ../rules/rows
 import ../rules/tallies
 import ../rules/timbers { Timber }
 import ../rules/trunk { Crack, Split }
 import ./between_ends {
-  Share, a_missed_strip_never_enters, a_missed_thread_stays_out, enters, is_apart, is_between, mix,
+  Share, a_missed_thread_stays_out, enters, is_apart, is_between, mix, no_facet_enters_a_held_blank,
   saw_room_lasts,
 }
 import ./crack_paths
@@ -101,6 +102,7 @@ pub proof fn is_cut_to_length(plan: Plan, timber: Timber, sawn: Blank) {
 
   spec skew =
     sawn.width * (sawn.top.x - sawn.butt.x).abs() + sawn.height * (sawn.top.y - sawn.butt.y).abs()
+  claim timber.design.length <= plan.log.length
   claim cut_of(plan, timber) is some(cut) and 0 <= cut.from and cut.to <= plan.log.length and {
     extra = cut.to - cut.from - timber.design.length
     (extra - 1) * plan.log.length < skew <= extra * plan.log.length
@@ -185,28 +187,9 @@ pub proof fn is_cut_clear_of_cracks(
   }
 }
 
-// Each facet of the bark is a strip from one end to the other.
-pub proof fn fits_in_the_log(
-  plan: Plan,
-  timber: Timber,
-  sawn: Blank,
-  facet: Int,
-  along: Share,
-  across: Share,
-) {
-  require passes(plan, timber) and blank_of(plan, timber) == sawn
-  require is_between(along) and is_between(across) and 0 <= facet < plan.log.wood().butt.size
-  claim timber.design.length <= plan.log.length
-  claim geometry.encloses(plan.log.butt.bark.corners(), sawn.on(:butt).middle())
-  claim geometry.encloses(plan.log.top.bark.corners(), sawn.on(:top).middle())
-  claim not enters(plan.log.wood().facet(facet), sawn, along, across)
-
-  was_upheld(plan, timber)
-  a_missed_strip_never_enters(plan.log.wood().facet(facet), sawn, along, across)
-}
-
-// Every point of the blank is in wood, at every crosscut. This shares nothing with the check but
-// `Outline.corners` and `Section.heartwood`, which have their own claims.
+// This is the promise about the bark and the sapwood: every point of the blank is in wood, at every
+// crosscut. It shares nothing with the check but `Outline.corners` and `Section.heartwood`, which
+// have their own claims.
 pub proof fn is_all_wood(plan: Plan, timber: Timber, sawn: Blank, along: Share, point: Vector) {
   require passes(plan, timber) and blank_of(plan, timber) == sawn
   require is_between(along) and is_in_blank(point, sawn, along)
@@ -252,6 +235,45 @@ pub proof fn has_its_corners_inside(
   is_all_wood(plan, timber, sawn, there, exactly(corner))
 }
 
+// `is_all_wood` counts a point on an outline as wood. This adds that an outline can only touch the
+// blank's faces, and never runs through its inside.
+pub proof fn no_outline_enters_it(
+  plan: Plan,
+  timber: Timber,
+  sawn: Blank,
+  along: Share,
+  across: Share,
+) {
+  require passes(plan, timber) and blank_of(plan, timber) == sawn
+  require is_between(along) and is_between(across)
+
+  spec log = plan.log
+  claim goes_round(log.butt.bark, log.top.bark, log.wood(), sawn, along, across)
+  claim if timber.design.avoids_sapwood {
+    goes_round(log.butt.heartwood(), log.top.heartwood(), log.heartwood(), sawn, along, across)
+  }
+
+  was_upheld(plan, timber)
+  no_facet_enters_a_held_blank(log.wood(), sawn, along, across)
+  if timber.design.avoids_sapwood {
+    no_facet_enters_a_held_blank(log.heartwood(), sawn, along, across)
+  }
+}
+
+// Whether two outlines enclose a blank's middle, and the tube between them stays out of the blank.
+spec fn goes_round(
+  butt: Outline,
+  top: Outline,
+  tube: Tube,
+  sawn: Blank,
+  along: Share,
+  across: Share,
+) -> Bool {
+  geometry.encloses(butt.corners(), sawn.on(:butt).middle())
+    and geometry.encloses(top.corners(), sawn.on(:top).middle())
+    and every facet in 0..tube.butt.size { not enters(tube.facet(facet), sawn, along, across) }
+}
+
 // (x, y) is the center of the rings, as it's seen from the blank's corner at one crosscut.
 pub proof fn avoids_the_center(plan: Plan, timber: Timber, sawn: Blank, along: Share) {
   require passes(plan, timber) and blank_of(plan, timber) == sawn and timber.design.avoids_center
@@ -278,24 +300,6 @@ pub proof fn avoids_a_center_in_the_log(plan: Plan, timber: Timber) {
   require passes(plan, timber) and timber.design.avoids_center
   claim geometry.encloses(plan.log.butt.bark.corners(), plan.log.butt.center)
   claim geometry.encloses(plan.log.top.bark.corners(), plan.log.top.center)
-}
-
-pub proof fn avoids_the_sapwood(
-  plan: Plan,
-  timber: Timber,
-  sawn: Blank,
-  facet: Int,
-  along: Share,
-  across: Share,
-) {
-  require passes(plan, timber) and blank_of(plan, timber) == sawn and timber.design.avoids_sapwood
-  require is_between(along) and is_between(across) and 0 <= facet < plan.log.heartwood().butt.size
-  claim geometry.encloses(plan.log.butt.heartwood().corners(), sawn.on(:butt).middle())
-  claim geometry.encloses(plan.log.top.heartwood().corners(), sawn.on(:top).middle())
-  claim not enters(plan.log.heartwood().facet(facet), sawn, along, across)
-
-  was_upheld(plan, timber)
-  a_missed_strip_never_enters(plan.log.heartwood().facet(facet), sawn, along, across)
 }
 
 pub proof fn leaves_room_for_the_saw(
