@@ -139,3 +139,32 @@ test "blanks that hold a dozen timbers fit a phone, and survive random use" {
 
   tab.run_random_steps(60)
 }
+
+test "the example in README.md runs as it's shown" {
+  tab = open_tab("/")
+  for button in ["New", "New log and order"] { tab.click(button) }
+  tab.type(css("[data-end=butt] [name=wide]"), "640")
+  tab.click(css("[data-end=butt] button", text: "Draw oval"))
+
+  for button in ["Lay out", "Order timbers"] { tab.click(button) }
+  for (field, entry) in [
+    ("Name", "Post"), ("How many", "2"), ("Width, mm", "120"), ("Thickness, mm", "120"),
+    ("Length, mm", "3000"),
+  ] {
+    tab.type(field, entry)
+  }
+
+  for button in ["Save", "Place the missing"] { tab.click(button) }
+  wait(1s)
+  expect progress(tab)[0] == "2 of 2"
+
+  tab.click("Ink")
+  tab.set_printing(true)
+  expect tab.texts(css(".totals dd"))[0] == "8.5%" and tab.is_visible("Nothing is missing")
+  expect tab.texts(css("#ink-butt tbody tr"))
+    == ["1 15 right 141 right 63 up 63 down", "2 141 left 15 left 63 up 63 down"]
+  expect tab.texts(css("#ink-top tbody tr"))
+    == ["1 141 left 15 left 63 up 63 down", "2 15 right 141 right 63 up 63 down"]
+  expect tab.texts(css("#cutting-list tbody tr > :is(:nth-child(5), :nth-child(6))"))
+    == ["126 × 126", "500 and 3,500", "126 × 126", "500 and 3,500"]
+}
