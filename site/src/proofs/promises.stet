@@ -256,6 +256,7 @@ pub proof fn no_outline_enters_it(
   was_upheld(plan, timber)
   no_facet_enters_a_held_blank(log.wood(), sawn, along, across)
   if timber.design.avoids_sapwood {
+    // The heartwood holds the blank just as the bark does.
     no_facet_enters_a_held_blank(log.heartwood(), sawn, along, across)
   }
 }

@@ -136,6 +136,10 @@ pub fn with_a_place_for(plan: Plan, timber: Timber) -> Plan? {
     after.passed.any(now => now.number == was.number and now.place == was.place)
   })
 
+  // The earlier tally lists every timber that passed.
+  prove every was in plan.order.timbers { not checks.passes(plan, was) or before.passed.has(was) }
+
+  // The later one lists only those that pass now.
   prove every now in after.passed { moved.order.timbers.has(now) and checks.passes(moved, now) }
   if locks_no_more and fails_none { moved } else { none }
 }

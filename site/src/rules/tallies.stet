@@ -34,6 +34,8 @@ pub fn tally(plan: Plan) -> Tally {
   }
 
   blanks = checks.judge_all(plan)
+
+  // No timber in a blank is left without a verdict.
   prove every judged in blanks {
     every timber in judged.row.timbers { judged.verdict_on(timber) is not none }
   }
