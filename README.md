@@ -85,8 +85,8 @@ The proofs are about the log as the page keeps it. If an [outline](#tracing) lie
 timber can pass where there's no wood. The proofs end at the numbers, and they don't rule out a check that
 crashes or takes too long. They'd also hold if no timber ever passed.
 
-Two things are checked on every call instead: a plan that's [opened](#saving-and-undo), and each answer of
-["Find a place"](#the-searches).
+Two rules are checked on every call instead. A plan that's opened has to be [valid](#saving-and-undo), and an
+answer of "Find a place" mustn't move, fail or lock a timber that passes.
 
 ## What is only tested
 
@@ -213,9 +213,9 @@ the layout, the selected timber and the sheet name each locked group. The page p
 - "Find a place" tries the blanks that the timber could join with its grain as ordered, then new wood, and then
   the other blanks that it could join. It takes the smallest section, and on a tie the blank that holds the
   lowest number.
-- "Find a place" moves just one timber, and finds no place if its answer would harm another. That happens if
-  a neighbor that it's crowding would pass once it had gone, and would then be locked. It also happens if the
-  blank that it leaves would shrink, so that a timber there passed and took the length of one that passes now.
+- "Find a place" moves just one timber, and finds no place if that would fail or lock another. A neighbor that
+  it's crowding might pass once it had gone, and then be locked. Or the blank that it leaves might shrink, so
+  that a timber there passed and took the length of one that passes now.
 - "Place the missing" keeps the best of up to [16 tries](site/src/rules/strategies.stet). Half of them use spare
   length before any new wood, and half take new wood where only that gives the grain. It can take most of a
   minute with 200 small timbers, or with 1,000 that share blanks, and the page stands still for some seconds
@@ -270,7 +270,7 @@ The code is in five folders of site/src.
 Tests are beside the code. They share the plans in rules/samples.tests and the steps in views/visits.tests.
 
 The page uses Stet's look, data_table, uploads, icons, dialog, toasts, tabs, menus, tooltips and shortcuts. It
-leaves out zoomable and gestures, because a drag on an end moves a timber or a pen, and a photo has to keep its
-scale in millimeters and turn. It leaves out sortable, because timbers are dropped at a point and not into a
-list, and in a blank they only trade with a neighbor. It leaves out panes, because the two ends have to stay at
-one scale. It leaves out undo, because that forgets its oldest step even if it's a plan that was replaced.
+leaves out Stet's zoomable and gestures, because a drag on an end moves a timber or a pen, and a photo has to
+keep its scale in millimeters and turn. It leaves out sortable, because timbers are dropped at a point and not
+into a list, and in a blank they only trade with a neighbor. It leaves out panes, because the two ends have to
+stay at one scale. It leaves out undo, because that forgets its oldest step even if it's a replaced plan.
